@@ -1,0 +1,1 @@
+// Locates faults along a fiber, from the trace of an optical time-domain reflectometer (OTDR).
