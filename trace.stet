@@ -1,0 +1,99 @@
+// Checks a trace as it comes in, and puts it in the form that the analysis reads.
+
+// What an instrument recorded. Sample 0 is at the instrument's own connector.
+pub data Trace {
+  // The returning light in one-way dB, which is 5 log10 of its power, from any reference. A level
+  // is at most 200, and one below -200, such as -INFINITY, counts as -200.
+  levels_db: [F64],
+  // The time from one sample to the next. A whole trace lasts at most a second.
+  sample_interval_ns: F64,
+  pulse_width_ns: F64,
+  // The fiber's group index, from 1 to 4. It's about 1.468 for ordinary fiber.
+  group_index: F64,
+}
+
+// Why a trace can't be read.
+pub type Flaw =
+  | bad_sample_interval
+  | bad_pulse_width
+  | bad_group_index
+  // The trace covers less than 8 pulse widths, or has fewer than 32 samples.
+  | too_short
+  // The sample at this index is NaN, or is above 200 dB.
+  | bad_level(Size)
+
+// Light covers this many millimeters of vacuum in a nanosecond.
+const light_speed = 299.792458
+
+// The powers of these levels, and their squares, are far from overflowing.
+const max_level_db = 200.0
+
+// No fiber is a second long, and no instrument samples every picosecond.
+const max_duration_ns = 1e9
+const min_interval_ns = 1e-3
+
+// However short the pulse is, it takes this many samples to tell an event's shape.
+const min_width = 4
+
+pub type Width = Int where min_width <= it <= 1 << 48
+
+// A trace that has been checked. Its positions count samples.
+pub type Signal {
+  pub readonly levels: List<F64>,
+  // Item i is the sum of the first i levels.
+  sums: List<F64>,
+  pub readonly mm_per_sample: F64,
+  pub readonly pulse_width_ns: F64,
+  // The pulse's exact length in samples, and the whole number of samples that can be resolved.
+  pub readonly pulse: F64,
+  pub readonly width: Width,
+} where sums.size == levels.size + 1
+
+pub fn Signal.new(trace: Trace) -> Signal fails Flaw {
+  size = trace.levels_db.size
+  interval = trace.sample_interval_ns
+  if not (interval >= min_interval_ns and interval * F64(size) <= max_duration_ns) {
+    fail :bad_sample_interval
+  }
+
+  if not min_interval_ns <= trace.pulse_width_ns <= max_duration_ns { fail :bad_pulse_width }
+  if not 1.0 <= trace.group_index <= 4.0 { fail :bad_group_index }
+
+  pulse = trace.pulse_width_ns / interval
+  width = max(pulse.ceil(), F64(min_width)).to_int(min_width, 1 << 48) else fail :too_short
+  if size < 8 * width { fail :too_short }
+
+  if trace.levels_db.find_where(db => not db <= max_level_db) is some(index) {
+    fail :bad_level(index)
+  }
+
+  levels = trace.levels_db.map(db => max(db, -max_level_db))
+  var sums = List.filled(levels.size + 1, 0.0)
+  for i, db in levels { sums[i + 1] = sums[i] + db }
+
+  // The light goes out and comes back, so it only gets half as far in a sample's time.
+  mm_per_sample = interval * light_speed / trace.group_index / 2.0
+  Signal { levels, sums, mm_per_sample, pulse_width_ns: trace.pulse_width_ns, pulse, width }
+}
+
+pub fn Signal.size(self) -> Size { @levels.size }
+
+// Returns the levels in a window, leaving out any part of it that's beyond the trace.
+pub fn Signal.window(self, from: Int, to: Int) -> [F64] {
+  start = from.clamp(0, @size())
+  @levels[start..to.clamp(start, @size())]
+}
+
+// Returns the mean of the same levels, in constant time.
+pub fn Signal.mean(self, from: Int, to: Int) -> F64 {
+  start = from.clamp(0, @size())
+  end = to.clamp(start, @size())
+  (@sums[end] - @sums[start]) / F64(end - start)
+}
+
+// Converts an attenuation in dB per km to dB per sample.
+pub fn Signal.per_sample(self, db_per_km: F64) -> F64 { db_per_km * @mm_per_sample / 1e6 }
+
+pub fn to_power(level_db: F64) -> F64 { (level_db * (F64.ln(10.0) / 5.0)).exp() }
+
+pub fn to_level(power: F64) -> F64 { 5.0 * power.log10() }
