@@ -91,6 +91,11 @@ pub fn Signal.mean(self, from: Int, to: Int) -> F64 {
   (@sums[end] - @sums[start]) / F64(end - start)
 }
 
+// Returns the mean level over the pulse length that's centered on a sample.
+pub fn Signal.level_around(self, at: Size) -> F64 {
+  @mean(at - @width / 2, at - @width / 2 + @width)
+}
+
 // Converts an attenuation in dB per km to dB per sample.
 pub fn Signal.per_sample(self, db_per_km: F64) -> F64 { db_per_km * @mm_per_sample / 1e6 }
 

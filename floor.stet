@@ -1,0 +1,87 @@
+// Finds the level below which a trace says nothing about the fiber, and the stretches above it.
+//
+// Instruments show their floor in two ways. Raw noise is rough, and noise that was clamped or that
+// sits on an offset is flat. Fiber is neither, so a trace that stops short of its floor keeps all
+// of its length.
+
+import ./line { Moments }
+import ./stats
+import ./trace { Signal, to_level, to_power }
+
+// The samples from `from` up to, but not including, `to`.
+pub data Span { from: Size, to: Size } where from <= to
+
+pub fn Span.size(self) -> Size { @to - @from }
+
+// Backscatter has to be this many times the noise to be read, or this far above a flat floor.
+const min_signal_to_noise = 8.0
+const flat_margin_db = 2.0
+
+// The best fiber loses 0.14 dB per km.
+const flat_db_per_km = 0.1
+
+// Instruments round their levels to this, so no level is known better.
+pub const precision_db = 0.001
+
+pub fn find_floor(signal: Signal) -> F64 {
+  rough = to_level(min_signal_to_noise * noise_at_end(signal))
+  if flat_level_at_end(signal) is some(level) { max(rough, level + flat_margin_db) } else { rough }
+}
+
+// Returns the stretches where the trace is above the floor, in order.
+pub fn lit_spans(signal: Signal, floor: F64) -> List<Span> {
+  var spans = List<Span>(), from = 0
+  for i in 0..=signal.size() {
+    if i < signal.size() and signal.level_around(i) > floor { continue }
+    if from < i { spans.push(Span { from, to: i }) }
+    from = i + 1
+  }
+
+  spans
+}
+
+// Returns the noise's power. The receiver adds the same noise everywhere, so the end of the trace
+// gives a limit on it even if there's still fiber there.
+fn noise_at_end(signal: Signal) -> F64 {
+  size = min(max(signal.size() / 64, max(8 * signal.width, 64)), signal.size() / 2)
+  powers = signal.window(signal.size() - size, signal.size()).map(to_power)
+  lag = signal.width / 2
+  var bends = List<F64>()
+  for i in 0..powers.size - 2 * lag {
+    bends.push(stats.bend(powers[i], powers[i + lag], powers[i + 2 * lag]))
+  }
+
+  stats.spread(bends, 0.0) else panic("a trace covers eight pulses")
+}
+
+// Returns the level at the end of the trace, if it's surely too flat to be fiber. It looks further
+// and further back until the slope is clear.
+fn flat_level_at_end(signal: Signal) -> F64? {
+  limit = signal.per_sample(flat_db_per_km) * F64(signal.width)
+  var cells = List<F64>(), count = 8
+  while count <= signal.size() / signal.width {
+    for k in cells.size..count {
+      to = signal.size() - k * signal.width
+      cells.push(try stats.median(signal.window(to - signal.width, to)))
+    }
+
+    (slope, error) = trend(cells)
+    if slope.abs() + 4.0 * error < limit { return stats.median(cells) }
+    if slope.abs() - 4.0 * error > limit / 2.0 { return none }
+    count *= 2
+  }
+
+  none
+}
+
+// Returns the slope of evenly spaced levels, and its standard error.
+fn trend(levels: [F64]) -> (F64, F64) {
+  var points = Moments {}
+  for i, level in levels { points.add(F64(i), level, 1.0) }
+  fit = points.line()
+
+  var squares = 0.0
+  for i, level in levels { squares += (level - fit.at(F64(i))).powi(2) }
+  variance = max(squares / F64(levels.size - 2), precision_db.powi(2))
+  (fit.slope, (variance * fit.slope_variance).sqrt())
+}

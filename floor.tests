@@ -1,0 +1,30 @@
+import ./bench { Cable, Display, Instrument, record }
+
+// Returns how far the trace is lit from its start, in meters.
+fn lit_m(cable: Cable, instrument: Instrument) -> F64 {
+  signal = Signal(record(cable, instrument).trace())
+  first = lit_spans(signal, find_floor(signal)).first() else return 0.0
+  F64(first.to) * instrument.sample_m
+}
+
+test "the light stops at the fiber's end, however the noise is shown" {
+  instrument = Instrument { display: each(Display.all), smoothing: each(0.0, 1.0) }
+  expect 8000.0 <= lit_m(Cable { length_m: 8000.0 }, instrument) <= 8100.0
+}
+
+test "a trace that stops on good fiber is lit to its last sample" {
+  instrument = Instrument { noise_db: each(-12.0, -99.0), speckle_db: each(0.0, 0.03) }
+  expect lit_m(Cable { length_m: 50_000.0, db_per_km: 0.18 }, instrument) == 12_000.0
+}
+
+test "a fade is followed until it's a few dB above the noise" {
+  // The backscatter meets the noise at 20 km.
+  instrument = Instrument { range_m: 40_000.0, sample_m: 10.0, pulse_m: 100.0, noise_db: -7.0 }
+  expect 6000.0 <= lit_m(Cable { length_m: 50_000.0 }, instrument) <= 12_000.0
+}
+
+test "a trace with no light has nothing lit" {
+  levels_db = List.filled(3000, -200.0)
+  signal = Signal(bench.Recording { levels_db, instrument: Instrument {} }.trace())
+  expect lit_spans(signal, find_floor(signal)).is_empty()
+}
