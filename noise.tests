@@ -1,0 +1,38 @@
+import ./bench { Cable, Instrument, Joint, record }
+import ./floor { find_floor, lit_spans }
+
+fn measure(cable: Cable, instrument: Instrument) -> (Noise, F64) {
+  signal = Signal(record(cable, instrument).trace())
+  lit = lit_spans(signal, find_floor(signal))
+  noise = measure_noise(signal, lit) else panic("no noise")
+  usual = measure_slope(signal, lit) else panic("no slope")
+  (noise, -usual.slope / signal.per_sample(1.0))
+}
+
+test "the noise grows as the light fades" {
+  instrument = Instrument { range_m: 40_000.0, sample_m: 10.0, pulse_m: 100.0, noise_db: -15.0 }
+  (noise, _) = measure(Cable { length_m: 50_000.0 }, instrument)
+
+  // Noise of a hundredth of the power is 0.0217 dB.
+  expect 0.018 < noise.at(-5.0) < 0.035
+  expect 0.18 < noise.at(-10.0) < 0.3
+}
+
+test "noise that ten samples share counts for about the root of ten times as much" {
+  instrument = Instrument { noise_db: -99.0, speckle_db: 0.02, smoothing: 1.0 }
+  (noise, _) = measure(Cable { length_m: 50_000.0 }, instrument)
+  expect 0.05 < noise.at(-2.0) < 0.085
+}
+
+test "splices and connectors count as neither noise nor slope" {
+  joints = List.filled_by(20, i => Joint {
+    at_m: 500.0 * F64(i + 1),
+    loss_db: 0.3,
+    reflectance_db: if i % 4 == 0 { -40.0 } else { none },
+  })
+
+  instrument = Instrument { noise_db: -99.0, speckle_db: 0.01 }
+  (noise, db_per_km) = measure(Cable { length_m: 11_000.0, joints }, instrument)
+  expect noise.at(-5.0) < 0.03
+  expect db_per_km.is_near(0.35, 0.06)
+}
