@@ -1,0 +1,229 @@
+// Finds the stretches of a trace that fall steadily, and fits a line to each.
+//
+// A window slides along the trace. Where two lines fit it far better than one, a pulse length is
+// cut out. Short windows go first, and take out reflections and large steps. Longer ones then
+// average enough of what's left to see the small steps.
+
+import ./floor { Span }
+import ./line { Line, Moments }
+import ./noise { Noise, UsualSlope }
+import ./trace { Signal }
+
+pub data Section { span: Span, line: Line }
+
+// Two lines have to lower the chi-squared by this much. That's six deviations, since a trace offers
+// thousands of places for noise to try its luck.
+const min_gain = 36.0
+
+// A line may ignore the usual slope, as over damaged fiber, if that lowers it by this much.
+const own_slope_cost = 20.0
+
+// What falls faster than either of these, on top of the usual slope, is an event and not fiber.
+const max_excess_db_per_km = 5.0
+const max_excess_db_per_pulse = 0.25
+
+// Backscatter rises by less than this, even where the next fiber scatters more.
+const max_rise_db = 1.0
+
+// A short stretch that's this far below the fiber may be the echo of a reflection.
+const ghost_depth_db = 3.0
+
+type Fitter {
+  signal: read Signal,
+  weights: List<F64>,
+  usual: UsualSlope,
+  max_excess: F64,
+  min_step_db: F64,
+}
+
+// Returns the sections in order. It doesn't look for steps that are far below `min_loss_db`.
+pub fn find_sections(
+  signal: Signal,
+  lit: [Span],
+  noise: Noise,
+  usual: UsualSlope,
+  min_loss_db: F64,
+) -> List<Section> {
+  fitter = Fitter {
+    signal,
+    weights: List.filled_by(signal.size(), i => noise.at(signal.level_around(i)).powi(-2)),
+    usual,
+    max_excess: min(
+      signal.per_sample(max_excess_db_per_km),
+      max_excess_db_per_pulse / F64(signal.width),
+    ),
+    min_step_db: min_loss_db / 4.0,
+  }
+
+  // The first pulse length shows only the instrument's own connector.
+  launch = signal.width + signal.width / 4
+  var spans = lit.filter_map(span => between(max(span.from, launch), span.to))
+  var window = signal.width
+  while window < signal.size() {
+    window *= 4
+    spans = fitter.cut_all(spans, window)
+  }
+
+  fitter.join_needless_cuts(fitter.keep_fiber(spans))
+}
+
+fn between(from: Int, to: Int) -> Span? {
+  start = try Size.of(from)
+  end = try Size.of(to)
+  if start < end { Span { from: start, to: end } } else { none }
+}
+
+// Cuts out every disturbance that a window of this size can see, and returns what's left.
+fn Fitter.cut_all(self, spans: [Span], window: Size) -> List<Span> {
+  width = @signal.width
+  reach = width / 2 + width / 8
+  var steady = List<Span>(), pending = spans.reversed()
+  while pending.pop() is some(span) {
+    if span.size() < max(width / 2, 3) { continue }
+    at = @first_split(span, window) else {
+      steady.push(span)
+      continue
+    }
+
+    if between(at + reach, span.to) is some(after) { pending.push(after) }
+    if between(span.from, at - reach) is some(before) { pending.push(before) }
+  }
+
+  steady
+}
+
+fn Fitter.first_split(self, span: Span, window: Size) -> Size? {
+  var from = span.from
+  loop {
+    to = min(from + window, span.to)
+    if @best_split(max(to - window, span.from), to) is some(at) {
+      // The window may have caught just the edge of an event, so look again from its middle.
+      centered = @best_split(max(at - window / 2, span.from), min(at + window / 2, span.to))
+      return centered else at
+    }
+
+    if to == span.to { return none }
+    from += window / 2
+  }
+}
+
+// Returns the best place to break a window into two lines, if it needs breaking.
+fn Fitter.best_split(self, from: Int, to: Int) -> Size? {
+  span = try between(from, to)
+  stride = max(@signal.width / 8, 1)
+  var whole = Moments {}, lefts = List<(Size, Moments)>()
+  for at in span.from..span.to by stride {
+    if at > span.from { lefts.push((at, whole)) }
+    @add(edit whole, at, min(at + stride, span.to))
+  }
+
+  var right = Moments {}, done = span.to, best: Size? = none, best_gain = min_gain
+  for (at, left) in reverse lefts {
+    @add(edit right, at, done)
+    done = at
+    gain = @gain(left, right, whole)
+    if gain > best_gain and @is_worth_cutting(left, right, whole, F64(at)) {
+      (best, best_gain) = (at, gain)
+    }
+  }
+
+  best
+}
+
+// Real fiber wavers a little, and a quiet trace shows that clearly. It's not worth a cut.
+fn Fitter.is_worth_cutting(self, left: Moments, right: Moments, whole: Moments, x: F64) -> Bool {
+  level = @line(left).at(x)
+  max((level - @line(right).at(x)).abs(), (level - @line(whole).at(x)).abs()) >= @min_step_db
+}
+
+// Returns how much lower the chi-squared is with a line for each side than with one for both.
+fn Fitter.gain(self, left: Moments, right: Moments, whole: Moments) -> F64 {
+  step = right.y - left.y - @usual.slope * (right.x - left.x)
+  by_level = step * step * left.weight * right.weight / whole.weight
+  by_level + @tilt(left).gain + @tilt(right).gain - @tilt(whole).gain
+}
+
+// How a line's slope differs from the usual one, and how much that lowers its chi-squared.
+data Tilt { excess: F64, variance: F64, gain: F64 }
+
+// A short section can't show its own slope, so each is drawn toward the usual one.
+fn Fitter.tilt(self, points: Moments) -> Tilt {
+  pull = points.xy - @usual.slope * points.xx
+  variance = 1.0 / (points.xx + 1.0 / @usual.variance)
+  drawn = Tilt { excess: pull * variance, variance, gain: pull * pull * variance }
+  if pull.abs() >= @max_excess * points.xx { return drawn }
+
+  excess = pull / points.xx
+  own = Tilt { excess, variance: 1.0 / points.xx, gain: pull * excess - own_slope_cost }
+  if own.gain > drawn.gain { own } else { drawn }
+}
+
+fn Fitter.line(self, points: Moments) -> Line {
+  tilt = @tilt(points)
+  Line { ..points.line(), slope: @usual.slope + tilt.excess, slope_variance: tilt.variance }
+}
+
+fn Fitter.add(self, edit points: Moments, from: Size, to: Size) {
+  for i in from..to { points.add(F64(i), @signal.levels[i], @weights[i]) }
+}
+
+data Piece { span: Span, points: Moments }
+
+// Leaves out what's steady without being backscatter.
+fn Fitter.keep_fiber(self, spans: [Span]) -> List<Piece> {
+  top = @signal.levels.max() else panic("a trace isn't empty")
+  var pieces = List<Piece>()
+  for span in spans {
+    var points = Moments {}
+    @add(edit points, span.from, span.to)
+    piece = Piece { span, points }
+    is_saturated = @signal.window(span.from, span.to).all(level => level == top)
+    if is_saturated or @is_tail(points) { continue }
+    if pieces.last() is some(previous) and @is_reflection(piece, previous) { continue }
+    pieces.push(piece)
+  }
+
+  pieces
+}
+
+// A receiver takes a while to recover from a reflection, and the trace falls steeply meanwhile.
+fn Fitter.is_tail(self, points: Moments) -> Bool {
+  own = points.line()
+  @usual.slope - own.slope > max(@max_excess, 3.0 * own.slope_variance.sqrt())
+}
+
+// The flat top of a reflection is short, and far from the backscatter's level.
+fn Fitter.is_reflection(self, piece: Piece, previous: Piece) -> Bool {
+  rise = piece.points.y - @line(previous.points).at(piece.points.x)
+  pulses = piece.span.size() / @signal.width
+  (rise > max_rise_db and pulses < 8) or (rise < -ghost_depth_db and pulses < 2)
+}
+
+// A window that holds several steps may be cut between them, where nothing is.
+fn Fitter.join_needless_cuts(self, pieces: [Piece]) -> List<Section> {
+  var kept = List<Piece>()
+  for piece in pieces {
+    if edit kept.last() is some(previous) and @join(previous, piece) is some(joined) {
+      previous = joined
+    } else {
+      kept.push(piece)
+    }
+  }
+
+  kept.map(piece => Section { span: piece.span, line: @line(piece.points) })
+}
+
+// Returns one piece for both, if neither they nor the gap between them leave one line.
+fn Fitter.join(self, left: Piece, right: Piece) -> Piece? {
+  var both = left.points
+  @add(edit both, right.span.from, right.span.to)
+  if @gain(left.points, right.points, both) > min_gain { return none }
+
+  gap = try between(left.span.to, right.span.from)
+  margin = 2 * @signal.width
+  around = @best_split(max(gap.from - margin, left.span.from), min(gap.to + margin, right.span.to))
+  if around is not none { return none }
+
+  @add(edit both, gap.from, gap.to)
+  Piece { span: try between(left.span.from, right.span.to), points: both }
+}
