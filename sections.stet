@@ -171,13 +171,12 @@ data Piece { span: Span, points: Moments }
 
 // Leaves out what's steady without being backscatter.
 fn Fitter.keep_fiber(self, spans: [Span]) -> List<Piece> {
-  top = @signal.levels.max() else panic("a trace isn't empty")
   var pieces = List<Piece>()
   for span in spans {
     var points = Moments {}
     @add(edit points, span.from, span.to)
     piece = Piece { span, points }
-    is_saturated = @signal.window(span.from, span.to).all(level => level == top)
+    is_saturated = @signal.window(span.from, span.to).all(level => level == @signal.top)
     if is_saturated or @is_tail(points) { continue }
     if pieces.last() is some(previous) and @is_reflection(piece, previous) { continue }
     pieces.push(piece)

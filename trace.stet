@@ -42,6 +42,8 @@ pub type Signal {
   pub readonly levels: List<F64>,
   // Item i is the sum of the first i levels.
   sums: List<F64>,
+  // The highest level, which is where the receiver saturates if it ever does.
+  pub readonly top: F64,
   pub readonly mm_per_sample: F64,
   pub readonly pulse_width_ns: F64,
   // The pulse's exact length in samples, and the whole number of samples that can be resolved.
@@ -73,7 +75,8 @@ pub fn Signal.new(trace: Trace) -> Signal fails Flaw {
 
   // The light goes out and comes back, so it only gets half as far in a sample's time.
   mm_per_sample = interval * light_speed / trace.group_index / 2.0
-  Signal { levels, sums, mm_per_sample, pulse_width_ns: trace.pulse_width_ns, pulse, width }
+  top = levels.max() else fail :too_short
+  Signal { levels, sums, top, mm_per_sample, pulse_width_ns: trace.pulse_width_ns, pulse, width }
 }
 
 pub fn Signal.size(self) -> Size { @levels.size }
