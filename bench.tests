@@ -20,7 +20,7 @@ pub data Cable {
 }
 
 // How an instrument shows a power that's near its noise, and may be negative.
-pub type Display = magnitude | positive | clamped | offset
+pub type Display = magnitude | positive | clamped | blanked | offset
 
 // Levels are in dB from the backscatter at the start of the fiber.
 pub data Instrument {
@@ -78,6 +78,7 @@ pub fn record(cable: Cable, instrument: Instrument = Instrument {}) -> Recording
       :magnitude => noisy.abs()
       :positive => max(noisy, 0.0)
       :clamped => max(noisy, 2.0 * noise_power)
+      :blanked => if noisy < 2.0 * noise_power { 0.0 } else { noisy }
       :offset => (noisy + 30.0 * noise_power).abs()
     }
 

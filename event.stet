@@ -5,7 +5,7 @@
 pub type Millimeters = Int where 0 <= it <= 1_000_000_000_000_000
 
 // Thousandths of a dB.
-pub type Millidecibels = Int where -1_000_000_000_000 <= it <= 1_000_000_000_000
+pub type Millidecibels = Int where -(1 << 60) <= it <= 1 << 60
 
 pub type Kind =
   // A step with no reflection, such as a fusion splice or a bend.
@@ -41,7 +41,7 @@ pub data Event {
 pub fn Kind.is_final(self) -> Bool { self is :end | :out_of_range }
 
 pub fn add_losses(a: Millidecibels, b: Millidecibels) -> Millidecibels {
-  Millidecibels.of(a + b) else panic("the losses of one trace add up to less than a billion dB")
+  Millidecibels.of(a + b) else panic("no trace has a billion events of a million dB")
 }
 
 // Each event is at least `resolution` long, and is clear before any later one begins.

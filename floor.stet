@@ -23,29 +23,61 @@ const flat_db_per_km = 0.1
 // Instruments round their levels to this, so no level is known better.
 pub const precision_db = 0.001
 
-pub fn find_floor(signal: Signal) -> F64 {
-  rough = to_level(min_signal_to_noise * noise_at_end(signal))
-  if flat_level_at_end(signal) is some(level) { max(rough, level + flat_margin_db) } else { rough }
+// The noise is one sample's, as a power. It's 0 if a clamp hides it.
+pub data Floor { level: F64, noise: F64 }
+
+pub fn find_floor(signal: Signal) -> Floor {
+  past_launch = signal.window(signal.width, signal.size())
+  lowest = past_launch.find_min_by(level => level) else panic("a trace covers eight pulses")
+
+  // If the trace reaches the noise, it has done so by its lowest sample, so there's more to go by.
+  least = max(signal.size() / 64, max(8 * signal.width, 64))
+  size = min(max(least, (past_launch.size - lowest) / 2), signal.size() / 2)
+  tail = signal.window(signal.size() - size, signal.size())
+
+  noise = noise_in(tail, signal.width / 2)
+  rough = to_level(min_signal_to_noise * noise)
+  flat = if is_clamp(past_launch, lowest, tail) {
+    past_launch[lowest]
+  } else {
+    flat_level_at_end(signal)
+  }
+
+  Floor {
+    level: if flat is some(level) { max(rough, level + flat_margin_db) } else { rough },
+    noise,
+  }
 }
 
-// Returns the stretches where the trace is above the floor, in order.
-pub fn lit_spans(signal: Signal, floor: F64) -> List<Span> {
+// Tests whether the trace jumps to its lowest level and mostly stays there. Very quiet fiber can
+// repeat a level too, but only creeps down to it.
+fn is_clamp(levels: [F64], lowest: Size, tail: [F64]) -> Bool {
+  require lowest < levels.size
+
+  clamp = levels[lowest]
+  has_jumped = lowest == 0 or levels[lowest - 1] - clamp > 5.0 * precision_db
+  has_jumped and tail.count(level => level == clamp) > tail.size / 3
+}
+
+// A reflection and its tail can stand out of the noise for nearly this long, with no backscatter.
+const min_lit_pulses = 6
+
+// Returns the stretches where backscatter keeps the trace above the floor, in order.
+pub fn lit_spans(signal: Signal, floor: Floor) -> List<Span> {
   var spans = List<Span>(), from = 0
   for i in 0..=signal.size() {
-    if i < signal.size() and signal.level_around(i) > floor { continue }
-    if from < i { spans.push(Span { from, to: i }) }
+    if i < signal.size() and signal.level_around(i) > floor.level { continue }
+    if i - from >= min_lit_pulses * signal.width { spans.push(Span { from, to: i }) }
     from = i + 1
   }
 
   spans
 }
 
-// Returns the noise's power. The receiver adds the same noise everywhere, so the end of the trace
-// gives a limit on it even if there's still fiber there.
-fn noise_at_end(signal: Signal) -> F64 {
-  size = min(max(signal.size() / 64, max(8 * signal.width, 64)), signal.size() / 2)
-  powers = signal.window(signal.size() - size, signal.size()).map(to_power)
-  lag = signal.width / 2
+// The receiver adds the same noise everywhere, so the end of the trace gives a limit on it even if
+// there's still fiber there.
+fn noise_in(tail: [F64], lag: Size) -> F64 {
+  powers = tail.map(to_power)
   var bends = List<F64>()
   for i in 0..powers.size - 2 * lag {
     bends.push(stats.bend(powers[i], powers[i + lag], powers[i + 2 * lag]))

@@ -1,9 +1,9 @@
 // Measures what's ordinary in a trace, so that an event can be told from it: how noisy each level
 // is, and how fast the fiber usually falls.
 
-import ./floor { Span, precision_db }
+import ./floor { Floor, Span, precision_db }
 import ./stats
-import ./trace { Signal, to_power }
+import ./trace { Signal, share_per_db, to_power }
 
 // The noise has a part that's constant in dB, from the glass, and a part that's constant in power,
 // from the receiver.
@@ -16,28 +16,54 @@ pub data UsualSlope { slope: F64, variance: F64 }
 // isn't one sample's noise, but the noise of independent samples whose long means would be as
 // rough.
 pub fn Noise.at(self, level_db: F64) -> F64 {
-  max((@glass_db.powi(2) + (@receiver / to_power(level_db)).powi(2)).sqrt(), precision_db)
+  // Each part was measured with some of the other in it, so adding variances would count it twice.
+  both = (@glass_db.powi(4) + (@receiver / to_power(level_db)).powi(4)).sqrt().sqrt()
+  both.clamp(precision_db, useless_db)
 }
 
 // Returns none if too little of the trace is lit to tell.
-pub fn measure_noise(signal: Signal, lit: [Span]) -> Noise? {
-  var probes = probe(signal, lit, signal.width / 2)
-  probes.sort_by(each_probe => each_probe.level)
-  dimmest = probes.first_items(min(max(probes.size / 16, 48), probes.size / 2))
-  brightest = probes.last_items(probes.size / 2)
-  shape = Noise {
-    glass_db: try stats.spread(brightest.map(p => p.bend), 0.0),
-    receiver: try stats.spread(dimmest.map(p => p.bend * to_power(p.level)), 0.0),
+pub fn measure_noise(signal: Signal, floor: Floor, lit: [Span]) -> Noise? {
+  short = probe(signal, lit, signal.width / 2).sorted_by(p => p.level)
+  long = probe(signal, lit, signal.width).sorted_by(p => p.level)
+  dimmest = dimmest_of(short)
+  brightest = short.last_items(short.size / 2)
+  plain = Noise {
+    glass_db: try quiet_spread(brightest.map(p => p.bend)),
+    receiver: try quiet_spread(dimmest.map(p => p.bend * to_power(p.level))),
   }
 
-  // Shared noise looks larger over longer windows. These windows also catch more events, so the
-  // growth is limited to what a filter as long as the pulse would cause.
-  short = try shape.scale_for(probes)
-  long = shape.scale_for(probe(signal, lit, signal.width)) else short
-  growth = if long > short { min(long / short, max_growth) } else { 1.0 }
-  scale = short * growth.pow(1.5)
-  Noise { glass_db: shape.glass_db * scale, receiver: shape.receiver * scale }
+  glass_db = plain.glass_db * plain.sharing(brightest, long.last_items(long.size / 2))
+  sharing = plain.sharing(short.first_items(short.size / 2), long.first_items(long.size / 2))
+  if floor.noise == 0.0 {
+    return Noise { glass_db, receiver: plain.receiver * sharing }
+  }
+
+  // The floor shows the receiver's noise directly, though not how far its samples share it. That
+  // matters where the fiber ends so high that only the glass's noise can be seen.
+  least = floor.noise / share_per_db
+  most = to_power(floor.level) * F64(signal.width).sqrt()
+  Noise { glass_db, receiver: min(max(plain.receiver, least) * sharing, most) }
 }
+
+// Returns enough of the first probes to measure, keeping them near one level if it can.
+fn dimmest_of(by_level: [Probe]) -> [Probe] {
+  fewest = by_level.first_items(min(24, by_level.size / 2))
+  limit = (fewest.last() else return fewest).level + 2.0
+  near = by_level.partition_point(p => p.level <= limit)
+  by_level.first_items(min(near, min(max(by_level.size / 8, 96), by_level.size / 2)))
+}
+
+// Shared noise looks larger over longer windows. This returns how much larger it is in the long run
+// than over half a pulse. Longer windows also catch more events, so their growth is limited to what
+// a filter as long as the pulse would cause.
+fn Noise.sharing(self, short: [Probe], long: [Probe]) -> F64 {
+  over_half = quiet_spread(short.map(p => p.bend / @at(p.level))) else return 1.0
+  over_whole = quiet_spread(long.map(p => p.bend / @at(p.level))) else return 1.0
+  if over_whole > over_half { min(over_whole / over_half, max_growth).pow(1.5) } else { 1.0 }
+}
+
+// A sample that's any noisier than this says no less, and its weight mustn't round to 0.
+const useless_db = 100.0
 
 const max_growth = 2.2
 
@@ -74,10 +100,10 @@ fn lit_size(lit: [Span]) -> Size {
   size
 }
 
-// Returns how many times rougher the probes are than this noise. It goes by the quieter ones, in
-// case events touch most of them. 35% of normal values are within 0.454 deviations of the mean.
-fn Noise.scale_for(self, probes: [Probe]) -> F64? {
-  (try stats.percentile(probes.map(p => p.bend.abs() / @at(p.level)), 35)) / 0.454
+// Estimates a standard deviation from the smaller values, in case events touch most of them. 35% of
+// normal values are within 0.454 deviations of the mean.
+fn quiet_spread(values: [F64]) -> F64? {
+  (try stats.percentile(values.map(value => value.abs()), 35)) / 0.454
 }
 
 // Lengths of fiber in one cable differ by about this share of their attenuation.

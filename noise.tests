@@ -3,8 +3,9 @@ import ./floor { find_floor, lit_spans }
 
 fn measure(cable: Cable, instrument: Instrument) -> (Noise, F64) {
   signal = Signal(record(cable, instrument).trace())
-  lit = lit_spans(signal, find_floor(signal))
-  noise = measure_noise(signal, lit) else panic("no noise")
+  floor = find_floor(signal)
+  lit = lit_spans(signal, floor)
+  noise = measure_noise(signal, floor, lit) else panic("no noise")
   usual = measure_slope(signal, lit) else panic("no slope")
   (noise, -usual.slope / signal.per_sample(1.0))
 }

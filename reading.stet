@@ -1,5 +1,6 @@
 // Reads one trace as a list of events.
 
+import ./ending
 import ./event { Event, Events, Kind, Millidecibels, Millimeters }
 import ./floor { Span, find_floor, lit_spans }
 import ./line { Line }
@@ -7,22 +8,44 @@ import ./noise { Noise, measure_noise, measure_slope }
 import ./sections { Section, find_sections }
 import ./settings { Settings }
 import ./shape { Gap, Shape, significance }
-import ./trace { Signal, to_power }
+import ./trace { Flaw, Signal, to_power }
 
+// The last event is the fiber's end, or the place where the trace goes out of range.
 pub fn read_events(signal: Signal, settings: Settings) -> Events {
   var events = Events(to_mm(signal, F64(signal.width)))
-  lit = lit_spans(signal, find_floor(signal))
-  noise = measure_noise(signal, lit) else return events
-  usual = measure_slope(signal, lit) else return events
+  last = add_joints(edit events, signal, settings) else nothing_seen
+  events.add(last)
+  events
+}
+
+// A trace with no backscatter can't tell a cut at the instrument from a pulse that's too weak.
+const nothing_seen = Event {
+  kind: :out_of_range,
+  distance_mm: 0,
+  distance_error_mm: 0,
+  clear_at_mm: 0,
+  loss_mdb: 0,
+  loss_error_mdb: 0,
+  reflectance_mdb: none,
+  section_loss_mdb: 0,
+  section_mdb_per_km: 0,
+}
+
+// Adds the events between sections, and returns the one after the last, if there is a section.
+fn add_joints(edit events: Events, signal: Signal, settings: Settings) -> Event? {
+  floor = find_floor(signal)
+  lit = lit_spans(signal, floor)
+  noise = try measure_noise(signal, floor, lit)
+  usual = try measure_slope(signal, lit)
   sections = find_sections(signal, lit, noise, usual, to_db(settings.min_loss_mdb))
-  first = sections.first() else return events
+  first = try sections.first()
 
   var reader = Reader { signal, noise, settings, last_x: 0.0, last_level: first.line.at(0.0) }
   for i in 1..sections.size {
     if reader.event_between(sections[i - 1], sections[i]) is some(found) { events.add(found) }
   }
 
-  events
+  reader.event_after(try sections.last(), floor.level, usual.slope)
 }
 
 // Walks along the sections, and remembers where the fiber since the last event began.
@@ -59,6 +82,28 @@ fn Reader.event_between(edit self, near: Section, far: Section) -> Event? {
   Event { ..found, distance_error_mm: to_mm(@signal, F64(max(doubt, @signal.width / 2))) }
 }
 
+fn Reader.event_after(self, last: Section, floor: F64, usual_slope: F64) -> Event {
+  reach = F64(last.span.to)
+  fade = @event(Shape { kind: :out_of_range, start: reach, height_db: none }, last, 0.0)
+  dark = ending.find_dark(@signal, floor, last.span.to) else return fade
+
+  span = Span { from: last.span.to, to: dark }
+  darkness = Line { ..last.line, level: floor, slope: 0.0 }
+  shape = @gap(span, span, last, darkness).shape()
+  bright = ending.last_bright(@signal, last.line, span.from, span.to)
+  is_abrupt = ending.has_cliff(@signal, floor, last.line, bright)
+    or (shape.height_db is some(height) and height >= ending.min_blinding_height_db)
+
+  drop = last.line.at(F64(bright)) - floor
+  if not (is_abrupt and drop >= ending.min_sudden_drop_db) { return fade }
+
+  // Otherwise this is a heavy loss, and the fiber may go on beyond it.
+  is_end =
+    to_mdb(drop) >= ending.min_end_drop_mdb and ending.stays_dark(@signal, floor, dark, usual_slope)
+  kind: Kind = if is_end { :end } else { :out_of_range }
+  Event { ..@event(Shape { ..shape, kind }, last, drop), clear_at_mm: to_mm(@signal, F64(bright)) }
+}
+
 fn Reader.gap(self, span: Span, search: Span, near: Section, after: Line) -> Gap {
   min_loss_db = to_db(@settings.min_loss_mdb)
   Gap { signal: @signal, noise: @noise, span, search, before: near.line, after, min_loss_db }
@@ -89,13 +134,12 @@ fn Reader.reflectance(self, height_db: F64) -> Millidecibels {
 
 // An event that seems to begin just before the first sample is at the instrument.
 fn to_mm(signal: Signal, x: F64) -> Millimeters {
-  mm = (max(x, 0.0) * signal.mm_per_sample).round().to_int() else panic("a distance is finite")
-  Millimeters.of(mm) else panic("a trace lasts at most a second")
+  mm = (max(x, 0.0) * signal.mm_per_sample).round()
+  mm.to_int(0, 1_000_000_000_000) else fail Flaw.not_a_fiber
 }
 
 fn to_mdb(db: F64) -> Millidecibels {
-  mdb = (db * 1000.0).round().to_int() else panic("a measurement is finite")
-  Millidecibels.of(mdb) else panic("a measurement is under a billion dB")
+  (db * 1000.0).round().to_int(-1_000_000_000, 1_000_000_000) else fail Flaw.not_a_fiber
 }
 
 fn to_db(mdb: Int) -> F64 { F64(mdb) / 1000.0 }

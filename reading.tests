@@ -1,4 +1,4 @@
-import ./bench { Cable, Instrument, Joint, record }
+import ./bench { Cable, Display, Instrument, Joint, record }
 
 fn read(cable: Cable, instrument: Instrument = Instrument {}) -> List<Event> {
   read_events(Signal(record(cable, instrument).trace()), Settings {}).list
@@ -94,4 +94,72 @@ test "a long row of equal splices isn't taken for a steeper fiber" {
   for i, event in found {
     expect is_at(event, 400 * (i + 1), 20) and (event.loss_mdb - 80).abs() <= 15
   }
+}
+
+test "the end is found, with or without a reflection, however the noise is shown" {
+  cable = Cable { length_m: 9001.0, end_reflectance_db: each(none, -14.0) }
+  instrument = Instrument { display: each(Display.all), smoothing: each(0.0, 1.0) }
+  [end] = read(cable, instrument) else panic("not one")
+  expect end.kind == :end and is_at(end, 9001)
+
+  // An offset lifts the far end of the trace by 0.05 dB more than the near end.
+  expected = if instrument.display == :offset { 344 } else { 350 }
+  expect (end.section_mdb_per_km - expected).abs() <= 3
+}
+
+test "a reflection's echo beyond the end isn't more fiber" {
+  var recording = record(Cable { length_m: 5000.0, end_reflectance_db: -14.0 })
+  for i in 2500..2510 { recording.levels_db[i] = -7.0 }
+  [end] = read_events(Signal(recording.trace()), Settings {}).list else panic("not one")
+  expect end.kind == :end and is_at(end, 5000)
+}
+
+test "a trace that stops on good fiber is out of range where it stops" {
+  [last] = read(Cable { length_m: 50_000.0 }) else panic("not one")
+  expect last.kind == :out_of_range and is_at(last, 12_000) and last.loss_mdb == 0
+}
+
+// The backscatter of this instrument meets its noise at 40 km.
+const long_haul = Instrument { range_m: 70_000.0, sample_m: 20.0, pulse_m: 200.0, noise_db: -14.0 }
+
+test "a fade is out of range, however the noise is shown" {
+  instrument = Instrument { ..long_haul, display: each(Display.all), smoothing: each(0.0, 1.0) }
+  [last] = read(Cable { length_m: 100_000.0 }, instrument) else panic("not one")
+  expect last.kind == :out_of_range and 10_000_000 < last.distance_mm < 40_000_000
+}
+
+test "a bad joint that pushes the trace into the noise is out of range" {
+  joint = Joint {
+    at_m: each(20_000.0, 24_000.0, 28_000.0),
+    loss_db: each(2.0, 5.0),
+    reflectance_db: each(none, -25.0),
+  }
+
+  found = read(Cable { length_m: 100_000.0, joints: [joint] }, long_haul)
+  expect found.last()?.kind == :out_of_range
+}
+
+test "a heavy loss that leaves a trace too weak to fit is reported, and isn't the end" {
+  [last] = read(Cable { length_m: 100_000.0, joints: [splice(10_000.0, 8.0)] }, long_haul) else {
+    panic("not one")
+  }
+
+  expect last.kind == :out_of_range and is_at(last, 10_000, 100) and 5000 < last.loss_mdb < 8000
+}
+
+test "a connector that stands out of the noise, beyond the range, isn't the end" {
+  cable = Cable { length_m: 100_000.0, joints: [connector(each(3000.0, 30_000.0), -20.0)] }
+  instrument = Instrument { ..long_haul, noise_db: each(-1.0, -9.0), display: each(Display.all) }
+  expect read(cable, instrument).last()?.kind == :out_of_range
+}
+
+test "damaged fiber that fades steeply is out of range" {
+  joint = Joint { at_m: 5000.0, loss_db: 0.0, then_db_per_km: each(3.0, 8.0, 20.0) }
+  expect read(Cable { length_m: 50_000.0, joints: [joint] }).last()?.kind == :out_of_range
+}
+
+test "a trace of nothing but noise is out of range from the start" {
+  instrument = Instrument { display: each(Display.all), smoothing: each(0.0, 1.0) }
+  [last] = read(Cable { length_m: 0.0 }, instrument) else panic("not one")
+  expect last.kind == :out_of_range and last.distance_mm == 0
 }

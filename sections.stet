@@ -22,6 +22,9 @@ const own_slope_cost = 20.0
 const max_excess_db_per_km = 5.0
 const max_excess_db_per_pulse = 0.25
 
+// Above the floor, noise never makes a stretch seem to fall by this much.
+const max_noise_fall_db = 1.5
+
 // Backscatter rises by less than this, even where the next fiber scatters more.
 const max_rise_db = 1.0
 
@@ -177,18 +180,20 @@ fn Fitter.keep_fiber(self, spans: [Span]) -> List<Piece> {
     @add(edit points, span.from, span.to)
     piece = Piece { span, points }
     is_saturated = @signal.window(span.from, span.to).all(level => level == @signal.top)
-    if is_saturated or @is_tail(points) { continue }
+    if is_saturated or @is_tail(piece) { continue }
     if pieces.last() is some(previous) and @is_reflection(piece, previous) { continue }
     pieces.push(piece)
   }
 
-  pieces
+  // With no real length of backscatter to compare them with, short pieces could be anything.
+  if pieces.any(piece => piece.span.size() >= 2 * @signal.width) { pieces } else { [] }
 }
 
 // A receiver takes a while to recover from a reflection, and the trace falls steeply meanwhile.
-fn Fitter.is_tail(self, points: Moments) -> Bool {
-  own = points.line()
-  @usual.slope - own.slope > max(@max_excess, 3.0 * own.slope_variance.sqrt())
+fn Fitter.is_tail(self, piece: Piece) -> Bool {
+  own = piece.points.line()
+  by_noise = min(3.0 * own.slope_variance.sqrt(), max_noise_fall_db / F64(piece.span.size()))
+  @usual.slope - own.slope > max(@max_excess, by_noise)
 }
 
 // The flat top of a reflection is short, and far from the backscatter's level.

@@ -6,8 +6,9 @@ data Found { from_m: F64, to_m: F64, db_per_km: F64 }
 
 fn sections_of(cable: Cable, instrument: Instrument = Instrument {}) -> List<Found> {
   signal = Signal(record(cable, instrument).trace())
-  lit = lit_spans(signal, find_floor(signal))
-  noise = measure_noise(signal, lit) else panic("no noise")
+  floor = find_floor(signal)
+  lit = lit_spans(signal, floor)
+  noise = measure_noise(signal, floor, lit) else panic("no noise")
   usual = measure_slope(signal, lit) else panic("no slope")
   find_sections(signal, lit, noise, usual, 0.05).map(section => Found {
     from_m: F64(section.span.from) * instrument.sample_m,

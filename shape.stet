@@ -7,7 +7,7 @@ import ./event { Kind }
 import ./floor { Span }
 import ./line { Line }
 import ./noise { Noise }
-import ./trace { Signal, to_level, to_power }
+import ./trace { Signal, share_per_db, to_level, to_power }
 
 // Its start counts samples, and its height is a spike's dB above the backscatter.
 pub data Shape { kind: Kind, start: F64, height_db: F64? }
@@ -22,9 +22,6 @@ const ramp_tolerance = 0.08
 
 // A tail may stray from leveling off by this share of its power.
 const tail_tolerance = 0.05
-
-// A change of 1 dB is this much in the power's natural logarithm.
-const share_per_db = 0.46
 
 pub data Gap {
   signal: read Signal,

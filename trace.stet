@@ -21,6 +21,8 @@ pub type Flaw =
   | too_short
   // The sample at this index is NaN, or is above 200 dB.
   | bad_level(Size)
+  // The levels are so wild that a measurement came to over a million dB.
+  | not_a_fiber
 
 // Light covers this many millimeters of vacuum in a nanosecond.
 const light_speed = 299.792458
@@ -69,7 +71,8 @@ pub fn Signal.new(trace: Trace) -> Signal fails Flaw {
     fail :bad_level(index)
   }
 
-  levels = trace.levels_db.map(db => max(db, -max_level_db))
+  var levels = trace.levels_db.map(db => max(db, -max_level_db))
+  raise_blanks(edit levels)
   var sums = List.filled(levels.size + 1, 0.0)
   for i, db in levels { sums[i + 1] = sums[i] + db }
 
@@ -77,6 +80,24 @@ pub fn Signal.new(trace: Trace) -> Signal fails Flaw {
   mm_per_sample = interval * light_speed / trace.group_index / 2.0
   top = levels.max() else fail :too_short
   Signal { levels, sums, top, mm_per_sample, pulse_width_ns: trace.pulse_width_ns, pulse, width }
+}
+
+// Some instruments show any weak sample as one very low level. That would pass for a floor far
+// below the real noise, and the fade into it for a cliff. The sign is a trace that keeps flickering
+// out of its lowest level, which is then raised to the next lowest.
+fn raise_blanks(edit levels: [F64]) {
+  blank = levels.min() else return
+  var flickers = 0, next_lowest = max_level_db
+  for i in 1..levels.size {
+    if levels[i] == blank { continue }
+    if levels[i - 1] == blank and i > 1 { flickers += 1 }
+    next_lowest = min(next_lowest, levels[i])
+  }
+
+  if flickers < 2 { return }
+  for edit level in levels {
+    if level == blank { level = next_lowest }
+  }
 }
 
 pub fn Signal.size(self) -> Size { @levels.size }
@@ -102,6 +123,9 @@ pub fn Signal.level_around(self, at: Size) -> F64 {
 // Converts an attenuation in dB per km to dB per sample.
 pub fn Signal.per_sample(self, db_per_km: F64) -> F64 { db_per_km * @mm_per_sample / 1e6 }
 
-pub fn to_power(level_db: F64) -> F64 { (level_db * (F64.ln(10.0) / 5.0)).exp() }
+// A small change of level changes the power by this share for each dB.
+pub const share_per_db = F64.ln(10.0) / 5.0
+
+pub fn to_power(level_db: F64) -> F64 { (level_db * share_per_db).exp() }
 
 pub fn to_level(power: F64) -> F64 { 5.0 * power.log10() }

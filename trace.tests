@@ -27,6 +27,11 @@ test "the logarithm of no light is accepted" {
   expect Signal(plain_trace(levels)).levels[7] == -200.0
 }
 
+test "samples that the instrument blanked are raised to the weakest that it showed" {
+  levels = List.filled_by(80, i => if i > 60 and i % 4 > 0 { -65.0 } else { -F64(i) / 10.0 })
+  expect Signal(plain_trace(levels)).levels.min() == -7.6
+}
+
 test "settings that no instrument has are refused" {
   levels = List.filled(80, 0.0)
   good = plain_trace(levels)

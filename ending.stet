@@ -1,0 +1,81 @@
+// Decides whether the fiber ends after its last section, or the trace just runs out of range.
+//
+// A fade must never pass for an end, so an end needs three things: the backscatter is well above
+// the floor, it goes abruptly, and nothing is left of it.
+
+import ./line { Line }
+import ./stats
+import ./trace { Signal, to_power }
+
+// An end is a fall of at least this much before the floor hides the trace. The floor is itself some
+// dB above the noise, so that's far more than a joint or a two-way splitter loses.
+pub const min_end_drop_mdb = 5000
+
+// A sudden fall of this much is worth reporting, even if it's too little to be called an end.
+pub const min_sudden_drop_db = 2.0
+
+// Returns the first sample from `from` on where the trace has reached the floor.
+pub fn find_dark(signal: Signal, floor: F64, from: Size) -> Size? {
+  for at in from..signal.size() {
+    if signal.level_around(at) <= floor { return at }
+  }
+
+  none
+}
+
+// A reflection this high may have a tail that hides how abruptly the backscatter went.
+pub const min_blinding_height_db = 3.0
+
+// Tests whether the trace is far below the backscatter, or dark, soon after it was last bright.
+// Damaged fiber may fade steeply, but not like that.
+pub fn has_cliff(signal: Signal, floor: F64, backscatter: Line, bright: Size) -> Bool {
+  after = signal.mean(bright + signal.width, bright + 2 * signal.width)
+  after <= max(backscatter.at(F64(bright)) - 3.0 * half_power_db, floor)
+}
+
+const half_power_db = 1.5
+
+// Returns where the trace last has half of the backscatter's power. Until then, a reflection and
+// its tail could be hiding more fiber.
+pub fn last_bright(signal: Signal, backscatter: Line, from: Size, to: Size) -> Size {
+  for at in reverse from..to {
+    if signal.level_around(at) > backscatter.at(F64(at)) - half_power_db { return at }
+  }
+
+  from
+}
+
+// Tests that there's only noise from `dark` on. Backscatter that's too weak to fit a line to still
+// shows, by being brighter near there than at the far end of the trace.
+pub fn stays_dark(signal: Signal, floor: F64, dark: Size, slope: F64) -> Bool {
+  width = signal.width
+  from = dark + width
+  cells = (signal.size() - from) / width
+
+  // Each side is as long as the fiber takes to lose 1 dB.
+  count = min(cells / 2, (1.0 / (slope.abs() * F64(width))).to_int_clamped(8, 1 << 48))
+  if count < 1 { return false }
+  near = mean_powers(signal, from, count)
+  far = mean_powers(signal, signal.size() - count * width, count)
+
+  // Medians pass over the last of a tail, and over a reflection's echoes.
+  noise = stats.median(far) else panic("there's a cell")
+  spread = stats.spread(far, noise) else panic("there's a cell")
+  brightness = stats.median(near) else panic("there's a cell")
+
+  // A few cells can't show their own spread, and a clamped floor has none, but the floor's height
+  // also says how large the noise is.
+  error = max(1.8 * spread, 0.15 * to_power(floor)) / F64(count).sqrt()
+  brightness - noise <= max(5.0 * error, 0.03 * to_power(floor))
+}
+
+fn mean_powers(signal: Signal, from: Int, count: Size) -> List<F64> {
+  cells = signal.window(from, signal.size()).chunks(signal.width)
+  var means = List<F64>()
+  for cell in cells {
+    if means.size == count { break }
+    means.push(cell.sum(to_power) / F64(cell.size))
+  }
+
+  means
+}
