@@ -52,16 +52,19 @@ pub fn stays_dark(signal: Signal, floor: F64, dark: Size, slope: F64) -> Bool {
   from = dark + width
   cells = (signal.size() - from) / width
 
-  // Each side is as long as the fiber takes to lose 1 dB.
+  // What's near is as long as the fiber takes to lose 1 dB.
   count = min(cells / 2, (1.0 / (slope.abs() * F64(width))).to_int_clamped(8, 1 << 48))
   if count < 1 { return false }
   near = mean_powers(signal, from, count)
-  far = mean_powers(signal, signal.size() - count * width, count)
+  far_count = max(count, cells / 3)
+  far = mean_powers(signal, signal.size() - far_count * width, far_count)
 
   // Medians pass over the last of a tail, and over a reflection's echoes.
   noise = stats.median(far) else panic("there's a cell")
-  spread = stats.spread(far, noise) else panic("there's a cell")
   brightness = stats.median(near) else panic("there's a cell")
+
+  // Noise that's cut off at zero is lopsided, so its spread is measured upward.
+  spread = (stats.percentile(far, 84) else panic("there's a cell")) - noise
 
   // A few cells can't show their own spread, and a clamped floor has none, but the floor's height
   // also says how large the noise is.

@@ -35,18 +35,11 @@ pub fn find_floor(signal: Signal) -> Floor {
   size = min(max(least, (past_launch.size - lowest) / 2), signal.size() / 2)
   tail = signal.window(signal.size() - size, signal.size())
 
-  noise = noise_in(tail, signal.width / 2)
+  is_clamped = is_clamp(past_launch, lowest, tail)
+  noise = noise_in(tail, signal.width / 2, is_clamped)
   rough = to_level(min_signal_to_noise * noise)
-  flat = if is_clamp(past_launch, lowest, tail) {
-    past_launch[lowest]
-  } else {
-    flat_level_at_end(signal)
-  }
-
-  Floor {
-    level: if flat is some(level) { max(rough, level + flat_margin_db) } else { rough },
-    noise,
-  }
+  flat = if is_clamped { some(past_launch[lowest]) } else { flat_level_at_end(signal) }
+  Floor { level: if flat is some(db) { max(rough, db + flat_margin_db) } else { rough }, noise }
 }
 
 // Tests whether the trace jumps to its lowest level and mostly stays there. Very quiet fiber can
@@ -76,14 +69,16 @@ pub fn lit_spans(signal: Signal, floor: Floor) -> List<Span> {
 
 // The receiver adds the same noise everywhere, so the end of the trace gives a limit on it even if
 // there's still fiber there.
-fn noise_in(tail: [F64], lag: Size) -> F64 {
+fn noise_in(tail: [F64], lag: Size, is_clamped: Bool) -> F64 {
   powers = tail.map(to_power)
   var bends = List<F64>()
   for i in 0..powers.size - 2 * lag {
-    bends.push(stats.bend(powers[i], powers[i + lag], powers[i + 2 * lag]))
+    bends.push(stats.bend(powers[i], powers[i + lag], powers[i + 2 * lag]).abs())
   }
 
-  stats.spread(bends, 0.0) else panic("a trace covers eight pulses")
+  // A clamp can flatten half of the bends. 80% of normal values are within 1.28 deviations.
+  (percent, deviations) = if is_clamped { (80, 1.28) } else { (50, 0.6745) }
+  (stats.percentile(bends, percent) else panic("a trace covers eight pulses")) / deviations
 }
 
 // Returns the level at the end of the trace, if it's surely too flat to be fiber. It looks further
@@ -99,7 +94,9 @@ fn flat_level_at_end(signal: Signal) -> F64? {
 
     (slope, error) = trend(cells)
     if slope.abs() + 4.0 * error < limit { return stats.median(cells) }
-    if slope.abs() - 4.0 * error > limit / 2.0 { return none }
+
+    // A few noisy cells can line up by chance, so it takes more of them to rule a floor out.
+    if count >= 32 and slope.abs() - 6.0 * error > limit / 2.0 { return none }
     count *= 2
   }
 

@@ -12,6 +12,20 @@ test "the light stops at the fiber's end, however the noise is shown" {
   expect 8000.0 <= lit_m(Cable { length_m: 8000.0 }, instrument) <= 8100.0
 }
 
+test "an offset is found even if its last few pulses happen to slope" {
+  instrument = Instrument {
+    range_m: 60_000.0,
+    sample_m: 25.0,
+    pulse_m: 237.0,
+    noise_db: -35.0,
+    smoothing: 0.92,
+    display: :offset,
+    seed: 831_549,
+  }
+
+  expect lit_m(Cable { length_m: 35_000.0 }, instrument) < 36_000.0
+}
+
 test "a trace that stops on good fiber is lit to its last sample" {
   instrument = Instrument { noise_db: each(-12.0, -99.0), speckle_db: each(0.0, 0.03) }
   expect lit_m(Cable { length_m: 50_000.0, db_per_km: 0.18 }, instrument) == 12_000.0

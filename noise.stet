@@ -7,7 +7,7 @@ import ./trace { Signal, share_per_db, to_power }
 
 // The noise has a part that's constant in dB, from the glass, and a part that's constant in power,
 // from the receiver.
-pub type Noise { glass_db: F64, receiver: F64 }
+pub type Noise { glass_db: F64, receiver: F64, most_db: F64 }
 
 // The slope that fiber is expected to have, in dB per sample, and how far it may stray.
 pub data UsualSlope { slope: F64, variance: F64 }
@@ -18,7 +18,7 @@ pub data UsualSlope { slope: F64, variance: F64 }
 pub fn Noise.at(self, level_db: F64) -> F64 {
   // Each part was measured with some of the other in it, so adding variances would count it twice.
   both = (@glass_db.powi(4) + (@receiver / to_power(level_db)).powi(4)).sqrt().sqrt()
-  both.clamp(precision_db, useless_db)
+  both.clamp(precision_db, @most_db)
 }
 
 // Returns none if too little of the trace is lit to tell.
@@ -30,19 +30,21 @@ pub fn measure_noise(signal: Signal, floor: Floor, lit: [Span]) -> Noise? {
   plain = Noise {
     glass_db: try quiet_spread(brightest.map(p => p.bend)),
     receiver: try quiet_spread(dimmest.map(p => p.bend * to_power(p.level))),
+    most_db: max_sample_noise_db * F64(signal.width).sqrt(),
   }
 
-  glass_db = plain.glass_db * plain.sharing(brightest, long.last_items(long.size / 2))
+  bright_db = plain.glass_db * plain.sharing(brightest, long.last_items(long.size / 2))
+  glass_db = min(bright_db, plain.most_db / 3.0)
   sharing = plain.sharing(short.first_items(short.size / 2), long.first_items(long.size / 2))
   if floor.noise == 0.0 {
-    return Noise { glass_db, receiver: plain.receiver * sharing }
+    return Noise { ..plain, glass_db, receiver: plain.receiver * sharing }
   }
 
   // The floor shows the receiver's noise directly, though not how far its samples share it. That
   // matters where the fiber ends so high that only the glass's noise can be seen.
   least = floor.noise / share_per_db
   most = to_power(floor.level) * F64(signal.width).sqrt()
-  Noise { glass_db, receiver: min(max(plain.receiver, least) * sharing, most) }
+  Noise { ..plain, glass_db, receiver: min(max(plain.receiver, least) * sharing, most) }
 }
 
 // Returns enough of the first probes to measure, keeping them near one level if it can.
@@ -62,8 +64,9 @@ fn Noise.sharing(self, short: [Probe], long: [Probe]) -> F64 {
   if over_whole > over_half { min(over_whole / over_half, max_growth).pow(1.5) } else { 1.0 }
 }
 
-// A sample that's any noisier than this says no less, and its weight mustn't round to 0.
-const useless_db = 100.0
+// A sample above the floor is never noisier than this. Where events leave little plain fiber to
+// measure, they would otherwise pass for noise, and hide themselves.
+const max_sample_noise_db = 0.6
 
 const max_growth = 2.2
 
@@ -110,9 +113,13 @@ fn quiet_spread(values: [F64]) -> F64? {
 const fiber_variation = 0.25
 const min_variation_db_per_km = 0.04
 
+// Sound fiber never rises, or falls faster than this. A median that does is of crowded events.
+const max_usual_db_per_km = 5.0
+
 // Takes the median slope of windows that are just long enough to show it through the noise.
 pub fn measure_slope(signal: Signal, lit: [Span]) -> UsualSlope? {
   least = signal.per_sample(min_variation_db_per_km)
+  steepest = signal.per_sample(max_usual_db_per_km)
   var usual: UsualSlope? = none, length: Size = signal.width / 2
   while length <= signal.size() {
     slopes = probe(signal, lit, length).map(p => p.slope)
@@ -122,8 +129,9 @@ pub fn measure_slope(signal: Signal, lit: [Span]) -> UsualSlope? {
     // The windows overlap, so the median's error is larger than their number suggests.
     rounding = precision_db / F64(length)
     error = max(2.0 * (try stats.spread(slopes, slope)) / F64(slopes.size).sqrt(), rounding)
-    variation = max(slope.abs() * fiber_variation, least)
-    usual = UsualSlope { slope, variance: variation.powi(2) + error.powi(2) }
+    likely = slope.clamp(-steepest, 0.0)
+    variation = max(likely.abs() * fiber_variation, least)
+    usual = UsualSlope { slope: likely, variance: variation.powi(2) + min(error, steepest).powi(2) }
     if error < least { break }
     length *= 2
   }

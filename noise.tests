@@ -25,6 +25,13 @@ test "noise that ten samples share counts for about the root of ten times as muc
   expect 0.05 < noise.at(-2.0) < 0.085
 }
 
+test "the usual slope is one that fiber can have, even where reflections are all there is" {
+  joints =
+    List.filled_by(9, i => Joint { at_m: 90.0 * F64(i), loss_db: 0.5, reflectance_db: -30.0 })
+  (_, db_per_km) = measure(Cable { length_m: 800.0, joints }, Instrument { tail: 0.3 })
+  expect 0.0 <= db_per_km <= 5.001
+}
+
 test "splices and connectors count as neither noise nor slope" {
   joints = List.filled_by(20, i => Joint {
     at_m: 500.0 * F64(i + 1),

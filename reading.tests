@@ -1,3 +1,4 @@
+import random
 import ./bench { Cable, Display, Instrument, Joint, record }
 
 fn read(cable: Cable, instrument: Instrument = Instrument {}) -> List<Event> {
@@ -51,6 +52,13 @@ test "a connector that saturates the receiver is still one reflection" {
   expect found.kind == :reflection and is_at(found, 3001) and (found.loss_mdb - 400).abs() <= 10
 }
 
+test "the last of a strong reflection's tail takes none of its loss" {
+  instrument = Instrument { sample_m: 25.0, pulse_m: 162.4, speckle_db: 0.007, tail: 0.2 }
+  joints = [connector(5013.0 + 25.0 * F64(each(0..20)), -20.0)]
+  [found] = read_joints(joints, Instrument { ..instrument, noise_db: -35.0 }) else panic("not one")
+  expect (found.loss_mdb - 400).abs() <= 20
+}
+
 test "a step below the threshold, or a change of slope, is no event" {
   expect read_joints([splice(3000.0, 0.03)]).is_empty()
   expect read_joints([Joint { at_m: 3000.0, loss_db: 0.0, then_db_per_km: each(0.2, 0.9) }]) == []
@@ -86,6 +94,15 @@ test "events four pulses apart are measured apart" {
   [near, far] = read_joints([first, splice(3161.0, 0.2)]) else panic("not two")
   expect is_at(near, 3001) and (near.loss_mdb - 400).abs() <= 20
   expect is_at(far, 3161) and (far.loss_mdb - 200).abs() <= 20
+}
+
+test "a splice's ramp isn't taken for a short, steep section, wherever the windows fall" {
+  instrument = Instrument { sample_m: 25.0, pulse_m: 123.7, noise_db: -35.0 }
+  [found] = read_joints([splice(5013.0 + 25.0 * F64(each(0..20)), 0.37)], instrument) else {
+    panic("not one")
+  }
+
+  expect found.kind == :splice and (found.loss_mdb - 370).abs() <= 10
 }
 
 test "a long row of equal splices isn't taken for a steeper fiber" {
@@ -162,4 +179,112 @@ test "a trace of nothing but noise is out of range from the start" {
   instrument = Instrument { display: each(Display.all), smoothing: each(0.0, 1.0) }
   [last] = read(Cable { length_m: 0.0 }, instrument) else panic("not one")
   expect last.kind == :out_of_range and last.distance_mm == 0
+}
+
+test "saturated reflections over weak backscatter aren't fiber that ends" {
+  joints = [connector(50.2, -44.0), connector(64.8, -26.0), connector(76.9, -37.0)]
+  instrument = Instrument {
+    range_m: 120.0,
+    sample_m: 0.2,
+    pulse_m: 1.0,
+    noise_db: -5.5,
+    saturation_db: 5.0,
+    tail: 0.5,
+    smoothing: 0.3,
+    display: :clamped,
+    seed: each(1..20),
+  }
+
+  expect read(Cable { length_m: 240.0, joints }, instrument).last()?.kind == :out_of_range
+}
+
+test "lopsided noise after an end isn't taken for weak light" {
+  instrument = Instrument {
+    ..long_haul,
+    noise_db: -35.0,
+    smoothing: 1.0,
+    display: :positive,
+    seed: each(1..40),
+  }
+
+  expect read(Cable { length_m: 45_000.0 }, instrument).last()?.kind == :end
+}
+
+test "connectors that crowd the only lit stretch aren't taken for noise, or for an end" {
+  joints = [
+    Joint { at_m: 1272.0, loss_db: 0.94, reflectance_db: -22.0 },
+    Joint { at_m: 1989.0, loss_db: 2.05, reflectance_db: -27.0 },
+  ]
+
+  instrument = Instrument {
+    ..long_haul,
+    noise_db: -4.64,
+    smoothing: 0.97,
+    display: :positive,
+    seed: each(1..20),
+  }
+
+  expect read(Cable { length_m: 100_000.0, joints }, instrument).last()?.kind == :out_of_range
+}
+
+// Any of the ways that an instrument may be built and set up, for 60 km of fiber.
+fn random_instrument(edit rng: random.Rng, noise_db: F64) -> Instrument {
+  Instrument {
+    range_m: 60_000.0,
+    sample_m: 25.0,
+    pulse_m: 25.0 + 225.0 * rng.float(),
+    noise_db,
+    speckle_db: 0.01 * rng.float(),
+    saturation_db: 5.0 + 20.0 * rng.float(),
+    tail: 0.02 + 0.2 * rng.float(),
+    smoothing: rng.float(),
+    display: Display.all[rng.below(Display.all.size)],
+    seed: rng.below(1_000_000),
+  }
+}
+
+fn random_joint(edit rng: random.Rng, at_m: F64, most_db: F64) -> Joint {
+  Joint {
+    at_m,
+    loss_db: 0.2 + (most_db - 0.2) * rng.float(),
+    reflectance_db: if rng.chance(0.4) { -45.0 + 25.0 * rng.float() } else { none },
+  }
+}
+
+test "no fade is taken for an end, wherever its joints lie" (seed: u32) {
+  set_time_limit(120s)
+  var rng = random.new(seed)
+  places = List.filled_by(rng.below(8), _ => 60_000.0 * rng.float()).sorted_by(at_m => at_m)
+  joints = places.map(at_m => random_joint(edit rng, at_m, 1.5))
+  noise_db = -20.0 * rng.float()
+  found = read(Cable { length_m: 100_000.0, joints }, random_instrument(edit rng, noise_db))
+  expect found.last()?.kind == :out_of_range
+}
+
+test "every joint and the end are found, and nothing else, well above the noise" (seed: u32) {
+  set_time_limit(120s)
+  var rng = random.new(seed)
+  joints = List.filled_by(rng.below(6), i => {
+    at_m = 4000.0 + 6000.0 * F64(i) + 2000.0 * rng.float()
+    random_joint(edit rng, at_m, 1.0)
+  })
+
+  cable = Cable {
+    length_m: 35_000.0 + 15_000.0 * rng.float(),
+    joints,
+    db_per_km: 0.2,
+    end_reflectance_db: if rng.chance(0.5) { -14.0 } else { none },
+  }
+
+  instrument = random_instrument(edit rng, -35.0)
+  found = read(cable, instrument)
+  resolution_m = max(instrument.pulse_m, 100.0)
+  expect found.size == joints.size + 1
+  for i, joint in joints {
+    expect (F64(found[i].distance_mm) / 1000.0 - joint.at_m).abs() <= resolution_m
+    expect (F64(found[i].loss_mdb) / 1000.0 - joint.loss_db).abs() <= 0.05
+  }
+
+  end = found[joints.size]
+  expect end.kind == :end and (F64(end.distance_mm) / 1000.0 - cable.length_m).abs() <= resolution_m
 }

@@ -36,7 +36,7 @@ type Fitter {
   weights: List<F64>,
   usual: UsualSlope,
   max_excess: F64,
-  min_step_db: F64,
+  min_loss_db: F64,
 }
 
 // Returns the sections in order. It doesn't look for steps that are far below `min_loss_db`.
@@ -55,7 +55,7 @@ pub fn find_sections(
       signal.per_sample(max_excess_db_per_km),
       max_excess_db_per_pulse / F64(signal.width),
     ),
-    min_step_db: min_loss_db / 4.0,
+    min_loss_db,
   }
 
   // The first pulse length shows only the instrument's own connector.
@@ -136,7 +136,7 @@ fn Fitter.best_split(self, from: Int, to: Int) -> Size? {
 // Real fiber wavers a little, and a quiet trace shows that clearly. It's not worth a cut.
 fn Fitter.is_worth_cutting(self, left: Moments, right: Moments, whole: Moments, x: F64) -> Bool {
   level = @line(left).at(x)
-  max((level - @line(right).at(x)).abs(), (level - @line(whole).at(x)).abs()) >= @min_step_db
+  max((level - @line(right).at(x)).abs(), (level - @line(whole).at(x)).abs()) >= @min_loss_db / 4.0
 }
 
 // Returns how much lower the chi-squared is with a line for each side than with one for both.
@@ -154,7 +154,10 @@ fn Fitter.tilt(self, points: Moments) -> Tilt {
   pull = points.xy - @usual.slope * points.xx
   variance = 1.0 / (points.xx + 1.0 / @usual.variance)
   drawn = Tilt { excess: pull * variance, variance, gain: pull * pull * variance }
-  if pull.abs() >= @max_excess * points.xx { return drawn }
+
+  // A slope of its own mustn't let a line follow the ramp of a splice.
+  length = (12.0 * points.xx / points.weight).sqrt()
+  if length < 3.0 * F64(@signal.width) or pull.abs() >= @max_excess * points.xx { return drawn }
 
   excess = pull / points.xx
   own = Tilt { excess, variance: 1.0 / points.xx, gain: pull * excess - own_slope_cost }
@@ -179,8 +182,8 @@ fn Fitter.keep_fiber(self, spans: [Span]) -> List<Piece> {
     var points = Moments {}
     @add(edit points, span.from, span.to)
     piece = Piece { span, points }
-    is_saturated = @signal.window(span.from, span.to).all(level => level == @signal.top)
-    if is_saturated or @is_tail(piece) { continue }
+    saturated = @signal.window(span.from, span.to).count(level => level == @signal.top)
+    if saturated > span.size() / 4 or @is_tail(piece) { continue }
     if pieces.last() is some(previous) and @is_reflection(piece, previous) { continue }
     pieces.push(piece)
   }
@@ -207,6 +210,7 @@ fn Fitter.is_reflection(self, piece: Piece, previous: Piece) -> Bool {
 fn Fitter.join_needless_cuts(self, pieces: [Piece]) -> List<Section> {
   var kept = List<Piece>()
   for piece in pieces {
+    if kept.last() is some(previous) and @is_stub(previous, piece) { _ = kept.pop() }
     if edit kept.last() is some(previous) and @join(previous, piece) is some(joined) {
       previous = joined
     } else {
@@ -215,6 +219,17 @@ fn Fitter.join_needless_cuts(self, pieces: [Piece]) -> List<Section> {
   }
 
   kept.map(piece => Section { span: piece.span, line: @line(piece.points) })
+}
+
+// A short piece that's nearly level with the next is likely the last of a tail. Kept, it would take
+// a share of the loss that's too small to be reported by itself.
+fn Fitter.is_stub(self, piece: Piece, next: Piece) -> Bool {
+  after = @line(next.points)
+  step = piece.points.y - after.at(piece.points.x)
+  variance = 1.0 / piece.points.weight + after.variance_at(piece.points.x)
+  piece.span.size() < 2 * @signal.width
+    and piece.span.size() < next.span.size()
+    and (step.abs() < @min_loss_db or step * step < min_gain * variance)
 }
 
 // Returns one piece for both, if neither they nor the gap between them leave one line.
