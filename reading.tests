@@ -227,6 +227,26 @@ test "connectors that crowd the only lit stretch aren't taken for noise, or for 
   expect read(Cable { length_m: 100_000.0, joints }, instrument).last()?.kind == :out_of_range
 }
 
+test "a run of overlapping reflections at the launch isn't fiber that ends" {
+  joints = [
+    Joint { at_m: 159.0, loss_db: 1.59, reflectance_db: -39.0 },
+    Joint { at_m: 288.0, loss_db: 1.5, reflectance_db: -33.0 },
+    Joint { at_m: 515.0, loss_db: 0.27, reflectance_db: -26.0 },
+  ]
+
+  instrument = Instrument {
+    sample_m: 25.0,
+    pulse_m: 121.0,
+    noise_db: -6.4,
+    saturation_db: 9.0,
+    tail: each(0.05, 0.1, 0.2),
+    display: :blanked,
+    seed: each(1..10),
+  }
+
+  expect read(Cable { length_m: 100_000.0, joints }, instrument).last()?.kind == :out_of_range
+}
+
 // Any of the ways that an instrument may be built and set up, for 60 km of fiber.
 fn random_instrument(edit rng: random.Rng, noise_db: F64) -> Instrument {
   Instrument {

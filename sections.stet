@@ -189,7 +189,7 @@ fn Fitter.keep_fiber(self, spans: [Span]) -> List<Piece> {
   }
 
   // With no real length of backscatter to compare them with, short pieces could be anything.
-  if pieces.any(piece => piece.span.size() >= 2 * @signal.width) { pieces } else { [] }
+  if pieces.any(piece => piece.span.size() >= 4 * @signal.width) { pieces } else { [] }
 }
 
 // A receiver takes a while to recover from a reflection, and the trace falls steeply meanwhile.
