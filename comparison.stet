@@ -1,0 +1,129 @@
+// Says how each event has changed since the baseline.
+
+import ./event { Event, Millidecibels, add_losses }
+import ./matching { host, match_all, partner }
+import ./settings { Settings }
+import ./verdict { Verdict, judge }
+
+pub type Change =
+  // There's no baseline here, or a loss that can't be measured in one of the traces.
+  | not_compared
+  | same
+  | worse
+  | better
+  | new
+  // The baseline saw this as part of a group. Its loss is compared on the row that has that match.
+  | regrouped
+
+// An event of the baseline. Its index is its row in the table for the baseline alone.
+pub data Match { index: Size, event: Event }
+
+pub data Row {
+  event: Event,
+  change: Change,
+  baseline: Match?,
+  // How much more is lost here than in the baseline, or 0 if that isn't known.
+  added_loss_mdb: Millidecibels,
+}
+
+// The missing events are those of the baseline that this trace passes without seeing.
+pub data Comparison { rows: List<Row>, verdict: Verdict, missing_count: Size }
+
+// A change is real if it's this many times the error of the losses.
+const change_significance = 4
+
+// Each list ends with its trace's last event. With no baseline, that one is empty.
+pub fn compare(events: [Event], baseline: [Event], settings: Settings) -> Comparison {
+  require not events.is_empty()
+
+  now = Side(events, baseline)
+  before = Side(baseline, events)
+  var rows = List.filled_by(events.size, i => {
+    if now.partners[i] is some(j) {
+      matched_row(
+        events[i],
+        now.losses[i],
+        Match { index: j, event: baseline[j] },
+        before.losses[j],
+        settings,
+      )
+    } else {
+      Row {
+        event: events[i],
+        change: unmatched_change(now.is_regrouped[i], events[i], baseline),
+        baseline: none,
+        added_loss_mdb: 0,
+      }
+    }
+  })
+
+  last = events.size - 1
+  known_loss = if now.partners[last] is some(j) { before.losses[j].mdb } else { 0 }
+  verdict = judge(events[last], baseline.last(), known_loss)
+  if verdict == :out_of_range { rows[last].event.kind = :out_of_range }
+
+  var missing_count: Size = 0
+  for j, event in baseline {
+    is_gone = before.partners[j] is none and not before.is_regrouped[j]
+    if is_gone and is_in_view(event, events) { missing_count += 1 }
+  }
+
+  Comparison { rows, verdict, missing_count }
+}
+
+data Loss { mdb: Millidecibels, error_mdb: Millidecibels }
+
+// How one trace's events stand to the other's. An event's loss here includes that of its neighbors,
+// if the other trace saw them all as one.
+type Side { partners: List<Size?>, losses: List<Loss>, is_regrouped: List<Bool> }
+
+fn Side.new(events: [Event], others: [Event]) -> Side {
+  partners = match_all(events, others)
+  var losses = events.map(e => Loss { mdb: e.loss_mdb, error_mdb: e.loss_error_mdb })
+  var is_regrouped = List.filled(events.size, false)
+  for i, member in events {
+    if partners[i] is not none or member.kind.is_final() { continue }
+    group = host(member, others) else continue
+    leader = partner(others, group, events) else continue
+    is_regrouped[i] = true
+    losses[leader] = Loss {
+      mdb: add_losses(losses[leader].mdb, member.loss_mdb),
+      error_mdb: add_losses(losses[leader].error_mdb, member.loss_error_mdb),
+    }
+  }
+
+  Side { partners, losses, is_regrouped }
+}
+
+fn matched_row(event: Event, now: Loss, earlier: Match, before: Loss, settings: Settings) -> Row {
+  added = add_losses(now.mdb, -before.mdb)
+  error = add_losses(now.error_mdb, before.error_mdb)
+  is_real = added.abs() >= settings.min_change_mdb and added.abs() / change_significance >= error
+
+  // The loss where a trace stops is only the least that it could be.
+  is_cut_off = event.kind.is_final()
+  was_cut_off = earlier.event.kind.is_final()
+  change: Change = if is_real and added > 0 and not was_cut_off {
+    :worse
+  } else if is_real and added < 0 and not is_cut_off {
+    :better
+  } else if (event.kind == :end and earlier.event.kind == :end) or not (is_cut_off or was_cut_off) {
+    :same
+  } else {
+    :not_compared
+  }
+
+  is_known = change != :not_compared and not (is_cut_off and was_cut_off)
+  Row { event, change, baseline: earlier, added_loss_mdb: if is_known { added } else { 0 } }
+}
+
+fn unmatched_change(is_regrouped: Bool, event: Event, baseline: [Event]) -> Change {
+  if is_regrouped { :regrouped } else if is_in_view(event, baseline) { :new } else { :not_compared }
+}
+
+// Tests whether the other trace reaches far enough to have seen an event. The place where a trace
+// merely fades isn't something that another could see.
+fn is_in_view(event: Event, others: [Event]) -> Bool {
+  is_fade = event.kind == :out_of_range and event.loss_mdb == 0
+  not is_fade and others.last() is some(last) and event.distance_mm < last.distance_mm
+}

@@ -1,0 +1,90 @@
+import ./event { Kind, event_at, events_of }
+
+// Compares two traces, whose pulse of 10 m places events to within 5 m.
+fn compared(now: List<Event>, before: List<Event>) -> Comparison {
+  compare(placed(now), placed(before), Settings {})
+}
+
+fn placed(found: List<Event>) -> List<Event> {
+  events_of(found.map(e => Event { ..e, distance_error_mm: 5000 })).list
+}
+
+fn end_at(meters: Int) -> Event { event_at(meters, 9000, :end) }
+
+fn fade_at(meters: Int) -> Event { event_at(meters, 0, :out_of_range) }
+
+fn Comparison.changes(self) -> List<Change> { @rows.map(row => row.change) }
+
+test "each event is the same, worse, better or new, and those that went are counted" {
+  before = [event_at(100), event_at(200), event_at(300, 500), event_at(500), end_at(900)]
+  now = [event_at(102, 199), event_at(200, 200), event_at(300), event_at(400), end_at(900)]
+  found = compared(now, before)
+  expect found.changes() == [:same, :worse, :better, :new, :same]
+  expect found.rows.map(row => Int(row.added_loss_mdb)) == [99, 100, -400, 0, 0]
+  expect found.rows.map(row => row.baseline?.index else -1) == [0, 1, 2, -1, 4]
+  expect found.verdict == :same_end and found.missing_count == 1
+}
+
+test "a change that the noise could explain is no change" {
+  noisy = Event { ..event_at(100, 290), loss_error_mdb: 50 }
+  expect compared([noisy, end_at(900)], [event_at(100), end_at(900)]).changes() == [:same, :same]
+}
+
+test "a group is compared with all of the members that the other trace could separate" {
+  group = Event { ..event_at(100, 700, :group), clear_at_mm: 140_000 }
+  members = [event_at(100, 300), event_at(125, 400), end_at(900)]
+  merged = compared([group, end_at(900)], members)
+  expect merged.changes() == [:same, :same] and merged.missing_count == 0
+  expect compared(members, [group, end_at(900)]).changes() == [:same, :regrouped, :same]
+}
+
+test "a cut is a break, and what lies beyond it isn't missing" {
+  found = compared([event_at(100), end_at(400)], [event_at(100), event_at(700), end_at(900)])
+  expect found.verdict == :broken and found.changes() == [:same, :new] and found.missing_count == 0
+}
+
+test "a cut at a splice is a break, and is matched with that splice" {
+  found = compared([end_at(700)], [event_at(700), end_at(900)])
+  expect found.verdict == :broken and found.changes() == [:worse]
+  expect found.rows[0].baseline?.index == 0
+}
+
+test "light that's lost at a known splitter is out of range" {
+  found = compared([end_at(700)], [event_at(700, 10_000), end_at(900)])
+  expect found.verdict == :out_of_range and found.rows[0].event.kind == :out_of_range
+  expect found.changes() == [:not_compared]
+}
+
+test "a fade is out of range, however far short of the baseline it falls" {
+  found = compared([fade_at(each(0, 400, 700, 900))], [event_at(700), end_at(900)])
+  expect found.verdict == :out_of_range and found.changes() == [:not_compared]
+}
+
+test "a sudden loss that takes a trace out of range is new" {
+  found = compared([event_at(400, 3000, :out_of_range)], [end_at(900)])
+  expect found.verdict == :out_of_range and found.changes() == [:new]
+}
+
+test "nothing is new where the baseline couldn't see" {
+  found = compared([event_at(100), event_at(600), end_at(900)], [fade_at(500)])
+  expect found.changes() == [:new, :not_compared, :not_compared] and found.missing_count == 0
+}
+
+fn verdict_for(end_m: Int, baseline_m: Int, kind: Kind) -> Verdict {
+  compared([end_at(end_m)], [event_at(baseline_m, 9000, kind)]).verdict
+}
+
+test verdict_for {
+  889, 900, :end          => :broken
+  890, 900, :end          => :same_end
+  910, 900, :end          => :same_end
+  911, 900, :end          => :longer
+  889, 900, :out_of_range => :broken
+  900, 900, :out_of_range => :uncompared_end
+  999, 900, :out_of_range => :uncompared_end
+}
+
+test "with no baseline, nothing is compared or broken" {
+  found = compared([event_at(100), end_at(900)], [])
+  expect found.verdict == :uncompared_end and found.changes() == [:not_compared, :not_compared]
+}
