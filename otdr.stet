@@ -1,1 +1,60 @@
 // Locates faults along a fiber, from the trace of an optical time-domain reflectometer (OTDR).
+
+import ./comparison { Row, compare }
+import ./event { Event, Millimeters }
+import ./reading { read_events }
+import ./settings { Settings }
+import ./trace { Flaw, Signal, Trace }
+import ./verdict { Verdict }
+
+pub type Problem =
+  | bad_trace(Flaw)
+  | bad_baseline(Flaw)
+  | bad_settings
+  // The table needs this many rows.
+  | table_too_small(Size)
+
+pub data Summary {
+  verdict: Verdict,
+  // How many rows were filled. The last of them is where the trace stops.
+  row_count: Size,
+  // The pulse's length, or that of four samples if it's shorter. No two rows are closer than this.
+  resolution_mm: Millimeters,
+  // Where the baseline stops, if there is one.
+  baseline_reach_mm: Millimeters?,
+  // How many of the baseline's events this trace passes without seeing.
+  missing_count: Size,
+}
+
+// Returns thresholds of 0.05 dB for a splice and 0.1 dB for a change, for ordinary single-mode
+// fiber at 1550 nm.
+export fn default_settings() -> Settings { Settings {} }
+
+// Reads a trace, compares it with the cable's earlier one if there is one, and fills the start of
+// the table with its events in distance order. If it fails, the table is untouched.
+//
+// The table has to be zeroed, or hold rows from an earlier call.
+export fn locate(trace: Trace, baseline: Trace?, settings: Settings, edit table: [Row]) -> Summary
+    fails Problem {
+  if not settings.are_valid() { fail :bad_settings }
+  events = read_events(Signal(trace), settings) catch flaw { fail :bad_trace(flaw) }
+  earlier = read_baseline(baseline, settings) catch flaw { fail :bad_baseline(flaw) }
+
+  found = compare(events.list, earlier, settings)
+  row_count = found.rows.size
+  if row_count > table.size { fail :table_too_small(row_count) }
+  table[..row_count].copy_from(found.rows)
+
+  Summary {
+    verdict: found.verdict,
+    row_count,
+    resolution_mm: events.resolution_mm,
+    baseline_reach_mm: earlier.last()?.distance_mm,
+    missing_count: found.missing_count,
+  }
+}
+
+fn read_baseline(baseline: Trace?, settings: Settings) -> List<Event> {
+  trace = baseline else return []
+  read_events(Signal(trace), settings).list
+}

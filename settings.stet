@@ -1,10 +1,15 @@
-// What the daemon may tune. All are in thousandths of a dB.
+// What the daemon may tune. All are in thousandths of a dB, and both thresholds are positive.
 
 pub data Settings {
   // A step with no reflection is reported if it's at least this large, and clear of the noise.
   min_loss_mdb: Int = 50,
   // A loss has changed if it differs from the baseline's by this much, and by more than the noise.
   min_change_mdb: Int = 100,
-  // The fiber's backscatter for a pulse of 1 ns, from its data sheet. Only reflectances use it.
+  // The fiber's backscatter for a pulse of 1 ns, from its data sheet. It's negative, and no lower
+  // than -200 dB. Only reflectances use it.
   backscatter_mdb: Int = -81_000,
+}
+
+pub fn Settings.are_valid(self) -> Bool {
+  @min_loss_mdb > 0 and @min_change_mdb > 0 and -200_000 <= @backscatter_mdb < 0
 }

@@ -1,0 +1,122 @@
+import random
+import ./bench { Cable, Instrument, Joint, Recording, record }
+import ./event { event_at }
+
+const blank_row = Row { event: event_at(0), change: :same, baseline: none, added_loss_mdb: 0 }
+
+const sound_cable = Cable {
+  length_m: 9000.0,
+  joints: [
+    Joint { at_m: 2000.0, loss_db: 0.1 },
+    Joint { at_m: 4000.0, loss_db: 0.4, reflectance_db: -45.0 },
+    Joint { at_m: 6000.0, loss_db: 0.2 },
+  ],
+  end_reflectance_db: -14.0,
+}
+
+// Compares a cable with the sound one, as it was recorded on another day.
+fn survey(cable: Cable, instrument: Instrument = Instrument { seed: 2 }) -> (Summary, List<Row>) {
+  var table = List.filled(16, blank_row)
+  baseline = record(sound_cable)
+  summary = locate(record(cable, instrument).trace(), baseline.trace(), Settings {}, edit table)
+  table.truncate(summary.row_count)
+  (summary, table)
+}
+
+test "a sound cable matches its baseline, even with another pulse and sample interval" {
+  instrument = each(Instrument { seed: 2 }, Instrument { sample_m: 10.0, pulse_m: 100.0 })
+  (summary, rows) = survey(sound_cable, instrument)
+  expect summary.verdict == :same_end and summary.missing_count == 0
+  expect rows.map(row => row.baseline?.index else -1) == [0, 1, 2, 3]
+  expect rows.all(row => row.change == :same)
+  expect summary.baseline_reach_mm is some(reach) and (reach - 9_000_000).abs() < 10_000
+}
+
+test "the resolution is the pulse's length, rounded up to at least four whole samples" {
+  (pulse_m, expected) = each((38.0, 40_000), (101.0, 104_000), (5.0, 16_000))
+  expect survey(sound_cable, Instrument { pulse_m }).0.resolution_mm == expected
+}
+
+test "a splice that got worse and a new bend are both flagged" {
+  var cable = sound_cable
+  cable.joints[2].loss_db = 0.5
+  cable.joints.push(Joint { at_m: 7500.0, loss_db: 1.0 })
+  (summary, rows) = survey(cable)
+  expect summary.verdict == :same_end
+  expect rows.map(row => row.change) == [:same, :same, :worse, :new, :same]
+  expect (rows[2].added_loss_mdb - 300).abs() <= 10
+}
+
+test "a cut is a break, wherever it is and whether or not it reflects" {
+  length_m = each(400.0, 2000.0, 4000.0, 5003.0, 8800.0)
+  (summary, rows) = survey(Cable { ..sound_cable, length_m, end_reflectance_db: each(none, -30.0) })
+  expect summary.verdict == :broken and summary.missing_count == 0
+  expect (F64(rows[rows.size - 1].event.distance_mm) / 1000.0 - length_m).abs() <= 10.0
+}
+
+test "the same cable in a noisier trace is never broken" {
+  (summary, _) = survey(sound_cable, Instrument { noise_db: F64(each(-12..2)), seed: 2 })
+  expect summary.verdict is :out_of_range | :same_end
+  if summary.row_count < 4 { expect summary.verdict == :out_of_range }
+}
+
+test "a table that's too small is left alone, and the failure says how large it has to be" {
+  var table = List.filled(3, blank_row)
+  expect locate(record(sound_cable).trace(), none, Settings {}, edit table) fails :table_too_small(
+    4
+  )
+  expect table == List.filled(3, blank_row)
+}
+
+test "a failure says which input is at fault" {
+  var table = List.filled(16, blank_row)
+  recording = record(sound_cable)
+  good = recording.trace()
+  bad = Trace { ..good, pulse_width_ns: 0.0 }
+  expect locate(bad, good, Settings {}, edit table) fails :bad_trace(:bad_pulse_width)
+  expect locate(good, bad, Settings {}, edit table) fails :bad_baseline(:bad_pulse_width)
+
+  settings = each(
+    Settings { min_loss_mdb: 0 },
+    Settings { min_change_mdb: -1 },
+    Settings { backscatter_mdb: 81_000 },
+  )
+
+  expect locate(good, none, settings, edit table) fails :bad_settings
+}
+
+// Levels that no fiber gives: runs of jumps, ramps and noise of any size.
+fn wild_levels(edit rng: random.Rng) -> List<F64> {
+  var levels = List<F64>(), level = 0.0
+  while levels.size < 600 {
+    scale = F64.pow(10.0, 2.5 - 6.0 * rng.float())
+    level = (level + scale * 10.0 * rng.normal()).clamp(-200.0, 200.0)
+    slope = scale * rng.normal() * F64(rng.below(2))
+    noise = scale * rng.float() * F64(rng.below(2))
+    for _ in 0..1 + rng.below(150) {
+      level += slope
+      levels.push(min(level + noise * rng.normal(), 200.0))
+    }
+  }
+
+  levels
+}
+
+test "any levels at all give a table, and no break against themselves" (seed: u32) {
+  var rng = random.new(seed)
+  levels_db = wild_levels(edit rng)
+  interval = F64.pow(10.0, 8.0 * rng.float() - 2.9)
+  trace = Trace {
+    levels_db,
+    sample_interval_ns: interval,
+    pulse_width_ns: interval * (0.8 + 30.0 * rng.float().powi(3)),
+    group_index: 1.468,
+  }
+
+  var table = List.filled(levels_db.size, blank_row)
+  summary = locate(trace, trace, Settings {}, edit table)
+  expect summary.verdict is :out_of_range | :same_end
+  for i, row in table[..summary.row_count] {
+    expect row.baseline?.index == i and row.event.kind.is_final() == (i == summary.row_count - 1)
+  }
+}
