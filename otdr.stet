@@ -22,7 +22,7 @@ pub data Summary {
   resolution_mm: Millimeters,
   // Where the baseline stops, if there is one.
   baseline_reach_mm: Millimeters?,
-  // How many of the baseline's events this trace passes without seeing.
+  // How many of the baseline's events this trace passes without seeing, as a noisier one may.
   missing_count: Size,
 }
 

@@ -1,0 +1,24 @@
+      km  event        loss dB  refl dB  dB/km  since baseline
+   3.102  splice          0.12        -  0.200  -
+   6.504  reflection      0.45    -42.0  0.200  -
+  10.201  group           0.70    -38.6  0.200  -
+  14.001  splice          0.08        -  0.200  -
+  21.000  splice          0.15        -  0.200  -
+  26.007  end           >12.06    -14.0  0.200  -
+The fiber ends at 26.007 km.
+      km  event        loss dB  refl dB  dB/km  since baseline
+   3.103  splice          0.12        -  0.200  same
+   6.504  reflection      0.45    -42.0  0.200  same
+  10.201  group           0.70    -38.6  0.200  same
+  14.002  splice          0.62        -  0.200  worse (+0.54 dB)
+  16.403  splice          0.90        -  0.201  new
+  18.733  end           >11.97        -  0.200  new
+The fiber is BROKEN at 18.733 km.
+The baseline reached 26.007 km.
+      km  event        loss dB  refl dB  dB/km  since baseline
+   6.504  reflection      0.41    -41.9  0.228  same
+  10.282  reflection      0.67    -38.6  0.196  same
+  19.360  out of range       -        -  0.220  -
+The trace is out of range at 19.360 km.
+The baseline reached 26.007 km.
+Baseline events that weren't seen: 2.
