@@ -3,7 +3,7 @@
 import ./event { Event, Millidecibels, add_losses }
 import ./matching { host, match_all, partner }
 import ./settings { Settings }
-import ./verdict { Verdict, judge }
+import ./verdict { Verdict, agrees_with_verdict, judge }
 
 pub type Change =
   // There's no baseline here, or a loss that can't be measured in one of the traces.
@@ -29,12 +29,52 @@ pub data Row {
 // The missing events are those of the baseline that this trace passes without seeing.
 pub data Comparison { rows: List<Row>, verdict: Verdict, missing_count: Size }
 
+// The rows are in distance order, and each begins at least `resolution` after any earlier one.
+pub spec fn are_apart(rows: [Row], resolution: Int) -> Bool {
+  resolution > 0 and every j in 0..rows.size {
+    every i in 0..j {
+      rows[i].event.distance_mm + resolution <= rows[j].event.distance_mm
+    }
+  }
+}
+
+// A row has room for one match, and this says that no two rows have the same.
+pub spec fn are_matched_once(rows: [Row]) -> Bool {
+  every j in 0..rows.size {
+    every i in 0..j {
+      if rows[i].baseline is some(a) and rows[j].baseline is some(b) { a.index != b.index }
+    }
+  }
+}
+
 // A change is real if it's this many times the error of the losses.
 const change_significance = 4
 
 // Each list ends with its trace's last event. With no baseline, that one is empty.
 pub fn compare(events: [Event], baseline: [Event], settings: Settings) -> Comparison {
   require not events.is_empty()
+
+  // Each event gets its row, and only the last one's kind may change.
+  claim result.rows.size == events.size
+  claim every i, row in result.rows {
+    row.event == Event { ..events[i], kind: row.event.kind }
+      and (row.event.kind == events[i].kind or i == events.size - 1)
+  }
+
+  claim every i, row in result.rows {
+    if partner(events, i, baseline) is some(j) {
+      row.baseline == Match { index: j, event: baseline[j] }
+    } else {
+      row.baseline is none
+    }
+  }
+
+  claim are_matched_once(result.rows)
+  claim agrees_with_verdict(result.rows[events.size - 1].event, result.verdict)
+  claim if events[events.size - 1].kind != :end { result.verdict == :out_of_range }
+  claim if result.verdict == :broken {
+    baseline.last() is some(last) and last.distance_mm > events[events.size - 1].distance_mm
+  }
 
   now = Side(events, baseline)
   before = Side(baseline, events)

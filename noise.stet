@@ -77,10 +77,11 @@ const max_probes = 4096
 data Probe { level: F64, bend: F64, slope: F64 }
 
 fn probe(signal: Signal, lit: [Span], length: Size) -> List<Probe> {
-  stride = max(max(length / 2, 1), lit_size(lit) / max_probes)
+  reach = (lit.last() else return []).to
+  stride = max(max(length / 2, 1), reach / max_probes)
   var probes = List<Probe>()
   for span in lit {
-    var at = span.from
+    var at: Int = span.from
     while at + 3 * length <= span.to {
       a = signal.mean(at, at + length)
       b = signal.mean(at + length, at + 2 * length)
@@ -92,15 +93,6 @@ fn probe(signal: Signal, lit: [Span], length: Size) -> List<Probe> {
   }
 
   probes
-}
-
-fn lit_size(lit: [Span]) -> Size {
-  var size: Size = 0
-  for span in lit {
-    size = Size.of(size + span.size()) else panic("lit spans don't overlap")
-  }
-
-  size
 }
 
 // Estimates a standard deviation from the smaller values, in case events touch most of them. 35% of

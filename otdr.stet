@@ -1,11 +1,14 @@
 // Locates faults along a fiber, from the trace of an optical time-domain reflectometer (OTDR).
 
-import ./comparison { Row, compare }
+// A panic would end the daemon, so every index and sum has to be proved.
+must only panic explicitly
+
+import ./comparison { Row, are_apart, are_matched_once, compare }
 import ./event { Event, Millimeters }
 import ./reading { read_events }
 import ./settings { Settings }
 import ./trace { Flaw, Signal, Trace }
-import ./verdict { Verdict }
+import ./verdict { Verdict, agrees_with_verdict }
 
 pub type Problem =
   | bad_trace(Flaw)
@@ -36,6 +39,24 @@ export fn default_settings() -> Settings { Settings {} }
 // The table has to be zeroed, or hold rows from an earlier call.
 export fn locate(trace: Trace, baseline: Trace?, settings: Settings, edit table: [Row]) -> Summary
     fails Problem {
+  // The table is filled whole or not at all, and nothing past its last row is touched.
+  claim if fails { table == old table }
+  claim if succeeds { 1 <= result.row_count <= table.size }
+  claim if succeeds { table[result.row_count..] == (old table)[result.row_count..] }
+
+  claim if succeeds { are_apart(table[..result.row_count], result.resolution_mm) }
+  claim if succeeds { are_matched_once(table[..result.row_count]) }
+  claim if succeeds {
+    agrees_with_verdict(table[result.row_count - 1].event, result.verdict)
+  }
+
+  // A cable is only called broken if the baseline saw further along it.
+  claim if succeeds and result.verdict == :broken {
+    baseline is not none
+      and result.baseline_reach_mm is some(reach)
+      and reach > table[result.row_count - 1].event.distance_mm
+  }
+
   if not settings.are_valid() { fail :bad_settings }
   events = read_events(Signal(trace), settings) catch flaw { fail :bad_trace(flaw) }
   earlier = read_baseline(baseline, settings) catch flaw { fail :bad_baseline(flaw) }

@@ -37,6 +37,13 @@ test "the resolution is the pulse's length, rounded up to at least four whole sa
   expect survey(sound_cable, Instrument { pulse_m }).0.resolution_mm == expected
 }
 
+test "the resolution is a millimeter at the least" {
+  var table = List.filled(1, blank_row)
+  levels_db = List.filled(32, 0.0)
+  trace = Trace { levels_db, sample_interval_ns: 0.001, pulse_width_ns: 0.001, group_index: 4.0 }
+  expect locate(trace, none, Settings {}, edit table).resolution_mm == 1
+}
+
 test "a splice that got worse and a new bend are both flagged" {
   var cable = sound_cable
   cable.joints[2].loss_db = 0.5

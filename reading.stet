@@ -12,7 +12,11 @@ import ./trace { Flaw, Signal, to_power }
 
 // The last event is the fiber's end, or the place where the trace goes out of range.
 pub fn read_events(signal: Signal, settings: Settings) -> Events {
-  var events = Events(to_mm(signal, F64(signal.width)))
+  claim if succeeds { result.resolution_mm >= 1 and result.list.size >= 1 }
+  claim if succeeds { result.list[result.list.size - 1].kind.is_final() }
+
+  // Distances are whole millimeters, so nothing finer can be resolved.
+  var events = Events(max(to_mm(signal, F64(signal.width)), 1))
   last = add_joints(edit events, signal, settings) else nothing_seen
   events.add(last)
   events
@@ -33,6 +37,9 @@ const nothing_seen = Event {
 
 // Adds the events between sections, and returns the one after the last, if there is a section.
 fn add_joints(edit events: Events, signal: Signal, settings: Settings) -> Event? {
+  claim events.resolution_mm == old events.resolution_mm
+  claim if succeeds and result is some(last) { last.kind.is_final() }
+
   floor = find_floor(signal)
   lit = lit_spans(signal, floor)
   noise = try measure_noise(signal, floor, lit)

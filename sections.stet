@@ -37,7 +37,7 @@ type Fitter {
   usual: UsualSlope,
   max_excess: F64,
   min_loss_db: F64,
-}
+} where weights.size == signal.levels.size
 
 // Returns the sections in order. It doesn't look for steps that are far below `min_loss_db`.
 pub fn find_sections(
@@ -170,7 +170,7 @@ fn Fitter.line(self, points: Moments) -> Line {
 }
 
 fn Fitter.add(self, edit points: Moments, from: Size, to: Size) {
-  for i in from..to { points.add(F64(i), @signal.levels[i], @weights[i]) }
+  for i, level in @signal.window(from, to) { points.add(F64(from + i), level, @weights[from + i]) }
 }
 
 data Piece { span: Span, points: Moments }

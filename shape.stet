@@ -93,7 +93,7 @@ fn Gap.departure(self) -> F64? {
 // `offset` from the line of the section before.
 fn Gap.edge(self, last: Int, offset: F64) -> F64 {
   var votes = 0.0, best_votes = 0.0, best = last
-  for i, level in reverse @signal.window(@span.from, last + 1) {
+  for i, level in reverse @signal.window(@span.from, min(last, @signal.size()) + 1) {
     at = @span.from + i
     votes += ((level - @before.at(F64(at))) / offset - 1.0).clamp(-1.0, 1.0)
     if votes > best_votes { (best, best_votes) = (at, votes) }
