@@ -46,6 +46,18 @@ test "a reflection too weak to rise above a long pulse's backscatter is one step
   expect found.kind == :splice and is_at(found, 3001, 100) and (found.loss_mdb - 400).abs() <= 10
 }
 
+test "a reflection of a rounded pulse is one reflection" {
+  height = each(10.0, 10_000.0)
+  var recording = record(Cable { length_m: 50_000.0 })
+  for i in 700..800 {
+    bell = (-(F64(i - 755) / 4.0).powi(2) / 2.0).exp()
+    recording.levels_db[i] += 5.0 * (1.0 + height * bell).log10()
+  }
+
+  [found, _] = read_events(Signal(recording.trace()), Settings {}).list else panic("not two")
+  expect found.kind == :reflection and is_at(found, 3000, 20)
+}
+
 test "a connector that saturates the receiver is still one reflection" {
   instrument = Instrument { saturation_db: 4.0, tail: 0.3 }
   [found] = read_joints([connector(3001.0, -20.0)], instrument) else panic("not one")

@@ -67,13 +67,32 @@ fn Gap.find_spike(self) -> (Int, F64)? {
 fn Gap.reflection(self, peak: Int, height: F64) -> Shape {
   front = @edge(peak, to_level((1.0 + to_power(height)) / 2.0))
   start = min(@departure() else front, front)
-  is_single = front - start <= F64(@signal.width) / 3.0 + 1.0 and @levels_off(front)
+  is_single = @is_one_rise(start, front) and @levels_off(front)
 
   // By the peak, some of the backscatter under the spike has already been lost.
   step = 1.0 - to_power(@after.at(front) - @before.at(front))
   lost = max(step, 0.0) * ((F64(peak) - front) / @signal.pulse).clamp(0.0, 1.0)
   height_db = to_level(to_power(height) + lost)
-  Shape { kind: if is_single { :reflection } else { :group }, start, height_db }
+  if not is_single { return Shape { kind: :group, start, height_db } }
+
+  // The foot of a rounded pulse shows long before the pulse itself arrives.
+  Shape { kind: :reflection, start: max(start, front - F64(@signal.width) / 4.0), height_db }
+}
+
+// A pulse with rounded edges takes a while to reach half power, but it climbs all the way. Another
+// event just before it would have fallen or leveled off.
+fn Gap.is_one_rise(self, start: F64, front: F64) -> Bool {
+  length = front - start
+  if length <= F64(@signal.width) / 3.0 + 1.0 { return true }
+  early = @excess_before(start + 0.5 * length)
+  late = @excess_before(start + 0.8 * length)
+  length <= 2.0 * F64(@signal.width) and early > 0.0 and late > 1.7 * early
+}
+
+// Returns how much the power just before `x` is above the line of the section before.
+fn Gap.excess_before(self, x: F64) -> F64 {
+  to = x.ceil().to_int_clamped(0, @signal.size())
+  to_power(@signal.mean(to - max(@signal.width / 8, 1), to)) - to_power(@before.at(x))
 }
 
 // Returns where the trace first surely leaves the line of the section before.
