@@ -97,7 +97,7 @@ fn flat_level_at_end(signal: Signal) -> F64? {
 
     // A few noisy cells can line up by chance, so it takes more of them to rule a floor out.
     if count >= 32 and slope.abs() - 6.0 * error > limit / 2.0 { return none }
-    count *= 2
+    count += count / 4
   }
 
   none

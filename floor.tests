@@ -1,3 +1,4 @@
+import random
 import ./bench { Cable, Display, Instrument, record }
 
 // Returns how far the trace is lit from its start, in meters.
@@ -24,6 +25,13 @@ test "an offset is found even if its last few pulses happen to slope" {
   }
 
   expect lit_m(Cable { length_m: 35_000.0 }, instrument) < 36_000.0
+}
+
+test "a flat floor with some jitter is found in the 2 km after the end" {
+  var recording = record(Cable { length_m: 10_000.0 }, Instrument { sample_m: 2.0 })
+  var rng = random.new(each(1..10))
+  for i in 5020..6000 { recording.levels_db[i] = -15.0 + 0.15 * rng.normal() }
+  expect find_floor(Signal(recording.trace())).level.is_near(-13.0, 0.1)
 }
 
 test "a trace that stops on good fiber is lit to its last sample" {

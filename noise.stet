@@ -26,14 +26,14 @@ pub fn measure_noise(signal: Signal, floor: Floor, lit: [Span]) -> Noise? {
   short = probe(signal, lit, signal.width / 2).sorted_by(p => p.level)
   long = probe(signal, lit, signal.width).sorted_by(p => p.level)
   dimmest = dimmest_of(short)
-  brightest = short.last_items(short.size / 2)
+  brightest = brightest_of(short)
   plain = Noise {
     glass_db: try quiet_spread(brightest.map(p => p.bend)),
     receiver: try quiet_spread(dimmest.map(p => p.bend * to_power(p.level))),
     most_db: max_sample_noise_db * F64(signal.width).sqrt(),
   }
 
-  bright_db = plain.glass_db * plain.sharing(brightest, long.last_items(long.size / 2))
+  bright_db = plain.glass_db * plain.sharing(brightest, brightest_of(long))
   glass_db = min(bright_db, plain.most_db / 3.0)
   sharing = plain.sharing(short.first_items(short.size / 2), long.first_items(long.size / 2))
   if floor.noise == 0.0 {
@@ -45,6 +45,10 @@ pub fn measure_noise(signal: Signal, floor: Floor, lit: [Span]) -> Noise? {
   least = floor.noise / share_per_db
   most = to_power(floor.level) * F64(signal.width).sqrt()
   Noise { ..plain, glass_db, receiver: min(max(plain.receiver, least) * sharing, most) }
+}
+
+fn brightest_of(by_level: [Probe]) -> [Probe] {
+  by_level.last_items(min(max(by_level.size / 4, 192), by_level.size / 2))
 }
 
 // Returns enough of the first probes to measure, keeping them near one level if it can.
