@@ -130,7 +130,7 @@ fn Gap.levels_off(self, front: F64) -> Bool {
     a = @signal.mean(at, at + count)
     b = @signal.mean(at + count, at + 2 * count)
     c = @signal.mean(at + 2 * count, at + 3 * count)
-    is_saturated = @signal.window(at, at + count).has(@signal.top)
+    is_saturated = @signal.levels.get(at) == @signal.top
     tolerance = tail_tolerance + share_per_db * F64.sqrt(6.0) * @margin(min(b, c), count)
     steepening = (2.0 * to_power(b) - to_power(a) - to_power(c)) / to_power(b)
     if share_per_db * (c - b) > tolerance or (steepening > tolerance and not is_saturated) {
