@@ -63,12 +63,17 @@ Two traces of a million samples take under a second. NOTES.md has the thresholds
 | Compare it with the baseline | matching, comparison, verdict |
 
 ## What's proved
+For every call of `locate`:
 - Rows come in distance order, and no two are closer than the resolution that the summary gives. That this is the pulse's length is only tested.
-- Detected events that overlap become one row, which covers them and has the sum of their losses.
-- A row matches at most one baseline event, and no two rows match the same one. No other baseline event is nearer than the match, and an event that hasn't moved is always matched.
-- A trace that was found to fade gets the verdict `out_of_range`. The verdict is `broken` only if an end was found and the baseline reached further. An end is always `broken` if the baseline went on beyond its dead zone and the distance errors, and it's 5 dB deeper than the loss that was known there. Telling an end from a fade in the samples is only tested.
+- A row matches at most one baseline event, and no two rows match the same one.
+- The verdict is `broken` only if the last row is an end and the baseline reached further. If the last row is out of range, so is the verdict. Telling an end from a fade in the samples is only tested.
 - A failed call leaves the table untouched, and a successful one touches only the rows that it counts.
 - No index is out of range and no integer overflows. A few internal assumptions, such as that a window isn't empty, are checked at run time.
+
+For the steps that group, match and judge, though handing them the right events is only tested:
+- Events that overlap become one, which covers them and has the sum of their losses. Others stay apart.
+- No baseline event is nearer than an event's match, and an event that hasn't moved is always matched.
+- An end is always `broken` if it's 5 dB deeper than the loss that was known there, and the baseline went on beyond its dead zone and the tolerance for a match.
 
 ## What's only tested
 All of the signal processing: finding sections and events, their kinds, distances, losses and reflectances, and whether a loss has changed. The tests use simulated cables, with random joints, pulses and noise, and five ways of showing the noise floor. They also try wild levels that no fiber gives. The C tests cover the table's memory, threads and the largest traces. **No trace from a real instrument has been tried.**
