@@ -1,0 +1,59 @@
+// Tests one cable twice, with instruments that see it differently.
+
+import ./bench { Cable, Instrument, Joint, Recording, record }
+import ./comparison { Row }
+import ./event { event_at }
+import ./otdr { Summary, locate }
+import ./settings { Settings }
+
+fn retest(now: Recording, baseline: Recording) -> (Summary, List<Row>) {
+  blank = Row { event: event_at(0), change: :same, baseline: none, added_loss_mdb: 0 }
+  var table = List.filled(64, blank)
+  summary = locate(now.trace(), baseline.trace(), Settings {}, edit table)
+  table.truncate(summary.row_count)
+  (summary, table)
+}
+
+fn is_at(row: Row, meters: Int) -> Bool { (row.event.distance_mm - meters * 1000).abs() <= 15_000 }
+
+fn is_uncompared(row: Row) -> Bool { row.change == :not_compared and row.added_loss_mdb == 0 }
+
+fn cable_with(length_m: F64, joints: List<Joint>) -> Cable {
+  Cable { length_m, joints, db_per_km: 0.2, end_reflectance_db: -14.0 }
+}
+
+const connector = Joint { at_m: 8700.0, loss_db: 0.3, reflectance_db: -45.0 }
+const splitter = Joint { at_m: 9000.0, loss_db: 17.0 }
+const split_cable = cable_with(18_000.0, [connector, splitter])
+
+// Pulses of 3000 ns and 300 ns. The long one shows the connector and the splitter as one group.
+const long_pulse = Instrument { range_m: 24_000.0, sample_m: 5.0, pulse_m: 306.3, noise_db: -38.0 }
+const short_pulse = Instrument { ..long_pulse, pulse_m: 30.63, seed: 2 }
+
+test "a retest that stops between a group's members doesn't find the first one better" {
+  now = record(split_cable, Instrument { ..short_pulse, range_m: 8900.0, noise_db: -13.0 })
+  (summary, rows) = retest(now, record(split_cable, long_pulse))
+  expect summary.verdict == :out_of_range and rows.size == 2
+  expect is_at(rows[0], 8700) and rows[0].baseline?.index == 0 and is_uncompared(rows[0])
+}
+
+test "a deep cut inside a group is a break, and the connector before it isn't better" {
+  cut = Cable { ..split_cable, length_m: 8990.0, end_reflectance_db: each(none, -14.0) }
+  now = record(cut, Instrument { ..short_pulse, noise_db: -32.0 })
+  (summary, rows) = retest(now, record(split_cable, long_pulse))
+  expect summary.verdict == :broken and rows.size == 2
+  expect rows[0].baseline?.index == 0 and is_uncompared(rows[0])
+  expect is_at(rows[1], 8990) and rows[1].change == :new
+}
+
+test "a retest that sees all of a group's members compares them with it" {
+  (summary, rows) = retest(record(split_cable, short_pulse), record(split_cable, long_pulse))
+  expect summary.verdict == :same_end
+  expect rows.map(row => row.change) == [:same, :regrouped, :same]
+}
+
+test "a baseline that stopped between a group's members doesn't make the group worse" {
+  baseline = record(split_cable, Instrument { ..short_pulse, noise_db: -13.0 })
+  (_, rows) = retest(record(split_cable, long_pulse), baseline)
+  expect rows[0].baseline?.index == 0 and is_uncompared(rows[0])
+}
