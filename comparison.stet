@@ -69,6 +69,21 @@ pub fn compare(events: [Event], baseline: [Event], settings: Settings) -> Compar
     }
   }
 
+  // Part of a loss is never taken for all of it. If a trace stops before the other's event is over,
+  // the only change that can be reported is that it has already lost more.
+  claim every row in result.rows {
+    if row.baseline is some(earlier)
+        and events[events.size - 1].distance_mm < earlier.event.clear_at_mm {
+      row.change != :better and (row.added_loss_mdb == 0 or row.change == :worse)
+    }
+  }
+
+  claim every row in result.rows {
+    if baseline.last() is some(last) and last.distance_mm < row.event.clear_at_mm {
+      row.change != :worse and (row.added_loss_mdb == 0 or row.change == :better)
+    }
+  }
+
   claim are_matched_once(result.rows)
   claim agrees_with_verdict(result.rows[events.size - 1].event, result.verdict)
   claim if events[events.size - 1].kind != :end { result.verdict == :out_of_range }
