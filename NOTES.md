@@ -24,5 +24,6 @@
 - Events match if each is the other's nearest, and they're within their distance errors plus 0.02%, or one begins in the other's dead zone. So a cut that close to the old end is `same_end`.
 - Light that's lost where the baseline had a large loss, such as a splitter, is out of range unless it falls 5 dB further than that.
 - Only a loss makes a row worse or better, and it has to change by the threshold and by four times its error. The daemon gets both reflectances, and both sections' slopes, to judge for itself.
+- A trace that stops partway through a baseline event has seen only some of its loss. Its rows there are never better, and are `not_compared`, with no added loss, unless they alone are surely worse than the whole event. Likewise, a row is never worse if the baseline stopped partway through it.
 - Baseline events that aren't seen are counted, and get no row.
 - The two traces may differ in pulse width and sample interval.

@@ -126,7 +126,8 @@ pub fn compare(events: [Event], baseline: [Event], settings: Settings) -> Compar
   Comparison { rows, verdict, missing_count }
 }
 
-data Loss { mdb: Millidecibels, error_mdb: Millidecibels }
+// A partial loss is only the least that it could be, because its trace stops there.
+data Loss { mdb: Millidecibels, error_mdb: Millidecibels, is_partial: Bool }
 
 // How one trace's events stand to the other's. An event's loss here includes that of its neighbors,
 // if the other trace saw them all as one.
@@ -134,7 +135,16 @@ type Side { partners: List<Size?>, losses: List<Loss>, is_regrouped: List<Bool> 
 
 fn Side.new(events: [Event], others: [Event]) -> Side {
   partners = match_all(events, others)
-  var losses = events.map(e => Loss { mdb: e.loss_mdb, error_mdb: e.loss_error_mdb })
+  var losses = List.filled_by(events.size, i => {
+    stops_inside =
+      partners[i] is some(j) and events[events.size - 1].distance_mm < others[j].clear_at_mm
+    Loss {
+      mdb: events[i].loss_mdb,
+      error_mdb: events[i].loss_error_mdb,
+      is_partial: events[i].kind.is_final() or stops_inside,
+    }
+  })
+
   var is_regrouped = List.filled(events.size, false)
   for i, member in events {
     if partners[i] is not none or member.kind.is_final() { continue }
@@ -142,6 +152,7 @@ fn Side.new(events: [Event], others: [Event]) -> Side {
     leader = partner(others, group, events) else continue
     is_regrouped[i] = true
     losses[leader] = Loss {
+      ..losses[leader],
       mdb: add_losses(losses[leader].mdb, member.loss_mdb),
       error_mdb: add_losses(losses[leader].error_mdb, member.loss_error_mdb),
     }
@@ -155,9 +166,8 @@ fn matched_row(event: Event, now: Loss, earlier: Match, before: Loss, settings: 
   error = add_losses(now.error_mdb, before.error_mdb)
   is_real = added.abs() >= settings.min_change_mdb and added.abs() / change_significance >= error
 
-  // The loss where a trace stops is only the least that it could be.
-  is_cut_off = event.kind.is_final()
-  was_cut_off = earlier.event.kind.is_final()
+  is_cut_off = now.is_partial
+  was_cut_off = before.is_partial
   change: Change = if is_real and added > 0 and not was_cut_off {
     :worse
   } else if is_real and added < 0 and not is_cut_off {

@@ -38,6 +38,20 @@ test "a group is compared with all of the members that the other trace could sep
   expect compared(members, [group, end_at(900)]).changes() == [:same, :regrouped, :same]
 }
 
+test "part of a group is only compared with it if it's surely worse than all of it" {
+  before = [Event { ..event_at(100, 700, :group), clear_at_mm: 160_000 }, end_at(900)]
+  (second_mdb, change, added_mdb) =
+    each((100, Change.not_compared, 0), (499, :not_compared, 0), (500, :worse, 100))
+  found = compared([event_at(100, 300), event_at(125, second_mdb), fade_at(159)], before)
+  expect found.changes() == [change, :regrouped, :not_compared]
+  expect found.rows.map(row => Int(row.added_loss_mdb)) == [added_mdb, 0, 0]
+}
+
+test "a trace that gets past a group has seen all of its loss" {
+  before = [Event { ..event_at(100, 700, :group), clear_at_mm: 160_000 }, end_at(900)]
+  expect compared([event_at(100, 300), fade_at(160)], before).changes()[0] == :better
+}
+
 test "a cut is a break, and what lies beyond it isn't missing" {
   found = compared([event_at(100), end_at(400)], [event_at(100), event_at(700), end_at(900)])
   expect found.verdict == :broken and found.changes() == [:same, :new] and found.missing_count == 0
