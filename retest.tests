@@ -57,3 +57,31 @@ test "a baseline that stopped between a group's members doesn't make the group w
   (_, rows) = retest(record(split_cable, long_pulse), baseline)
   expect rows[0].baseline?.index == 0 and is_uncompared(rows[0])
 }
+
+test "light that's lost at a splitter inside a baseline group is out of range" {
+  now = record(split_cable, Instrument { ..short_pulse, noise_db: -13.0 })
+  (summary, rows) = retest(now, record(split_cable, long_pulse))
+  expect summary.verdict == :out_of_range and rows.size == 2
+  expect rows[0].baseline?.index == 0 and is_uncompared(rows[0])
+  expect rows[1].event.kind == :out_of_range and is_at(rows[1], 9000) and is_uncompared(rows[1])
+}
+
+test "light that a long pulse loses at two splitters, or at one and the end, is out of range" {
+  first = Joint { ..splitter, loss_db: 8.0 }
+  cable = each(cable_with(18_000.0, [first, Joint { at_m: 9400.0, loss_db: 12.0 }]), Cable {
+    ..cable_with(9400.0, [first]),
+    end_reflectance_db: none,
+  })
+
+  now = record(cable, Instrument { ..long_pulse, noise_db: -23.0 })
+  (summary, rows) = retest(now, record(cable, short_pulse))
+  expect summary.verdict == :out_of_range and rows.size == 1 and is_uncompared(rows[0])
+}
+
+test "a long pulse that fades as it passes the end hasn't seen more fiber" {
+  cable = Cable { ..split_cable, end_reflectance_db: none }
+  baseline = record(cable, Instrument { ..long_pulse, noise_db: -26.0, smoothing: 0.5, seed: 3 })
+  (summary, rows) = retest(record(cable, short_pulse), baseline)
+  expect summary.baseline_reach_mm is some(reach) and reach > 18_180_000
+  expect summary.verdict == :out_of_range and is_uncompared(rows[rows.size - 1])
+}
