@@ -84,6 +84,16 @@ pub fn compare(events: [Event], baseline: [Event], settings: Settings) -> Compar
     }
   }
 
+  // Light that's lost where the baseline lost nearly as much is neither a break nor new.
+  claim every known in baseline {
+    spec last = result.rows[events.size - 1]
+    if last.event.distance_mm < known.clear_at_mm
+        and known.distance_mm < last.event.clear_at_mm
+        and last.event.loss_mdb < known.loss_mdb + 5000 {
+      result.verdict != :broken and last.change != :new
+    }
+  }
+
   claim are_matched_once(result.rows)
   claim agrees_with_verdict(result.rows[events.size - 1].event, result.verdict)
   claim if events[events.size - 1].kind != :end { result.verdict == :out_of_range }

@@ -1,6 +1,7 @@
 // Tests one cable twice, with instruments that see it differently.
 
-import ./bench { Cable, Instrument, Joint, Recording, record }
+import random
+import ./bench { Cable, Display, Instrument, Joint, Recording, record }
 import ./comparison { Row }
 import ./event { event_at }
 import ./otdr { Summary, locate }
@@ -84,4 +85,67 @@ test "a long pulse that fades as it passes the end hasn't seen more fiber" {
   (summary, rows) = retest(record(cable, short_pulse), baseline)
   expect summary.baseline_reach_mm is some(reach) and reach > 18_180_000
   expect summary.verdict == :out_of_range and is_uncompared(rows[rows.size - 1])
+}
+
+// Returns a number whose logarithm is spread evenly.
+fn draw_between(edit rng: random.Rng, least: F64, most: F64) -> F64 {
+  least * (most / least).pow(rng.float())
+}
+
+fn draw_instrument(edit rng: random.Rng, noise_db: F64) -> Instrument {
+  Instrument {
+    range_m: 16_000.0,
+    sample_m: 5.0 + 5.0 * rng.float(),
+    pulse_m: draw_between(edit rng, 20.0, 350.0),
+    noise_db,
+    tail: 0.02 + 0.2 * rng.float(),
+    smoothing: rng.float(),
+    display: Display.all[rng.below(Display.all.size)],
+    seed: rng.below(1_000_000),
+  }
+}
+
+// A splitter among other joints, which one pulse may see apart and another as a group. The fiber
+// may end there too.
+fn draw_split_cable(edit rng: random.Rng) -> Cable {
+  var joints = List<Joint>(), at_m = 4000.0 + 2000.0 * rng.float()
+  count = 2 + rng.below(2)
+  splitter_index = rng.below(count)
+  for i in 0..count {
+    loss_db = if i == splitter_index {
+      10.0 + 10.0 * rng.float()
+    } else {
+      draw_between(edit rng, 0.1, 8.0)
+    }
+
+    reflectance_db = if rng.chance(0.4) { some(-55.0 + 25.0 * rng.float()) } else { none }
+    joints.push(Joint { at_m, loss_db, reflectance_db })
+    at_m += draw_between(edit rng, 100.0, 800.0)
+  }
+
+  Cable {
+    ..cable_with(if rng.chance(0.25) { at_m } else { 12_000.0 }, joints),
+    end_reflectance_db: if rng.chance(0.5) { -14.0 } else { none },
+  }
+}
+
+test "an unchanged cable is never broken, whatever the two pulses" (seed: u32) {
+  set_time_limit(120s)
+  var rng = random.new(seed)
+  cable = draw_split_cable(edit rng)
+  baseline = record(cable, draw_instrument(edit rng, -35.0 - 10.0 * rng.float()))
+  now = record(cable, draw_instrument(edit rng, -12.0 - 15.0 * rng.float()))
+  expect retest(now, baseline).0.verdict != :broken
+}
+
+test "a cut before the joints is still a break, whatever the two pulses" (seed: u32) {
+  set_time_limit(120s)
+  var rng = random.new(seed)
+  cable = draw_split_cable(edit rng)
+  baseline = draw_instrument(edit rng, -35.0 - 10.0 * rng.float())
+  instrument = draw_instrument(edit rng, -20.0 - 15.0 * rng.float())
+  length_m = cable.joints[0].at_m - baseline.pulse_m - 3.0 * instrument.pulse_m
+  now = record(Cable { ..cable, length_m }, instrument)
+  (summary, rows) = retest(now, record(cable, baseline))
+  expect summary.verdict == :broken and rows[rows.size - 1].change == :new
 }
