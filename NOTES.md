@@ -22,7 +22,8 @@
 - Nothing is seen in the launch's dead zone. A fiber that's cut within about seven pulse lengths of the instrument is out of range at 0.
 - An end needs at least three pulse lengths of noise after it. A floor that's flat but jittery may need a few km. Until then it passes for fiber, and the end is reported as a heavy loss in a trace that's out of range.
 - Events match if each is the other's nearest, and they're within their distance errors plus 0.02%, or one begins in the other's dead zone. So a cut that close to the old end is `same_end`.
-- Light that's lost where the baseline had a large loss, such as a splitter, is out of range unless it falls 5 dB further than that.
+- Light that's lost anywhere within a baseline event, up to where its dead zone ends, is judged against all of that event's loss. It's out of range unless it falls 5 dB further than that, and its row is then not new. The fall is the last row's own, without the rows before it.
+- A fall that may cover several baseline events is judged against the sum of their losses. If those may include the place where the baseline stopped, it's never a break.
 - Only a loss makes a row worse or better, and it has to change by the threshold and by four times its error. The daemon gets both reflectances, and both sections' slopes, to judge for itself.
 - A trace that stops partway through a baseline event has seen only some of its loss. Its rows there are never better, and are `not_compared`, with no added loss, unless they alone are surely worse than the whole event. Likewise, a row is never worse if the baseline stopped partway through it.
 - Baseline events that aren't seen are counted, and get no row.

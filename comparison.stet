@@ -1,9 +1,11 @@
 // Says how each event has changed since the baseline.
 
-import ./event { Event, Millidecibels, add_losses }
+import ./event { Event, Loss, Millidecibels, Millimeters, add_losses }
 import ./matching { host, match_all, partner }
 import ./settings { Settings }
-import ./verdict { Verdict, agrees_with_verdict, judge }
+import ./verdict {
+  Verdict, agrees_with_verdict, goes_past, is_explained, judge, known_loss, loss_around,
+}
 
 pub type Change =
   // There's no baseline here, or a loss that can't be measured in one of the traces.
@@ -50,8 +52,14 @@ pub spec fn are_matched_once(rows: [Row]) -> Bool {
 // A change is real if it's this many times the error of the losses.
 const change_significance = 4
 
-// Each list ends with its trace's last event. With no baseline, that one is empty.
-pub fn compare(events: [Event], baseline: [Event], settings: Settings) -> Comparison {
+// Each list ends with its trace's last event. With no baseline, that one is empty. `dark_mm` is
+// where this trace reaches its floor.
+pub fn compare(
+  events: [Event],
+  dark_mm: Millimeters,
+  baseline: [Event],
+  settings: Settings,
+) -> Comparison {
   require not events.is_empty()
 
   // Each event gets its row, and only the last one's kind may change.
@@ -85,13 +93,25 @@ pub fn compare(events: [Event], baseline: [Event], settings: Settings) -> Compar
   }
 
   // Light that's lost where the baseline lost nearly as much is neither a break nor new.
-  claim every known in baseline {
-    spec last = result.rows[events.size - 1]
-    if last.event.distance_mm < known.clear_at_mm
-        and known.distance_mm < last.event.clear_at_mm
-        and last.event.loss_mdb < known.loss_mdb + 5000 {
-      result.verdict != :broken and last.change != :new
+  claim every earlier in baseline {
+    spec stop = result.rows[events.size - 1]
+    if stop.event.distance_mm < earlier.clear_at_mm
+        and earlier.distance_mm < stop.event.clear_at_mm
+        and stop.event.loss_mdb < earlier.loss_mdb + 5000 {
+      result.verdict != :broken and stop.change != :new
     }
+  }
+
+  // But a cut is a break if it's 5 dB deeper than all the losses around it, and the baseline's
+  // last event is further on.
+  spec cut = events[events.size - 1]
+  claim if cut.kind == :end
+      and baseline.last() is some(last)
+      and last.kind.is_final()
+      and last.distance_mm > cut.distance_mm
+      and goes_past(baseline, cut, dark_mm)
+      and cut.loss_mdb >= loss_around(cut, dark_mm, baseline) + 5000 {
+    result.verdict == :broken
   }
 
   claim are_matched_once(result.rows)
@@ -102,7 +122,15 @@ pub fn compare(events: [Event], baseline: [Event], settings: Settings) -> Compar
   }
 
   now = Side(events, baseline)
-  before = Side(baseline, events)
+  var before = Side(baseline, events)
+
+  // The last row's fall is compared with all that the baseline lost there, and not just its match.
+  last = events.size - 1
+  known = known_loss(events[last], dark_mm, baseline, now.partners[last])
+  if now.partners[last] is some(j) and known is some(loss) {
+    before.losses[j] = Loss { ..loss, is_partial: loss.is_partial or before.losses[j].is_partial }
+  }
+
   var rows = List.filled_by(events.size, i => {
     if now.partners[i] is some(j) {
       matched_row(
@@ -122,10 +150,11 @@ pub fn compare(events: [Event], baseline: [Event], settings: Settings) -> Compar
     }
   })
 
-  last = events.size - 1
-  known_loss = if now.partners[last] is some(j) { before.losses[j].mdb } else { 0 }
-  verdict = judge(events[last], baseline.last(), known_loss)
+  verdict = judge(events[last], baseline.last(), known)
   if verdict == :out_of_range { rows[last].event.kind = :out_of_range }
+  if rows[last].change == :new and is_explained(events[last], known) {
+    rows[last].change = :not_compared
+  }
 
   var missing_count: Size = 0
   for j, event in baseline {
@@ -135,9 +164,6 @@ pub fn compare(events: [Event], baseline: [Event], settings: Settings) -> Compar
 
   Comparison { rows, verdict, missing_count }
 }
-
-// A partial loss is only the least that it could be, because its trace stops there.
-data Loss { mdb: Millidecibels, error_mdb: Millidecibels, is_partial: Bool }
 
 // How one trace's events stand to the other's. An event's loss here includes that of its neighbors,
 // if the other trace saw them all as one.
@@ -199,6 +225,5 @@ fn unmatched_change(is_regrouped: Bool, event: Event, baseline: [Event]) -> Chan
 // Tests whether the other trace reaches far enough to have seen an event. The place where a trace
 // merely fades isn't something that another could see.
 fn is_in_view(event: Event, others: [Event]) -> Bool {
-  is_fade = event.kind == :out_of_range and event.loss_mdb == 0
-  not is_fade and others.last() is some(last) and event.distance_mm < last.distance_mm
+  not event.is_fade() and others.last() is some(last) and event.distance_mm < last.distance_mm
 }

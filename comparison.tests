@@ -1,8 +1,8 @@
 import ./event { Kind, event_at, events_of }
 
 // Compares two traces, whose pulse of 10 m places events to within 5 m.
-fn compared(now: List<Event>, before: List<Event>) -> Comparison {
-  compare(placed(now), placed(before), Settings {})
+fn compared(now: List<Event>, before: List<Event>, dark_m: Int = 0) -> Comparison {
+  compare(placed(now), dark_m * 1000, placed(before), Settings {})
 }
 
 fn placed(found: List<Event>) -> List<Event> {
@@ -67,6 +67,25 @@ test "light that's lost at a known splitter is out of range" {
   found = compared([end_at(700)], [event_at(700, 10_000), end_at(900)])
   expect found.verdict == :out_of_range and found.rows[0].event.kind == :out_of_range
   expect found.changes() == [:not_compared]
+}
+
+test "light that's lost in a group's dead zone has to fall 5 dB further than the whole group" {
+  before = [Event { ..event_at(100, 10_000, :group), clear_at_mm: 160_000 }, end_at(900)]
+  (meters, fall_mdb, verdict, change) = each(
+    (159, 14_999, Verdict.out_of_range, Change.not_compared),
+    (159, 15_000, :broken, :new),
+    (160, 5000, :broken, :new),
+  )
+
+  found = compared([event_at(100, 300), event_at(meters, fall_mdb, :end)], before)
+  expect found.verdict == verdict and found.rows[1].change == change
+}
+
+test "a splitter just past a fall's dead zone only explains it if a known loss began the fall" {
+  (first_mdb, dark_m, verdict) =
+    each((3000, 130, Verdict.out_of_range), (300, 130, :broken), (3000, 120, :broken))
+  before = [event_at(100, first_mdb), event_at(120, 10_000), end_at(900)]
+  expect compared([end_at(100)], before, dark_m).verdict == verdict
 }
 
 test "a fade is out of range, however far short of the baseline it falls" {

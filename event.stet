@@ -40,6 +40,12 @@ pub data Event {
 
 pub fn Kind.is_final(self) -> Bool { self is :end | :out_of_range }
 
+// Tests whether this is just the place where a trace could no longer be read, with no sudden loss.
+pub fn Event.is_fade(self) -> Bool { @kind == :out_of_range and @loss_mdb == 0 }
+
+// A partial loss is only the least that it could be, because its trace stops there.
+pub data Loss { mdb: Millidecibels, error_mdb: Millidecibels, is_partial: Bool }
+
 pub fn add_losses(a: Millidecibels, b: Millidecibels) -> Millidecibels {
   Millidecibels.of(a + b) else panic("no trace has a billion events of a million dB")
 }

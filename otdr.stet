@@ -58,10 +58,10 @@ export fn locate(trace: Trace, baseline: Trace?, settings: Settings, edit table:
   }
 
   if not settings.are_valid() { fail :bad_settings }
-  events = read_events(Signal(trace), settings) catch flaw { fail :bad_trace(flaw) }
+  reading = read_events(Signal(trace), settings) catch flaw { fail :bad_trace(flaw) }
   earlier = read_baseline(baseline, settings) catch flaw { fail :bad_baseline(flaw) }
 
-  found = compare(events.list, earlier, settings)
+  found = compare(reading.events.list, reading.dark_mm, earlier, settings)
   row_count = found.rows.size
   if row_count > table.size { fail :table_too_small(row_count) }
   table[..row_count].copy_from(found.rows)
@@ -69,7 +69,7 @@ export fn locate(trace: Trace, baseline: Trace?, settings: Settings, edit table:
   Summary {
     verdict: found.verdict,
     row_count,
-    resolution_mm: events.resolution_mm,
+    resolution_mm: reading.events.resolution_mm,
     baseline_reach_mm: earlier.last()?.distance_mm,
     missing_count: found.missing_count,
   }
@@ -77,5 +77,5 @@ export fn locate(trace: Trace, baseline: Trace?, settings: Settings, edit table:
 
 fn read_baseline(baseline: Trace?, settings: Settings) -> List<Event> {
   trace = baseline else return []
-  read_events(Signal(trace), settings).list
+  read_events(Signal(trace), settings).events.list
 }

@@ -10,16 +10,28 @@ import ./settings { Settings }
 import ./shape { Gap, Shape, significance }
 import ./trace { Flaw, Signal, to_power }
 
-// The last event is the fiber's end, or the place where the trace goes out of range.
-pub fn read_events(signal: Signal, settings: Settings) -> Events {
-  claim if succeeds { result.resolution_mm >= 1 and result.list.size >= 1 }
-  claim if succeeds { result.list[result.list.size - 1].kind.is_final() }
+pub data Reading {
+  // The last event is the fiber's end, or the place where the trace goes out of range.
+  events: Events,
+  // Where the trace reaches its floor, or 0 if it doesn't. The last event's loss is all of the fall
+  // until there.
+  dark_mm: Millimeters = 0,
+}
+
+pub fn read_events(signal: Signal, settings: Settings) -> Reading {
+  claim if succeeds {
+    result.events.resolution_mm >= 1 and result.events.list.size >= 1
+  }
+
+  claim if succeeds {
+    result.events.list[result.events.list.size - 1].kind.is_final()
+  }
 
   // Distances are whole millimeters, so nothing finer can be resolved.
-  var events = Events(max(to_mm(signal, F64(signal.width)), 1))
-  last = add_joints(edit events, signal, settings) else nothing_seen
-  events.add(last)
-  events
+  var reading = Reading { events: Events(max(to_mm(signal, F64(signal.width)), 1)) }
+  last = add_joints(edit reading, signal, settings) else nothing_seen
+  reading.events.add(last)
+  reading
 }
 
 // A trace with no backscatter can't tell a cut at the instrument from a pulse that's too weak.
@@ -36,8 +48,8 @@ const nothing_seen = Event {
 }
 
 // Adds the events between sections, and returns the one after the last, if there is a section.
-fn add_joints(edit events: Events, signal: Signal, settings: Settings) -> Event? {
-  claim events.resolution_mm == old events.resolution_mm
+fn add_joints(edit reading: Reading, signal: Signal, settings: Settings) -> Event? {
+  claim reading.events.resolution_mm == old reading.events.resolution_mm
   claim if succeeds and result is some(last) { last.kind.is_final() }
 
   floor = find_floor(signal)
@@ -49,10 +61,15 @@ fn add_joints(edit events: Events, signal: Signal, settings: Settings) -> Event?
 
   var reader = Reader { signal, noise, settings, last_x: 0.0, last_level: first.line.at(0.0) }
   for i in 1..sections.size {
-    if reader.event_between(sections[i - 1], sections[i]) is some(found) { events.add(found) }
+    if reader.event_between(sections[i - 1], sections[i]) is some(found) {
+      reading.events.add(found)
+    }
   }
 
-  reader.event_after(try sections.last(), floor.level, usual.slope)
+  last = try sections.last()
+  dark = ending.find_dark(signal, floor.level, last.span.to)
+  if dark is some(at) { reading.dark_mm = to_mm(signal, F64(at)) }
+  reader.event_after(last, dark, floor.level, usual.slope)
 }
 
 // Walks along the sections, and remembers where the fiber since the last event began.
@@ -89,10 +106,18 @@ fn Reader.event_between(edit self, near: Section, far: Section) -> Event? {
   Event { ..found, distance_error_mm: to_mm(@signal, F64(max(doubt, @signal.width / 2))) }
 }
 
-fn Reader.event_after(self, last: Section, floor: F64, usual_slope: F64) -> Event {
+fn Reader.event_after(
+  self,
+  last: Section,
+  first_dark: Size?,
+  floor: F64,
+  usual_slope: F64,
+) -> Event {
+  proved require if first_dark is some(at) { last.span.to <= at }
+
   reach = F64(last.span.to)
   fade = @event(Shape { kind: :out_of_range, start: reach, height_db: none }, last, 0.0)
-  dark = ending.find_dark(@signal, floor, last.span.to) else return fade
+  dark = first_dark else return fade
 
   span = Span { from: last.span.to, to: dark }
   darkness = Line { ..last.line, level: floor, slope: 0.0 }

@@ -1,7 +1,7 @@
 // Says what became of the cable as a whole, from where each trace stops.
 
 import ./ending { min_end_drop_mdb }
-import ./event { Event, Kind, Millidecibels }
+import ./event { Event, Kind, Loss, Millimeters, add_losses }
 import ./matching { are_near }
 
 pub type Verdict =
@@ -21,8 +21,92 @@ pub spec fn agrees_with_verdict(last: Event, verdict: Verdict) -> Bool {
   last.kind == if verdict == :out_of_range { Kind.out_of_range } else { Kind.end }
 }
 
-// `known_loss_mdb` is what the baseline already lost at the place where this trace stops.
-pub fn judge(last: Event, baseline_last: Event?, known_loss_mdb: Millidecibels) -> Verdict {
+// A last row's dead zone ends where the trace is down to half power, which is 1.5 dB. Known losses
+// of this much can account for that, and the rest of the fall may then be at later events.
+const min_dimming_mdb = 1000
+
+// Nothing outside this stretch of the baseline can explain a trace's last event.
+pub spec fn is_around(earlier: Event, last: Event, dark_mm: Int) -> Bool {
+  are_near(last, earlier)
+    or (max(earlier.distance_mm, earlier.clear_at_mm)
+        >= last.distance_mm - 3 * last.distance_error_mm
+      and earlier.distance_mm - 2 * earlier.distance_error_mm < max(last.clear_at_mm, dark_mm))
+}
+
+spec fn covers_overlaps(known: Loss?, last: Event, baseline: [Event]) -> Bool {
+  (if known is some(loss) { loss.mdb >= 0 }) and every earlier in baseline {
+    if last.distance_mm < earlier.clear_at_mm and earlier.distance_mm < last.clear_at_mm {
+      known is some(loss) and loss.mdb >= earlier.loss_mdb
+    }
+  }
+}
+
+pub spec fn loss_around(last: Event, dark_mm: Int, baseline: [Event]) -> Int {
+  baseline.sum(earlier => if is_around(earlier, last, dark_mm) {
+    max(earlier.loss_mdb, 0)
+  } else {
+    0
+  })
+}
+
+pub spec fn goes_past(baseline: [Event], last: Event, dark_mm: Int) -> Bool {
+  every earlier in baseline {
+    not (earlier.kind.is_final() and is_around(earlier, last, dark_mm))
+  }
+}
+
+spec fn is_only_from_around(known: Loss?, last: Event, dark_mm: Int, baseline: [Event]) -> Bool {
+  (known?.mdb else 0) <= loss_around(last, dark_mm, baseline)
+    and if known is some(loss) and goes_past(baseline, last, dark_mm) { not loss.is_partial }
+}
+
+// Returns all that the baseline lost where a trace loses its light, or none if it had no event
+// there. `dark_mm` is where that trace reaches its floor, and `partner` is its last event's match.
+pub fn known_loss(last: Event, dark_mm: Millimeters, baseline: [Event], partner: Size?) -> Loss? {
+  claim covers_overlaps(result, last, baseline)
+  claim is_only_from_around(result, last, dark_mm, baseline)
+  proved require if partner is some(j) { j < baseline.size and are_near(last, baseline[j]) }
+
+  var known: Loss? = none
+  for j, earlier in baseline {
+    invariant covers_overlaps(known, last, baseline[..j])
+    invariant is_only_from_around(known, last, dark_mm, baseline[..j])
+
+    so_far = known else Loss { mdb: 0, error_mdb: 0, is_partial: false }
+    until_mm = max(last.clear_at_mm, if so_far.mdb >= min_dimming_mdb { dark_mm } else { 0 })
+    if partner != j and not may_take_light(earlier, last, until_mm) { continue }
+
+    // A gain can't bring back light that has already gone under the floor.
+    known = Loss {
+      mdb: add_losses(so_far.mdb, max(earlier.loss_mdb, 0)),
+      error_mdb: add_losses(so_far.error_mdb, earlier.loss_error_mdb),
+      is_partial: so_far.is_partial or earlier.kind.is_final(),
+    }
+  }
+
+  known
+}
+
+// Tests whether a baseline event may lie in the fall that goes from `last` to `until_mm`.
+fn may_take_light(earlier: Event, last: Event, until_mm: Millimeters) -> Bool {
+  // An error is half a pulse. A weak reflection holds a trace up for a whole one before it falls.
+  is_past = last.distance_mm >= earlier.clear_at_mm
+    and last.distance_mm - 3 * last.distance_error_mm > earlier.distance_mm
+
+  // A longer pulse may place an event late. It can also fade a whole pulse beyond the fiber's end.
+  lateness = max(earlier.distance_error_mm - last.distance_error_mm, 0)
+  not is_past
+    and earlier.distance_mm - (if earlier.is_fade() { 2 } else { 1 }) * lateness < until_mm
+}
+
+// A weaker trace can lose its light at a splitter that the baseline saw through. If the baseline
+// stopped there too, any fall is explained.
+pub fn is_explained(last: Event, known: Loss?) -> Bool {
+  known is some(loss) and (loss.is_partial or last.loss_mdb - loss.mdb < min_end_drop_mdb)
+}
+
+// `known` is what the baseline already lost at the place where this trace stops.
+pub fn judge(last: Event, baseline_last: Event?, known: Loss?) -> Verdict {
   // A fade is never a break, and nor is an end that the baseline didn't see past.
   claim if last.kind != :end { result == :out_of_range }
   claim if result == :broken {
@@ -30,9 +114,11 @@ pub fn judge(last: Event, baseline_last: Event?, known_loss_mdb: Millidecibels) 
   }
 
   // A cut isn't excused if it's 5 dB deeper than any known loss, and well short of the old end.
-  claim if last.kind == :end
-      and last.loss_mdb >= known_loss_mdb + 5000
-      and baseline_last is some(b) {
+  spec is_deeper = if known is some(loss) {
+    not loss.is_partial and last.loss_mdb >= loss.mdb + 5000
+  }
+
+  claim if last.kind == :end and is_deeper and baseline_last is some(b) {
     spec slack = last.distance_error_mm + b.distance_error_mm + b.distance_mm / 5000
     if b.distance_mm >= last.clear_at_mm and b.distance_mm > last.distance_mm + slack {
       result == :broken
@@ -43,9 +129,7 @@ pub fn judge(last: Event, baseline_last: Event?, known_loss_mdb: Millidecibels) 
   before = baseline_last else return :uncompared_end
 
   if before.distance_mm > last.distance_mm and not are_near(last, before) {
-    // A weaker trace can lose its light at a splitter that the baseline saw through.
-    is_explained = known_loss_mdb > 0 and last.loss_mdb - known_loss_mdb < min_end_drop_mdb
-    return if is_explained { :out_of_range } else { :broken }
+    return if is_explained(last, known) { :out_of_range } else { :broken }
   }
 
   if before.kind != :end { return :uncompared_end }
