@@ -15,7 +15,9 @@ fn retest(now: Recording, baseline: Recording) -> (Summary, List<Row>) {
   (summary, table)
 }
 
-fn is_at(row: Row, meters: Int) -> Bool { (row.event.distance_mm - meters * 1000).abs() <= 15_000 }
+fn is_at(row: Row, meters: Int, within_m: Int = 15) -> Bool {
+  (row.event.distance_mm - meters * 1000).abs() <= within_m * 1000
+}
 
 fn is_uncompared(row: Row) -> Bool { row.change == :not_compared and row.added_loss_mdb == 0 }
 
@@ -148,4 +150,31 @@ test "a cut before the joints is still a break, whatever the two pulses" (seed: 
   now = record(Cable { ..cable, length_m }, instrument)
   (summary, rows) = retest(now, record(cable, baseline))
   expect summary.verdict == :broken and rows[rows.size - 1].change == :new
+}
+
+// A pulse of 1000 ns.
+const nightly = Instrument { range_m: 30_000.0, sample_m: 12.5, pulse_m: 102.1, noise_db: -25.0 }
+
+fn spliced(loss_db: F64) -> Cable { cable_with(20_000.0, [Joint { at_m: 10_000.0, loss_db }]) }
+
+// Returns the row of a splice at 10 km, which the baseline's own table doesn't have.
+fn unmatched_splice(loss_db: F64, baseline: Recording) -> Row {
+  (_, rows) = retest(record(spliced(loss_db), Instrument { ..nightly, seed: 200 }), baseline)
+  expect rows.size == 2 and rows[0].event.kind == :splice and is_at(rows[0], 10_000, 50)
+  expect rows[0].baseline is none and rows[0].added_loss_mdb == 0
+  rows[0]
+}
+
+test "a splice that creeps over the threshold is the same" {
+  expect unmatched_splice(0.053, record(spliced(0.047), nightly)).change == :same
+}
+
+test "a splice that a noisy baseline missed is the same" {
+  baseline = record(spliced(0.08), Instrument { ..nightly, noise_db: -7.0, seed: each(1..=100) })
+  expect unmatched_splice(0.08, baseline).change == :same
+}
+
+test "a splice where the baseline shows none, or a much smaller one, is new" {
+  (before_db, loss_db) = each((0.0, 0.08), (0.047, 0.3))
+  expect unmatched_splice(loss_db, record(spliced(before_db), nightly)).change == :new
 }
