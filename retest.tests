@@ -178,3 +178,53 @@ test "a splice where the baseline shows none, or a much smaller one, is new" {
   (before_db, loss_db) = each((0.0, 0.08), (0.047, 0.3))
   expect unmatched_splice(loss_db, record(spliced(before_db), nightly)).change == :new
 }
+
+fn has_new_splice(rows: [Row]) -> Bool {
+  rows.any(row => row.event.kind == :splice and row.change == :new)
+}
+
+// Fusion splices, whose losses lie around the threshold.
+fn draw_splices(edit rng: random.Rng, places: [F64]) -> List<Joint> {
+  places.map(at_m => Joint { at_m, loss_db: 0.04 + 0.04 * rng.normal() })
+}
+
+test "a long, noisy cable that's tested twice has no new splice, until it's bent" (seed: u32) {
+  set_time_limit(120s)
+  var rng = random.new(seed)
+  joints = draw_splices(edit rng, List.filled_by(19, i => 3000.0 * F64(i + 1)))
+  far_end_db = -12.0 - joints.sum(joint => joint.loss_db)
+  noise_db = far_end_db - (if rng.chance(0.5) { 6.0 } else { 12.0 })
+  first = Instrument { ..nightly, range_m: 70_000.0, noise_db, seed: rng.below(1_000_000) }
+  second = Instrument { ..first, seed: first.seed + 1 }
+  cable = cable_with(60_000.0, joints)
+  baseline = record(cable, first)
+  expect not has_new_splice(retest(record(cable, second), baseline).1)
+
+  at_m = 1500 + 3000 * rng.below(19)
+  bent = (joints + [Joint { at_m: F64(at_m), loss_db: 0.4 }]).sorted_by(joint => joint.at_m)
+  (_, rows) = retest(record(Cable { ..cable, joints: bent }, second), baseline)
+  expect rows.any(row => row.change == :new and is_at(row, at_m, 500))
+}
+
+test "an unchanged cable has no new splice, whatever the two instruments" (seed: u32) {
+  set_time_limit(120s)
+  var rng = random.new(seed)
+  places = List.filled_by(rng.below(16), _ => 12_000.0 * rng.float()).sorted_by(at_m => at_m)
+  cable = cable_with(12_000.0, draw_splices(edit rng, places))
+  baseline = record(cable, draw_instrument(edit rng, -7.0 - 23.0 * rng.float()))
+  now = record(cable, draw_instrument(edit rng, -7.0 - 23.0 * rng.float()))
+  expect not has_new_splice(retest(now, baseline).1)
+}
+
+test "a splice close to the launch, a connector or the end is only new if it wasn't there" {
+  at_m = each(1000, 8400, 9500, 17_400, 17_550)
+  loss_db = each(0.13, 0.23, 1.0)
+  with_splice = [connector, Joint { at_m: F64(at_m), loss_db }].sorted_by(joint => joint.at_m)
+  cable = Cable { ..cable_with(18_000.0, with_splice), end_reflectance_db: none }
+  instrument = Instrument { ..long_pulse, noise_db: -22.0 }
+  now = record(cable, Instrument { ..short_pulse, pulse_m: 60.0, noise_db: -22.0 })
+  expect not has_new_splice(retest(now, record(cable, instrument)).1)
+
+  (_, rows) = retest(now, record(Cable { ..cable, joints: [connector] }, instrument))
+  expect rows.any(row => row.change == :new and is_at(row, at_m))
+}
