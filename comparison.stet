@@ -3,6 +3,7 @@
 import ./event { Event, Loss, Millidecibels, Millimeters, add_losses }
 import ./matching { host, match_all, partner }
 import ./settings { Settings }
+import ./steps { Step, step_at }
 import ./verdict {
   Verdict, agrees_with_verdict, goes_past, is_explained, judge, known_loss, loss_around,
 }
@@ -10,6 +11,7 @@ import ./verdict {
 pub type Change =
   // There's no baseline here, or a loss that can't be measured in one of the traces.
   | not_compared
+  // With no match, this is a splice that the baseline's trace doesn't show to be any different.
   | same
   | worse
   | better
@@ -58,6 +60,7 @@ pub fn compare(
   events: [Event],
   dark_mm: Millimeters,
   baseline: [Event],
+  steps: [Step],
   settings: Settings,
 ) -> Comparison {
   require not events.is_empty()
@@ -143,7 +146,7 @@ pub fn compare(
     } else {
       Row {
         event: events[i],
-        change: unmatched_change(now.is_regrouped[i], events[i], baseline),
+        change: unmatched_change(now.is_regrouped[i], events[i], baseline, steps, settings),
         baseline: none,
         added_loss_mdb: 0,
       }
@@ -218,8 +221,21 @@ fn matched_row(event: Event, now: Loss, earlier: Match, before: Loss, settings: 
   Row { event, change, baseline: earlier, added_loss_mdb: if is_known { added } else { 0 } }
 }
 
-fn unmatched_change(is_regrouped: Bool, event: Event, baseline: [Event]) -> Change {
-  if is_regrouped { :regrouped } else if is_in_view(event, baseline) { :new } else { :not_compared }
+fn unmatched_change(
+  is_regrouped: Bool,
+  event: Event,
+  baseline: [Event],
+  steps: [Step],
+  settings: Settings,
+) -> Change {
+  if is_regrouped { return :regrouped }
+  if not is_in_view(event, baseline) { return :not_compared }
+  if event.kind != :splice { return :new }
+
+  // The baseline may have had this splice, just under the threshold or too deep in its noise.
+  step = step_at(steps, event) else return :same
+  least_db = max(F64(settings.min_loss_mdb) / 1000.0, F64(change_significance) * step.error_db)
+  if step.difference_db >= least_db { :new } else { :same }
 }
 
 // Tests whether the other trace reaches far enough to have seen an event. The place where a trace

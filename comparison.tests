@@ -1,8 +1,15 @@
 import ./event { Kind, event_at, events_of }
 
-// Compares two traces, whose pulse of 10 m places events to within 5 m.
+// Compares two traces, whose pulse of 10 m places events to within 5 m. The baseline's trace shows
+// no loss that isn't among its events.
 fn compared(now: List<Event>, before: List<Event>, dark_m: Int = 0) -> Comparison {
-  compare(placed(now), dark_m * 1000, placed(before), Settings {})
+  steps = now.map(event => step_of(event, F64(event.loss_mdb) / 1000.0))
+  compare(placed(now), dark_m * 1000, placed(before), steps, Settings {})
+}
+
+fn step_of(event: Event, difference_db: F64, error_db: F64 = 0.0) -> Step {
+  from_mm = F64(event.distance_mm)
+  Step { from_mm, to_mm: from_mm + 10_000.0, difference_db, error_db }
 }
 
 fn placed(found: List<Event>) -> List<Event> {
@@ -28,6 +35,22 @@ test "each event is the same, worse, better or new, and those that went are coun
 test "a change that the noise could explain is no change" {
   noisy = Event { ..event_at(100, 290), loss_error_mdb: 50 }
   expect compared([noisy, end_at(900)], [event_at(100), end_at(900)]).changes() == [:same, :same]
+}
+
+// Judges an event with no match, by how far its loss is from what the baseline's trace shows.
+fn unmatched(kind: Kind, difference_db: F64, error_db: F64) -> Change {
+  event = event_at(100, 300, kind)
+  steps = [step_of(event, difference_db, error_db)]
+  compare(placed([event, end_at(900)]), 0, placed([end_at(900)]), steps, Settings {}).rows[0].change
+}
+
+test unmatched {
+  :splice, 0.049, 0.0   => :same
+  :splice, 0.05, 0.0    => :new
+  :splice, 0.2, 0.051   => :same
+  :splice, 0.2, 0.049   => :new
+  :reflection, 0.0, 0.0 => :new
+  :group, 0.0, 0.0      => :new
 }
 
 test "a group is compared with all of the members that the other trace could separate" {

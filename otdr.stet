@@ -5,8 +5,9 @@ must only panic explicitly
 
 import ./comparison { Row, are_apart, are_matched_once, compare }
 import ./event { Event, Millimeters }
-import ./reading { read_events }
+import ./reading { Reading, read_events }
 import ./settings { Settings }
+import ./steps { Step, measure_steps }
 import ./trace { Flaw, Signal, Trace }
 import ./verdict { Verdict, agrees_with_verdict }
 
@@ -58,10 +59,13 @@ export fn locate(trace: Trace, baseline: Trace?, settings: Settings, edit table:
   }
 
   if not settings.are_valid() { fail :bad_settings }
-  reading = read_events(Signal(trace), settings) catch flaw { fail :bad_trace(flaw) }
-  earlier = read_baseline(baseline, settings) catch flaw { fail :bad_baseline(flaw) }
+  signal = Signal(trace) catch flaw { fail :bad_trace(flaw) }
+  reading = read_events(signal, settings) catch flaw { fail :bad_trace(flaw) }
+  (earlier, steps) = read_baseline(baseline, reading, settings) catch flaw {
+    fail :bad_baseline(flaw)
+  }
 
-  found = compare(reading.events.list, reading.dark_mm, earlier, settings)
+  found = compare(reading.events.list, reading.dark_mm, earlier, steps, settings)
   row_count = found.rows.size
   if row_count > table.size { fail :table_too_small(row_count) }
   table[..row_count].copy_from(found.rows)
@@ -75,7 +79,14 @@ export fn locate(trace: Trace, baseline: Trace?, settings: Settings, edit table:
   }
 }
 
-fn read_baseline(baseline: Trace?, settings: Settings) -> List<Event> {
-  trace = baseline else return []
-  read_events(Signal(trace), settings).events.list
+// Returns the baseline's events, and how its steps compare with those of the trace that was read.
+fn read_baseline(baseline: Trace?, now: Reading, settings: Settings) -> (List<Event>, List<Step>) {
+  signal = Signal(baseline else return ([], []))
+  before = read_events(signal, settings)
+  steps = match (now.fiber, before.fiber) {
+    (some(fiber), some(earlier)) => measure_steps(now.events.list, fiber, earlier)
+    else => List<Step>()
+  }
+
+  (before.events.list, steps)
 }

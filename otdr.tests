@@ -109,21 +109,35 @@ fn wild_levels(edit rng: random.Rng) -> List<F64> {
   levels
 }
 
-test "any levels at all give a table, and no break against themselves" (seed: u32) {
-  var rng = random.new(seed)
-  levels_db = wild_levels(edit rng)
+fn wild_trace(edit rng: random.Rng, levels_db: [F64]) -> Trace {
+  from levels_db
+
   interval = F64.pow(10.0, 8.0 * rng.float() - 2.9)
-  trace = Trace {
+  Trace {
     levels_db,
     sample_interval_ns: interval,
     pulse_width_ns: interval * (0.8 + 30.0 * rng.float().powi(3)),
     group_index: 1.468,
   }
+}
 
+test "any levels at all give a table, and no break against themselves" (seed: u32) {
+  var rng = random.new(seed)
+  levels_db = wild_levels(edit rng)
+  trace = wild_trace(edit rng, levels_db)
   var table = List.filled(levels_db.size, blank_row)
   summary = locate(trace, trace, Settings {}, edit table)
   expect summary.verdict is :out_of_range | :same_end
   for i, row in table[..summary.row_count] {
     expect row.baseline?.index == i and row.event.kind.is_final() == (i == summary.row_count - 1)
   }
+}
+
+test "any levels at all give a table against any others, however those were sampled" (seed: u32) {
+  var rng = random.new(seed)
+  (levels_db, earlier_db) = (wild_levels(edit rng), wild_levels(edit rng))
+  trace = wild_trace(edit rng, levels_db)
+  baseline = wild_trace(edit rng, earlier_db)
+  var table = List.filled(levels_db.size, blank_row)
+  expect locate(trace, baseline, Settings {}, edit table) succeeds
 }

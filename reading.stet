@@ -5,9 +5,10 @@ import ./event { Event, Events, Kind, Millidecibels, Millimeters }
 import ./floor { Span, find_floor, lit_spans }
 import ./line { Line }
 import ./noise { Noise, measure_noise, measure_slope }
-import ./sections { Section, find_sections }
+import ./sections { Fitter, Section }
 import ./settings { Settings }
 import ./shape { Gap, Shape, significance }
+import ./steps { Fiber }
 import ./trace { Flaw, Signal, to_power }
 
 pub data Reading {
@@ -16,6 +17,8 @@ pub data Reading {
   // Where the trace reaches its floor, or 0 if it doesn't. The last event's loss is all of the fall
   // until there.
   dark_mm: Millimeters = 0,
+  // This is none if the trace shows no backscatter.
+  fiber: Fiber? = none,
 }
 
 pub fn read_events(signal: Signal, settings: Settings) -> Reading {
@@ -49,6 +52,7 @@ const nothing_seen = Event {
 
 // Adds the events between sections, and returns the one after the last, if there is a section.
 fn add_joints(edit reading: Reading, signal: Signal, settings: Settings) -> Event? {
+  from signal
   claim reading.events.resolution_mm == old reading.events.resolution_mm
   claim if succeeds and result is some(last) { last.kind.is_final() }
 
@@ -56,7 +60,8 @@ fn add_joints(edit reading: Reading, signal: Signal, settings: Settings) -> Even
   lit = lit_spans(signal, floor)
   noise = try measure_noise(signal, floor, lit)
   usual = try measure_slope(signal, lit)
-  sections = find_sections(signal, lit, noise, usual, to_db(settings.min_loss_mdb))
+  fitter = Fitter(signal, noise, usual, to_db(settings.min_loss_mdb))
+  sections = fitter.find_sections(lit)
   first = try sections.first()
 
   var reader = Reader { signal, noise, settings, last_x: 0.0, last_level: first.line.at(0.0) }
@@ -69,6 +74,7 @@ fn add_joints(edit reading: Reading, signal: Signal, settings: Settings) -> Even
   last = try sections.last()
   dark = ending.find_dark(signal, floor.level, last.span.to)
   if dark is some(at) { reading.dark_mm = to_mm(signal, F64(at)) }
+  reading.fiber = Fiber { fitter, sections }
   reader.event_after(last, dark, floor.level, usual.slope)
 }
 

@@ -31,23 +31,17 @@ const max_rise_db = 1.0
 // A short stretch that's this far below the fiber may be the echo of a reflection.
 const ghost_depth_db = 3.0
 
-type Fitter {
-  signal: read Signal,
+pub type Fitter {
+  pub readonly signal: read Signal,
   weights: List<F64>,
   usual: UsualSlope,
   max_excess: F64,
   min_loss_db: F64,
 } where weights.size == signal.levels.size
 
-// Returns the sections in order. It doesn't look for steps that are far below `min_loss_db`.
-pub fn find_sections(
-  signal: Signal,
-  lit: [Span],
-  noise: Noise,
-  usual: UsualSlope,
-  min_loss_db: F64,
-) -> List<Section> {
-  fitter = Fitter {
+// It doesn't look for steps that are far below `min_loss_db`.
+pub fn Fitter.new(signal: Signal, noise: Noise, usual: UsualSlope, min_loss_db: F64) -> Fitter {
+  Fitter {
     signal,
     weights: List.filled_by(signal.size(), i => noise.at(signal.level_around(i)).powi(-2)),
     usual,
@@ -57,17 +51,27 @@ pub fn find_sections(
     ),
     min_loss_db,
   }
+}
 
+// Returns the sections in order.
+pub fn Fitter.find_sections(self, lit: [Span]) -> List<Section> {
   // The first pulse length shows only the instrument's own connector.
-  launch = signal.width + signal.width / 4
+  launch = @signal.width + @signal.width / 4
   var spans = lit.filter_map(span => between(max(span.from, launch), span.to))
-  var window = signal.width
-  while window < signal.size() {
+  var window = @signal.width
+  while window < @signal.size() {
     window *= 4
-    spans = fitter.cut_all(spans, window)
+    spans = @cut_all(spans, window)
   }
 
-  fitter.join_needless_cuts(fitter.keep_fiber(spans))
+  @join_needless_cuts(@keep_fiber(spans))
+}
+
+// Fits a line to part of a section.
+pub fn Fitter.line_over(self, from: Size, to: Size) -> Line {
+  var points = Moments {}
+  @add(edit points, from, to)
+  @line(points)
 }
 
 fn between(from: Int, to: Int) -> Span? {

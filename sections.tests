@@ -10,7 +10,7 @@ fn sections_of(cable: Cable, instrument: Instrument = Instrument {}) -> List<Fou
   lit = lit_spans(signal, floor)
   noise = measure_noise(signal, floor, lit) else panic("no noise")
   usual = measure_slope(signal, lit) else panic("no slope")
-  find_sections(signal, lit, noise, usual, 0.05).map(section => Found {
+  Fitter(signal, noise, usual, 0.05).find_sections(lit).map(section => Found {
     from_m: F64(section.span.from) * instrument.sample_m,
     to_m: F64(section.span.to) * instrument.sample_m,
     db_per_km: -section.line.slope / signal.per_sample(1.0),
