@@ -6,6 +6,7 @@ import ./comparison { Row }
 import ./event { event_at }
 import ./otdr { Summary, locate }
 import ./settings { Settings }
+import ./verdict { Verdict }
 
 fn retest(now: Recording, baseline: Recording) -> (Summary, List<Row>) {
   blank = Row { event: event_at(0), change: :same, baseline: none, added_loss_mdb: 0 }
@@ -140,16 +141,34 @@ test "an unchanged cable is never broken, whatever the two pulses" (seed: u32) {
   expect retest(now, baseline).0.verdict != :broken
 }
 
-test "a cut before the joints is still a break, whatever the two pulses" (seed: u32) {
-  set_time_limit(120s)
+// Returns a trace of a cable that's cut just clear of its joints, and the cable's baseline.
+fn draw_cut(seed: Int) -> (Recording, Recording) {
   var rng = random.new(seed)
   cable = draw_split_cable(edit rng)
   baseline = draw_instrument(edit rng, -35.0 - 10.0 * rng.float())
   instrument = draw_instrument(edit rng, -20.0 - 15.0 * rng.float())
   length_m = cable.joints[0].at_m - baseline.pulse_m - 3.0 * instrument.pulse_m
-  now = record(Cable { ..cable, length_m }, instrument)
-  (summary, rows) = retest(now, record(cable, baseline))
-  expect summary.verdict == :broken and rows[rows.size - 1].change == :new
+  (record(Cable { ..cable, length_m }, instrument), record(cable, baseline))
+}
+
+test "a cut before the joints is still a break, whatever the two pulses" (seed: u32) {
+  set_time_limit(120s)
+  (now, baseline) = draw_cut(seed)
+  is_surely_an_end = retest(now, now).0.verdict == :same_end
+  (summary, rows) = retest(now, baseline)
+  expect summary.verdict == if is_surely_an_end { Verdict.broken } else { Verdict.out_of_range }
+  expect rows[rows.size - 1].change == :new and rows[rows.size - 1].event.loss_mdb >= 5000
+}
+
+test "a cut is out of range, but still new, in the rare trace whose noise looks like weak light" {
+  (now, baseline) = draw_cut(234_815_743)
+  (summary, rows) = retest(now, baseline)
+  expect summary.verdict == :out_of_range and rows.map(row => row.change) == [:new]
+}
+
+test "that doubt is rare" {
+  (now, baseline) = draw_cut(each(0..100))
+  expect retest(now, baseline).0.verdict == :broken
 }
 
 // A pulse of 1000 ns.
