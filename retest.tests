@@ -225,14 +225,23 @@ test "a long, noisy cable that's tested twice has no new splice, until it's bent
   expect rows.any(row => row.change == :new and is_at(row, at_m, 500))
 }
 
-test "an unchanged cable has no new splice, whatever the two instruments" (seed: u32) {
-  set_time_limit(120s)
+fn retest_slight_splices(seed: Int) -> List<Row> {
   var rng = random.new(seed)
   places = List.filled_by(rng.below(16), _ => 12_000.0 * rng.float()).sorted_by(at_m => at_m)
   cable = cable_with(12_000.0, draw_splices(edit rng, places))
   baseline = record(cable, draw_instrument(edit rng, -7.0 - 23.0 * rng.float()))
   now = record(cable, draw_instrument(edit rng, -7.0 - 23.0 * rng.float()))
-  expect not has_new_splice(retest(now, baseline).1)
+  retest(now, baseline).1
+}
+
+test "an unchanged cable has no new splice, whatever the two instruments" (seed: u32) {
+  set_time_limit(120s)
+  expect not has_new_splice(retest_slight_splices(seed))
+}
+
+test "a splice that reads low in the baseline, just above a floor that's an offset, is the same" {
+  rows = retest_slight_splices(3_519_259_914)
+  expect is_at(rows[0], 7205) and rows[0].change == :same and rows[0].baseline is none
 }
 
 test "a splice close to the launch, a connector or the end is only new if it wasn't there" {
