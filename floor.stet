@@ -23,8 +23,9 @@ const flat_db_per_km = 0.1
 // Instruments round their levels to this, so no level is known better.
 pub const precision_db = 0.001
 
-// The noise is one sample's, as a power. It's 0 if a clamp hides it.
-pub data Floor { level: F64, noise: F64 }
+// The noise is one sample's, as a power. It's 0 if a clamp hides it. The offset is the power of a
+// flat floor that isn't a clamp, or else 0. It may have been added to every sample.
+pub data Floor { level: F64, noise: F64, offset: F64 }
 
 pub fn find_floor(signal: Signal) -> Floor {
   past_launch = signal.window(signal.width, signal.size())
@@ -39,7 +40,9 @@ pub fn find_floor(signal: Signal) -> Floor {
   noise = noise_in(tail, signal.width / 2, is_clamped)
   rough = to_level(min_signal_to_noise * noise)
   flat = if is_clamped { some(past_launch[lowest]) } else { flat_level_at_end(signal) }
-  Floor { level: if flat is some(db) { max(rough, db + flat_margin_db) } else { rough }, noise }
+  db = flat else return Floor { level: rough, noise, offset: 0.0 }
+  offset = if is_clamped { 0.0 } else { to_power(db) }
+  Floor { level: max(rough, db + flat_margin_db), noise, offset }
 }
 
 // Tests whether the trace jumps to its lowest level and mostly stays there. Very quiet fiber can

@@ -74,7 +74,7 @@ fn add_joints(edit reading: Reading, signal: Signal, settings: Settings) -> Even
   last = try sections.last()
   dark = ending.find_dark(signal, floor.level, last.span.to)
   if dark is some(at) { reading.dark_mm = to_mm(signal, F64(at)) }
-  reading.fiber = Fiber { fitter, sections }
+  reading.fiber = Fiber { fitter, sections, offset: floor.offset }
   reader.event_after(last, dark, floor.level, usual.slope)
 }
 

@@ -6,9 +6,10 @@
 import ./event { Event }
 import ./line { Line }
 import ./sections { Fitter, Section }
+import ./trace { to_power }
 
-// A trace's sections, and the means to fit a line to any part of them.
-pub data Fiber { fitter: Fitter, sections: List<Section> }
+// A trace's sections, and the means to fit a line to any part of them. The offset is its floor's.
+pub data Fiber { fitter: Fitter, sections: List<Section>, offset: F64 }
 
 // The gap between two shared stretches, and by how much the two traces' losses across it differ.
 pub data Step { from_mm: F64, to_mm: F64, difference_db: F64, error_db: F64 }
@@ -32,16 +33,16 @@ pub fn measure_steps(events: [Event], now: Fiber, before: Fiber) -> List<Step> {
   var steps = List<Step>()
   for i in 1..shared.size {
     (near, far) = (shared[i - 1], shared[i])
-    (loss, error) = now.loss_between(near, far)
-    (earlier_loss, earlier_error) = before.loss_between(near, far)
+    (a, b) = (now.fall_between(near, far), before.fall_between(near, far))
 
-    // What the longer pulse has yet to show of a step is no difference.
-    unseen = max(far.settled_mm - (far.from_mm + far.to_mm) / 2.0, 0.0) / ramp_mm
+    // What an offset hides of a step, or the longer pulse has yet to show, is no difference.
+    unsettled = max(far.settled_mm - (far.from_mm + far.to_mm) / 2.0, 0.0) / ramp_mm
+    unseen_db = (max(a.hidden_share, b.hidden_share) + unsettled) * max(a.db.abs(), b.db.abs())
     steps.push(Step {
       from_mm: near.to_mm,
       to_mm: far.from_mm,
-      difference_db: (loss - earlier_loss).abs() - unseen * max(loss.abs(), earlier_loss.abs()),
-      error_db: error + earlier_error,
+      difference_db: (a.db - b.db).abs() - unseen_db,
+      error_db: a.error_db + b.error_db,
     })
   }
 
@@ -112,14 +113,20 @@ fn Fiber.stretches(self, longest_ramp_mm: F64) -> List<Stretch> {
   })
 }
 
-// Returns the loss and its standard error.
-fn Fiber.loss_between(self, near: Stretch, far: Stretch) -> (F64, F64) {
+// A step as one trace shows it. An offset makes it read low, by the offset's share of the power.
+data Fall { db: F64, error_db: F64, hidden_share: F64 }
+
+fn Fiber.fall_between(self, near: Stretch, far: Stretch) -> Fall {
   (before, after) = (@line_over(near), @line_over(far))
 
   // A line that follows a ramp leads back to where the step began, so it's read at its own center.
   middle = (near.to_mm + far.from_mm) / 2.0 / @mm_per_sample()
   x = if far.settled_mm > far.from_mm { after.center } else { middle }
-  (before.at(x) - after.at(x), (before.variance_at(x) + after.variance_at(x)).sqrt())
+  Fall {
+    db: before.at(x) - after.at(x),
+    error_db: (before.variance_at(x) + after.variance_at(x)).sqrt(),
+    hidden_share: @offset / to_power(after.at(x)),
+  }
 }
 
 fn Fiber.line_over(self, stretch: Stretch) -> Line {
