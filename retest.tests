@@ -198,6 +198,13 @@ test "a splice where the baseline shows none, or a much smaller one, is new" {
   expect unmatched_splice(loss_db, record(spliced(before_db), nightly)).change == :new
 }
 
+test "a bend that's seven times the error of the difference is new" {
+  noisy = Instrument { ..nightly, noise_db: -9.0, seed: each(1..=20) }
+  baseline = record(spliced(0.0), Instrument { ..noisy, seed: noisy.seed + 100 })
+  (_, rows) = retest(record(spliced(0.11), noisy), baseline)
+  expect rows[0].change == :new and is_at(rows[0], 10_000, 500)
+}
+
 fn has_new_splice(rows: [Row]) -> Bool {
   rows.any(row => row.event.kind == :splice and row.change == :new)
 }

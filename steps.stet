@@ -42,7 +42,7 @@ pub fn measure_steps(events: [Event], now: Fiber, before: Fiber) -> List<Step> {
       from_mm: near.to_mm,
       to_mm: far.from_mm,
       difference_db: (a.db - b.db).abs() - unseen_db,
-      error_db: a.error_db + b.error_db,
+      error_db: a.error_db.hypot(b.error_db),
     })
   }
 
