@@ -26,13 +26,14 @@ pub spec fn agrees_with_verdict(last: Event, verdict: Verdict) -> Bool {
 const min_dimming_mdb = 1000
 
 // Nothing outside this stretch of the baseline can explain a trace's last event.
-pub spec fn is_around(earlier: Event, last: Event, dark_mm: Int) -> Bool {
+spec fn is_around(earlier: Event, last: Event, dark_mm: Int) -> Bool {
   are_near(last, earlier)
     or (max(earlier.distance_mm, earlier.clear_at_mm)
         >= last.distance_mm - 3 * last.distance_error_mm
       and earlier.distance_mm - 2 * earlier.distance_error_mm < max(last.clear_at_mm, dark_mm))
 }
 
+// A known loss is at least that of each baseline event that overlaps the last one.
 spec fn covers_overlaps(known: Loss?, last: Event, baseline: [Event]) -> Bool {
   (if known is some(loss) { loss.mdb >= 0 }) and every earlier in baseline {
     if last.distance_mm < earlier.clear_at_mm and earlier.distance_mm < last.clear_at_mm {
@@ -49,12 +50,14 @@ pub spec fn loss_around(last: Event, dark_mm: Int, baseline: [Event]) -> Int {
   })
 }
 
+// The baseline doesn't stop around a trace's last event.
 pub spec fn goes_past(baseline: [Event], last: Event, dark_mm: Int) -> Bool {
   every earlier in baseline {
     not (earlier.kind.is_final() and is_around(earlier, last, dark_mm))
   }
 }
 
+// A known loss takes nothing from elsewhere in the baseline.
 spec fn is_only_from_around(known: Loss?, last: Event, dark_mm: Int, baseline: [Event]) -> Bool {
   (known?.mdb else 0) <= loss_around(last, dark_mm, baseline)
     and if known is some(loss) and goes_past(baseline, last, dark_mm) { not loss.is_partial }
@@ -69,7 +72,6 @@ pub fn known_loss(last: Event, dark_mm: Millimeters, baseline: [Event], partner:
 
   var known: Loss? = none
   for j, earlier in baseline {
-    invariant covers_overlaps(known, last, baseline[..j])
     invariant is_only_from_around(known, last, dark_mm, baseline[..j])
 
     so_far = known else Loss { mdb: 0, error_mdb: 0, is_partial: false }
