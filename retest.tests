@@ -263,3 +263,21 @@ test "a splice close to the launch, a connector or the end is only new if it was
   (_, rows) = retest(now, record(Cable { ..cable, joints: [connector] }, instrument))
   expect rows.any(row => row.change == :new and is_at(row, at_m))
 }
+
+test "a bend is new among slight splices that the baseline's pulse runs together" (seed: u32) {
+  set_time_limit(120s)
+  var rng = random.new(seed)
+  joints = draw_splices(edit rng, List.filled_by(29, i => 2000.0 * F64(i + 1)))
+  cable = cable_with(60_000.0, joints)
+  instrument = Instrument { ..nightly, range_m: 80_000.0, sample_m: 25.0, noise_db: -32.0 }
+  baseline = record(cable, Instrument { ..instrument, pulse_m: 2042.0, seed: 2 })
+  expect not has_new_splice(retest(record(cable, instrument), baseline).1)
+
+  at_m = 11_000 + 2000 * rng.below(15)
+  bent = (joints + [Joint { at_m: F64(at_m), loss_db: 1.0 }]).sorted_by(joint => joint.at_m)
+  (_, rows) = retest(record(Cable { ..cable, joints: bent }, instrument), baseline)
+  bend = rows.first_where(row => is_at(row, at_m, 100)) else panic("the bend has a row")
+
+  // Inside a baseline event, it's the row that matches the event that gets worse.
+  expect bend.change is :new | :worse | :regrouped
+}
