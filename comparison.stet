@@ -3,7 +3,7 @@
 import ./event { Event, Loss, Millidecibels, Millimeters, add_losses }
 import ./matching { host, match_all, partner }
 import ./settings { Settings }
-import ./steps { Step, step_at }
+import ./steps { Step }
 import ./verdict {
   Verdict, agrees_with_verdict, goes_past, is_explained, judge, known_loss, loss_around,
 }
@@ -60,10 +60,10 @@ pub fn compare(
   events: [Event],
   dark_mm: Millimeters,
   baseline: [Event],
-  steps: [Step],
+  steps: [Step?],
   settings: Settings,
 ) -> Comparison {
-  require not events.is_empty()
+  require not events.is_empty(), steps.size == events.size
 
   // Each event gets its row, and only the last one's kind may change.
   claim result.rows.size == events.size
@@ -146,7 +146,7 @@ pub fn compare(
     } else {
       Row {
         event: events[i],
-        change: unmatched_change(now.is_regrouped[i], events[i], baseline, steps, settings),
+        change: unmatched_change(now.is_regrouped[i], events[i], baseline, steps[i], settings),
         baseline: none,
         added_loss_mdb: 0,
       }
@@ -225,7 +225,7 @@ fn unmatched_change(
   is_regrouped: Bool,
   event: Event,
   baseline: [Event],
-  steps: [Step],
+  measured: Step?,
   settings: Settings,
 ) -> Change {
   if is_regrouped { return :regrouped }
@@ -233,7 +233,7 @@ fn unmatched_change(
   if event.kind != :splice { return :new }
 
   // The baseline may have had this splice, just under the threshold or too deep in its noise.
-  step = step_at(steps, event) else return :same
+  step = measured else return :same
   least_db = max(F64(settings.min_loss_mdb) / 1000.0, F64(change_significance) * step.error_db)
   if step.difference_db >= least_db { :new } else { :same }
 }

@@ -3,14 +3,11 @@ import ./event { Kind, event_at, events_of }
 // Compares two traces, whose pulse of 10 m places events to within 5 m. The baseline's trace shows
 // no loss that isn't among its events.
 fn compared(now: List<Event>, before: List<Event>, dark_m: Int = 0) -> Comparison {
-  steps = now.map(event => step_of(event, F64(event.loss_mdb) / 1000.0))
+  steps = placed(now).map(event => step_of(F64(event.loss_mdb) / 1000.0))
   compare(placed(now), dark_m * 1000, placed(before), steps, Settings {})
 }
 
-fn step_of(event: Event, difference_db: F64, error_db: F64 = 0.0) -> Step {
-  from_mm = F64(event.distance_mm)
-  Step { from_mm, to_mm: from_mm + 10_000.0, difference_db, error_db }
-}
+fn step_of(difference_db: F64, error_db: F64 = 0.0) -> Step? { Step { difference_db, error_db } }
 
 fn placed(found: List<Event>) -> List<Event> {
   events_of(found.map(e => Event { ..e, distance_error_mm: 5000 })).list
@@ -39,9 +36,9 @@ test "a change that the noise could explain is no change" {
 
 // Judges an event with no match, by how far its loss is from what the baseline's trace shows.
 fn unmatched(kind: Kind, difference_db: F64, error_db: F64) -> Change {
-  event = event_at(100, 300, kind)
-  steps = [step_of(event, difference_db, error_db)]
-  compare(placed([event, end_at(900)]), 0, placed([end_at(900)]), steps, Settings {}).rows[0].change
+  now = placed([event_at(100, 300, kind), end_at(900)])
+  steps = [step_of(difference_db, error_db), none]
+  compare(now, 0, placed([end_at(900)]), steps, Settings {}).rows[0].change
 }
 
 test unmatched {

@@ -80,12 +80,15 @@ export fn locate(trace: Trace, baseline: Trace?, settings: Settings, edit table:
 }
 
 // Returns the baseline's events, and how its steps compare with those of the trace that was read.
-fn read_baseline(baseline: Trace?, now: Reading, settings: Settings) -> (List<Event>, List<Step>) {
-  signal = Signal(baseline else return ([], []))
+fn read_baseline(baseline: Trace?, now: Reading, settings: Settings) -> (List<Event>, List<Step?>) {
+  claim if succeeds { result.1.size == now.events.list.size }
+
+  unmeasured = List<Step?>.filled(now.events.list.size, none)
+  signal = Signal(baseline else return ([], unmeasured))
   before = read_events(signal, settings)
   steps = match (now.fiber, before.fiber) {
     (some(fiber), some(earlier)) => measure_steps(now.events.list, fiber, earlier)
-    else => List<Step>()
+    else => unmeasured
   }
 
   (before.events.list, steps)

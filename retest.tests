@@ -264,8 +264,7 @@ test "a splice close to the launch, a connector or the end is only new if it was
   expect rows.any(row => row.change == :new and is_at(row, at_m))
 }
 
-test "a bend is new among slight splices that the baseline's pulse runs together" (seed: u32) {
-  set_time_limit(120s)
+fn expect_only_a_bend_is_new(seed: Int) {
   var rng = random.new(seed)
   joints = draw_splices(edit rng, List.filled_by(29, i => 2000.0 * F64(i + 1)))
   cable = cable_with(60_000.0, joints)
@@ -280,4 +279,13 @@ test "a bend is new among slight splices that the baseline's pulse runs together
 
   // Inside a baseline event, it's the row that matches the event that gets worse.
   expect bend.change is :new | :worse | :regrouped
+}
+
+test "a bend is new among slight splices that the baseline's pulse runs together" (seed: u32) {
+  set_time_limit(120s)
+  expect_only_a_bend_is_new(seed)
+}
+
+test "slight splices that a long pulse shows late don't make their neighbor new" {
+  expect_only_a_bend_is_new(3_341_488_935)
 }

@@ -67,7 +67,7 @@ pub fn Fitter.find_sections(self, lit: [Span]) -> List<Section> {
   @join_needless_cuts(@keep_fiber(spans))
 }
 
-// Fits a line to part of a section.
+// Fits a line to the samples from `from` up to `to`.
 pub fn Fitter.line_over(self, from: Size, to: Size) -> Line {
   var points = Moments {}
   @add(edit points, from, to)

@@ -1,7 +1,7 @@
-// Measures the same steps in two traces of one cable, whether or not either lists them as events.
+// Measures a trace's splices in its baseline too, whether or not that lists them as events.
 //
 // A step's loss depends on the fiber that its lines are fitted to, since smaller steps hide there.
-// So both traces are fitted to the same stretches, which are those that both show as steady.
+// So both traces are fitted to the same stretches.
 
 import ./event { Event }
 import ./line { Line }
@@ -11,59 +11,66 @@ import ./trace { to_power }
 // A trace's sections, and the means to fit a line to any part of them. The offset is its floor's.
 pub data Fiber { fitter: Fitter, sections: List<Section>, offset: F64 }
 
-// The gap between two shared stretches, and by how much the two traces' losses across it differ.
-pub data Step { from_mm: F64, to_mm: F64, difference_db: F64, error_db: F64 }
+// By how much the two traces' losses across one gap differ, and the standard error of that.
+pub data Step { difference_db: F64, error_db: F64 }
 
 // From `settled_mm` on, both traces show the whole of any step that comes before the stretch.
 data Stretch { from_mm: F64, settled_mm: F64, to_mm: F64 }
 
+fn Stretch.is_settled(self) -> Bool { @settled_mm <= @from_mm }
+
 // A step takes this many pulse lengths to show in full.
 const ramp_pulses = 1.25
 
-// Returns the steps in order. Each of `events`, which are those of `now`, is inside one of them, if
-// the traces share some fiber on both sides of it.
-pub fn measure_steps(events: [Event], now: Fiber, before: Fiber) -> List<Step> {
-  ramp_mm = max(now.ramp_mm(), before.ramp_mm())
-  steady = overlap(now.stretches(ramp_mm), before.stretches(ramp_mm))
+// Returns a step for each of `events`, which are those of `now`. It's none for all but splices, and
+// for a splice that has no fiber on one side that both traces show.
+pub fn measure_steps(events: [Event], now: Fiber, before: Fiber) -> List<Step?> {
+  claim result.size == events.size
 
-  // A line needs two samples.
-  least_mm = 2.0 * max(now.mm_per_sample(), before.mm_per_sample())
-  shared = keep_settled(overlap(steady, stretches_between(events)), least_mm)
-
-  var steps = List<Step>()
-  for i in 1..shared.size {
-    (near, far) = (shared[i - 1], shared[i])
-    (a, b) = (now.fall_between(near, far), before.fall_between(near, far))
-
-    // What an offset hides of a step, or the longer pulse has yet to show, is no difference.
-    unsettled = max(far.settled_mm - (far.from_mm + far.to_mm) / 2.0, 0.0) / ramp_mm
-    unseen_db = (max(a.hidden_share, b.hidden_share) + unsettled) * max(a.db.abs(), b.db.abs())
-    steps.push(Step {
-      from_mm: near.to_mm,
-      to_mm: far.from_mm,
-      difference_db: (a.db - b.db).abs() - unseen_db,
-      error_db: a.error_db.hypot(b.error_db),
-    })
+  // Splices are measured by size, on lines that run through those of far less loss. A long pulse
+  // may leave little fiber between the slight ones, and a short stretch would hide a bend.
+  var found = List<Step?>.filled(events.size, none)
+  for scale in 0..=60 {
+    least_mdb = 1 << scale
+    if not events.any(event => is_splice_from(event, least_mdb)) { continue }
+    large = events.filter(event => event.kind != :splice or event.loss_mdb.abs() >= least_mdb / 2)
+    shared = shared_stretches(large, now, before)
+    steps = List.filled_by(
+      max(shared.size - 1, 0),
+      i => step_between(shared[i], shared[i + 1], now, before),
+    )
+    for i, event in events {
+      if not is_splice_from(event, least_mdb) { continue }
+      next = shared.partition_point(stretch => stretch.from_mm < F64(event.distance_mm))
+      found[i] = steps.get(next - 1)
+    }
   }
 
-  steps
+  found
 }
 
-// Returns the step that holds an event's start.
-pub fn step_at(steps: [Step], event: Event) -> Step? {
-  at = F64(event.distance_mm)
-  step = try steps.get(steps.partition_point(earlier => earlier.to_mm < at))
-  if step.from_mm <= at { step } else { none }
+// Tests for a splice whose loss or gain is at least `least_mdb`, and less than twice that.
+fn is_splice_from(event: Event, least_mdb: Int) -> Bool {
+  event.kind == :splice and event.loss_mdb.abs() / 2 < least_mdb <= event.loss_mdb.abs()
 }
 
-fn stretches_between(events: [Event]) -> List<Stretch> {
-  var stretches = List<Stretch>(), from_mm = 0.0
+// Returns the stretches that lie between these events of `now`, and in sections of `before`.
+fn shared_stretches(events: [Event], now: Fiber, before: Fiber) -> List<Stretch> {
+  var between = List<Stretch>()
+  var from_mm = now.to_mm((now.sections.first() else return []).span.from)
   for event in events {
-    stretches.push(Stretch { from_mm, settled_mm: from_mm, to_mm: F64(event.distance_mm) })
+    // The foot of a reflection may come before its start.
+    margin_mm = if event.kind == :splice { 0 } else { event.distance_error_mm }
+    between.push(now.stretch(from_mm, F64(event.distance_mm - margin_mm), before))
     from_mm = F64(event.clear_at_mm)
   }
 
-  stretches
+  steady = before.sections.map(section => {
+    before.stretch(before.to_mm(section.span.from), before.to_mm(section.span.to), now)
+  })
+
+  // A line needs two samples.
+  keep_settled(overlap(between, steady), max(now.to_mm(2), before.to_mm(2)))
 }
 
 fn overlap(a: [Stretch], b: [Stretch]) -> List<Stretch> {
@@ -97,31 +104,41 @@ fn keep_settled(stretches: [Stretch], least_mm: F64) -> List<Stretch> {
   kept
 }
 
+fn step_between(near: Stretch, far: Stretch, now: Fiber, before: Fiber) -> Step {
+  (a, b) = (now.fall_between(near, far, before), before.fall_between(near, far, now))
+
+  // What an offset hides of a step, or the longer pulse has yet to show, is no difference.
+  unsettled_mm = max(far.settled_mm - (far.from_mm + far.to_mm) / 2.0, 0.0)
+  unseen = max(a.hidden_share, b.hidden_share) + unsettled_mm / max(now.ramp_mm(), before.ramp_mm())
+  Step {
+    difference_db: (a.db - b.db).abs() - unseen * max(a.db.abs(), b.db.abs()),
+    error_db: a.error_db.hypot(b.error_db),
+  }
+}
+
 fn Fiber.mm_per_sample(self) -> F64 { @fitter.signal.mm_per_sample }
+
+fn Fiber.to_mm(self, samples: Size) -> F64 { F64(samples) * @mm_per_sample() }
 
 fn Fiber.ramp_mm(self) -> F64 { ramp_pulses * @fitter.signal.pulse * @mm_per_sample() }
 
-// A section begins where this trace's ramp has passed, and a longer ramp passes that much later.
-fn Fiber.stretches(self, longest_ramp_mm: F64) -> List<Stretch> {
-  @sections.map(section => {
-    from_mm = F64(section.span.from) * @mm_per_sample()
-    Stretch {
-      from_mm,
-      settled_mm: from_mm + (longest_ramp_mm - @ramp_mm()),
-      to_mm: F64(section.span.to) * @mm_per_sample(),
-    }
-  })
+// Returns how much longer the other trace takes to show a step.
+fn Fiber.lag_mm(self, other: Fiber) -> F64 { max(other.ramp_mm() - @ramp_mm(), 0.0) }
+
+// This trace's own ramp has passed by `from_mm`.
+fn Fiber.stretch(self, from_mm: F64, to_mm: F64, other: Fiber) -> Stretch {
+  Stretch { from_mm, settled_mm: from_mm + @lag_mm(other), to_mm }
 }
 
 // A step as one trace shows it. An offset makes it read low, by the offset's share of the power.
 data Fall { db: F64, error_db: F64, hidden_share: F64 }
 
-fn Fiber.fall_between(self, near: Stretch, far: Stretch) -> Fall {
-  (before, after) = (@line_over(near), @line_over(far))
+fn Fiber.fall_between(self, near: Stretch, far: Stretch, other: Fiber) -> Fall {
+  (before, after) = (@line_over(near, other), @line_over(far, other))
 
   // A line that follows a ramp leads back to where the step began, so it's read at its own center.
   middle = (near.to_mm + far.from_mm) / 2.0 / @mm_per_sample()
-  x = if far.settled_mm > far.from_mm { after.center } else { middle }
+  x = if far.is_settled() { middle } else { after.center }
   Fall {
     db: before.at(x) - after.at(x),
     error_db: (before.variance_at(x) + after.variance_at(x)).sqrt(),
@@ -129,10 +146,12 @@ fn Fiber.fall_between(self, near: Stretch, far: Stretch) -> Fall {
   }
 }
 
-fn Fiber.line_over(self, stretch: Stretch) -> Line {
-  @fitter.line_over(@sample_at(stretch.from_mm), @sample_at(stretch.to_mm))
+// A longer ramp shows the slight steps in a stretch later, so a shorter one is fitted earlier.
+fn Fiber.line_over(self, stretch: Stretch, other: Fiber) -> Line {
+  lead_mm = if stretch.is_settled() { @lag_mm(other) / 2.0 } else { 0.0 }
+  @fitter.line_over(@sample_at(stretch.from_mm - lead_mm), @sample_at(stretch.to_mm - lead_mm))
 }
 
 fn Fiber.sample_at(self, mm: F64) -> Size {
-  (mm / @mm_per_sample()).round().to_int(0, @fitter.signal.size()) else panic("it's in a section")
+  (mm / @mm_per_sample()).round().to_int(0, 1 << 48) else panic("a stretch is in its trace")
 }
