@@ -49,7 +49,7 @@ The last row is where the trace stops, and the verdict says why.
 | `same_end` | It ends where it did |
 | `longer` | It goes on past the baseline's end |
 | `uncompared_end` | It ends, and no baseline reaches far enough to say whether it should |
-| `out_of_range` | The trace fades or stops before any end |
+| `out_of_range` | The trace fades or stops before any end, or loses its light at a loss that the baseline knew |
 
 Two traces of a million samples take under a second. NOTES.md has the thresholds, and what a trace can't show.
 
@@ -60,7 +60,7 @@ Two traces of a million samples take under a second. NOTES.md has the thresholds
 | Cut it into steadily falling sections, and fit a line to each | sections, line |
 | Say what lies between two sections, and measure it | shape, reading, event |
 | Tell an end from a fade | ending |
-| Compare it with the baseline | matching, comparison, verdict |
+| Compare it with the baseline | matching, steps, comparison, verdict |
 
 ## What's proved
 For every call of `locate`:
@@ -73,7 +73,9 @@ For every call of `locate`:
 For the steps that group, match and judge, though handing them the right events is only tested:
 - Events that overlap become one, which covers them and has the sum of their losses. Others stay apart.
 - No baseline event is nearer than an event's match, and an event that hasn't moved is always matched.
-- An end is always `broken` if it's 5 dB deeper than the loss that was known there, and the baseline went on beyond its dead zone and the tolerance for a match.
+- Light that's lost within a baseline event is neither `broken` nor new, unless it falls 5 dB further than that event's loss.
+- An end is always `broken` if it's 5 dB deeper than the sum of the baseline's losses around it, and the baseline stops well beyond where the trace goes dark.
+- If a trace stops before a baseline event is over, the row that matches that event is never better, and has no added loss unless it's worse. If the baseline stops before a row is over, that row is never worse.
 
 ## What's only tested
-All of the signal processing: finding sections and events, their kinds, distances, losses and reflectances, and whether a loss has changed. The tests use simulated cables, with random joints, pulses and noise, and five ways of showing the noise floor. They also try wild levels that no fiber gives. The C tests cover the table's memory, threads and the largest traces. **No trace from a real instrument has been tried.**
+All of the signal processing: finding sections and events, their kinds, distances, losses and reflectances, whether a loss has changed, and whether a splice is new. So is the rule that an unchanged cable isn't broken under another pulse, which needs both traces to be read rightly. It can still fail, in a few of 10,000 harsh simulated cables, as when a reflection just behind a splitter is read as fiber. The tests use simulated cables, with random joints, pulses and noise, and five ways of showing the noise floor. They also try wild levels that no fiber gives. The C tests cover the table's memory, threads and the largest traces. **No trace from a real instrument has been tried.**
