@@ -64,7 +64,7 @@ Two traces of a million samples take under a second. NOTES.md has the thresholds
 
 ## What's proved
 For every call of `locate`:
-- Rows come in distance order, and no two are closer than the resolution that the summary gives. That this is the pulse's length is only tested.
+- Rows come in distance order, and no two are closer than the resolution that the summary gives. That resolution is the pulse's length, rounded up to at least four whole samples, to within a millimeter.
 - A row matches at most one baseline event, and no two rows match the same one.
 - The verdict is `broken` only if the last row is an end and the baseline reached further. If the last row is out of range, so is the verdict. Telling an end from a fade in the samples is only tested.
 - A failed call leaves the table untouched, and a successful one touches only the rows that it counts.

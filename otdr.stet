@@ -8,7 +8,7 @@ import ./event { Event, Millimeters }
 import ./reading { Reading, read_events }
 import ./settings { Settings }
 import ./steps { Step, measure_steps }
-import ./trace { Flaw, Signal, Trace }
+import ./trace { Flaw, Signal, Trace, is_pulse_length }
 import ./verdict { Verdict, agrees_with_verdict }
 
 pub type Problem =
@@ -46,6 +46,7 @@ export fn locate(trace: Trace, baseline: Trace?, settings: Settings, edit table:
   claim if succeeds { table[result.row_count..] == (old table)[result.row_count..] }
 
   claim if succeeds { are_apart(table[..result.row_count], result.resolution_mm) }
+  claim if succeeds { is_pulse_length(trace, result.resolution_mm) }
   claim if succeeds { are_matched_once(table[..result.row_count]) }
   claim if succeeds {
     agrees_with_verdict(table[result.row_count - 1].event, result.verdict)

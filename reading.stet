@@ -23,15 +23,14 @@ pub data Reading {
 
 pub fn read_events(signal: Signal, settings: Settings) -> Reading {
   claim if succeeds {
-    result.events.resolution_mm >= 1 and result.events.list.size >= 1
+    result.events.resolution_mm == signal.resolution_mm and result.events.list.size >= 1
   }
 
   claim if succeeds {
     result.events.list[result.events.list.size - 1].kind.is_final()
   }
 
-  // Distances are whole millimeters, so nothing finer can be resolved.
-  var reading = Reading { events: Events(max(to_mm(signal, F64(signal.width)), 1)) }
+  var reading = Reading { events: Events(signal.resolution_mm) }
   last = add_joints(edit reading, signal, settings) else nothing_seen
   reading.events.add(last)
   reading

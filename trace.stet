@@ -1,5 +1,7 @@
 // Checks a trace as it comes in, and puts it in the form that the analysis reads.
 
+import ./event { Millimeters }
+
 // What an instrument recorded. Sample 0 is at the instrument's own connector.
 pub data Trace {
   // The returning light in one-way dB, which is 5 log10 of its power, from any reference. A level
@@ -51,9 +53,27 @@ pub type Signal {
   // The pulse's exact length in samples, and the whole number of samples that can be resolved.
   pub readonly pulse: F64,
   pub readonly width: Width,
+  // The length of that many samples. Distances are whole millimeters, so it's at least 1.
+  pub readonly resolution_mm: Millimeters,
 } where sums.size == levels.size + 1
 
+// Returns the length of fiber whose echoes take this long to arrive.
+spec fn length_mm(trace: Trace, ns: F64) -> F64 { ns * 299.792458 / trace.group_index / 2.0 }
+
+// A length is the pulse's, or up to a sample more, or else that of four samples, to within 1 mm.
+pub spec fn is_pulse_length(trace: Trace, mm: Int) -> Bool {
+  pulse_mm = length_mm(trace, trace.pulse_width_ns)
+  sample_mm = length_mm(trace, trace.sample_interval_ns)
+  F64(mm) >= pulse_mm - 1.0
+    and F64(mm) >= 4.0 * sample_mm - 1.0
+    and (F64(mm) <= pulse_mm + sample_mm + 1.0 or F64(mm) <= 4.0 * sample_mm + 1.0)
+}
+
 pub fn Signal.new(trace: Trace) -> Signal fails Flaw {
+  claim if succeeds {
+    result.resolution_mm >= 1 and is_pulse_length(trace, result.resolution_mm)
+  }
+
   size = trace.levels_db.size
   interval = trace.sample_interval_ns
   if not (interval >= min_interval_ns and interval * F64(size) <= max_duration_ns) {
@@ -78,8 +98,17 @@ pub fn Signal.new(trace: Trace) -> Signal fails Flaw {
 
   // The light goes out and comes back, so it only gets half as far in a sample's time.
   mm_per_sample = interval * light_speed / trace.group_index / 2.0
-  top = levels.max() else fail :too_short
-  Signal { levels, sums, top, mm_per_sample, pulse_width_ns: trace.pulse_width_ns, pulse, width }
+  length = max((F64(width) * mm_per_sample).round(), 1.0)
+  Signal {
+    levels,
+    sums,
+    top: levels.max() else fail :too_short,
+    mm_per_sample,
+    pulse_width_ns: trace.pulse_width_ns,
+    pulse,
+    width,
+    resolution_mm: length.to_int(1, 1_000_000_000_000) else panic("a pulse is at most a second"),
+  }
 }
 
 // Some instruments show any weak sample as one very low level. That would pass for a floor far
