@@ -16,7 +16,7 @@ pub data Section { span: Span, line: Line }
 const min_gain = 36.0
 
 // A line may ignore the usual slope, as over damaged fiber, if that lowers it by this much.
-const own_slope_cost = 20.0
+pub const own_slope_cost = 20.0
 
 // What falls faster than either of these, on top of the usual slope, is an event and not fiber.
 const max_excess_db_per_km = 5.0
@@ -67,11 +67,9 @@ pub fn Fitter.find_sections(self, lit: [Span]) -> List<Section> {
   @join_needless_cuts(@keep_fiber(spans))
 }
 
-// Fits a line to the samples from `from` up to `to`.
-pub fn Fitter.line_over(self, from: Size, to: Size) -> Line {
-  var points = Moments {}
-  @add(edit points, from, to)
-  @line(points)
+// Returns the variance of the sample nearest to `x`, as `Noise.at` counts it.
+pub fn Fitter.variance_at(self, x: F64) -> F64 {
+  1.0 / @weights[x.round().to_int_clamped(0, @signal.size() - 1)]
 }
 
 fn between(from: Int, to: Int) -> Span? {

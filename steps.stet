@@ -1,11 +1,12 @@
 // Measures a trace's splices in its baseline too, whether or not that lists them as events.
 //
 // A step's loss depends on the fiber that its lines are fitted to, since smaller steps hide there.
-// So both traces are fitted to the same stretches.
+// So one trace is subtracted from the other, after blurring that of the shorter pulse to match, and
+// the lines are fitted to what's left. Whatever both show then cancels.
 
 import ./event { Event }
-import ./line { Line }
-import ./sections { Fitter, Section }
+import ./line { Line, Moments }
+import ./sections { Fitter, Section, own_slope_cost }
 import ./trace { to_power }
 
 // A trace's sections, and the means to fit a line to any part of them. The offset is its floor's.
@@ -105,15 +106,53 @@ fn keep_settled(stretches: [Stretch], least_mm: F64) -> List<Stretch> {
 }
 
 fn step_between(near: Stretch, far: Stretch, now: Fiber, before: Fiber) -> Step {
-  (a, b) = (now.fall_between(near, far, before), before.fall_between(near, far, now))
+  (a, b) = (difference_over(near, now, before), difference_over(far, now, before))
 
-  // What an offset hides of a step, or the longer pulse has yet to show, is no difference.
-  unsettled_mm = max(far.settled_mm - (far.from_mm + far.to_mm) / 2.0, 0.0)
-  unseen = max(a.hidden_share, b.hidden_share) + unsettled_mm / max(now.ramp_mm(), before.ramp_mm())
+  // A line that follows a ramp leads back to where the step began, so it's read at its own center.
+  x = if far.is_settled() { (near.to_mm + far.from_mm) / 2.0 } else { b.center }
+  difference_db = a.at(x) - b.at(x)
+
+  // What an offset hides of a step, or a slow receiver has yet to show, is no difference.
+  (now_db, before_db) = (now.fall_between(near, far).abs(), before.fall_between(near, far).abs())
+  hidden_share = max(now.hidden_share(far.from_mm), before.hidden_share(far.from_mm))
+  late_share = if far.is_settled() { 0.0 } else { ramp_pulses - 1.0 }
+  unseen_db = hidden_share * max(now_db, before_db) + late_share * min(now_db, before_db)
   Step {
-    difference_db: (a.db - b.db).abs() - unseen * max(a.db.abs(), b.db.abs()),
-    error_db: a.error_db.hypot(b.error_db),
+    difference_db: difference_db.abs() - unseen_db,
+    error_db: (a.variance_at(x) + b.variance_at(x)).sqrt(),
   }
+}
+
+// A line is fitted to at most this many parts of a stretch.
+const max_cells = 32
+
+// Two traces seldom differ in slope by more than this, even where a floor flattens one of them.
+const drift_db_per_km = 0.07
+
+// Two instruments never agree better than this over a pulse, however quiet they are.
+const mismatch_db = 0.003
+
+// Fits a line to how far `now` is above `before`. Its x is in millimeters.
+fn difference_over(stretch: Stretch, now: Fiber, before: Fiber) -> Line {
+  length_mm = stretch.to_mm - stretch.from_mm
+  sample_mm = max(now.to_mm(1), before.to_mm(1))
+  count = (length_mm / sample_mm).to_int_clamped(2, max_cells)
+  cell_mm = length_mm / F64(count)
+  mismatch = mismatch_db.powi(2) * max(now.ramp_mm(), before.ramp_mm()) / cell_mm
+  var points = Moments {}
+  for i in 0..count {
+    // A stretch's last sample is the one before `to_mm`.
+    x = stretch.from_mm + (F64(i) + 0.5) * cell_mm - sample_mm / 2.0
+    difference = now.blurred_level(x, cell_mm, before) - before.blurred_level(x, cell_mm, now)
+    variance = now.variance_over(x, cell_mm) + before.variance_over(x, cell_mm) + mismatch
+    points.add(x, difference, 1.0 / variance)
+  }
+
+  // A short stretch can't show its own slope, so it's drawn toward none.
+  own = points.line()
+  slope_variance = 1.0 / (points.xx + (1e6 / drift_db_per_km).powi(2))
+  drawn = Line { ..own, slope: points.xy * slope_variance, slope_variance }
+  if (own.slope - drawn.slope) * points.xy > own_slope_cost { own } else { drawn }
 }
 
 fn Fiber.mm_per_sample(self) -> F64 { @fitter.signal.mm_per_sample }
@@ -130,28 +169,29 @@ fn Fiber.stretch(self, from_mm: F64, to_mm: F64, other: Fiber) -> Stretch {
   Stretch { from_mm, settled_mm: from_mm + @lag_mm(other), to_mm }
 }
 
-// A step as one trace shows it. An offset makes it read low, by the offset's share of the power.
-data Fall { db: F64, error_db: F64, hidden_share: F64 }
-
-fn Fiber.fall_between(self, near: Stretch, far: Stretch, other: Fiber) -> Fall {
-  (before, after) = (@line_over(near, other), @line_over(far, other))
-
-  // A line that follows a ramp leads back to where the step began, so it's read at its own center.
-  middle = (near.to_mm + far.from_mm) / 2.0 / @mm_per_sample()
-  x = if far.is_settled() { middle } else { after.center }
-  Fall {
-    db: before.at(x) - after.at(x),
-    error_db: (before.variance_at(x) + after.variance_at(x)).sqrt(),
-    hidden_share: @offset / to_power(after.at(x)),
-  }
+// Returns the mean level around `mm`, as it would be if this pulse were no shorter than the other.
+fn Fiber.blurred_level(self, mm: F64, length_mm: F64, other: Fiber) -> F64 {
+  blur_mm = @lag_mm(other) / ramp_pulses
+  @level_over(mm - blur_mm / 2.0, length_mm.hypot(blur_mm))
 }
 
-// A longer ramp shows the slight steps in a stretch later, so a shorter one is fitted earlier.
-fn Fiber.line_over(self, stretch: Stretch, other: Fiber) -> Line {
-  lead_mm = if stretch.is_settled() { @lag_mm(other) / 2.0 } else { 0.0 }
-  @fitter.line_over(@sample_at(stretch.from_mm - lead_mm), @sample_at(stretch.to_mm - lead_mm))
+fn Fiber.level_over(self, center_mm: F64, length_mm: F64) -> F64 {
+  (center, half) = (center_mm / @mm_per_sample(), length_mm / @mm_per_sample() / 2.0)
+  @fitter.signal.mean_between(center - half, center + half)
 }
 
-fn Fiber.sample_at(self, mm: F64) -> Size {
-  (mm / @mm_per_sample()).round().to_int(0, 1 << 48) else panic("a stretch is in its trace")
+fn Fiber.variance_over(self, center_mm: F64, length_mm: F64) -> F64 {
+  @fitter.variance_at(center_mm / @mm_per_sample()) * @mm_per_sample() / length_mm
+}
+
+// Returns roughly how far this trace falls from the end of one stretch to the start of the next.
+fn Fiber.fall_between(self, near: Stretch, far: Stretch) -> F64 {
+  (near_mm, far_mm) =
+    (min(near.to_mm - near.from_mm, @ramp_mm()), min(far.to_mm - far.from_mm, @ramp_mm()))
+  @level_over(near.to_mm - near_mm / 2.0, near_mm) - @level_over(far.from_mm + far_mm / 2.0, far_mm)
+}
+
+// An offset makes a step read low, by the offset's share of the power.
+fn Fiber.hidden_share(self, mm: F64) -> F64 {
+  @offset / to_power(@level_over(mm + @ramp_mm() / 2.0, @ramp_mm()))
 }

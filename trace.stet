@@ -55,7 +55,7 @@ pub type Signal {
   pub readonly width: Width,
   // The length of that many samples. Distances are whole millimeters, so it's at least 1.
   pub readonly resolution_mm: Millimeters,
-} where sums.size == levels.size + 1
+} where sums.size == levels.size + 1 and levels.size > 0
 
 // Returns the length of fiber whose echoes take this long to arrive.
 spec fn length_mm(trace: Trace, ns: F64) -> F64 { ns * 299.792458 / trace.group_index / 2.0 }
@@ -142,6 +142,18 @@ pub fn Signal.mean(self, from: Int, to: Int) -> F64 {
   start = from.clamp(0, @size())
   end = to.clamp(start, @size())
   (@sums[end] - @sums[start]) / F64(end - start)
+}
+
+// The same, for a window that may begin and end partway through a sample. Sample i covers from
+// i - 0.5 to i + 0.5.
+pub fn Signal.mean_between(self, from: F64, to: F64) -> F64 {
+  (@sum_until(to) - @sum_until(from)) / (to - from)
+}
+
+// The first and last levels are taken to go on beyond the trace.
+fn Signal.sum_until(self, x: F64) -> F64 {
+  at = (x + 0.5).floor().to_int_clamped(0, @size() - 1)
+  @sums[at] + @levels[at] * (x + 0.5 - F64(at))
 }
 
 // Returns the mean level over the pulse length that's centered on a sample.

@@ -15,6 +15,12 @@ test "a window stops at the trace's ends" {
   expect signal.window(78, 99) == [78.0, 79.0] and signal.window(90, 99).is_empty()
 }
 
+test "a window may begin and end inside a sample" {
+  signal = Signal(plain_trace(List.filled_by(80, i => F64(i))))
+  expect signal.mean_between(1.5, 4.5) == 3.0 and signal.mean_between(2.25, 3.25) == 2.75
+  expect signal.mean_between(-3.0, -1.0) == 0.0 and signal.mean_between(79.0, 90.0) == 79.0
+}
+
 test "a level that isn't a number, or is absurdly high, is refused by its index" {
   var levels = List.filled(80, 0.0)
   levels[7] = each(F64.nan(), F64.infinity(), 200.5)
