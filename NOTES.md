@@ -24,7 +24,8 @@
 - A splice with no match, at a place that the baseline reaches, is new only if its loss differs from what the baseline's trace shows there, by the smallest loss that's reported and by four times the error of that difference. Otherwise it's `same`, with no match and no added loss. Reflections and groups with no match are new.
 - Both traces are measured for that across the same gap, on the same fiber to each side, with the shorter pulse blurred to match the longer. Splices of like size that the longer pulse can't separate are judged together, so an old one may be called new beside a new bend. The share of a loss that an offset floor hides is no difference.
 - A reflection has to stand 0.1 dB above the backscatter. A weaker one is reported as a splice.
-- Fiber that falls up to 5 dB per km, and 0.25 dB per pulse, faster than the rest is a section. Anything steeper is an event.
+- Fiber that falls up to 5 dB per km, and 0.25 dB per pulse, faster than the rest is a section. Anything steeper is an event. So is a stretch of under 16 pulses, between ordinary fiber, that's half as steep again as the rest, since a run of splices looks like that.
+- A run of splices is measured against the plain fiber around it. If there's none, because the run begins at the launch, goes on to the end or fills the cable at under about 2.5 pulses apart, some or all of its loss is in the sections' losses and slopes. A slighter splice among them may then read as a gain.
 - Nothing is seen in the launch's dead zone. A fiber that's cut within about seven pulse lengths of the instrument is out of range at 0.
 - An end needs at least three pulse lengths of noise after it. A floor that's flat but jittery may need a few km. Until then it passes for fiber, and the end is reported as a heavy loss in a trace that's out of range.
 - Events match if each is the other's nearest, and they're within their distance errors plus 0.02%, or one begins in the other's dead zone. So a cut that close to the old end is `same_end`.

@@ -57,7 +57,7 @@ Two traces of a million samples take under a second. NOTES.md has the thresholds
 | Step | Files |
 |-|-|
 | Check the trace, and find its noise floor, its noise and its usual slope | trace, floor, noise |
-| Cut it into steadily falling sections, and fit a line to each | sections, line |
+| Cut it into steadily falling sections, and fit a line to each | fitting, sections, line |
 | Say what lies between two sections, and measure it | shape, reading, event |
 | Tell an end from a fade | ending |
 | Compare it with the baseline | matching, steps, comparison, verdict |

@@ -34,6 +34,8 @@ pub data Instrument {
   tail: F64 = 0.1,
   // The noise is averaged over this many pulse lengths, as a filter would.
   smoothing: F64 = 0.0,
+  // This share of the noise's variance comes after that filter.
+  unfiltered: F64 = 0.0,
   display: Display = :magnitude,
   seed: Int = 1,
 }
@@ -59,8 +61,12 @@ pub fn record(cable: Cable, instrument: Instrument = Instrument {}) -> Recording
   samples_per_pulse = instrument.pulse_m / instrument.sample_m
   var rng = random.new(instrument.seed)
   span = (instrument.smoothing * samples_per_pulse).to_int_clamped(1, size + 1)
-  noise = smoothed_noise(edit rng, size, span)
-  speckle = smoothed_noise(edit rng, size, span)
+  var noise = smoothed_noise(edit rng, size, span), speckle = smoothed_noise(edit rng, size, span)
+  if instrument.unfiltered > 0.0 {
+    mix_in_white(edit rng, edit noise, instrument.unfiltered)
+    mix_in_white(edit rng, edit speckle, instrument.unfiltered)
+  }
+
   noise_power = F64.pow(10.0, instrument.noise_db / 5.0)
   memory = (-1.0 / (instrument.tail * samples_per_pulse)).exp()
 
@@ -114,4 +120,10 @@ fn returning(joints: [Joint], first_db_per_km: F64, pulse_m: F64, x: F64) -> F64
 fn smoothed_noise(edit rng: random.Rng, size: Size, span: Int) -> List<F64> {
   white = List.filled_by(size + span, _ => rng.normal())
   List.filled_by(size, i => white[i..i + span].sum() / F64(span).sqrt())
+}
+
+fn mix_in_white(edit rng: random.Rng, edit noise: [F64], share: F64) {
+  for edit value in noise {
+    value = (1.0 - share).sqrt() * value + share.sqrt() * rng.normal()
+  }
 }

@@ -9,8 +9,12 @@ import ./trace { Signal, share_per_db, to_power }
 // from the receiver.
 pub type Noise { glass_db: F64, receiver: F64, most_db: F64 }
 
-// The slope that fiber is expected to have, in dB per sample, and how far it may stray.
-pub data UsualSlope { slope: F64, variance: F64 }
+// The slope that fiber is expected to have, in dB per sample, and how far it may stray. The
+// variation is the part of that which is the fiber's own, as a standard deviation.
+pub data UsualSlope { slope: F64, variance: F64, variation: F64 }
+
+// Fiber that's steeper than usual by more than this isn't ordinary.
+pub fn UsualSlope.margin(self) -> F64 { 2.0 * @variation }
 
 // A filter makes neighboring samples share their noise, which then averages out slowly. So this
 // isn't one sample's noise, but the noise of independent samples whose long means would be as
@@ -21,10 +25,35 @@ pub fn Noise.at(self, level_db: F64) -> F64 {
   both.clamp(precision_db, @most_db)
 }
 
+// Returns the lesser of each part.
+pub fn Noise.at_most(self, other: Noise) -> Noise {
+  Noise {
+    ..self,
+    glass_db: min(@glass_db, other.glass_db),
+    receiver: min(@receiver, other.receiver),
+  }
+}
+
 // Returns none if too little of the trace is lit to tell.
 pub fn measure_noise(signal: Signal, floor: Floor, lit: [Span]) -> Noise? {
-  short = probe(signal, lit, signal.width / 2).sorted_by(p => p.level)
-  long = probe(signal, lit, signal.width).sorted_by(p => p.level)
+  measure_noise_over(signal, floor, lit, signal.width)
+}
+
+// The same, from windows of `length` samples, which fit between closer events than a pulse's do.
+pub fn measure_noise_over(signal: Signal, floor: Floor, lit: [Span], length: Size) -> Noise? {
+  // Shorter windows show less of how the noise grows, so what they do show counts for more.
+  foresight = 1.5 + 0.5 * (F64(signal.width) / F64(length)).log2()
+  noise_from(signal, floor, lit, length, foresight)
+}
+
+// Returns what the noise would be if no samples shared it, which is the least that it can be.
+pub fn least_noise(signal: Signal, floor: Floor, lit: [Span], length: Size) -> Noise? {
+  noise_from(signal, floor, lit, length, 0.0)
+}
+
+fn noise_from(signal: Signal, floor: Floor, lit: [Span], length: Size, foresight: F64) -> Noise? {
+  short = probe(signal, lit, length / 2).sorted_by(p => p.level)
+  long = probe(signal, lit, length).sorted_by(p => p.level)
   dimmest = dimmest_of(short)
   brightest = brightest_of(short)
   plain = Noise {
@@ -33,9 +62,10 @@ pub fn measure_noise(signal: Signal, floor: Floor, lit: [Span]) -> Noise? {
     most_db: max_sample_noise_db * F64(signal.width).sqrt(),
   }
 
-  bright_db = plain.glass_db * plain.sharing(brightest, brightest_of(long))
+  bright_db = plain.glass_db * plain.growth(brightest, brightest_of(long)).pow(foresight)
   glass_db = min(bright_db, plain.most_db / 3.0)
-  sharing = plain.sharing(short.first_items(short.size / 2), long.first_items(long.size / 2))
+  growth = plain.growth(short.first_items(short.size / 2), long.first_items(long.size / 2))
+  sharing = growth.pow(foresight)
   if floor.noise == 0.0 {
     return Noise { ..plain, glass_db, receiver: plain.receiver * sharing }
   }
@@ -59,13 +89,13 @@ fn dimmest_of(by_level: [Probe]) -> [Probe] {
   by_level.first_items(min(near, min(max(by_level.size / 8, 96), by_level.size / 2)))
 }
 
-// Shared noise looks larger over longer windows. This returns how much larger it is in the long run
-// than over half a pulse. Longer windows also catch more events, so their growth is limited to what
-// a filter as long as the pulse would cause.
-fn Noise.sharing(self, short: [Probe], long: [Probe]) -> F64 {
+// Shared noise looks larger over longer windows. This returns how much larger it is over the long
+// ones, which are twice the short. They also catch more events, so the growth is limited to what a
+// filter as long as the pulse would cause.
+fn Noise.growth(self, short: [Probe], long: [Probe]) -> F64 {
   over_half = quiet_spread(short.map(p => p.bend / @at(p.level))) else return 1.0
   over_whole = quiet_spread(long.map(p => p.bend / @at(p.level))) else return 1.0
-  if over_whole > over_half { min(over_whole / over_half, max_growth).pow(1.5) } else { 1.0 }
+  if over_whole > over_half { min(over_whole / over_half, max_growth) } else { 1.0 }
 }
 
 // A sample above the floor is never noisier than this. Where events leave little plain fiber to
@@ -114,9 +144,14 @@ const max_usual_db_per_km = 5.0
 
 // Takes the median slope of windows that are just long enough to show it through the noise.
 pub fn measure_slope(signal: Signal, lit: [Span]) -> UsualSlope? {
+  measure_slope_over(signal, lit, signal.width / 2)
+}
+
+// The same, from windows of at least `shortest` samples.
+pub fn measure_slope_over(signal: Signal, lit: [Span], shortest: Size) -> UsualSlope? {
   least = signal.per_sample(min_variation_db_per_km)
   steepest = signal.per_sample(max_usual_db_per_km)
-  var usual: UsualSlope? = none, length: Size = signal.width / 2
+  var usual: UsualSlope? = none, length = shortest
   while length <= signal.size() {
     slopes = probe(signal, lit, length).map(p => p.slope)
     if slopes.size < 16 and usual is not none { break }
@@ -127,7 +162,12 @@ pub fn measure_slope(signal: Signal, lit: [Span]) -> UsualSlope? {
     error = max(2.0 * (try stats.spread(slopes, slope)) / F64(slopes.size).sqrt(), rounding)
     likely = slope.clamp(-steepest, 0.0)
     variation = max(likely.abs() * fiber_variation, least)
-    usual = UsualSlope { slope: likely, variance: variation.powi(2) + min(error, steepest).powi(2) }
+    usual = UsualSlope {
+      slope: likely,
+      variance: variation.powi(2) + min(error, steepest).powi(2),
+      variation,
+    }
+
     if error < least { break }
     length *= 2
   }

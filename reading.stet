@@ -2,10 +2,11 @@
 
 import ./ending
 import ./event { Event, Events, Kind, Millidecibels, Millimeters }
-import ./floor { Span, find_floor, lit_spans }
+import ./fitting { Fit, fit_sections }
+import ./floor { Span, find_floor }
 import ./line { Line }
-import ./noise { Noise, measure_noise, measure_slope }
-import ./sections { Fitter, Section }
+import ./noise { Noise, UsualSlope }
+import ./sections { Section }
 import ./settings { Settings }
 import ./shape { Gap, Shape, significance }
 import ./steps { Fiber }
@@ -56,14 +57,19 @@ fn add_joints(edit reading: Reading, signal: Signal, settings: Settings) -> Even
   claim if succeeds and result is some(last) { last.kind.is_final() }
 
   floor = find_floor(signal)
-  lit = lit_spans(signal, floor)
-  noise = try measure_noise(signal, floor, lit)
-  usual = try measure_slope(signal, lit)
-  fitter = Fitter(signal, noise, usual, to_db(settings.min_loss_mdb))
-  sections = fitter.find_sections(lit)
+  Fit { usual, fitter, sections, last_noise } =
+    try fit_sections(signal, floor, to_db(settings.min_loss_mdb))
   first = try sections.first()
 
-  var reader = Reader { signal, noise, settings, last_x: 0.0, last_level: first.line.at(0.0) }
+  var reader = Reader {
+    signal,
+    noise: usual.noise,
+    usual: usual.slope,
+    settings,
+    last_x: 0.0,
+    last_level: first.line.at(0.0),
+  }
+
   for i in 1..sections.size {
     if reader.event_between(sections[i - 1], sections[i]) is some(found) {
       reading.events.add(found)
@@ -74,11 +80,19 @@ fn add_joints(edit reading: Reading, signal: Signal, settings: Settings) -> Even
   dark = ending.find_dark(signal, floor.level, last.span.to)
   if dark is some(at) { reading.dark_mm = to_mm(signal, F64(at)) }
   reading.fiber = Fiber { fitter, sections, offset: floor.offset }
-  reader.event_after(last, dark, floor.level, usual.slope)
+  reader.noise = last_noise
+  reader.event_after(last, dark, floor.level)
 }
 
 // Walks along the sections, and remembers where the fiber since the last event began.
-type Reader { signal: read Signal, noise: Noise, settings: Settings, last_x: F64, last_level: F64 }
+type Reader {
+  signal: read Signal,
+  noise: Noise,
+  usual: UsualSlope,
+  settings: Settings,
+  last_x: F64,
+  last_level: F64,
+}
 
 // Returns none if the sections meet with no real step, as where only the slope changes.
 fn Reader.event_between(edit self, near: Section, far: Section) -> Event? {
@@ -95,7 +109,8 @@ fn Reader.event_between(edit self, near: Section, far: Section) -> Event? {
 
   shape = @gap(span, search, near, far.line).shape()
   x = shape.start + @signal.pulse / 2.0
-  loss = near.line.at(x) - far.line.at(x)
+  after = @level_before(far, x)
+  loss = near.line.at(x) - after
   error = (near.line.variance_at(x) + far.line.variance_at(x)).sqrt()
   least = max(to_db(@settings.min_loss_mdb), significance * error)
   if shape.kind == :splice and min(loss.abs(), step.abs()) < least { return none }
@@ -106,18 +121,22 @@ fn Reader.event_between(edit self, near: Section, far: Section) -> Event? {
     loss_error_mdb: to_mdb(error),
   }
 
-  (@last_x, @last_level) = (x, far.line.at(x))
+  (@last_x, @last_level) = (x, after)
   if shape.height_db is not none { return found }
   Event { ..found, distance_error_mm: to_mm(@signal, F64(max(doubt, @signal.width / 2))) }
 }
 
-fn Reader.event_after(
-  self,
-  last: Section,
-  first_dark: Size?,
-  floor: F64,
-  usual_slope: F64,
-) -> Event {
+// Returns the level that a section's backscatter would have at `x`, which is before it. A short or
+// steep section may owe its slope to splices, so the fiber in a long gap has the usual one instead.
+fn Reader.level_before(self, section: Section, x: F64) -> F64 {
+  is_ordinary = section.span.size() >= 8 * @signal.width
+    and section.line.slope >= @usual.slope - @usual.margin()
+  if is_ordinary { return section.line.at(x) }
+  known_from = max(x, F64(section.span.from - @signal.width))
+  section.line.at(known_from) - @usual.slope * (known_from - x)
+}
+
+fn Reader.event_after(self, last: Section, first_dark: Size?, floor: F64) -> Event {
   proved require if first_dark is some(at) { last.span.to <= at }
 
   reach = F64(last.span.to)
@@ -135,8 +154,8 @@ fn Reader.event_after(
   if not (is_abrupt and drop >= ending.min_sudden_drop_db) { return fade }
 
   // Otherwise this is a heavy loss, and the fiber may go on beyond it.
-  is_end =
-    to_mdb(drop) >= ending.min_end_drop_mdb and ending.stays_dark(@signal, floor, dark, usual_slope)
+  is_end = to_mdb(drop) >= ending.min_end_drop_mdb
+    and ending.stays_dark(@signal, floor, dark, @usual.slope)
   kind: Kind = if is_end { :end } else { :out_of_range }
   Event { ..@event(Shape { ..shape, kind }, last, drop), clear_at_mm: to_mm(@signal, F64(bright)) }
 }

@@ -31,6 +31,9 @@ const max_rise_db = 1.0
 // A short stretch that's this far below the fiber may be the echo of a reflection.
 const ghost_depth_db = 3.0
 
+// Steep fiber has to be steady for this many pulses. Less may be the ramps of a run of splices.
+const min_steep_pulses = 16
+
 pub type Fitter {
   pub readonly signal: read Signal,
   weights: List<F64>,
@@ -55,16 +58,34 @@ pub fn Fitter.new(signal: Signal, noise: Noise, usual: UsualSlope, min_loss_db: 
 
 // Returns the sections in order.
 pub fn Fitter.find_sections(self, lit: [Span]) -> List<Section> {
+  @join_needless_cuts(@without_runs(@find_pieces(lit, @signal.size())))
+}
+
+// Returns the stretches of ordinary fiber. It doesn't look for the slightest steps, so it's quick.
+pub fn Fitter.find_plain_spans(self, lit: [Span]) -> List<Span> {
+  pieces = @find_pieces(lit, 16 * @signal.width)
+  pieces.filter(piece => not @is_steep(piece)).map(piece => piece.span)
+}
+
+// Cuts with longer and longer windows, until one has at least `longest` samples.
+fn Fitter.find_pieces(self, lit: [Span], longest: Size) -> List<Piece> {
   // The first pulse length shows only the instrument's own connector.
   launch = @signal.width + @signal.width / 4
   var spans = lit.filter_map(span => between(max(span.from, launch), span.to))
   var window = @signal.width
-  while window < @signal.size() {
+  while window < min(longest, @signal.size()) {
     window *= 4
     spans = @cut_all(spans, window)
   }
 
-  @join_needless_cuts(@keep_fiber(spans))
+  @keep_fiber(spans)
+}
+
+// Fits a line to the samples from `from` up to `to`.
+pub fn Fitter.line_over(self, from: Size, to: Size) -> Line {
+  var points = Moments {}
+  @add(edit points, from, to)
+  @line(points)
 }
 
 // Returns the variance of the sample nearest to `x`, as `Noise.at` counts it.
@@ -72,7 +93,7 @@ pub fn Fitter.variance_at(self, x: F64) -> F64 {
   1.0 / @weights[x.round().to_int_clamped(0, @signal.size() - 1)]
 }
 
-fn between(from: Int, to: Int) -> Span? {
+pub fn between(from: Int, to: Int) -> Span? {
   start = try Size.of(from)
   end = try Size.of(to)
   if start < end { Span { from: start, to: end } } else { none }
@@ -191,14 +212,23 @@ fn Fitter.keep_fiber(self, spans: [Span]) -> List<Piece> {
   }
 
   // With no real length of backscatter to compare them with, short pieces could be anything.
-  if pieces.any(piece => piece.span.size() >= 4 * @signal.width) { pieces } else { [] }
+  has_fiber = pieces.any(piece => piece.span.size() >= 4 * @signal.width)
+    or pieces.sum(piece => F64(piece.span.size())) >= 8.0 * F64(@signal.width)
+  if has_fiber { pieces } else { [] }
 }
 
 // A receiver takes a while to recover from a reflection, and the trace falls steeply meanwhile.
-fn Fitter.is_tail(self, piece: Piece) -> Bool {
+fn Fitter.is_tail(self, piece: Piece) -> Bool { @is_steeper_by(piece, @max_excess) }
+
+fn Fitter.is_steep(self, piece: Piece) -> Bool {
+  @is_steeper_by(piece, max(@usual.margin(), @min_loss_db / 2.0 / F64(@signal.width)))
+}
+
+// Tests whether a piece surely falls faster than the usual slope, by more than `excess`.
+fn Fitter.is_steeper_by(self, piece: Piece, excess: F64) -> Bool {
   own = piece.points.line()
   by_noise = min(3.0 * own.slope_variance.sqrt(), max_noise_fall_db / F64(piece.span.size()))
-  @usual.slope - own.slope > max(@max_excess, by_noise)
+  @usual.slope - own.slope > max(excess, by_noise)
 }
 
 // The flat top of a reflection is short, and far from the backscatter's level.
@@ -206,6 +236,21 @@ fn Fitter.is_reflection(self, piece: Piece, previous: Piece) -> Bool {
   rise = piece.points.y - @line(previous.points).at(piece.points.x)
   pulses = piece.span.size() / @signal.width
   (rise > max_rise_db and pulses < 8) or (rise < -ghost_depth_db and pulses < 2)
+}
+
+// Leaves out the short, steep pieces, so that their loss goes to the group that they're part of. A
+// group is measured between ordinary fiber, so those before the first of that, or after the last,
+// stay.
+fn Fitter.without_runs(self, pieces: [Piece]) -> List<Piece> {
+  first = pieces.find_where(piece => not @is_steep(piece)) else return copy pieces
+  last = pieces.find_last_where(piece => not @is_steep(piece)) else first
+  var kept = List<Piece>()
+  for i, piece in pieces {
+    is_short = piece.span.size() < min_steep_pulses * @signal.width
+    if not (first < i < last and is_short and @is_steep(piece)) { kept.push(piece) }
+  }
+
+  kept
 }
 
 // A window that holds several steps may be cut between them, where nothing is.
@@ -229,9 +274,15 @@ fn Fitter.is_stub(self, piece: Piece, next: Piece) -> Bool {
   after = @line(next.points)
   step = piece.points.y - after.at(piece.points.x)
   variance = 1.0 / piece.points.weight + after.variance_at(piece.points.x)
+
+  // A tail falls by more than its mean height. A piece that doesn't is fiber before a slight
+  // splice.
+  own = piece.points.line()
+  most_fall = (after.slope - own.slope + 3.0 * own.slope_variance.sqrt()) * F64(piece.span.size())
+  may_be_tail = piece.span.size() < @signal.width or most_fall >= step.abs()
   piece.span.size() < 2 * @signal.width
     and piece.span.size() < next.span.size()
-    and (step.abs() < @min_loss_db or step * step < min_gain * variance)
+    and ((may_be_tail and step.abs() < @min_loss_db) or step * step < min_gain * variance)
 }
 
 // Returns one piece for both, if neither they nor the gap between them leave one line.
