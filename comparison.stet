@@ -95,6 +95,21 @@ pub fn compare(
     }
   }
 
+  // Nothing is worse or better unless the two traces themselves differ that way, if they can be
+  // measured there.
+  claim every i, row in result.rows {
+    if steps[i] is some(step) and settings.min_change_mdb > 0 {
+      (if row.change == :worse { step.added_mdb > 0 })
+        and if row.change == :better { step.added_mdb < 0 }
+    }
+  }
+
+  // Nor does a row's change ever disagree with its added loss.
+  claim every row in result.rows {
+    (if row.change == :worse { row.added_loss_mdb >= settings.min_change_mdb })
+      and if row.change == :better { -row.added_loss_mdb >= settings.min_change_mdb }
+  }
+
   // Light that's lost where the baseline lost nearly as much is neither a break nor new.
   claim every earlier in baseline {
     spec stop = result.rows[events.size - 1]
@@ -141,6 +156,7 @@ pub fn compare(
         now.losses[i],
         Match { index: j, event: baseline[j] },
         before.losses[j],
+        steps[i],
         settings,
       )
     } else {
@@ -200,10 +216,36 @@ fn Side.new(events: [Event], others: [Event]) -> Side {
   Side { partners, losses, is_regrouped }
 }
 
-fn matched_row(event: Event, now: Loss, earlier: Match, before: Loss, settings: Settings) -> Row {
-  added = add_losses(now.mdb, -before.mdb)
-  error = add_losses(now.error_mdb, before.error_mdb)
-  is_real = added.abs() >= settings.min_change_mdb and added.abs() / change_significance >= error
+fn matched_row(
+  event: Event,
+  now: Loss,
+  earlier: Match,
+  before: Loss,
+  measured: Step?,
+  settings: Settings,
+) -> Row {
+  listed = Step {
+    added_mdb: add_losses(now.mdb, -before.mdb),
+    error_mdb: add_losses(now.error_mdb, before.error_mdb),
+  }
+
+  // The two tables may share a loss out differently among neighbors and sections, so what they
+  // call a change has to show between the traces themselves.
+  var step = listed, is_doubtful = false
+  if is_clear(listed, settings.min_change_mdb) {
+    match measured {
+      some(direct) => if not bears_out(direct, listed, settings) { step = direct }
+      none =>
+        is_doubtful = listed.added_mdb.abs() <= max(leeway_mdb(event), leeway_mdb(earlier.event))
+    }
+  }
+
+  if is_doubtful {
+    return Row { event, change: :not_compared, baseline: earlier, added_loss_mdb: 0 }
+  }
+
+  added = step.added_mdb
+  is_real = is_clear(step, settings.min_change_mdb)
 
   is_cut_off = now.is_partial
   was_cut_off = before.is_partial
@@ -221,6 +263,22 @@ fn matched_row(event: Event, now: Loss, earlier: Match, before: Loss, settings: 
   Row { event, change, baseline: earlier, added_loss_mdb: if is_known { added } else { 0 } }
 }
 
+// Tests whether a difference reaches a threshold, and is more than the noise explains.
+fn is_clear(step: Step, least_mdb: Int) -> Bool {
+  step.added_mdb.abs() >= least_mdb and step.added_mdb.abs() / change_significance >= step.error_mdb
+}
+
+// Returns how much of an event's loss may be the fiber's, or the other way round. That's 0.1 dB for
+// each km of its dead zone.
+fn leeway_mdb(event: Event) -> Int { (event.clear_at_mm - event.distance_mm) / 10_000 }
+
+// The direct measure may be the noisier, so half of the listed change is enough.
+fn bears_out(direct: Step, listed: Step, settings: Settings) -> Bool {
+  shown_mdb = if listed.added_mdb > 0 { direct.added_mdb } else { -direct.added_mdb }
+  2 * shown_mdb >= settings.min_change_mdb
+    and (2 * shown_mdb >= listed.added_mdb.abs() or is_clear(direct, 0))
+}
+
 fn unmatched_change(
   is_regrouped: Bool,
   event: Event,
@@ -234,8 +292,7 @@ fn unmatched_change(
 
   // The baseline may have had this splice, just under the threshold or too deep in its noise.
   step = measured else return :same
-  least_db = max(F64(settings.min_loss_mdb) / 1000.0, F64(change_significance) * step.error_db)
-  if step.difference_db >= least_db { :new } else { :same }
+  if is_clear(step, settings.min_loss_mdb) { :new } else { :same }
 }
 
 // Tests whether the other trace reaches far enough to have seen an event. The place where a trace

@@ -1,13 +1,18 @@
 import ./event { Kind, event_at, events_of }
+import ./matching { are_near }
 
 // Compares two traces, whose pulse of 10 m places events to within 5 m. The baseline's trace shows
 // no loss that isn't among its events.
 fn compared(now: List<Event>, before: List<Event>, dark_m: Int = 0) -> Comparison {
-  steps = placed(now).map(event => step_of(F64(event.loss_mdb) / 1000.0))
+  steps = placed(now).map(event => step_of(event, before))
   compare(placed(now), dark_m * 1000, placed(before), steps, Settings {})
 }
 
-fn step_of(difference_db: F64, error_db: F64 = 0.0) -> Step? { Step { difference_db, error_db } }
+// An event that has a baseline event around it is left to the two tables.
+fn step_of(event: Event, before: List<Event>) -> Step? {
+  if placed(before).any(earlier => are_near(event, earlier)) { return none }
+  Step { added_mdb: event.loss_mdb, error_mdb: 0 }
+}
 
 fn placed(found: List<Event>) -> List<Event> {
   events_of(found.map(e => Event { ..e, distance_error_mm: 5000 })).list
@@ -35,19 +40,48 @@ test "a change that the noise could explain is no change" {
 }
 
 // Judges an event with no match, by how far its loss is from what the baseline's trace shows.
-fn unmatched(kind: Kind, difference_db: F64, error_db: F64) -> Change {
+fn unmatched(kind: Kind, added_mdb: Int, error_mdb: Int) -> Change {
   now = placed([event_at(100, 300, kind), end_at(900)])
-  steps = [step_of(difference_db, error_db), none]
+  steps = [some(Step { added_mdb, error_mdb }), none]
   compare(now, 0, placed([end_at(900)]), steps, Settings {}).rows[0].change
 }
 
 test unmatched {
-  :splice, 0.049, 0.0   => :same
-  :splice, 0.05, 0.0    => :new
-  :splice, 0.2, 0.051   => :same
-  :splice, 0.2, 0.049   => :new
-  :reflection, 0.0, 0.0 => :new
-  :group, 0.0, 0.0      => :new
+  :splice, 49, 0    => :same
+  :splice, 50, 0    => :new
+  :splice, -50, 0   => :new
+  :splice, 200, 51  => :same
+  :splice, 200, 49  => :new
+  :reflection, 0, 0 => :new
+  :group, 0, 0      => :new
+}
+
+// Judges a splice whose two tables differ by `listed_mdb`, and whose traces by `added_mdb`.
+fn matched(listed_mdb: Int, added_mdb: Int, error_mdb: Int) -> (Change, Int) {
+  now = placed([event_at(100, 500 + listed_mdb), end_at(900)])
+  before = placed([event_at(100, 500), end_at(900)])
+  row = compare(now, 0, before, [some(Step { added_mdb, error_mdb }), none], Settings {}).rows[0]
+  (row.change, row.added_loss_mdb)
+}
+
+test matched {
+  300, 5, 2       => (:same, 5)
+  -300, 5, 2      => (:same, 5)
+  300, 49, 0      => (:same, 49)
+  300, 50, 12     => (:worse, 300)
+  300, 149, 100   => (:same, 149)
+  300, 150, 100   => (:worse, 300)
+  -300, -150, 100 => (:better, -300)
+  -300, 150, 10   => (:worse, 150)
+  99, 300, 10     => (:same, 99)
+}
+
+test "a change that can't be measured directly has to be more than a long dead zone could hide" {
+  before = [Event { ..event_at(1000, 500, :group), clear_at_mm: 4_000_000 }, end_at(9000)]
+  (loss_mdb, change, added_mdb) =
+    each((599, Change.same, 99), (800, :not_compared, 0), (801, :worse, 301))
+  row = compared([event_at(1000, loss_mdb), end_at(9000)], before).rows[0]
+  expect row.change == change and row.added_loss_mdb == added_mdb
 }
 
 test "a group is compared with all of the members that the other trace could separate" {

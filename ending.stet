@@ -14,6 +14,9 @@ pub const min_end_drop_mdb = 5000
 // A sudden fall of this much is worth reporting, even if it's too little to be called an end.
 pub const min_sudden_drop_db = 2.0
 
+// Light that's still just above the floor may dip under it, so a fall is only known this well.
+pub const drop_error_mdb = 500
+
 // Returns the first sample from `from` on where the trace has reached the floor.
 pub fn find_dark(signal: Signal, floor: F64, from: Size) -> Size? {
   for at in from..signal.size() {

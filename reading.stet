@@ -157,7 +157,11 @@ fn Reader.event_after(self, last: Section, first_dark: Size?, floor: F64) -> Eve
   is_end = to_mdb(drop) >= ending.min_end_drop_mdb
     and ending.stays_dark(@signal, floor, dark, @usual.slope)
   kind: Kind = if is_end { :end } else { :out_of_range }
-  Event { ..@event(Shape { ..shape, kind }, last, drop), clear_at_mm: to_mm(@signal, F64(bright)) }
+  Event {
+    ..@event(Shape { ..shape, kind }, last, drop),
+    clear_at_mm: to_mm(@signal, F64(bright)),
+    loss_error_mdb: ending.drop_error_mdb,
+  }
 }
 
 fn Reader.gap(self, span: Span, search: Span, near: Section, after: Line) -> Gap {

@@ -2,7 +2,7 @@
 
 import random
 import ./bench { Cable, Display, Instrument, Joint, Recording, record }
-import ./comparison { Row }
+import ./comparison { Change, Row }
 import ./event { event_at }
 import ./otdr { Summary, locate }
 import ./settings { Settings }
@@ -288,4 +288,95 @@ test "a bend is new among slight splices that the baseline's pulse runs together
 
 test "slight splices that a long pulse shows late don't make their neighbor new" {
   expect_only_a_bend_is_new(3_341_488_935)
+}
+
+// A cable whose joints are as little as 1.2 long pulses apart, and two instruments. One has ten
+// times the other's pulse, and either may have taken the baseline.
+data Trial { cable: Cable, now: Instrument, before: Instrument }
+
+fn draw_trial(edit rng: random.Rng, least_pulses: F64 = 1.2) -> Trial {
+  pulse_m = [102.1, 306.3, 1021.0][rng.below(3)]
+  var joints = List<Joint>(), at_m = pulse_m * (3.0 + 7.0 * rng.float())
+  for _ in 0..2 + rng.below(11) {
+    joints.push(
+      if rng.chance(0.35) {
+        Joint { at_m, loss_db: 0.2 + 0.6 * rng.float(), reflectance_db: -55.0 + 25.0 * rng.float() }
+      } else {
+        Joint { at_m, loss_db: draw_between(edit rng, 0.03, 0.6) }
+      }
+    )
+
+    at_m += pulse_m * draw_between(edit rng, least_pulses, 8.0)
+  }
+
+  cable = Cable {
+    ..cable_with(at_m, joints),
+    end_reflectance_db: if rng.chance(0.5) { -14.0 } else { none },
+  }
+
+  range_m = at_m + 15.0 * pulse_m
+  long = draw_plain_instrument(edit rng, cable, range_m, pulse_m)
+  short = draw_plain_instrument(edit rng, cable, range_m, pulse_m / 10.0)
+  if rng.chance(0.5) {
+    Trial { cable, now: long, before: short }
+  } else {
+    Trial { cable, now: short, before: long }
+  }
+}
+
+// Its noise is 10 to 25 dB below the cable's far end.
+fn draw_plain_instrument(
+  edit rng: random.Rng,
+  cable: Cable,
+  range_m: F64,
+  pulse_m: F64,
+) -> Instrument {
+  end_db = -cable.db_per_km * cable.length_m / 1000.0 - cable.joints.sum(joint => joint.loss_db)
+  Instrument {
+    range_m,
+    sample_m: pulse_m / draw_between(edit rng, 4.0, 20.0),
+    pulse_m,
+    noise_db: end_db - 10.0 - 15.0 * rng.float(),
+    seed: rng.below(1_000_000),
+  }
+}
+
+// Retests the trial's cable, as it has become.
+fn Trial.run(self, cable: Cable) -> (Summary, List<Row>) {
+  retest(record(cable, @now), record(@cable, @before))
+}
+
+test "an unchanged cable has no row that's worse or better, with one pulse ten times the other" (
+  seed: u32,
+) {
+  set_time_limit(120s)
+  var rng = random.new(seed)
+  trial = draw_trial(edit rng)
+  (_, rows) = trial.run(trial.cable)
+  expect not rows.any(row => row.change is :worse | :better)
+}
+
+test "but a joint that has really changed is worse or better, by that much, and no other is" (
+  seed: u32,
+) {
+  set_time_limit(120s)
+  var rng = random.new(seed)
+  var trial = draw_trial(edit rng, least_pulses: 6.0)
+  index = rng.below(trial.cable.joints.size)
+  trial.cable.joints[index].loss_db += 0.6
+  (added_db, change) = each((0.4, Change.worse), (-0.4, :better))
+  var cable = copy trial.cable
+  cable.joints[index].loss_db += added_db
+  [row] = trial.run(cable).1.filter(row => row.change is :worse | :better) else panic("not one")
+  expect row.change == change and (F64(row.added_loss_mdb) / 1000.0).is_near(added_db, 0.1)
+  off_m = F64(row.event.distance_mm) / 1000.0 - cable.joints[index].at_m
+  expect off_m.abs() <= trial.now.pulse_m
+}
+
+test "light that's lost at a known splitter, just above the floor, isn't worse" {
+  cable = cable_with(12_000.0, [Joint { at_m: 5354.0, loss_db: 13.9 }])
+  instrument = Instrument { range_m: 16_000.0, sample_m: 7.0, pulse_m: 163.0, noise_db: -19.0 }
+  now = record(cable, Instrument { ..instrument, smoothing: 0.8, seed: each(1..=40) })
+  (_, rows) = retest(now, record(cable, Instrument { range_m: 16_000.0, noise_db: -37.0 }))
+  expect not rows.any(row => row.change == :worse)
 }

@@ -1,10 +1,10 @@
-// Measures a trace's splices in its baseline too, whether or not that lists them as events.
+// Measures a trace's events in its baseline too, whether or not that lists them as events.
 //
 // A step's loss depends on the fiber that its lines are fitted to, since smaller steps hide there.
 // So one trace is subtracted from the other, after blurring that of the shorter pulse to match, and
 // the lines are fitted to what's left. Whatever both show then cancels.
 
-import ./event { Event }
+import ./event { Event, Millidecibels }
 import ./line { Line, Moments }
 import ./sections { Fitter, Section, own_slope_cost }
 import ./trace { to_power }
@@ -12,8 +12,8 @@ import ./trace { to_power }
 // A trace's sections, and the means to fit a line to any part of them. The offset is its floor's.
 pub data Fiber { fitter: Fitter, sections: List<Section>, offset: F64 }
 
-// By how much the two traces' losses across one gap differ, and the standard error of that.
-pub data Step { difference_db: F64, error_db: F64 }
+// How much more a trace loses across one gap than its baseline, and the standard error of that.
+pub data Step { added_mdb: Millidecibels, error_mdb: Millidecibels }
 
 // From `settled_mm` on, both traces show the whole of any step that comes before the stretch.
 data Stretch { from_mm: F64, settled_mm: F64, to_mm: F64 }
@@ -23,17 +23,17 @@ fn Stretch.is_settled(self) -> Bool { @settled_mm <= @from_mm }
 // A step takes this many pulse lengths to show in full.
 const ramp_pulses = 1.25
 
-// Returns a step for each of `events`, which are those of `now`. It's none for all but splices, and
-// for a splice that has no fiber on one side that both traces show.
+// Returns a step for each of `events`, which are those of `now`. It's none for the last, and
+// for one that has no fiber on one side that both traces show.
 pub fn measure_steps(events: [Event], now: Fiber, before: Fiber) -> List<Step?> {
   claim result.size == events.size
 
-  // Splices are measured by size, on lines that run through those of far less loss. A long pulse
+  // Events are measured by size, on lines that run through splices of far less loss. A long pulse
   // may leave little fiber between the slight ones, and a short stretch would hide a bend.
   var found = List<Step?>.filled(events.size, none)
   for scale in 0..=60 {
     least_mdb = 1 << scale
-    if not events.any(event => is_splice_from(event, least_mdb)) { continue }
+    if not events.any(event => is_step_from(event, least_mdb)) { continue }
     large = events.filter(event => event.kind != :splice or event.loss_mdb.abs() >= least_mdb / 2)
     shared = shared_stretches(large, now, before)
     steps = List.filled_by(
@@ -41,18 +41,19 @@ pub fn measure_steps(events: [Event], now: Fiber, before: Fiber) -> List<Step?> 
       i => step_between(shared[i], shared[i + 1], now, before),
     )
     for i, event in events {
-      if not is_splice_from(event, least_mdb) { continue }
+      if not is_step_from(event, least_mdb) { continue }
       next = shared.partition_point(stretch => stretch.from_mm < F64(event.distance_mm))
-      found[i] = steps.get(next - 1)
+      if steps.get(next - 1) is some(step) { found[i] = step }
     }
   }
 
   found
 }
 
-// Tests for a splice whose loss or gain is at least `least_mdb`, and less than twice that.
-fn is_splice_from(event: Event, least_mdb: Int) -> Bool {
-  event.kind == :splice and event.loss_mdb.abs() / 2 < least_mdb <= event.loss_mdb.abs()
+// Tests for a loss or gain of at least `least_mdb`, and less than twice that. No loss counts as 1.
+fn is_step_from(event: Event, least_mdb: Int) -> Bool {
+  size_mdb = max(event.loss_mdb.abs(), 1)
+  not event.kind.is_final() and size_mdb / 2 < least_mdb <= size_mdb
 }
 
 // Returns the stretches that lie between these events of `now`, and in sections of `before`.
@@ -105,7 +106,7 @@ fn keep_settled(stretches: [Stretch], least_mm: F64) -> List<Stretch> {
   kept
 }
 
-fn step_between(near: Stretch, far: Stretch, now: Fiber, before: Fiber) -> Step {
+fn step_between(near: Stretch, far: Stretch, now: Fiber, before: Fiber) -> Step? {
   (a, b) = (difference_over(near, now, before), difference_over(far, now, before))
 
   // A line that follows a ramp leads back to where the step began, so it's read at its own center.
@@ -117,11 +118,14 @@ fn step_between(near: Stretch, far: Stretch, now: Fiber, before: Fiber) -> Step 
   hidden_share = max(now.hidden_share(far.from_mm), before.hidden_share(far.from_mm))
   late_share = if far.is_settled() { 0.0 } else { ramp_pulses - 1.0 }
   unseen_db = hidden_share * max(now_db, before_db) + late_share * min(now_db, before_db)
-  Step {
-    difference_db: difference_db.abs() - unseen_db,
-    error_db: (a.variance_at(x) + b.variance_at(x)).sqrt(),
-  }
+
+  added_db = max(difference_db.abs() - unseen_db, 0.0).copysign(difference_db)
+  error_db = (a.variance_at(x) + b.variance_at(x)).sqrt()
+  Step { added_mdb: try to_mdb(added_db), error_mdb: try to_mdb(error_db) }
 }
+
+// Only levels that no fiber gives can make this none.
+fn to_mdb(db: F64) -> Millidecibels? { (db * 1000.0).round().to_int(-1_000_000_000, 1_000_000_000) }
 
 // A line is fitted to at most this many parts of a stretch.
 const max_cells = 32

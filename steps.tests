@@ -35,5 +35,5 @@ test "a step is what a splice gained in loss, among slight ones that a long puls
   joints[19].loss_db += added_db
   long_pulse = Instrument { ..short_pulse, sample_m: each(20.0, 170.0), pulse_m: 1000.0, seed: 2 }
   step = step_at(30_000.0, Cable { ..earlier, joints }, earlier, long_pulse)
-  expect step.difference_db.is_near(added_db, 0.02) and 4.0 * step.error_db < 0.3
+  expect (F64(step.added_mdb) / 1000.0).is_near(added_db, 0.02) and 4 * step.error_mdb < 300
 }
