@@ -80,6 +80,15 @@ export fn locate(trace: Trace, baseline: Trace?, settings: Settings, edit table:
   }
 }
 
+// An end may hold the joints just before it, and then the fiber itself ends anywhere in the fall
+// that follows. So to a later trace, all of that fall is the dead zone of the baseline's last
+// event.
+fn with_whole_fall(reading: Reading) -> List<Event> {
+  var events = copy reading.events.list
+  if edit events.last() is some(last) { last.clear_at_mm = max(last.clear_at_mm, reading.dark_mm) }
+  events
+}
+
 // Returns the baseline's events, and how its steps compare with those of the trace that was read.
 fn read_baseline(baseline: Trace?, now: Reading, settings: Settings) -> (List<Event>, List<Step?>) {
   claim if succeeds { result.1.size == now.events.list.size }
@@ -92,5 +101,5 @@ fn read_baseline(baseline: Trace?, now: Reading, settings: Settings) -> (List<Ev
     else => unmeasured
   }
 
-  (before.events.list, steps)
+  (with_whole_fall(before), steps)
 }

@@ -90,6 +90,39 @@ test "a long pulse that fades as it passes the end hasn't seen more fiber" {
   expect summary.verdict == :out_of_range and is_uncompared(rows[rows.size - 1])
 }
 
+// The long pulse shows no steady fiber between these joints, so they're all part of its end.
+const crowded_end = Cable {
+  length_m: 4711.0,
+  db_per_km: 0.2,
+  joints: [
+    Joint { at_m: 2267.0, loss_db: 0.7, reflectance_db: -43.0 },
+    Joint { at_m: 2902.0, loss_db: 0.5, reflectance_db: -39.0 },
+    Joint { at_m: 3720.0, loss_db: 0.44, reflectance_db: -45.0 },
+    Joint { at_m: 4333.0, loss_db: 0.28 },
+  ],
+}
+
+test "a short pulse that parts the joints in a baseline's end finds nothing better or longer" {
+  baseline = record(crowded_end, Instrument {
+    ..long_pulse,
+    range_m: 9300.0,
+    sample_m: 39.7,
+    noise_db: -22.6,
+    seed: 3,
+  })
+
+  (summary, rows) = retest(record(crowded_end, short_pulse), baseline)
+  expect summary.baseline_reach_mm is some(reach) and reach < 4_000_000
+  expect summary.verdict == :same_end and not rows.any(row => row.change is :worse | :better | :new)
+}
+
+test "a cut that has been repaired is better, and the cable is longer" {
+  repaired = cable_with(18_000.0, [Joint { at_m: 9000.0, loss_db: 0.1 }])
+  baseline = record(cable_with(9000.0, []), each(short_pulse, long_pulse))
+  (summary, rows) = retest(record(repaired, short_pulse), baseline)
+  expect summary.verdict == :longer and is_at(rows[0], 9000) and rows[0].change == :better
+}
+
 // Returns a number whose logarithm is spread evenly.
 fn draw_between(edit rng: random.Rng, least: F64, most: F64) -> F64 {
   least * (most / least).pow(rng.float())
