@@ -60,7 +60,7 @@ Two traces of a million samples take under a second. NOTES.md has the thresholds
 | Cut it into steadily falling sections, and fit a line to each | fitting, sections, line |
 | Say what lies between two sections, and measure it | shape, reading, event |
 | Tell an end from a fade | ending |
-| Compare it with the baseline | matching, steps, comparison, verdict |
+| Compare it with the baseline | matching, steps, evidence, comparison, verdict |
 
 ## What's proved
 For every call of `locate`:

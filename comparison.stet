@@ -1,7 +1,8 @@
 // Says how each event has changed since the baseline.
 
 import ./event { Event, Loss, Millidecibels, Millimeters, add_losses }
-import ./matching { host, match_all, partner }
+import ./evidence { Evidence }
+import ./matching { are_near, host, match_all, partner }
 import ./settings { Settings }
 import ./steps { Step }
 import ./verdict {
@@ -11,7 +12,7 @@ import ./verdict {
 pub type Change =
   // There's no baseline here, or a loss that can't be measured in one of the traces.
   | not_compared
-  // With no match, this is a splice that the baseline's trace doesn't show to be any different.
+  // With no match, this is an event that the baseline's trace doesn't show to be any different.
   | same
   | worse
   | better
@@ -60,10 +61,10 @@ pub fn compare(
   events: [Event],
   dark_mm: Millimeters,
   baseline: [Event],
-  steps: [Step?],
+  evidence: [Evidence],
   settings: Settings,
 ) -> Comparison {
-  require not events.is_empty(), steps.size == events.size
+  require not events.is_empty(), evidence.size == events.size
 
   // Each event gets its row, and only the last one's kind may change.
   claim result.rows.size == events.size
@@ -98,13 +99,36 @@ pub fn compare(
   // Nothing is worse or better unless the two traces themselves differ that way, if they can be
   // measured there.
   claim every i, row in result.rows {
-    if steps[i] is some(step) and settings.min_change_mdb > 0 {
+    if evidence[i].step is some(step) and settings.min_change_mdb > 0 {
       (if row.change == :worse { step.added_mdb > 0 })
         and if row.change == :better { step.added_mdb < 0 }
     }
   }
 
-  // Nor does a row's change ever disagree with its added loss.
+  // Before the trace's last row, nothing is new unless the baseline's trace is different there.
+  claim every i, row in result.rows {
+    if row.change == :new and not events[i].kind.is_final() {
+      evidence[i].is_new_reflection
+        or (evidence[i].step is some(step) and step.added_mdb.abs() >= settings.min_loss_mdb)
+    }
+  }
+
+  // But if it clearly is, and has no event near, the row is new.
+  claim every i, row in result.rows {
+    spec is_different = evidence[i].is_new_reflection
+      or (evidence[i].step is some(step)
+        and step.added_mdb >= max(settings.min_loss_mdb, 4 * step.error_mdb))
+    if is_different
+        and i < events.size - 1
+        and not events[i].kind.is_final()
+        and baseline.last() is some(last)
+        and events[i].distance_mm < last.distance_mm
+        and baseline.all(earlier => not are_near(events[i], earlier)) {
+      row.change == :new
+    }
+  }
+
+  // A row's change never disagrees with its added loss.
   claim every row in result.rows {
     (if row.change == :worse { row.added_loss_mdb >= settings.min_change_mdb })
       and if row.change == :better { -row.added_loss_mdb >= settings.min_change_mdb }
@@ -156,13 +180,13 @@ pub fn compare(
         now.losses[i],
         Match { index: j, event: baseline[j] },
         before.losses[j],
-        steps[i],
+        evidence[i].step,
         settings,
       )
     } else {
       Row {
         event: events[i],
-        change: unmatched_change(now.is_regrouped[i], events[i], baseline, steps[i], settings),
+        change: unmatched_change(now.is_regrouped[i], events[i], baseline, evidence[i], settings),
         baseline: none,
         added_loss_mdb: 0,
       }
@@ -283,15 +307,15 @@ fn unmatched_change(
   is_regrouped: Bool,
   event: Event,
   baseline: [Event],
-  measured: Step?,
+  evidence: Evidence,
   settings: Settings,
 ) -> Change {
   if is_regrouped { return :regrouped }
   if not is_in_view(event, baseline) { return :not_compared }
-  if event.kind != :splice { return :new }
+  if event.kind.is_final() or evidence.is_new_reflection { return :new }
 
-  // The baseline may have had this splice, just under the threshold or too deep in its noise.
-  step = measured else return :same
+  // The baseline may have had this event, just under the threshold or too deep in its noise.
+  step = evidence.step else return if event.kind == :splice { :same } else { :not_compared }
   if is_clear(step, settings.min_loss_mdb) { :new } else { :same }
 }
 

@@ -4,8 +4,8 @@ import ./matching { are_near }
 // Compares two traces, whose pulse of 10 m places events to within 5 m. The baseline's trace shows
 // no loss that isn't among its events.
 fn compared(now: List<Event>, before: List<Event>, dark_m: Int = 0) -> Comparison {
-  steps = placed(now).map(event => step_of(event, before))
-  compare(placed(now), dark_m * 1000, placed(before), steps, Settings {})
+  evidence = placed(now).map(event => Evidence { step: step_of(event, before) })
+  compare(placed(now), dark_m * 1000, placed(before), evidence, Settings {})
 }
 
 // An event that has a baseline event around it is left to the two tables.
@@ -42,25 +42,42 @@ test "a change that the noise could explain is no change" {
 // Judges an event with no match, by how far its loss is from what the baseline's trace shows.
 fn unmatched(kind: Kind, added_mdb: Int, error_mdb: Int) -> Change {
   now = placed([event_at(100, 300, kind), end_at(900)])
-  steps = [some(Step { added_mdb, error_mdb }), none]
-  compare(now, 0, placed([end_at(900)]), steps, Settings {}).rows[0].change
+  evidence = [Evidence { step: Step { added_mdb, error_mdb } }, Evidence {}]
+  compare(now, 0, placed([end_at(900)]), evidence, Settings {}).rows[0].change
 }
 
 test unmatched {
-  :splice, 49, 0    => :same
-  :splice, 50, 0    => :new
-  :splice, -50, 0   => :new
-  :splice, 200, 51  => :same
-  :splice, 200, 49  => :new
-  :reflection, 0, 0 => :new
-  :group, 0, 0      => :new
+  :splice, 49, 0     => :same
+  :splice, 50, 0     => :new
+  :splice, -50, 0    => :new
+  :splice, 200, 51   => :same
+  :splice, 200, 49   => :new
+  :reflection, 49, 0 => :same
+  :reflection, 50, 0 => :new
+  :group, 49, 0      => :same
+  :group, 50, 0      => :new
+}
+
+test "an event whose loss can't be measured in both traces is only new for its reflection" {
+  (kind, is_new_reflection, change) = each(
+    (Kind.splice, false, Change.same),
+    (Kind.reflection, false, Change.not_compared),
+    (Kind.group, false, Change.not_compared),
+    (Kind.reflection, true, Change.new),
+    (Kind.group, true, Change.new),
+  )
+
+  now = placed([event_at(100, 300, kind), end_at(900)])
+  evidence = [Evidence { is_new_reflection }, Evidence {}]
+  expect compare(now, 0, placed([end_at(900)]), evidence, Settings {}).rows[0].change == change
 }
 
 // Judges a splice whose two tables differ by `listed_mdb`, and whose traces by `added_mdb`.
 fn matched(listed_mdb: Int, added_mdb: Int, error_mdb: Int) -> (Change, Int) {
   now = placed([event_at(100, 500 + listed_mdb), end_at(900)])
   before = placed([event_at(100, 500), end_at(900)])
-  row = compare(now, 0, before, [some(Step { added_mdb, error_mdb }), none], Settings {}).rows[0]
+  evidence = [Evidence { step: Step { added_mdb, error_mdb } }, Evidence {}]
+  row = compare(now, 0, before, evidence, Settings {}).rows[0]
   (row.change, row.added_loss_mdb)
 }
 

@@ -5,9 +5,9 @@ must only panic explicitly
 
 import ./comparison { Row, are_apart, are_matched_once, compare }
 import ./event { Event, Millimeters }
+import ./evidence { Evidence, gather }
 import ./reading { Reading, read_events }
 import ./settings { Settings }
-import ./steps { Step, measure_steps }
 import ./trace { Flaw, Signal, Trace, is_pulse_length }
 import ./verdict { Verdict, agrees_with_verdict }
 
@@ -62,11 +62,11 @@ export fn locate(trace: Trace, baseline: Trace?, settings: Settings, edit table:
   if not settings.are_valid() { fail :bad_settings }
   signal = Signal(trace) catch flaw { fail :bad_trace(flaw) }
   reading = read_events(signal, settings) catch flaw { fail :bad_trace(flaw) }
-  (earlier, steps) = read_baseline(baseline, reading, settings) catch flaw {
+  (earlier, evidence) = read_baseline(baseline, reading, settings) catch flaw {
     fail :bad_baseline(flaw)
   }
 
-  found = compare(reading.events.list, reading.dark_mm, earlier, steps, settings)
+  found = compare(reading.events.list, reading.dark_mm, earlier, evidence, settings)
   row_count = found.rows.size
   if row_count > table.size { fail :table_too_small(row_count) }
   table[..row_count].copy_from(found.rows)
@@ -89,17 +89,21 @@ fn with_whole_fall(reading: Reading) -> List<Event> {
   events
 }
 
-// Returns the baseline's events, and how its steps compare with those of the trace that was read.
-fn read_baseline(baseline: Trace?, now: Reading, settings: Settings) -> (List<Event>, List<Step?>) {
+// Returns the baseline's events, and what its trace shows at each event of the one that was read.
+fn read_baseline(
+  baseline: Trace?,
+  now: Reading,
+  settings: Settings,
+) -> (List<Event>, List<Evidence>) {
   claim if succeeds { result.1.size == now.events.list.size }
 
-  unmeasured = List<Step?>.filled(now.events.list.size, none)
+  unmeasured = List.filled(now.events.list.size, Evidence {})
   signal = Signal(baseline else return ([], unmeasured))
   before = read_events(signal, settings)
-  steps = match (now.fiber, before.fiber) {
-    (some(fiber), some(earlier)) => measure_steps(now.events.list, fiber, earlier)
+  evidence = match (now.fiber, before.fiber) {
+    (some(fiber), some(earlier)) => gather(now.events.list, fiber, earlier, settings)
     else => unmeasured
   }
 
-  (with_whole_fall(before), steps)
+  (with_whole_fall(before), evidence)
 }

@@ -379,14 +379,14 @@ fn Trial.run(self, cable: Cable) -> (Summary, List<Row>) {
   retest(record(cable, @now), record(@cable, @before))
 }
 
-test "an unchanged cable has no row that's worse or better, with one pulse ten times the other" (
+test "an unchanged cable has no row that's worse, better or new, with one pulse ten times the other" (
   seed: u32,
 ) {
   set_time_limit(120s)
   var rng = random.new(seed)
   trial = draw_trial(edit rng)
   (_, rows) = trial.run(trial.cable)
-  expect not rows.any(row => row.change is :worse | :better)
+  expect not rows.any(row => row.change is :worse | :better | :new)
 }
 
 test "but a joint that has really changed is worse or better, by that much, and no other is" (
@@ -412,4 +412,31 @@ test "light that's lost at a known splitter, just above the floor, isn't worse" 
   now = record(cable, Instrument { ..instrument, smoothing: 0.8, seed: each(1..=40) })
   (_, rows) = retest(now, record(cable, Instrument { range_m: 16_000.0, noise_db: -37.0 }))
   expect not rows.any(row => row.change == :worse)
+}
+
+test "a crack between the joints is new, whether it reflects or loses" (seed: u32) {
+  set_time_limit(120s)
+  var rng = random.new(seed)
+  var trial = draw_trial(edit rng, least_pulses: 7.0)
+  var cable = copy trial.cable
+  index = rng.below(cable.joints.size)
+  at_m = trial.cable.joints.remove(index).at_m
+  (loss_db, reflectance_db) = each((0.0, -40.0), (0.4, -60.0))
+  cable.joints[index] = Joint { at_m, loss_db, reflectance_db }
+  [row] =
+    trial.run(cable).1.filter(row => row.change is :worse | :better | :new) else panic("not one")
+  expect row.change == :new
+  expect (F64(row.event.distance_mm) / 1000.0).is_near(at_m, trial.now.pulse_m)
+}
+
+test "a reflection that's too weak for the baseline's long pulse is the same" {
+  cable = cable_with(18_000.0, [Joint { at_m: 9000.0, loss_db: 0.02, reflectance_db: -62.0 }])
+  (_, rows) = retest(record(cable, short_pulse), record(cable, long_pulse))
+  expect rows[0].event.kind == :reflection and rows[0].baseline is none and rows[0].change == :same
+}
+
+test "a connector in the dead zone of the baseline's launch isn't new" {
+  cable = cable_with(18_000.0, [Joint { ..connector, at_m: each(200.0, 300.0, 500.0) }])
+  (_, rows) = retest(record(cable, short_pulse), record(cable, long_pulse))
+  expect rows[0].event.kind == :reflection and is_uncompared(rows[0])
 }

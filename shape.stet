@@ -15,7 +15,7 @@ pub data Shape { kind: Kind, start: F64, height_db: F64? }
 // Something is real if it's this many deviations above the noise.
 pub const significance = 5.0
 
-const min_height_db = 0.1
+pub const min_height_db = 0.1
 
 // A receiver rounds off a ramp's corners by up to this share of the step.
 const ramp_tolerance = 0.08

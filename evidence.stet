@@ -1,0 +1,54 @@
+// Looks in the baseline's own trace for each of a trace's events. The baseline's table may lack one
+// that was always there, because it was too slight for that pulse, or was counted with a neighbor.
+
+import ./event { Event }
+import ./settings { Settings }
+import ./shape { min_height_db, significance }
+import ./steps { Fiber, Step, measure_steps }
+import ./trace { to_level }
+
+pub data Evidence {
+  // This is none if the event's loss can't be measured in both traces.
+  step: Step? = none,
+  // The event reflects, and the baseline would surely have shown that.
+  is_new_reflection: Bool = false,
+}
+
+// Returns the evidence for each of `events`, which are those of `now`.
+pub fn gather(events: [Event], now: Fiber, before: Fiber, settings: Settings) -> List<Evidence> {
+  claim result.size == events.size
+
+  steps = measure_steps(events, now, before)
+  List.filled_by(events.size, i => Evidence {
+    step: steps[i],
+    is_new_reflection: lacks_reflection(before, events[i], settings),
+  })
+}
+
+// Tests whether a trace stays well below the spike that even half of an event's reflection makes.
+fn lacks_reflection(fiber: Fiber, event: Event, settings: Settings) -> Bool {
+  reflectance_mdb = event.reflectance_mdb else return false
+  signal = fiber.fitter.signal
+  ratio = F64.pow(10.0, (F64(reflectance_mdb) - F64(settings.backscatter_mdb)) / 10_000.0)
+  half_db = to_level(1.0 + ratio / signal.pulse_width_ns / 2.0)
+
+  // The spike stands on the backscatter after the event at the least, whatever the event loses.
+  from = F64(event.distance_mm - event.distance_error_mm) / signal.mm_per_sample
+  to = F64(event.clear_at_mm) / signal.mm_per_sample + signal.pulse
+  next = fiber.sections.partition_point(section => F64(section.span.to) < to)
+  line = (fiber.sections.get(next) else return false).line
+
+  // Half a pulse fits on a spike's top, wherever the samples fall.
+  length = max(signal.pulse / 2.0, 1.0)
+  var height_db = -F64.infinity()
+  for i in 0..=(4.0 * (to - from) / length).to_int_clamped(0, 4 * signal.size()) {
+    x = from + F64(i) * length / 4.0
+    level = signal.mean_between(x - length / 2.0, x + length / 2.0)
+    is_saturated = level >= signal.top - min_height_db and level > line.at(x) + min_height_db
+    if is_saturated { return false }
+    height_db = max(height_db, level - line.at(x))
+  }
+
+  error_db = (fiber.fitter.variance_at(from) / length + line.variance_at(from)).sqrt()
+  half_db - height_db >= max(min_height_db / 2.0, significance * error_db)
+}
