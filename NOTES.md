@@ -28,7 +28,7 @@
 - Fiber that falls up to 5 dB per km, and 0.25 dB per pulse, faster than the rest is a section. Anything steeper is an event. So is a stretch of under 16 pulses, between ordinary fiber, that's half as steep again as the rest, since a run of splices looks like that.
 - A run of splices is measured against the plain fiber around it. If there's none, because the run begins at the launch, goes on to the end or fills the cable at under about 2.5 pulses apart, some or all of its loss is in the sections' losses and slopes. A slighter splice among them may then read as a gain.
 - Nothing is seen in the launch's dead zone. A fiber that's cut within about seven pulse lengths of the instrument is out of range at 0.
-- An end needs at least three pulse lengths of noise after it. A floor that's flat but jittery may need a few km. Until then it passes for fiber, and the end is reported as a heavy loss in a trace that's out of range.
+- An end needs at least three pulse lengths of noise after it. A floor that's flat but jittery may need a few km. Until then the trace is out of range where the end is, and so is one whose last stretch, after a loss of 2 dB or more, is too short to show that it slopes.
 - Events match if each is the other's nearest, and they're within their distance errors plus 0.02%, or one begins in the other's dead zone. So a cut that close to the old end is `same_end`. The dead zone of the baseline's last event goes on until its trace is dark, and a row's match says so.
 - Light that's lost anywhere within a baseline event, up to where its dead zone ends, is judged against all of that event's loss. It's out of range unless it falls 5 dB further than that, and its row is then not new.
 - A fall that may cover several baseline events is judged against the sum of their losses. If those may include the place where the baseline stopped, it's never a break.

@@ -3,7 +3,10 @@
 // A fade must never pass for an end, so an end needs three things: the backscatter is well above
 // the floor, it goes abruptly, and nothing is left of it.
 
+import ./floor { flat_db_per_km }
 import ./line { Line }
+import ./sections { Fitter, Section }
+import ./shape { significance }
 import ./stats
 import ./trace { Signal, to_power }
 
@@ -16,6 +19,38 @@ pub const min_sudden_drop_db = 2.0
 
 // Light that's still just above the floor may dip under it, so a fall is only known this well.
 pub const drop_error_mdb = 500
+
+// A floor that's flat but jittery takes a few km to prove itself flat, and less of it passes for
+// fiber. A later trace that showed the end there would then be called broken. So this returns the
+// index of the first section that may be such a floor, and its level.
+pub fn find_doubtful_floor(fitter: Fitter, sections: [Section], floor: F64) -> (Size, F64)? {
+  claim if result is some((index, _)) { 0 < index < sections.size }
+
+  to = (try sections.last()).span.to
+  if find_dark(fitter.signal, floor, to) is not none { return none }
+  for i in reverse 1..sections.size {
+    from = sections[i].span.from
+    drop = sections[i - 1].line.at(F64(from)) - sections[i].line.at(F64(from))
+    if drop < min_floor_drop_db { continue }
+
+    // After a heavy loss it has to be surely fiber, and after a lesser one surely not.
+    line = fitter.own_line_over(from, to)
+    (fall, error) = (-line.slope, line.slope_variance.sqrt())
+    flat = fitter.signal.per_sample(flat_db_per_km)
+    is_doubtful = if drop >= min_sudden_drop_db {
+      fall < max(flat, significance * error)
+    } else {
+      fall + 2.0 * error < flat
+    }
+
+    return if is_doubtful { (i, line.level) } else { none }
+  }
+
+  none
+}
+
+// Fiber that's any nearer to a flat floor than this is itself flattened by it.
+const min_floor_drop_db = 0.3
 
 // Returns the first sample from `from` on where the trace has reached the floor.
 pub fn find_dark(signal: Signal, floor: F64, from: Size) -> Size? {

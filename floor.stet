@@ -18,7 +18,7 @@ const min_signal_to_noise = 8.0
 const flat_margin_db = 2.0
 
 // The best fiber loses 0.14 dB per km.
-const flat_db_per_km = 0.1
+pub const flat_db_per_km = 0.1
 
 // Instruments round their levels to this, so no level is known better.
 pub const precision_db = 0.001
@@ -26,6 +26,11 @@ pub const precision_db = 0.001
 // The noise is one sample's, as a power. It's 0 if a clamp hides it. The offset is the power of a
 // flat floor that isn't a clamp, or else 0. It may have been added to every sample.
 pub data Floor { level: F64, noise: F64, offset: F64 }
+
+// Returns the floor of a trace that has turned out to be flat at this level.
+pub fn Floor.with_offset(self, db: F64) -> Floor {
+  Floor { ..self, level: max(@level, db + flat_margin_db), offset: to_power(db) }
+}
 
 pub fn find_floor(signal: Signal) -> Floor {
   past_launch = signal.window(signal.width, signal.size())
@@ -38,11 +43,12 @@ pub fn find_floor(signal: Signal) -> Floor {
 
   is_clamped = is_clamp(past_launch, lowest, tail)
   noise = noise_in(tail, signal.width / 2, is_clamped)
-  rough = to_level(min_signal_to_noise * noise)
-  flat = if is_clamped { some(past_launch[lowest]) } else { flat_level_at_end(signal) }
-  db = flat else return Floor { level: rough, noise, offset: 0.0 }
-  offset = if is_clamped { 0.0 } else { to_power(db) }
-  Floor { level: max(rough, db + flat_margin_db), noise, offset }
+  rough = Floor { level: to_level(min_signal_to_noise * noise), noise, offset: 0.0 }
+  if is_clamped {
+    return Floor { ..rough.with_offset(past_launch[lowest]), offset: 0.0 }
+  }
+
+  rough.with_offset(flat_level_at_end(signal) else return rough)
 }
 
 // Tests whether the trace jumps to its lowest level and mostly stays there. Very quiet fiber can

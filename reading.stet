@@ -56,9 +56,16 @@ fn add_joints(edit reading: Reading, signal: Signal, settings: Settings) -> Even
   claim reading.events.resolution_mm == old reading.events.resolution_mm
   claim if succeeds and result is some(last) { last.kind.is_final() }
 
-  floor = find_floor(signal)
-  Fit { usual, fitter, sections, last_noise } =
+  var floor = find_floor(signal)
+  Fit { usual, fitter, sections: steady, last_noise } =
     try fit_sections(signal, floor, to_db(settings.min_loss_mdb))
+  var sections = steady
+  doubt = ending.find_doubtful_floor(fitter, sections, floor.level)
+  if doubt is some((index, level)) {
+    sections.truncate(index)
+    floor = floor.with_offset(level)
+  }
+
   first = try sections.first()
 
   var reader = Reader {
@@ -81,7 +88,8 @@ fn add_joints(edit reading: Reading, signal: Signal, settings: Settings) -> Even
   if dark is some(at) { reading.dark_mm = to_mm(signal, F64(at)) }
   reading.fiber = Fiber { fitter, sections, offset: floor.offset }
   reader.noise = last_noise
-  reader.event_after(last, dark, floor.level)
+  stop = reader.event_after(last, dark, floor.level)
+  if doubt is none { stop } else { Event { ..stop, kind: :out_of_range } }
 }
 
 // Walks along the sections, and remembers where the fiber since the last event began.

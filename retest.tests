@@ -440,3 +440,53 @@ test "a connector in the dead zone of the baseline's launch isn't new" {
   (_, rows) = retest(record(cable, short_pulse), record(cable, long_pulse))
   expect rows[0].event.kind == :reflection and is_uncompared(rows[0])
 }
+
+// An offset floor that's too short to be surely flat follows the end.
+const jittery = Instrument {
+  range_m: 5600.0,
+  sample_m: 25.0,
+  pulse_m: 102.1,
+  noise_db: -19.0,
+  display: :offset,
+}
+
+test "a baseline whose floor might be fiber hasn't seen past the end" {
+  cable = Cable { ..cable_with(4000.0, []), end_reflectance_db: each(none, -14.0) }
+  doubtful = record(cable, Instrument { ..jittery, seed: each(1..=20) })
+  clear = record(cable, Instrument { ..jittery, display: :magnitude, noise_db: -25.0 })
+  for (summary, rows) in [retest(clear, doubtful), retest(doubtful, clear)] {
+    expect summary.verdict is :same_end | :uncompared_end | :out_of_range
+    expect rows.size == 1 and is_at(rows[0], 4000, 100) and rows[0].change is :same | :not_compared
+  }
+
+  expect retest(record(Cable { ..cable, length_m: 3000.0 }, clear.instrument), doubtful).0.verdict
+    == :broken
+}
+
+test "but fiber behind a splitter that goes on past the trace is still seen" {
+  cable = cable_with(20_000.0, [Joint { at_m: 4000.0, loss_db: 10.0 }])
+  instrument = Instrument { ..jittery, display: :magnitude, noise_db: -25.0 }
+  baseline = record(cable, Instrument { ..instrument, seed: each(1..=20) })
+  cut = record(Cable { ..cable, length_m: 4800.0 }, Instrument { ..instrument, range_m: 9000.0 })
+  expect retest(cut, baseline).0.verdict == :broken
+}
+
+test "an unchanged cable raises no alarm, however two instruments filter and show it" (seed: u32) {
+  set_time_limit(120s)
+  var rng = random.new(seed)
+  var trial = draw_trial(edit rng, least_pulses: 4.0)
+  trial.now = with_drawn_receiver(edit rng, trial.now)
+  trial.before = with_drawn_receiver(edit rng, trial.before)
+  (summary, rows) = trial.run(trial.cable)
+  expect summary.verdict is :same_end | :uncompared_end | :out_of_range
+  expect not rows.any(row => row.change is :worse | :better | :new)
+}
+
+fn with_drawn_receiver(edit rng: random.Rng, instrument: Instrument) -> Instrument {
+  Instrument {
+    ..draw_instrument(edit rng, instrument.noise_db),
+    range_m: instrument.range_m,
+    sample_m: instrument.sample_m,
+    pulse_m: instrument.pulse_m,
+  }
+}

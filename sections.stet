@@ -88,6 +88,13 @@ pub fn Fitter.line_over(self, from: Size, to: Size) -> Line {
   @line(points)
 }
 
+// The same, but with whatever slope the samples themselves have.
+pub fn Fitter.own_line_over(self, from: Size, to: Size) -> Line {
+  var points = Moments {}
+  @add(edit points, from, to)
+  points.line()
+}
+
 // Returns the variance of the sample nearest to `x`, as `Noise.at` counts it.
 pub fn Fitter.variance_at(self, x: F64) -> F64 {
   1.0 / @weights[x.round().to_int_clamped(0, @signal.size() - 1)]
