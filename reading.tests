@@ -136,6 +136,24 @@ test "the end is found, with or without a reflection, however the noise is shown
   expect (end.section_mdb_per_km - expected).abs() <= 3
 }
 
+test "the top of the end's reflection, just behind a splitter, isn't more fiber" {
+  joints = [splice(5697.67, 0.123), splice(6047.69, 18.944)]
+  cable = Cable { length_m: 6178.84, joints, db_per_km: 0.2, end_reflectance_db: -14.0 }
+  instrument = Instrument {
+    range_m: 16_000.0,
+    sample_m: 6.897,
+    pulse_m: 161.4,
+    noise_db: -42.262,
+    tail: 0.172,
+    smoothing: 0.631,
+    display: :positive,
+    seed: 783_337,
+  }
+
+  [_, end] = read(cable, instrument) else panic("not two")
+  expect end.kind == :end and is_at(end, 6048)
+}
+
 test "a reflection's echo beyond the end isn't more fiber" {
   var recording = record(Cable { length_m: 5000.0, end_reflectance_db: -14.0 })
   for i in 2500..2510 { recording.levels_db[i] = -7.0 }

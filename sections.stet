@@ -7,6 +7,7 @@
 import ./floor { Span }
 import ./line { Line, Moments }
 import ./noise { Noise, UsualSlope }
+import ./shape { min_height_db }
 import ./trace { Signal }
 
 pub data Section { span: Span, line: Line }
@@ -213,7 +214,7 @@ fn Fitter.keep_fiber(self, spans: [Span]) -> List<Piece> {
     @add(edit points, span.from, span.to)
     piece = Piece { span, points }
     saturated = @signal.window(span.from, span.to).count(level => level == @signal.top)
-    if saturated > span.size() / 4 or @is_tail(piece) { continue }
+    if saturated > span.size() / 4 or @is_tail(piece) or @is_top(piece) { continue }
     if pieces.last() is some(previous) and @is_reflection(piece, previous) { continue }
     pieces.push(piece)
   }
@@ -236,6 +237,21 @@ fn Fitter.is_steeper_by(self, piece: Piece, excess: F64) -> Bool {
   own = piece.points.line()
   by_noise = min(3.0 * own.slope_variance.sqrt(), max_noise_fall_db / F64(piece.span.size()))
   @usual.slope - own.slope > max(excess, by_noise)
+}
+
+// A reflection just behind a loss may stand no higher than the fiber before that. Its top is still
+// no longer than a pulse, and the trace has just risen to it.
+fn Fitter.is_top(self, piece: Piece) -> Bool {
+  width = @signal.width
+  if piece.span.size() > width { return false }
+  count = width / 4
+  lowest_db = piece.points.y - 2.0 * min_height_db
+  for i in 1..=6 {
+    from = piece.span.from - i * count
+    if from >= 0 and @signal.mean(from, from + count) < lowest_db { return true }
+  }
+
+  false
 }
 
 // The flat top of a reflection is short, and far from the backscatter's level.
