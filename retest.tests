@@ -490,3 +490,20 @@ fn with_drawn_receiver(edit rng: random.Rng, instrument: Instrument) -> Instrume
     pulse_m: instrument.pulse_m,
   }
 }
+
+test "a bend is flagged even if a long pulse leaves little fiber between it and the next splice" {
+  joints: List<Joint> = [
+    Joint { at_m: 4889.0, loss_db: 0.5 },
+    Joint { at_m: 9875.0, loss_db: 0.033 },
+    Joint { at_m: 12_839.0, loss_db: 0.21 },
+    Joint { at_m: 19_607.0, loss_db: 0.48, reflectance_db: -49.0 },
+    Joint { at_m: 24_893.0, loss_db: 0.75, reflectance_db: -36.0 },
+  ]
+
+  bent = (joints + [Joint { at_m: 11_156.0, loss_db: 0.25 }]).sorted_by(joint => joint.at_m)
+  instrument = Instrument { range_m: 45_000.0, sample_m: 255.25, pulse_m: 1021.0, noise_db: -32.0 }
+  now = record(cable_with(30_500.0, bent), Instrument { ..instrument, seed: each(1..=20) })
+  baseline = record(cable_with(30_500.0, joints), Instrument { ..nightly, range_m: 45_000.0 })
+  [row] = retest(now, baseline).1.filter(row => row.change is :new | :worse) else panic("not one")
+  expect row.event.distance_mm - row.event.distance_error_mm < 11_156_000 < row.event.clear_at_mm
+}

@@ -130,8 +130,8 @@ fn to_mdb(db: F64) -> Millidecibels? { (db * 1000.0).round().to_int(-1_000_000_0
 // A line is fitted to at most this many parts of a stretch.
 const max_cells = 32
 
-// Two traces seldom differ in slope by more than this, even where a floor flattens one of them.
-const drift_db_per_km = 0.07
+// Two traces of one fiber seldom differ in slope by more than this.
+const drift_db_per_km = 0.035
 
 // Two instruments never agree better than this over a pulse, however quiet they are.
 const mismatch_db = 0.003
