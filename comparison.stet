@@ -160,8 +160,10 @@ pub fn compare(
   claim agrees_with_verdict(result.rows[events.size - 1].event, result.verdict)
   claim if events[events.size - 1].kind != :end { result.verdict == :out_of_range }
   claim if result.verdict == :broken {
-    baseline.last() is some(last) and last.distance_mm > events[events.size - 1].distance_mm
+    baseline.last() is some(last) and last.distance_mm > cut.distance_mm and not are_near(cut, last)
   }
+
+  claim if baseline.is_empty() { result.rows.all(row => row.change == :not_compared) }
 
   now = Side(events, baseline)
   var before = Side(baseline, events)

@@ -6,6 +6,7 @@ must only panic explicitly
 import ./comparison { Row, are_apart, are_matched_once, compare }
 import ./event { Event, Millimeters }
 import ./evidence { Evidence, gather }
+import ./matching { are_near }
 import ./reading { Reading, read_events }
 import ./settings { Settings }
 import ./trace { Flaw, Signal, Trace, is_pulse_length }
@@ -57,6 +58,33 @@ export fn locate(trace: Trace, baseline: Trace?, settings: Settings, edit table:
     baseline is not none
       and result.baseline_reach_mm is some(reach)
       and reach > table[result.row_count - 1].event.distance_mm
+  }
+
+  // So a cable that ends where it did, as far as that can be told, is never broken.
+  claim if succeeds and result.verdict == :broken and result.baseline_reach_mm is some(reach) {
+    spec end = table[result.row_count - 1].event
+    reach >= end.clear_at_mm and reach > end.distance_mm + end.distance_error_mm
+  }
+
+  // The fiber never ends, and the trace never stops, before the last row.
+  claim if succeeds {
+    table[..result.row_count - 1].all(row => not row.event.kind.is_final())
+  }
+
+  // A row is only matched with something at its own place.
+  claim if succeeds {
+    every row in table[..result.row_count] {
+      if row.baseline is some(earlier) { are_near(row.event, earlier.event) }
+    }
+  }
+
+  // No crew is sent for a change below the daemon's threshold, or with no baseline to compare.
+  claim if succeeds {
+    every row in table[..result.row_count] {
+      (if row.change == :worse { row.added_loss_mdb >= settings.min_change_mdb })
+        and (if row.change == :better { -row.added_loss_mdb >= settings.min_change_mdb })
+        and if baseline is none { row.change == :not_compared }
+    }
   }
 
   if not settings.are_valid() { fail :bad_settings }

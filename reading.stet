@@ -28,7 +28,9 @@ pub fn read_events(signal: Signal, settings: Settings) -> Reading {
   }
 
   claim if succeeds {
-    result.events.list[result.events.list.size - 1].kind.is_final()
+    every i, event in result.events.list {
+      event.kind.is_final() == (i == result.events.list.size - 1)
+    }
   }
 
   var reading = Reading { events: Events(signal.resolution_mm) }
@@ -55,6 +57,9 @@ fn add_joints(edit reading: Reading, signal: Signal, settings: Settings) -> Even
   from signal
   claim reading.events.resolution_mm == old reading.events.resolution_mm
   claim if succeeds and result is some(last) { last.kind.is_final() }
+  claim if (old reading.events.list).is_empty() {
+    reading.events.list.all(e => not e.kind.is_final())
+  }
 
   var floor = find_floor(signal)
   Fit { usual, fitter, sections: steady, last_noise } =
@@ -104,6 +109,8 @@ type Reader {
 
 // Returns none if the sections meet with no real step, as where only the slope changes.
 fn Reader.event_between(edit self, near: Section, far: Section) -> Event? {
+  claim if succeeds and result is some(event) { not event.kind.is_final() }
+
   span = Span { from: near.span.to, to: max(far.span.from, near.span.to) }
   middle = F64(span.from + span.to) / 2.0
   step = near.line.at(middle) - far.line.at(middle)

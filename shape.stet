@@ -35,6 +35,8 @@ pub data Gap {
 }
 
 pub fn Gap.shape(self) -> Shape {
+  claim not result.kind.is_final()
+
   if @find_spike() is some((peak, height)) { return @reflection(peak, height) }
 
   start = @find_ramp()

@@ -112,7 +112,7 @@ pub fn judge(last: Event, baseline_last: Event?, known: Loss?) -> Verdict {
   // A fade is never a break, and nor is an end that the baseline didn't see past.
   claim if last.kind != :end { result == :out_of_range }
   claim if result == :broken {
-    baseline_last is some(b) and b.distance_mm > last.distance_mm
+    baseline_last is some(b) and b.distance_mm > last.distance_mm and not are_near(last, b)
   }
 
   // A cut isn't excused if it's 5 dB deeper than any known loss, and well short of the old end.
