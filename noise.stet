@@ -149,10 +149,15 @@ pub fn measure_slope(signal: Signal, lit: [Span]) -> UsualSlope? {
 
 // The same, from windows of at least `shortest` samples.
 pub fn measure_slope_over(signal: Signal, lit: [Span], shortest: Size) -> UsualSlope? {
+  proved require shortest >= 1
+
   least = signal.per_sample(min_variation_db_per_km)
   steepest = signal.per_sample(max_usual_db_per_km)
   var usual: UsualSlope? = none, length = shortest
   while length <= signal.size() {
+    invariant length >= 1
+    decreases 2 * signal.size() - length
+
     slopes = probe(signal, lit, length).map(p => p.slope)
     if slopes.size < 16 and usual is not none { break }
     slope = try stats.median(slopes)

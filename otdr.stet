@@ -41,6 +41,9 @@ export fn default_settings() -> Settings { Settings {} }
 // The table has to be zeroed, or hold rows from an earlier call.
 export fn locate(trace: Trace, baseline: Trace?, settings: Settings, edit table: [Row]) -> Summary
     fails Problem {
+  // No trace can hang the daemon.
+  claim terminates
+
   // The table is filled whole or not at all, and nothing past its last row is touched.
   claim if fails { table == old table }
   claim if succeeds { 1 <= result.row_count <= table.size }
@@ -64,6 +67,11 @@ export fn locate(trace: Trace, baseline: Trace?, settings: Settings, edit table:
   claim if succeeds and result.verdict == :broken and result.baseline_reach_mm is some(reach) {
     spec end = table[result.row_count - 1].event
     reach >= end.clear_at_mm and reach > end.distance_mm + end.distance_error_mm
+  }
+
+  // Nor is one whose trace hasn't changed at all.
+  claim if succeeds and baseline is some(earlier) and identical(earlier, trace) {
+    result.verdict != :broken
   }
 
   // The fiber never ends, and the trace never stops, before the last row.

@@ -109,10 +109,14 @@ pub fn between(from: Int, to: Int) -> Span? {
 
 // Cuts out every disturbance that a window of this size can see, and returns what's left.
 fn Fitter.cut_all(self, spans: [Span], window: Size) -> List<Span> {
+  proved require window >= 2
+
   width = @signal.width
   reach = width / 2 + width / 8
   var steady = List<Span>(), pending = spans.reversed()
   while pending.pop() is some(span) {
+    decreases pending.sum(left => left.to - left.from + 1)
+
     if span.size() < max(width / 2, 3) { continue }
     at = @first_split(span, window) else {
       steady.push(span)
@@ -127,8 +131,14 @@ fn Fitter.cut_all(self, spans: [Span], window: Size) -> List<Span> {
 }
 
 fn Fitter.first_split(self, span: Span, window: Size) -> Size? {
+  proved require window >= 2
+  claim if result is some(at) { span.from <= at <= span.to }
+
   var from = span.from
   loop {
+    invariant span.from <= from <= span.to
+    decreases span.to - from
+
     to = min(from + window, span.to)
     if @best_split(max(to - window, span.from), to) is some(at) {
       // The window may have caught just the edge of an event, so look again from its middle.
@@ -143,6 +153,8 @@ fn Fitter.first_split(self, span: Span, window: Size) -> Size? {
 
 // Returns the best place to break a window into two lines, if it needs breaking.
 fn Fitter.best_split(self, from: Int, to: Int) -> Size? {
+  claim if result is some(at) { from <= at <= to }
+
   span = try between(from, to)
   stride = max(@signal.width / 8, 1)
   var whole = Moments {}, lefts = List<(Size, Moments)>()

@@ -74,6 +74,17 @@ pub fn Signal.new(trace: Trace) -> Signal fails Flaw {
     result.resolution_mm >= 1 and is_pulse_length(trace, result.resolution_mm)
   }
 
+  // Whatever a real instrument records is accepted: one of 16 pulses or more.
+  claim if 0.1 <= trace.sample_interval_ns <= 10_000.0
+      and 0.1 <= trace.pulse_width_ns <= 100_000.0
+      and 1.0 <= trace.group_index <= 4.0
+      and 32 <= trace.levels_db.size <= 10_000_000
+      and F64(trace.levels_db.size) * trace.sample_interval_ns <= 1e8
+      and F64(trace.levels_db.size) * trace.sample_interval_ns >= 16.0 * trace.pulse_width_ns
+      and trace.levels_db.all(db => db <= 200.0) {
+    succeeds
+  }
+
   size = trace.levels_db.size
   interval = trace.sample_interval_ns
   if not (interval >= min_interval_ns and interval * F64(size) <= max_duration_ns) {
