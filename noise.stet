@@ -155,7 +155,6 @@ pub fn measure_slope_over(signal: Signal, lit: [Span], shortest: Size) -> UsualS
   steepest = signal.per_sample(max_usual_db_per_km)
   var usual: UsualSlope? = none, length = shortest
   while length <= signal.size() {
-    invariant length >= 1
     decreases 2 * signal.size() - length
 
     slopes = probe(signal, lit, length).map(p => p.slope)

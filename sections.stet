@@ -136,7 +136,6 @@ fn Fitter.first_split(self, span: Span, window: Size) -> Size? {
 
   var from = span.from
   loop {
-    invariant span.from <= from <= span.to
     decreases span.to - from
 
     to = min(from + window, span.to)

@@ -147,6 +147,11 @@ int main(void) {
   test_large("A long trace", plan, false);
   plan.pulse = 5000;
   test_large("A long pulse", plan, false);
+
+  // These splices pass for noise at first, so each trace is fitted twice.
+  Plan run = {.size = 1000000, .pulse = 2000, .splice_every = 6000, .end = 899000, .sample_m = 0.1, .splice_db = 0.1, .noise_db = -45};
+  test_large("A long run of close splices", run, false);
+
   plan.pulse = 4;
   plan.splice_every = 64;
   plan.end = 900000 - 2;
