@@ -329,7 +329,9 @@ data Trial { cable: Cable, now: Instrument, before: Instrument }
 
 fn draw_trial(edit rng: random.Rng, least_pulses: F64 = 1.2) -> Trial {
   pulse_m = [102.1, 306.3, 1021.0][rng.below(3)]
-  var joints = List<Joint>(), at_m = pulse_m * (3.0 + 7.0 * rng.float())
+
+  // Joints that are meant to be clear of each other are clear of the launch's dead zone too.
+  var joints = List<Joint>(), at_m = pulse_m * (max(3.0, least_pulses - 1.0) + 7.0 * rng.float())
   for _ in 0..2 + rng.below(11) {
     joints.push(
       if rng.chance(0.35) {
