@@ -94,10 +94,15 @@ fn measure_between_events(
   least = try least_noise(signal, floor, lit, shortest)
   var usual = Usual { ..overall, noise: least.at_most(overall.noise) }
 
+  ends = ends_of(signal, lit)
+
   // The first round cuts too much where the noise is shared. More than two gain nothing.
   for _ in 0..2 {
-    if not is_inflated(signal, lit, overall.noise, usual.noise) { return none }
-    plain = Fitter(signal, usual.noise, usual.slope, min_loss_db).find_plain_spans(lit)
+    if not is_inflated(signal, lit, overall.noise, usual.noise, min_loss_db) { return none }
+    plain = Fitter(signal, usual.noise, usual.slope, min_loss_db).find_plain_spans(ends)
+
+    // Splices that leave nearly all of the fiber plain are too few to have passed for noise.
+    if length_of(plain) > 0.95 * length_of(ends) { return none }
 
     // The longest spans are those that still hide a splice, so the windows have to fit in most.
     var length: Size = signal.width
@@ -112,11 +117,23 @@ fn measure_between_events(
     }
   }
 
-  if is_inflated(signal, lit, overall.noise, usual.noise) { usual } else { none }
+  if is_inflated(signal, lit, overall.noise, usual.noise, min_loss_db) { usual } else { none }
 }
 
+// Returns the brightest and the dimmest of the lit trace, which is plenty to measure however long
+// it is.
+fn ends_of(signal: Signal, lit: [Span]) -> List<Span> {
+  length = 256 * signal.width
+  reach = (lit.last() else return []).to
+  if reach <= 2 * length { return copy lit }
+  lit.filter_map(span => between(span.from, min(span.to, length)))
+    + lit.filter_map(span => between(max(span.from, reach - length), span.to))
+}
+
+fn length_of(spans: [Span]) -> F64 { spans.sum(span => F64(span.size())) }
+
 // Compares two measures of the noise, near each end of the lit trace.
-fn is_inflated(signal: Signal, lit: [Span], seeming: Noise, real: Noise) -> Bool {
+fn is_inflated(signal: Signal, lit: [Span], seeming: Noise, real: Noise, min_loss_db: F64) -> Bool {
   from = (lit.first() else return false).from
   to = (lit.last() else return false).to
   levels = [
@@ -124,5 +141,7 @@ fn is_inflated(signal: Signal, lit: [Span], seeming: Noise, real: Noise) -> Bool
     signal.mean(to - 4 * signal.width, to - 3 * signal.width),
   ]
 
-  levels.any(level => seeming.at(level) > min_inflation * real.at(level))
+  // Noise that averages to less than this over a pulse hides nothing, inflated or not.
+  harmless_db = min_loss_db / 50.0 * F64(signal.width).sqrt()
+  levels.any(level => seeming.at(level) > max(min_inflation * real.at(level), harmless_db))
 }
