@@ -391,6 +391,13 @@ test "an unchanged cable has no row that's worse, better or new, with one pulse 
   expect not rows.any(row => row.change is :worse | :better | :new)
 }
 
+test "a long pulse that dims just before the end, over the last joints, hasn't found a break" {
+  var rng = random.new(65_057)
+  trial = draw_trial(edit rng)
+  (summary, rows) = trial.run(trial.cable)
+  expect summary.verdict == :out_of_range and is_uncompared(rows[rows.size - 1])
+}
+
 test "but a joint that has really changed is worse or better, by that much, and no other is" (
   seed: u32,
 ) {

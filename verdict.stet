@@ -70,12 +70,18 @@ pub fn known_loss(last: Event, dark_mm: Millimeters, baseline: [Event], partner:
   claim is_only_from_around(result, last, dark_mm, baseline)
   proved require if partner is some(j) { j < baseline.size and are_near(last, baseline[j]) }
 
+  // Half power is judged over a whole pulse, so after a lesser known loss the trace may seem to dim
+  // up to half of one before its next event.
+  dim_mm = min(last.clear_at_mm + last.distance_error_mm, dark_mm)
   var known: Loss? = none
   for j, earlier in baseline {
     invariant is_only_from_around(known, last, dark_mm, baseline[..j])
 
     so_far = known else Loss { mdb: 0, error_mdb: 0, is_partial: false }
-    until_mm = max(last.clear_at_mm, if so_far.mdb >= min_dimming_mdb { dark_mm } else { 0 })
+    until_mm = max(
+      last.clear_at_mm,
+      if so_far.mdb >= min_dimming_mdb { dark_mm } else if so_far.mdb > 0 { dim_mm } else { 0 },
+    )
     if partner != j and not may_take_light(earlier, last, until_mm) { continue }
 
     // A gain can't bring back light that has already gone under the floor.
