@@ -32,7 +32,7 @@
 - Events match if each is the other's nearest, and they're within their distance errors plus 0.02%, or one begins in the other's dead zone. So a cut that close to the old end is `same_end`. The dead zone of the baseline's last event goes on until its trace is dark, and a row's match says so.
 - Light that's lost anywhere within a baseline event, up to where its dead zone ends, is judged against all of that event's loss. It's out of range unless it falls 5 dB further than that, and its row is then not new.
 - A fall that may cover several baseline events is judged against the sum of their losses. If those may include the place where the baseline stopped, it's never a break.
-- Only a loss makes a row worse or better, and it has to change by the threshold and by four times its error. At least half of that change, or a clear part of it, has to show between the two traces themselves, or else the row has the change that they show. Where they can't be measured, as near the launch, a change of up to 0.1 dB for each km of the dead zone is `not_compared`. A fall into the floor has an error of 0.5 dB. The daemon gets both reflectances, and both sections' slopes, to judge for itself.
+- Only a loss makes a row worse or better, and it has to change by the threshold and by four times its error. At least half of that change, or a clear part of it, has to show between the two traces themselves, or else the row has the change that they show. Where they can't be measured, as near the launch, a change of up to 0.1 dB for each km of the dead zone, and 0.2 dB more at a reflection, is `not_compared`. A fall into the floor has an error of 0.5 dB. The daemon gets both reflectances, and both sections' slopes, to judge for itself.
 - A trace that stops partway through a baseline event has seen only some of its loss. Its rows there are never better, and are `not_compared`, with no added loss, unless they alone are surely worse than the whole event. Likewise, a row is never worse if the baseline stopped partway through it.
 - Baseline events that aren't seen are counted, and get no row.
 - The two traces may differ in pulse width and sample interval.

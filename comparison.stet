@@ -294,9 +294,13 @@ fn is_clear(step: Step, least_mdb: Int) -> Bool {
   step.added_mdb.abs() >= least_mdb and step.added_mdb.abs() / change_significance >= step.error_mdb
 }
 
-// Returns how much of an event's loss may be the fiber's, or the other way round. That's 0.1 dB for
-// each km of its dead zone.
-fn leeway_mdb(event: Event) -> Int { (event.clear_at_mm - event.distance_mm) / 10_000 }
+// Returns how far a table may be wrong about an event's loss, beyond the noise. The fiber may have
+// a share of 0.1 dB for each km of its dead zone, and the last of a reflection's tail may hide 0.2
+// dB.
+fn leeway_mdb(event: Event) -> Int {
+  (event.clear_at_mm - event.distance_mm) / 10_000
+    + if event.reflectance_mdb is none { 0 } else { 200 }
+}
 
 // The direct measure may be the noisier, so half of the listed change is enough.
 fn bears_out(direct: Step, listed: Step, settings: Settings) -> Bool {

@@ -101,6 +101,13 @@ test "a change that can't be measured directly has to be more than a long dead z
   expect row.change == change and row.added_loss_mdb == added_mdb
 }
 
+test "and at a reflection, more than the last of its tail could" {
+  connector = Event { ..event_at(100, 500, :reflection), reflectance_mdb: -35_000 }
+  (loss_mdb, change) = each((701, Change.not_compared), (702, :worse))
+  found = compared([Event { ..connector, loss_mdb }, end_at(900)], [connector, end_at(900)])
+  expect found.rows[0].change == change
+}
+
 test "a group is compared with all of the members that the other trace could separate" {
   group = Event { ..event_at(100, 700, :group), clear_at_mm: 140_000 }
   members = [event_at(100, 300), event_at(125, 400), end_at(900)]

@@ -398,6 +398,25 @@ test "a long pulse that dims just before the end, over the last joints, hasn't f
   expect summary.verdict == :out_of_range and is_uncompared(rows[rows.size - 1])
 }
 
+test "a connector isn't better for the last of its tail, where a long pulse shows little fiber after it" {
+  var rng = random.new(3_995_188_405)
+  trial = draw_trial(edit rng)
+  expect not trial.run(trial.cable).1.any(row => row.change is :worse | :better | :new)
+}
+
+test "a splice just before the end is measured on what fiber a long pulse has left" {
+  cable = Cable {
+    length_m: 30_386.0,
+    db_per_km: 0.2,
+    joints: [Joint { at_m: 25_338.0, loss_db: 0.23 }, Joint { at_m: 28_684.0, loss_db: 0.29 }],
+  }
+
+  instrument = Instrument { range_m: 45_700.0, sample_m: 255.25, pulse_m: 1021.0, noise_db: -25.7 }
+  now = record(cable, Instrument { ..instrument, seed: each(1..=40) })
+  (_, rows) = retest(now, record(cable, Instrument { ..nightly, range_m: 45_700.0 }))
+  expect not rows.any(row => row.change is :worse | :better | :new)
+}
+
 test "but a joint that has really changed is worse or better, by that much, and no other is" (
   seed: u32,
 ) {

@@ -23,6 +23,9 @@ fn Stretch.is_settled(self) -> Bool { @settled_mm <= @from_mm }
 // A step takes this many pulse lengths to show in full.
 const ramp_pulses = 1.25
 
+// A reflection takes this many times as long to die away.
+const tail_ramps = 1.6
+
 // Returns a step for each of `events`, which are those of `now`. It's none for the last, and
 // for one that has no fiber on one side that both traces show.
 pub fn measure_steps(events: [Event], now: Fiber, before: Fiber) -> List<Step?> {
@@ -63,16 +66,29 @@ fn shared_stretches(events: [Event], now: Fiber, before: Fiber) -> List<Stretch>
   for event in events {
     // The foot of a reflection may come before its start.
     margin_mm = if event.kind == :splice { 0 } else { event.distance_error_mm }
-    between.push(now.stretch(from_mm, F64(event.distance_mm - margin_mm), before))
+    var to_mm = F64(event.distance_mm - margin_mm)
+
+    // Nothing lies beyond the last stretch to measure against instead, so it gets all that it can.
+    if event.kind.is_final() and now.sections.last() is some(last) {
+      to_mm = max(to_mm, min(now.to_mm(last.span.to), F64(event.distance_mm)))
+    }
+
+    between.push(now.stretch(from_mm, to_mm, before))
     from_mm = F64(event.clear_at_mm)
+
+    // The last of a reflection's tail can pass for fiber, and lasts longest with the longer pulse.
+    if event.reflectance_mdb is not none {
+      tail_mm = tail_ramps * max(now.ramp_mm(), before.ramp_mm()) - now.lag_mm(before)
+      from_mm = max(from_mm, F64(event.distance_mm) + tail_mm)
+    }
   }
 
   steady = before.sections.map(section => {
     before.stretch(before.to_mm(section.span.from), before.to_mm(section.span.to), now)
   })
 
-  // A line needs two samples.
-  keep_settled(overlap(between, steady), max(now.to_mm(2), before.to_mm(2)))
+  // One sample is enough, since a line's slope is drawn toward none.
+  keep_settled(overlap(between, steady), max(now.to_mm(1), before.to_mm(1)))
 }
 
 fn overlap(a: [Stretch], b: [Stretch]) -> List<Stretch> {
