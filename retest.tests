@@ -398,8 +398,8 @@ test "a long pulse that dims just before the end, over the last joints, hasn't f
   expect summary.verdict == :out_of_range and is_uncompared(rows[rows.size - 1])
 }
 
-test "a connector isn't better for the last of its tail, where a long pulse shows little fiber after it" {
-  var rng = random.new(3_995_188_405)
+test "a connector isn't changed by the last of its tail, where a long pulse shows little after it" {
+  var rng = random.new(each(3_995_188_405, 3_641_422_066))
   trial = draw_trial(edit rng)
   expect not trial.run(trial.cable).1.any(row => row.change is :worse | :better | :new)
 }

@@ -20,6 +20,10 @@ data Stretch { from_mm: F64, settled_mm: F64, to_mm: F64 }
 
 fn Stretch.is_settled(self) -> Bool { @settled_mm <= @from_mm }
 
+fn Stretch.not_before(self, mm: F64) -> Stretch {
+  Stretch { ..self, from_mm: max(@from_mm, mm), settled_mm: max(@settled_mm, mm) }
+}
+
 // A step takes this many pulse lengths to show in full.
 const ramp_pulses = 1.25
 
@@ -61,7 +65,7 @@ fn is_step_from(event: Event, least_mdb: Int) -> Bool {
 
 // Returns the stretches that lie between these events of `now`, and in sections of `before`.
 fn shared_stretches(events: [Event], now: Fiber, before: Fiber) -> List<Stretch> {
-  var between = List<Stretch>()
+  var between = List<Stretch>(), quiet_mm = 0.0
   var from_mm = now.to_mm((now.sections.first() else return []).span.from)
   for event in events {
     // The foot of a reflection may come before its start.
@@ -73,13 +77,12 @@ fn shared_stretches(events: [Event], now: Fiber, before: Fiber) -> List<Stretch>
       to_mm = max(to_mm, min(now.to_mm(last.span.to), F64(event.distance_mm)))
     }
 
-    between.push(now.stretch(from_mm, to_mm, before))
+    between.push(now.stretch(from_mm, to_mm, before).not_before(quiet_mm))
     from_mm = F64(event.clear_at_mm)
 
     // The last of a reflection's tail can pass for fiber, and lasts longest with the longer pulse.
     if event.reflectance_mdb is not none {
-      tail_mm = tail_ramps * max(now.ramp_mm(), before.ramp_mm()) - now.lag_mm(before)
-      from_mm = max(from_mm, F64(event.distance_mm) + tail_mm)
+      quiet_mm = F64(event.distance_mm) + tail_ramps * max(now.ramp_mm(), before.ramp_mm())
     }
   }
 
