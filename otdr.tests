@@ -133,7 +133,7 @@ test "any levels at all give a table, and no break against themselves" (seed: u3
   }
 }
 
-test "any levels at all give a table against any others, however those were sampled" (seed: u32) {
+fn expect_a_wild_table(seed: Int) {
   var rng = random.new(seed)
   (levels_db, earlier_db) = (wild_levels(edit rng), wild_levels(edit rng))
   trace = wild_trace(edit rng, levels_db)
@@ -141,3 +141,9 @@ test "any levels at all give a table against any others, however those were samp
   var table = List.filled(levels_db.size, blank_row)
   expect locate(trace, baseline, Settings {}, edit table) succeeds
 }
+
+test "any levels at all give a table against any others, however those were sampled" (seed: u32) {
+  expect_a_wild_table(seed)
+}
+
+test "even a spike whose power would overflow" { expect_a_wild_table(3_293_933_877) }

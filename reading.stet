@@ -203,8 +203,9 @@ fn Reader.event(self, shape: Shape, near: Section, loss_db: F64) -> Event {
 
 // A longer pulse scatters more back, so the same reflection stands lower above it.
 fn Reader.reflectance(self, height_db: F64) -> Millidecibels {
-  ratio = (to_power(height_db) - 1.0) * @signal.pulse_width_ns
-  to_mdb(to_db(@settings.backscatter_mdb) + 10.0 * ratio.log10())
+  // The height stays in dB, since that of a wild trace may be too great to have a power.
+  ratio = (1.0 - to_power(-height_db)) * @signal.pulse_width_ns
+  to_mdb(to_db(@settings.backscatter_mdb) + 2.0 * height_db + 10.0 * ratio.log10())
 }
 
 // An event that seems to begin just before the first sample is at the instrument.

@@ -74,7 +74,7 @@ fn Gap.reflection(self, peak: Int, height: F64) -> Shape {
   // By the peak, some of the backscatter under the spike has already been lost.
   step = 1.0 - to_power(@after.at(front) - @before.at(front))
   lost = max(step, 0.0) * ((F64(peak) - front) / @signal.pulse).clamp(0.0, 1.0)
-  height_db = to_level(to_power(height) + lost)
+  height_db = height + to_level(1.0 + lost * to_power(-height))
   if not is_single { return Shape { kind: :group, start, height_db } }
 
   // The foot of a rounded pulse shows long before the pulse itself arrives.
