@@ -399,7 +399,7 @@ test "a long pulse that dims just before the end, over the last joints, hasn't f
 }
 
 test "a connector isn't changed by the last of its tail, where a long pulse shows little after it" {
-  var rng = random.new(each(3_995_188_405, 3_641_422_066))
+  var rng = random.new(each(3_995_188_405, 3_641_422_066, 1_496_152_187))
   trial = draw_trial(edit rng)
   expect not trial.run(trial.cable).1.any(row => row.change is :worse | :better | :new)
 }

@@ -81,8 +81,11 @@ fn shared_stretches(events: [Event], now: Fiber, before: Fiber) -> List<Stretch>
     from_mm = F64(event.clear_at_mm)
 
     // The last of a reflection's tail can pass for fiber, and lasts longest with the longer pulse.
+    // In a group, the reflection may be the last member.
     if event.reflectance_mdb is not none {
-      quiet_mm = F64(event.distance_mm) + tail_ramps * max(now.ramp_mm(), before.ramp_mm())
+      latest_mm = if event.kind == :group { from_mm - now.ramp_mm() } else { 0.0 }
+      quiet_mm =
+        max(F64(event.distance_mm), latest_mm) + tail_ramps * max(now.ramp_mm(), before.ramp_mm())
     }
   }
 
