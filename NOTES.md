@@ -3,6 +3,8 @@
 ## Open questions
 - **Should a splice that the baseline can't measure be `same`?** That's one within about two baseline pulse lengths of the instrument, or one and a half of where the baseline stops, or in a run of like splices that the baseline's pulse blurs all the way from there. The rule for splices offers only `new` or `same` wherever the baseline reaches, so it's `same`, even if it's a large new bend. `not_compared` would say more.
 - **Do the rows before a fall count toward it?** Say the baseline has a 17 dB group, and a retest sees 10 dB of it and then falls 14 dB. The fall alone is judged against the 17 dB, so that's out of range. With the 10 dB added, it would be a break.
+- **Should a new reflection make a matched row worse?** A crack that loses nothing, within about three pulses of an old joint, joins that joint's row. Only a loss makes a row worse, so it's `same` or `regrouped`, and only its reflectance shows it.
+- **Should a cable that's all close splices say so?** If they're under about two pulses apart all the way, the pulse is too long for the cable, and much of their loss reads as steeper fiber. Nothing in the summary warns of that.
 
 ## Rules that must always hold
 1. Events come in distance order.
@@ -13,6 +15,7 @@
 6. The daemon gets a whole table or an untouched one, and no trace can crash it.
 7. A cable that hasn't changed is never called broken because its two traces have different pulses.
 8. A splice that both traces show alike is never called new. A new bend that's clear of the noise is.
+9. A cable that hasn't changed has no row that's worse, better or new.
 
 ## Other rules
 - A break is an abrupt end where the baseline showed more fiber. With no baseline, nothing is called a break.
@@ -22,17 +25,18 @@
 - A row is called a group if its shape shows more than one event. Events within about half a pulse, or a splice in a reflection's tail, can look like one, and the row is then a splice or a reflection with the loss of both. A slow receiver can make one splice look like a group.
 - A splice is reported if it reaches the threshold and five times its error, so a noisy trace misses small ones.
 - A splice with no match, at a place that the baseline reaches, is new only if its loss differs from what the baseline's trace shows there, by the smallest loss that's reported and by four times the error of that difference. Otherwise it's `same`, with no match and no added loss.
-- So is a reflection or a group with no match, which is also new if the baseline's trace surely lacks half of its reflection. One whose loss can't be measured in both traces is otherwise `not_compared`.
+- A reflection or a group with no match is judged the same way, and is also new if the baseline's trace surely lacks half of its reflection. If it isn't new, and its loss can't be measured in both traces, it's `not_compared`.
 - Both traces are measured for that across the same gap, on the same fiber to each side, with the shorter pulse blurred to match the longer. Splices of like size that the longer pulse can't separate are judged together, so an old one may be called new beside a new bend. The share of a loss that an offset floor hides is no difference.
 - A reflection has to stand 0.1 dB above the backscatter. A weaker one is reported as a splice.
 - Fiber that falls up to 5 dB per km, and 0.25 dB per pulse, faster than the rest is a section. Anything steeper is an event. So is a stretch of under 16 pulses, between ordinary fiber, that's half as steep again as the rest, since a run of splices looks like that.
-- A run of splices is measured against the plain fiber around it. If there's none, because the run begins at the launch, goes on to the end or fills the cable at under about 2.5 pulses apart, some or all of its loss is in the sections' losses and slopes. A slighter splice among them may then read as a gain.
+- A run of splices is measured against the plain fiber around it. If there's none, because the run begins at the launch, goes on to the end or fills the cable at under about 2.5 pulses apart, some or all of its loss is in the sections' losses and slopes, or in the launch's or the end's dead zone. A slighter splice among them may then read as a gain.
 - Nothing is seen in the launch's dead zone. A fiber that's cut within about seven pulse lengths of the instrument is out of range at 0.
-- An end needs at least three pulse lengths of noise after it. A floor that's flat but jittery may need a few km. Until then the trace is out of range where the end is, and so is one whose last stretch, after a loss of 2 dB or more, is too short to show that it slopes.
+- An end that holds the joints just before it is placed at the first of them. An end needs at least three pulse lengths of noise after it. A floor that's flat but jittery may need a few km. Until then the trace is out of range where the end is, and so is one whose last stretch, after a loss of 2 dB or more, is too short to show that it slopes.
 - Events match if each is the other's nearest, and they're within their distance errors plus 0.02%, or one begins in the other's dead zone. So a cut that close to the old end is `same_end`. The dead zone of the baseline's last event goes on until its trace is dark, and a row's match says so.
 - Light that's lost anywhere within a baseline event, up to where its dead zone ends, is judged against all of that event's loss. It's out of range unless it falls 5 dB further than that, and its row is then not new.
 - A fall that may cover several baseline events is judged against the sum of their losses. If those may include the place where the baseline stopped, it's never a break.
-- Only a loss makes a row worse or better, and it has to change by the threshold and by four times its error. At least half of that change, or a clear part of it, has to show between the two traces themselves, or else the row has the change that they show. Where they can't be measured, as near the launch, a change of up to 0.1 dB for each km of the dead zone, and 0.2 dB more at a reflection, is `not_compared`. A fall into the floor has an error of 0.5 dB. The daemon gets both reflectances, and both sections' slopes, to judge for itself.
+- Only a loss makes a row worse or better, and it has to change by the threshold and by four times its error. A fall into the floor has an error of 0.5 dB. The daemon gets both reflectances, and both sections' slopes, to judge for itself.
+- At least half of such a change, or a clear part of it, has to show between the two traces themselves, or else the row has the change that they show. Where they can't be measured, as near the launch, a change of up to 0.1 dB for each km of the dead zone, and 0.2 dB more at a reflection, is `not_compared`.
 - A trace that stops partway through a baseline event has seen only some of its loss. Its rows there are never better, and are `not_compared`, with no added loss, unless they alone are surely worse than the whole event. Likewise, a row is never worse if the baseline stopped partway through it.
 - Baseline events that aren't seen are counted, and get no row.
 - The two traces may differ in pulse width and sample interval.

@@ -64,18 +64,37 @@ Two traces of a million samples take under a second. NOTES.md has the thresholds
 
 ## What's proved
 For every call of `locate`:
-- Rows come in distance order, and no two are closer than the resolution that the summary gives. That resolution is the pulse's length, rounded up to at least four whole samples, to within a millimeter.
-- A row matches at most one baseline event, and no two rows match the same one.
-- The verdict is `broken` only if the last row is an end and the baseline reached further. If the last row is out of range, so is the verdict. Telling an end from a fade in the samples is only tested.
+- Rows come in distance order, and no two are closer than the resolution that the summary gives. To within a millimeter, that's the pulse's length or up to a sample more, and never under four samples.
+- Only the last row is an end or out of range.
+- A row matches at most one baseline event, and no two rows match the same one. A match is near its row, by the library's own test of nearness, which is only tested.
+- The verdict is `broken` only if the last row is an end, and the baseline reached past that row's dead zone and its distance error. A trace is never broken against itself. If the last row is out of range, so is the verdict. Telling an end from a fade in the samples is only tested.
+- A row is only worse or better by at least the daemon's threshold. With no baseline, no row is compared.
 - A failed call leaves the table untouched, and a successful one touches only the rows that it counts.
-- No index is out of range and no integer overflows. A few internal assumptions, such as that a window isn't empty, are checked at run time.
+- The call ends, no index is out of range and no integer overflows. How long it takes is only tested. A few internal assumptions, such as that a window isn't empty, are checked at run time.
 
-For the steps that group, match and judge, though handing them the right events is only tested:
+For the steps that check, group, match and judge, though handing them the right events and measurements is only tested:
+- A trace of 16 pulses or more, with the settings and levels of a real instrument, passes the checks on input. It may still be refused later as `not_a_fiber`.
 - Events that overlap become one, which covers them and has the sum of their losses. Others stay apart.
 - No baseline event is nearer than an event's match, and an event that hasn't moved is always matched.
+- Where a loss was measured between the two traces themselves, its row is worse only if that shows more loss, and better only if it shows less.
+- A splice, reflection or group is new only if that measurement differs by the threshold, or the baseline's trace lacks its reflection. It's always new if it lacks that, or the loss has clearly grown, so long as the baseline reaches it and has no event near.
 - Light that's lost within a baseline event is neither `broken` nor new, unless it falls 5 dB further than that event's loss.
 - An end is always `broken` if it's 5 dB deeper than the sum of the baseline's losses around it, and the baseline stops well beyond where the trace goes dark.
 - If a trace stops before a baseline event is over, the row that matches that event is never better, and has no added loss unless it's worse. If the baseline stops before a row is over, that row is never worse.
 
 ## What's only tested
-All of the signal processing: finding sections and events, their kinds, distances, losses and reflectances, whether a loss has changed, and whether a splice is new. So is the rule that an unchanged cable isn't broken under another pulse, which needs both traces to be read rightly. It can still fail, in a few of 10,000 harsh simulated cables, as when a reflection just behind a splitter is read as fiber. The tests use simulated cables, with random joints, pulses and noise, and five ways of showing the noise floor. They also try wild levels that no fiber gives. The C tests cover the table's memory, threads and the largest traces. **No trace from a real instrument has been tried.**
+All of the signal processing: finding sections and events, their kinds, distances, losses and reflectances, and measuring one trace against the other. So these rules are only tested, since they need the traces to be read rightly:
+- A run of close splices keeps its loss, and a real change is reported.
+- An unchanged cable isn't broken, and has no row that's worse, better or new, whatever the two pulses.
+
+The tests use simulated cables, with random joints, pulses and noise, and five ways of showing the noise floor. They also try wild levels that no fiber gives. The C tests cover the table's memory, threads and the largest traces. **No trace from a real instrument has been tried.**
+
+Larger runs of such cables show where those rules still fall short, so `stet test --for` may meet a case:
+
+| Cables | Result |
+|-|-|
+| Splices of 0.05 to 0.25 dB, three pulses apart all the way | The rows have 99% of their loss, or 85% in a noisy trace |
+| The same, two pulses apart | 10 to 80%, and the rest is in the sections. Any closer, most of it is |
+| Unchanged, with one pulse ten times the other and joints from 1.2 long pulses apart | 2 in 30,000 have a row that's worse, better or new |
+| The same with any receiver, filter and floor | About 2 in 1,000 |
+| Unchanged, with a splitter among other joints, or with any receiver and one pulse | 1 to 3 in 10,000 are called broken |

@@ -23,7 +23,8 @@ pub data Summary {
   verdict: Verdict,
   // How many rows were filled. The last of them is where the trace stops.
   row_count: Size,
-  // The pulse's length, or that of four samples if it's shorter. No two rows are closer than this.
+  // The pulse's length, rounded up to at least four whole samples. No two rows are closer than
+  // this.
   resolution_mm: Millimeters,
   // Where the baseline stops, if there is one.
   baseline_reach_mm: Millimeters?,
