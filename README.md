@@ -97,4 +97,4 @@ Larger runs of such cables show where those rules still fall short, so `stet tes
 | The same, two pulses apart | 10 to 80%, and the rest is in the sections. Any closer, most of it is |
 | Unchanged, with one pulse ten times the other and joints from 1.2 long pulses apart | 2 in 30,000 have a row that's worse, better or new |
 | The same with any receiver, filter and floor | About 2 in 1,000 |
-| Unchanged, with a splitter among other joints, or with any receiver and one pulse | 1 to 3 in 10,000 are called broken |
+| Unchanged, with a splitter among other joints, or with any receiver and one pulse | 1 to 5 in 10,000 are called broken |
