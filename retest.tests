@@ -535,3 +535,16 @@ test "a bend is flagged even if a long pulse leaves little fiber between it and 
   [row] = retest(now, baseline).1.filter(row => row.change is :new | :worse) else panic("not one")
   expect row.event.distance_mm - row.event.distance_error_mm < 11_156_000 < row.event.clear_at_mm
 }
+
+// Returns a recording as it stands in a buffer whose rest is filled with one level.
+fn Recording.padded(self, count: Size, level_db: F64) -> Recording {
+  Recording { ..self, levels_db: @levels_db + List.filled(count, level_db) }
+}
+
+test "a fade is out of range, even if its buffer is padded" {
+  cable = cable_with(90_000.0, [])
+  baseline = record(cable, Instrument { ..nightly, range_m: 100_000.0, noise_db: -35.0 })
+  fade = record(cable, Instrument { ..nightly, range_m: 70_000.0, noise_db: -8.0 })
+  (summary, rows) = retest(fade.padded(500, each(-F64.infinity(), -65.0)), baseline)
+  expect summary.verdict == :out_of_range and rows.size == 1 and is_uncompared(rows[0])
+}
