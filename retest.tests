@@ -548,3 +548,24 @@ test "a fade is out of range, even if its buffer is padded" {
   (summary, rows) = retest(fade.padded(500, each(-F64.infinity(), -65.0)), baseline)
   expect summary.verdict == :out_of_range and rows.size == 1 and is_uncompared(rows[0])
 }
+
+test "whatever follows the noise in a buffer, each trace reads as it does alone" (seed: u32) {
+  set_time_limit(120s)
+  var rng = random.new(seed)
+  joints = draw_splices(edit rng, [3000.0, 6000.0]) + [connector]
+  cable = cable_with(each(11_000.0, 100_000.0), joints)
+
+  // The longer cable has faded into this noise by 45 km.
+  drawn = draw_instrument(edit rng, -1.0 - 11.0 * rng.float())
+  recording = record(cable, Instrument { ..drawn, range_m: 60_000.0, sample_m: 20.0 })
+  padded = recording.padded(2 + rng.below(6000), [-F64.infinity(), -65.0, 0.0][rng.below(3)])
+  sound = record(cable, Instrument { ..nightly, range_m: 110_000.0, noise_db: -35.0 })
+  expect_alike(retest(padded, sound), retest(recording, sound))
+  expect_alike(retest(sound, padded), retest(sound, recording))
+}
+
+fn expect_alike(a: (Summary, List<Row>), b: (Summary, List<Row>)) {
+  expect a.0.verdict == b.0.verdict
+  expect a.1.map(row => (row.event.kind, row.change))
+    == b.1.map(row => (row.event.kind, row.change))
+}
