@@ -51,6 +51,20 @@ pub fn find_floor(signal: Signal) -> Floor {
   rough.with_offset(flat_level_at_end(signal) else return rough)
 }
 
+// Tests whether a trace's last pulses surely show its floor. `find_floor` would rather err the
+// other way, and takes crowded events there for noise.
+pub fn ends_in_floor(signal: Signal) -> Bool {
+  past_launch = signal.window(signal.width, signal.size())
+  lowest = past_launch.find_min_by(level => level) else panic("a trace covers eight pulses")
+  tail = past_launch.last_items(16 * signal.width)
+  if is_clamp(past_launch, lowest, tail) or flat_level_at_end(signal) is not none { return true }
+
+  // Events leave some of the bends small. 15% of normal values are within 0.189 deviations.
+  small = stats.percentile(bends_in(tail, signal.width / 2), 15) else panic("there's a tail")
+  level = stats.median(tail) else panic("there's a tail")
+  to_power(level) <= min_signal_to_noise * small / 0.189
+}
+
 // Tests whether the trace jumps to its lowest level and mostly stays there. Very quiet fiber can
 // repeat a level too, but only creeps down to it.
 fn is_clamp(levels: [F64], lowest: Size, tail: [F64]) -> Bool {
@@ -79,15 +93,21 @@ pub fn lit_spans(signal: Signal, floor: Floor) -> List<Span> {
 // The receiver adds the same noise everywhere, so the end of the trace gives a limit on it even if
 // there's still fiber there.
 fn noise_in(tail: [F64], lag: Size, is_clamped: Bool) -> F64 {
-  powers = tail.map(to_power)
+  bends = bends_in(tail, lag)
+
+  // A clamp can flatten half of the bends. 80% of normal values are within 1.28 deviations.
+  (percent, deviations) = if is_clamped { (80, 1.28) } else { (50, 0.6745) }
+  (stats.percentile(bends, percent) else panic("a trace covers eight pulses")) / deviations
+}
+
+fn bends_in(levels: [F64], lag: Size) -> List<F64> {
+  powers = levels.map(to_power)
   var bends = List<F64>()
   for i in 0..powers.size - 2 * lag {
     bends.push(stats.bend(powers[i], powers[i + lag], powers[i + 2 * lag]).abs())
   }
 
-  // A clamp can flatten half of the bends. 80% of normal values are within 1.28 deviations.
-  (percent, deviations) = if is_clamped { (80, 1.28) } else { (50, 0.6745) }
-  (stats.percentile(bends, percent) else panic("a trace covers eight pulses")) / deviations
+  bends
 }
 
 // Returns the level at the end of the trace, if it's surely too flat to be fiber. It looks further

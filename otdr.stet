@@ -7,9 +7,10 @@ import ./comparison { Row, are_apart, are_matched_once, compare }
 import ./event { Event, Millimeters }
 import ./evidence { Evidence, gather }
 import ./matching { are_near }
+import ./padding { recorded_part }
 import ./reading { Reading, read_events }
 import ./settings { Settings }
-import ./trace { Flaw, Signal, Trace, is_pulse_length }
+import ./trace { Flaw, Trace, is_pulse_length }
 import ./verdict { Verdict, agrees_with_verdict }
 
 pub type Problem =
@@ -97,7 +98,7 @@ export fn locate(trace: Trace, baseline: Trace?, settings: Settings, edit table:
   }
 
   if not settings.are_valid() { fail :bad_settings }
-  signal = Signal(trace) catch flaw { fail :bad_trace(flaw) }
+  signal = recorded_part(trace) catch flaw { fail :bad_trace(flaw) }
   reading = read_events(signal, settings) catch flaw { fail :bad_trace(flaw) }
   (earlier, evidence) = read_baseline(baseline, reading, settings) catch flaw {
     fail :bad_baseline(flaw)
@@ -135,7 +136,7 @@ fn read_baseline(
   claim if succeeds { result.1.size == now.events.list.size }
 
   unmeasured = List.filled(now.events.list.size, Evidence {})
-  signal = Signal(baseline else return ([], unmeasured))
+  signal = recorded_part(baseline else return ([], unmeasured))
   before = read_events(signal, settings)
   evidence = match (now.fiber, before.fiber) {
     (some(fiber), some(earlier)) => gather(now.events.list, fiber, earlier, settings)

@@ -569,3 +569,13 @@ fn expect_alike(a: (Summary, List<Row>), b: (Summary, List<Row>)) {
   expect a.1.map(row => (row.event.kind, row.change))
     == b.1.map(row => (row.event.kind, row.change))
 }
+
+test "a cut is still a break if all that follows it is one level" {
+  joints = [8400.0, 8650.0, 8900.0].map(at_m => Joint { ..connector, at_m })
+  cable = cable_with(18_000.0, joints)
+  cut = Cable { ..cable, length_m: each(1200.0, 9100.0), end_reflectance_db: each(none, -14.0) }
+  var now =
+    record(cut, Instrument { ..nightly, speckle_db: each(0.0, 0.05), tail: each(0.01, 0.2) })
+  for edit level in now.levels_db { level = max(level, -20.0) }
+  expect retest(now, record(cable, nightly)).0.verdict == :broken
+}

@@ -5,7 +5,8 @@ import ./event { Millimeters }
 // What an instrument recorded. Sample 0 is at the instrument's own connector.
 pub data Trace {
   // The returning light in one-way dB, which is 5 log10 of its power, from any reference. A level
-  // is at most 200, and one below -200, such as -INFINITY, counts as -200.
+  // is at most 200, and one below -200, such as -INFINITY, counts as -200. Pass only what was
+  // recorded, since padding that follows good fiber looks like a cut.
   levels_db: [F64],
   // The time from one sample to the next. A whole trace lasts at most a second.
   sample_interval_ns: F64,
