@@ -8,10 +8,14 @@ import ./otdr { Summary, locate }
 import ./settings { Settings }
 import ./verdict { Verdict }
 
-fn retest(now: Recording, baseline: Recording) -> (Summary, List<Row>) {
+fn retest(
+  now: Recording,
+  baseline: Recording,
+  settings: Settings = Settings {},
+) -> (Summary, List<Row>) {
   blank = Row { event: event_at(0), change: :same, baseline: none, added_loss_mdb: 0 }
   var table = List.filled(64, blank)
-  summary = locate(now.trace(), baseline.trace(), Settings {}, edit table)
+  summary = locate(now.trace(), baseline.trace(), settings, edit table)
   table.truncate(summary.row_count)
   (summary, table)
 }
@@ -578,4 +582,18 @@ test "a cut is still a break if all that follows it is one level" {
     record(cut, Instrument { ..nightly, speckle_db: each(0.0, 0.05), tail: each(0.01, 0.2) })
   for edit level in now.levels_db { level = max(level, -20.0) }
   expect retest(now, record(cable, nightly)).0.verdict == :broken
+}
+
+test "a cut is a break, even if the daemon only wants to hear of large losses" {
+  cable = cable_with(400.0, [Joint { at_m: 41.0, loss_db: 0.3 }])
+  instrument = Instrument { range_m: 500.0, sample_m: 0.25, pulse_m: 2.0, noise_db: -20.0 }
+  now = record(Cable { ..cable, length_m: 70.0 }, instrument)
+  (summary, rows) = retest(now, record(cable, instrument), Settings { min_loss_mdb: 3000 })
+  expect summary.verdict == :broken and is_at(rows[rows.size - 1], 70, 1)
+}
+
+test "and light that's lost at a splitter isn't, even if the threshold is above the splitter's loss" {
+  now = record(split_cable, Instrument { ..short_pulse, noise_db: -13.0 })
+  (summary, _) = retest(now, record(split_cable, short_pulse), Settings { min_loss_mdb: 20_000 })
+  expect summary.verdict == :out_of_range
 }
