@@ -597,3 +597,41 @@ test "and light that's lost at a splitter isn't, even if the threshold is above 
   (summary, _) = retest(now, record(split_cable, short_pulse), Settings { min_loss_mdb: 20_000 })
   expect summary.verdict == :out_of_range
 }
+
+test "a higher threshold leaves out slight splices, and changes no verdict or reflection" (
+  seed: u32,
+) {
+  set_time_limit(120s)
+  var rng = random.new(seed)
+  settings = Settings {
+    min_loss_mdb: draw_between(edit rng, 50.0, 50_000.0).to_int_clamped(50, 50_000),
+  }
+
+  trial = draw_trial(edit rng, least_pulses: 6.0)
+  length_m = trial.cable.length_m * each(0.7, 1.0)
+  now = record(Cable { ..trial.cable, length_m }, trial.now)
+  baseline = record(trial.cable, trial.before)
+  (usual, usual_rows) = retest(now, baseline)
+  (summary, rows) = retest(now, baseline, settings)
+  expect summary.verdict == usual.verdict
+  expect measures_of_reflections(rows) == measures_of_reflections(usual_rows)
+  expect rows.last()?.event.distance_mm == usual_rows.last()?.event.distance_mm
+  expect rows.all(
+    row => row.event.kind != :splice or row.event.loss_mdb.abs() >= min(settings.min_loss_mdb, 1000)
+  )
+}
+
+fn measures_of_reflections(rows: [Row]) -> List<(Int, Int)> {
+  reflecting = rows.filter(row => row.event.reflectance_mdb is not none)
+  reflecting.map(row => (row.event.distance_mm, row.event.loss_mdb))
+}
+
+test "an unchanged cable is never broken, whatever the threshold" (seed: u32) {
+  set_time_limit(120s)
+  var rng = random.new(seed)
+  cable = draw_split_cable(edit rng)
+  baseline = record(cable, draw_instrument(edit rng, -35.0 - 10.0 * rng.float()))
+  now = record(cable, draw_instrument(edit rng, -12.0 - 15.0 * rng.float()))
+  expect retest(now, baseline, Settings { min_loss_mdb: 50 + rng.below(30_000) }).0.verdict
+    != :broken
+}
