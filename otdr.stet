@@ -98,13 +98,14 @@ export fn locate(trace: Trace, baseline: Trace?, settings: Settings, edit table:
   }
 
   if not settings.are_valid() { fail :bad_settings }
+  limited = settings.limited()
   signal = recorded_part(trace) catch flaw { fail :bad_trace(flaw) }
-  reading = read_events(signal, settings) catch flaw { fail :bad_trace(flaw) }
-  (earlier, evidence) = read_baseline(baseline, reading, settings) catch flaw {
+  reading = read_events(signal, limited) catch flaw { fail :bad_trace(flaw) }
+  (earlier, evidence) = read_baseline(baseline, reading, limited) catch flaw {
     fail :bad_baseline(flaw)
   }
 
-  found = compare(reading.events.list, reading.dark_mm, earlier, evidence, settings)
+  found = compare(reading.events.list, reading.dark_mm, earlier, evidence, limited)
   row_count = found.rows.size
   if row_count > table.size { fail :table_too_small(row_count) }
   table[..row_count].copy_from(found.rows)

@@ -63,7 +63,7 @@ fn add_joints(edit reading: Reading, signal: Signal, settings: Settings) -> Even
 
   var floor = find_floor(signal)
   Fit { usual, fitter, sections: steady, last_noise } =
-    try fit_sections(signal, floor, to_db(settings.min_loss_mdb))
+    try fit_sections(signal, floor, to_db(settings.min_step_mdb()))
   var sections = steady
   doubt = ending.find_doubtful_floor(fitter, sections, floor.level)
   if doubt is some((index, level)) {
@@ -122,13 +122,17 @@ fn Reader.event_between(edit self, near: Section, far: Section) -> Event? {
     to: Size.of(span.to + min(doubt, far.span.size() / 2)) else panic("it's inside the trace"),
   }
 
-  shape = @gap(span, search, near, far.line).shape()
+  gap = @gap(span, search, near, far.line)
+  shape = gap.shape()
   x = shape.start + @signal.pulse / 2.0
   after = @level_before(far, x)
   loss = near.line.at(x) - after
   error = (near.line.variance_at(x) + far.line.variance_at(x)).sqrt()
-  least = max(to_db(@settings.min_loss_mdb), significance * error)
-  if shape.kind == :splice and min(loss.abs(), step.abs()) < least { return none }
+
+  // Splices that never stray from one ramp by the threshold are left out together.
+  min_loss_db = to_db(@settings.min_loss_mdb)
+  is_slight = min(loss.abs(), step.abs()) < max(min_loss_db, significance * error)
+  if is_slight and Gap { ..gap, min_loss_db }.shape().kind == :splice { return none }
 
   found = Event {
     ..@event(shape, near, loss),
@@ -180,7 +184,7 @@ fn Reader.event_after(self, last: Section, first_dark: Size?, floor: F64) -> Eve
 }
 
 fn Reader.gap(self, span: Span, search: Span, near: Section, after: Line) -> Gap {
-  min_loss_db = to_db(@settings.min_loss_mdb)
+  min_loss_db = to_db(@settings.min_step_mdb())
   Gap { signal: @signal, noise: @noise, span, search, before: near.line, after, min_loss_db }
 }
 

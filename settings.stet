@@ -2,6 +2,7 @@
 
 pub data Settings {
   // A step with no reflection is reported if it's at least this large, and clear of the noise.
+  // Anything over 1 dB counts as 1 dB, since such losses decide whether lost light is a break.
   min_loss_mdb: Int = 50,
   // A loss has changed if it differs from the baseline's by this much, and by more than the noise.
   min_change_mdb: Int = 100,
@@ -13,3 +14,12 @@ pub data Settings {
 pub fn Settings.are_valid(self) -> Bool {
   @min_loss_mdb > 0 and @min_change_mdb > 0 and -200_000 <= @backscatter_mdb < 0
 }
+
+// Returns the settings as they take effect.
+pub fn Settings.limited(self) -> Settings {
+  Settings { ..self, min_loss_mdb: min(@min_loss_mdb, 1000) }
+}
+
+// Returns the smallest step that's looked for. One that's too slight to report still has to be cut
+// out of the fiber, or it would spoil the lines that everything else is measured by.
+pub fn Settings.min_step_mdb(self) -> Int { min(@min_loss_mdb, 50) }
