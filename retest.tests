@@ -169,13 +169,21 @@ fn draw_split_cable(edit rng: random.Rng) -> Cable {
   }
 }
 
-test "an unchanged cable is never broken, whatever the two pulses" (seed: u32) {
-  set_time_limit(120s)
+fn retest_split_cable(seed: Int, settings: Settings = Settings {}) -> Verdict {
   var rng = random.new(seed)
   cable = draw_split_cable(edit rng)
   baseline = record(cable, draw_instrument(edit rng, -35.0 - 10.0 * rng.float()))
   now = record(cable, draw_instrument(edit rng, -12.0 - 15.0 * rng.float()))
-  expect retest(now, baseline).0.verdict != :broken
+  retest(now, baseline, settings).0.verdict
+}
+
+test "an unchanged cable is never broken, whatever the two pulses" (seed: u32) {
+  set_time_limit(120s)
+  expect retest_split_cable(seed) != :broken
+}
+
+test "a baseline whose floor is a clamp knows of a splitter just before its end" {
+  expect retest_split_cable(each(956_032, 108_240, 109_723, 114_020, 304_718)) != :broken
 }
 
 // Returns a trace of a cable that's cut just clear of its joints, and the cable's baseline.
@@ -628,10 +636,5 @@ fn measures_of_reflections(rows: [Row]) -> List<(Int, Int)> {
 
 test "an unchanged cable is never broken, whatever the threshold" (seed: u32) {
   set_time_limit(120s)
-  var rng = random.new(seed)
-  cable = draw_split_cable(edit rng)
-  baseline = record(cable, draw_instrument(edit rng, -35.0 - 10.0 * rng.float()))
-  now = record(cable, draw_instrument(edit rng, -12.0 - 15.0 * rng.float()))
-  expect retest(now, baseline, Settings { min_loss_mdb: 50 + rng.below(30_000) }).0.verdict
-    != :broken
+  expect retest_split_cable(seed, Settings { min_loss_mdb: 50 + seed % 30_000 }) != :broken
 }
