@@ -1,4 +1,5 @@
-import ./bench { Cable, Instrument, Joint, record }
+import random
+import ./bench { Cable, Display, Instrument, Joint, record }
 import ./floor { find_floor, lit_spans }
 
 fn measure(cable: Cable, instrument: Instrument) -> (Noise, F64) {
@@ -43,4 +44,29 @@ test "splices and connectors count as neither noise nor slope" {
   (noise, db_per_km) = measure(Cable { length_m: 11_000.0, joints }, instrument)
   expect noise.at(-5.0) < 0.03
   expect db_per_km.is_near(0.35, 0.06)
+}
+
+test "joints never make the noise seem far more than the floor allows, however that's shown" (
+  seed: u32,
+) {
+  set_time_limit(120s)
+  var rng = random.new(seed)
+  var joints = List<Joint>(), at_m = 2000.0
+  for _ in 0..3 {
+    joints.push(Joint { at_m, loss_db: 0.5 + 5.0 * rng.float() })
+    at_m += 100.0 + 700.0 * rng.float()
+  }
+
+  instrument = Instrument {
+    pulse_m: 300.0,
+    sample_m: 10.0,
+    noise_db: -40.0,
+    display: each(Display.all),
+    seed,
+  }
+
+  (noise, _) = measure(Cable { length_m: at_m, joints }, instrument)
+
+  // At -25 dB, the real noise is 0.002 dB. An offset floor allows for the most.
+  expect noise.at(-25.0) < 0.5
 }
