@@ -24,12 +24,14 @@ pub const flat_db_per_km = 0.1
 pub const precision_db = 0.001
 
 // The noise is one sample's, as a power. It's 0 if a clamp hides it. The offset is the power of a
-// flat floor that isn't a clamp, or else 0. It may have been added to every sample.
-pub data Floor { level: F64, noise: F64, offset: F64 }
+// flat floor that isn't a clamp, or else 0. It may have been added to every sample. The noise is
+// surely weaker than `above_noise_db`.
+pub data Floor { level: F64, noise: F64, offset: F64, above_noise_db: F64 }
 
 // Returns the floor of a trace that has turned out to be flat at this level.
 pub fn Floor.with_offset(self, db: F64) -> Floor {
-  Floor { ..self, level: max(@level, db + flat_margin_db), offset: to_power(db) }
+  level = max(@level, db + flat_margin_db)
+  Floor { ..self, level, offset: to_power(db), above_noise_db: max(@above_noise_db, level) }
 }
 
 pub fn find_floor(signal: Signal) -> Floor {
@@ -43,12 +45,27 @@ pub fn find_floor(signal: Signal) -> Floor {
 
   is_clamped = is_clamp(past_launch, lowest, tail)
   noise = noise_in(tail, signal.width / 2, is_clamped)
-  rough = Floor { level: to_level(min_signal_to_noise * noise), noise, offset: 0.0 }
+  level = to_level(min_signal_to_noise * noise)
+  above_noise_db = if noise > 0.0 {
+    level
+  } else {
+    weakest_shown(past_launch, lowest) + flat_margin_db
+  }
+
+  rough = Floor { level, noise, offset: 0.0, above_noise_db }
   if is_clamped {
     return Floor { ..rough.with_offset(past_launch[lowest]), offset: 0.0 }
   }
 
   rough.with_offset(flat_level_at_end(signal) else return rough)
+}
+
+// Noise that a clamp hides is below every level that does show. The clamp's own level may be far
+// lower still, if it just stands for no light.
+fn weakest_shown(levels: [F64], lowest: Size) -> F64 {
+  require lowest < levels.size
+
+  levels.filter(level => level > levels[lowest]).min() else levels[lowest]
 }
 
 // Tests whether a trace's last pulses surely show its floor. `find_floor` would rather err the

@@ -66,14 +66,11 @@ fn noise_from(signal: Signal, floor: Floor, lit: [Span], length: Size, foresight
   glass_db = min(bright_db, plain.most_db / 3.0)
   growth = plain.growth(short.first_items(short.size / 2), long.first_items(long.size / 2))
   sharing = growth.pow(foresight)
-  if floor.noise == 0.0 {
-    return Noise { ..plain, glass_db, receiver: plain.receiver * sharing }
-  }
 
   // The floor shows the receiver's noise directly, though not how far its samples share it. That
   // matters where the fiber ends so high that only the glass's noise can be seen.
   least = floor.noise / share_per_db
-  most = to_power(floor.level) * F64(signal.width).sqrt()
+  most = to_power(floor.above_noise_db) * F64(signal.width).sqrt()
   Noise { ..plain, glass_db, receiver: min(max(plain.receiver, least) * sharing, most) }
 }
 
