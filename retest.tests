@@ -6,6 +6,7 @@ import ./comparison { Change, Row }
 import ./event { event_at }
 import ./otdr { Summary, locate }
 import ./settings { Settings }
+import ./trace { Trace }
 import ./verdict { Verdict }
 
 fn retest(
@@ -13,9 +14,17 @@ fn retest(
   baseline: Recording,
   settings: Settings = Settings {},
 ) -> (Summary, List<Row>) {
+  compare_traces(now.trace(), baseline.trace(), settings)
+}
+
+fn compare_traces(
+  now: Trace,
+  baseline: Trace,
+  settings: Settings = Settings {},
+) -> (Summary, List<Row>) {
   blank = Row { event: event_at(0), change: :same, baseline: none, added_loss_mdb: 0 }
   var table = List.filled(64, blank)
-  summary = locate(now.trace(), baseline.trace(), settings, edit table)
+  summary = locate(now, baseline, settings, edit table)
   table.truncate(summary.row_count)
   (summary, table)
 }
@@ -637,4 +646,18 @@ fn measures_of_reflections(rows: [Row]) -> List<(Int, Int)> {
 test "an unchanged cable is never broken, whatever the threshold" (seed: u32) {
   set_time_limit(120s)
   expect retest_split_cable(seed, Settings { min_loss_mdb: 50 + seed % 30_000 }) != :broken
+}
+
+// Returns the same samples, as an instrument that was set to another group index would label them.
+fn Recording.at_index(self, group_index: F64) -> Trace { Trace { ..@trace(), group_index } }
+
+const long_cable = cable_with(80_000.0, [
+  Joint { at_m: 30_000.0, loss_db: 0.3 },
+  Joint { ..connector, at_m: 60_000.0 },
+])
+
+test "the same samples aren't a break, or new, because the group index was corrected" {
+  recording = record(long_cable, Instrument { ..short_pulse, range_m: 100_000.0 })
+  (summary, rows) = compare_traces(recording.at_index(each(1.47, 1.466)), recording.trace())
+  expect summary.verdict == :same_end and rows.all(row => row.change == :same)
 }
