@@ -71,8 +71,10 @@ export fn locate(trace: Trace, baseline: Trace?, settings: Settings, edit table:
     reach >= end.clear_at_mm and reach > end.distance_mm + end.distance_error_mm
   }
 
-  // Nor is one whose trace hasn't changed at all.
-  claim if succeeds and baseline is some(earlier) and identical(earlier, trace) {
+  // Nor is one whose samples haven't changed at all, whatever group index each trace was given.
+  claim if succeeds
+      and baseline is some(earlier)
+      and identical(Trace { ..earlier, group_index: trace.group_index }, trace) {
     result.verdict != :broken
   }
 

@@ -661,3 +661,26 @@ test "the same samples aren't a break, or new, because the group index was corre
   (summary, rows) = compare_traces(recording.at_index(each(1.47, 1.466)), recording.trace())
   expect summary.verdict == :same_end and rows.all(row => row.change == :same)
 }
+
+// Either the setting was changed, or the light really went at another speed, as another
+// wavelength's does.
+test "only a cut is a break, however the two group indexes came to differ" (seed: u32) {
+  set_time_limit(120s)
+  var rng = random.new(seed)
+  cable = cable_with(12_000.0, draw_splices(edit rng, [3000.0, 6000.0]) + [connector])
+  instrument = Instrument { range_m: 16_000.0, sample_m: 2.5, pulse_m: 10.0, noise_db: -25.0, seed }
+  ratio = 0.995 + 0.01 * rng.float()
+  baseline = record(cable, instrument)
+  var earlier = baseline.at_index(1.468 * ratio)
+  is_real = each(false, true)
+  if is_real {
+    earlier.sample_interval_ns *= ratio
+    earlier.pulse_width_ns *= ratio
+  }
+
+  (length_m, verdict) = each((12_000.0, Verdict.same_end), (11_800.0, :broken))
+  now = record(Cable { ..cable, length_m }, Instrument { ..instrument, seed: Int(seed) + 1 })
+  (summary, rows) = compare_traces(now.trace(), earlier)
+  expect summary.verdict == verdict
+  expect is_real or not rows[..rows.size - 1].any(row => row.change is :worse | :better | :new)
+}
