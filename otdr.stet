@@ -10,7 +10,7 @@ import ./matching { are_near }
 import ./padding { recorded_part }
 import ./reading { Reading, read_events }
 import ./settings { Settings }
-import ./trace { Flaw, Trace, is_pulse_length }
+import ./trace { Flaw, Trace, is_group_index, is_pulse_length }
 import ./verdict { Verdict, agrees_with_verdict }
 
 pub type Problem =
@@ -103,7 +103,7 @@ export fn locate(trace: Trace, baseline: Trace?, settings: Settings, edit table:
   limited = settings.limited()
   signal = recorded_part(trace) catch flaw { fail :bad_trace(flaw) }
   reading = read_events(signal, limited) catch flaw { fail :bad_trace(flaw) }
-  (earlier, evidence) = read_baseline(baseline, reading, limited) catch flaw {
+  (earlier, evidence) = read_baseline(baseline, trace.group_index, reading, limited) catch flaw {
     fail :bad_baseline(flaw)
   }
 
@@ -131,20 +131,36 @@ fn with_whole_fall(reading: Reading) -> List<Event> {
 }
 
 // Returns the baseline's events, and what its trace shows at each event of the one that was read.
+// It's read with that one's group index, so that equal times are equal distances.
 fn read_baseline(
   baseline: Trace?,
+  group_index: F64,
   now: Reading,
   settings: Settings,
 ) -> (List<Event>, List<Evidence>) {
   claim if succeeds { result.1.size == now.events.list.size }
 
   unmeasured = List.filled(now.events.list.size, Evidence {})
-  signal = recorded_part(baseline else return ([], unmeasured))
+  given = baseline else return ([], unmeasured)
+  if not is_group_index(given.group_index) { fail Flaw.bad_group_index }
+  signal = recorded_part(Trace { ..given, group_index })
   before = read_events(signal, settings)
   evidence = match (now.fiber, before.fiber) {
     (some(fiber), some(earlier)) => gather(now.events.list, fiber, earlier, settings)
     else => unmeasured
   }
 
-  (with_whole_fall(before), evidence)
+  share = (given.group_index / group_index - 1.0).abs()
+  (with_whole_fall(before).map(event => with_scale_error(event, share)), evidence)
+}
+
+// The baseline's own index may have been right for it, as at another wavelength. Its distances are
+// then off by a share of themselves.
+fn with_scale_error(event: Event, share: F64) -> Event {
+  error_mm = F64(event.distance_error_mm) + share * F64(event.distance_mm)
+  Event {
+    ..event,
+    distance_error_mm: error_mm.to_int(0, 1_000_000_000_000_000)
+      else panic("an index is at most 4"),
+  }
 }

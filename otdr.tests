@@ -82,6 +82,8 @@ test "a failure says which input is at fault" {
   bad = Trace { ..good, pulse_width_ns: 0.0 }
   expect locate(bad, good, Settings {}, edit table) fails :bad_trace(:bad_pulse_width)
   expect locate(good, bad, Settings {}, edit table) fails :bad_baseline(:bad_pulse_width)
+  no_index = Trace { ..good, group_index: 0.0 }
+  expect locate(good, no_index, Settings {}, edit table) fails :bad_baseline(:bad_group_index)
 
   settings = each(
     Settings { min_loss_mdb: 0 },

@@ -11,7 +11,8 @@ pub data Trace {
   // The time from one sample to the next. A whole trace lasts at most a second.
   sample_interval_ns: F64,
   pulse_width_ns: F64,
-  // The fiber's group index, from 1 to 4. It's about 1.468 for ordinary fiber.
+  // The fiber's group index, from 1 to 4. It's about 1.468 for ordinary fiber. All distances go by
+  // the later trace's, including the baseline's.
   group_index: F64,
 }
 
@@ -41,6 +42,8 @@ const min_interval_ns = 1e-3
 const min_width = 4
 
 pub type Width = Int where min_width <= it <= 1 << 48
+
+pub fn is_group_index(index: F64) -> Bool { 1.0 <= index <= 4.0 }
 
 // A trace that has been checked. Its positions count samples.
 pub type Signal {
@@ -93,7 +96,7 @@ pub fn Signal.new(trace: Trace) -> Signal fails Flaw {
   }
 
   if not min_interval_ns <= trace.pulse_width_ns <= max_duration_ns { fail :bad_pulse_width }
-  if not 1.0 <= trace.group_index <= 4.0 { fail :bad_group_index }
+  if not is_group_index(trace.group_index) { fail :bad_group_index }
 
   pulse = trace.pulse_width_ns / interval
   width = max(pulse.ceil(), F64(min_width)).to_int(min_width, 1 << 48) else fail :too_short
