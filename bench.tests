@@ -32,6 +32,9 @@ pub data Instrument {
   saturation_db: F64 = 30.0,
   // The receiver's time constant, in pulse lengths.
   tail: F64 = 0.1,
+  // This share of the light comes out of the receiver far more slowly, with this time constant.
+  slow_share: F64 = 0.0,
+  slow_m: F64 = 1000.0,
   // The noise is averaged over this many pulse lengths, as a filter would.
   smoothing: F64 = 0.0,
   // This share of the noise's variance comes after that filter.
@@ -69,16 +72,19 @@ pub fn record(cable: Cable, instrument: Instrument = Instrument {}) -> Recording
 
   noise_power = F64.pow(10.0, instrument.noise_db / 5.0)
   memory = (-1.0 / (instrument.tail * samples_per_pulse)).exp()
+  slow_memory = (-instrument.sample_m / instrument.slow_m).exp()
 
   launch = Joint { at_m: 0.0, loss_db: 0.0, reflectance_db: -45.0 }
   end = Joint { at_m: cable.length_m, loss_db: 999.0, reflectance_db: cable.end_reflectance_db }
   joints = [launch] + cable.joints.filter(joint => joint.at_m < cable.length_m) + [end]
 
-  var levels_db = List<F64>(), received = 0.0
+  var levels_db = List<F64>(), received = 0.0, lingering = 0.0
   for i in 0..size {
     light = returning(joints, cable.db_per_km, instrument.pulse_m, F64(i) * instrument.sample_m)
     received = received * memory + light * (1.0 - memory)
-    clean = received * F64.pow(10.0, instrument.speckle_db * speckle[i] / 5.0)
+    lingering = lingering * slow_memory + light * (1.0 - slow_memory)
+    detected = received + instrument.slow_share * lingering
+    clean = detected * F64.pow(10.0, instrument.speckle_db * speckle[i] / 5.0)
     noisy = clean + noise_power * noise[i]
     shown = match instrument.display {
       :magnitude => noisy.abs()

@@ -684,3 +684,24 @@ test "only a cut is a break, however the two group indexes came to differ" (seed
   expect summary.verdict == verdict
   expect is_real or not rows[..rows.size - 1].any(row => row.change is :worse | :better | :new)
 }
+
+// After a strong reflection, this receiver falls by 1.4 dB per km for many km.
+const slow_receiver = Instrument {
+  ..nightly,
+  range_m: 60_000.0,
+  noise_db: -25.0,
+  slow_share: 0.0001,
+  slow_m: 1550.0,
+}
+
+test "a receiver's slow recovery from the end's reflection isn't more fiber" {
+  cable = cable_with(30_000.0, [connector])
+  short = record(cable, slow_receiver)
+  long = record(cable, Instrument { ..slow_receiver, pulse_m: 350.0, seed: 2 })
+  for (summary, rows) in [retest(long, short), retest(short, long)] {
+    expect summary.verdict is :same_end | :uncompared_end | :out_of_range
+    expect rows.size == 2
+      and is_at(rows[1], 30_000, 100)
+      and rows[1].change is :same | :not_compared
+  }
+}
