@@ -705,3 +705,38 @@ test "a receiver's slow recovery from the end's reflection isn't more fiber" {
       and rows[1].change is :same | :not_compared
   }
 }
+
+// A tail that's as gentle as fiber can't be told from it. These fall by 0.6 dB per km or more.
+test "no row lies beyond the fiber, however slowly the receiver recovers, and a cut is flagged" (
+  seed: u32,
+) {
+  set_time_limit(120s)
+  var rng = random.new(seed)
+  cable = cable_with(30_000.0, draw_splices(edit rng, [3000.0, 6000.0]) + [connector])
+  receiver = Instrument {
+    ..slow_receiver,
+    range_m: 80_000.0,
+    sample_m: 20.0,
+    slow_share: draw_between(edit rng, 0.00001, 0.001),
+    slow_m: draw_between(edit rng, 300.0, 3500.0),
+  }
+
+  baseline =
+    record(cable, Instrument { ..receiver, pulse_m: draw_between(edit rng, 80.0, 400.0), seed })
+  length_m = each(30_000, 15_000)
+  instrument = Instrument {
+    ..receiver,
+    pulse_m: draw_between(edit rng, 80.0, 400.0),
+    seed: Int(seed) + 1,
+  }
+
+  (summary, rows) = retest(record(Cable { ..cable, length_m: F64(length_m) }, instrument), baseline)
+  last = rows[rows.size - 1]
+  expect is_at(last, length_m, 400)
+  if length_m == 15_000 {
+    expect last.change == :new and last.event.loss_mdb >= 5000
+  } else {
+    expect summary.verdict is :same_end | :uncompared_end | :out_of_range
+    expect last.change is :same | :not_compared
+  }
+}
