@@ -52,6 +52,69 @@ pub fn find_doubtful_floor(fitter: Fitter, sections: [Section], floor: F64) -> (
 // Fiber that's any nearer to a flat floor than this is itself flattened by it.
 const min_floor_drop_db = 0.3
 
+// A receiver may take many km to recover from the end's reflection, and falls as steadily as fiber
+// meanwhile. Damaged fiber behind a connector looks just the same, so neither is an end, and
+// neither is surely fiber. This returns the index of the first section of such a tail.
+pub fn find_slow_tail(fitter: Fitter, sections: [Section], floor: F64) -> Size? {
+  claim if result is some(index) { 0 < index < sections.size }
+
+  // A tail fades away. What goes suddenly was fiber.
+  last = try sections.last()
+  if goes_suddenly(fitter.signal, last, floor) { return none }
+
+  // A short section's line is drawn toward the usual slope, which a tail doesn't have.
+  lines = sections.map(section => fitter.own_line_over(section.span.from, section.span.to))
+  gentlest = max(try lines.map(most_fall).min(), fitter.signal.per_sample(best_db_per_km))
+  steep = min_tail_ratio * gentlest
+  var found: Size? = none, is_steep = false, steady = 0.0
+  for i in reverse 1..sections.size {
+    if most_fall(lines[i]) < steep { break }
+    is_steep = is_steep or (-lines[i].slope > steep and least_fall(lines[i]) > gentlest)
+    (near, far) = (sections[i - 1], sections[i])
+    x = F64(far.span.from)
+    is_heavy = near.line.at(x) - far.line.at(x) >= cliff_db
+    reflects = has_blinding_spike(fitter.signal, near, far.span.from)
+
+    // A dim or steep tail leaves only scraps, which are too short and noisy to show their slope.
+    steady += F64(far.span.size())
+    unsteady = F64(last.span.to) - F64(near.span.to) - steady
+    is_scraps = is_heavy and reflects and steady < max(unsteady, 8.0 * F64(fitter.signal.width))
+
+    // With less of a fall, the last row would be a plain fade, and the event would have none.
+    stop = F64(last.span.to)
+    has_fallen = near.line.at(stop) - last.line.at(stop) >= min_sudden_drop_db
+    if has_fallen and (is_scraps or (is_steep and (is_heavy or reflects))) { found = i }
+
+    // A tail has no joints.
+    step = lines[i - 1].at(x) - lines[i].at(x)
+    error = (lines[i - 1].variance_at(x) + lines[i].variance_at(x)).sqrt()
+    if reflects or step.abs() >= max(min_floor_drop_db, significance * error) { break }
+  }
+
+  found
+}
+
+// A tail is this many times as steep as the gentlest fiber in its trace.
+const min_tail_ratio = 2.0
+const best_db_per_km = 0.14
+
+fn least_fall(line: Line) -> F64 { -line.slope - 3.0 * line.slope_variance.sqrt() }
+
+fn most_fall(line: Line) -> F64 { -line.slope + 3.0 * line.slope_variance.sqrt() }
+
+fn goes_suddenly(signal: Signal, last: Section, floor: F64) -> Bool {
+  dark = find_dark(signal, floor, last.span.to) else return false
+  bright = last_bright(signal, last.line, last.span.to, dark)
+  has_blinding_spike(signal, last, dark)
+    or (last.line.at(F64(bright)) - floor >= cliff_db
+      and has_cliff(signal, floor, last.line, bright))
+}
+
+fn has_blinding_spike(signal: Signal, before: Section, to: Size) -> Bool {
+  base = before.line.at(F64(before.span.to))
+  signal.window(before.span.to, to).any(level => level - base >= min_blinding_height_db)
+}
+
 // Returns the first sample from `from` on where the trace has reached the floor.
 pub fn find_dark(signal: Signal, floor: F64, from: Size) -> Size? {
   for at in from..signal.size() {
@@ -68,10 +131,11 @@ pub const min_blinding_height_db = 3.0
 // Damaged fiber may fade steeply, but not like that.
 pub fn has_cliff(signal: Signal, floor: F64, backscatter: Line, bright: Size) -> Bool {
   after = signal.mean(bright + signal.width, bright + 2 * signal.width)
-  after <= max(backscatter.at(F64(bright)) - 3.0 * half_power_db, floor)
+  after <= max(backscatter.at(F64(bright)) - cliff_db, floor)
 }
 
 const half_power_db = 1.5
+const cliff_db = 3.0 * half_power_db
 
 // Returns where the trace last has half of the backscatter's power. Until then, a reflection and
 // its tail could be hiding more fiber.

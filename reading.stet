@@ -71,6 +71,16 @@ fn add_joints(edit reading: Reading, signal: Signal, settings: Settings) -> Even
     floor = floor.with_offset(level)
   }
 
+  var tail_mm: Millimeters? = none
+  if ending.find_slow_tail(fitter, sections, floor.level) is some(index) {
+    tail_mm = to_mm(signal, F64(sections[index].span.from))
+
+    // If the trace stops first, the light has fallen at least as far as it shows.
+    faded = try sections.last()
+    floor.level = max(floor.level, signal.level_around(max(faded.span.to - 1, 0)))
+    sections.truncate(index)
+  }
+
   first = try sections.first()
 
   var reader = Reader {
@@ -94,7 +104,11 @@ fn add_joints(edit reading: Reading, signal: Signal, settings: Settings) -> Even
   reading.fiber = Fiber { fitter, sections, offset: floor.offset }
   reader.noise = last_noise
   stop = reader.event_after(last, dark, floor.level)
-  if doubt is none { stop } else { Event { ..stop, kind: :out_of_range } }
+  if doubt is none and tail_mm is none { return stop }
+
+  // A dead zone that took in all of a bright tail would take in the baseline's end too.
+  clear_at_mm = min(stop.clear_at_mm, tail_mm else stop.clear_at_mm)
+  Event { ..stop, kind: :out_of_range, clear_at_mm }
 }
 
 // Walks along the sections, and remembers where the fiber since the last event began.

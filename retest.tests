@@ -3,7 +3,7 @@
 import random
 import ./bench { Cable, Display, Instrument, Joint, Recording, record }
 import ./comparison { Change, Row }
-import ./event { event_at }
+import ./event { Kind, event_at }
 import ./otdr { Summary, locate }
 import ./settings { Settings }
 import ./trace { Trace }
@@ -739,4 +739,29 @@ test "no row lies beyond the fiber, however slowly the receiver recovers, and a 
     expect summary.verdict is :same_end | :uncompared_end | :out_of_range
     expect last.change is :same | :not_compared
   }
+}
+
+test "lossier fiber behind a connector isn't a tail if it has a joint, or goes suddenly" {
+  lossy = Joint { ..connector, then_db_per_km: 1.0 }
+  (cable, kinds): (Cable, List<Kind>) = each(
+    (cable_with(14_000.0, [lossy]), [Kind.reflection, :end]),
+    (
+      cable_with(90_000.0, [lossy, Joint { at_m: 12_000.0, loss_db: 0.5 }]),
+      [Kind.reflection, :splice, :out_of_range],
+    ),
+  )
+
+  recording = record(cable, Instrument { ..nightly, range_m: 50_000.0 })
+  expect retest(recording, recording).1.map(row => row.event.kind) == kinds
+}
+
+test "a cut is flagged even if the trace stops while its tail is still bright" {
+  cut = record(cable_with(15_000.0, []), Instrument {
+    ..slow_receiver,
+    range_m: each(16_500.0, 18_000.0, 22_000.0),
+    slow_share: 0.01,
+  })
+
+  (summary, rows) = retest(cut, record(cable_with(30_000.0, []), slow_receiver))
+  expect summary.verdict == :out_of_range and is_at(rows[0], 15_000, 100) and rows[0].change == :new
 }
