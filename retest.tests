@@ -765,3 +765,14 @@ test "a cut is flagged even if the trace stops while its tail is still bright" {
   (summary, rows) = retest(cut, record(cable_with(30_000.0, []), slow_receiver))
   expect summary.verdict == :out_of_range and is_at(rows[0], 15_000, 100) and rows[0].change == :new
 }
+
+test "one flicker in a blanked floor doesn't make the rest of it padding" {
+  cable = cable_with(18_000.0, [])
+  instrument = Instrument { ..nightly, sample_m: 25.0, noise_db: -18.0 }
+  var now =
+    record(Cable { ..cable, length_m: each(1500.0, 3000.0), end_reflectance_db: -40.0 }, instrument)
+  dark = now.levels_db.find_where(level => level < -15.0) else panic("it's cut")
+  for edit level in now.levels_db[dark..] { level = -F64.infinity() }
+  now.levels_db[dark + each(20..80)] = -16.0
+  expect retest(now, record(cable, instrument)).0.verdict == :broken
+}
