@@ -19,22 +19,23 @@ pub fn recorded_part(trace: Trace) -> Signal fails Flaw {
   levels = trace.levels_db
   fill = levels.last() else panic("a trace has 32 samples")
   last = levels.find_last_where(level => level != fill) else return whole
-  if (levels[last] - fill).abs() < min_jump_db { return whole }
-
-  // A trace that blanks its weak samples has such runs all along its floor.
   levels_db = levels[..last + 1]
-  if levels.size - levels_db.size <= max(2 * longest_run(levels_db, fill), 1) { return whole }
+  count = levels.size - levels_db.size
+  if count < 2 or (levels[last] - fill).abs() < min_jump_db { return whole }
+
+  // A blank is a trace's lowest level.
+  is_lowest = levels_db.all(level => level >= fill)
+  if is_lowest and may_be_blanks(levels_db, fill, count) { return whole }
   recorded = Signal(Trace { ..trace, levels_db }) catch :too_short { return whole }
 
-  // A clamp is a trace's lowest level. One that follows light may be all that's seen after a cut.
+  // A clamp that follows light may be all that's seen after a cut.
   if fill > levels[last] or ends_in_floor(recorded) { recorded } else { whole }
 }
 
-fn longest_run(levels: [F64], level: F64) -> Size {
-  var longest: Size = 0, from = 0
-  for i, other in levels {
-    if other == level { longest = max(longest, i + 1 - from) } else { from = i + 1 }
-  }
-
-  longest
+// A trace that blanks its weak samples has runs of that level all along its floor. It takes many of
+// them to show that the last is too long to be another.
+fn may_be_blanks(earlier: [F64], fill: F64, count: Int) -> Bool {
+  runs = earlier.split_where(level => level != fill).filter(run => not run.is_empty())
+  longest = runs.map(run => run.size).max() else return false
+  runs.size < 16 or count <= 2 * longest
 }
