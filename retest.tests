@@ -776,3 +776,12 @@ test "one flicker in a blanked floor doesn't make the rest of it padding" {
   now.levels_db[dark + each(20..80)] = -16.0
   expect retest(now, record(cable, instrument)).0.verdict == :broken
 }
+
+test "a baseline whose offset is as bright as the far fiber hasn't seen past the end" {
+  cable = Cable { ..cable_with(4000.0, []), end_reflectance_db: each(none, -14.0) }
+  baseline =
+    record(cable, Instrument { ..jittery, noise_db: -8.2, range_m: 4800.0, seed: each(1..=10) })
+  clear = record(cable, Instrument { ..jittery, display: :magnitude, noise_db: -25.0 })
+  (summary, rows) = retest(clear, baseline)
+  expect summary.verdict != :broken and is_uncompared(rows[rows.size - 1])
+}
