@@ -785,3 +785,16 @@ test "a baseline whose offset is as bright as the far fiber hasn't seen past the
   (summary, rows) = retest(clear, baseline)
   expect summary.verdict != :broken and is_uncompared(rows[rows.size - 1])
 }
+
+test "however poor a baseline is, an unchanged cable isn't broken" (seed: u32) {
+  set_time_limit(120s)
+  var rng = random.new(seed)
+  trial = draw_trial(edit rng, least_pulses: 6.0)
+  poor = Instrument {
+    ..with_drawn_receiver(edit rng, trial.before),
+    range_m: max(trial.cable.length_m * (0.8 + rng.float()), 10.0 * trial.before.pulse_m),
+    noise_db: trial.before.noise_db + 20.0 * rng.float(),
+  }
+
+  expect Trial { ..trial, before: poor }.run(trial.cable).0.verdict != :broken
+}
