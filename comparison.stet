@@ -145,16 +145,19 @@ pub fn compare(
   }
 
   // But a cut is a break if it's 5 dB deeper than all the losses around it, and the baseline's
-  // last event is further on.
+  // last event is further on, with light to be seen on the way there.
   spec cut = events[events.size - 1]
   claim if cut.kind == :end
       and baseline.last() is some(last)
       and last.kind.is_final()
       and last.distance_mm > cut.distance_mm
+      and not evidence[events.size - 1].may_be_floor
       and goes_past(baseline, cut, dark_mm)
       and cut.loss_mdb >= loss_around(cut, dark_mm, baseline) + 5000 {
     result.verdict == :broken
   }
+
+  claim if evidence[events.size - 1].may_be_floor { result.verdict != :broken }
 
   claim are_matched_once(result.rows)
   claim agrees_with_verdict(result.rows[events.size - 1].event, result.verdict)
@@ -195,7 +198,8 @@ pub fn compare(
     }
   })
 
-  verdict = judge(events[last], baseline.last(), known)
+  var verdict = judge(events[last], baseline.last(), known)
+  if verdict == :broken and evidence[last].may_be_floor { verdict = :out_of_range }
   if verdict == :out_of_range { rows[last].event.kind = :out_of_range }
   if rows[last].change == :new and is_explained(events[last], known) {
     rows[last].change = :not_compared

@@ -35,12 +35,10 @@ pub fn find_doubtful_floor(fitter: Fitter, sections: [Section], floor: F64) -> (
 
     // After a heavy loss it has to be surely fiber, and after a lesser one surely not.
     line = fitter.own_line_over(from, to)
-    (fall, error) = (-line.slope, line.slope_variance.sqrt())
-    flat = fitter.signal.per_sample(flat_db_per_km)
     is_doubtful = if drop >= min_sudden_drop_db {
-      fall < max(flat, significance * error)
+      not surely_falls(fitter.signal, line)
     } else {
-      fall + 2.0 * error < flat
+      -line.slope + 2.0 * line.slope_variance.sqrt() < fitter.signal.per_sample(flat_db_per_km)
     }
 
     return if is_doubtful { (i, line.level) } else { none }
@@ -51,6 +49,25 @@ pub fn find_doubtful_floor(fitter: Fitter, sections: [Section], floor: F64) -> (
 
 // Fiber that's any nearer to a flat floor than this is itself flattened by it.
 const min_floor_drop_db = 0.3
+
+fn surely_falls(signal: Signal, line: Line) -> Bool {
+  -line.slope >= max(signal.per_sample(flat_db_per_km), significance * line.slope_variance.sqrt())
+}
+
+// A trace that never goes dark may have been showing a bright offset for some time. Only light has
+// a slope or a step, so this tests for one of those beyond `x`.
+pub fn falls_beyond(fitter: Fitter, sections: [Section], x: F64) -> Bool {
+  for i, section in sections {
+    to = F64(section.span.to)
+    if to <= x { continue }
+    line = fitter.own_line_over(section.span.from, section.span.to)
+    if surely_falls(fitter.signal, line) { return true }
+    next = sections.get(i + 1) else break
+    if section.line.at(to) - next.line.at(to) >= min_floor_drop_db { return true }
+  }
+
+  false
+}
 
 // A receiver may take many km to recover from the end's reflection, and falls as steadily as fiber
 // meanwhile. Damaged fiber behind a connector looks just the same, so neither is an end, and

@@ -1,6 +1,7 @@
 // Looks in the baseline's own trace for each of a trace's events. The baseline's table may lack one
 // that was always there, because it was too slight for that pulse, or was counted with a neighbor.
 
+import ./ending { falls_beyond }
 import ./event { Event }
 import ./settings { Settings }
 import ./shape { min_height_db, significance }
@@ -12,6 +13,8 @@ pub data Evidence {
   step: Step? = none,
   // The event reflects, and the baseline would surely have shown that.
   is_new_reflection: Bool = false,
+  // The trace stops here, and all that the baseline shows beyond may be its floor.
+  may_be_floor: Bool = false,
 }
 
 // Returns the evidence for each of `events`, which are those of `now`.
@@ -22,7 +25,15 @@ pub fn gather(events: [Event], now: Fiber, before: Fiber, settings: Settings) ->
   List.filled_by(events.size, i => Evidence {
     step: steps[i],
     is_new_reflection: lacks_reflection(before, events[i], settings),
+    may_be_floor: events[i].kind.is_final() and not has_light_beyond(before, events[i]),
   })
+}
+
+fn has_light_beyond(fiber: Fiber, event: Event) -> Bool {
+  // The baseline may show the same event up to a pulse later.
+  signal = fiber.fitter.signal
+  x = F64(event.clear_at_mm) / signal.mm_per_sample + signal.pulse
+  fiber.goes_dark or falls_beyond(fiber.fitter, fiber.sections, x)
 }
 
 // Tests whether a trace stays well below the spike that even half of an event's reflection makes.

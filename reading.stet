@@ -101,7 +101,7 @@ fn add_joints(edit reading: Reading, signal: Signal, settings: Settings) -> Even
   last = try sections.last()
   dark = ending.find_dark(signal, floor.level, last.span.to)
   if dark is some(at) { reading.dark_mm = to_mm(signal, F64(at)) }
-  reading.fiber = Fiber { fitter, sections, offset: floor.offset }
+  reading.fiber = Fiber { fitter, sections, offset: floor.offset, goes_dark: dark is not none }
   reader.noise = last_noise
   stop = reader.event_after(last, dark, floor.level)
   if doubt is none and tail_mm is none { return stop }

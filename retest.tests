@@ -783,7 +783,7 @@ test "a baseline whose offset is as bright as the far fiber hasn't seen past the
     record(cable, Instrument { ..jittery, noise_db: -8.2, range_m: 4800.0, seed: each(1..=10) })
   clear = record(cable, Instrument { ..jittery, display: :magnitude, noise_db: -25.0 })
   (summary, rows) = retest(clear, baseline)
-  expect summary.verdict != :broken and is_uncompared(rows[rows.size - 1])
+  expect summary.verdict == :out_of_range and is_at(rows[rows.size - 1], 4000, 100)
 }
 
 test "however poor a baseline is, an unchanged cable isn't broken" (seed: u32) {
@@ -797,4 +797,13 @@ test "however poor a baseline is, an unchanged cable isn't broken" (seed: u32) {
   }
 
   expect Trial { ..trial, before: poor }.run(trial.cable).0.verdict != :broken
+}
+
+test "but a baseline that stops on good fiber shows a cut, and flags one where it's too short to tell" {
+  (length_m, verdict) = each((60.0, Verdict.broken), (100.0, :out_of_range))
+  cable = cable_with(400.0, [Joint { ..connector, at_m: 100.0, loss_db: 0.5 }])
+  instrument = Instrument { range_m: 120.0, sample_m: 0.5, pulse_m: 2.0, noise_db: -13.0 }
+  now = record(Cable { ..cable, length_m }, Instrument { ..instrument, range_m: 200.0, seed: 2 })
+  (summary, rows) = retest(now, record(cable, instrument))
+  expect summary.verdict == verdict and rows[rows.size - 1].change is :new | :worse
 }

@@ -10,7 +10,7 @@ import ./sections { Fitter, Section, own_slope_cost }
 import ./trace { to_power }
 
 // A trace's sections, and the means to fit a line to any part of them. The offset is its floor's.
-pub data Fiber { fitter: Fitter, sections: List<Section>, offset: F64 }
+pub data Fiber { fitter: Fitter, sections: List<Section>, offset: F64, goes_dark: Bool }
 
 // How much more a trace loses across one gap than its baseline, and the standard error of that.
 pub data Step { added_mdb: Millidecibels, error_mdb: Millidecibels }
