@@ -1,7 +1,11 @@
 # Notes
 
 ## Open questions
-- **Should a splice that the baseline can't measure be `same`?** That's one within about two baseline pulse lengths of the instrument, or one and a half of where the baseline stops, or in a run of like splices that the baseline's pulse blurs all the way from there. The rule for splices offers only `new` or `same` wherever the baseline reaches, so it's `same`, even if it's a large new bend. `not_compared` would say more.
+- **Should a reflecting cut just short of the old end be `same_end`?** If its dead zone reaches the old end, which is two pulses or many more with a slow receiver, it is, and its row is `same`. A new crack before a sound end looks alike. `out_of_range` with a `new` row would say that something happened there.
+- **Should a cut near the instrument be flagged?** Within about seven pulses it's out of range at 0, and no row is new, since a pulse that's too weak looks alike. Only the lost reach shows it.
+- **Should fiber that has grown steeper be flagged?** 2 km that went from 0.2 to 2 dB per km loses 3.6 dB more, and every row is `same`. Only the section's loss shows it.
+- **Is a drop from good fiber straight to one constant level a cut?** Today it is. A padded buffer, or a display that blanks at a fixed level, looks like that too, and so does a simple simulation of a cut. The alternative is to ask for the ramp that a real pulse makes.
+- **Should a splice that the baseline can't measure be `same`?** That's one within about two baseline pulse lengths of the instrument, or one and a half of where the baseline stops, or in a run of like splices that the baseline's pulse blurs all the way from there. The rule for splices offers only `new` or `same` wherever the baseline reaches, so it's `same`, even if it's a new bend of 3 dB. `not_compared` would say more.
 - **Do the rows before a fall count toward it?** Say the baseline has a 17 dB group, and a retest sees 10 dB of it and then falls 14 dB. The fall alone is judged against the 17 dB, so that's out of range. With the 10 dB added, it would be a break.
 - **Should a new reflection make a matched row worse?** A crack that loses nothing, within about three pulses of an old joint, joins that joint's row. Only a loss makes a row worse, so it's `same` or `regrouped`, and only its reflectance shows it.
 - **Should a cable that's all close splices say so?** If they're under about two pulses apart all the way, the pulse is too long for the cable, and much of their loss reads as steeper fiber. Nothing in the summary warns of that.
@@ -19,11 +23,14 @@
 
 ## Other rules
 - A break is an abrupt end where the baseline showed more fiber. With no baseline, nothing is called a break.
+- A baseline that never reaches its floor has to show a sure slope, or a step of 0.3 dB, beyond the cut. Otherwise the cut is out of range, with a row that's new or worse. A baseline that stops within a few hundred meters may not show either.
+- A run of one level at the end of a trace is padding, and is left out, if the trace rises to it or has already reached its floor. An offset floor that's too short to be surely flat doesn't count.
+- What follows a strong reflection or a heavy loss may be the receiver's slow tail, if it's twice as steep as the fiber, has no joint and fades away. So may a few pulses of weak light behind a heavy loss that reflects. The trace is then out of range at that event, with all of the fall as its loss.
 - Both traces are evenly spaced levels in one-way dB (5 log10 of the power), as instruments display them. The baseline is a trace too, and not a stored table.
 - Doubt goes to `out_of_range`, since a sudden loss that buries the trace looks just like a cut. An end has to fall 5 dB before the floor, which takes backscatter about 9 dB above the noise, or 7 dB above a clamp, and nothing after it may look like weak light. A lesser fall of 2 dB or more is still reported, as the `out_of_range` row's loss. A daemon should look at that, and at a reach that's far short of the baseline's.
 - Events are measured apart if some steady fiber shows between them. That takes three or four pulse lengths, and more after a strong reflection.
 - A row is called a group if its shape shows more than one event. Events within about half a pulse, or a splice in a reflection's tail, can look like one, and the row is then a splice or a reflection with the loss of both. A slow receiver can make one splice look like a group.
-- A splice is reported if it reaches the threshold and five times its error, so a noisy trace misses small ones.
+- A splice is reported if it reaches the threshold and five times its error, so a noisy trace misses small ones. A threshold over 1 dB counts as 1 dB.
 - A splice with no match, at a place that the baseline reaches, is new only if its loss differs from what the baseline's trace shows there, by the smallest loss that's reported and by four times the error of that difference. Otherwise it's `same`, with no match and no added loss.
 - A reflection or a group with no match is judged the same way, and is also new if the baseline's trace surely lacks half of its reflection. If it isn't new, and its loss can't be measured in both traces, it's `not_compared`.
 - Both traces are measured for that across the same gap, on the same fiber to each side, with the shorter pulse blurred to match the longer. Splices of like size that the longer pulse can't separate are judged together, so an old one may be called new beside a new bend. The share of a loss that an offset floor hides is no difference.
@@ -39,4 +46,4 @@
 - At least half of such a change, or a clear part of it, has to show between the two traces themselves, or else the row has the change that they show. Where they can't be measured, as near the launch, a change of up to 0.1 dB for each km of the dead zone, and 0.2 dB more at a reflection, is `not_compared`.
 - A trace that stops partway through a baseline event has seen only some of its loss. Its rows there are never better, and are `not_compared`, with no added loss, unless they alone are surely worse than the whole event. Likewise, a row is never worse if the baseline stopped partway through it.
 - Baseline events that aren't seen are counted, and get no row.
-- The two traces may differ in pulse width and sample interval.
+- The two traces may differ in pulse width, sample interval and group index. All distances go by the later trace's index, and the baseline's distance errors grow by the share that the two differ by.

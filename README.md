@@ -39,7 +39,7 @@ if (result.kind == otdr_SummaryOrProblem_ok && result.ok.verdict == otdr_Verdict
   open_ticket(rows[result.ok.row_count - 1].event.distance_mm);
 }
 ```
-Distances are in millimeters and losses in thousandths of a dB. The generated otdr.h describes each field. There's nothing to free. `otdr_locate` aborts if memory runs out or the table holds garbage, so a daemon should use `otdr_try_locate`, as hosts/c/locate.c does.
+Pass only the samples that were recorded, and not a whole buffer. Distances are in millimeters and losses in thousandths of a dB. The generated otdr.h describes each field. There's nothing to free. `otdr_locate` aborts if memory runs out or the table holds garbage, so a daemon should use `otdr_try_locate`, as hosts/c/locate.c does.
 
 The last row is where the trace stops, and the verdict says why.
 
@@ -49,14 +49,14 @@ The last row is where the trace stops, and the verdict says why.
 | `same_end` | It ends where it did |
 | `longer` | It goes on past the baseline's end |
 | `uncompared_end` | It ends, and no baseline reaches far enough to say whether it should |
-| `out_of_range` | The trace fades or stops before any end, or loses its light at a loss that the baseline knew |
+| `out_of_range` | The trace fades or stops before any end, or loses its light in a way that leaves doubt, as at a loss that the baseline knew. If the last row is `new` or `worse`, look at it: it may be a cut |
 
 Two traces of a million samples take under a second. NOTES.md has the thresholds, and what a trace can't show.
 
 ## How it works
 | Step | Files |
 |-|-|
-| Check the trace, and find its noise floor, its noise and its usual slope | trace, floor, noise |
+| Check the trace, and find its noise floor, its noise and its usual slope | trace, padding, floor, noise |
 | Cut it into steadily falling sections, and fit a line to each | fitting, sections, line |
 | Say what lies between two sections, and measure it | shape, reading, event |
 | Tell an end from a fade | ending |
@@ -67,7 +67,7 @@ For every call of `locate`:
 - Rows come in distance order, and no two are closer than the resolution that the summary gives. To within a millimeter, that's the pulse's length or up to a sample more, and never under four samples.
 - Only the last row is an end or out of range.
 - A row matches at most one baseline event, and no two rows match the same one. A match is near its row, by the library's own test of nearness, which is only tested.
-- The verdict is `broken` only if the last row is an end, and the baseline reached past that row's dead zone and its distance error. A trace is never broken against itself. If the last row is out of range, so is the verdict. Telling an end from a fade in the samples is only tested.
+- The verdict is `broken` only if the last row is an end, and the baseline reached past that row's dead zone and its distance error. A trace is never broken against itself, even if the two were given different group indexes. If the last row is out of range, so is the verdict. Telling an end from a fade in the samples is only tested.
 - A row is only worse or better by at least the daemon's threshold. With no baseline, no row is compared.
 - A failed call leaves the table untouched, and a successful one touches only the rows that it counts.
 - The call ends, no index is out of range and no integer overflows. How long it takes is only tested. A few internal assumptions, such as that a window isn't empty, are checked at run time.
@@ -79,15 +79,16 @@ For the steps that check, group, match and judge, though handing them the right 
 - Where a loss was measured between the two traces themselves, its row is worse only if that shows more loss, and better only if it shows less.
 - A splice, reflection or group is new only if that measurement differs by the threshold, or the baseline's trace lacks its reflection. It's always new if it lacks that, or the loss has clearly grown, so long as the baseline reaches it and has no event near.
 - Light that's lost within a baseline event is neither `broken` nor new, unless it falls 5 dB further than that event's loss.
-- An end is always `broken` if it's 5 dB deeper than the sum of the baseline's losses around it, and the baseline stops well beyond where the trace goes dark.
+- An end is always `broken` if it's 5 dB deeper than the sum of the baseline's losses around it, and the baseline stops well beyond where the trace goes dark, unless what the baseline shows there may be its floor. Then it's never `broken`. Telling which is only tested.
 - If a trace stops before a baseline event is over, the row that matches that event is never better, and has no added loss unless it's worse. If the baseline stops before a row is over, that row is never worse.
 
 ## What's only tested
 All of the signal processing: finding sections and events, their kinds, distances, losses and reflectances, and measuring one trace against the other. So these rules are only tested, since they need the traces to be read rightly:
 - A run of close splices keeps its loss, and a real change is reported.
 - An unchanged cable isn't broken, and has no row that's worse, better or new, whatever the two pulses.
+- A fade isn't a break, and the threshold for splices doesn't change a verdict.
 
-The tests use simulated cables, with random joints, pulses and noise, and five ways of showing the noise floor. They also try wild levels that no fiber gives. The C tests cover the table's memory, threads and the largest traces. **No trace from a real instrument has been tried.**
+The tests use simulated cables, with random joints, pulses and noise, five ways of showing the noise floor, slow receivers and padded buffers. They also try wild levels that no fiber gives. The C tests cover the table's memory, threads and the largest traces. **No trace from a real instrument has been tried.**
 
 Larger runs of such cables show where those rules still fall short, so `stet test --for` may meet a case:
 
@@ -98,3 +99,5 @@ Larger runs of such cables show where those rules still fall short, so `stet tes
 | Unchanged, with one pulse ten times the other and joints from 1.2 long pulses apart | 2 in 30,000 have a row that's worse, better or new |
 | The same with any receiver, filter and floor | About 2 in 1,000 |
 | Unchanged, with a splitter among other joints, or with any receiver and one pulse | 1 to 5 in 10,000 are called broken |
+| Unchanged, with an offset floor in the baseline that's within 7 dB of the far fiber | About 1 in 1,000 is called broken, and 2 in 100 if the offset is 6 dB above it. From the fiber's level up, rows are often falsely worse or new |
+| Cut, with a receiver whose tail lasts 1 to 20 pulses | A third are out of range, nearly all with a row that's new or worse. 1 in 100 has no such row, and 7 in 100 if it lasts 30 pulses |
