@@ -166,6 +166,37 @@ test "a trace that stops on good fiber is out of range where it stops" {
   expect last.kind == :out_of_range and is_at(last, 12_000) and last.loss_mdb == 0
 }
 
+// Reads the start of a 20 km cable, which has three splices and then these joints.
+fn read_start(joints: List<Joint>, range_m: F64, pulse_m: F64, seed: Int) -> List<Event> {
+  splices = [1000.0, 2000.0, 3000.0].map(at_m => splice(at_m, 0.15))
+  cable = Cable { length_m: 20_000.0, joints: splices + joints, db_per_km: 0.2 }
+  read(cable, Instrument { range_m, sample_m: pulse_m / 8.0, pulse_m, noise_db: -16.0, seed })
+}
+
+fn expect_splices_at(found: [Event], places: [Int]) {
+  for i, meters in places { expect found[i].kind == :splice and is_at(found[i], meters) }
+}
+
+test "a gain that cancels the slope of the last km isn't a flat floor" {
+  found = read_start([splice(9200.0, -0.15)], 10_000.0, 30.63, each(1..=20))
+  expect found.size == 5 and found[4].kind == :out_of_range and is_at(found[4], 10_000, 100)
+  expect_splices_at(found, [1000, 2000, 3000, 9200])
+}
+
+test "nor is a slight gain, in a trace that falls by less than 2 dB in all" {
+  found = read_start([splice(4800.0, -0.05)], 5000.0, 10.21, each(1..=20))
+  last = found[found.size - 1]
+  expect last.kind == :out_of_range and last.distance_mm >= 4_700_000
+  expect_splices_at(found, [1000, 2000, 3000])
+}
+
+test "nor is the fiber behind a loss, with a gain or a reflection in it" {
+  loss = splice(7000.0, each(0.5, 4.0))
+  joint = each(splice(8500.0, -0.4), connector(9700.0, -30.0))
+  found = read_start([loss, joint], 10_000.0, 30.63, each(1..=5))
+  expect found.size == 6 and found[5].kind == :out_of_range and is_at(found[5], 10_000, 100)
+}
+
 // The backscatter of this instrument meets its noise at 40 km.
 const long_haul = Instrument { range_m: 70_000.0, sample_m: 20.0, pulse_m: 200.0, noise_db: -14.0 }
 

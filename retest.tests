@@ -807,3 +807,33 @@ test "but a baseline that stops on good fiber shows a cut, and flags one where i
   (summary, rows) = retest(now, record(cable, instrument))
   expect summary.verdict == verdict and rows[rows.size - 1].change is :new | :worse
 }
+
+// The first 10 km of this cable are tested, with a pulse of 300 ns.
+const gaining_cable = cable_with(20_000.0, [
+  Joint { at_m: 1000.0, loss_db: 0.15 },
+  Joint { at_m: 2000.0, loss_db: 0.15 },
+  Joint { at_m: 3000.0, loss_db: 0.15 },
+  Joint { at_m: 9200.0, loss_db: -0.15 },
+])
+
+const first_half = Instrument {
+  range_m: 10_000.0,
+  sample_m: 3.829,
+  pulse_m: 30.63,
+  noise_db: -16.0,
+}
+
+test "a baseline that stops just after a gain shows a cut" {
+  baseline = record(gaining_cable, Instrument { ..first_half, seed: each(1..=20) })
+  now = record(Cable { ..gaining_cable, length_m: 5000.0 }, Instrument { ..first_half, seed: 99 })
+  (summary, rows) = retest(now, baseline)
+  expect summary.verdict == :broken and is_at(rows[rows.size - 1], 5000)
+  expect rows.map(row => row.change) == [:same, :same, :same, :new]
+}
+
+test "a cut just after a gain is a break, even if all that follows it is one level" {
+  instrument = Instrument { ..first_half, range_m: 24_000.0, noise_db: -25.0, seed: each(1..=10) }
+  var now = record(gaining_cable, instrument)
+  for edit level in now.levels_db[2612..] { level = -20.0 }
+  expect retest(now, record(gaining_cable, short_pulse)).0.verdict == :broken
+}
