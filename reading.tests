@@ -369,3 +369,45 @@ test "every joint and the end are found, and nothing else, well above the noise"
   end = found[joints.size]
   expect end.kind == :end and (F64(end.distance_mm) / 1000.0 - cable.length_m).abs() <= resolution_m
 }
+
+// Returns an instrument whose trace is 13 dB or more above its noise all the way.
+fn clean_instrument(edit rng: random.Rng, cable: Cable, range_m: F64, pulse_m: F64) -> Instrument {
+  loss_db = cable.db_per_km * range_m / 1000.0 + cable.joints.sum(joint => max(joint.loss_db, 0.0))
+  Instrument {
+    ..random_instrument(edit rng, -loss_db - 13.0 - 10.0 * rng.float()),
+    range_m,
+    sample_m: pulse_m / (4.0 + 4.0 * rng.float()),
+    pulse_m,
+    display: :magnitude,
+  }
+}
+
+fn has_row(found: [Event], joint: Joint, pulse_m: F64) -> Bool {
+  found.any(event => (F64(event.distance_mm) / 1000.0).is_near(joint.at_m, 2.0 * pulse_m))
+}
+
+test "a trace that stops on good fiber is read to where it stops, with its joints" (seed: u32) {
+  set_time_limit(120s)
+  var rng = random.new(seed)
+  pulse_m = [3.063, 10.21, 30.63][rng.below(3)]
+  range_m = pulse_m * (400.0 + 600.0 * rng.float())
+  var joints = List<Joint>(), at_m = range_m
+  for _ in 0..1 + rng.below(4) {
+    at_m -= pulse_m * (8.0 + 80.0 * rng.float())
+    loss_db = if rng.chance(0.6) { -0.4 * rng.float().powi(2) } else { rng.float() }
+    joints.insert(0, Joint { at_m, loss_db })
+  }
+
+  cable = Cable { length_m: 100_000.0, joints, db_per_km: 0.17 + 0.2 * rng.float() }
+  found = read(cable, clean_instrument(edit rng, cable, range_m, pulse_m))
+  last = found[found.size - 1]
+  expect last.kind == :out_of_range
+
+  // What follows the last loss may be too short to settle whether it's fiber or a floor.
+  unsettled = joints.last_where(joint => joint.loss_db > 0.25 and joint.at_m > range_m - 500.0)
+  reach_m = F64(last.distance_mm) / 1000.0
+  expect reach_m >= (unsettled?.at_m else range_m) - 2.0 * pulse_m
+  for joint in joints {
+    expect joint.loss_db.abs() < 0.1 or joint.at_m > reach_m or has_row(found, joint, pulse_m)
+  }
+}
