@@ -20,6 +20,7 @@
 7. A cable that hasn't changed is never called broken because its two traces have different pulses.
 8. A splice that both traces show alike is never called new. A new bend that's clear of the noise is.
 9. A cable that hasn't changed has no row that's worse, better or new.
+10. A joint near the end of a trace never costs the good fiber before it. A trace that stops on good fiber is read to where it stops, with its joints. Where it can't settle whether its last stretch is fiber or a flat floor, only that stretch is given up.
 
 ## Other rules
 - A break is an abrupt end where the baseline showed more fiber. With no baseline, nothing is called a break.

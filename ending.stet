@@ -34,7 +34,7 @@ pub fn find_doubtful_floor(fitter: Fitter, sections: [Section], floor: F64) -> (
     if drop < min_floor_drop_db { continue }
 
     // After a heavy loss it has to be surely fiber, and after a lesser one surely not.
-    line = fitter.own_line_over(from, to)
+    line = fitter.common_line(sections[i..])
     is_doubtful = if drop >= min_sudden_drop_db {
       not surely_falls(fitter.signal, line)
     } else {

@@ -4,6 +4,7 @@
 // sits on an offset is flat. Fiber is neither, so a trace that stops short of its floor keeps all
 // of its length.
 
+import ./fitting { ends_in_fiber }
 import ./line { Moments }
 import ./stats
 import ./trace { Signal, to_level, to_power }
@@ -15,7 +16,7 @@ pub fn Span.size(self) -> Size { @to - @from }
 
 // Backscatter has to be this many times the noise to be read, or this far above a flat floor.
 const min_signal_to_noise = 8.0
-const flat_margin_db = 2.0
+pub const flat_margin_db = 2.0
 
 // The best fiber loses 0.14 dB per km.
 pub const flat_db_per_km = 0.1
@@ -139,7 +140,10 @@ fn flat_level_at_end(signal: Signal) -> F64? {
     }
 
     (slope, error) = trend(cells)
-    if slope.abs() + 4.0 * error < limit { return stats.median(cells) }
+    if slope.abs() + 4.0 * error < limit {
+      level = try stats.median(cells)
+      return if ends_in_fiber(signal, level, count * signal.width) { none } else { level }
+    }
 
     // A few noisy cells can line up by chance, so it takes more of them to rule a floor out.
     if count >= 32 and slope.abs() - 6.0 * error > limit / 2.0 { return none }

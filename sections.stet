@@ -96,6 +96,20 @@ pub fn Fitter.own_line_over(self, from: Size, to: Size) -> Line {
   points.line()
 }
 
+// Returns the mean level of one or more sections, and the slope that they share. The steps between
+// them add nothing to it.
+pub fn Fitter.common_line(self, sections: [Section]) -> Line {
+  var all = Moments {}, xx = 0.0, xy = 0.0
+  for section in sections {
+    var points = Moments {}
+    @add(edit points, section.span.from, section.span.to)
+    all.add(points.x, points.y, points.weight)
+    (xx, xy) = (xx + points.xx, xy + points.xy)
+  }
+
+  Moments { ..all, xx, xy }.line()
+}
+
 // Returns the variance of the sample nearest to `x`, as `Noise.at` counts it.
 pub fn Fitter.variance_at(self, x: F64) -> F64 {
   1.0 / @weights[x.round().to_int_clamped(0, @signal.size() - 1)]
