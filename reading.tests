@@ -197,6 +197,14 @@ test "nor is the fiber behind a loss, with a gain or a reflection in it" {
   expect found.size == 6 and found[5].kind == :out_of_range and is_at(found[5], 10_000, 100)
 }
 
+test "connectors that crowd the last few pulses aren't noise" {
+  joints = [connector(9300.0, -38.0), connector(9700.0, -27.0)]
+  found = read_start(joints, 10_000.0, 102.1, each(1..=10))
+  last = found[found.size - 1]
+  expect last.kind == :out_of_range and last.distance_mm >= 9_200_000
+  expect_splices_at(found, [1000, 2000, 3000])
+}
+
 // The backscatter of this instrument meets its noise at 40 km.
 const long_haul = Instrument { range_m: 70_000.0, sample_m: 20.0, pulse_m: 200.0, noise_db: -14.0 }
 
