@@ -419,3 +419,22 @@ test "a trace that stops on good fiber is read to where it stops, with its joint
     expect joint.loss_db.abs() < 0.1 or joint.at_m > reach_m or has_row(found, joint, pulse_m)
   }
 }
+
+test "no joints in a trace's last pulses cost it the fiber before them" (seed: u32) {
+  set_time_limit(120s)
+  var rng = random.new(seed)
+  pulse_m = 3.0 * F64.pow(100.0, rng.float())
+  range_m = pulse_m * (60.0 + 140.0 * rng.float())
+  places = List.filled_by(1 + rng.below(4), _ => range_m - 12.0 * pulse_m * rng.float())
+  crowd = places.sorted_by(at_m => at_m).map(at_m => Joint {
+    at_m,
+    loss_db: -0.3 + 3.0 * rng.float().powi(2),
+    reflectance_db: if rng.chance(0.7) { -60.0 + 46.0 * rng.float() } else { none },
+  })
+
+  early = splice(range_m / 2.0, 0.15)
+  cable = Cable { length_m: 100_000.0, joints: [early] + crowd, db_per_km: 0.2 }
+  found = read(cable, clean_instrument(edit rng, cable, range_m, pulse_m))
+  expect F64(found[found.size - 1].distance_mm) / 1000.0 >= crowd[0].at_m - 2.0 * pulse_m
+  expect has_row(found, early, pulse_m)
+}
