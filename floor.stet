@@ -7,7 +7,7 @@
 import ./fitting { ends_in_fiber }
 import ./line { Moments }
 import ./stats
-import ./trace { Signal, to_level, to_power }
+import ./trace { Signal, share_per_db, to_level, to_power }
 
 // The samples from `from` up to, but not including, `to`.
 pub data Span { from: Size, to: Size } where from <= to
@@ -45,7 +45,12 @@ pub fn find_floor(signal: Signal) -> Floor {
   tail = signal.window(signal.size() - size, signal.size())
 
   is_clamped = is_clamp(past_launch, lowest, tail)
-  noise = noise_in(tail, signal.width / 2, is_clamped)
+  noise = if is_clamped {
+    clamped_noise(tail, signal.width / 2)
+  } else {
+    noise_at_end(signal, size)
+  }
+
   level = to_level(min_signal_to_noise * noise)
   above_noise_db = if noise > 0.0 {
     level
@@ -77,10 +82,7 @@ pub fn ends_in_floor(signal: Signal) -> Bool {
   tail = past_launch.last_items(16 * signal.width)
   if is_clamp(past_launch, lowest, tail) or flat_level_at_end(signal) is not none { return true }
 
-  // Events leave some of the bends small. 15% of normal values are within 0.189 deviations.
-  small = stats.percentile(bends_in(tail, signal.width / 2), 15) else panic("there's a tail")
-  level = stats.median(tail) else panic("there's a tail")
-  to_power(level) <= min_signal_to_noise * small / 0.189
+  to_power(percentile(tail, 50)) <= min_signal_to_noise * quiet_noise(tail, signal.width / 2)
 }
 
 // Tests whether the trace jumps to its lowest level and mostly stays there. Very quiet fiber can
@@ -108,14 +110,33 @@ pub fn lit_spans(signal: Signal, floor: Floor) -> List<Span> {
   spans
 }
 
-// The receiver adds the same noise everywhere, so the end of the trace gives a limit on it even if
-// there's still fiber there.
-fn noise_in(tail: [F64], lag: Size, is_clamped: Bool) -> F64 {
-  bends = bends_in(tail, lag)
+// The receiver adds the same noise everywhere, so the last `size` samples give a limit on it even
+// if there's still fiber there. Joints that crowd them would pass for noise, but then the stretch
+// before them gives a far lower limit.
+fn noise_at_end(signal: Signal, size: Size) -> F64 {
+  from = signal.size() - size
+  tail = signal.window(from, signal.size())
+  noise = percentile(bends_in(tail, signal.width / 2), 50) / 0.6745
 
-  // A clamp can flatten half of the bends. 80% of normal values are within 1.28 deviations.
-  (percent, deviations) = if is_clamped { (80, 1.28) } else { (50, 0.6745) }
-  (stats.percentile(bends, percent) else panic("a trace covers eight pulses")) / deviations
+  // Unlike joints, raw noise is rough at nearly every sample.
+  if quiet_noise(tail, 1) > noise / 3.0 { return noise }
+
+  before = signal.window(from - 4 * size, from)
+  rounding = precision_db * share_per_db * to_power(percentile(before, 50))
+  earlier = max(percentile(bends_in(before, signal.width / 2), 50) / 0.6745, rounding)
+  if noise > 2.0 * earlier { earlier } else { noise }
+}
+
+// Events leave some of the bends small. 15% of normal values are within 0.189 deviations.
+fn quiet_noise(levels: [F64], lag: Size) -> F64 { percentile(bends_in(levels, lag), 15) / 0.189 }
+
+// A clamp can flatten half of the bends. 80% of normal values are within 1.28 deviations.
+fn clamped_noise(tail: [F64], lag: Size) -> F64 { percentile(bends_in(tail, lag), 80) / 1.28 }
+
+fn percentile(values: [F64], percent: Int) -> F64 {
+  proved require 0 <= percent < 100
+
+  stats.percentile(values, percent) else panic("a trace covers eight pulses")
 }
 
 fn bends_in(levels: [F64], lag: Size) -> List<F64> {
