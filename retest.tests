@@ -837,3 +837,40 @@ test "a cut just after a gain is a break, even if all that follows it is one lev
   for edit level in now.levels_db[2612..] { level = -20.0 }
   expect retest(now, record(gaining_cable, short_pulse)).0.verdict == :broken
 }
+
+const trunk = cable_with(
+  40_000.0,
+  [8000.0, 14_000.0, 20_000.0, 26_000.0, 32_000.0].map(at_m => Joint { at_m, loss_db: 0.1 }),
+)
+
+// A pulse of 1000 ns.
+const trunk_test = Instrument { range_m: 55_000.0, sample_m: 5.0, pulse_m: 102.1, noise_db: -26.0 }
+
+fn cut_trunk(length_m: F64, instrument: Instrument = trunk_test) -> Recording {
+  record(Cable { ..trunk, length_m }, Instrument { ..instrument, seed: each(2..=6) })
+}
+
+test "a cut near the instrument is out of range at 0, and new" {
+  (summary, rows) = retest(cut_trunk(400.0), record(trunk, trunk_test))
+  expect summary.verdict == :out_of_range and rows.size == 1
+  expect rows[0].event.distance_mm == 0 and rows[0].change == :new
+}
+
+test "one that leaves some fiber to be seen is a break" {
+  expect retest(cut_trunk(1000.0), record(trunk, trunk_test)).0.verdict == :broken
+}
+
+test "with no baseline, a trace that shows no fiber isn't compared" {
+  var table = [Row { event: event_at(0), change: :same, baseline: none, added_loss_mdb: 0 }]
+  summary = locate(cut_trunk(400.0).trace(), none, Settings {}, edit table)
+  expect summary.verdict == :out_of_range and is_uncompared(table[0])
+}
+
+test "it's new from a reach of 20 of its own pulses, whatever its samples and the baseline's joints" {
+  (length_m, change) = each((2020.0, Change.not_compared), (2060.0, :new))
+  cable = cable_with(length_m, [Joint { ..connector, at_m: each(60.0, 1000.0) }])
+  baseline = record(cable, Instrument { range_m: 3000.0, sample_m: 1.0, pulse_m: 10.0 })
+  instrument = Instrument { ..trunk_test, sample_m: each(5.0, 100.0) }
+  (_, rows) = retest(record(Cable { ..cable, length_m: 30.0 }, instrument), baseline)
+  expect rows.size == 1 and rows[0].change == change and rows[0].added_loss_mdb == 0
+}
