@@ -78,6 +78,15 @@ export fn locate(trace: Trace, baseline: Trace?, settings: Settings, edit table:
     result.verdict != :broken
   }
 
+  // A trace that shows nothing of a long cable is always flagged.
+  claim if succeeds and result.baseline_reach_mm is some(reach) {
+    spec stop = table[result.row_count - 1]
+    if stop.event.distance_mm == 0 and stop.event.loss_mdb == 0 and stop.event.kind != :end
+        and reach >= 20 * result.resolution_mm {
+      stop.change == :new
+    }
+  }
+
   // The fiber never ends, and the trace never stops, before the last row.
   claim if succeeds {
     table[..result.row_count - 1].all(row => not row.event.kind.is_final())

@@ -874,3 +874,18 @@ test "it's new from a reach of 20 of its own pulses, whatever its samples and th
   (_, rows) = retest(record(Cable { ..cable, length_m: 30.0 }, instrument), baseline)
   expect rows.size == 1 and rows[0].change == change and rows[0].added_loss_mdb == 0
 }
+
+test "a cut is flagged however near the instrument it is" (seed: u32) {
+  set_time_limit(120s)
+  var rng = random.new(seed)
+  cable = cable_with(12_000.0, draw_splices(edit rng, [6000.0, 9000.0]))
+  baseline = record(cable, draw_instrument(edit rng, -25.0))
+  instrument = draw_instrument(edit rng, -25.0)
+  cut = Cable {
+    ..cable,
+    length_m: 12.0 * instrument.pulse_m * rng.float(),
+    end_reflectance_db: if rng.chance(0.5) { -14.0 } else { none },
+  }
+
+  expect retest(record(cut, instrument), baseline).1.any(row => row.change == :new)
+}
