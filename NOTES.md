@@ -2,7 +2,6 @@
 
 ## Open questions
 - **Should a reflecting cut just short of the old end be `same_end`?** If its dead zone reaches the old end, which is two pulses or many more with a slow receiver, it is, and its row is `same`. A new crack before a sound end looks alike. `out_of_range` with a `new` row would say that something happened there.
-- **Should a cut near the instrument be flagged?** Within about seven pulses it's out of range at 0, and no row is new, since a pulse that's too weak looks alike. Only the lost reach shows it.
 - **Should fiber that has grown steeper be flagged?** 2 km that went from 0.2 to 2 dB per km loses 3.6 dB more, and every row is `same`. Only the section's loss shows it.
 - **Is a drop from good fiber straight to one constant level a cut?** Today it is. A padded buffer, or a display that blanks at a fixed level, looks like that too, and so does a simple simulation of a cut. The alternative is to ask for the ramp that a real pulse makes.
 - **Should a splice that the baseline can't measure be `same`?** That's one within about two baseline pulse lengths of the instrument, or one and a half of where the baseline stops, or in a run of like splices that the baseline's pulse blurs all the way from there. The rule for splices offers only `new` or `same` wherever the baseline reaches, so it's `same`, even if it's a new bend of 3 dB. `not_compared` would say more.
@@ -19,7 +18,7 @@
 6. The daemon gets a whole table or an untouched one, and no trace can crash it.
 7. A cable that hasn't changed is never called broken because its two traces have different pulses.
 8. A splice that both traces show alike is never called new. A new bend that's clear of the noise is.
-9. A cable that hasn't changed has no row that's worse, better or new.
+9. A cable that hasn't changed has no row that's worse, better or new, if its trace shows any fiber.
 10. A joint near the end of a trace never costs the good fiber before it. A trace that stops on good fiber is read to where it stops, with its joints. Where it can't settle whether its last stretch is fiber or a flat floor, only that stretch is given up.
 
 ## Other rules
@@ -38,7 +37,7 @@
 - A reflection has to stand 0.1 dB above the backscatter. A weaker one is reported as a splice.
 - Fiber that falls up to 5 dB per km, and 0.25 dB per pulse, faster than the rest is a section. Anything steeper is an event. So is a stretch of under 16 pulses, between ordinary fiber, that's half as steep again as the rest, since a run of splices looks like that.
 - A run of splices is measured against the plain fiber around it. If there's none, because the run begins at the launch, goes on to the end or fills the cable at under about 2.5 pulses apart, some or all of its loss is in the sections' losses and slopes, or in the launch's or the end's dead zone. A slighter splice among them may then read as a gain.
-- Nothing is seen in the launch's dead zone. A fiber that's cut within about seven pulse lengths of the instrument is out of range at 0.
+- Nothing is seen in the launch's dead zone. A fiber that's cut within about seven pulse lengths of the instrument shows no fiber at all, and is out of range at 0. That row is new if the baseline reached at least 20 of this trace's pulse lengths, and otherwise is `not_compared`. Those are the pulse's own length, even if the samples are too coarse to resolve it.
 - An end that holds the joints just before it is placed at the first of them. An end needs at least three pulse lengths of noise after it. A floor that's flat but jittery may need a few km. Until then the trace is out of range where the end is, and so is one whose last stretch, after a loss of 2 dB or more, is too short to show that it slopes.
 - Events match if each is the other's nearest, and they're within their distance errors plus 0.02%, or one begins in the other's dead zone. So a cut that close to the old end is `same_end`. The dead zone of the baseline's last event goes on until its trace is dark, and a row's match says so.
 - Light that's lost anywhere within a baseline event, up to where its dead zone ends, is judged against all of that event's loss. It's out of range unless it falls 5 dB further than that, and its row is then not new.

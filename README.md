@@ -51,6 +51,8 @@ The last row is where the trace stops, and the verdict says why.
 | `uncompared_end` | It ends, and no baseline reaches far enough to say whether it should |
 | `out_of_range` | The trace fades or stops before any end, or loses its light in a way that leaves doubt, as at a loss that the baseline knew. If the last row is `new` or `worse`, look at it: it may be a cut |
 
+A trace that shows no fiber at all has one row, out of range at 0. That row is `new` if the baseline reached at least 20 of this trace's pulse lengths. It may be a cut near the instrument, or a pulse that's far too weak, and both need looking at. This is the one exception to the rule that an unchanged cable has no new row.
+
 Two traces of a million samples take under a second. NOTES.md has the thresholds, and what a trace can't show.
 
 ## How it works
@@ -68,6 +70,7 @@ For every call of `locate`:
 - Only the last row is an end or out of range.
 - A row matches at most one baseline event, and no two rows match the same one. A match is near its row, by the library's own test of nearness, which is only tested.
 - The verdict is `broken` only if the last row is an end, and the baseline reached past that row's dead zone and its distance error. A trace is never broken against itself, even if the two were given different group indexes. If the last row is out of range, so is the verdict. Telling an end from a fade in the samples is only tested.
+- If the last row is at 0, and the baseline reached 20 times the resolution, that row is new.
 - A row is only worse or better by at least the daemon's threshold. With no baseline, no row is compared.
 - A failed call leaves the table untouched, and a successful one touches only the rows that it counts.
 - The call ends, no index is out of range and no integer overflows. How long it takes is only tested. A few internal assumptions, such as that a window isn't empty, are checked at run time.
@@ -85,7 +88,7 @@ For the steps that check, group, match and judge, though handing them the right 
 ## What's only tested
 All of the signal processing: finding sections and events, their kinds, distances, losses and reflectances, and measuring one trace against the other. So these rules are only tested, since they need the traces to be read rightly:
 - A run of close splices keeps its loss, and a real change is reported.
-- An unchanged cable isn't broken, and has no row that's worse, better or new, whatever the two pulses.
+- An unchanged cable isn't broken, and has no row that's worse, better or new, whatever the two pulses, so long as its trace shows any fiber.
 - A fade isn't a break, and the threshold for splices doesn't change a verdict.
 
 The tests use simulated cables, with random joints, pulses and noise, five ways of showing the noise floor, slow receivers and padded buffers. They also try wild levels that no fiber gives. The C tests cover the table's memory, threads and the largest traces. **No trace from a real instrument has been tried.**

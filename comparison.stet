@@ -16,6 +16,7 @@ pub type Change =
   | same
   | worse
   | better
+  // A row that's new has no match.
   | new
   // The baseline saw this as part of a group. Its loss is compared on the row that has that match.
   | regrouped
@@ -55,11 +56,15 @@ pub spec fn are_matched_once(rows: [Row]) -> Bool {
 // A change is real if it's this many times the error of the losses.
 const change_significance = 4
 
+// A trace that shows no fiber should have, if the baseline reached this many of its pulse lengths.
+const min_reach_pulses = 20
+
 // Each list ends with its trace's last event. With no baseline, that one is empty. `dark_mm` is
-// where this trace reaches its floor.
+// where this trace reaches its floor, and `pulse_mm` is its pulse's length.
 pub fn compare(
   events: [Event],
   dark_mm: Millimeters,
+  pulse_mm: Millimeters,
   baseline: [Event],
   evidence: [Evidence],
   settings: Settings,
@@ -74,7 +79,7 @@ pub fn compare(
   }
 
   claim every i, row in result.rows {
-    if partner(events, i, baseline) is some(j) {
+    if partner(events, i, baseline) is some(j) and (row.change != :new or i < events.size - 1) {
       row.baseline == Match { index: j, event: baseline[j] }
     } else {
       row.baseline is none
@@ -134,19 +139,30 @@ pub fn compare(
       and if row.change == :better { -row.added_loss_mdb >= settings.min_change_mdb }
   }
 
-  // Light that's lost where the baseline lost nearly as much is neither a break nor new.
+  // A trace that shows no fiber is new if the baseline reached 20 of its pulse lengths.
+  spec cut = events[events.size - 1]
+  spec is_new = result.rows[events.size - 1].change == :new
+  spec is_all_lost = cut.kind.is_final()
+    and cut.distance_mm == 0
+    and baseline.last() is some(last)
+    and last.distance_mm >= 20 * pulse_mm
+  claim if is_all_lost { is_new }
+
+  // No other fade is new.
+  claim if cut.is_fade() and is_new { is_all_lost }
+
+  // Other light that's lost where the baseline lost nearly as much is neither a break nor new.
   claim every earlier in baseline {
     spec stop = result.rows[events.size - 1]
     if stop.event.distance_mm < earlier.clear_at_mm
         and earlier.distance_mm < stop.event.clear_at_mm
         and stop.event.loss_mdb < earlier.loss_mdb + 5000 {
-      result.verdict != :broken and stop.change != :new
+      result.verdict != :broken and (stop.change != :new or is_all_lost)
     }
   }
 
   // But a cut is a break if it's 5 dB deeper than all the losses around it, and the baseline's
   // last event is further on, with light to be seen on the way there.
-  spec cut = events[events.size - 1]
   claim if cut.kind == :end
       and baseline.last() is some(last)
       and last.kind.is_final()
@@ -205,6 +221,11 @@ pub fn compare(
     rows[last].change = :not_compared
   }
 
+  // No event of the baseline accounts for this, even if one is near.
+  if has_lost_all(events[last], pulse_mm, baseline) {
+    rows[last] = Row { event: rows[last].event, change: :new, baseline: none, added_loss_mdb: 0 }
+  }
+
   var missing_count: Size = 0
   for j, event in baseline {
     is_gone = before.partners[j] is none and not before.is_regrouped[j]
@@ -212,6 +233,15 @@ pub fn compare(
   }
 
   Comparison { rows, verdict, missing_count }
+}
+
+// A cut near the instrument leaves no fiber to be seen. So does a pulse that's far too weak, and
+// both need looking at.
+fn has_lost_all(last: Event, pulse_mm: Millimeters, baseline: [Event]) -> Bool {
+  last.kind.is_final()
+    and last.distance_mm == 0
+    and baseline.last() is some(reach)
+    and reach.distance_mm >= min_reach_pulses * pulse_mm
 }
 
 // How one trace's events stand to the other's. An event's loss here includes that of its neighbors,

@@ -5,7 +5,7 @@ import ./matching { are_near }
 // no loss that isn't among its events.
 fn compared(now: List<Event>, before: List<Event>, dark_m: Int = 0) -> Comparison {
   evidence = placed(now).map(event => Evidence { step: step_of(event, before) })
-  compare(placed(now), dark_m * 1000, placed(before), evidence, Settings {})
+  compare(placed(now), dark_m * 1000, 10_000, placed(before), evidence, Settings {})
 }
 
 // An event that has a baseline event around it is left to the two tables.
@@ -43,7 +43,7 @@ test "a change that the noise could explain is no change" {
 fn unmatched(kind: Kind, added_mdb: Int, error_mdb: Int) -> Change {
   now = placed([event_at(100, 300, kind), end_at(900)])
   evidence = [Evidence { step: Step { added_mdb, error_mdb } }, Evidence {}]
-  compare(now, 0, placed([end_at(900)]), evidence, Settings {}).rows[0].change
+  compare(now, 0, 10_000, placed([end_at(900)]), evidence, Settings {}).rows[0].change
 }
 
 test unmatched {
@@ -69,7 +69,8 @@ test "an event whose loss can't be measured in both traces is only new for its r
 
   now = placed([event_at(100, 300, kind), end_at(900)])
   evidence = [Evidence { is_new_reflection }, Evidence {}]
-  expect compare(now, 0, placed([end_at(900)]), evidence, Settings {}).rows[0].change == change
+  expect compare(now, 0, 10_000, placed([end_at(900)]), evidence, Settings {}).rows[0].change
+    == change
 }
 
 // Judges a splice whose two tables differ by `listed_mdb`, and whose traces by `added_mdb`.
@@ -77,7 +78,7 @@ fn matched(listed_mdb: Int, added_mdb: Int, error_mdb: Int) -> (Change, Int) {
   now = placed([event_at(100, 500 + listed_mdb), end_at(900)])
   before = placed([event_at(100, 500), end_at(900)])
   evidence = [Evidence { step: Step { added_mdb, error_mdb } }, Evidence {}]
-  row = compare(now, 0, before, evidence, Settings {}).rows[0]
+  row = compare(now, 0, 10_000, before, evidence, Settings {}).rows[0]
   (row.change, row.added_loss_mdb)
 }
 
@@ -167,8 +168,14 @@ test "a splitter just past a fall's dead zone only explains it if a known loss b
 }
 
 test "a fade is out of range, however far short of the baseline it falls" {
-  found = compared([fade_at(each(0, 400, 700, 900))], [event_at(700), end_at(900)])
+  found = compared([fade_at(each(1, 400, 700, 900))], [event_at(700), end_at(900)])
   expect found.verdict == :out_of_range and found.changes() == [:not_compared]
+}
+
+test "a trace that shows no fiber is new if the baseline reached 20 pulses, however that stopped" {
+  (reach_m, change) = each((199, Change.not_compared), (200, :new))
+  found = compared([fade_at(0)], [event_at(each(5, 100)), each(end_at(reach_m), fade_at(reach_m))])
+  expect found.verdict == :out_of_range and found.changes() == [change]
 }
 
 test "a sudden loss that takes a trace out of range is new" {

@@ -81,10 +81,7 @@ export fn locate(trace: Trace, baseline: Trace?, settings: Settings, edit table:
   // A trace that shows nothing of a long cable is always flagged.
   claim if succeeds and result.baseline_reach_mm is some(reach) {
     spec stop = table[result.row_count - 1]
-    if stop.event.distance_mm == 0 and stop.event.loss_mdb == 0 and stop.event.kind != :end
-        and reach >= 20 * result.resolution_mm {
-      stop.change == :new
-    }
+    if stop.event.distance_mm == 0 and reach >= 20 * result.resolution_mm { stop.change == :new }
   }
 
   // The fiber never ends, and the trace never stops, before the last row.
@@ -116,7 +113,8 @@ export fn locate(trace: Trace, baseline: Trace?, settings: Settings, edit table:
     fail :bad_baseline(flaw)
   }
 
-  found = compare(reading.events.list, reading.dark_mm, earlier, evidence, limited)
+  found =
+    compare(reading.events.list, reading.dark_mm, signal.pulse_mm(), earlier, evidence, limited)
   row_count = found.rows.size
   if row_count > table.size { fail :table_too_small(row_count) }
   table[..row_count].copy_from(found.rows)

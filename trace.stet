@@ -146,6 +146,14 @@ fn raise_blanks(edit levels: [F64]) {
 
 pub fn Signal.size(self) -> Size { @levels.size }
 
+// Returns the pulse's own length, which is at least 1 as the resolution is.
+pub fn Signal.pulse_mm(self) -> Millimeters {
+  require @resolution_mm >= 1
+
+  length = max((@pulse * @mm_per_sample).round(), 1.0)
+  length.to_int(1, @resolution_mm) else panic("the resolution is no shorter than the pulse")
+}
+
 // Returns the levels in a window, leaving out any part of it that's beyond the trace.
 pub fn Signal.window(self, from: Int, to: Int) -> [F64] {
   start = from.clamp(0, @size())
