@@ -889,3 +889,38 @@ test "a cut is flagged however near the instrument it is" (seed: u32) {
 
   expect retest(record(cut, instrument), baseline).1.any(row => row.change == :new)
 }
+
+fn with_joint(cable: Cable, joint: Joint) -> Cable {
+  Cable { ..cable, joints: (cable.joints + [joint]).sorted_by(other => other.at_m) }
+}
+
+test "a cut just short of the old end is out of range, and new" {
+  (summary, rows) = retest(cut_trunk(39_840.0), record(trunk, trunk_test))
+  last = rows[rows.size - 1]
+  expect summary.verdict == :out_of_range and last.event.kind == :out_of_range
+  expect is_at(last, 39_840) and last.change == :new and last.baseline is none
+}
+
+test "one within the distance errors is the same end, and one that's clear of it is a break" {
+  (length_m, verdict, change) =
+    each((39_950.0, Verdict.same_end, Change.same), (39_500.0, :broken, :new))
+  (summary, rows) = retest(cut_trunk(length_m), record(trunk, trunk_test))
+  expect summary.verdict == verdict and rows[rows.size - 1].change == change
+}
+
+test "a cut ten pulses short is new, though a slow receiver's tail reaches the old end" {
+  instrument = Instrument { ..trunk_test, tail: each(2.0, 4.0, 8.0) }
+  (summary, rows) = retest(cut_trunk(39_000.0, instrument), record(trunk, instrument))
+  last = rows[rows.size - 1]
+  expect summary.verdict == :out_of_range and is_at(last, 39_000, 50) and last.change == :new
+}
+
+test "an old connector that only one pulse parts from the end isn't such a cut" {
+  cable = with_joint(trunk, Joint { at_m: 39_820.0, loss_db: 0.4, reflectance_db: -40.0 })
+  long = record(cable, Instrument { ..trunk_test, seed: each(2..=6) })
+  short = record(cable, Instrument { ..trunk_test, pulse_m: 10.21 })
+  for (summary, rows) in [retest(long, short), retest(short, long)] {
+    expect summary.verdict == :same_end
+    expect not rows.any(row => row.change is :worse | :better | :new)
+  }
+}
