@@ -924,3 +924,54 @@ test "an old connector that only one pulse parts from the end isn't such a cut" 
     expect not rows.any(row => row.change is :worse | :better | :new)
   }
 }
+
+// Two instruments with any receivers, and pulses that are up to ten times each other.
+fn draw_trial_of(edit rng: random.Rng, joints: List<Joint>) -> Trial {
+  cable = Cable {
+    ..cable_with(8000.0, joints),
+    end_reflectance_db: if rng.chance(0.5) { -14.0 } else { none },
+  }
+
+  now = draw_plain_instrument(edit rng, cable, 11_000.0, draw_between(edit rng, 20.0, 200.0))
+  before = draw_plain_instrument(edit rng, cable, 11_000.0, draw_between(edit rng, 20.0, 200.0))
+  Trial {
+    cable,
+    now: with_drawn_receiver(edit rng, now),
+    before: with_drawn_receiver(edit rng, before),
+  }
+}
+
+test "any cut in plain fiber is new, once it's clear of the distance errors" (seed: u32) {
+  set_time_limit(120s)
+  var rng = random.new(seed)
+  var trial = draw_trial_of(edit rng, [Joint { at_m: 4000.0, loss_db: 0.15 }])
+
+  // An offset would leave too little of a fall to be sudden.
+  trial.now.noise_db -= 5.0
+  trial.before.noise_db -= 5.0
+  short_m = (trial.now.pulse_m + trial.before.pulse_m) * (1.0 + 3.0 * rng.float().powi(2))
+  (summary, rows) = trial.run(Cable {
+    ..trial.cable,
+    length_m: 8000.0 - short_m,
+    end_reflectance_db: if rng.chance(0.7) { -60.0 + 46.0 * rng.float() } else { none },
+  })
+
+  expect summary.verdict is :broken | :out_of_range and rows[rows.size - 1].change == :new
+}
+
+test "but no old joints before the end make its row new, though one trace may miss them" (
+  seed: u32,
+) {
+  set_time_limit(120s)
+  var rng = random.new(seed)
+  places = List.filled_by(1 + rng.below(3), _ => 8000.0 - draw_between(edit rng, 20.0, 800.0))
+  joints = places.sorted_by(at_m => at_m).map(at_m => Joint {
+    at_m,
+    loss_db: draw_between(edit rng, 0.01, 1.0),
+    reflectance_db: if rng.chance(0.4) { -70.0 + 35.0 * rng.float() } else { none },
+  })
+
+  trial = draw_trial_of(edit rng, joints)
+  (summary, rows) = trial.run(trial.cable)
+  expect summary.verdict != :broken and rows[rows.size - 1].change is :same | :not_compared
+}
