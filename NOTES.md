@@ -1,7 +1,7 @@
 # Notes
 
 ## Open questions
-- **Should a reflecting cut just short of the old end be `same_end`?** If its dead zone reaches the old end, which is two pulses or many more with a slow receiver, it is, and its row is `same`. A new crack before a sound end looks alike. `out_of_range` with a `new` row would say that something happened there.
+- **Should a cut just before a known heavy loss be new?** Say its dead zone reaches a splitter. It begins on plain fiber, well before the baseline's end, but the rule on light that's lost within a baseline event is narrowed for the last event alone. So it's only new if it falls 5 dB further than the baseline's other losses there, and otherwise flags no row unless it's worse.
 - **Should fiber that has grown steeper be flagged?** 2 km that went from 0.2 to 2 dB per km loses 3.6 dB more, and every row is `same`. Only the section's loss shows it.
 - **Is a drop from good fiber straight to one constant level a cut?** Today it is. A padded buffer, or a display that blanks at a fixed level, looks like that too, and so does a simple simulation of a cut. The alternative is to ask for the ramp that a real pulse makes.
 - **Should a splice that the baseline can't measure be `same`?** That's one within about two baseline pulse lengths of the instrument, or one and a half of where the baseline stops, or in a run of like splices that the baseline's pulse blurs all the way from there. The rule for splices offers only `new` or `same` wherever the baseline reaches, so it's `same`, even if it's a new bend of 3 dB. `not_compared` would say more.
@@ -39,8 +39,11 @@
 - A run of splices is measured against the plain fiber around it. If there's none, because the run begins at the launch, goes on to the end or fills the cable at under about 2.5 pulses apart, some or all of its loss is in the sections' losses and slopes, or in the launch's or the end's dead zone. A slighter splice among them may then read as a gain.
 - Nothing is seen in the launch's dead zone. A fiber that's cut within about seven pulse lengths of the instrument shows no fiber at all, and is out of range at 0. That row is new if the baseline reached at least 20 of this trace's pulse lengths, and otherwise is `not_compared`. Those are the pulse's own length, even if the samples are too coarse to resolve it.
 - An end that holds the joints just before it is placed at the first of them. An end needs at least three pulse lengths of noise after it. A floor that's flat but jittery may need a few km. Until then the trace is out of range where the end is, and so is one whose last stretch, after a loss of 2 dB or more, is too short to show that it slopes.
-- Events match if each is the other's nearest, and they're within their distance errors plus 0.02%, or one begins in the other's dead zone. So a cut that close to the old end is `same_end`. The dead zone of the baseline's last event goes on until its trace is dark, and a row's match says so.
-- Light that's lost anywhere within a baseline event, up to where its dead zone ends, is judged against all of that event's loss. It's out of range unless it falls 5 dB further than that, and its row is then not new.
+- Events match if each is the other's nearest, and they're within their distance errors plus 0.02%, or one begins in the other's dead zone. The dead zone of the baseline's last event goes on until its trace is dark, and a row's match says so.
+- Light that's lost anywhere within a baseline event, up to where its dead zone ends, is judged against all of that event's loss. It's out of range unless it falls 5 dB further than that, and its row is then not new. The next rule narrows this for the baseline's last event alone.
+- The last row is new if it and the baseline's last event both lose their light suddenly, it begins before that event by more than their two distance errors plus 0.02%, and the baseline shows only plain fiber where it begins. If that isn't otherwise a break, the verdict is out of range, since a new crack before a sound end looks alike. A cut that's nearer to the old end, or at an old joint whose dead zone reaches it, is `same_end`.
+- Fiber is plain there if the baseline has no joint within those errors, and the two traces part before its next one, by 0.1 dB and five times the noise. Otherwise the row may begin at an old joint that was too slight for the baseline.
+- A row that's new has no match and no added loss, even if a baseline event is near.
 - A fall that may cover several baseline events is judged against the sum of their losses. If those may include the place where the baseline stopped, it's never a break.
 - Only a loss makes a row worse or better, and it has to change by the threshold and by four times its error. A fall into the floor has an error of 0.5 dB. The daemon gets both reflectances, and both sections' slopes, to judge for itself.
 - At least half of such a change, or a clear part of it, has to show between the two traces themselves, or else the row has the change that they show. Where they can't be measured, as near the launch, a change of up to 0.1 dB for each km of the dead zone, and 0.2 dB more at a reflection, is `not_compared`.

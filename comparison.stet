@@ -2,11 +2,12 @@
 
 import ./event { Event, Loss, Millidecibels, Millimeters, add_losses }
 import ./evidence { Evidence }
-import ./matching { are_near, host, match_all, partner }
+import ./matching { are_near, host, match_all, partner, tolerance_mm }
 import ./settings { Settings }
 import ./steps { Step }
 import ./verdict {
-  Verdict, agrees_with_verdict, goes_past, is_explained, judge, known_loss, loss_around,
+  Verdict, agrees_with_verdict, cannot_explain, goes_past, is_explained, judge, known_loss,
+  loss_around,
 }
 
 pub type Change =
@@ -151,13 +152,37 @@ pub fn compare(
   // No other fade is new.
   claim if cut.is_fade() and is_new { is_all_lost }
 
-  // Other light that's lost where the baseline lost nearly as much is neither a break nor new.
-  claim every earlier in baseline {
+  // A trace that loses its light on plain fiber, surely short of where the baseline did, is new and
+  // has no sound end, unless the baseline's other losses could explain it.
+  spec is_short = evidence[events.size - 1].leaves_plain_fiber
+    and cut.kind.is_final()
+    and not cut.is_fade()
+    and baseline.last() is some(last)
+    and not last.is_fade()
+    and last.distance_mm - cut.distance_mm
+      > cut.distance_error_mm + last.distance_error_mm + last.distance_mm / 5000
+  claim if is_short and cannot_explain(baseline[..baseline.size - 1], cut, dark_mm) {
+    is_new and result.verdict is :broken | :out_of_range
+  }
+
+  // An end that's within the distance errors of the old one is never doubted.
+  claim if cut.kind == :end
+      and baseline.last() is some(last)
+      and last.kind == :end
+      and (last.distance_mm - cut.distance_mm).abs()
+        <= cut.distance_error_mm + last.distance_error_mm {
+    result.verdict == :same_end
+  }
+
+  // Light that's lost where the baseline lost nearly as much is no break. Those two cases aside, it
+  // isn't new either.
+  claim every j, earlier in baseline {
     spec stop = result.rows[events.size - 1]
     if stop.event.distance_mm < earlier.clear_at_mm
         and earlier.distance_mm < stop.event.clear_at_mm
         and stop.event.loss_mdb < earlier.loss_mdb + 5000 {
-      result.verdict != :broken and (stop.change != :new or is_all_lost)
+      result.verdict != :broken
+        and (not is_new or is_all_lost or (is_short and j == baseline.size - 1))
     }
   }
 
@@ -216,13 +241,17 @@ pub fn compare(
 
   var verdict = judge(events[last], baseline.last(), known)
   if verdict == :broken and evidence[last].may_be_floor { verdict = :out_of_range }
+
+  // A new crack before a sound end looks like a cut there, so that's no break in itself.
+  is_early = evidence[last].leaves_plain_fiber and stops_early(events[last], dark_mm, baseline)
+  if is_early and verdict != :broken { verdict = :out_of_range }
   if verdict == :out_of_range { rows[last].event.kind = :out_of_range }
   if rows[last].change == :new and is_explained(events[last], known) {
     rows[last].change = :not_compared
   }
 
   // No event of the baseline accounts for this, even if one is near.
-  if has_lost_all(events[last], pulse_mm, baseline) {
+  if is_early or has_lost_all(events[last], pulse_mm, baseline) {
     rows[last] = Row { event: rows[last].event, change: :new, baseline: none, added_loss_mdb: 0 }
   }
 
@@ -242,6 +271,16 @@ fn has_lost_all(last: Event, pulse_mm: Millimeters, baseline: [Event]) -> Bool {
     and last.distance_mm == 0
     and baseline.last() is some(reach)
     and reach.distance_mm >= min_reach_pulses * pulse_mm
+}
+
+// Tests whether a trace loses its light surely sooner than the baseline lost its own, and not to
+// any other loss that the baseline knew.
+fn stops_early(last: Event, dark_mm: Millimeters, baseline: [Event]) -> Bool {
+  old_stop = baseline.last() else return false
+  last.kind.is_final()
+    and not (last.is_fade() or old_stop.is_fade())
+    and old_stop.distance_mm - last.distance_mm > tolerance_mm(last, old_stop)
+    and not is_explained(last, known_loss(last, dark_mm, baseline[..baseline.size - 1], none))
 }
 
 // How one trace's events stand to the other's. An event's loss here includes that of its neighbors,

@@ -167,6 +167,26 @@ test "a splitter just past a fall's dead zone only explains it if a known loss b
   expect compared([end_at(100)], before, dark_m).verdict == verdict
 }
 
+// Judges a trace that stops at `stop`, with a dead zone that reaches the baseline's end at 900 m.
+fn stopping(stop: Event, before: List<Event>, leaves_plain_fiber: Bool) -> (Verdict, Change) {
+  now = placed([Event { ..stop, clear_at_mm: 920_000 }])
+  evidence = [Evidence { leaves_plain_fiber }]
+  found = compare(now, 920_000, 10_000, placed(before), evidence, Settings {})
+  (found.verdict, found.rows[0].change)
+}
+
+test stopping {
+  end_at(889), [end_at(900)], true                        => (:out_of_range, :new)
+  end_at(890), [end_at(900)], true                        => (:same_end, :same)
+  end_at(889), [end_at(900)], false                       => (:same_end, :same)
+  end_at(889), [fade_at(900)], true                       => (:uncompared_end, :not_compared)
+  fade_at(889), [end_at(900)], true                       => (:out_of_range, :not_compared)
+  event_at(850, 3000, :out_of_range), [end_at(900)], true => (:out_of_range, :new)
+  end_at(850), [event_at(900, 3000, :out_of_range)], true => (:out_of_range, :new)
+  end_at(850), [event_at(870, 4000), end_at(900)], true   => (:out_of_range, :new)
+  end_at(850), [event_at(870, 4001), end_at(900)], true   => (:same_end, :not_compared)
+}
+
 test "a fade is out of range, however far short of the baseline it falls" {
   found = compared([fade_at(each(1, 400, 700, 900))], [event_at(700), end_at(900)])
   expect found.verdict == :out_of_range and found.changes() == [:not_compared]

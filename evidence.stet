@@ -3,9 +3,11 @@
 
 import ./ending { falls_beyond }
 import ./event { Event }
+import ./matching { tolerance_mm }
+import ./sections { Fitter, Section }
 import ./settings { Settings }
 import ./shape { min_height_db, significance }
-import ./steps { Fiber, Step, measure_steps }
+import ./steps { Fiber, Step, measure_steps, parts_before }
 import ./trace { to_level }
 
 pub data Evidence {
@@ -15,10 +17,19 @@ pub data Evidence {
   is_new_reflection: Bool = false,
   // The trace stops here, and all that the baseline shows beyond may be its floor.
   may_be_floor: Bool = false,
+  // The trace stops here, and the baseline surely shows only plain fiber where that begins.
+  leaves_plain_fiber: Bool = false,
 }
 
-// Returns the evidence for each of `events`, which are those of `now`.
-pub fn gather(events: [Event], now: Fiber, before: Fiber, settings: Settings) -> List<Evidence> {
+// Returns the evidence for each of `events`, which are those of `now`. `old_stop` is the last
+// event of `before`.
+pub fn gather(
+  events: [Event],
+  now: Fiber,
+  before: Fiber,
+  old_stop: Event,
+  settings: Settings,
+) -> List<Evidence> {
   claim result.size == events.size
 
   steps = measure_steps(events, now, before)
@@ -26,7 +37,43 @@ pub fn gather(events: [Event], now: Fiber, before: Fiber, settings: Settings) ->
     step: steps[i],
     is_new_reflection: lacks_reflection(before, events[i], settings),
     may_be_floor: events[i].kind.is_final() and not has_light_beyond(before, events[i]),
+    leaves_plain_fiber: events[i].kind.is_final()
+      and plain_until_mm(before, events[i], old_stop) is some(until_mm)
+      and parts_before(until_mm, events, now, before),
   })
+}
+
+// Returns how far a baseline goes on as plain fiber, if that's what it shows where an event begins.
+// It may still hold a joint that's too slight for it, which the later trace counts as part of its
+// end. So only a trace that parts from it before there has surely changed.
+fn plain_until_mm(fiber: Fiber, event: Event, old_stop: Event) -> F64? {
+  (at_mm, error_mm) = (F64(event.distance_mm), F64(event.distance_error_mm))
+  own_error_mm = fiber.to_mm(fiber.fitter.signal.width / 2)
+  drift_mm = F64(tolerance_mm(event, old_stop)) - error_mm - own_error_mm
+  next = fiber.sections.partition_point(section => {
+    fiber.to_mm(section.span.from) <= at_mm - error_mm - drift_mm
+  })
+
+  left_mm = fiber.to_mm(departure(fiber.fitter, try fiber.sections.get(next - 1)))
+  joint_mm = if next == fiber.sections.size { F64(old_stop.distance_mm) } else { left_mm }
+  until_mm = min(left_mm, joint_mm - own_error_mm) - drift_mm
+  if until_mm >= at_mm + error_mm { until_mm } else { none }
+}
+
+// This is half of the smallest step that's looked for.
+const min_stray_db = 0.025
+
+// Returns the first sample after a section where the trace surely strays from its line.
+fn departure(fitter: Fitter, section: Section) -> Size {
+  count = fitter.signal.width / 4
+  for at in section.span.to..fitter.signal.size() {
+    x = F64(at) + F64(count - 1) / 2.0
+    error_db = (fitter.variance_at(F64(section.span.to)) / F64(count)).sqrt()
+    offset_db = fitter.signal.mean(at, at + count) - section.line.at(x)
+    if offset_db.abs() > max(min_stray_db, significance * error_db) { return at }
+  }
+
+  fitter.signal.size()
 }
 
 fn has_light_beyond(fiber: Fiber, event: Event) -> Bool {

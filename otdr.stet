@@ -152,13 +152,15 @@ fn read_baseline(
   if not is_group_index(given.group_index) { fail Flaw.bad_group_index }
   signal = recorded_part(Trace { ..given, group_index })
   before = read_events(signal, settings)
+  share = (given.group_index / group_index - 1.0).abs()
+  events = with_whole_fall(before).map(event => with_scale_error(event, share))
   evidence = match (now.fiber, before.fiber) {
-    (some(fiber), some(earlier)) => gather(now.events.list, fiber, earlier, settings)
+    (some(fiber), some(earlier)) =>
+      gather(now.events.list, fiber, earlier, events[events.size - 1], settings)
     else => unmeasured
   }
 
-  share = (given.group_index / group_index - 1.0).abs()
-  (with_whole_fall(before).map(event => with_scale_error(event, share)), evidence)
+  (events, evidence)
 }
 
 // The baseline's own index may have been right for it, as at another wavelength. Its distances are

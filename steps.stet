@@ -7,6 +7,7 @@
 import ./event { Event, Millidecibels }
 import ./line { Line, Moments }
 import ./sections { Fitter, Section, own_slope_cost }
+import ./shape { significance }
 import ./trace { to_power }
 
 // A trace's sections, and the means to fit a line to any part of them. The offset is its floor's.
@@ -146,6 +147,31 @@ fn step_between(near: Stretch, far: Stretch, now: Fiber, before: Fiber) -> Step?
   Step { added_mdb: try to_mdb(added_db), error_mdb: try to_mdb(error_db) }
 }
 
+// Two receivers may show one slight joint this differently.
+const min_parting_db = 0.1
+
+// Tests whether `now` surely parts from `before`, from where the last of its events begins up to
+// `until_mm`.
+pub fn parts_before(until_mm: F64, events: [Event], now: Fiber, before: Fiber) -> Bool {
+  start_mm = F64((events.last() else return false).distance_mm)
+  shared = shared_stretches(events, now, before).last() else return false
+  lead = shared.not_before(shared.to_mm - 8.0 * max(now.ramp_mm(), before.ramp_mm()))
+  line = difference_over(lead, now, before)
+
+  // The noise is that of the fiber before, since that's what an unchanged trace would have.
+  cell_mm = now.to_mm(now.fitter.signal.width / 4)
+  variance = now.blurred_variance(lead.to_mm - cell_mm, cell_mm, before)
+    + before.blurred_variance(lead.to_mm - cell_mm, cell_mm, now)
+  for i in 0..((until_mm - start_mm) / cell_mm).to_int_clamped(0, now.fitter.signal.size()) {
+    x = start_mm + (F64(i) + 0.5) * cell_mm
+    difference = now.blurred_level(x, cell_mm, before) - before.blurred_level(x, cell_mm, now)
+    error = (variance + line.variance_at(x)).sqrt()
+    if (difference - line.at(x)).abs() > max(min_parting_db, significance * error) { return true }
+  }
+
+  false
+}
+
 // Only levels that no fiber gives can make this none.
 fn to_mdb(db: F64) -> Millidecibels? { (db * 1000.0).round().to_int(-1_000_000_000, 1_000_000_000) }
 
@@ -183,7 +209,7 @@ fn difference_over(stretch: Stretch, now: Fiber, before: Fiber) -> Line {
 
 fn Fiber.mm_per_sample(self) -> F64 { @fitter.signal.mm_per_sample }
 
-fn Fiber.to_mm(self, samples: Size) -> F64 { F64(samples) * @mm_per_sample() }
+pub fn Fiber.to_mm(self, samples: Size) -> F64 { F64(samples) * @mm_per_sample() }
 
 fn Fiber.ramp_mm(self) -> F64 { ramp_pulses * @fitter.signal.pulse * @mm_per_sample() }
 
@@ -199,6 +225,10 @@ fn Fiber.stretch(self, from_mm: F64, to_mm: F64, other: Fiber) -> Stretch {
 fn Fiber.blurred_level(self, mm: F64, length_mm: F64, other: Fiber) -> F64 {
   blur_mm = @lag_mm(other) / ramp_pulses
   @level_over(mm - blur_mm / 2.0, length_mm.hypot(blur_mm))
+}
+
+fn Fiber.blurred_variance(self, mm: F64, length_mm: F64, other: Fiber) -> F64 {
+  @variance_over(mm, max(length_mm.hypot(@lag_mm(other) / ramp_pulses), @to_mm(1)))
 }
 
 fn Fiber.level_over(self, center_mm: F64, length_mm: F64) -> F64 {

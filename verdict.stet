@@ -57,9 +57,17 @@ pub spec fn goes_past(baseline: [Event], last: Event, dark_mm: Int) -> Bool {
   }
 }
 
+// None of these events is around a trace's last one, or it falls 5 dB further than all that are.
+pub spec fn cannot_explain(others: [Event], last: Event, dark_mm: Int) -> Bool {
+  others.all(earlier => not is_around(earlier, last, dark_mm))
+    or (goes_past(others, last, dark_mm)
+      and last.loss_mdb >= loss_around(last, dark_mm, others) + 5000)
+}
+
 // A known loss takes nothing from elsewhere in the baseline.
 spec fn is_only_from_around(known: Loss?, last: Event, dark_mm: Int, baseline: [Event]) -> Bool {
   (known?.mdb else 0) <= loss_around(last, dark_mm, baseline)
+    and (known is none or baseline.any(earlier => is_around(earlier, last, dark_mm)))
     and if known is some(loss) and goes_past(baseline, last, dark_mm) { not loss.is_partial }
 }
 
