@@ -975,3 +975,12 @@ test "but no old joints before the end make its row new, though one trace may mi
   (summary, rows) = trial.run(trial.cable)
   expect summary.verdict != :broken and rows[rows.size - 1].change is :same | :not_compared
 }
+
+test "a new bend that the baseline's long pulse can't measure isn't compared" {
+  (at_m, change) = each((500, Change.not_compared), (39_800, :not_compared), (1500, :new))
+  bent = with_joint(trunk, Joint { at_m: F64(at_m), loss_db: 2.0 })
+  now = record(bent, Instrument { ..trunk_test, pulse_m: 30.63, seed: each(2..=6) })
+  (_, rows) = retest(now, record(trunk, Instrument { ..trunk_test, pulse_m: 306.3 }))
+  bend = rows.first_where(row => is_at(row, at_m)) else panic("the bend has a row")
+  expect bend.event.kind == :splice and bend.change == change and bend.added_loss_mdb == 0
+}
