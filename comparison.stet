@@ -134,6 +134,11 @@ pub fn compare(
     }
   }
 
+  // Nothing is called the same unless it was compared, with a match or in the baseline's trace.
+  claim every i, row in result.rows {
+    if row.change == :same { row.baseline is not none or evidence[i].step is not none }
+  }
+
   // A row's change never disagrees with its added loss.
   claim every row in result.rows {
     (if row.change == :worse { row.added_loss_mdb >= settings.min_change_mdb })
