@@ -4,7 +4,6 @@
 - **Should a cut just before a known heavy loss be new?** Say its dead zone reaches a splitter. It begins on plain fiber, well before the baseline's end, but the rule on light that's lost within a baseline event is narrowed for the last event alone. So it's only new if it falls 5 dB further than the baseline's other losses there, and otherwise flags no row unless it's worse.
 - **Should fiber that has grown steeper be flagged?** 2 km that went from 0.2 to 2 dB per km loses 3.6 dB more, and every row is `same`. Only the section's loss shows it.
 - **Is a drop from good fiber straight to one constant level a cut?** Today it is. A padded buffer, or a display that blanks at a fixed level, looks like that too, and so does a simple simulation of a cut. The alternative is to ask for the ramp that a real pulse makes.
-- **Should a splice that the baseline can't measure be `same`?** That's one within about two baseline pulse lengths of the instrument, or one and a half of where the baseline stops, or in a run of like splices that the baseline's pulse blurs all the way from there. The rule for splices offers only `new` or `same` wherever the baseline reaches, so it's `same`, even if it's a new bend of 3 dB. `not_compared` would say more.
 - **Do the rows before a fall count toward it?** Say the baseline has a 17 dB group, and a retest sees 10 dB of it and then falls 14 dB. The fall alone is judged against the 17 dB, so that's out of range. With the 10 dB added, it would be a break.
 - **Should a new reflection make a matched row worse?** A crack that loses nothing, within about three pulses of an old joint, joins that joint's row. Only a loss makes a row worse, so it's `same` or `regrouped`, and only its reflectance shows it.
 - **Should a cable that's all close splices say so?** If they're under about two pulses apart all the way, the pulse is too long for the cable, and much of their loss reads as steeper fiber. Nothing in the summary warns of that.
@@ -31,8 +30,8 @@
 - Events are measured apart if some steady fiber shows between them. That takes three or four pulse lengths, and more after a strong reflection.
 - A row is called a group if its shape shows more than one event. Events within about half a pulse, or a splice in a reflection's tail, can look like one, and the row is then a splice or a reflection with the loss of both. A slow receiver can make one splice look like a group.
 - A splice is reported if it reaches the threshold and five times its error, so a noisy trace misses small ones. A threshold over 1 dB counts as 1 dB.
-- A splice with no match, at a place that the baseline reaches, is new only if its loss differs from what the baseline's trace shows there, by the smallest loss that's reported and by four times the error of that difference. Otherwise it's `same`, with no match and no added loss.
-- A reflection or a group with no match is judged the same way, and is also new if the baseline's trace surely lacks half of its reflection. If it isn't new, and its loss can't be measured in both traces, it's `not_compared`.
+- A splice with no match, at a place that the baseline reaches, is new only if its loss differs from what the baseline's trace shows there, by the smallest loss that's reported and by four times the error of that difference. Otherwise it's `same`, with no match and no added loss. If its loss can't be measured in both traces, it's `not_compared`. That's so within about two baseline pulse lengths of the instrument, or one and a half of where the baseline stops, or in a run of like splices that the baseline's pulse blurs all the way from there.
+- A reflection or a group with no match is judged the same way, and is also new if the baseline's trace surely lacks half of its reflection.
 - Both traces are measured for that across the same gap, on the same fiber to each side, with the shorter pulse blurred to match the longer. Splices of like size that the longer pulse can't separate are judged together, so an old one may be called new beside a new bend. The share of a loss that an offset floor hides is no difference.
 - A reflection has to stand 0.1 dB above the backscatter. A weaker one is reported as a splice.
 - Fiber that falls up to 5 dB per km, and 0.25 dB per pulse, faster than the rest is a section. Anything steeper is an event. So is a stretch of under 16 pulses, between ordinary fiber, that's half as steep again as the rest, since a run of splices looks like that.

@@ -399,7 +399,7 @@ fn unmatched_change(
   if event.kind.is_final() or evidence.is_new_reflection { return :new }
 
   // The baseline may have had this event, just under the threshold or too deep in its noise.
-  step = evidence.step else return if event.kind == :splice { :same } else { :not_compared }
+  step = evidence.step else return :not_compared
   if is_clear(step, settings.min_loss_mdb) { :new } else { :same }
 }
 

@@ -60,7 +60,7 @@ test unmatched {
 
 test "an event whose loss can't be measured in both traces is only new for its reflection" {
   (kind, is_new_reflection, change) = each(
-    (Kind.splice, false, Change.same),
+    (Kind.splice, false, Change.not_compared),
     (Kind.reflection, false, Change.not_compared),
     (Kind.group, false, Change.not_compared),
     (Kind.reflection, true, Change.new),
