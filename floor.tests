@@ -1,5 +1,5 @@
 import random
-import ./bench { Cable, Display, Instrument, record }
+import ./bench { Cable, Display, Instrument, Joint, record }
 
 // Returns how far the trace is lit from its start, in meters.
 fn lit_m(cable: Cable, instrument: Instrument) -> F64 {
@@ -25,6 +25,20 @@ test "an offset is found even if its last few pulses happen to slope" {
   }
 
   expect lit_m(Cable { length_m: 35_000.0 }, instrument) < 36_000.0
+}
+
+test "light that's fading into an offset isn't good fiber, though it still falls" {
+  cable = Cable { length_m: 100_000.0, joints: [Joint { at_m: 42_000.0, loss_db: 0.3 }] }
+  instrument = Instrument {
+    range_m: 50_000.0,
+    sample_m: 50.0,
+    pulse_m: 400.0,
+    noise_db: -22.0,
+    display: :offset,
+    seed: 2,
+  }
+
+  expect lit_m(cable, instrument) < 42_000.0
 }
 
 test "a flat floor with some jitter is found in the 2 km after the end" {
