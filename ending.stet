@@ -33,12 +33,15 @@ pub fn find_doubtful_floor(fitter: Fitter, sections: [Section], floor: F64) -> (
     drop = sections[i - 1].line.at(F64(from)) - sections[i].line.at(F64(from))
     if drop < min_floor_drop_db { continue }
 
-    // After a heavy loss it has to be surely fiber, and after a lesser one surely not.
-    line = fitter.common_line(sections[i..])
+    // After a heavy loss it has to be surely fiber, and after a lesser one surely not. A gain or a
+    // reflection can flatten the whole stretch, but not the sections in it.
+    line = fitter.own_line_over(from, to)
+    common = fitter.common_line(sections[i..])
     is_doubtful = if drop >= min_sudden_drop_db {
-      not surely_falls(fitter.signal, line)
+      not (surely_falls(fitter.signal, line) or surely_falls(fitter.signal, common))
     } else {
       -line.slope + 2.0 * line.slope_variance.sqrt() < fitter.signal.per_sample(flat_db_per_km)
+        and not fitter.is_unflattened(common)
     }
 
     return if is_doubtful { (i, line.level) } else { none }

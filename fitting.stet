@@ -54,9 +54,6 @@ fn fit(signal: Signal, lit: [Span], usual: Usual, min_loss_db: F64) -> Fit {
   Fit { usual, sections: fitter.find_sections(lit), fitter, last_noise: usual.noise }
 }
 
-// This is halfway from what's too flat to be fiber to the best fiber.
-const min_fiber_db_per_km = 0.12
-
 // A trace's last `length` samples are flat at `level_db`, taken as a whole. But a gain can cancel
 // the slope of good fiber, so this tests whether the sections there and just before still fall.
 pub fn ends_in_fiber(signal: Signal, level_db: F64, length: Size) -> Bool {
@@ -66,14 +63,12 @@ pub fn ends_in_fiber(signal: Signal, level_db: F64, length: Size) -> Bool {
   dim = [Span { from: find_dark(signal, level, start) else return false, to: signal.size() }]
   floor = Floor { level, noise: 0.0, offset: 0.0, above_noise_db: level }
   noise = measure_noise(signal, floor, dim) else return false
-  slope = measure_slope(signal, dim) else return false
+  slope = measure_slope(signal, [Span { from: 0, to: signal.size() }]) else return false
 
   // The slightest gain will do, if the trace is quiet and the stretch is short.
   fitter = Fitter(signal, noise, slope, 4.0 * precision_db)
   last = fitter.find_sections(dim).filter(section => section.span.to >= signal.size() - 2 * length)
-  if last.is_empty() { return false }
-  line = fitter.common_line(last)
-  -line.slope > max(signal.per_sample(min_fiber_db_per_km), 2.0 * line.slope_variance.sqrt())
+  not last.is_empty() and fitter.is_unflattened(fitter.common_line(last))
 }
 
 // Tests that the steps between sections are splices, and enough of them to have passed for noise.

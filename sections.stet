@@ -110,6 +110,13 @@ pub fn Fitter.common_line(self, sections: [Section]) -> Line {
   Moments { ..all, xx, xy }.line()
 }
 
+// Tests whether a line falls more like this trace's fiber than like light that's fading into an
+// offset. Any fiber falls faster than the lower limit, and no such fade as fast as the upper.
+pub fn Fitter.is_unflattened(self, line: Line) -> Bool {
+  least = (-0.65 * @usual.slope).clamp(@signal.per_sample(0.12), @signal.per_sample(0.17))
+  -line.slope > max(least, 2.0 * line.slope_variance.sqrt())
+}
+
 // Returns the variance of the sample nearest to `x`, as `Noise.at` counts it.
 pub fn Fitter.variance_at(self, x: F64) -> F64 {
   1.0 / @weights[x.round().to_int_clamped(0, @signal.size() - 1)]
