@@ -984,3 +984,19 @@ test "a new bend that the baseline's long pulse can't measure isn't compared" {
   bend = rows.first_where(row => is_at(row, at_m)) else panic("the bend has a row")
   expect bend.event.kind == :splice and bend.change == change and bend.added_loss_mdb == 0
 }
+
+test "an end that's soon followed by the end of a clamped trace doesn't cost the fiber before it" {
+  cable = cable_with(11_000.0, [connector])
+  instrument = Instrument { ..nightly, range_m: 11_000.0 + each(800.0, 1200.0) }
+  now = record(cable, Instrument { ..instrument, display: each(:clamped, :blanked, :positive) })
+  (_, rows) = retest(now, record(cable, nightly))
+  expect rows.size == 2 and rows[0].change == :same
+  expect is_at(rows[1], 11_000) and rows[1].change is :same | :not_compared
+}
+
+test "a gain isn't better because the baseline stopped there" {
+  cable = cable_with(20_000.0, [Joint { at_m: 10_000.0, loss_db: -0.2 }])
+  baseline = record(cable, Instrument { ..nightly, range_m: each(9950.0, 10_050.0) })
+  (_, rows) = retest(record(cable, nightly), baseline)
+  expect is_at(rows[0], 10_000, 50) and is_uncompared(rows[0])
+}
