@@ -1000,3 +1000,23 @@ test "a gain isn't better because the baseline stopped there" {
   (_, rows) = retest(record(cable, nightly), baseline)
   expect is_at(rows[0], 10_000, 50) and is_uncompared(rows[0])
 }
+
+test "an unchanged cable has no flagged row, wherever its two traces stop" (seed: u32) {
+  set_time_limit(120s)
+  var rng = random.new(seed)
+  joints = List.filled_by(6, i => Joint { at_m: 1000.0 * F64(i + 2), loss_db: 0.15 * rng.normal() })
+  var trial = draw_trial_of(edit rng, joints)
+  trial.now = stopping_near_an_event(edit rng, trial.now)
+  trial.before = stopping_near_an_event(edit rng, trial.before)
+  (summary, rows) = trial.run(trial.cable)
+  expect summary.verdict != :broken and not rows.any(row => row.change is :worse | :better | :new)
+}
+
+fn stopping_near_an_event(edit rng: random.Rng, instrument: Instrument) -> Instrument {
+  at_m = if rng.chance(0.5) { 8000.0 } else { 1000.0 * F64(5 + rng.below(3)) }
+  Instrument {
+    ..instrument,
+    range_m: at_m + 15.0 * instrument.pulse_m * rng.float().powi(2),
+    noise_db: instrument.noise_db - 5.0,
+  }
+}
