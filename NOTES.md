@@ -46,6 +46,6 @@
 - A fall that may cover several baseline events is judged against the sum of their losses. If those may include the place where the baseline stopped, it's never a break.
 - Only a loss makes a row worse or better, and it has to change by the threshold and by four times its error. A fall into the floor has an error of 0.5 dB. The daemon gets both reflectances, and both sections' slopes, to judge for itself.
 - At least half of such a change, or a clear part of it, has to show between the two traces themselves, or else the row has the change that they show. Where they can't be measured, as near the launch, a change of up to 0.1 dB for each km of the dead zone, and 0.2 dB more at a reflection, is `not_compared`.
-- A trace that stops partway through a baseline event has seen only some of its loss. Its rows there are never better, and are `not_compared`, with no added loss, unless they alone are surely worse than the whole event. Likewise, a row is never worse if the baseline stopped partway through it.
+- A trace that stops partway through a baseline event has seen only some of its loss. Its rows there are never better, and are `not_compared`, with no added loss, unless they alone are surely worse than the whole event. Likewise, a row is never worse if the baseline stopped partway through it, and never better than the place where the baseline merely faded or stopped.
 - Baseline events that aren't seen are counted, and get no row.
 - The two traces may differ in pulse width, sample interval and group index. All distances go by the later trace's index, and the baseline's distance errors grow by the share that the two differ by.

@@ -102,6 +102,11 @@ pub fn compare(
     }
   }
 
+  // The place where a baseline merely faded has no loss to improve on.
+  claim every row in result.rows {
+    if row.baseline is some(earlier) and earlier.event.is_fade() { row.change != :better }
+  }
+
   // Nothing is worse or better unless the two traces themselves differ that way, if they can be
   // measured there.
   claim every i, row in result.rows {
@@ -355,7 +360,7 @@ fn matched_row(
   was_cut_off = before.is_partial
   change: Change = if is_real and added > 0 and not was_cut_off {
     :worse
-  } else if is_real and added < 0 and not is_cut_off {
+  } else if is_real and added < 0 and not is_cut_off and not earlier.event.is_fade() {
     :better
   } else if (event.kind == :end and earlier.event.kind == :end) or not (is_cut_off or was_cut_off) {
     :same

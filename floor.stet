@@ -45,12 +45,7 @@ pub fn find_floor(signal: Signal) -> Floor {
   tail = signal.window(signal.size() - size, signal.size())
 
   is_clamped = is_clamp(past_launch, lowest, tail)
-  noise = if is_clamped {
-    clamped_noise(tail, signal.width / 2)
-  } else {
-    noise_at_end(signal, size)
-  }
-
+  noise = noise_at_end(signal, size, if is_clamped { past_launch[lowest] } else { none })
   level = to_level(min_signal_to_noise * noise)
   above_noise_db = if noise > 0.0 {
     level
@@ -113,15 +108,23 @@ pub fn lit_spans(signal: Signal, floor: Floor) -> List<Span> {
 // The receiver adds the same noise everywhere, so the last `size` samples give a limit on it even
 // if there's still fiber there. Joints that crowd them would pass for noise, but then the stretch
 // before them gives a far lower limit.
-fn noise_at_end(signal: Signal, size: Size) -> F64 {
+fn noise_at_end(signal: Signal, size: Size, clamp: F64?) -> F64 {
   from = signal.size() - size
   tail = signal.window(from, signal.size())
-  noise = percentile(bends_in(tail, signal.width / 2), 50) / 0.6745
+
+  // A clamp can flatten half of the bends. 80% of normal values are within 1.28 deviations.
+  (percent, deviations) = if clamp is none { (50, 0.6745) } else { (80, 1.28) }
+  noise = percentile(bends_in(tail, signal.width / 2), percent) / deviations
 
   // Unlike joints, raw noise is rough at nearly every sample.
   if quiet_noise(tail, 1) > noise / 3.0 { return noise }
 
+  // A stretch that has reached the clamp is quieter than the receiver.
   before = signal.window(from - 4 * size, from)
+  if clamp is some(level) and before.count(shown => shown == level) > before.size / 8 {
+    return noise
+  }
+
   rounding = precision_db * share_per_db * to_power(percentile(before, 50))
   earlier = max(percentile(bends_in(before, signal.width / 2), 50) / 0.6745, rounding)
   if noise > 2.0 * earlier { earlier } else { noise }
@@ -129,9 +132,6 @@ fn noise_at_end(signal: Signal, size: Size) -> F64 {
 
 // Events leave some of the bends small. 15% of normal values are within 0.189 deviations.
 fn quiet_noise(levels: [F64], lag: Size) -> F64 { percentile(bends_in(levels, lag), 15) / 0.189 }
-
-// A clamp can flatten half of the bends. 80% of normal values are within 1.28 deviations.
-fn clamped_noise(tail: [F64], lag: Size) -> F64 { percentile(bends_in(tail, lag), 80) / 1.28 }
 
 fn percentile(values: [F64], percent: Int) -> F64 {
   proved require 0 <= percent < 100
