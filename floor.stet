@@ -58,7 +58,7 @@ pub fn find_floor(signal: Signal) -> Floor {
     return Floor { ..rough.with_offset(past_launch[lowest]), offset: 0.0 }
   }
 
-  rough.with_offset(flat_level_at_end(signal) else return rough)
+  rough.with_offset(flat_level_at_end(signal, noise_db: level) else return rough)
 }
 
 // Noise that a clamp hides is below every level that does show. The clamp's own level may be far
@@ -116,18 +116,17 @@ fn noise_at_end(signal: Signal, size: Size, clamp: F64?) -> F64 {
   (percent, deviations) = if clamp is none { (50, 0.6745) } else { (80, 1.28) }
   noise = percentile(bends_in(tail, signal.width / 2), percent) / deviations
 
-  // Unlike joints, raw noise is rough at nearly every sample.
-  if quiet_noise(tail, 1) > noise / 3.0 { return noise }
-
   // A stretch that has reached the clamp is quieter than the receiver.
-  before = signal.window(from - 4 * size, from)
+  before = signal.window(from - 4 * min(size, 32 * signal.width), from)
   if clamp is some(level) and before.count(shown => shown == level) > before.size / 8 {
     return noise
   }
 
   rounding = precision_db * share_per_db * to_power(percentile(before, 50))
   earlier = max(percentile(bends_in(before, signal.width / 2), 50) / 0.6745, rounding)
-  if noise > 2.0 * earlier { earlier } else { noise }
+
+  // Unlike joints, raw noise is rough at nearly every sample.
+  if noise > 2.0 * earlier and quiet_noise(tail, 1) <= noise / 3.0 { earlier } else { noise }
 }
 
 // Events leave some of the bends small. 15% of normal values are within 0.189 deviations.
@@ -150,8 +149,8 @@ fn bends_in(levels: [F64], lag: Size) -> List<F64> {
 }
 
 // Returns the level at the end of the trace, if it's surely too flat to be fiber. It looks further
-// and further back until the slope is clear.
-fn flat_level_at_end(signal: Signal) -> F64? {
+// and further back until the slope is clear. No fiber is looked for below `noise_db`.
+fn flat_level_at_end(signal: Signal, noise_db: F64 = -F64.infinity()) -> F64? {
   limit = signal.per_sample(flat_db_per_km) * F64(signal.width)
   var cells = List<F64>(), count = 8
   while count <= signal.size() / signal.width {
@@ -163,7 +162,8 @@ fn flat_level_at_end(signal: Signal) -> F64? {
     (slope, error) = trend(cells)
     if slope.abs() + 4.0 * error < limit {
       level = try stats.median(cells)
-      return if ends_in_fiber(signal, level, count * signal.width) { none } else { level }
+      is_fiber = level > noise_db and ends_in_fiber(signal, level, count * signal.width)
+      return if is_fiber { none } else { level }
     }
 
     // A few noisy cells can line up by chance, so it takes more of them to rule a floor out.
