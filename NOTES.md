@@ -2,11 +2,6 @@
 
 ## Open questions
 - **Should a cut just before a known heavy loss be new?** Say its dead zone reaches a splitter. It begins on plain fiber, well before the baseline's end, but the rule on light that's lost within a baseline event is narrowed for the last event alone. So it's only new if it falls 5 dB further than the baseline's other losses there, and otherwise flags no row unless it's worse.
-- **Should fiber that has grown steeper be flagged?** 2 km that went from 0.2 to 2 dB per km loses 3.6 dB more, and every row is `same`. Only the section's loss shows it.
-- **Is a drop from good fiber straight to one constant level a cut?** Today it is. A padded buffer, or a display that blanks at a fixed level, looks like that too, and so does a simple simulation of a cut. The alternative is to ask for the ramp that a real pulse makes.
-- **Do the rows before a fall count toward it?** Say the baseline has a 17 dB group, and a retest sees 10 dB of it and then falls 14 dB. The fall alone is judged against the 17 dB, so that's out of range. With the 10 dB added, it would be a break.
-- **Should a new reflection make a matched row worse?** A crack that loses nothing, within about three pulses of an old joint, joins that joint's row. Only a loss makes a row worse, so it's `same` or `regrouped`, and only its reflectance shows it.
-- **Should a cable that's all close splices say so?** If they're under about two pulses apart all the way, the pulse is too long for the cable, and much of their loss reads as steeper fiber. Nothing in the summary warns of that.
 
 ## Rules that must always hold
 1. Events come in distance order.
@@ -15,14 +10,15 @@
 4. A trace that fades into noise is out of range. It's never called a break.
 5. A cut that's clear of the noise and of the known losses is called a break, and a cable that still ends where it did is not.
 6. The daemon gets a whole table or an untouched one, and no trace can crash it.
-7. A cable that hasn't changed is never called broken because its two traces have different pulses.
+7. A cable that hasn't changed is never called broken, whatever the two pulses.
 8. A splice that both traces show alike is never called new. A new bend that's clear of the noise is.
 9. A cable that hasn't changed has no row that's worse, better or new, if its trace shows any fiber.
 10. A joint near the end of a trace never costs the good fiber before it. A trace that stops on good fiber is read to where it stops, with its joints. Where it can't settle whether its last stretch is fiber or a flat floor, only that stretch is given up.
 
 ## Other rules
 - A break is an abrupt end where the baseline showed more fiber. With no baseline, nothing is called a break.
-- A baseline that never reaches its floor has to show a sure slope, or a step of 0.3 dB, beyond the cut. Otherwise the cut is out of range, with a row that's new or worse. A baseline that stops within a few hundred meters may not show either.
+- A break needs a baseline that surely shows light beyond it. One that never reaches its floor has to show a sure slope, or a step of 0.3 dB, beyond the cut. Otherwise the cut is out of range, with a row that's new or worse. A baseline that stops within a few hundred meters may not show either.
+- A drop from good fiber straight to one constant level is a cut, though a padded buffer or a display that blanks at a fixed level looks the same.
 - A run of one level at the end of a trace is padding, and is left out, if the trace rises to it or has already reached its floor. An offset floor that's too short to be surely flat doesn't count.
 - What follows a strong reflection or a heavy loss may be the receiver's slow tail, if it's twice as steep as the fiber, has no joint and fades away. So may a few pulses of weak light behind a heavy loss that reflects. The trace is then out of range at that event, with all of the fall as its loss.
 - Both traces are evenly spaced levels in one-way dB (5 log10 of the power), as instruments display them. The baseline is a trace too, and not a stored table.
@@ -36,6 +32,7 @@
 - A reflection has to stand 0.1 dB above the backscatter. A weaker one is reported as a splice.
 - Fiber that falls up to 5 dB per km, and 0.25 dB per pulse, faster than the rest is a section. Anything steeper is an event. So is a stretch of under 16 pulses, between ordinary fiber, that's half as steep again as the rest, since a run of splices looks like that.
 - A run of splices is measured against the plain fiber around it. If there's none, because the run begins at the launch, goes on to the end or fills the cable at under about 2.5 pulses apart, some or all of its loss is in the sections' losses and slopes, or in the launch's or the end's dead zone. A slighter splice among them may then read as a gain.
+- The summary gives no warning of a pulse that's too long for the cable.
 - Nothing is seen in the launch's dead zone. A fiber that's cut within about seven pulse lengths of the instrument shows no fiber at all, and is out of range at 0. That row is new if the baseline reached at least 20 of this trace's pulse lengths, and otherwise is `not_compared`. Those are the pulse's own length, even if the samples are too coarse to resolve it.
 - An end that holds the joints just before it is placed at the first of them. An end needs at least three pulse lengths of noise after it. A floor that's flat but jittery may need a few km. Until then the trace is out of range where the end is, and so is one whose last stretch, after a loss of 2 dB or more, is too short to show that it slopes.
 - Events match if each is the other's nearest, and they're within their distance errors plus 0.02%, or one begins in the other's dead zone. The dead zone of the baseline's last event goes on until its trace is dark, and a row's match says so.
@@ -44,6 +41,8 @@
 - Fiber is plain there if the baseline has no joint within those errors, and the two traces part before its next one, by 0.1 dB and five times the noise. Otherwise the row may begin at an old joint that was too slight for the baseline.
 - A row that's new has no match and no added loss, even if a baseline event is near.
 - A fall that may cover several baseline events is judged against the sum of their losses. If those may include the place where the baseline stopped, it's never a break.
+- The rows before a fall don't count toward it. If the baseline has a 17 dB group, and a retest sees 10 dB of it and then falls 14 dB, that's out of range.
+- Steeper fiber, or a new reflection at an old joint, doesn't make a row worse. A crack that loses nothing, within about three pulses of an old joint, is `same` or `regrouped`.
 - Only a loss makes a row worse or better, and it has to change by the threshold and by four times its error. A fall into the floor has an error of 0.5 dB. The daemon gets both reflectances, and both sections' slopes, to judge for itself.
 - At least half of such a change, or a clear part of it, has to show between the two traces themselves, or else the row has the change that they show. Where they can't be measured, as near the launch, a change of up to 0.1 dB for each km of the dead zone, and 0.2 dB more at a reflection, is `not_compared`.
 - A trace that stops partway through a baseline event has seen only some of its loss. Its rows there are never better, and are `not_compared`, with no added loss, unless they alone are surely worse than the whole event. Likewise, a row is never worse if the baseline stopped partway through it, and never better than the place where the baseline merely faded or stopped.

@@ -49,9 +49,17 @@ The last row is where the trace stops, and the verdict says why.
 | `same_end` | It ends where it did |
 | `longer` | It goes on past the baseline's end |
 | `uncompared_end` | It ends, and no baseline reaches far enough to say whether it should |
-| `out_of_range` | The trace fades or stops before any end, or loses its light in a way that leaves doubt, as at a loss that the baseline knew. If the last row is `new` or `worse`, look at it: it may be a cut |
+| `out_of_range` | The trace fades or stops before any end, or loses its light in a way that leaves doubt, as at a loss that the baseline knew or just short of the old end. If the last row is `new` or `worse`, look at it: it may be a cut |
 
 A trace that shows no fiber at all has one row, out of range at 0. That row is `new` if the baseline reached at least 20 of this trace's pulse lengths. It may be a cut near the instrument, or a pulse that's far too weak, and both need looking at. This is the one exception to the rule that an unchanged cable has no new row.
+
+A trace that stops on good fiber is read to where it stops, with its joints. Only a last stretch is given up, back to the joint that begins it, if it's too short to settle whether it's fiber or a flat floor:
+
+| The last stretch follows | It may be given up if it's shorter than |
+|-|-|
+| Any joint | Two pulse lengths, or more after a reflection. Joints that are closer than that go together |
+| A loss of 2 dB or more | What it takes to show the fiber's slope at five times its error. At 0.2 dB per km, eight samples to a pulse and 13 dB above the noise, that's about 80 m at 30 ns, 300 m at 300 ns, 700 m at 1000 ns and 3.5 km at 10,000 ns. At 8 dB above the noise it's two to four times as much |
+| A loss of 0.3 to 2 dB | The same, but only if it also happens to look flat, which is rare |
 
 Two traces of a million samples take under a second. NOTES.md has the thresholds, and what a trace can't show.
 
@@ -78,10 +86,13 @@ For every call of `locate`:
 For the steps that check, group, match and judge, though handing them the right events and measurements is only tested:
 - A trace of 16 pulses or more, with the settings and levels of a real instrument, passes the checks on input. It may still be refused later as `not_a_fiber`.
 - Events that overlap become one, which covers them and has the sum of their losses. Others stay apart.
-- No baseline event is nearer than an event's match, and an event that hasn't moved is always matched.
+- No baseline event is nearer than an event's match, and an event that hasn't moved is always matched, unless it's a last row that's new.
 - Where a loss was measured between the two traces themselves, its row is worse only if that shows more loss, and better only if it shows less.
 - A splice, reflection or group is new only if that measurement differs by the threshold, or the baseline's trace lacks its reflection. It's always new if it lacks that, or the loss has clearly grown, so long as the baseline reaches it and has no event near.
-- Light that's lost within a baseline event is neither `broken` nor new, unless it falls 5 dB further than that event's loss.
+- A row is only `same` if it has a match, or its loss was measured in both traces. None is better than a baseline's fade.
+- A last row at 0 is new if the baseline reached 20 pulse lengths, and no other fade is ever new.
+- A sudden loss of light that begins on plain fiber, before the baseline's own by more than their distance errors plus 0.02%, is new, and is `broken` or out of range. That's so if the baseline has no other event around it, or it falls 5 dB further than those. Telling plain fiber is only tested. An end that's within the distance errors of the baseline's end is `same_end`.
+- Light that's lost within a baseline event isn't `broken`, unless it falls 5 dB further than that event's loss. Nor is it new, except in those two cases, the second of which is for the baseline's last event alone.
 - An end is always `broken` if it's 5 dB deeper than the sum of the baseline's losses around it, and the baseline stops well beyond where the trace goes dark, unless what the baseline shows there may be its floor. Then it's never `broken`. Telling which is only tested.
 - If a trace stops before a baseline event is over, the row that matches that event is never better, and has no added loss unless it's worse. If the baseline stops before a row is over, that row is never worse.
 
@@ -89,6 +100,7 @@ For the steps that check, group, match and judge, though handing them the right 
 All of the signal processing: finding sections and events, their kinds, distances, losses and reflectances, and measuring one trace against the other. So these rules are only tested, since they need the traces to be read rightly:
 - A run of close splices keeps its loss, and a real change is reported.
 - An unchanged cable isn't broken, and has no row that's worse, better or new, whatever the two pulses, so long as its trace shows any fiber.
+- A joint near the end of a trace doesn't cost the good fiber before it, and a cut near the instrument or the old end is flagged.
 - A fade isn't a break, and the threshold for splices doesn't change a verdict.
 
 The tests use simulated cables, with random joints, pulses and noise, five ways of showing the noise floor, slow receivers and padded buffers. They also try wild levels that no fiber gives. The C tests cover the table's memory, threads and the largest traces. **No trace from a real instrument has been tried.**
@@ -104,3 +116,7 @@ Larger runs of such cables show where those rules still fall short, so `stet tes
 | Unchanged, with a splitter among other joints, or with any receiver and one pulse | 1 to 5 in 10,000 are called broken |
 | Unchanged, with an offset floor in the baseline that's within 7 dB of the far fiber | About 1 in 1,000 is called broken, and 2 in 100 if the offset is 6 dB above it. From the fiber's level up, rows are often falsely worse or new |
 | Cut, with a receiver whose tail lasts 1 to 20 pulses | A third are out of range, nearly all with a row that's new or worse. 1 in 100 has no such row, and 7 in 100 if it lasts 30 pulses |
+| Cut within ten pulses of the instrument, with a tail of 3 pulses or more, or a slow one behind it | The tail may pass for fiber that fades, and then no row is flagged. That's 1 in 6 to 3 in 4 of them, and only the lost reach shows it |
+| Stopping on good fiber, 8 to 22 dB above the noise, with gains near the end | 1 to 3 in 10,000 still pass for a flat floor, which costs the last 2 dB of fiber. They're short or noisy traces, often with several slight gains |
+| Stopping within about 8 pulses behind joints that lose 5 dB or more in all | The fiber there may pass for noise, and the joints for an end |
+| Unchanged, with joints in the last five pulses before the end | Up to 6 in 10,000 have a row that's worse, better or new. With a tail of up to 10 pulses, 7 in 100 do, and 2 in 1,000 are called broken |
