@@ -1,7 +1,7 @@
 # Notes
 
 ## Open questions
-- **Should a cut just before a known heavy loss be new?** Say its dead zone reaches a splitter. It begins on plain fiber, well before the baseline's end, but the rule on light that's lost within a baseline event is narrowed for the last event alone. So it's only new if it falls 5 dB further than the baseline's other losses there, and otherwise flags no row unless it's worse.
+- **Is a cut at an old joint compared for its reflection?** It's a matched row, but also an end that has moved. As built, any matched row is compared, so such a cut may have a reflection that's worse or better. So may a repair that's matched with the old end.
 
 ## Rules that must always hold
 1. Events come in distance order.
@@ -14,6 +14,9 @@
 8. A splice that both traces show alike is never called new. A new bend that's clear of the noise is.
 9. A cable that hasn't changed has no row that's worse, better or new, if its trace shows any fiber.
 10. A joint near the end of a trace never costs the good fiber before it. A trace that stops on good fiber is read to where it stops, with its joints. Where it can't settle whether its last stretch is fiber or a flat floor, only that stretch is given up.
+11. Every running loss is exactly the sum of the table's own figures: all sections up to its row, and all earlier rows. The total is the last row's.
+12. On a cable that hasn't changed, neither the cable nor any section or reflection is worse or better, whatever the two pulses, noises, floors or saturation.
+13. Comparing the cable, the sections and the reflections changes no verdict, and nothing else in a row.
 
 ## Other rules
 - A break is an abrupt end where the baseline showed more fiber. With no baseline, nothing is called a break.
@@ -36,15 +39,21 @@
 - Nothing is seen in the launch's dead zone. A fiber that's cut within about seven pulse lengths of the instrument shows no fiber at all, and is out of range at 0. That row is new if the baseline reached at least 20 of this trace's pulse lengths, and otherwise is `not_compared`. Those are the pulse's own length, even if the samples are too coarse to resolve it.
 - An end that holds the joints just before it is placed at the first of them. An end needs at least three pulse lengths of noise after it. A floor that's flat but jittery may need a few km. Until then the trace is out of range where the end is, and so is one whose last stretch, after a loss of 2 dB or more, is too short to show that it slopes.
 - Events match if each is the other's nearest, and they're within their distance errors plus 0.02%, or one begins in the other's dead zone. The dead zone of the baseline's last event goes on until its trace is dark, and a row's match says so.
-- Light that's lost anywhere within a baseline event, up to where its dead zone ends, is judged against all of that event's loss. It's out of range unless it falls 5 dB further than that, and its row is then not new. The next rule narrows this for the baseline's last event alone.
+- Light that's lost anywhere within a baseline event, up to where its dead zone ends, is judged against all of that event's loss. It's out of range unless it falls 5 dB further than that, and its row is then not new. The next rule narrows this for the baseline's last event alone. So a cut on plain fiber whose dead zone reaches a known heavy loss, such as a splitter, is only new if it falls 5 dB further than the baseline's other losses there. Otherwise it flags no row, unless it's worse.
 - The last row is new if it and the baseline's last event both lose their light suddenly, it begins before that event by more than their two distance errors plus 0.02%, and the baseline shows only plain fiber where it begins. If that isn't otherwise a break, the verdict is out of range, since a new crack before a sound end looks alike. A cut that's nearer to the old end, or at an old joint whose dead zone reaches it, is `same_end`.
 - Fiber is plain there if the baseline has no joint within those errors, and the two traces part before its next one, by 0.1 dB and five times the noise. Otherwise the row may begin at an old joint that was too slight for the baseline.
 - A row that's new has no match and no added loss, even if a baseline event is near.
 - A fall that may cover several baseline events is judged against the sum of their losses. If those may include the place where the baseline stopped, it's never a break.
 - The rows before a fall don't count toward it. If the baseline has a 17 dB group, and a retest sees 10 dB of it and then falls 14 dB, that's out of range.
-- Steeper fiber, or a new reflection at an old joint, doesn't make a row worse. A crack that loses nothing, within about three pulses of an old joint, is `same` or `regrouped`.
-- Only a loss makes a row worse or better, and it has to change by the threshold and by four times its error. A fall into the floor has an error of 0.5 dB. The daemon gets both reflectances, and both sections' slopes, to judge for itself.
+- Steeper fiber, or a new reflection at an old joint, makes a row's section or reflection worse, and not the row's own change. A crack that loses nothing, within about three pulses of an old joint, is `same` or `regrouped`.
+- Only a loss makes a row worse or better, and it has to change by the threshold and by four times its error. A fall into the floor has an error of 0.5 dB.
 - At least half of such a change, or a clear part of it, has to show between the two traces themselves, or else the row has the change that they show. Where they can't be measured, as near the launch, a change of up to 0.1 dB for each km of the dead zone, and 0.2 dB more at a reflection, is `not_compared`.
 - A trace that stops partway through a baseline event has seen only some of its loss. Its rows there are never better, and are `not_compared`, with no added loss, unless they alone are surely worse than the whole event. Likewise, a row is never worse if the baseline stopped partway through it, and never better than the place where the baseline merely faded or stopped.
 - Baseline events that aren't seen are counted, and get no row.
 - The two traces may differ in pulse width, sample interval and group index. All distances go by the later trace's index, and the baseline's distance errors grow by the share that the two differ by.
+- The cable, each section and each reflection are the same, worse, better or not compared. Worse or better takes the threshold and four times the error. The amount is 0 if it's not compared, and nothing is compared without a baseline, or if the group indexes differ at all. Settings with a threshold that isn't positive are refused.
+- The cable is compared from the first fiber that both traces show to the last, joints included. That stops at the earlier of the two last rows, whose fall never counts, or sooner if a trace is too near its floor.
+- A section is compared with the same stretch of the baseline, as far as the cable is. What changes at a row never counts in a section. A loss that has gone, and so has no row, makes its section better. An unchanged joint is no change, even if only one trace has a row for it.
+- A reflection is compared if its row is matched, and the two traces group the events there alike. An old joint that now reflects, where the baseline surely would have shown that, is worse, and one that has surely stopped is better, both by 0. If neither reflects, or one trace couldn't have shown it, it's not compared.
+- A spike that may have saturated the receiver gives only a least reflectance. It's worse or better only if that holds however high the spike really was, and otherwise is not compared.
+- The added loss ahead of the first fiber is given only if the daemon says that both traces have the same reference level, their pulse widths are equal and the cable is compared. It then counts in the cable's added loss, and never in the total or a section.
