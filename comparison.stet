@@ -31,6 +31,8 @@ pub data Row {
   baseline: Match?,
   // How much more is lost here than in the baseline, or 0 if that isn't known.
   added_loss_mdb: Millidecibels,
+  // The loss up to where this row begins: that of all the sections up to it, and all earlier rows.
+  running_loss_mdb: Millidecibels = 0,
 }
 
 // The missing events are those of the baseline that this trace passes without seeing.

@@ -4,7 +4,7 @@
 must only panic explicitly
 
 import ./comparison { Row, are_apart, are_matched_once, compare }
-import ./event { Event, Millimeters }
+import ./event { Event, Millidecibels, Millimeters }
 import ./evidence { Evidence, gather }
 import ./matching { are_near }
 import ./padding { recorded_part }
@@ -12,6 +12,7 @@ import ./reading { Reading, read_events }
 import ./settings { Settings }
 import ./trace { Flaw, Trace, is_group_index, is_pulse_length }
 import ./verdict { Verdict, agrees_with_verdict }
+import ./wear { add_up, are_added_up }
 
 pub type Problem =
   | bad_trace(Flaw)
@@ -31,6 +32,8 @@ pub data Summary {
   baseline_reach_mm: Millimeters?,
   // How many of the baseline's events this trace passes without seeing, as a noisier one may.
   missing_count: Size,
+  // The last row's running loss, so the final fall isn't counted.
+  total_loss_mdb: Millidecibels,
 }
 
 // Returns thresholds of 0.05 dB for a splice and 0.1 dB for a change, for ordinary single-mode
@@ -105,6 +108,11 @@ export fn locate(trace: Trace, baseline: Trace?, settings: Settings, edit table:
     }
   }
 
+  claim if succeeds { are_added_up(table[..result.row_count]) }
+  claim if succeeds {
+    result.total_loss_mdb == table[result.row_count - 1].running_loss_mdb
+  }
+
   if not settings.are_valid() { fail :bad_settings }
   limited = settings.limited()
   signal = recorded_part(trace) catch flaw { fail :bad_trace(flaw) }
@@ -113,8 +121,9 @@ export fn locate(trace: Trace, baseline: Trace?, settings: Settings, edit table:
     fail :bad_baseline(flaw)
   }
 
-  found =
+  var found =
     compare(reading.events.list, reading.dark_mm, signal.pulse_mm(), earlier, evidence, limited)
+  add_up(edit found.rows)
   row_count = found.rows.size
   if row_count > table.size { fail :table_too_small(row_count) }
   table[..row_count].copy_from(found.rows)
@@ -125,6 +134,7 @@ export fn locate(trace: Trace, baseline: Trace?, settings: Settings, edit table:
     resolution_mm: reading.events.resolution_mm,
     baseline_reach_mm: earlier.last()?.distance_mm,
     missing_count: found.missing_count,
+    total_loss_mdb: found.rows[row_count - 1].running_loss_mdb,
   }
 }
 
