@@ -375,7 +375,7 @@ fn matched_row(
 }
 
 // Tests whether a difference reaches a threshold, and is more than the noise explains.
-fn is_clear(step: Step, least_mdb: Int) -> Bool {
+pub fn is_clear(step: Step, least_mdb: Int) -> Bool {
   step.added_mdb.abs() >= least_mdb and step.added_mdb.abs() / change_significance >= step.error_mdb
 }
 

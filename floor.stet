@@ -26,13 +26,51 @@ pub const precision_db = 0.001
 
 // The noise is one sample's, as a power. It's 0 if a clamp hides it. The offset is the power of a
 // flat floor that isn't a clamp, or else 0. It may have been added to every sample. The noise is
-// surely weaker than `above_noise_db`.
-pub data Floor { level: F64, noise: F64, offset: F64, above_noise_db: F64 }
+// surely weaker than `above_noise_db`. `flat_db` is the level of any flat floor, even a clamp.
+pub data Floor { level: F64, noise: F64, offset: F64, above_noise_db: F64, flat_db: F64? = none }
 
 // Returns the floor of a trace that has turned out to be flat at this level.
 pub fn Floor.with_offset(self, db: F64) -> Floor {
   level = max(@level, db + flat_margin_db)
-  Floor { ..self, level, offset: to_power(db), above_noise_db: max(@above_noise_db, level) }
+  Floor {
+    ..self,
+    level,
+    offset: to_power(db),
+    above_noise_db: max(@above_noise_db, level),
+    flat_db: db,
+  }
+}
+
+// A trace's levels can be compared with another's down to `least_db`. The power that may have been
+// added to each of its samples is at most `most_offset`.
+pub data Trust { least_db: F64, most_offset: F64 }
+
+// Levels are trusted this far above where they can just be read, which is 20 times the noise.
+const trust_margin_db = 2.0
+
+// An offset hides less than 0.1 dB of the loss to fiber that's this far above it.
+const offset_margin_db = 7.0
+
+// A trace that shows no flat floor is taken to have an offset of at most this many times its noise.
+// It seldom has one, so it's trusted further down.
+const max_unseen_offset = 60.0
+const unseen_margin_db = 3.0
+
+pub fn Floor.trust(self, signal: Signal) -> Trust {
+  readable_db = @level + trust_margin_db
+  if @flat_db is some(db) {
+    return Trust { least_db: max(readable_db, db + offset_margin_db), most_offset: to_power(db) }
+  }
+
+  tail = signal.window(signal.size() - 2 * signal.width, signal.size())
+  most_offset = min(tail.sum(to_power) / F64(tail.size), max_unseen_offset * @noise)
+  Trust { least_db: max(readable_db, to_level(most_offset) + unseen_margin_db), most_offset }
+}
+
+// Returns the most that an offset may have raised a level by. If it may be nearly all of that
+// level, this is 10 dB.
+pub fn Trust.hidden_db(self, level_db: F64) -> F64 {
+  -to_level(max(1.0 - @most_offset / to_power(level_db), 0.01))
 }
 
 pub fn find_floor(signal: Signal) -> Floor {

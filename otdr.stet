@@ -3,6 +3,7 @@
 // A panic would end the daemon, so every index and sum has to be proved.
 must only panic explicitly
 
+import ./attenuation { AddedLoss, measure_added_loss }
 import ./comparison { Row, are_apart, are_matched_once, compare }
 import ./event { Event, Millidecibels, Millimeters }
 import ./evidence { Evidence, gather }
@@ -12,7 +13,7 @@ import ./reading { Reading, read_events }
 import ./settings { Settings }
 import ./trace { Flaw, Trace, is_group_index, is_pulse_length }
 import ./verdict { Verdict, agrees_with_verdict }
-import ./wear { add_up, are_added_up }
+import ./wear { Wear, add_up, are_added_up, heeds, judge_wear }
 
 pub type Problem =
   | bad_trace(Flaw)
@@ -34,10 +35,15 @@ pub data Summary {
   missing_count: Size,
   // The last row's running loss, so the final fall isn't counted.
   total_loss_mdb: Millidecibels,
+  // The loss that has been added from the first fiber that both traces show to the last, joints
+  // included.
+  cable: Wear,
+  // Where that comparison stops, or 0 if there's none.
+  compared_to_mm: Millimeters,
 }
 
-// Returns thresholds of 0.05 dB for a splice and 0.1 dB for a change, for ordinary single-mode
-// fiber at 1550 nm.
+// Returns thresholds of 0.05 dB for a splice, 0.1 dB for a change and 0.5 dB for the whole cable,
+// for ordinary single-mode fiber at 1550 nm.
 export fn default_settings() -> Settings { Settings {} }
 
 // Reads a trace, compares it with the cable's earlier one if there is one, and fills the start of
@@ -113,16 +119,35 @@ export fn locate(trace: Trace, baseline: Trace?, settings: Settings, edit table:
     result.total_loss_mdb == table[result.row_count - 1].running_loss_mdb
   }
 
+  claim if succeeds { heeds(result.cable, settings.min_cable_change_mdb) }
+
+  // Two traces with different group indexes may be of different wavelengths.
+  spec is_comparable = baseline is some(earlier) and earlier.group_index == trace.group_index
+  claim if succeeds and not is_comparable { result.cable.trend == :not_compared }
+
+  // Neither trace's final fall is within what's compared.
+  claim if succeeds {
+    result.compared_to_mm <= table[result.row_count - 1].event.distance_mm
+      and result.compared_to_mm <= (result.baseline_reach_mm else 0)
+      and if result.cable.trend == :not_compared { result.compared_to_mm == 0 }
+  }
+
   if not settings.are_valid() { fail :bad_settings }
   limited = settings.limited()
   signal = recorded_part(trace) catch flaw { fail :bad_trace(flaw) }
   reading = read_events(signal, limited) catch flaw { fail :bad_trace(flaw) }
-  (earlier, evidence) = read_baseline(baseline, trace.group_index, reading, limited) catch flaw {
+  earlier = read_baseline(baseline, trace.group_index, reading, limited) catch flaw {
     fail :bad_baseline(flaw)
   }
 
-  var found =
-    compare(reading.events.list, reading.dark_mm, signal.pulse_mm(), earlier, evidence, limited)
+  var found = compare(
+    reading.events.list,
+    reading.dark_mm,
+    signal.pulse_mm(),
+    earlier.events,
+    earlier.evidence,
+    limited,
+  )
   add_up(edit found.rows)
   row_count = found.rows.size
   if row_count > table.size { fail :table_too_small(row_count) }
@@ -132,9 +157,11 @@ export fn locate(trace: Trace, baseline: Trace?, settings: Settings, edit table:
     verdict: found.verdict,
     row_count,
     resolution_mm: reading.events.resolution_mm,
-    baseline_reach_mm: earlier.last()?.distance_mm,
+    baseline_reach_mm: earlier.events.last()?.distance_mm,
     missing_count: found.missing_count,
     total_loss_mdb: found.rows[row_count - 1].running_loss_mdb,
+    cable: judge_wear(earlier.added_loss?.cable, settings.min_cable_change_mdb),
+    compared_to_mm: earlier.added_loss?.until_mm else 0,
   }
 }
 
@@ -147,30 +174,32 @@ fn with_whole_fall(reading: Reading) -> List<Event> {
   events
 }
 
-// Returns the baseline's events, and what its trace shows at each event of the one that was read.
-// It's read with that one's group index, so that equal times are equal distances.
-fn read_baseline(
-  baseline: Trace?,
-  group_index: F64,
-  now: Reading,
-  settings: Settings,
-) -> (List<Event>, List<Evidence>) {
-  claim if succeeds { result.1.size == now.events.list.size }
+// A baseline's events, and what its trace shows against the one that was read.
+data Baseline {
+  events: List<Event>,
+  // There's an item for each event of the later trace.
+  evidence: List<Evidence>,
+  added_loss: AddedLoss? = none,
+}
+
+// It's read with the later trace's group index, so that equal times are equal distances.
+fn read_baseline(baseline: Trace?, group_index: F64, now: Reading, settings: Settings) -> Baseline {
+  claim if succeeds { result.evidence.size == now.events.list.size }
 
   unmeasured = List.filled(now.events.list.size, Evidence {})
-  given = baseline else return ([], unmeasured)
+  given = baseline else return Baseline { events: [], evidence: unmeasured }
   if not is_group_index(given.group_index) { fail Flaw.bad_group_index }
   signal = recorded_part(Trace { ..given, group_index })
   before = read_events(signal, settings)
   share = (given.group_index / group_index - 1.0).abs()
   events = with_whole_fall(before).map(event => with_scale_error(event, share))
-  evidence = match (now.fiber, before.fiber) {
-    (some(fiber), some(earlier)) =>
-      gather(now.events.list, fiber, earlier, events[events.size - 1], settings)
-    else => unmeasured
-  }
+  (some(fiber), some(earlier)) = (now.fiber, before.fiber)
+    else return Baseline { events, evidence: unmeasured }
 
-  (events, evidence)
+  evidence = gather(now.events.list, fiber, earlier, events[events.size - 1], settings)
+  if given.group_index != group_index { return Baseline { events, evidence } }
+  added_loss = measure_added_loss(now.events.list, events, fiber, earlier)
+  Baseline { events, evidence, added_loss }
 }
 
 // The baseline's own index may have been right for it, as at another wavelength. Its distances are

@@ -71,6 +71,7 @@ fn add_joints(edit reading: Reading, signal: Signal, settings: Settings) -> Even
     floor = floor.with_offset(level)
   }
 
+  trust = floor.trust(signal)
   var tail_mm: Millimeters? = none
   if ending.find_slow_tail(fitter, sections, floor.level) is some(index) {
     tail_mm = to_mm(signal, F64(sections[index].span.from))
@@ -101,7 +102,14 @@ fn add_joints(edit reading: Reading, signal: Signal, settings: Settings) -> Even
   last = try sections.last()
   dark = ending.find_dark(signal, floor.level, last.span.to)
   if dark is some(at) { reading.dark_mm = to_mm(signal, F64(at)) }
-  reading.fiber = Fiber { fitter, sections, offset: floor.offset, goes_dark: dark is not none }
+  reading.fiber = Fiber {
+    fitter,
+    sections,
+    offset: floor.offset,
+    goes_dark: dark is not none,
+    trust,
+  }
+
   reader.noise = last_noise
   stop = reader.event_after(last, dark, floor.level)
   if doubt is none and tail_mm is none { return stop }

@@ -1,4 +1,4 @@
-// What the daemon may tune. All are in thousandths of a dB, and both thresholds are positive.
+// What the daemon may tune. Levels are in thousandths of a dB, and every threshold is positive.
 
 pub data Settings {
   // A step with no reflection is reported if it's at least this large, and clear of the noise.
@@ -9,10 +9,15 @@ pub data Settings {
   // The fiber's backscatter for a pulse of 1 ns, from its data sheet. It's negative, and no lower
   // than -200 dB. Only reflectances use it.
   backscatter_mdb: Int = -81_000,
+  // The cable as a whole has changed if its loss differs by this much, and by more than the noise.
+  min_cable_change_mdb: Int = 500,
 }
 
 pub fn Settings.are_valid(self) -> Bool {
-  @min_loss_mdb > 0 and @min_change_mdb > 0 and -200_000 <= @backscatter_mdb < 0
+  @min_loss_mdb > 0
+    and @min_change_mdb > 0
+    and @min_cable_change_mdb > 0
+    and -200_000 <= @backscatter_mdb < 0
 }
 
 // Returns the settings as they take effect.

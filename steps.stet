@@ -5,19 +5,26 @@
 // the lines are fitted to what's left. Whatever both show then cancels.
 
 import ./event { Event, Millidecibels }
+import ./floor { Trust }
 import ./line { Line, Moments }
 import ./sections { Fitter, Section, own_slope_cost }
 import ./shape { significance }
 import ./trace { to_power }
 
 // A trace's sections, and the means to fit a line to any part of them. The offset is its floor's.
-pub data Fiber { fitter: Fitter, sections: List<Section>, offset: F64, goes_dark: Bool }
+pub data Fiber {
+  fitter: Fitter,
+  sections: List<Section>,
+  offset: F64,
+  goes_dark: Bool,
+  trust: Trust,
+}
 
 // How much more a trace loses across one gap than its baseline, and the standard error of that.
 pub data Step { added_mdb: Millidecibels, error_mdb: Millidecibels }
 
 // From `settled_mm` on, both traces show the whole of any step that comes before the stretch.
-data Stretch { from_mm: F64, settled_mm: F64, to_mm: F64 }
+pub data Stretch { from_mm: F64, settled_mm: F64, to_mm: F64 }
 
 fn Stretch.is_settled(self) -> Bool { @settled_mm <= @from_mm }
 
@@ -98,7 +105,7 @@ fn shared_stretches(events: [Event], now: Fiber, before: Fiber) -> List<Stretch>
   keep_settled(overlap(between, steady), max(now.to_mm(1), before.to_mm(1)))
 }
 
-fn overlap(a: [Stretch], b: [Stretch]) -> List<Stretch> {
+pub fn overlap(a: [Stretch], b: [Stretch]) -> List<Stretch> {
   var shared = List<Stretch>(), i = 0, j = 0
   while i < a.size and j < b.size {
     both = Stretch {
@@ -173,7 +180,9 @@ pub fn parts_before(until_mm: F64, events: [Event], now: Fiber, before: Fiber) -
 }
 
 // Only levels that no fiber gives can make this none.
-fn to_mdb(db: F64) -> Millidecibels? { (db * 1000.0).round().to_int(-1_000_000_000, 1_000_000_000) }
+pub fn to_mdb(db: F64) -> Millidecibels? {
+  (db * 1000.0).round().to_int(-1_000_000_000, 1_000_000_000)
+}
 
 // A line is fitted to at most this many parts of a stretch.
 const max_cells = 32
@@ -185,7 +194,7 @@ const drift_db_per_km = 0.035
 const mismatch_db = 0.003
 
 // Fits a line to how far `now` is above `before`. Its x is in millimeters.
-fn difference_over(stretch: Stretch, now: Fiber, before: Fiber) -> Line {
+pub fn difference_over(stretch: Stretch, now: Fiber, before: Fiber) -> Line {
   length_mm = stretch.to_mm - stretch.from_mm
   sample_mm = max(now.to_mm(1), before.to_mm(1))
   count = (length_mm / sample_mm).to_int_clamped(2, max_cells)
@@ -207,17 +216,17 @@ fn difference_over(stretch: Stretch, now: Fiber, before: Fiber) -> Line {
   if (own.slope - drawn.slope) * points.xy > own_slope_cost { own } else { drawn }
 }
 
-fn Fiber.mm_per_sample(self) -> F64 { @fitter.signal.mm_per_sample }
+pub fn Fiber.mm_per_sample(self) -> F64 { @fitter.signal.mm_per_sample }
 
 pub fn Fiber.to_mm(self, samples: Size) -> F64 { F64(samples) * @mm_per_sample() }
 
-fn Fiber.ramp_mm(self) -> F64 { ramp_pulses * @fitter.signal.pulse * @mm_per_sample() }
+pub fn Fiber.ramp_mm(self) -> F64 { ramp_pulses * @fitter.signal.pulse * @mm_per_sample() }
 
 // Returns how much longer the other trace takes to show a step.
 fn Fiber.lag_mm(self, other: Fiber) -> F64 { max(other.ramp_mm() - @ramp_mm(), 0.0) }
 
 // This trace's own ramp has passed by `from_mm`.
-fn Fiber.stretch(self, from_mm: F64, to_mm: F64, other: Fiber) -> Stretch {
+pub fn Fiber.stretch(self, from_mm: F64, to_mm: F64, other: Fiber) -> Stretch {
   Stretch { from_mm, settled_mm: from_mm + @lag_mm(other), to_mm }
 }
 

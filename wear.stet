@@ -1,8 +1,47 @@
 // Says how a cable is wearing: what it loses in all, and what it has added to that since its
 // baseline.
 
-import ./comparison { Row }
+import ./comparison { Row, is_clear }
 import ./event { Millidecibels, add_losses }
+import ./steps { Step }
+
+pub type Trend = not_compared | same | worse | better
+
+// The amount is how much has been added since the baseline. It's 0 if that wasn't compared.
+pub data Wear { trend: Trend = :not_compared, added_mdb: Millidecibels = 0 }
+
+// Nothing is worse or better by less than its threshold, and what isn't compared has no amount.
+pub spec fn heeds(wear: Wear, least_mdb: Int) -> Bool {
+  match wear.trend {
+    :not_compared => wear.added_mdb == 0
+    :same => true
+    :worse => wear.added_mdb >= least_mdb
+    :better => -wear.added_mdb >= least_mdb
+  }
+}
+
+pub fn judge_wear(measured: Step?, least_mdb: Int) -> Wear {
+  proved require least_mdb > 0
+  claim heeds(result, least_mdb)
+  claim (result.trend == :not_compared) == (measured is none)
+  claim if measured is some(step) {
+    spec least = max(least_mdb, 4 * step.error_mdb)
+    result.added_mdb == step.added_mdb
+      and (result.trend == :worse) == (step.added_mdb >= least)
+      and (result.trend == :better) == (-step.added_mdb >= least)
+  }
+
+  step = measured else return Wear {}
+  trend: Trend = if not is_clear(step, least_mdb) {
+    :same
+  } else if step.added_mdb > 0 {
+    :worse
+  } else {
+    :better
+  }
+
+  Wear { trend, added_mdb: step.added_mdb }
+}
 
 // A row's running loss is that of all the sections up to it, and of all the rows before it.
 pub spec fn are_added_up(rows: [Row]) -> Bool {

@@ -1,6 +1,7 @@
 // Tests a cable that's wearing out, through `locate`.
 
-import ./bench { Cable, Instrument, Joint, Recording, record }
+import random
+import ./bench { Cable, Display, Instrument, Joint, Recording, record }
 import ./event { event_at }
 import ./otdr { Summary, locate }
 import ./settings { Settings }
@@ -73,4 +74,166 @@ test "each row has its running loss, and the last is the total, with or without 
 test "the total counts wet fiber, and not the fall at a cut" {
   (length_m, total_db) = each((30_000.0, 8.3), (23_000.0, 6.8), (100.0, 0.0))
   expect is_about(since_sound(Cable { ..wet(), length_m }).summary.total_loss_mdb, total_db)
+}
+
+fn Wear.is_about(self, trend: Trend, db: F64, within_db: F64 = 0.05) -> Bool {
+  @trend == trend and is_about(@added_mdb, db, within_db)
+}
+
+fn Report.is_compared_to(self, meters: Int, within_m: Int = 100) -> Bool {
+  (@summary.compared_to_mm - meters * 1000).abs() <= within_m * 1000
+}
+
+// Reports on a cable that has become the sound one.
+fn until_sound(cable: Cable) -> Report {
+  report(retest(sound).trace(), record(cable, usual).trace())
+}
+
+fn Recording.raised(self, db: F64) -> Recording {
+  Recording { ..self, levels_db: @levels_db.map(level => level + db) }
+}
+
+test "an unchanged cable is the same, even with a longer pulse and another reference" {
+  now = retest(sound, Instrument { ..usual, pulse_m: each(30.63, 306.3) }).raised(each(0.0, 20.0))
+  found = report(now.trace(), record(sound, usual).trace())
+  expect found.summary.cable.is_about(:same, 0.0) and found.is_compared_to(30_000)
+}
+
+test "nothing is compared with no baseline, or with one at another group index" {
+  recording = record(sound, usual)
+  other = Trace { ..recording.trace(), group_index: 1.467 }
+  found = report(retest(wet()).trace(), if each(true, false) { other } else { none })
+  expect found.summary.cable == Wear {} and found.summary.compared_to_mm == 0
+}
+
+test "wet fiber makes the cable worse, and no row" {
+  found = since_sound(wet())
+  expect found.summary.cable.is_about(:worse, 1.5) and found.rows.all(row => row.change == :same)
+}
+
+test "fiber that has dried is better" {
+  found = until_sound(wet())
+  expect found.summary.cable.is_about(:better, -1.5)
+}
+
+test "slight losses everywhere add up to a cable that's worse, unless its threshold is higher" {
+  joints = sound.joints.map(joint => Joint { ..joint, loss_db: joint.loss_db + 0.07 })
+  (min_cable_change_mdb, trend) = each((500, Trend.worse), (1000, :same))
+  found = since_sound(Cable { ..sound, joints, db_per_km: 0.21 }, Settings { min_cable_change_mdb })
+  expect found.summary.cable.is_about(trend, 0.65) and found.rows.all(row => row.change == :same)
+}
+
+fn with_joint(cable: Cable, joint: Joint) -> Cable {
+  Cable { ..cable, joints: (cable.joints + [joint]).sorted_by(other => other.at_m) }
+}
+
+fn bent() -> Cable { with_joint(sound, Joint { at_m: 12_000.0, loss_db: 1.0 }) }
+
+test "a new bend counts in the cable" {
+  found = since_sound(bent())
+  expect found.summary.cable.is_about(:worse, 1.0)
+  expect found.rows.map(row => row.change) == [:same, :same, :new, :same, :same, :same, :same]
+}
+
+test "so does one that has gone" {
+  found = until_sound(bent())
+  expect found.summary.cable.is_about(:better, -1.0)
+}
+
+test "a cable is compared up to a cut, whose fall doesn't count" {
+  found = since_sound(Cable { ..wet(), length_m: 23_000.0 })
+  expect found.summary.verdict == :broken
+  expect found.summary.cable.is_about(:worse, 1.5) and found.is_compared_to(23_000)
+}
+
+test "a cable is compared as far as the baseline goes" {
+  baseline = record(sound, Instrument { ..usual, range_m: 18_000.0 })
+  found = report(retest(wet()).trace(), baseline.trace())
+  expect found.summary.cable.is_about(:worse, 0.9) and found.is_compared_to(18_000)
+}
+
+// The fiber is 5.2 dB down at 22.5 km. These floors are at 0.67, 2 and 30 times the noise.
+test "the comparison stops 7 dB above a flat floor" {
+  (display, noise_db) = each((Display.magnitude, -11.3), (:clamped, -13.7), (:offset, -19.6))
+
+  poor = retest(sound, Instrument { ..usual, display, noise_db })
+  good = record(sound, usual)
+  for found in [report(poor.trace(), good.trace()), report(good.trace(), poor.trace())] {
+    expect found.summary.cable.is_about(:same, 0.0, 0.1) and found.is_compared_to(22_500, 1000)
+  }
+}
+
+// A cable with joints of any kind, which are as little as `least_m` apart.
+fn draw_cable(edit rng: random.Rng, least_m: F64) -> Cable {
+  var joints = List<Joint>(), at_m = draw_between(edit rng, least_m, 4000.0)
+  for _ in 0..rng.below(9) {
+    reflects = rng.chance(0.4)
+    joints.push(Joint {
+      at_m,
+      loss_db: if reflects or rng.chance(0.4) {
+        draw_between(edit rng, 0.05, 3.0)
+      } else {
+        0.05 + 0.08 * rng.normal()
+      },
+      reflectance_db: if reflects { -65.0 + 45.0 * rng.float() } else { none },
+      then_db_per_km: if rng.chance(0.3) { 0.18 + 0.2 * rng.float() } else { none },
+    })
+
+    at_m += draw_between(edit rng, least_m, 4000.0)
+  }
+
+  Cable {
+    length_m: at_m + 2000.0,
+    joints,
+    db_per_km: 0.18 + 0.2 * rng.float(),
+    end_reflectance_db: if rng.chance(0.7) { -60.0 + 46.0 * rng.float() } else { none },
+  }
+}
+
+fn draw_between(edit rng: random.Rng, least: F64, most: F64) -> F64 {
+  least * (most / least).pow(rng.float())
+}
+
+// It may stop short of the cable's end, fade before that, or saturate on the first fiber.
+fn draw_instrument(edit rng: random.Rng, cable: Cable) -> Instrument {
+  pulse_m = draw_between(edit rng, 10.0, 400.0)
+  Instrument {
+    range_m: max(cable.length_m * (0.7 + rng.float()), 20.0 * pulse_m),
+    sample_m: max(pulse_m / draw_between(edit rng, 3.0, 20.0), 5.0),
+    pulse_m,
+    noise_db: -10.0 - 25.0 * rng.float(),
+    speckle_db: draw_between(edit rng, 0.001, 0.02),
+    saturation_db: if rng.chance(0.5) { 30.0 } else { 12.0 * rng.float() - 1.0 },
+    tail: 0.02 + 0.2 * rng.float(),
+    smoothing: if rng.chance(0.5) { rng.float() } else { 0.0 },
+    display: Display.all[rng.below(Display.all.size)],
+    seed: rng.below(1_000_000),
+  }
+}
+
+fn retest_unchanged(seed: Int) -> Report {
+  var rng = random.new(seed)
+  cable = draw_cable(edit rng, 100.0)
+  now = record(cable, draw_instrument(edit rng, cable)).raised(20.0 * rng.normal())
+  baseline = record(cable, draw_instrument(edit rng, cable))
+
+  // The noise alone should keep the cable from being flagged, so its threshold is lowered.
+  report(now.trace(), baseline.trace(), Settings { min_cable_change_mdb: 100 })
+}
+
+fn Report.has_worn(self) -> Bool { @summary.cable.trend is :worse | :better }
+
+test "an unchanged cable hasn't worn, whatever the pulses, noises, floors or saturation" (
+  seed: u32,
+) {
+  set_time_limit(120s)
+  expect not retest_unchanged(seed).has_worn()
+}
+
+test "a long pulse's tail from the launch, or from a connector, isn't the first fiber" {
+  expect not retest_unchanged(each(1497, 62_447, 64_468)).has_worn()
+}
+
+test "an offset that's too short to be surely flat doesn't make the cable worse" {
+  expect not retest_unchanged(each(329, 91_209)).has_worn()
 }

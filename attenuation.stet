@@ -1,0 +1,163 @@
+// Measures how much more light a cable loses than it did in its baseline.
+//
+// The two tables may share a loss out differently among rows and sections, so this doesn't compare
+// them. It follows how far one trace lies below the other, on plain fiber that both show. The loss
+// that was added between two places is how much that grows, and whatever is unchanged cancels.
+
+import ./event { Event, Millimeters }
+import ./line { Line }
+import ./matching { partner }
+import ./steps { Fiber, Step, Stretch, difference_over, overlap, to_mdb }
+
+pub data AddedLoss {
+  // From the first fiber that both traces show, to `until_mm`.
+  cable: Step,
+  until_mm: Millimeters,
+}
+
+// Returns none if the two traces show no fiber together that can be trusted. `events` are those of
+// `now`, and `baseline` those of `before`.
+pub fn measure_added_loss(
+  events: [Event],
+  baseline: [Event],
+  now: Fiber,
+  before: Fiber,
+) -> AddedLoss? {
+  claim if result is some(added) {
+    events.last() is some(stop)
+      and baseline.last() is some(old_stop)
+      and added.until_mm <= min(stop.distance_mm, old_stop.distance_mm)
+  }
+
+  last_mm = min((try events.last()).distance_mm, (try baseline.last()).distance_mm)
+  stop_mm = min(F64(last_mm), min(trusted_until_mm(now), trusted_until_mm(before)))
+  pulse_mm = F64(max(now.fitter.signal.resolution_mm, before.fitter.signal.resolution_mm))
+  plain = overlap(plain_stretches(now, before), plain_stretches(before, now))
+  clear =
+    overlap(between_rows(events, baseline, pulse_mm), between_rows(baseline, events, pulse_mm))
+  pieces = overlap(plain, clear).filter_map(stretch => {
+    (from_mm, to_mm) = (stretch.settled_mm, min(stretch.to_mm, stop_mm))
+    if to_mm - from_mm < min_piece_pulses * pulse_mm { return none }
+    line = difference_over(Stretch { from_mm, settled_mm: from_mm, to_mm }, now, before)
+    Piece { from_mm, to_mm, line }
+  })
+
+  (near, far) = (try pieces.first(), try pieces.last())
+  (start, end) = (near.point_toward(0.0), far.point_toward(stop_mm))
+  AddedLoss {
+    cable: try added_between(start, end, now, before),
+    until_mm: end.mm.round().to_int_clamped(0, last_mm),
+  }
+}
+
+// Returns where a trace first comes too near to its floor.
+fn trusted_until_mm(fiber: Fiber) -> F64 {
+  var until_mm = 0.0
+  for section in fiber.sections {
+    (from, to) = (F64(section.span.from), F64(section.span.to))
+    margin_db = section.line.at(from) - fiber.trust.least_db
+    if margin_db <= 0.0 { return until_mm }
+    if section.line.at(to) < fiber.trust.least_db {
+      return (from - margin_db / section.line.slope) * fiber.mm_per_sample()
+    }
+
+    until_mm = fiber.to_mm(section.span.to)
+  }
+
+  F64.infinity()
+}
+
+// Returns a trace's sections, less any fiber that's bright enough to saturate its receiver.
+fn plain_stretches(fiber: Fiber, other: Fiber) -> List<Stretch> {
+  signal = fiber.fitter.signal
+  fiber.sections.map(section => {
+    levels = signal.window(section.span.from, section.span.to)
+    saturated = levels.find_last_where(level => level == signal.top) else -1
+    from_mm = fiber.to_mm(section.span.from) + F64(saturated + 1) * signal.mm_per_sample
+    fiber.stretch(from_mm, fiber.to_mm(section.span.to), other)
+  })
+}
+
+// The last of a reflection's tail can pass for fiber, this many pulses from where it begins.
+const tail_pulses = 3.0
+
+// Returns the stretch that leads to each of a trace's events. It's clear of wherever either trace
+// may have the joints at its ends. `pulse_mm` is the longer pulse's length.
+fn between_rows(events: [Event], others: [Event], pulse_mm: F64) -> List<Stretch> {
+  // The instrument's own connector reflects.
+  var stretches = List<Stretch>(), from_mm = tail_pulses * pulse_mm
+  for i, event in events {
+    other = if partner(events, i, others) is some(j) { others[j] } else { event }
+    to_mm = min(earliest_mm(event), earliest_mm(other))
+    if from_mm < to_mm {
+      stretches.push(Stretch { from_mm, settled_mm: from_mm, to_mm })
+    }
+
+    from_mm = max(from_mm, quiet_mm(event, pulse_mm))
+  }
+
+  stretches
+}
+
+fn earliest_mm(event: Event) -> F64 { F64(event.distance_mm - event.distance_error_mm) }
+
+fn quiet_mm(event: Event, pulse_mm: F64) -> F64 {
+  clear_mm = F64(max(event.clear_at_mm, event.distance_mm + event.distance_error_mm))
+  if event.reflectance_mdb is none { return clear_mm }
+
+  // In a group, the reflection may be the last member. An error is half of the trace's own pulse.
+  last_mm = if event.kind == :group { event.clear_at_mm - 2 * event.distance_error_mm } else { 0 }
+  max(clear_mm, F64(max(event.distance_mm, last_mm)) + tail_pulses * pulse_mm)
+}
+
+// Plain fiber that both traces show, and how far the later one is above the baseline there.
+data Piece { from_mm: F64, to_mm: F64, line: Line }
+
+// A shorter stretch may be the ramps of joints that the longer pulse runs together.
+const min_piece_pulses = 1.5
+
+// A place where a piece's line is read.
+data Point { piece: Piece, mm: F64 }
+
+// Fiber goes on into the dead zones at its ends, so a line is followed for up to half its length.
+fn Piece.point_toward(self, mm: F64) -> Point {
+  reach_mm = (@to_mm - @from_mm) / 2.0
+  Point { piece: self, mm: min(max(mm, @from_mm - reach_mm), @to_mm + reach_mm) }
+}
+
+fn added_between(near: Point, far: Point, now: Fiber, before: Fiber) -> Step? {
+  (a, b) = (near.piece.line, far.piece.line)
+  added_db = a.at(near.mm) - b.at(far.mm)
+  variance = if a.center == b.center {
+    a.slope_variance * (far.mm - near.mm).powi(2)
+  } else {
+    a.variance_at(near.mm) + b.variance_at(far.mm)
+  }
+
+  // An offset hides loss, so the baseline's can only make a cable look worse, and the later trace's
+  // better.
+  dimmed = if added_db > 0.0 { before } else { now }
+  hidden_db = (far.hidden_db(dimmed) - near.hidden_db(dimmed)).abs()
+
+  // A longer pulse shows the fiber later, which moves its level further where that's steeper.
+  lag_mm = (now.ramp_mm() - before.ramp_mm()).abs() / 2.0
+  lag_db = lag_mm * (far.slope(now) - near.slope(now)).abs()
+
+  // A change takes four times its error, so this puts it clear of both, with some to spare.
+  error_db = variance.sqrt() + (hidden_db + lag_db) / 3.0
+  Step { added_mdb: try to_mdb(added_db), error_mdb: try to_mdb(error_db) }
+}
+
+// Returns the line of a trace's own section there.
+fn Point.own_line(self, fiber: Fiber) -> Line {
+  center = @piece.line.center / fiber.mm_per_sample()
+  next = fiber.sections.partition_point(section => F64(section.span.from) <= center)
+  (fiber.sections.get(max(next - 1, 0)) else panic("a piece lies in a section")).line
+}
+
+fn Point.hidden_db(self, fiber: Fiber) -> F64 {
+  fiber.trust.hidden_db(@own_line(fiber).at(@mm / fiber.mm_per_sample()))
+}
+
+// It's in dB per millimeter.
+fn Point.slope(self, fiber: Fiber) -> F64 { @own_line(fiber).slope / fiber.mm_per_sample() }
