@@ -13,6 +13,8 @@ pub data AddedLoss {
   // From the first fiber that both traces show, to `until_mm`.
   cable: Step,
   until_mm: Millimeters,
+  // For each event, that of the section that leads to it, or none if that can't be measured.
+  sections: List<Step?>,
 }
 
 // Returns none if the two traces show no fiber together that can be trusted. `events` are those of
@@ -23,6 +25,7 @@ pub fn measure_added_loss(
   now: Fiber,
   before: Fiber,
 ) -> AddedLoss? {
+  claim if result is some(added) { added.sections.size == events.size }
   claim if result is some(added) {
     events.last() is some(stop)
       and baseline.last() is some(old_stop)
@@ -44,10 +47,13 @@ pub fn measure_added_loss(
 
   (near, far) = (try pieces.first(), try pieces.last())
   (start, end) = (near.point_toward(0.0), far.point_toward(stop_mm))
-  AddedLoss {
-    cable: try added_between(start, end, now, before),
-    until_mm: end.mm.round().to_int_clamped(0, last_mm),
-  }
+  until_mm = end.mm.round().to_int_clamped(0, last_mm)
+  sections = List.filled_by(events.size, i => {
+    from_mm = if i == 0 { 0 } else { events[i - 1].distance_mm }
+    added_within(F64(from_mm), F64(min(events[i].distance_mm, until_mm)), pieces, now, before)
+  })
+
+  AddedLoss { cable: try added_between(start, end, now, before), until_mm, sections }
 }
 
 // Returns where a trace first comes too near to its floor.
@@ -78,7 +84,8 @@ fn plain_stretches(fiber: Fiber, other: Fiber) -> List<Stretch> {
   })
 }
 
-// The last of a reflection's tail can pass for fiber, this many pulses from where it begins.
+// The last of a reflection's tail can pass for fiber, this many pulses from where it begins, or one
+// beyond its dead zone.
 const tail_pulses = 3.0
 
 // Returns the stretch that leads to each of a trace's events. It's clear of wherever either trace
@@ -107,7 +114,7 @@ fn quiet_mm(event: Event, pulse_mm: F64) -> F64 {
 
   // In a group, the reflection may be the last member. An error is half of the trace's own pulse.
   last_mm = if event.kind == :group { event.clear_at_mm - 2 * event.distance_error_mm } else { 0 }
-  max(clear_mm, F64(max(event.distance_mm, last_mm)) + tail_pulses * pulse_mm)
+  max(clear_mm + pulse_mm, F64(max(event.distance_mm, last_mm)) + tail_pulses * pulse_mm)
 }
 
 // Plain fiber that both traces show, and how far the later one is above the baseline there.
@@ -125,6 +132,22 @@ fn Piece.point_toward(self, mm: F64) -> Point {
   Point { piece: self, mm: min(max(mm, @from_mm - reach_mm), @to_mm + reach_mm) }
 }
 
+// Returns none if there's no piece between the two places.
+fn added_within(from_mm: F64, to_mm: F64, pieces: [Piece], now: Fiber, before: Fiber) -> Step? {
+  first = pieces.partition_point(piece => piece.line.center < from_mm)
+  next = pieces.partition_point(piece => piece.line.center < to_mm)
+  if first >= next { return none }
+  added_between(
+    pieces[first].point_toward(from_mm),
+    pieces[next - 1].point_toward(to_mm),
+    now,
+    before,
+  )
+}
+
+// Filtered noise is measured on few windows, and may be this many times what it seems.
+const noise_allowance = 1.3
+
 fn added_between(near: Point, far: Point, now: Fiber, before: Fiber) -> Step? {
   (a, b) = (near.piece.line, far.piece.line)
   added_db = a.at(near.mm) - b.at(far.mm)
@@ -141,23 +164,22 @@ fn added_between(near: Point, far: Point, now: Fiber, before: Fiber) -> Step? {
 
   // A longer pulse shows the fiber later, which moves its level further where that's steeper.
   lag_mm = (now.ramp_mm() - before.ramp_mm()).abs() / 2.0
-  lag_db = lag_mm * (far.slope(now) - near.slope(now)).abs()
+  lag_db = lag_mm * (far.piece.slope(now) - near.piece.slope(now)).abs()
 
   // A change takes four times its error, so this puts it clear of both, with some to spare.
-  error_db = variance.sqrt() + (hidden_db + lag_db) / 3.0
+  error_db = noise_allowance * variance.sqrt() + (hidden_db + lag_db) / 3.0
   Step { added_mdb: try to_mdb(added_db), error_mdb: try to_mdb(error_db) }
 }
 
-// Returns the line of a trace's own section there.
-fn Point.own_line(self, fiber: Fiber) -> Line {
-  center = @piece.line.center / fiber.mm_per_sample()
-  next = fiber.sections.partition_point(section => F64(section.span.from) <= center)
-  (fiber.sections.get(max(next - 1, 0)) else panic("a piece lies in a section")).line
+// Returns roughly how one trace rises along a piece, in dB per millimeter.
+fn Piece.slope(self, fiber: Fiber) -> F64 {
+  half_mm = (@to_mm - @from_mm) / 2.0
+  (near_mm, far_mm) = (@from_mm + half_mm / 2.0, @to_mm - half_mm / 2.0)
+  (fiber.level_over(far_mm, half_mm) - fiber.level_over(near_mm, half_mm)) / half_mm
 }
 
 fn Point.hidden_db(self, fiber: Fiber) -> F64 {
-  fiber.trust.hidden_db(@own_line(fiber).at(@mm / fiber.mm_per_sample()))
+  middle_mm = (@piece.from_mm + @piece.to_mm) / 2.0
+  mean_db = fiber.level_over(middle_mm, @piece.to_mm - @piece.from_mm)
+  fiber.trust.hidden_db(mean_db + @piece.slope(fiber) * (@mm - middle_mm))
 }
-
-// It's in dB per millimeter.
-fn Point.slope(self, fiber: Fiber) -> F64 { @own_line(fiber).slope / fiber.mm_per_sample() }

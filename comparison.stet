@@ -9,6 +9,7 @@ import ./verdict {
   Verdict, agrees_with_verdict, cannot_explain, goes_past, is_explained, judge, known_loss,
   loss_around,
 }
+import ./wear { Wear }
 
 pub type Change =
   // There's no baseline here, or a loss that can't be measured in one of the traces.
@@ -33,6 +34,9 @@ pub data Row {
   added_loss_mdb: Millidecibels,
   // The loss up to where this row begins: that of all the sections up to it, and all earlier rows.
   running_loss_mdb: Millidecibels = 0,
+  // The loss that has been added to the section that leads here, as far as the cable is compared.
+  // What has changed at a row doesn't count.
+  section: Wear = Wear {},
 }
 
 // The missing events are those of the baseline that this trace passes without seeing.

@@ -62,8 +62,11 @@ pub fn Floor.trust(self, signal: Signal) -> Trust {
     return Trust { least_db: max(readable_db, db + offset_margin_db), most_offset: to_power(db) }
   }
 
-  tail = signal.window(signal.size() - 2 * signal.width, signal.size())
-  most_offset = min(tail.sum(to_power) / F64(tail.size), max_unseen_offset * @noise)
+  // A trace that's mostly saturated seems to have no noise, but its last pulses still show some.
+  tail = signal.window(signal.size() - 8 * signal.width, signal.size())
+  noise = max(@noise, quiet_noise(tail, signal.width / 2))
+  last = tail.last_items(2 * signal.width)
+  most_offset = min(last.sum(to_power) / F64(last.size), max_unseen_offset * noise)
   Trust { least_db: max(readable_db, to_level(most_offset) + unseen_margin_db), most_offset }
 }
 

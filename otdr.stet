@@ -13,7 +13,7 @@ import ./reading { Reading, read_events }
 import ./settings { Settings }
 import ./trace { Flaw, Trace, is_group_index, is_pulse_length }
 import ./verdict { Verdict, agrees_with_verdict }
-import ./wear { Wear, add_up, are_added_up, heeds, judge_wear }
+import ./wear { Wear, are_added_up, heeds, judge_wear, with_wear }
 
 pub type Problem =
   | bad_trace(Flaw)
@@ -120,10 +120,23 @@ export fn locate(trace: Trace, baseline: Trace?, settings: Settings, edit table:
   }
 
   claim if succeeds { heeds(result.cable, settings.min_cable_change_mdb) }
+  claim if succeeds {
+    every row in table[..result.row_count] { heeds(row.section, settings.min_change_mdb) }
+  }
 
   // Two traces with different group indexes may be of different wavelengths.
   spec is_comparable = baseline is some(earlier) and earlier.group_index == trace.group_index
   claim if succeeds and not is_comparable { result.cable.trend == :not_compared }
+
+  // Sections are only compared as far as the cable is.
+  claim if succeeds {
+    every i, row in table[..result.row_count] {
+      if row.section.trend != :not_compared {
+        result.cable.trend != :not_compared
+          and (i == 0 or table[i - 1].event.distance_mm < result.compared_to_mm)
+      }
+    }
+  }
 
   // Neither trace's final fall is within what's compared.
   claim if succeeds {
@@ -140,7 +153,7 @@ export fn locate(trace: Trace, baseline: Trace?, settings: Settings, edit table:
     fail :bad_baseline(flaw)
   }
 
-  var found = compare(
+  found = compare(
     reading.events.list,
     reading.dark_mm,
     signal.pulse_mm(),
@@ -148,10 +161,10 @@ export fn locate(trace: Trace, baseline: Trace?, settings: Settings, edit table:
     earlier.evidence,
     limited,
   )
-  add_up(edit found.rows)
-  row_count = found.rows.size
+  rows = with_wear(found.rows, earlier.added_loss, settings)
+  row_count = rows.size
   if row_count > table.size { fail :table_too_small(row_count) }
-  table[..row_count].copy_from(found.rows)
+  table[..row_count].copy_from(rows)
 
   Summary {
     verdict: found.verdict,
@@ -159,7 +172,7 @@ export fn locate(trace: Trace, baseline: Trace?, settings: Settings, edit table:
     resolution_mm: reading.events.resolution_mm,
     baseline_reach_mm: earlier.events.last()?.distance_mm,
     missing_count: found.missing_count,
-    total_loss_mdb: found.rows[row_count - 1].running_loss_mdb,
+    total_loss_mdb: rows[row_count - 1].running_loss_mdb,
     cable: judge_wear(earlier.added_loss?.cable, settings.min_cable_change_mdb),
     compared_to_mm: earlier.added_loss?.until_mm else 0,
   }

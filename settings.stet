@@ -4,7 +4,8 @@ pub data Settings {
   // A step with no reflection is reported if it's at least this large, and clear of the noise.
   // Anything over 1 dB counts as 1 dB, since such losses decide whether lost light is a break.
   min_loss_mdb: Int = 50,
-  // A loss has changed if it differs from the baseline's by this much, and by more than the noise.
+  // A row's or a section's loss has changed if it differs from the baseline's by this much, and by
+  // more than the noise.
   min_change_mdb: Int = 100,
   // The fiber's backscatter for a pulse of 1 ns, from its data sheet. It's negative, and no lower
   // than -200 dB. Only reflectances use it.

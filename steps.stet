@@ -240,7 +240,7 @@ fn Fiber.blurred_variance(self, mm: F64, length_mm: F64, other: Fiber) -> F64 {
   @variance_over(mm, max(length_mm.hypot(@lag_mm(other) / ramp_pulses), @to_mm(1)))
 }
 
-fn Fiber.level_over(self, center_mm: F64, length_mm: F64) -> F64 {
+pub fn Fiber.level_over(self, center_mm: F64, length_mm: F64) -> F64 {
   (center, half) = (center_mm / @mm_per_sample(), length_mm / @mm_per_sample() / 2.0)
   @fitter.signal.mean_between(center - half, center + half)
 }

@@ -1,8 +1,10 @@
 // Says how a cable is wearing: what it loses in all, and what it has added to that since its
 // baseline.
 
+import ./attenuation { AddedLoss }
 import ./comparison { Row, is_clear }
 import ./event { Millidecibels, add_losses }
+import ./settings { Settings }
 import ./steps { Step }
 
 pub type Trend = not_compared | same | worse | better
@@ -54,15 +56,30 @@ spec fn loss_up_to(rows: [Row], i: Int) -> Int {
   rows[..i + 1].sum(r => r.event.section_loss_mdb) + rows[..i].sum(r => r.event.loss_mdb)
 }
 
-// Gives each row its running loss.
-pub fn add_up(edit rows: [Row]) {
-  claim are_added_up(rows)
-  claim every i, row in rows {
-    row == Row { ..(old rows)[i], running_loss_mdb: row.running_loss_mdb }
+// Returns the rows with their running losses, and with how their sections have worn.
+pub fn with_wear(rows: [Row], added_loss: AddedLoss?, settings: Settings) -> List<Row> {
+  proved require settings.are_valid()
+  require if added_loss is some(added) { added.sections.size == rows.size }
+
+  // Nothing else in a row changes.
+  claim result.size == rows.size
+  claim every i, row in result {
+    row == Row { ..rows[i], running_loss_mdb: row.running_loss_mdb, section: row.section }
   }
 
+  claim are_added_up(result)
+  claim every row in result { heeds(row.section, settings.min_change_mdb) }
+  claim if added_loss is none { result.all(row => row.section.trend == :not_compared) }
+
   running = running_losses(rows)
-  for i, edit row in rows { row.running_loss_mdb = running[i] }
+  List.filled_by(rows.size, i => Row {
+    ..rows[i],
+    running_loss_mdb: running[i],
+    section: judge_wear(
+      if added_loss is some(added) { added.sections[i] } else { none },
+      settings.min_change_mdb,
+    ),
+  })
 }
 
 fn running_losses(rows: [Row]) -> List<Millidecibels> {

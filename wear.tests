@@ -84,6 +84,17 @@ fn Report.is_compared_to(self, meters: Int, within_m: Int = 100) -> Bool {
   (@summary.compared_to_mm - meters * 1000).abs() <= within_m * 1000
 }
 
+// Expects one section to have changed, or none if `index` is -1, and the others to be the same.
+fn Report.expect_sections(self, index: Int = -1, trend: Trend = :same, db: F64 = 0.0) {
+  for i, row in @rows {
+    expect if i == index {
+      row.section.is_about(trend, db)
+    } else {
+      row.section.is_about(:same, 0.0)
+    }
+  }
+}
+
 // Reports on a cable that has become the sound one.
 fn until_sound(cable: Cable) -> Report {
   report(retest(sound).trace(), record(cable, usual).trace())
@@ -97,6 +108,7 @@ test "an unchanged cable is the same, even with a longer pulse and another refer
   now = retest(sound, Instrument { ..usual, pulse_m: each(30.63, 306.3) }).raised(each(0.0, 20.0))
   found = report(now.trace(), record(sound, usual).trace())
   expect found.summary.cable.is_about(:same, 0.0) and found.is_compared_to(30_000)
+  found.expect_sections()
 }
 
 test "nothing is compared with no baseline, or with one at another group index" {
@@ -104,16 +116,19 @@ test "nothing is compared with no baseline, or with one at another group index" 
   other = Trace { ..recording.trace(), group_index: 1.467 }
   found = report(retest(wet()).trace(), if each(true, false) { other } else { none })
   expect found.summary.cable == Wear {} and found.summary.compared_to_mm == 0
+  expect found.rows.all(row => row.section == Wear {})
 }
 
-test "wet fiber makes the cable worse, and no row" {
+test "wet fiber makes the cable and its section worse, and no row" {
   found = since_sound(wet())
   expect found.summary.cable.is_about(:worse, 1.5) and found.rows.all(row => row.change == :same)
+  found.expect_sections(3, :worse, 1.5)
 }
 
 test "fiber that has dried is better" {
   found = until_sound(wet())
   expect found.summary.cable.is_about(:better, -1.5)
+  found.expect_sections(3, :better, -1.5)
 }
 
 test "slight losses everywhere add up to a cable that's worse, unless its threshold is higher" {
@@ -121,6 +136,7 @@ test "slight losses everywhere add up to a cable that's worse, unless its thresh
   (min_cable_change_mdb, trend) = each((500, Trend.worse), (1000, :same))
   found = since_sound(Cable { ..sound, joints, db_per_km: 0.21 }, Settings { min_cable_change_mdb })
   expect found.summary.cable.is_about(trend, 0.65) and found.rows.all(row => row.change == :same)
+  expect found.rows.all(row => row.section.is_about(:same, 0.05, 0.02))
 }
 
 fn with_joint(cable: Cable, joint: Joint) -> Cable {
@@ -129,27 +145,56 @@ fn with_joint(cable: Cable, joint: Joint) -> Cable {
 
 fn bent() -> Cable { with_joint(sound, Joint { at_m: 12_000.0, loss_db: 1.0 }) }
 
-test "a new bend counts in the cable" {
+test "a new bend counts in the cable, and in no section" {
   found = since_sound(bent())
   expect found.summary.cable.is_about(:worse, 1.0)
   expect found.rows.map(row => row.change) == [:same, :same, :new, :same, :same, :same, :same]
+  found.expect_sections()
 }
 
-test "so does one that has gone" {
+test "one that has gone makes its section better" {
   found = until_sound(bent())
   expect found.summary.cable.is_about(:better, -1.0)
+  found.expect_sections(2, :better, -1.0)
 }
 
 test "a cable is compared up to a cut, whose fall doesn't count" {
   found = since_sound(Cable { ..wet(), length_m: 23_000.0 })
   expect found.summary.verdict == :broken
   expect found.summary.cable.is_about(:worse, 1.5) and found.is_compared_to(23_000)
+  found.expect_sections(3, :worse, 1.5)
 }
 
 test "a cable is compared as far as the baseline goes" {
   baseline = record(sound, Instrument { ..usual, range_m: 18_000.0 })
   found = report(retest(wet()).trace(), baseline.trace())
   expect found.summary.cable.is_about(:worse, 0.9) and found.is_compared_to(18_000)
+  expect found.rows.map(row => row.section.trend)
+    == [:same, :same, :same, :worse, :not_compared, :not_compared]
+  expect is_about(found.rows[3].section.added_mdb, 0.9)
+}
+
+test "what changes at a joint isn't in the sections beside it, whatever the two pulses" {
+  var cable = sound
+  cable.joints[each(1, 2)].loss_db += each(-0.3, 2.0)
+  now = record(cable, Instrument { ..usual, pulse_m: each(10.21, 306.3), seed: 2 })
+  report(now.trace(), record(sound, usual).trace()).expect_sections()
+}
+
+// Its loss is in the table's section, where a threshold or the noise leaves it without a row.
+test "an unchanged joint is no change, even if only one trace has a row for it" {
+  cable = with_joint(sound, Joint { at_m: 27_500.0, loss_db: 0.12 })
+  clear = record(cable, Instrument { ..usual, noise_db: -30.0 })
+  rough = retest(cable, Instrument { ..usual, speckle_db: 0.45 })
+  (forward, back) = (report(rough.trace(), clear.trace()), report(clear.trace(), rough.trace()))
+  expect forward.rows.size < back.rows.size and not (forward.has_worn() or back.has_worn())
+}
+
+test "a new bend that's under the threshold for a row makes its section worse" {
+  cable = with_joint(sound, Joint { at_m: 12_000.0, loss_db: 0.3 })
+  found = since_sound(cable, Settings { min_loss_mdb: 350 })
+  expect found.rows.size == 2
+  found.expect_sections(1, :worse, 0.3)
 }
 
 // The fiber is 5.2 dB down at 22.5 km. These floors are at 0.67, 2 and 30 times the noise.
@@ -221,7 +266,9 @@ fn retest_unchanged(seed: Int) -> Report {
   report(now.trace(), baseline.trace(), Settings { min_cable_change_mdb: 100 })
 }
 
-fn Report.has_worn(self) -> Bool { @summary.cable.trend is :worse | :better }
+fn Report.has_worn(self) -> Bool {
+  ([@summary.cable] + @rows.map(row => row.section)).any(wear => wear.trend is :worse | :better)
+}
 
 test "an unchanged cable hasn't worn, whatever the pulses, noises, floors or saturation" (
   seed: u32,
@@ -230,10 +277,46 @@ test "an unchanged cable hasn't worn, whatever the pulses, noises, floors or sat
   expect not retest_unchanged(seed).has_worn()
 }
 
-test "a long pulse's tail from the launch, or from a connector, isn't the first fiber" {
-  expect not retest_unchanged(each(1497, 62_447, 64_468)).has_worn()
+test "a long pulse's tail from the launch, or from a connector, isn't taken for fiber" {
+  expect not retest_unchanged(each(1497, 62_447, 64_468, 107_597)).has_worn()
 }
 
 test "an offset that's too short to be surely flat doesn't make the cable worse" {
-  expect not retest_unchanged(each(329, 91_209)).has_worn()
+  expect not retest_unchanged(each(329, 48_708, 91_209)).has_worn()
+}
+
+// Returns a report on a cable whose joint is new or has changed, and the place of that joint.
+fn retest_changed_joint(seed: Int) -> (Report, F64) {
+  var rng = random.new(seed)
+  cable = with_joint(draw_cable(edit rng, 100.0), Joint {
+    at_m: 500.0 + 1000.0 * rng.float(),
+    loss_db: 0.0,
+  })
+
+  var changed = copy cable
+  edit joint = changed.joints[rng.below(cable.joints.size)]
+  joint.loss_db += draw_between(edit rng, 0.2, 4.0)
+  if rng.chance(0.5) { joint.reflectance_db = -60.0 + 40.0 * rng.float() }
+  at_m = joint.at_m
+  now = record(changed, draw_instrument(edit rng, cable))
+  (report(now.trace(), record(cable, draw_instrument(edit rng, cable)).trace()), at_m)
+}
+
+fn Report.has_row_at(self, meters: F64) -> Bool {
+  @rows.any(row => {
+    from_mm = row.event.distance_mm - row.event.distance_error_mm
+    F64(from_mm) <= meters * 1000.0 <= F64(row.event.clear_at_mm)
+  })
+}
+
+test "what changes at a row is in no section, whatever the two instruments" (seed: u32) {
+  set_time_limit(120s)
+  (found, at_m) = retest_changed_joint(seed)
+  if found.has_row_at(at_m) {
+    expect found.rows.all(row => row.section.trend is :same | :not_compared)
+  }
+}
+
+test "filtered noise that was measured low doesn't change a section" {
+  expect not retest_unchanged(each(120_748, 129_884, 151_625)).has_worn()
 }
