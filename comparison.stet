@@ -37,6 +37,9 @@ pub data Row {
   // The loss that has been added to the section that leads here, as far as the cable is compared.
   // What has changed at a row doesn't count.
   section: Wear = Wear {},
+  // The reflectance that has been added, if the row has a match. A joint that has started or
+  // stopped reflecting is worse or better by 0, since the amount isn't known.
+  reflection: Wear = Wear {},
 }
 
 // The missing events are those of the baseline that this trace passes without seeing.

@@ -84,17 +84,25 @@ fn has_light_beyond(fiber: Fiber, event: Event) -> Bool {
 }
 
 // Tests whether a trace stays well below the spike that even half of an event's reflection makes.
-fn lacks_reflection(fiber: Fiber, event: Event, settings: Settings) -> Bool {
+// `at_end` says that this is where the trace loses its light, so no backscatter lies under the
+// spike.
+pub fn lacks_reflection(
+  fiber: Fiber,
+  event: Event,
+  settings: Settings,
+  at_end: Bool = false,
+) -> Bool {
   reflectance_mdb = event.reflectance_mdb else return false
   signal = fiber.fitter.signal
   ratio = F64.pow(10.0, (F64(reflectance_mdb) - F64(settings.backscatter_mdb)) / 10_000.0)
-  half_db = to_level(1.0 + ratio / signal.pulse_width_ns / 2.0)
+  half_db = to_level((if at_end { 0.0 } else { 1.0 }) + ratio / signal.pulse_width_ns / 2.0)
 
   // The spike stands on the backscatter after the event at the least, whatever the event loses.
   from = F64(event.distance_mm - event.distance_error_mm) / signal.mm_per_sample
   to = F64(event.clear_at_mm) / signal.mm_per_sample + signal.pulse
   next = fiber.sections.partition_point(section => F64(section.span.to) < to)
-  line = (fiber.sections.get(next) else return false).line
+  line =
+    (fiber.sections.get(if at_end { fiber.sections.size - 1 } else { next }) else return false).line
 
   // Half a pulse fits on a spike's top, wherever the samples fall.
   length = max(signal.pulse / 2.0, 1.0)

@@ -11,9 +11,10 @@ import ./matching { are_near }
 import ./padding { recorded_part }
 import ./reading { Reading, read_events }
 import ./settings { Settings }
+import ./spikes { Spikes, find_spikes }
 import ./trace { Flaw, Trace, is_group_index, is_pulse_length }
 import ./verdict { Verdict, agrees_with_verdict }
-import ./wear { Wear, are_added_up, heeds, judge_wear, with_wear }
+import ./wear { Wear, are_added_up, heeds, judge_wear, reflection_heeds, with_wear }
 
 pub type Problem =
   | bad_trace(Flaw)
@@ -42,8 +43,8 @@ pub data Summary {
   compared_to_mm: Millimeters,
 }
 
-// Returns thresholds of 0.05 dB for a splice, 0.1 dB for a change and 0.5 dB for the whole cable,
-// for ordinary single-mode fiber at 1550 nm.
+// Returns thresholds of 0.05 dB for a splice, 0.1 dB for a change, 0.5 dB for the whole cable and 5
+// dB for a reflectance, for ordinary single-mode fiber at 1550 nm.
 export fn default_settings() -> Settings { Settings {} }
 
 // Reads a trace, compares it with the cable's earlier one if there is one, and fills the start of
@@ -121,12 +122,19 @@ export fn locate(trace: Trace, baseline: Trace?, settings: Settings, edit table:
 
   claim if succeeds { heeds(result.cable, settings.min_cable_change_mdb) }
   claim if succeeds {
-    every row in table[..result.row_count] { heeds(row.section, settings.min_change_mdb) }
+    every row in table[..result.row_count] {
+      heeds(row.section, settings.min_change_mdb)
+        and reflection_heeds(row.reflection, settings.min_reflectance_change_mdb)
+        and if row.baseline is none { row.reflection.trend == :not_compared }
+    }
   }
 
   // Two traces with different group indexes may be of different wavelengths.
   spec is_comparable = baseline is some(earlier) and earlier.group_index == trace.group_index
-  claim if succeeds and not is_comparable { result.cable.trend == :not_compared }
+  claim if succeeds and not is_comparable {
+    result.cable.trend == :not_compared
+      and table[..result.row_count].all(row => row.reflection.trend == :not_compared)
+  }
 
   // Sections are only compared as far as the cable is.
   claim if succeeds {
@@ -161,7 +169,7 @@ export fn locate(trace: Trace, baseline: Trace?, settings: Settings, edit table:
     earlier.evidence,
     limited,
   )
-  rows = with_wear(found.rows, earlier.added_loss, settings)
+  rows = with_wear(found.rows, earlier.added_loss, earlier.spikes, settings)
   row_count = rows.size
   if row_count > table.size { fail :table_too_small(row_count) }
   table[..row_count].copy_from(rows)
@@ -190,29 +198,39 @@ fn with_whole_fall(reading: Reading) -> List<Event> {
 // A baseline's events, and what its trace shows against the one that was read.
 data Baseline {
   events: List<Event>,
-  // There's an item for each event of the later trace.
+  // These have an item for each event of the later trace.
   evidence: List<Evidence>,
+  spikes: List<Spikes>,
   added_loss: AddedLoss? = none,
 }
 
 // It's read with the later trace's group index, so that equal times are equal distances.
 fn read_baseline(baseline: Trace?, group_index: F64, now: Reading, settings: Settings) -> Baseline {
-  claim if succeeds { result.evidence.size == now.events.list.size }
+  claim if succeeds {
+    result.evidence.size == now.events.list.size and result.spikes.size == now.events.list.size
+  }
 
-  unmeasured = List.filled(now.events.list.size, Evidence {})
-  given = baseline else return Baseline { events: [], evidence: unmeasured }
+  var found = Baseline {
+    events: [],
+    evidence: List.filled(now.events.list.size, Evidence {}),
+    spikes: List.filled(now.events.list.size, Spikes.unknown),
+  }
+
+  given = baseline else return found
   if not is_group_index(given.group_index) { fail Flaw.bad_group_index }
   signal = recorded_part(Trace { ..given, group_index })
   before = read_events(signal, settings)
   share = (given.group_index / group_index - 1.0).abs()
-  events = with_whole_fall(before).map(event => with_scale_error(event, share))
-  (some(fiber), some(earlier)) = (now.fiber, before.fiber)
-    else return Baseline { events, evidence: unmeasured }
+  found.events = with_whole_fall(before).map(event => with_scale_error(event, share))
+  (some(fiber), some(earlier)) = (now.fiber, before.fiber) else return found
+  old_stop = found.events[found.events.size - 1]
+  found.evidence = gather(now.events.list, fiber, earlier, old_stop, settings)
+  if given.group_index == group_index {
+    found.added_loss = measure_added_loss(now.events.list, found.events, fiber, earlier)
+    found.spikes = find_spikes(now.events.list, found.events, fiber, earlier, settings)
+  }
 
-  evidence = gather(now.events.list, fiber, earlier, events[events.size - 1], settings)
-  if given.group_index != group_index { return Baseline { events, evidence } }
-  added_loss = measure_added_loss(now.events.list, events, fiber, earlier)
-  Baseline { events, evidence, added_loss }
+  found
 }
 
 // The baseline's own index may have been right for it, as at another wavelength. Its distances are

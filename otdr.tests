@@ -90,6 +90,7 @@ test "a failure says which input is at fault" {
     Settings { min_change_mdb: -1 },
     Settings { backscatter_mdb: 81_000 },
     Settings { min_cable_change_mdb: 0 },
+    Settings { min_reflectance_change_mdb: 0 },
   )
 
   expect locate(good, none, settings, edit table) fails :bad_settings

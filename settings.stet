@@ -12,12 +12,15 @@ pub data Settings {
   backscatter_mdb: Int = -81_000,
   // The cable as a whole has changed if its loss differs by this much, and by more than the noise.
   min_cable_change_mdb: Int = 500,
+  // The same, for a reflectance.
+  min_reflectance_change_mdb: Int = 5000,
 }
 
 pub fn Settings.are_valid(self) -> Bool {
   @min_loss_mdb > 0
     and @min_change_mdb > 0
     and @min_cable_change_mdb > 0
+    and @min_reflectance_change_mdb > 0
     and -200_000 <= @backscatter_mdb < 0
 }
 

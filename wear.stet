@@ -5,6 +5,7 @@ import ./attenuation { AddedLoss }
 import ./comparison { Row, is_clear }
 import ./event { Millidecibels, add_losses }
 import ./settings { Settings }
+import ./spikes { Spike, Spikes }
 import ./steps { Step }
 
 pub type Trend = not_compared | same | worse | better
@@ -45,6 +46,48 @@ pub fn judge_wear(measured: Step?, least_mdb: Int) -> Wear {
   Wear { trend, added_mdb: step.added_mdb }
 }
 
+// The same, but a reflection that has started or stopped has no amount.
+pub spec fn reflection_heeds(wear: Wear, least_mdb: Int) -> Bool {
+  wear.added_mdb == 0 or heeds(wear, least_mdb)
+}
+
+fn judge_reflection(spikes: Spikes, least_mdb: Int) -> Wear {
+  proved require least_mdb > 0
+  claim reflection_heeds(result, least_mdb)
+  claim if spikes is :unknown { result == Wear {} }
+  claim if spikes is :started { result == Wear { trend: :worse } }
+  claim if spikes is :stopped { result == Wear { trend: :better } }
+  claim if spikes is :both(now, before) {
+    (result.trend == :worse) == is_surely_above(now, before, least_mdb)
+      and (result.trend == :better) == is_surely_above(before, now, least_mdb)
+      and heeds(result, least_mdb)
+      and if result.trend != :not_compared { result.added_mdb == now.mdb - before.mdb }
+  }
+
+  // However high a spike that may have saturated really was, it would have been judged alike.
+  claim if spikes is :both(now, before) {
+    (if now.is_least { result.trend is :worse | :not_compared })
+      and (if before.is_least { result.trend is :better | :not_compared })
+      and if not (now.is_least or before.is_least) { result.trend != :not_compared }
+  }
+
+  match spikes {
+    :unknown => Wear {}
+    :started => Wear { trend: :worse }
+    :stopped => Wear { trend: :better }
+    :both(now, before) => {
+      added_mdb = add_losses(now.mdb, -before.mdb)
+      if is_surely_above(now, before, least_mdb) { return Wear { trend: :worse, added_mdb } }
+      if is_surely_above(before, now, least_mdb) { return Wear { trend: :better, added_mdb } }
+      if now.is_least or before.is_least { Wear {} } else { Wear { trend: :same, added_mdb } }
+    }
+  }
+}
+
+fn is_surely_above(high: Spike, low: Spike, least_mdb: Int) -> Bool {
+  not low.is_least and high.mdb - low.mdb >= max(least_mdb, high.below_mdb + low.above_mdb)
+}
+
 // A row's running loss is that of all the sections up to it, and of all the rows before it.
 pub spec fn are_added_up(rows: [Row]) -> Bool {
   every i, row in rows { row.running_loss_mdb == loss_up_to(rows, i) }
@@ -56,20 +99,37 @@ spec fn loss_up_to(rows: [Row], i: Int) -> Int {
   rows[..i + 1].sum(r => r.event.section_loss_mdb) + rows[..i].sum(r => r.event.loss_mdb)
 }
 
-// Returns the rows with their running losses, and with how their sections have worn.
-pub fn with_wear(rows: [Row], added_loss: AddedLoss?, settings: Settings) -> List<Row> {
+// Returns the rows with their running losses, and with how their sections and reflections have
+// worn.
+pub fn with_wear(
+  rows: [Row],
+  added_loss: AddedLoss?,
+  spikes: [Spikes],
+  settings: Settings,
+) -> List<Row> {
   proved require settings.are_valid()
   require if added_loss is some(added) { added.sections.size == rows.size }
+  require spikes.size == rows.size
 
   // Nothing else in a row changes.
   claim result.size == rows.size
   claim every i, row in result {
-    row == Row { ..rows[i], running_loss_mdb: row.running_loss_mdb, section: row.section }
+    row == Row {
+      ..rows[i],
+      running_loss_mdb: row.running_loss_mdb,
+      section: row.section,
+      reflection: row.reflection,
+    }
   }
 
   claim are_added_up(result)
   claim every row in result { heeds(row.section, settings.min_change_mdb) }
   claim if added_loss is none { result.all(row => row.section.trend == :not_compared) }
+
+  claim every i, row in result {
+    reflection_heeds(row.reflection, settings.min_reflectance_change_mdb)
+      and if row.baseline is none or spikes[i] is :unknown { row.reflection == Wear {} }
+  }
 
   running = running_losses(rows)
   List.filled_by(rows.size, i => Row {
@@ -78,6 +138,11 @@ pub fn with_wear(rows: [Row], added_loss: AddedLoss?, settings: Settings) -> Lis
     section: judge_wear(
       if added_loss is some(added) { added.sections[i] } else { none },
       settings.min_change_mdb,
+    ),
+    // A last row that's new has lost its match.
+    reflection: judge_reflection(
+      if rows[i].baseline is none { :unknown } else { spikes[i] },
+      settings.min_reflectance_change_mdb,
     ),
   })
 }

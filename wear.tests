@@ -95,6 +95,8 @@ fn Report.expect_sections(self, index: Int = -1, trend: Trend = :same, db: F64 =
   }
 }
 
+fn Report.reflections(self) -> List<Trend> { @rows.map(row => row.reflection.trend) }
+
 // Reports on a cable that has become the sound one.
 fn until_sound(cable: Cable) -> Report {
   report(retest(sound).trace(), record(cable, usual).trace())
@@ -109,6 +111,9 @@ test "an unchanged cable is the same, even with a longer pulse and another refer
   found = report(now.trace(), record(sound, usual).trace())
   expect found.summary.cable.is_about(:same, 0.0) and found.is_compared_to(30_000)
   found.expect_sections()
+  expect found.reflections()
+    == [:not_compared, :same, :not_compared, :not_compared, :not_compared, :same]
+  expect found.rows.all(row => is_about(row.reflection.added_mdb, 0.0, 0.5))
 }
 
 test "nothing is compared with no baseline, or with one at another group index" {
@@ -116,7 +121,7 @@ test "nothing is compared with no baseline, or with one at another group index" 
   other = Trace { ..recording.trace(), group_index: 1.467 }
   found = report(retest(wet()).trace(), if each(true, false) { other } else { none })
   expect found.summary.cable == Wear {} and found.summary.compared_to_mm == 0
-  expect found.rows.all(row => row.section == Wear {})
+  expect found.rows.all(row => row.section == Wear {} and row.reflection == Wear {})
 }
 
 test "wet fiber makes the cable and its section worse, and no row" {
@@ -208,6 +213,105 @@ test "the comparison stops 7 dB above a flat floor" {
   }
 }
 
+fn scratched() -> Cable {
+  var cable = Cable { ..sound, end_reflectance_db: -14.0 }
+  cable.joints[1].reflectance_db = -35.0
+  cable.joints[3].reflectance_db = -45.0
+  cable
+}
+
+test "a connector, a splice and an end that reflect more are worse, and nothing else is" {
+  (found, trend, sign) = if each(true, false) {
+    (since_sound(scratched()), Trend.worse, 1.0)
+  } else {
+    (until_sound(scratched()), Trend.better, -1.0)
+  }
+
+  expect found.reflections() == [:not_compared, trend, :not_compared, trend, :not_compared, trend]
+  expect is_about(found.rows[1].reflection.added_mdb, sign * 15.0, 0.5)
+  expect found.rows[3].reflection.added_mdb == 0
+  expect is_about(found.rows[5].reflection.added_mdb, sign * 31.0, 0.5)
+  expect found.summary.verdict == :same_end and found.summary.cable.is_about(:same, 0.0)
+  expect found.rows.all(row => row.change == :same)
+  found.expect_sections()
+}
+
+fn with_connector(reflectance_db: F64?) -> Cable {
+  var cable = sound
+  cable.joints[1].reflectance_db = reflectance_db
+  cable
+}
+
+test "a reflectance has to change by its threshold" {
+  (db, min_reflectance_change_mdb, trend) =
+    each((4.5, 5000, Trend.same), (5.5, 5000, :worse), (-5.5, 5000, :better), (1.5, 1000, :worse))
+  found = since_sound(with_connector(-50.0 + db), Settings { min_reflectance_change_mdb })
+  expect found.rows[1].reflection.is_about(trend, db, 0.5)
+}
+
+test "an end that has started reflecting is worse, and one that has stopped is better" {
+  dull = Cable { ..sound, end_reflectance_db: none }
+  expect until_sound(dull).rows[5].reflection == Wear { trend: :worse }
+  expect since_sound(dull).rows[5].reflection == Wear { trend: :better }
+}
+
+test "a cut's reflection isn't compared with that of the old end, however near it is" {
+  cut = Cable { ..sound, length_m: each(23_000.0, 29_950.0), end_reflectance_db: -14.0 }
+  last = since_sound(cut).rows.last() else panic("there's a row")
+  expect last.change == :new and last.reflection == Wear {}
+}
+
+// Expects the row at 10 km to be matched, and its reflection not to be compared, either way round.
+fn Recording.expect_no_reflection_with(self, other: Recording) {
+  for found in [report(@trace(), other.trace()), report(other.trace(), @trace())] {
+    expect found.rows[1].baseline is not none and found.rows[1].reflection == Wear {}
+    expect not found.has_worn()
+  }
+}
+
+test "a reflection that a long pulse couldn't have shown isn't compared" {
+  cable = with_connector(-62.0)
+  long = record(cable, Instrument { ..usual, pulse_m: 306.3 })
+  retest(cable).expect_no_reflection_with(long)
+}
+
+test "nor is one whose pulse may fall between two samples" {
+  cable = with_connector(-40.0)
+  coarse = record(cable, Instrument { ..usual, pulse_m: 10.21, sample_m: each(23.0, 24.0, 27.0) })
+  retest(cable).expect_no_reflection_with(coarse)
+}
+
+test "nor is a weak connector that one pulse groups with a strong one" {
+  cable = with_joint(sound, Joint { at_m: 10_200.0, loss_db: 0.3, reflectance_db: -42.0 })
+  retest(cable).expect_no_reflection_with(record(cable, Instrument { ..usual, pulse_m: 306.3 }))
+}
+
+const saturating = Instrument { ..usual, saturation_db: 8.0 }
+
+test "nor is a spike that saturates the receiver in both traces" {
+  cable = with_connector(-20.0)
+  short = record(cable, Instrument { ..saturating, pulse_m: 10.21 })
+  retest(cable, Instrument { ..saturating, pulse_m: 102.1 }).expect_no_reflection_with(short)
+}
+
+test "nor one that saturates it in one trace, and reads no higher there" {
+  cable = with_connector(each(-20.0, -35.0))
+  retest(cable, saturating).expect_no_reflection_with(record(cable, usual))
+}
+
+test "a spike that has come to saturate the receiver is worse by as much as the trace shows" {
+  (high, low) = (retest(with_connector(-20.0), saturating), record(sound, saturating))
+  expect report(high.trace(), low.trace()).rows[1].reflection.is_about(:worse, 13.9, 0.5)
+  expect report(low.trace(), high.trace()).rows[1].reflection.is_about(:better, -13.9, 0.5)
+}
+
+test "a short pulse that a slow receiver spreads out hasn't found a reflection better" {
+  short = retest(sound, Instrument { ..usual, pulse_m: 5.0, sample_m: 1.0, tail: 4.0 })
+  long = record(sound, Instrument { ..usual, pulse_m: 100.0, tail: 0.2 })
+  found = report(short.trace(), long.trace())
+  expect found.rows[1].reflection.added_mdb < -5000 and not found.has_worn()
+}
+
 // A cable with joints of any kind, which are as little as `least_m` apart.
 fn draw_cable(edit rng: random.Rng, least_m: F64) -> Cable {
   var joints = List<Joint>(), at_m = draw_between(edit rng, least_m, 4000.0)
@@ -262,12 +366,15 @@ fn retest_unchanged(seed: Int) -> Report {
   now = record(cable, draw_instrument(edit rng, cable)).raised(20.0 * rng.normal())
   baseline = record(cable, draw_instrument(edit rng, cable))
 
-  // The noise alone should keep the cable from being flagged, so its threshold is lowered.
-  report(now.trace(), baseline.trace(), Settings { min_cable_change_mdb: 100 })
+  // The errors alone should keep it from being flagged, so the thresholds are lowered.
+  settings = Settings { min_cable_change_mdb: 100, min_reflectance_change_mdb: 2000 }
+  report(now.trace(), baseline.trace(), settings)
 }
 
 fn Report.has_worn(self) -> Bool {
-  ([@summary.cable] + @rows.map(row => row.section)).any(wear => wear.trend is :worse | :better)
+  ([@summary.cable] + @rows.map(row => row.section) + @rows.map(row => row.reflection)).any(
+    wear => wear.trend is :worse | :better
+  )
 }
 
 test "an unchanged cable hasn't worn, whatever the pulses, noises, floors or saturation" (
@@ -319,4 +426,12 @@ test "what changes at a row is in no section, whatever the two instruments" (see
 
 test "filtered noise that was measured low doesn't change a section" {
   expect not retest_unchanged(each(120_748, 129_884, 151_625)).has_worn()
+}
+
+test "a group isn't compared with the part of it that a trace shows before it stops" {
+  expect not retest_unchanged(each(1494, 3979, 28_504)).has_worn()
+}
+
+test "nor with the part that follows saturated fiber, or a loss that the longer pulse misplaces" {
+  expect not retest_unchanged(each(79_153, 130_807, 198_791, 22_266, 22_712)).has_worn()
 }
