@@ -4,13 +4,15 @@
 // them. It follows how far one trace lies below the other, on plain fiber that both show. The loss
 // that was added between two places is how much that grows, and whatever is unchanged cancels.
 
-import ./event { Event, Millimeters }
+import ./event { Event, Millidecibels, Millimeters }
 import ./line { Line }
 import ./matching { partner }
 import ./steps { Fiber, Step, Stretch, difference_over, overlap, to_mdb }
 
 pub data AddedLoss {
-  // From the first fiber that both traces show, to `until_mm`.
+  // Ahead of the first fiber that both traces show, if their levels can be compared as they are.
+  launch_mdb: Millidecibels?,
+  // That, and all from there to `until_mm`.
   cable: Step,
   until_mm: Millimeters,
   // For each event, that of the section that leads to it, or none if that can't be measured.
@@ -18,13 +20,16 @@ pub data AddedLoss {
 }
 
 // Returns none if the two traces show no fiber together that can be trusted. `events` are those of
-// `now`, and `baseline` those of `before`.
+// `now`, and `baseline` those of `before`. `has_same_scale` says that equal levels are equal
+// losses.
 pub fn measure_added_loss(
   events: [Event],
   baseline: [Event],
   now: Fiber,
   before: Fiber,
+  has_same_scale: Bool,
 ) -> AddedLoss? {
+  claim if result is some(added) { (added.launch_mdb is not none) == has_same_scale }
   claim if result is some(added) { added.sections.size == events.size }
   claim if result is some(added) {
     events.last() is some(stop)
@@ -53,7 +58,22 @@ pub fn measure_added_loss(
     added_within(F64(from_mm), F64(min(events[i].distance_mm, until_mm)), pieces, now, before)
   })
 
-  AddedLoss { cable: try added_between(start, end, now, before), until_mm, sections }
+  if has_same_scale {
+    launch = try added_until(start, now, before)
+    return AddedLoss {
+      launch_mdb: launch.added_mdb,
+      cable: try added_until(end, now, before),
+      until_mm,
+      sections,
+    }
+  }
+
+  AddedLoss {
+    launch_mdb: none,
+    cable: try added_between(start, end, now, before),
+    until_mm,
+    sections,
+  }
 }
 
 // Returns where a trace first comes too near to its floor.
@@ -145,9 +165,6 @@ fn added_within(from_mm: F64, to_mm: F64, pieces: [Piece], now: Fiber, before: F
   )
 }
 
-// Filtered noise is measured on few windows, and may be this many times what it seems.
-const noise_allowance = 1.3
-
 fn added_between(near: Point, far: Point, now: Fiber, before: Fiber) -> Step? {
   (a, b) = (near.piece.line, far.piece.line)
   added_db = a.at(near.mm) - b.at(far.mm)
@@ -157,17 +174,35 @@ fn added_between(near: Point, far: Point, now: Fiber, before: Fiber) -> Step? {
     a.variance_at(near.mm) + b.variance_at(far.mm)
   }
 
-  // An offset hides loss, so the baseline's can only make a cable look worse, and the later trace's
-  // better.
-  dimmed = if added_db > 0.0 { before } else { now }
+  dimmed = may_hide(added_db, now, before)
   hidden_db = (far.hidden_db(dimmed) - near.hidden_db(dimmed)).abs()
 
   // A longer pulse shows the fiber later, which moves its level further where that's steeper.
   lag_mm = (now.ramp_mm() - before.ramp_mm()).abs() / 2.0
   lag_db = lag_mm * (far.piece.slope(now) - near.piece.slope(now)).abs()
+  to_step(added_db, variance, hidden_db + lag_db)
+}
 
-  // A change takes four times its error, so this puts it clear of both, with some to spare.
-  error_db = noise_allowance * variance.sqrt() + (hidden_db + lag_db) / 3.0
+// Returns all that has been added from the instrument on, for traces with the same scale.
+fn added_until(point: Point, now: Fiber, before: Fiber) -> Step? {
+  line = point.piece.line
+  added_db = -line.at(point.mm)
+  to_step(added_db, line.variance_at(point.mm), point.hidden_db(may_hide(added_db, now, before)))
+}
+
+// Returns the trace whose offset could pass for this change. An offset hides loss, so the
+// baseline's can only make a cable look worse, and the later trace's better.
+fn may_hide(added_db: F64, now: Fiber, before: Fiber) -> read Fiber {
+  if added_db > 0.0 { before } else { now }
+}
+
+// Filtered noise is measured on few windows, and may be this many times what it seems.
+const noise_allowance = 1.3
+
+// `bias_db` is the most that the instruments could have added. A change takes four times its error,
+// which puts it clear of that with some to spare.
+fn to_step(added_db: F64, variance: F64, bias_db: F64) -> Step? {
+  error_db = noise_allowance * variance.sqrt() + bias_db / 3.0
   Step { added_mdb: try to_mdb(added_db), error_mdb: try to_mdb(error_db) }
 }
 

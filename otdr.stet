@@ -41,6 +41,9 @@ pub data Summary {
   cable: Wear,
   // Where that comparison stops, or 0 if there's none.
   compared_to_mm: Millimeters,
+  // The loss that has been added ahead of the first fiber, as by a dirty connector. It counts in
+  // the cable's. It takes `has_same_reference`, equal pulse widths and a cable that's compared.
+  launch_added_loss_mdb: Millidecibels?,
 }
 
 // Returns thresholds of 0.05 dB for a splice, 0.1 dB for a change, 0.5 dB for the whole cable and 5
@@ -153,6 +156,14 @@ export fn locate(trace: Trace, baseline: Trace?, settings: Settings, edit table:
       and if result.cable.trend == :not_compared { result.compared_to_mm == 0 }
   }
 
+  claim if succeeds {
+    (result.launch_added_loss_mdb is not none)
+      == (settings.has_same_reference
+        and baseline is some(earlier)
+        and earlier.pulse_width_ns == trace.pulse_width_ns
+        and result.cable.trend != :not_compared)
+  }
+
   if not settings.are_valid() { fail :bad_settings }
   limited = settings.limited()
   signal = recorded_part(trace) catch flaw { fail :bad_trace(flaw) }
@@ -183,6 +194,7 @@ export fn locate(trace: Trace, baseline: Trace?, settings: Settings, edit table:
     total_loss_mdb: rows[row_count - 1].running_loss_mdb,
     cable: judge_wear(earlier.added_loss?.cable, settings.min_cable_change_mdb),
     compared_to_mm: earlier.added_loss?.until_mm else 0,
+    launch_added_loss_mdb: earlier.added_loss?.launch_mdb,
   }
 }
 
@@ -226,7 +238,11 @@ fn read_baseline(baseline: Trace?, group_index: F64, now: Reading, settings: Set
   old_stop = found.events[found.events.size - 1]
   found.evidence = gather(now.events.list, fiber, earlier, old_stop, settings)
   if given.group_index == group_index {
-    found.added_loss = measure_added_loss(now.events.list, found.events, fiber, earlier)
+    // A longer pulse scatters more back.
+    has_same_scale =
+      settings.has_same_reference and given.pulse_width_ns == fiber.fitter.signal.pulse_width_ns
+    found.added_loss =
+      measure_added_loss(now.events.list, found.events, fiber, earlier, has_same_scale)
     found.spikes = find_spikes(now.events.list, found.events, fiber, earlier, settings)
   }
 

@@ -14,6 +14,8 @@ pub data Settings {
   min_cable_change_mdb: Int = 500,
   // The same, for a reflectance.
   min_reflectance_change_mdb: Int = 5000,
+  // Both traces have the same reference level, so a loss ahead of the first fiber can be measured.
+  has_same_reference: Bool = false,
 }
 
 pub fn Settings.are_valid(self) -> Bool {

@@ -312,6 +312,40 @@ test "a short pulse that a slow receiver spreads out hasn't found a reflection b
   expect found.rows[1].reflection.added_mdb < -5000 and not found.has_worn()
 }
 
+const dirty = Cable { ..sound, launch_loss_db: 2.0 }
+const same_reference = Settings { has_same_reference: true }
+
+test "a dirty connector at the instrument shows nowhere by default" {
+  summary = since_sound(dirty).summary
+  expect summary.cable.is_about(:same, 0.0) and summary.launch_added_loss_mdb is none
+}
+
+test "with the same reference it counts in the cable, and not in a section or the total" {
+  found = since_sound(dirty, same_reference)
+  expect found.summary.launch_added_loss_mdb is some(mdb) and is_about(mdb, 2.0)
+  expect found.summary.cable.is_about(:worse, 2.0) and is_about(found.summary.total_loss_mdb, 6.8)
+  found.expect_sections()
+}
+
+test "it adds to what the rest of the cable has lost" {
+  (launch_loss_db, trend) = each((0.0, Trend.worse), (2.0, :worse), (-1.5, :same))
+  found = since_sound(Cable { ..wet(), launch_loss_db }, same_reference)
+  expect found.summary.launch_added_loss_mdb is some(mdb) and is_about(mdb, launch_loss_db)
+  expect found.summary.cable.is_about(trend, launch_loss_db + 1.5)
+  found.expect_sections(3, :worse, 1.5)
+}
+
+test "it isn't given for another pulse" {
+  now = retest(dirty, Instrument { ..usual, pulse_m: 102.1 })
+  summary = report(now.trace(), record(sound, usual).trace(), same_reference).summary
+  expect summary.cable.is_about(:same, 0.0) and summary.launch_added_loss_mdb is none
+}
+
+test "nor if the cable isn't compared" {
+  summary = since_sound(Cable { ..dirty, length_m: 100.0 }, same_reference).summary
+  expect summary.cable == Wear {} and summary.launch_added_loss_mdb is none
+}
+
 // A cable with joints of any kind, which are as little as `least_m` apart.
 fn draw_cable(edit rng: random.Rng, least_m: F64) -> Cable {
   var joints = List<Joint>(), at_m = draw_between(edit rng, least_m, 4000.0)
@@ -434,4 +468,23 @@ test "a group isn't compared with the part of it that a trace shows before it st
 
 test "nor with the part that follows saturated fiber, or a loss that the longer pulse misplaces" {
   expect not retest_unchanged(each(79_153, 130_807, 198_791, 22_266, 22_712)).has_worn()
+}
+
+fn retest_at_same_reference(seed: Int) -> Report {
+  var rng = random.new(seed)
+  cable = draw_cable(edit rng, 100.0)
+  first = draw_instrument(edit rng, cable)
+  second = Instrument {
+    ..draw_instrument(edit rng, cable),
+    pulse_m: first.pulse_m,
+    sample_m: first.sample_m,
+    range_m: first.range_m,
+  }
+
+  report(record(cable, second).trace(), record(cable, first).trace(), same_reference)
+}
+
+test "an unchanged cable hasn't worn at the same reference either" (seed: u32) {
+  set_time_limit(120s)
+  expect not retest_at_same_reference(seed).has_worn()
 }
