@@ -140,8 +140,8 @@ fn quiet_mm(event: Event, pulse_mm: F64) -> F64 {
 // Plain fiber that both traces show, and how far the later one is above the baseline there.
 data Piece { from_mm: F64, to_mm: F64, line: Line }
 
-// A shorter stretch may be the ramps of joints that the longer pulse runs together.
-const min_piece_pulses = 1.5
+// That's at least two samples of each trace, which a line needs.
+const min_piece_pulses = 0.5
 
 // A place where a piece's line is read.
 data Point { piece: Piece, mm: F64 }

@@ -202,6 +202,14 @@ test "a new bend that's under the threshold for a row makes its section worse" {
   found.expect_sections(1, :worse, 0.3)
 }
 
+test "a cable is compared to its end, even with splices three pulses apart all the way" {
+  joints = List.filled_by(9, i => Joint { at_m: 3000.0 * F64(i + 1), loss_db: 0.2 })
+  long = Instrument { ..usual, range_m: 50_000.0, sample_m: 50.0, pulse_m: 1021.0, noise_db: -30.0 }
+  now = retest(Cable { ..sound, joints, db_per_km: 0.3 }, long)
+  found = report(now.trace(), record(Cable { ..sound, joints }, long).trace())
+  expect found.summary.cable.is_about(:worse, 2.6, 0.2) and found.is_compared_to(30_000, 1000)
+}
+
 // The fiber is 5.2 dB down at 22.5 km. These floors are at 0.67, 2 and 30 times the noise.
 test "the comparison stops 7 dB above a flat floor" {
   (display, noise_db) = each((Display.magnitude, -11.3), (:clamped, -13.7), (:offset, -19.6))

@@ -10,10 +10,26 @@ done
 
 dist/tests
 
+# The sound cable, with 1 dB more lost from 15 to 20 km, and spikes that are 3 dB higher near 6.5 km
+# and new near 21 km.
+awk '
+  NR == 1 { print; sample_km = $1 * 0.299792458 / $3 / 2000; next }
+  {
+    for (i = 1; i <= NF; i++) {
+      km = sample_km * count++
+      wet = km < 15 ? 0 : km < 20 ? (km - 15) / 5 : 1
+      spike = (km > 6.505 && km < 6.605) || (km > 21 && km < 21.1) ? 3 : 0
+      print $i - wet + spike
+    }
+  }
+' samples/baseline.txt > dist/worn.txt
+
 {
   dist/locate samples/baseline.txt
   dist/locate samples/cut.txt samples/baseline.txt
   dist/locate samples/weak.txt samples/baseline.txt
+  dist/locate dist/worn.txt samples/baseline.txt
+  dist/locate samples/baseline.txt dist/worn.txt
 } | diff test/expected.txt -
 
 printf '200 1000 1.468 0 -1 -2\n' > dist/short.txt

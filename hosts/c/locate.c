@@ -86,6 +86,16 @@ static void print_row(const otdr_Row *row) {
   putchar('\n');
 }
 
+// `subject` leads up to a distance.
+static void print_wear(const char *subject, int64_t distance_mm, otdr_Wear wear) {
+  if (wear.trend != otdr_Trend_worse && wear.trend != otdr_Trend_better) return;
+  printf("%s %.3f km is %s", subject, distance_mm / 1e6, wear.trend == otdr_Trend_worse ? "worse" : "better");
+
+  // A joint that has started or stopped reflecting has no amount.
+  if (wear.added_mdb) printf(" (%+.2f dB)", wear.added_mdb / 1e3);
+  puts(".");
+}
+
 int main(int count, char **arguments) {
   if (count != 2 && count != 3) quit("usage", "locate TRACE [BASELINE]");
   otdr_Trace trace = load(arguments[1]);
@@ -121,6 +131,14 @@ int main(int count, char **arguments) {
   printf("%s at %.3f km.\n", verdicts[summary.verdict], table.data[summary.row_count - 1].event.distance_mm / 1e6);
   if (summary.baseline_reach_mm.is_some) printf("The baseline reached %.3f km.\n", summary.baseline_reach_mm.value / 1e6);
   if (summary.missing_count) printf("Baseline events that weren't seen: %lld.\n", (long long)summary.missing_count);
+
+  printf("The total loss is %.2f dB.\n", summary.total_loss_mdb / 1e3);
+  print_wear("The cable up to", summary.compared_to_mm, summary.cable);
+  for (int64_t i = 0; i < summary.row_count; i++) {
+    const otdr_Row *row = &table.data[i];
+    print_wear("The section that leads to", row->event.distance_mm, row->section);
+    print_wear("The reflection at", row->event.distance_mm, row->reflection);
+  }
 
   free(table.data);
   free((void *)trace.levels_db.data);

@@ -122,8 +122,14 @@ static void test_large(const char *name, Plan plan, bool alternates) {
 
   EXPECT(result.kind == otdr_SummaryOrProblem_ok && result.ok.verdict == otdr_Verdict_same_end);
   EXPECT((size_t)result.ok.row_count == size);
+  EXPECT(result.ok.cable.trend == otdr_Trend_same);
+  EXPECT(result.ok.compared_to_mm > (plan.end - plan.pulse - 1) * plan.sample_m * 1000);
+  int64_t loss_mdb = 0;
   for (size_t i = 0; i < size; i++) {
     EXPECT(rows[i].change == otdr_Change_same && (size_t)rows[i].baseline.value.index == i);
+    EXPECT(rows[i].section.trend != otdr_Trend_worse && rows[i].section.trend != otdr_Trend_better);
+    EXPECT(rows[i].running_loss_mdb == loss_mdb + rows[i].event.section_loss_mdb);
+    loss_mdb = rows[i].running_loss_mdb + rows[i].event.loss_mdb;
   }
 
   free(rows);
