@@ -68,10 +68,12 @@ fn holds_only(other: Event, events: [Event], index: Size, others: [Event], fiber
   })
 }
 
-fn dead_zone(fiber: Fiber, event: Event) -> (Size, Size) {
+// Returns the samples that hold an event's spike. An end's may go on for a pulse beyond its dead zone.
+fn samples_of(event: Event, fiber: Fiber) -> (Size, Size) {
+  late_mm = if event.kind.is_final() { fiber.fitter.signal.resolution_mm } else { 0 }
   (
     sample_at(fiber, event.distance_mm - event.distance_error_mm),
-    sample_at(fiber, event.clear_at_mm),
+    sample_at(fiber, event.clear_at_mm + late_mm),
   )
 }
 
@@ -83,7 +85,7 @@ fn sample_at(fiber: Fiber, mm: Int) -> Size {
 // One that's shorter than a sample may have fallen between two.
 fn may_be_cut_short(fiber: Fiber, event: Event) -> Bool {
   signal = fiber.fitter.signal
-  (from, to) = dead_zone(fiber, event)
+  (from, to) = samples_of(event, fiber)
   signal.pulse < 1.0 or signal.window(from, to).any(level => level >= signal.top - min_height_db)
 }
 
@@ -101,7 +103,7 @@ fn surely_lacks(fiber: Fiber, own: Event, spike: Spike, other: Event, settings: 
 fn spike_of(event: Event, fiber: Fiber, settings: Settings) -> Spike? {
   mdb = try event.reflectance_mdb
   signal = fiber.fitter.signal
-  (from, to) = dead_zone(fiber, event)
+  (from, to) = samples_of(event, fiber)
   next = fiber.sections.partition_point(section => section.span.from < from)
   line = (try fiber.sections.get(max(next - 1, 0))).line
 

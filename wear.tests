@@ -496,3 +496,7 @@ test "an unchanged cable hasn't worn at the same reference either" (seed: u32) {
   set_time_limit(120s)
   expect not retest_at_same_reference(seed).has_worn()
 }
+
+test "an end's spike that saturates the receiver just beyond its dead zone isn't better" {
+  expect not retest_unchanged(394_015).has_worn()
+}
