@@ -19,6 +19,13 @@ pub data AddedLoss {
   sections: List<Step?>,
 }
 
+// Each event has its section, and none is measured that begins beyond what's compared.
+pub spec fn is_within_cable(added: AddedLoss, events: [Event]) -> Bool {
+  added.sections.size == events.size and every i in 1..events.size {
+    added.sections[i] is none or events[i - 1].distance_mm < added.until_mm
+  }
+}
+
 // Returns none if the two traces show no fiber together that can be trusted. `events` are those of
 // `now`, and `baseline` those of `before`. `has_same_scale` says that equal levels are equal
 // losses.
@@ -30,7 +37,7 @@ pub fn measure_added_loss(
   has_same_scale: Bool,
 ) -> AddedLoss? {
   claim if result is some(added) { (added.launch_mdb is not none) == has_same_scale }
-  claim if result is some(added) { added.sections.size == events.size }
+  claim if result is some(added) { is_within_cable(added, events) }
   claim if result is some(added) {
     events.last() is some(stop)
       and baseline.last() is some(old_stop)
@@ -55,7 +62,9 @@ pub fn measure_added_loss(
   until_mm = end.mm.round().to_int_clamped(0, last_mm)
   sections = List.filled_by(events.size, i => {
     from_mm = if i == 0 { 0 } else { events[i - 1].distance_mm }
-    added_within(F64(from_mm), F64(min(events[i].distance_mm, until_mm)), pieces, now, before)
+    to_mm = min(events[i].distance_mm, until_mm)
+    if i > 0 and from_mm >= until_mm { return none }
+    added_within(F64(from_mm), F64(to_mm), pieces, now, before)
   })
 
   if has_same_scale {

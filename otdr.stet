@@ -164,13 +164,15 @@ export fn locate(trace: Trace, baseline: Trace?, settings: Settings, edit table:
         and result.cable.trend != :not_compared)
   }
 
+  claim if settings.min_cable_change_mdb <= 0 or settings.min_reflectance_change_mdb <= 0 {
+    fails :bad_settings
+  }
+
   if not settings.are_valid() { fail :bad_settings }
   limited = settings.limited()
   signal = recorded_part(trace) catch flaw { fail :bad_trace(flaw) }
   reading = read_events(signal, limited) catch flaw { fail :bad_trace(flaw) }
-  earlier = read_baseline(baseline, trace.group_index, reading, limited) catch flaw {
-    fail :bad_baseline(flaw)
-  }
+  earlier = read_baseline(baseline, trace, reading, limited) catch flaw { fail :bad_baseline(flaw) }
 
   found = compare(
     reading.events.list,
@@ -217,7 +219,7 @@ data Baseline {
 }
 
 // It's read with the later trace's group index, so that equal times are equal distances.
-fn read_baseline(baseline: Trace?, group_index: F64, now: Reading, settings: Settings) -> Baseline {
+fn read_baseline(baseline: Trace?, trace: Trace, now: Reading, settings: Settings) -> Baseline {
   claim if succeeds {
     result.evidence.size == now.events.list.size and result.spikes.size == now.events.list.size
   }
@@ -229,6 +231,7 @@ fn read_baseline(baseline: Trace?, group_index: F64, now: Reading, settings: Set
   }
 
   given = baseline else return found
+  group_index = trace.group_index
   if not is_group_index(given.group_index) { fail Flaw.bad_group_index }
   signal = recorded_part(Trace { ..given, group_index })
   before = read_events(signal, settings)
@@ -239,8 +242,7 @@ fn read_baseline(baseline: Trace?, group_index: F64, now: Reading, settings: Set
   found.evidence = gather(now.events.list, fiber, earlier, old_stop, settings)
   if given.group_index == group_index {
     // A longer pulse scatters more back.
-    has_same_scale =
-      settings.has_same_reference and given.pulse_width_ns == fiber.fitter.signal.pulse_width_ns
+    has_same_scale = settings.has_same_reference and given.pulse_width_ns == trace.pulse_width_ns
     found.added_loss =
       measure_added_loss(now.events.list, found.events, fiber, earlier, has_same_scale)
     found.spikes = find_spikes(now.events.list, found.events, fiber, earlier, settings)

@@ -68,7 +68,8 @@ fn holds_only(other: Event, events: [Event], index: Size, others: [Event], fiber
   })
 }
 
-// Returns the samples that hold an event's spike. An end's may go on for a pulse beyond its dead zone.
+// Returns the samples that hold an event's spike. An end's may go on for a pulse beyond its dead
+// zone.
 fn samples_of(event: Event, fiber: Fiber) -> (Size, Size) {
   late_mm = if event.kind.is_final() { fiber.fitter.signal.resolution_mm } else { 0 }
   (

@@ -58,10 +58,13 @@ fn judge_reflection(spikes: Spikes, least_mdb: Int) -> Wear {
   claim if spikes is :started { result == Wear { trend: :worse } }
   claim if spikes is :stopped { result == Wear { trend: :better } }
   claim if spikes is :both(now, before) {
-    (result.trend == :worse) == is_surely_above(now, before, least_mdb)
-      and (result.trend == :better) == is_surely_above(before, now, least_mdb)
-      and heeds(result, least_mdb)
-      and if result.trend != :not_compared { result.added_mdb == now.mdb - before.mdb }
+    spec added = now.mdb - before.mdb
+    spec has_risen = added >= least_mdb and now.mdb - now.below_mdb >= before.mdb + before.above_mdb
+    spec has_fallen =
+      -added >= least_mdb and now.mdb + now.above_mdb <= before.mdb - before.below_mdb
+    (result.trend == :worse) == (has_risen and not before.is_least)
+      and (result.trend == :better) == (has_fallen and not now.is_least)
+      and result.added_mdb == if result.trend == :not_compared { 0 } else { added }
   }
 
   // However high a spike that may have saturated really was, it would have been judged alike.
@@ -124,7 +127,10 @@ pub fn with_wear(
 
   claim are_added_up(result)
   claim every row in result { heeds(row.section, settings.min_change_mdb) }
-  claim if added_loss is none { result.all(row => row.section.trend == :not_compared) }
+  claim every i, row in result {
+    (row.section.trend != :not_compared)
+      == (added_loss is some(added) and added.sections[i] is not none)
+  }
 
   claim every i, row in result {
     reflection_heeds(row.reflection, settings.min_reflectance_change_mdb)
