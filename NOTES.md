@@ -52,8 +52,10 @@
 - Baseline events that aren't seen are counted, and get no row.
 - The two traces may differ in pulse width, sample interval and group index. All distances go by the later trace's index, and the baseline's distance errors grow by the share that the two differ by.
 - The cable, each section and each reflection are the same, worse, better or not compared. Worse or better takes the threshold and four times the error. The amount is 0 if it's not compared, and nothing is compared without a baseline, or if the group indexes differ at all. Settings with a threshold that isn't positive are refused.
-- The cable is compared from the first fiber that both traces show to the last, joints included. That stops at the earlier of the two last rows, whose fall never counts, or sooner if a trace is too near its floor.
-- A section is compared with the same stretch of the baseline, as far as the cable is. What changes at a row never counts in a section. A loss that has gone, and so has no row, makes its section better. An unchanged joint is no change, even if only one trace has a row for it.
+- The cable is compared from the first fiber that both traces show to the last, joints included. That stops at the earlier of the two last rows, whose fall never counts, or sooner if a trace is too near its floor. If the traces share no plain fiber just before there, it stops at the last that they do. The distance is 0 if the cable isn't compared.
+- A section is compared with the same stretch of the baseline, as far as the cable is. What changes at a row never counts in a section. A loss that has gone, and so has no row, makes its section better, and a new one that has no row makes it worse. Wet fiber that's too short or steep to be a section is a row, and its loss counts there. An unchanged joint is no change, even if only one trace has a row for it.
 - A reflection is compared if its row is matched, and the two traces group the events there alike. An old joint that now reflects, where the baseline surely would have shown that, is worse, and one that has surely stopped is better, both by 0. If neither reflects, or one trace couldn't have shown it, it's not compared.
+- Two traces group the events differently if either's dead zone takes in another row of the other, or the place where that stops, or begins before its first fiber. So they do if it begins within a pulse and a half of a row that has no match.
+- A reflectance's error includes what the joint's loss, an offset or a slow receiver could have done to it. So a weak spike, or one that's spread out, may be `same` though its amount is over the threshold.
 - A spike that may have saturated the receiver gives only a least reflectance. It's worse or better only if that holds however high the spike really was, and otherwise is not compared.
 - The added loss ahead of the first fiber is given only if the daemon says that both traces have the same reference level, their pulse widths are equal and the cable is compared. It then counts in the cable's added loss, and never in the total or a section.

@@ -1,5 +1,5 @@
 # otdr
-A library for C programs that locates faults along an optical fiber. It takes a reflectometer's trace and the cable's earlier one, and fills a table of splices, reflections and the fiber's end, with each one's distance, loss and change. It does no input or output and keeps no state, so threads may call it at once.
+A library for C programs that locates faults along an optical fiber. It takes a reflectometer's trace and the cable's earlier one, and fills a table of splices, reflections and the fiber's end, with each one's distance, loss and change. It also adds up the cable's loss, and says whether the cable, a section or a reflection is wearing out. It does no input or output and keeps no state, so threads may call it at once.
 
 ## Try it
 ```sh
@@ -17,6 +17,8 @@ dist/locate samples/cut.txt samples/baseline.txt
   18.733  end           >11.97        -  0.200  new
 The fiber is BROKEN at 18.733 km.
 The baseline reached 26.007 km.
+The total loss is 6.55 dB.
+The cable up to 18.733 km is worse (+1.44 dB).
 ```
 The samples are simulated. samples/weak.txt is the sound cable in a noisy trace, which is out of range and not broken. To ship the library, write `release` in place of `build`.
 
@@ -63,6 +65,28 @@ A trace that stops on good fiber is read to where it stops, with its joints. Onl
 
 Two traces of a million samples take under a second. NOTES.md has the thresholds, and what a trace can't show.
 
+## A cable that's wearing out
+Each row's `running_loss_mdb` is the loss up to where it begins, and the summary's `total_loss_mdb` is the last row's. Those need no baseline. The comparisons need one with the same group index. Each has a `trend`, which is `same`, `worse`, `better` or `not_compared`, and an amount, `added_mdb`.
+
+| Comparison | What has been added | Threshold |
+|-|-|-|
+| `summary.cable` | Loss from the first fiber that both traces show to `compared_to_mm`, joints included | `min_cable_change_mdb`, 0.5 dB |
+| `row.section` | Loss in the section that leads to the row, as far as the cable is compared | `min_change_mdb`, 0.1 dB |
+| `row.reflection` | Reflectance, at a matched row. It's worse or better by 0 if the joint has started or stopped reflecting | `min_reflectance_change_mdb`, 5 dB |
+
+If both traces have the same reference level, set `has_same_reference`. With equal pulse widths, `launch_added_loss_mdb` then gives the added loss ahead of the first fiber, as from a dirty connector, and the cable's includes it.
+
+**Which fiber is compared.** It has to be plain in both traces for half of the longer pulse. It's at least three of those pulses from the instrument and from any reflection, and bright fiber that saturates either receiver is left out. A section with no such fiber isn't compared, and a joint before the first of it, or after the last, doesn't count in the cable.
+
+**Where the comparison stops.** That's at the earlier of the two last rows, or where either trace first comes too near to its floor:
+- No trace is trusted within 6.5 dB of its noise, as its last stretch shows that.
+- Nor is one within 7 dB of a flat floor, which may be an offset that hides loss. A clamp counts, and so does a last stretch that was given up because it might be such a floor.
+- A trace that shows no flat floor is taken to have an offset of at most 60 times its noise, and no brighter than where it stops. It isn't trusted within 3 dB of that. A larger offset that never shows can pass for a change.
+
+What an offset could hide counts in the error, so near there it takes a larger change to be worse or better.
+
+**Saturation.** A spike may have saturated the receiver if it comes within 0.1 dB of its trace's highest level. Its reflectance is then only the least that it could be. So a trace's highest spike is never `same`, even if it didn't saturate, and a strong end that's the highest in both traces is never compared. The rule misses a receiver that compresses spikes gradually, or clips them at different levels. A spike whose pulse is shorter than a sample is treated in the same way.
+
 ## How it works
 | Step | Files |
 |-|-|
@@ -71,6 +95,7 @@ Two traces of a million samples take under a second. NOTES.md has the thresholds
 | Say what lies between two sections, and measure it | shape, reading, event |
 | Tell an end from a fade | ending |
 | Compare it with the baseline | matching, steps, evidence, comparison, verdict |
+| Add up its loss, and compare the cable, the sections and the reflections | attenuation, spikes, wear |
 
 ## What's proved
 For every call of `locate`:
@@ -80,6 +105,11 @@ For every call of `locate`:
 - The verdict is `broken` only if the last row is an end, and the baseline reached past that row's dead zone and its distance error. A trace is never broken against itself, even if the two were given different group indexes. If the last row is out of range, so is the verdict. Telling an end from a fade in the samples is only tested.
 - If the last row is at 0, and the baseline reached 20 times the resolution, that row is new.
 - A row is only worse or better by at least the daemon's threshold. With no baseline, no row is compared.
+- Every running loss is exactly the sum of the table's own figures, and the total is the last row's.
+- The cable or a section is only worse or better by at least its threshold, and so is a reflection, unless its amount is 0. What isn't compared has no amount. Settings are refused if the cable's or the reflections' threshold isn't positive.
+- None of those is compared without a baseline, or if the group indexes differ. A reflection is only compared if its row has a match.
+- The cable's comparison never goes beyond either trace's last row, and no section is compared that begins beyond it. How far it does go is only tested.
+- The loss ahead of the first fiber is given exactly when the reference is said to be the same, the pulse widths are equal and the cable is compared.
 - A failed call leaves the table untouched, and a successful one touches only the rows that it counts.
 - The call ends, no index is out of range and no integer overflows. How long it takes is only tested. A few internal assumptions, such as that a window isn't empty, are checked at run time.
 
@@ -95,11 +125,15 @@ For the steps that check, group, match and judge, though handing them the right 
 - Light that's lost within a baseline event isn't `broken`, unless it falls 5 dB further than that event's loss. Nor is it new, except in those two cases, the second of which is for the baseline's last event alone.
 - An end is always `broken` if it's 5 dB deeper than the sum of the baseline's losses around it, and the baseline stops well beyond where the trace goes dark, unless what the baseline shows there may be its floor. Then it's never `broken`. Telling which is only tested.
 - If a trace stops before a baseline event is over, the row that matches that event is never better, and has no added loss unless it's worse. If the baseline stops before a row is over, that row is never worse.
+- Adding the running losses and the new comparisons changes nothing else in a row.
+- A measured change in the cable or a section is worse or better exactly when it reaches its threshold and four times its error. So is one in a reflectance, when it reaches its threshold and the two spikes' margins of error.
+- A spike that may have saturated is never `same`, and never the lower of two that differ. Telling which may have is only tested.
 
 ## What's only tested
 All of the signal processing: finding sections and events, their kinds, distances, losses and reflectances, and measuring one trace against the other. So these rules are only tested, since they need the traces to be read rightly:
 - A run of close splices keeps its loss, and a real change is reported.
 - An unchanged cable isn't broken, and has no row that's worse, better or new, whatever the two pulses, so long as its trace shows any fiber.
+- An unchanged cable isn't worse or better, and nor are its sections or reflections, whatever the two pulses, noises, floors or saturation. Real wear is reported, by its amount, and what changes at a row is in no section.
 - A joint near the end of a trace doesn't cost the good fiber before it, and a cut near the instrument or the old end is flagged.
 - A fade isn't a break, and the threshold for splices doesn't change a verdict.
 
@@ -120,3 +154,5 @@ Larger runs of such cables show where those rules still fall short, so `stet tes
 | Stopping on good fiber, 8 to 22 dB above the noise, with gains near the end | 1 to 3 in 10,000 still pass for a flat floor, which costs the last 2 dB of fiber. They're short or noisy traces, often with several slight gains |
 | Stopping within about 8 pulses behind joints that lose 5 dB or more in all | The fiber there may pass for noise, and the joints for an end |
 | Unchanged, with joints in the last five pulses before the end | Up to 6 in 10,000 have a row that's worse, better or new. With a tail of up to 10 pulses, 7 in 100 do, and 2 in 1,000 are called broken |
+| Unchanged, with any two pulses, noises, floors and saturation | About 2 in 100,000 have a cable, section or reflection that's worse or better, and 5 if the threshold for a reflectance is 2 dB. Most are traces that were themselves misread. With under three samples to a pulse, it's about 8 |
+| One joint that's new or has changed, with a receiver whose tail is up to 4 of the shorter pulses | 5 in 10,000 also have a section that's worse or better, by up to 0.3 dB. With a fast receiver, none of 100,000 did |
