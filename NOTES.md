@@ -2,6 +2,7 @@
 
 ## Open questions
 - **Is a cut at an old joint compared for its reflection?** It's a matched row, but also an end that has moved. As built, any matched row is compared, so such a cut may have a reflection that's worse or better. So may a repair that's matched with the old end.
+- **May a swell of noise stop being a new splice?** The ticket on wear keeps every row as it was, but a generated test found an unchanged cable with a new splice, against rules 8 and 9. As built, those rules win, by the rule on swells below. It changed a row in 2 of 100,000 unchanged cables, and in 4 of 100,000 that had a slight new bend, each from `new` to `same`.
 
 ## Rules that must always hold
 1. Events come in distance order.
@@ -30,6 +31,7 @@
 - A row is called a group if its shape shows more than one event. Events within about half a pulse, or a splice in a reflection's tail, can look like one, and the row is then a splice or a reflection with the loss of both. A slow receiver can make one splice look like a group.
 - A splice is reported if it reaches the threshold and five times its error, so a noisy trace misses small ones. A threshold over 1 dB counts as 1 dB.
 - A splice with no match, at a place that the baseline reaches, is new only if its loss differs from what the baseline's trace shows there, by the smallest loss that's reported and by four times the error of that difference. Otherwise it's `same`, with no match and no added loss. If its loss can't be measured in both traces, it's `not_compared`. That's so within about two baseline pulse lengths of the instrument, or one and a half of where the baseline stops, or in a run of like splices that the baseline's pulse blurs all the way from there.
+- A difference between the two traces takes five times its error, and not four, if it may be a swell of filtered noise. That's so if the fiber on both sides spans under 15 of the longer pulses, and under a third of the step shows between its two mean levels.
 - A reflection or a group with no match is judged the same way, and is also new if the baseline's trace surely lacks half of its reflection.
 - Both traces are measured for that across the same gap, on the same fiber to each side, with the shorter pulse blurred to match the longer. Splices of like size that the longer pulse can't separate are judged together, so an old one may be called new beside a new bend. The share of a loss that an offset floor hides is no difference.
 - A reflection has to stand 0.1 dB above the backscatter. A weaker one is reported as a splice.

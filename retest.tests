@@ -300,6 +300,10 @@ test "an unchanged cable has no new splice, whatever the two instruments" (seed:
   expect not has_new_splice(retest_slight_splices(seed))
 }
 
+test "a swell of noise that's filtered over a whole pulse isn't a new splice" {
+  expect not has_new_splice(retest_slight_splices(4_194_311))
+}
+
 test "a splice that reads low in the baseline, just above a floor that's an offset, is the same" {
   rows = retest_slight_splices(3_519_259_914)
   expect is_at(rows[0], 7205) and rows[0].change == :same and rows[0].baseline is none

@@ -136,6 +136,9 @@ fn keep_settled(stretches: [Stretch], least_mm: F64) -> List<Stretch> {
   kept
 }
 
+// Filtered noise can tilt the lines to each side of a step, if they span fewer ramps than this.
+const swell_ramps = 12.0
+
 fn step_between(near: Stretch, far: Stretch, now: Fiber, before: Fiber) -> Step? {
   (a, b) = (difference_over(near, now, before), difference_over(far, now, before))
 
@@ -150,7 +153,13 @@ fn step_between(near: Stretch, far: Stretch, now: Fiber, before: Fiber) -> Step?
   unseen_db = hidden_share * max(now_db, before_db) + late_share * min(now_db, before_db)
 
   added_db = max(difference_db.abs() - unseen_db, 0.0).copysign(difference_db)
-  error_db = (a.variance_at(x) + b.variance_at(x)).sqrt()
+
+  // A swell of filtered noise gets cut where it turns, which tilts both lines and leaves a step
+  // between them. Unlike a loss, it hardly parts their means, so then it takes five times its
+  // error.
+  is_swell = far.to_mm - near.from_mm < swell_ramps * max(now.ramp_mm(), before.ramp_mm())
+    and (a.level - b.level) * difference_db.sign() < difference_db.abs() / 3.0
+  error_db = (a.variance_at(x) + b.variance_at(x)).sqrt() * if is_swell { 1.25 } else { 1.0 }
   Step { added_mdb: try to_mdb(added_db), error_mdb: try to_mdb(error_db) }
 }
 
