@@ -76,7 +76,7 @@ Each row's `running_loss_mdb` is the loss up to where it begins, and the summary
 
 If both traces have the same reference level, set `has_same_reference`. With equal pulse widths, `launch_added_loss_mdb` then gives the added loss ahead of the first fiber, as from a dirty connector, and the cable's includes it.
 
-**Which fiber is compared.** It has to be plain in both traces for half of the longer pulse. It's at least three of those pulses from the instrument and from any reflection, and bright fiber that saturates either receiver is left out. A section with no such fiber isn't compared, and a joint before the first of it, or after the last, doesn't count in the cable.
+**Which fiber is compared.** It has to be plain in both traces for half of the longer pulse. It's at least three of those pulses from the instrument and from any reflection, and one beyond their dead zones. Bright fiber that saturates either receiver is left out. A section with no such fiber isn't compared, and a joint before the first of it, or after the last, doesn't count in the cable.
 
 **Where the comparison stops.** That's at the earlier of the two last rows, or where either trace first comes too near to its floor:
 - No trace is trusted within 6.5 dB of its noise, as its last stretch shows that.
@@ -154,5 +154,5 @@ Larger runs of such cables show where those rules still fall short, so `stet tes
 | Stopping on good fiber, 8 to 22 dB above the noise, with gains near the end | 1 to 3 in 10,000 still pass for a flat floor, which costs the last 2 dB of fiber. They're short or noisy traces, often with several slight gains |
 | Stopping within about 8 pulses behind joints that lose 5 dB or more in all | The fiber there may pass for noise, and the joints for an end |
 | Unchanged, with joints in the last five pulses before the end | Up to 6 in 10,000 have a row that's worse, better or new. With a tail of up to 10 pulses, 7 in 100 do, and 2 in 1,000 are called broken |
-| Unchanged, with any two pulses, noises, floors and saturation | About 2 in 100,000 have a cable, section or reflection that's worse or better, and 5 if the threshold for a reflectance is 2 dB. Most are traces that were themselves misread. With under three samples to a pulse, it's about 8 |
-| One joint that's new or has changed, with a receiver whose tail is up to 4 of the shorter pulses | 5 in 10,000 also have a section that's worse or better, by up to 0.3 dB. With a fast receiver, none of 100,000 did |
+| Unchanged, with any two pulses, noises, floors and saturation | About 1 in 100,000 has a cable, section or reflection that's worse or better, and 3 do if the threshold for a reflectance is 2 dB. Most are traces that were themselves misread. With under three samples to a pulse, it's about 8 |
+| One joint that's new or has changed, with a receiver whose tail is up to 4 of the shorter pulses | 5 in 10,000 also have a section that's worse or better, by up to 0.3 dB. With a fast receiver, 1 or 2 in 100,000 do |

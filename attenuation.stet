@@ -49,7 +49,7 @@ pub fn measure_added_loss(
   pulse_mm = F64(max(now.fitter.signal.resolution_mm, before.fitter.signal.resolution_mm))
   plain = overlap(plain_stretches(now, before), plain_stretches(before, now))
   clear =
-    overlap(between_rows(events, baseline, pulse_mm), between_rows(baseline, events, pulse_mm))
+    overlap(between_rows(events, baseline, now, pulse_mm), between_rows(baseline, events, before, pulse_mm))
   pieces = overlap(plain, clear).filter_map(stretch => {
     (from_mm, to_mm) = (stretch.settled_mm, min(stretch.to_mm, stop_mm))
     if to_mm - from_mm < min_piece_pulses * pulse_mm { return none }
@@ -119,9 +119,10 @@ const tail_pulses = 3.0
 
 // Returns the stretch that leads to each of a trace's events. It's clear of wherever either trace
 // may have the joints at its ends. `pulse_mm` is the longer pulse's length.
-fn between_rows(events: [Event], others: [Event], pulse_mm: F64) -> List<Stretch> {
-  // The instrument's own connector reflects.
-  var stretches = List<Stretch>(), from_mm = tail_pulses * pulse_mm
+fn between_rows(events: [Event], others: [Event], fiber: Fiber, pulse_mm: F64) -> List<Stretch> {
+  // The instrument's own connector reflects, and so may a joint in its dead zone.
+  clear_mm = fiber.to_mm((fiber.sections.first() else return []).span.from)
+  var stretches = List<Stretch>(), from_mm = max(clear_mm + pulse_mm, tail_pulses * pulse_mm)
   for i, event in events {
     other = if partner(events, i, others) is some(j) { others[j] } else { event }
     to_mm = min(earliest_mm(event), earliest_mm(other))

@@ -500,3 +500,8 @@ test "an unchanged cable hasn't worn at the same reference either" (seed: u32) {
 test "an end's spike that saturates the receiver just beyond its dead zone isn't better" {
   expect not retest_unchanged(394_015).has_worn()
 }
+
+test "the tail of a connector that has no row, in the launch's dead zone, isn't taken for fiber" {
+  (found, _) = retest_changed_joint(1_676_042_434)
+  expect found.rows.all(row => row.section.trend is :same | :not_compared)
+}
