@@ -48,8 +48,10 @@ pub fn measure_added_loss(
   stop_mm = min(F64(last_mm), min(trusted_until_mm(now), trusted_until_mm(before)))
   pulse_mm = F64(max(now.fitter.signal.resolution_mm, before.fitter.signal.resolution_mm))
   plain = overlap(plain_stretches(now, before), plain_stretches(before, now))
-  clear =
-    overlap(between_rows(events, baseline, now, pulse_mm), between_rows(baseline, events, before, pulse_mm))
+  clear = overlap(
+    between_rows(events, baseline, now, pulse_mm),
+    between_rows(baseline, events, before, pulse_mm),
+  )
   pieces = overlap(plain, clear).filter_map(stretch => {
     (from_mm, to_mm) = (stretch.settled_mm, min(stretch.to_mm, stop_mm))
     if to_mm - from_mm < min_piece_pulses * pulse_mm { return none }
