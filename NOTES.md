@@ -1,8 +1,8 @@
 # Notes
 
 ## Open questions
-- **Is a cut at an old joint compared for its reflection?** It's a matched row, but also an end that has moved. As built, any matched row is compared, so such a cut may have a reflection that's worse or better. So may a repair that's matched with the old end.
-- **May a swell of noise stop being a new splice?** The ticket on wear keeps every row as it was, but a generated test found an unchanged cable with a new splice, against rules 8 and 9. As built, those rules win, by the rule on swells below. It changed a row in 2 of 100,000 unchanged cables, and in 4 of 100,000 that had a slight new bend, each from `new` to `same`.
+- **Does a dirty connector at the instrument count in the cable, if there's a cord?** Without one it does, given the same reference. With one, it can't be told from a bend in the cord's first meters, and the cord's loss mustn't count. As built, it's still reported, but isn't in the cable's added loss if either trace has a cord.
+- **What of a joint in the cord's last three or four pulse lengths?** It can't be measured apart from the cable's connector, so rule 3 outranks the ticket. As built, the row at 0 is a group with the loss of both, which is then in the total. It's not compared, if it surely begins in the cord.
 
 ## Rules that must always hold
 1. Events come in distance order.
@@ -13,11 +13,14 @@
 6. The daemon gets a whole table or an untouched one, and no trace can crash it.
 7. A cable that hasn't changed is never called broken, whatever the two pulses.
 8. A splice that both traces show alike is never called new. A new bend that's clear of the noise is.
-9. A cable that hasn't changed has no row that's worse, better or new, if its trace shows any fiber.
+9. A cable that hasn't changed has no row that's worse, better or new, if its trace shows any of its fiber.
 10. A joint near the end of a trace never costs the good fiber before it. A trace that stops on good fiber is read to where it stops, with its joints. Where it can't settle whether its last stretch is fiber or a flat floor, only that stretch is given up.
 11. Every running loss is exactly the sum of the table's own figures: all sections up to its row, and all earlier rows. The total is the last row's.
 12. On a cable that hasn't changed, neither the cable nor any section or reflection is worse or better, whatever the two pulses, noises, floors or saturation.
 13. Comparing the cable, the sections and the reflections changes no verdict, and nothing else in a row.
+14. Every distance counts from the far end of its own trace's launch cord, and none is negative. A fault in the cable is reported at the same distance, to within its error, whichever cord it's measured through.
+15. The cord isn't part of the cable. Its joints get no rows and are never missing, and its loss is in no section, running loss or total, nor in the cable's added loss. Only rule 3 outranks this.
+16. A trace's cord is 0 unless it's given, and with no cord for either trace, no rule on cords changes any answer.
 
 ## Other rules
 - A break is an abrupt end where the baseline showed more fiber. With no baseline, nothing is called a break.
@@ -31,7 +34,7 @@
 - A row is called a group if its shape shows more than one event. Events within about half a pulse, or a splice in a reflection's tail, can look like one, and the row is then a splice or a reflection with the loss of both. A slow receiver can make one splice look like a group.
 - A splice is reported if it reaches the threshold and five times its error, so a noisy trace misses small ones. A threshold over 1 dB counts as 1 dB.
 - A splice with no match, at a place that the baseline reaches, is new only if its loss differs from what the baseline's trace shows there, by the smallest loss that's reported and by four times the error of that difference. Otherwise it's `same`, with no match and no added loss. If its loss can't be measured in both traces, it's `not_compared`. That's so within about two baseline pulse lengths of the instrument, or one and a half of where the baseline stops, or in a run of like splices that the baseline's pulse blurs all the way from there.
-- A difference between the two traces takes five times its error, and not four, if it may be a swell of filtered noise. That's so if the fiber on both sides spans under 15 of the longer pulses, and under a third of the step shows between its two mean levels.
+- A difference between the two traces takes five times its error, and not four, if it may be a swell of filtered noise. That's so if the fiber on both sides spans under 15 of the longer pulses, and under a third of the step shows between its two mean levels. So a very slight new bend may be `same` there.
 - A reflection or a group with no match is judged the same way, and is also new if the baseline's trace surely lacks half of its reflection.
 - Both traces are measured for that across the same gap, on the same fiber to each side, with the shorter pulse blurred to match the longer. Splices of like size that the longer pulse can't separate are judged together, so an old one may be called new beside a new bend. The share of a loss that an offset floor hides is no difference.
 - A reflection has to stand 0.1 dB above the backscatter. A weaker one is reported as a splice.
@@ -56,8 +59,14 @@
 - The cable, each section and each reflection are the same, worse, better or not compared. Worse or better takes the threshold and four times the error. The amount is 0 if it's not compared, and nothing is compared without a baseline, or if the group indexes differ at all. Settings with a threshold that isn't positive are refused.
 - The cable is compared from the first fiber that both traces show to the last, joints included. That stops at the earlier of the two last rows, whose fall never counts, or sooner if a trace is too near its floor. If the traces share no plain fiber just before there, it stops at the last that they do. The distance is 0 if the cable isn't compared.
 - A section is compared with the same stretch of the baseline, as far as the cable is. What changes at a row never counts in a section. A loss that has gone, and so has no row, makes its section better, and a new one that has no row makes it worse. Wet fiber that's too short or steep to be a section is a row, and its loss counts there. An unchanged joint is no change, even if only one trace has a row for it.
-- A reflection is compared if its row is matched, and the two traces group the events there alike. An old joint that now reflects, where the baseline surely would have shown that, is worse, and one that has surely stopped is better, both by 0. If neither reflects, or one trace couldn't have shown it, it's not compared.
+- A reflection is compared if its row is matched, and the two traces group the events there alike. That includes a cut at an old joint, and a repair that's matched with the old end. An old joint that now reflects, where the baseline surely would have shown that, is worse, and one that has surely stopped is better, both by 0. If neither reflects, or one trace couldn't have shown it, it's not compared.
 - Two traces group the events differently if either's dead zone takes in another row of the other, or the place where that stops, or begins before its first fiber. So they do if it begins within a pulse and a half of a row that has no match.
 - A reflectance's error includes what the joint's loss, an offset or a slow receiver could have done to it. So a weak spike, or one that's spread out, may be `same` though its amount is over the threshold.
 - A spike that may have saturated the receiver gives only a least reflectance. It's worse or better only if that holds however high the spike really was, and otherwise is not compared.
-- The added loss ahead of the first fiber is given only if the daemon says that both traces have the same reference level, their pulse widths are equal and the cable is compared. It then counts in the cable's added loss, and never in the total or a section.
+- The added loss ahead of the first fiber is given only if the daemon says that both traces have the same reference level, their pulse widths are equal and the cable is compared. It never counts in the total or a section, and counts in the cable's added loss only if neither trace has a cord. With a cord, the first fiber is the cord's, so it's what has been added at the instrument.
+- A cord is refused as a flaw of its trace if it's negative, or reaches the last sample that was passed, by that trace's own group index.
+- The two traces are compared at equal distances along the cable, whatever their cords.
+- The connector at the cord's end belongs to the cable. Its row is at 0 and has no section, its loss counts, and it's compared like any other joint. It's the event that begins within half a pulse or its own error of the cord's end, or whose dead zone takes that in.
+- A connector in the launch's dead zone has no row, and the other trace's row for it is `not_compared`, or is counted as missing if that's the baseline. So is any joint that only the trace with the cord can see.
+- A trace that loses its light or fades in the cord shows none of the cable. It's out of range at 0, and never broken. One that ends at the cord's end is an end at 0, so an unplugged cable looks like a break there.
+- If the group indexes differ, the baseline's cord goes by the later trace's too, and its distance errors grow by that share of the longer cord as well.
