@@ -45,7 +45,8 @@ pub data Instrument {
   seed: Int = 1,
 }
 
-pub data Recording { levels_db: List<F64>, instrument: Instrument }
+// The cord is what the trace is told. One that's really there is the first part of the Cable.
+pub data Recording { levels_db: List<F64>, instrument: Instrument, cord_mm: Int = 0 }
 
 const group_index = 1.468
 const backscatter_db = -81.0
@@ -58,6 +59,7 @@ pub fn Recording.trace(self) -> Trace {
     sample_interval_ns: to_ns(@instrument.sample_m),
     pulse_width_ns: to_ns(@instrument.pulse_m),
     group_index,
+    cord_mm: @cord_mm,
   }
 }
 

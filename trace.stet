@@ -14,6 +14,8 @@ pub data Trace {
   // The fiber's group index, from 1 to 4. It's about 1.468 for ordinary fiber. All distances go by
   // the later trace's, including the baseline's.
   group_index: F64,
+  // The length of the launch cord between the instrument and the cable, or 0 if there's none.
+  cord_mm: Int = 0,
 }
 
 // Why a trace can't be read.
@@ -27,6 +29,8 @@ pub type Flaw =
   | bad_level(Size)
   // The levels are so wild that a measurement came to over a million dB.
   | not_a_fiber
+  // The cord's length is negative, or reaches the trace's last sample.
+  | bad_cord
 
 // Light covers this many millimeters of vacuum in a nanosecond.
 const light_speed = 299.792458
@@ -44,6 +48,9 @@ const min_width = 4
 pub type Width = Int where min_width <= it <= 1 << 48
 
 pub fn is_group_index(index: F64) -> Bool { 1.0 <= index <= 4.0 }
+
+// The light goes out and comes back, so it only gets half as far in a sample's time.
+pub fn Trace.mm_per_sample(self) -> F64 { @sample_interval_ns * light_speed / @group_index / 2.0 }
 
 // A trace that has been checked. Its positions count samples.
 pub type Signal {
@@ -111,8 +118,7 @@ pub fn Signal.new(trace: Trace) -> Signal fails Flaw {
   var sums = List.filled(levels.size + 1, 0.0)
   for i, db in levels { sums[i + 1] = sums[i] + db }
 
-  // The light goes out and comes back, so it only gets half as far in a sample's time.
-  mm_per_sample = interval * light_speed / trace.group_index / 2.0
+  mm_per_sample = trace.mm_per_sample()
   length = max((F64(width) * mm_per_sample).round(), 1.0)
   Signal {
     levels,

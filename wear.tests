@@ -7,7 +7,7 @@ import ./otdr { Summary, locate }
 import ./settings { Settings }
 import ./trace { Trace }
 
-const sound = Cable {
+pub const sound = Cable {
   length_m: 30_000.0,
   db_per_km: 0.2,
   joints: [
@@ -29,7 +29,7 @@ fn wet() -> Cable {
 }
 
 // A pulse of 300 ns.
-const usual = Instrument {
+pub const usual = Instrument {
   range_m: 40_000.0,
   sample_m: 2.5,
   pulse_m: 30.63,
@@ -42,9 +42,9 @@ fn retest(cable: Cable, instrument: Instrument = usual) -> Recording {
   record(cable, Instrument { ..instrument, seed: each(2..=5) })
 }
 
-data Report { summary: Summary, rows: List<Row> }
+pub data Report { summary: Summary, rows: List<Row> }
 
-fn report(now: Trace, baseline: Trace?, settings: Settings = Settings {}) -> Report {
+pub fn report(now: Trace, baseline: Trace?, settings: Settings = Settings {}) -> Report {
   blank = Row { event: event_at(0), change: :same, baseline: none, added_loss_mdb: 0 }
   var rows = List.filled(64, blank)
   summary = locate(now, baseline, settings, edit rows)

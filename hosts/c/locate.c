@@ -40,6 +40,7 @@ static const char *const flaws[] = {
   [otdr_Flaw_too_short] = "the trace is too short for its pulse",
   [otdr_Flaw_bad_level] = "a level is impossible",
   [otdr_Flaw_not_a_fiber] = "the levels aren't those of a fiber",
+  [otdr_Flaw_bad_cord] = "the cord's length is impossible",
 };
 
 static _Noreturn void quit(const char *subject, const char *reason) {

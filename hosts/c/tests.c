@@ -41,7 +41,7 @@ static otdr_Trace simulate(Plan plan, bool alternates, uint64_t seed) {
   }
 
   double interval_ns = 10 * plan.sample_m;
-  return (otdr_Trace){{levels, plan.size}, interval_ns, interval_ns * plan.pulse, group_index};
+  return (otdr_Trace){{levels, plan.size}, interval_ns, interval_ns * plan.pulse, group_index, 0};
 }
 
 static void discard(otdr_Trace trace) { free((void *)trace.levels_db.data); }
