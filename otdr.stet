@@ -5,7 +5,7 @@ must only panic explicitly
 
 import ./attenuation { AddedLoss, measure_added_loss }
 import ./comparison { Row, are_apart, are_matched_once, compare }
-import ./cord { cord_of }
+import ./cord { cord_of, without_cord }
 import ./event { Event, Millidecibels, Millimeters }
 import ./evidence { Evidence, gather }
 import ./matching { are_near }
@@ -172,8 +172,8 @@ export fn locate(trace: Trace, baseline: Trace?, settings: Settings, edit table:
   if not settings.are_valid() { fail :bad_settings }
   limited = settings.limited()
   signal = recorded_part(trace) catch flaw { fail :bad_trace(flaw) }
-  _ = cord_of(trace) catch flaw { fail :bad_trace(flaw) }
-  reading = read_events(signal, limited) catch flaw { fail :bad_trace(flaw) }
+  cord_mm = cord_of(trace) catch flaw { fail :bad_trace(flaw) }
+  reading = without_cord(read_events(signal, limited), cord_mm) catch flaw { fail :bad_trace(flaw) }
   earlier = read_baseline(baseline, trace, reading, limited) catch flaw { fail :bad_baseline(flaw) }
 
   found = compare(
@@ -236,8 +236,8 @@ fn read_baseline(baseline: Trace?, trace: Trace, now: Reading, settings: Setting
   group_index = trace.group_index
   if not is_group_index(given.group_index) { fail Flaw.bad_group_index }
   signal = recorded_part(Trace { ..given, group_index })
-  _ = cord_of(given)
-  before = read_events(signal, settings)
+  cord_mm = cord_of(given)
+  before = without_cord(read_events(signal, settings), cord_mm)
   share = (given.group_index / group_index - 1.0).abs()
   found.events = with_whole_fall(before).map(event => with_scale_error(event, share))
   (some(fiber), some(earlier)) = (now.fiber, before.fiber) else return found

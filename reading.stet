@@ -40,7 +40,7 @@ pub fn read_events(signal: Signal, settings: Settings) -> Reading {
 }
 
 // A trace with no backscatter can't tell a cut at the instrument from a pulse that's too weak.
-const nothing_seen = Event {
+pub const nothing_seen = Event {
   kind: :out_of_range,
   distance_mm: 0,
   distance_error_mm: 0,
@@ -240,7 +240,7 @@ fn to_mm(signal: Signal, x: F64) -> Millimeters {
   mm.to_int(0, 1_000_000_000_000) else fail Flaw.not_a_fiber
 }
 
-fn to_mdb(db: F64) -> Millidecibels {
+pub fn to_mdb(db: F64) -> Millidecibels {
   (db * 1000.0).round().to_int(-1_000_000_000, 1_000_000_000) else fail Flaw.not_a_fiber
 }
 

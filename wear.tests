@@ -57,7 +57,7 @@ fn since_sound(cable: Cable, settings: Settings = Settings {}) -> Report {
   report(retest(cable).trace(), record(sound, usual).trace(), settings)
 }
 
-fn is_about(mdb: Int, db: F64, within_db: F64 = 0.05) -> Bool {
+pub fn is_about(mdb: Int, db: F64, within_db: F64 = 0.05) -> Bool {
   (F64(mdb) / 1000.0).is_near(db, within_db)
 }
 
