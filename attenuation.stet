@@ -59,14 +59,24 @@ pub fn measure_added_loss(
     Piece { from_mm, to_mm, line }
   })
 
+  // The first piece may be the last of both cords, which brings the cable's connector in.
   (near, far) = (try pieces.first(), try pieces.last())
+  if far.from_mm < 0.0 { return none }
   (start, end) = (near.point_toward(0.0), far.point_toward(stop_mm))
   until_mm = end.mm.round().to_int_clamped(0, last_mm)
   sections = List.filled_by(events.size, i => {
     from_mm = if i == 0 { 0 } else { events[i - 1].distance_mm }
     to_mm = min(events[i].distance_mm, until_mm)
     if i > 0 and from_mm >= until_mm { return none }
-    added_within(F64(from_mm), F64(to_mm), pieces, now, before)
+
+    // A connector that has no row counts in the first section, as any other joint would.
+    first = if i == 0 and to_mm > 0 {
+      0
+    } else {
+      pieces.partition_point(piece => piece.line.center < F64(from_mm))
+    }
+
+    added_within(F64(from_mm), F64(to_mm), pieces[first..], now, before)
   })
 
   if has_same_scale {
@@ -95,10 +105,10 @@ fn trusted_until_mm(fiber: Fiber) -> F64 {
     margin_db = section.line.at(from) - fiber.trust.least_db
     if margin_db <= 0.0 { return until_mm }
     if section.line.at(to) < fiber.trust.least_db {
-      return (from - margin_db / section.line.slope) * fiber.mm_per_sample()
+      return (from - margin_db / section.line.slope) * fiber.mm_per_sample() - fiber.cord_mm
     }
 
-    until_mm = fiber.to_mm(section.span.to)
+    until_mm = fiber.place_mm(section.span.to)
   }
 
   F64.infinity()
@@ -110,8 +120,8 @@ fn plain_stretches(fiber: Fiber, other: Fiber) -> List<Stretch> {
   fiber.sections.map(section => {
     levels = signal.window(section.span.from, section.span.to)
     saturated = levels.find_last_where(level => level == signal.top) else -1
-    from_mm = fiber.to_mm(section.span.from) + F64(saturated + 1) * signal.mm_per_sample
-    fiber.stretch(from_mm, fiber.to_mm(section.span.to), other)
+    from_mm = fiber.place_mm(section.span.from) + F64(saturated + 1) * signal.mm_per_sample
+    fiber.stretch(from_mm, fiber.place_mm(section.span.to), other)
   })
 }
 
@@ -123,8 +133,9 @@ const tail_pulses = 3.0
 // may have the joints at its ends. `pulse_mm` is the longer pulse's length.
 fn between_rows(events: [Event], others: [Event], fiber: Fiber, pulse_mm: F64) -> List<Stretch> {
   // The instrument's own connector reflects, and so may a joint in its dead zone.
-  clear_mm = fiber.to_mm((fiber.sections.first() else return []).span.from)
-  var stretches = List<Stretch>(), from_mm = max(clear_mm + pulse_mm, tail_pulses * pulse_mm)
+  clear_mm = fiber.place_mm((fiber.sections.first() else return []).span.from)
+  var stretches = List<Stretch>()
+  var from_mm = max(clear_mm + pulse_mm, fiber.launch_mm + tail_pulses * pulse_mm)
   for i, event in events {
     other = if partner(events, i, others) is some(j) { others[j] } else { event }
     to_mm = min(earliest_mm(event), earliest_mm(other))
@@ -164,17 +175,11 @@ fn Piece.point_toward(self, mm: F64) -> Point {
   Point { piece: self, mm: min(max(mm, @from_mm - reach_mm), @to_mm + reach_mm) }
 }
 
-// Returns none if there's no piece between the two places.
+// The first piece is the one to measure from. Returns none if there's none before `to_mm`.
 fn added_within(from_mm: F64, to_mm: F64, pieces: [Piece], now: Fiber, before: Fiber) -> Step? {
-  first = pieces.partition_point(piece => piece.line.center < from_mm)
   next = pieces.partition_point(piece => piece.line.center < to_mm)
-  if first >= next { return none }
-  added_between(
-    pieces[first].point_toward(from_mm),
-    pieces[next - 1].point_toward(to_mm),
-    now,
-    before,
-  )
+  if next == 0 { return none }
+  added_between(pieces[0].point_toward(from_mm), pieces[next - 1].point_toward(to_mm), now, before)
 }
 
 fn added_between(near: Point, far: Point, now: Fiber, before: Fiber) -> Step? {

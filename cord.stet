@@ -5,6 +5,7 @@
 
 import ./event { Event, Events, Millimeters }
 import ./reading { Reading, nothing_seen, to_mdb }
+import ./sections { Section, between }
 import ./steps { Fiber }
 import ./trace { Flaw, Trace }
 
@@ -29,7 +30,14 @@ pub fn without_cord(take whole: Reading, cord_mm: Millimeters) -> Reading {
 
   events.add(as_first(all[first], fiber, cord_mm))
   for event in all[first + 1..] { events.add(moved(event, cord_mm)) }
-  Reading { events, dark_mm: beyond(whole.dark_mm, cord_mm) }
+  launch_mm =
+    all[..first].last_where(event => event.reflectance_mdb is not none)?.distance_mm else 0
+  sections = sections_from(all[first], fiber, cord_mm)
+  Reading {
+    events,
+    dark_mm: beyond(whole.dark_mm, cord_mm),
+    fiber: Fiber { ..fiber, sections, cord_mm: F64(cord_mm), launch_mm: F64(launch_mm - cord_mm) },
+  }
 }
 
 // Returns the index of the cable's first event, or none if the trace surely stops in the cord.
@@ -95,4 +103,16 @@ fn start_of_cable(first: Event, fiber: Fiber, cord_mm: Millimeters) -> Size {
   x = F64(cord_mm) / fiber.mm_per_sample()
   next = fiber.sections.partition_point(section => F64(section.span.from) < x)
   min(max(next - 1, 0), section_before(first, fiber))
+}
+
+// Returns the cord's last section, which the connector is measured against, and the cable's.
+fn sections_from(first: Event, fiber: Fiber, cord_mm: Millimeters) -> List<Section> {
+  kept = fiber.sections[start_of_cable(first, fiber, cord_mm)..]
+  Section { span, line } = kept[0]
+
+  // Two cords may differ in slope, so no section runs from one far into the cable.
+  at = (F64(cord_mm) / fiber.mm_per_sample()).ceil().to_int_clamped(0, span.to)
+  if span.to - at < fiber.fitter.signal.width { return copy kept }
+  (some(near), some(far)) = (between(span.from, at), between(at, span.to)) else return copy kept
+  [Section { span: near, line }, Section { span: far, line }] + kept[1..]
 }

@@ -1,11 +1,11 @@
 // Tests traces that are measured through a launch cord, through `locate`.
 
 import ./bench { Cable, Instrument, Joint, Recording, record }
-import ./comparison { Row }
+import ./comparison { Change, Row }
 import ./event { event_at }
 import ./otdr { locate }
 import ./settings { Settings }
-import ./wear { Report, is_about, report, sound, usual }
+import ./wear { Report, Trend, Wear, bent, is_about, report, sound, usual, wet }
 
 // Its joints count from the instrument, and its connector from where the cable begins.
 data Cord {
@@ -142,4 +142,108 @@ test "a cable that's cut at its connector is broken at 0" {
   found = report(record(cut, usual).with_cord(1000.0).trace(), long.record().trace())
   expect_rows(found, [0.0], 0.0)
   expect found.summary.verdict == :broken and found.rows[0].change == :new
+}
+
+// Reports on a retest, against the sound cable through 1000 m.
+fn since_sound(now: Recording, settings: Settings = Settings {}) -> Report {
+  report(now.trace(), long.record().trace(), settings)
+}
+
+fn Wear.is_about(self, trend: Trend, db: F64, within_db: F64 = 0.05) -> Bool {
+  @trend == trend and is_about(@added_mdb, db, within_db)
+}
+
+fn changes(found: Report) -> List<Change> { found.rows.map(row => row.change) }
+
+fn has_reached_30_km(found: Report) -> Bool {
+  found.summary.baseline_reach_mm is some(reach) and (reach - 30_000_000).abs() <= 15_000
+}
+
+fn expect_unchanged(found: Report) {
+  expect_rows(found, sound_km, 7.1)
+  expect found.summary.verdict == :same_end and found.summary.missing_count == 0
+  for i, row in found.rows {
+    expect row.change == :same and row.baseline is some(earlier) and earlier.index == i
+    expect row.baseline is some(earlier) and is_at(earlier.event, sound_km[i] * 1000.0)
+    expect row.section.is_about(if i == 0 { :not_compared } else { :same }, 0.0)
+  }
+
+  expect [0, 2].all(i => found.rows[i].reflection.is_about(:same, 0.0, 0.5))
+  expect found.summary.cable.is_about(:same, 0.0) and found.is_compared_to(30_000)
+  expect has_reached_30_km(found) and not found.has_worn()
+}
+
+test "an unchanged cable is the same through another cord, even with another pulse" {
+  (length_m, pulse_m) = each((850.0, 30.63), (2000.0, 102.1))
+  cord = Cord { length_m, db_per_km: each(0.2, 0.5) }
+  expect_unchanged(since_sound(cord.retest(sound, Instrument { ..usual, pulse_m })))
+}
+
+test "a joint in either cord is no change, and isn't missing" {
+  joint = Joint { at_m: each(400.0, 880.0), loss_db: 0.8, reflectance_db: each(none, -40.0) }
+  (spoiled, plain) = (Cord { ..long, joints: [joint] }.retest(), long.record())
+  expect_unchanged(report(spoiled.trace(), plain.trace()))
+  expect_unchanged(report(plain.trace(), spoiled.trace()))
+}
+
+const short = Cord { length_m: 500.0 }
+
+test "a cut is a break at its distance along the cable" {
+  found = since_sound(short.retest(Cable { ..sound, length_m: 23_000.0 }))
+  expect_rows(found, [0.0, 5.0, 10.0, 15.0, 20.0, 23.0], 5.6)
+  expect found.summary.verdict == :broken and has_reached_30_km(found)
+  expect changes(found) == [:same, :same, :same, :same, :same, :new]
+}
+
+test "a cut just short of the old end is new" {
+  found = since_sound(short.retest(Cable { ..sound, length_m: 29_950.0 }))
+  expect found.rows[6].change == :new and is_at(found.rows[6].event, 29_950.0)
+}
+
+test "a new bend is new at its distance along the cable" {
+  found = since_sound(Cord { length_m: 2000.0 }.retest(bent()))
+  expect_rows(found, [0.0, 5.0, 10.0, 12.0, 15.0, 20.0, 25.0, 30.0], 8.1)
+  expect changes(found) == [:same, :same, :same, :new, :same, :same, :same, :same]
+  expect found.summary.cable.is_about(:worse, 1.0)
+}
+
+test "a connector that loses more makes its row and the cable worse, and nothing else" {
+  connector = Joint { ..short.connector, loss_db: 1.3 }
+  found = since_sound(Cord { ..short, connector }.retest())
+  expect_rows(found, sound_km, 8.1)
+  expect changes(found) == [:worse, :same, :same, :same, :same, :same, :same]
+  expect is_about(found.rows[0].added_loss_mdb, 1.0) and found.summary.cable.is_about(:worse, 1.0)
+  expect found.rows.all(row => row.section.trend is :same | :not_compared)
+}
+
+test "one that reflects more has a reflection that's worse" {
+  connector = Joint { ..short.connector, reflectance_db: -35.0 }
+  found = since_sound(Cord { ..short, connector }.retest())
+  expect found.rows[0].change == :same and found.rows[0].reflection.is_about(:worse, 15.0, 0.5)
+}
+
+test "one that didn't show before is new, and one that no longer does makes its section better" {
+  (plain, lossy) = (Cord { ..short, connector: flawless }.retest(), long.record())
+  settings = Settings { min_cable_change_mdb: 100 }
+  found = report(lossy.trace(), plain.trace(), settings)
+  expect found.rows[0].change == :new and found.summary.cable.is_about(:worse, 0.3)
+  back = report(plain.trace(), lossy.trace(), settings)
+  expect back.summary.missing_count == 1 and back.summary.cable.is_about(:better, -0.3)
+  expect back.rows[0].section.is_about(:better, -0.3)
+}
+
+test "a cord's own slope is in no section, even if neither connector shows" {
+  steep = Cord { length_m: 2000.0, connector: flawless, db_per_km: 0.5 }
+  found = report(steep.retest().trace(), Cord { ..steep, db_per_km: 0.2 }.record().trace())
+  expect found.summary.cable.is_about(:same, 0.0) and not found.has_worn()
+}
+
+test "wet fiber makes its own section worse" {
+  found = since_sound(short.retest(wet()))
+  expect found.summary.cable.is_about(:worse, 1.5) and found.rows[4].section.is_about(:worse, 1.5)
+}
+
+test "a cable isn't compared if the two traces share only their cords" {
+  found = since_sound(short.retest(Cable { ..sound, length_m: 100.0 }))
+  expect found.summary.cable.trend == :not_compared and found.summary.verdict == :broken
 }

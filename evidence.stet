@@ -51,10 +51,10 @@ fn plain_until_mm(fiber: Fiber, event: Event, old_stop: Event) -> F64? {
   own_error_mm = fiber.to_mm(fiber.fitter.signal.width / 2)
   drift_mm = F64(tolerance_mm(event, old_stop)) - error_mm - own_error_mm
   next = fiber.sections.partition_point(section => {
-    fiber.to_mm(section.span.from) <= at_mm - error_mm - drift_mm
+    fiber.place_mm(section.span.from) <= at_mm - error_mm - drift_mm
   })
 
-  left_mm = fiber.to_mm(departure(fiber.fitter, try fiber.sections.get(next - 1)))
+  left_mm = fiber.place_mm(departure(fiber.fitter, try fiber.sections.get(next - 1)))
   joint_mm = if next == fiber.sections.size { F64(old_stop.distance_mm) } else { left_mm }
   until_mm = min(left_mm, joint_mm - own_error_mm) - drift_mm
   if until_mm >= at_mm + error_mm { until_mm } else { none }
@@ -79,7 +79,7 @@ fn departure(fitter: Fitter, section: Section) -> Size {
 fn has_light_beyond(fiber: Fiber, event: Event) -> Bool {
   // The baseline may show the same event up to a pulse later.
   signal = fiber.fitter.signal
-  x = F64(event.clear_at_mm) / signal.mm_per_sample + signal.pulse
+  x = fiber.x_at(F64(event.clear_at_mm)) + signal.pulse
   fiber.goes_dark or falls_beyond(fiber.fitter, fiber.sections, x)
 }
 
@@ -98,8 +98,8 @@ pub fn lacks_reflection(
   half_db = to_level((if at_end { 0.0 } else { 1.0 }) + ratio / signal.pulse_width_ns / 2.0)
 
   // The spike stands on the backscatter after the event at the least, whatever the event loses.
-  from = F64(event.distance_mm - event.distance_error_mm) / signal.mm_per_sample
-  to = F64(event.clear_at_mm) / signal.mm_per_sample + signal.pulse
+  from = fiber.x_at(F64(event.distance_mm - event.distance_error_mm))
+  to = fiber.x_at(F64(event.clear_at_mm)) + signal.pulse
   next = fiber.sections.partition_point(section => F64(section.span.to) < to)
   line =
     (fiber.sections.get(if at_end { fiber.sections.size - 1 } else { next }) else return false).line

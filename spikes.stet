@@ -58,7 +58,7 @@ pub fn find_spikes(
 // Otherwise the two traces group the events there differently, or this one doesn't show them all.
 fn holds_only(other: Event, events: [Event], index: Size, others: [Event], fiber: Fiber) -> Bool {
   first = fiber.sections.first() else return false
-  fiber.to_mm(first.span.from) < F64(other.distance_mm) and [index - 1, index + 1].all(i => {
+  fiber.place_mm(first.span.from) < F64(other.distance_mm) and [index - 1, index + 1].all(i => {
     if not 0 <= i < events.size { return true }
 
     // A long pulse may place a group over a pulse late, and miss its first member.
@@ -79,7 +79,7 @@ fn samples_of(event: Event, fiber: Fiber) -> (Size, Size) {
 }
 
 fn sample_at(fiber: Fiber, mm: Int) -> Size {
-  (F64(mm) / fiber.mm_per_sample()).round().to_int_clamped(0, fiber.fitter.signal.size())
+  fiber.x_at(F64(mm)).round().to_int_clamped(0, fiber.fitter.signal.size())
 }
 
 // A spike may have saturated the receiver if it comes within 0.1 dB of the trace's highest level.

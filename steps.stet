@@ -18,6 +18,11 @@ pub data Fiber {
   offset: F64,
   goes_dark: Bool,
   trust: Trust,
+  // Places count from the far end of the launch cord, so those in the cord are negative. Only the
+  // first section may be there.
+  cord_mm: F64 = 0.0,
+  // The place of the last reflection that has no event: the instrument's own, or one in the cord.
+  launch_mm: F64 = 0.0,
 }
 
 // How much more a trace loses across one gap than its baseline, and the standard error of that.
@@ -73,8 +78,8 @@ fn is_step_from(event: Event, least_mdb: Int) -> Bool {
 
 // Returns the stretches that lie between these events of `now`, and in sections of `before`.
 fn shared_stretches(events: [Event], now: Fiber, before: Fiber) -> List<Stretch> {
-  var between = List<Stretch>(), quiet_mm = 0.0
-  var from_mm = now.to_mm((now.sections.first() else return []).span.from)
+  first = (now.sections.first() else return []).span
+  var between = List<Stretch>(), from_mm = now.place_mm(first.from), quiet_mm = now.launch_mm
   for event in events {
     // The foot of a reflection may come before its start.
     margin_mm = if event.kind == :splice { 0 } else { event.distance_error_mm }
@@ -82,8 +87,11 @@ fn shared_stretches(events: [Event], now: Fiber, before: Fiber) -> List<Stretch>
 
     // Nothing lies beyond the last stretch to measure against instead, so it gets all that it can.
     if event.kind.is_final() and now.sections.last() is some(last) {
-      to_mm = max(to_mm, min(now.to_mm(last.span.to), F64(event.distance_mm)))
+      to_mm = max(to_mm, min(now.place_mm(last.span.to), F64(event.distance_mm)))
     }
+
+    // An event at 0 may really begin in the cord.
+    if event.distance_mm == 0 { to_mm = min(to_mm, now.place_mm(first.to)) }
 
     between.push(now.stretch(from_mm, to_mm, before).not_before(quiet_mm))
     from_mm = F64(event.clear_at_mm)
@@ -98,7 +106,7 @@ fn shared_stretches(events: [Event], now: Fiber, before: Fiber) -> List<Stretch>
   }
 
   steady = before.sections.map(section => {
-    before.stretch(before.to_mm(section.span.from), before.to_mm(section.span.to), now)
+    before.stretch(before.place_mm(section.span.from), before.place_mm(section.span.to), now)
   })
 
   // One sample is enough, since a line's slope is drawn toward none.
@@ -227,7 +235,13 @@ pub fn difference_over(stretch: Stretch, now: Fiber, before: Fiber) -> Line {
 
 pub fn Fiber.mm_per_sample(self) -> F64 { @fitter.signal.mm_per_sample }
 
+// Returns the length of this many samples.
 pub fn Fiber.to_mm(self, samples: Size) -> F64 { F64(samples) * @mm_per_sample() }
+
+// These convert between a sample and its place along the cable.
+pub fn Fiber.place_mm(self, sample: Size) -> F64 { @to_mm(sample) - @cord_mm }
+
+pub fn Fiber.x_at(self, mm: F64) -> F64 { (mm + @cord_mm) / @mm_per_sample() }
 
 pub fn Fiber.ramp_mm(self) -> F64 { ramp_pulses * @fitter.signal.pulse * @mm_per_sample() }
 
@@ -250,12 +264,12 @@ fn Fiber.blurred_variance(self, mm: F64, length_mm: F64, other: Fiber) -> F64 {
 }
 
 pub fn Fiber.level_over(self, center_mm: F64, length_mm: F64) -> F64 {
-  (center, half) = (center_mm / @mm_per_sample(), length_mm / @mm_per_sample() / 2.0)
+  (center, half) = (@x_at(center_mm), length_mm / @mm_per_sample() / 2.0)
   @fitter.signal.mean_between(center - half, center + half)
 }
 
 fn Fiber.variance_over(self, center_mm: F64, length_mm: F64) -> F64 {
-  @fitter.variance_at(center_mm / @mm_per_sample()) * @mm_per_sample() / length_mm
+  @fitter.variance_at(@x_at(center_mm)) * @mm_per_sample() / length_mm
 }
 
 // Returns roughly how far this trace falls from the end of one stretch to the start of the next.

@@ -21,7 +21,7 @@ pub const sound = Cable {
 }
 
 // The fiber from 15 to 20 km loses 0.5 dB per km.
-fn wet() -> Cable {
+pub fn wet() -> Cable {
   var cable = sound
   cable.joints[2].then_db_per_km = 0.5
   cable.joints[3].then_db_per_km = 0.2
@@ -80,7 +80,7 @@ fn Wear.is_about(self, trend: Trend, db: F64, within_db: F64 = 0.05) -> Bool {
   @trend == trend and is_about(@added_mdb, db, within_db)
 }
 
-fn Report.is_compared_to(self, meters: Int, within_m: Int = 100) -> Bool {
+pub fn Report.is_compared_to(self, meters: Int, within_m: Int = 100) -> Bool {
   (@summary.compared_to_mm - meters * 1000).abs() <= within_m * 1000
 }
 
@@ -144,11 +144,11 @@ test "slight losses everywhere add up to a cable that's worse, unless its thresh
   expect found.rows.all(row => row.section.is_about(:same, 0.05, 0.02))
 }
 
-fn with_joint(cable: Cable, joint: Joint) -> Cable {
+pub fn with_joint(cable: Cable, joint: Joint) -> Cable {
   Cable { ..cable, joints: (cable.joints + [joint]).sorted_by(other => other.at_m) }
 }
 
-fn bent() -> Cable { with_joint(sound, Joint { at_m: 12_000.0, loss_db: 1.0 }) }
+pub fn bent() -> Cable { with_joint(sound, Joint { at_m: 12_000.0, loss_db: 1.0 }) }
 
 test "a new bend counts in the cable, and in no section" {
   found = since_sound(bent())
@@ -413,7 +413,7 @@ fn retest_unchanged(seed: Int) -> Report {
   report(now.trace(), baseline.trace(), settings)
 }
 
-fn Report.has_worn(self) -> Bool {
+pub fn Report.has_worn(self) -> Bool {
   ([@summary.cable] + @rows.map(row => row.section) + @rows.map(row => row.reflection)).any(
     wear => wear.trend is :worse | :better
   )
