@@ -245,7 +245,7 @@ pub fn compare(
         now.losses[i],
         Match { index: j, event: baseline[j] },
         before.losses[j],
-        evidence[i].step,
+        evidence[i],
         settings,
       )
     } else {
@@ -339,7 +339,7 @@ fn matched_row(
   now: Loss,
   earlier: Match,
   before: Loss,
-  measured: Step?,
+  evidence: Evidence,
   settings: Settings,
 ) -> Row {
   listed = Step {
@@ -351,14 +351,14 @@ fn matched_row(
   // call a change has to show between the traces themselves.
   var step = listed, is_doubtful = false
   if is_clear(listed, settings.min_change_mdb) {
-    match measured {
+    match evidence.step {
       some(direct) => if not bears_out(direct, listed, settings) { step = direct }
       none =>
         is_doubtful = listed.added_mdb.abs() <= max(leeway_mdb(event), leeway_mdb(earlier.event))
     }
   }
 
-  if is_doubtful {
+  if is_doubtful or evidence.is_at_launch {
     return Row { event, change: :not_compared, baseline: earlier, added_loss_mdb: 0 }
   }
 

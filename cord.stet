@@ -107,12 +107,21 @@ fn start_of_cable(first: Event, fiber: Fiber, cord_mm: Millimeters) -> Size {
 
 // Returns the cord's last section, which the connector is measured against, and the cable's.
 fn sections_from(first: Event, fiber: Fiber, cord_mm: Millimeters) -> List<Section> {
-  kept = fiber.sections[start_of_cable(first, fiber, cord_mm)..]
-  Section { span, line } = kept[0]
+  signal = fiber.fitter.signal
+  at = (F64(cord_mm) / signal.mm_per_sample).to_int_clamped(0, signal.size()) + 1
+
+  // A group that surely begins in the cord holds a joint of the cord, whose loss mustn't be
+  // compared.
+  if first.kind == :group and cord_mm - first.distance_mm > first.distance_error_mm {
+    return fiber.sections[section_before(first, fiber) + 1..].filter_map(section => {
+      Section { ..section, span: try between(max(section.span.from, at), section.span.to) }
+    })
+  }
 
   // Two cords may differ in slope, so no section runs from one far into the cable.
-  at = (F64(cord_mm) / fiber.mm_per_sample()).ceil().to_int_clamped(0, span.to)
-  if span.to - at < fiber.fitter.signal.width { return copy kept }
+  kept = fiber.sections[start_of_cable(first, fiber, cord_mm)..]
+  Section { span, line } = kept[0]
+  if span.to - at < signal.width { return copy kept }
   (some(near), some(far)) = (between(span.from, at), between(at, span.to)) else return copy kept
   [Section { span: near, line }, Section { span: far, line }] + kept[1..]
 }

@@ -5,7 +5,7 @@ import ./comparison { Change, Row }
 import ./event { event_at }
 import ./otdr { locate }
 import ./settings { Settings }
-import ./wear { Report, Trend, Wear, bent, is_about, report, sound, usual, wet }
+import ./wear { Report, Trend, Wear, bent, is_about, report, sound, usual, wet, with_joint }
 
 // Its joints count from the instrument, and its connector from where the cable begins.
 data Cord {
@@ -246,4 +246,43 @@ test "wet fiber makes its own section worse" {
 test "a cable isn't compared if the two traces share only their cords" {
   found = since_sound(short.retest(Cable { ..sound, length_m: 100.0 }))
   expect found.summary.cable.trend == :not_compared and found.summary.verdict == :broken
+}
+
+fn is_flagged(found: Report) -> Bool {
+  found.summary.verdict == :broken
+    or found.has_worn()
+    or found.rows.any(row => row.change is :worse | :better | :new)
+}
+
+test "a connector that one trace has in its launch's dead zone isn't compared" {
+  strong = Joint { ..long.connector, reflectance_db: -30.0 }
+  seen = Cord { ..long, connector: strong }.retest()
+  unseen = Cord { length_m: each(0.0, 2.0) }.record()
+  (found, back) = (report(seen.trace(), unseen.trace()), report(unseen.trace(), seen.trace()))
+  expect changes(found) == [:not_compared, :same, :same, :same, :same, :same, :same]
+  expect back.rows.size == 6 and back.summary.missing_count == 1
+  expect found.summary.cable.is_about(:same, 0.0) and not (is_flagged(found) or is_flagged(back))
+}
+
+test "nor is a group of that connector and a joint that the other trace does see" {
+  cable = with_joint(sound, Joint { at_m: 150.0, loss_db: 0.2 })
+  cord = Cord { ..long, connector: Joint { ..long.connector, loss_db: 1.0 } }
+  grouped = cord.retest(cable, Instrument { ..usual, pulse_m: 102.1 })
+  direct = record(cable, Instrument { ..usual, pulse_m: 10.21 })
+  for found in [report(grouped.trace(), direct.trace()), report(direct.trace(), grouped.trace())] {
+    expect found.rows[0].baseline is not none and found.rows[0].change == :not_compared
+    expect not is_flagged(found)
+  }
+}
+
+test "a joint of the cord that can't be told from the connector is in its row, but isn't compared" {
+  joint = Joint { at_m: each(960.0, 975.0), loss_db: 0.8, reflectance_db: each(none, -40.0) }
+  (spoiled, plain) = (Cord { ..long, joints: [joint] }.retest(), long.record())
+  (found, back) = (report(spoiled.trace(), plain.trace()), report(plain.trace(), spoiled.trace()))
+  expect_rows(found, sound_km, 7.9)
+  expect found.rows[0].event.kind == :group
+  for either in [found, back] {
+    expect changes(either) == [:not_compared, :same, :same, :same, :same, :same, :same]
+    expect either.summary.cable.is_about(:same, 0.0) and not is_flagged(either)
+  }
 }

@@ -3,7 +3,7 @@
 
 import ./ending { falls_beyond }
 import ./event { Event }
-import ./matching { tolerance_mm }
+import ./matching { partner, tolerance_mm }
 import ./sections { Fitter, Section }
 import ./settings { Settings }
 import ./shape { min_height_db, significance }
@@ -19,28 +19,47 @@ pub data Evidence {
   may_be_floor: Bool = false,
   // The trace stops here, and the baseline surely shows only plain fiber where that begins.
   leaves_plain_fiber: Bool = false,
+  // One of the traces can't tell this joint from its launch or its cord, so it can't be compared.
+  is_at_launch: Bool = false,
 }
 
-// Returns the evidence for each of `events`, which are those of `now`. `old_stop` is the last
-// event of `before`.
+// Returns the evidence for each of `events`, which are those of `now`. `baseline` has those of
+// `before`.
 pub fn gather(
   events: [Event],
+  baseline: [Event],
   now: Fiber,
   before: Fiber,
-  old_stop: Event,
   settings: Settings,
 ) -> List<Evidence> {
+  require not baseline.is_empty()
   claim result.size == events.size
 
+  old_stop = baseline[baseline.size - 1]
   steps = measure_steps(events, now, before)
   List.filled_by(events.size, i => Evidence {
     step: steps[i],
-    is_new_reflection: lacks_reflection(before, events[i], settings),
+    is_new_reflection: not is_at_launch(events[i], now, before)
+      and lacks_reflection(before, events[i], settings),
     may_be_floor: events[i].kind.is_final() and not has_light_beyond(before, events[i]),
     leaves_plain_fiber: events[i].kind.is_final()
       and plain_until_mm(before, events[i], old_stop) is some(until_mm)
       and parts_before(until_mm, events, now, before),
+    is_at_launch: not events[i].kind.is_final()
+      and (is_at_launch(events[i], now, before)
+        or (partner(events, i, baseline) is some(j) and is_at_launch(baseline[j], now, before))),
   })
+}
+
+// A cord shows joints that another trace has in its launch's dead zone, and may add one of its own
+// to the connector. This tests whether an event begins before either trace's first section.
+fn is_at_launch(event: Event, now: Fiber, before: Fiber) -> Bool {
+  max(now.cord_mm, before.cord_mm) > 0.0
+    and (begins_after(now, event) or begins_after(before, event))
+}
+
+fn begins_after(fiber: Fiber, event: Event) -> Bool {
+  fiber.sections.first() is some(first) and F64(event.distance_mm) < fiber.place_mm(first.span.from)
 }
 
 // Returns how far a baseline goes on as plain fiber, if that's what it shows where an event begins.

@@ -241,8 +241,7 @@ fn read_baseline(baseline: Trace?, trace: Trace, now: Reading, settings: Setting
   share = (given.group_index / group_index - 1.0).abs()
   found.events = with_whole_fall(before).map(event => with_scale_error(event, share))
   (some(fiber), some(earlier)) = (now.fiber, before.fiber) else return found
-  old_stop = found.events[found.events.size - 1]
-  found.evidence = gather(now.events.list, fiber, earlier, old_stop, settings)
+  found.evidence = gather(now.events.list, found.events, fiber, earlier, settings)
   if given.group_index == group_index {
     // A longer pulse scatters more back.
     has_same_scale = settings.has_same_reference and given.pulse_width_ns == trace.pulse_width_ns
