@@ -7,12 +7,12 @@
 import ./event { Event, Millidecibels, Millimeters }
 import ./line { Line }
 import ./matching { partner }
-import ./steps { Fiber, Step, Stretch, difference_over, overlap, to_mdb }
+import ./steps { Fiber, Step, Stretch, difference_over, has_cord, overlap, to_mdb }
 
 pub data AddedLoss {
   // Ahead of the first fiber that both traces show, if their levels can be compared as they are.
   launch_mdb: Millidecibels?,
-  // That, and all from there to `until_mm`.
+  // All from there to `until_mm`, and that too if neither trace has a cord.
   cable: Step,
   until_mm: Millimeters,
   // For each event, that of the section that leads to it, or none if that can't be measured.
@@ -79,7 +79,7 @@ pub fn measure_added_loss(
     added_within(F64(from_mm), F64(to_mm), pieces[first..], now, before)
   })
 
-  if has_same_scale {
+  if has_same_scale and not has_cord(now, before) {
     launch = try added_until(start, now, before)
     return AddedLoss {
       launch_mdb: launch.added_mdb,
@@ -89,8 +89,9 @@ pub fn measure_added_loss(
     }
   }
 
+  // What's lost ahead of a cord may be the cord's own, so it doesn't count in the cable.
   AddedLoss {
-    launch_mdb: none,
+    launch_mdb: if has_same_scale { try to_mdb(before.launch_db - now.launch_db) } else { none },
     cable: try added_between(start, end, now, before),
     until_mm,
     sections,

@@ -286,3 +286,19 @@ test "a joint of the cord that can't be told from the connector is in its row, b
     expect either.summary.cable.is_about(:same, 0.0) and not is_flagged(either)
   }
 }
+
+const same_reference = Settings { has_same_reference: true }
+
+test "with the same reference, no cord's loss counts in the cable, or ahead of the first fiber" {
+  cord = each(Cord { length_m: 0.0 }, short, bent_cord, Cord { length_m: 5000.0, db_per_km: 0.5 })
+  summary = since_sound(cord.retest(), same_reference).summary
+  expect summary.cable.is_about(:same, 0.0)
+  expect summary.launch_added_loss_mdb is some(mdb) and is_about(mdb, 0.0)
+}
+
+test "a dirty connector ahead of a cord is reported, but only the cable's own counts in the cable" {
+  cord = Cord { ..short, connector: Joint { ..short.connector, loss_db: 1.3 } }
+  summary = since_sound(cord.retest(Cable { ..sound, launch_loss_db: 2.0 }), same_reference).summary
+  expect summary.cable.is_about(:worse, 1.0)
+  expect summary.launch_added_loss_mdb is some(mdb) and is_about(mdb, 2.0)
+}

@@ -7,7 +7,7 @@ import ./matching { partner, tolerance_mm }
 import ./sections { Fitter, Section }
 import ./settings { Settings }
 import ./shape { min_height_db, significance }
-import ./steps { Fiber, Step, measure_steps, parts_before }
+import ./steps { Fiber, Step, has_cord, measure_steps, parts_before }
 import ./trace { to_level }
 
 pub data Evidence {
@@ -54,8 +54,7 @@ pub fn gather(
 // A cord shows joints that another trace has in its launch's dead zone, and may add one of its own
 // to the connector. This tests whether an event begins before either trace's first section.
 fn is_at_launch(event: Event, now: Fiber, before: Fiber) -> Bool {
-  max(now.cord_mm, before.cord_mm) > 0.0
-    and (begins_after(now, event) or begins_after(before, event))
+  has_cord(now, before) and (begins_after(now, event) or begins_after(before, event))
 }
 
 fn begins_after(fiber: Fiber, event: Event) -> Bool {

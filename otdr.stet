@@ -43,7 +43,8 @@ pub data Summary {
   // Where that comparison stops, or 0 if there's none.
   compared_to_mm: Millimeters,
   // The loss that has been added ahead of the first fiber, as by a dirty connector. It counts in
-  // the cable's. It takes `has_same_reference`, equal pulse widths and a cable that's compared.
+  // the cable's, unless a trace has a cord, which is then its first fiber. It takes
+  // `has_same_reference`, equal pulse widths and a cable that's compared.
   launch_added_loss_mdb: Millidecibels?,
 }
 

@@ -108,6 +108,7 @@ fn add_joints(edit reading: Reading, signal: Signal, settings: Settings) -> Even
     offset: floor.offset,
     goes_dark: dark is not none,
     trust,
+    launch_db: first.line.at(0.0),
   }
 
   reader.noise = last_noise

@@ -18,12 +18,16 @@ pub data Fiber {
   offset: F64,
   goes_dark: Bool,
   trust: Trust,
+  // The level that the trace's first fiber would have at the instrument.
+  launch_db: F64,
   // Places count from the far end of the launch cord, so those in the cord are negative. Only the
   // first section may be there.
   cord_mm: F64 = 0.0,
   // The place of the last reflection that has no event: the instrument's own, or one in the cord.
   launch_mm: F64 = 0.0,
 }
+
+pub fn has_cord(now: Fiber, before: Fiber) -> Bool { now.cord_mm > 0.0 or before.cord_mm > 0.0 }
 
 // How much more a trace loses across one gap than its baseline, and the standard error of that.
 pub data Step { added_mdb: Millidecibels, error_mdb: Millidecibels }
