@@ -18,12 +18,13 @@ pub fn cord_of(trace: Trace) -> Millimeters fails Flaw {
   cord_mm
 }
 
-// Returns a reading of the cable alone, whose distances count from the cord's end.
-pub fn without_cord(take whole: Reading, cord_mm: Millimeters) -> Reading {
+// Returns a reading of the cable alone, whose distances count from the cord's end. That may be
+// up to `doubt_mm` sooner than it's said to be.
+pub fn without_cord(take whole: Reading, cord_mm: Millimeters, doubt_mm: F64 = 0.0) -> Reading {
   if cord_mm == 0 { return whole }
   all = whole.events.list
   var events = Events(whole.events.resolution_mm)
-  (some(fiber), some(first)) = (whole.fiber, first_in_cable(all, cord_mm)) else {
+  (some(fiber), some(first)) = (whole.fiber, first_in_cable(all, cord_mm, doubt_mm)) else {
     events.add(nothing_seen)
     return Reading { events }
   }
@@ -32,7 +33,7 @@ pub fn without_cord(take whole: Reading, cord_mm: Millimeters) -> Reading {
   for event in all[first + 1..] { events.add(moved(event, cord_mm)) }
   launch_mm =
     all[..first].last_where(event => event.reflectance_mdb is not none)?.distance_mm else 0
-  sections = sections_from(all[first], fiber, cord_mm)
+  sections = sections_from(all[first], fiber, cord_mm, doubt_mm)
   Reading {
     events,
     dark_mm: beyond(whole.dark_mm, cord_mm),
@@ -41,17 +42,20 @@ pub fn without_cord(take whole: Reading, cord_mm: Millimeters) -> Reading {
 }
 
 // Returns the index of the cable's first event, or none if the trace surely stops in the cord.
-fn first_in_cable(events: [Event], cord_mm: Millimeters) -> Size? {
+fn first_in_cable(events: [Event], cord_mm: Millimeters, doubt_mm: F64) -> Size? {
   next = events.partition_point(event => event.distance_mm < cord_mm)
   if next == 0 { return 0 }
   last = events[next - 1]
 
   // The last event that begins in the cord may be the connector, placed a little early.
-  early_mm = cord_mm - last.distance_mm
-  is_near = early_mm <= last.distance_error_mm
+  is_near = not is_surely_in_cord(last, cord_mm, doubt_mm)
   after = events.get(next) else return if is_near { next - 1 } else { none }
-  is_connector = last.clear_at_mm > cord_mm or (is_near and early_mm < after.distance_mm - cord_mm)
-  if is_connector { next - 1 } else { next }
+  is_nearest = cord_mm - last.distance_mm < after.distance_mm - cord_mm
+  if last.clear_at_mm > cord_mm or (is_near and is_nearest) { next - 1 } else { next }
+}
+
+fn is_surely_in_cord(event: Event, cord_mm: Millimeters, doubt_mm: F64) -> Bool {
+  F64(cord_mm - event.distance_mm - event.distance_error_mm) > doubt_mm
 }
 
 fn beyond(mm: Millimeters, cord_mm: Millimeters) -> Millimeters { max(mm - cord_mm, 0) }
@@ -106,13 +110,13 @@ fn start_of_cable(first: Event, fiber: Fiber, cord_mm: Millimeters) -> Size {
 }
 
 // Returns the cord's last section, which the connector is measured against, and the cable's.
-fn sections_from(first: Event, fiber: Fiber, cord_mm: Millimeters) -> List<Section> {
+fn sections_from(first: Event, fiber: Fiber, cord_mm: Millimeters, doubt_mm: F64) -> List<Section> {
   signal = fiber.fitter.signal
   at = (F64(cord_mm) / signal.mm_per_sample).to_int_clamped(0, signal.size()) + 1
 
   // A group that surely begins in the cord holds a joint of the cord, whose loss mustn't be
   // compared.
-  if first.kind == :group and cord_mm - first.distance_mm > first.distance_error_mm {
+  if first.kind == :group and is_surely_in_cord(first, cord_mm, doubt_mm) {
     return fiber.sections[section_before(first, fiber) + 1..].filter_map(section => {
       Section { ..section, span: try between(max(section.span.from, at), section.span.to) }
     })

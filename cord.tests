@@ -126,8 +126,8 @@ test "the connector keeps its row if the cord's length is off by half a pulse" {
 test "a slight joint of the cord isn't taken for the connector, however vaguely it's placed" {
   slight = Event { ..event_at(800), distance_error_mm: 300_000 }
   connector = Event { ..event_at(each(998, 1002)), distance_error_mm: 15_000 }
-  expect first_in_cable([slight, connector, event_at(9000)], 1_000_000) == 1
-  expect first_in_cable([slight, event_at(9000)], 1_000_000) == 0
+  expect first_in_cable([slight, connector, event_at(9000)], 1_000_000, 0.0) == 1
+  expect first_in_cable([slight, event_at(9000)], 1_000_000, 0.0) == 0
 }
 
 test "a trace that loses its light in the cord is out of range at 0, and the cable isn't broken" {
@@ -301,4 +301,22 @@ test "a dirty connector ahead of a cord is reported, but only the cable's own co
   summary = since_sound(cord.retest(Cable { ..sound, launch_loss_db: 2.0 }), same_reference).summary
   expect summary.cable.is_about(:worse, 1.0)
   expect summary.launch_added_loss_mdb is some(mdb) and is_about(mdb, 2.0)
+}
+
+test "a baseline with another group index is matched, whether or not that was right for it" {
+  group_index = each(1.44, 1.467, 1.5)
+  recording = Cord { length_m: 5000.0 }.record()
+  given = recording.trace()
+  scale = if each(true, false) { group_index / given.group_index } else { 1.0 }
+  baseline = Trace {
+    ..given,
+    group_index,
+    sample_interval_ns: given.sample_interval_ns * scale,
+    pulse_width_ns: given.pulse_width_ns * scale,
+  }
+
+  found = report(short.retest().trace(), baseline)
+  expect found.summary.verdict == :same_end and found.summary.missing_count == 0
+  expect found.rows.map(row => row.baseline?.index else -1) == [0, 1, 2, 3, 4, 5, 6]
+  expect found.rows.all(row => row.change == :same)
 }

@@ -238,9 +238,10 @@ fn read_baseline(baseline: Trace?, trace: Trace, now: Reading, settings: Setting
   if not is_group_index(given.group_index) { fail Flaw.bad_group_index }
   signal = recorded_part(Trace { ..given, group_index })
   cord_mm = cord_of(given)
-  before = without_cord(read_events(signal, settings), cord_mm)
   share = (given.group_index / group_index - 1.0).abs()
-  found.events = with_whole_fall(before).map(event => with_scale_error(event, share))
+  doubt_mm = share * F64(max(cord_mm, trace.cord_mm))
+  before = without_cord(read_events(signal, settings), cord_mm, doubt_mm)
+  found.events = with_whole_fall(before).map(event => with_scale_error(event, share, doubt_mm))
   (some(fiber), some(earlier)) = (now.fiber, before.fiber) else return found
   found.evidence = gather(now.events.list, found.events, fiber, earlier, settings)
   if given.group_index == group_index {
@@ -255,9 +256,9 @@ fn read_baseline(baseline: Trace?, trace: Trace, now: Reading, settings: Setting
 }
 
 // The baseline's own index may have been right for it, as at another wavelength. Its distances are
-// then off by a share of themselves.
-fn with_scale_error(event: Event, share: F64) -> Event {
-  error_mm = F64(event.distance_error_mm) + share * F64(event.distance_mm)
+// then off by a share of themselves, and by `doubt_mm`, which is that share of a cord.
+fn with_scale_error(event: Event, share: F64, doubt_mm: F64) -> Event {
+  error_mm = F64(event.distance_error_mm) + share * F64(event.distance_mm) + doubt_mm
   Event {
     ..event,
     distance_error_mm: error_mm.to_int(0, 1_000_000_000_000_000)
