@@ -114,9 +114,9 @@ fn sections_from(first: Event, fiber: Fiber, cord_mm: Millimeters, doubt_mm: F64
   signal = fiber.fitter.signal
   at = (F64(cord_mm) / signal.mm_per_sample).to_int_clamped(0, signal.size()) + 1
 
-  // A group that surely begins in the cord holds a joint of the cord, whose loss mustn't be
-  // compared.
-  if first.kind == :group and is_surely_in_cord(first, cord_mm, doubt_mm) {
+  // An event that surely begins in the cord holds a joint of the cord, even if the connector is
+  // hidden in its tail. With no fiber ahead of it, it isn't compared.
+  if is_surely_in_cord(first, cord_mm, doubt_mm) {
     return fiber.sections[section_before(first, fiber) + 1..].filter_map(section => {
       Section { ..section, span: try between(max(section.span.from, at), section.span.to) }
     })

@@ -1,11 +1,16 @@
 // Tests traces that are measured through a launch cord, through `locate`.
 
+import random
 import ./bench { Cable, Instrument, Joint, Recording, record }
 import ./comparison { Change, Row }
 import ./event { event_at }
 import ./otdr { locate }
 import ./settings { Settings }
-import ./wear { Report, Trend, Wear, bent, is_about, report, sound, usual, wet, with_joint }
+import ./verdict { Verdict }
+import ./wear {
+  Report, Trend, Wear, bent, draw_between, draw_cable, draw_instrument, is_about, report, sound,
+  usual, wet, with_joint,
+}
 
 // Its joints count from the instrument, and its connector from where the cable begins.
 data Cord {
@@ -276,7 +281,7 @@ test "nor is a group of that connector and a joint that the other trace does see
 }
 
 test "a joint of the cord that can't be told from the connector is in its row, but isn't compared" {
-  joint = Joint { at_m: each(960.0, 975.0), loss_db: 0.8, reflectance_db: each(none, -40.0) }
+  joint = Joint { at_m: each(930.0, 960.0, 975.0), loss_db: 0.8, reflectance_db: each(none, -40.0) }
   (spoiled, plain) = (Cord { ..long, joints: [joint] }.retest(), long.record())
   (found, back) = (report(spoiled.trace(), plain.trace()), report(plain.trace(), spoiled.trace()))
   expect_rows(found, sound_km, 7.9)
@@ -319,4 +324,87 @@ test "a baseline with another group index is matched, whether or not that was ri
   expect found.summary.verdict == :same_end and found.summary.missing_count == 0
   expect found.rows.map(row => row.baseline?.index else -1) == [0, 1, 2, 3, 4, 5, 6]
   expect found.rows.all(row => row.change == :same)
+}
+
+// It may be absent, or too short to show. Any joint of its own is clear of the connector.
+fn draw_cord(edit rng: random.Rng, connector: Joint, pulse_m: F64) -> Cord {
+  length_m = if rng.chance(0.1) { 0.0 } else { draw_between(edit rng, 20.0, 4000.0).round() }
+  joint = Joint {
+    at_m: length_m * rng.float(),
+    loss_db: draw_between(edit rng, 0.05, 2.0),
+    reflectance_db: if rng.chance(0.4) { -60.0 + 30.0 * rng.float() } else { none },
+  }
+
+  has_joint = rng.chance(0.4) and joint.at_m < length_m - 2.0 * pulse_m
+  joints: List<Joint> = if has_joint { [joint] } else { [] }
+  Cord { length_m, joints, connector, db_per_km: 0.18 + 0.2 * rng.float() }
+}
+
+// Records a cable with any instrument, through any cord.
+fn draw_recording(edit rng: random.Rng, cable: Cable, connector: Joint) -> Recording {
+  instrument = draw_instrument(edit rng, cable)
+  cord = draw_cord(edit rng, connector, instrument.pulse_m)
+  cord.record(cable, Instrument { ..instrument, range_m: instrument.range_m + cord.length_m })
+}
+
+fn draw_connector(edit rng: random.Rng) -> Joint {
+  reflectance_db = if rng.chance(0.8) { some(-65.0 + 35.0 * rng.float()) } else { none }
+  Joint { at_m: 0.0, loss_db: draw_between(edit rng, 0.02, 1.5), reflectance_db }
+}
+
+fn retest_unchanged(seed: Int) -> Report {
+  var rng = random.new(seed)
+  (cable, connector) = (draw_cable(edit rng, 100.0), draw_connector(edit rng))
+  now = draw_recording(edit rng, cable, connector)
+  report(now.trace(), draw_recording(edit rng, cable, connector).trace())
+}
+
+test "an unchanged cable hasn't worn, whatever the two cords and instruments" (seed: u32) {
+  set_time_limit(120s)
+  expect not retest_unchanged(seed).has_worn()
+}
+
+test "a cord's joint isn't compared if the connector hides in its tail" {
+  expect not is_flagged(retest_unchanged(each(3002, 5560, 19_987, 48_907, 83_247)))
+}
+
+// Returns a retest of the ticket's cable, which is cut or bent clear of its joints, and that place.
+fn retest_fault(seed: Int, is_cut: Bool) -> (Report, F64) {
+  var rng = random.new(seed)
+  at_m = 5000.0 * F64(rng.below(6)) + 1000.0 + 3000.0 * rng.float()
+  faulty = if is_cut {
+    Cable { ..sound, length_m: at_m }
+  } else {
+    with_joint(sound, Joint { at_m, loss_db: 1.0 })
+  }
+
+  recordings = [faulty, sound].map(cable => {
+    pulse_m = draw_between(edit rng, 10.0, 100.0)
+    instrument = Instrument {
+      ..usual,
+      pulse_m,
+      sample_m: 5.0,
+      noise_db: -26.0,
+      seed: rng.below(1_000_000),
+    }
+
+    draw_cord(edit rng, long.connector, pulse_m).record(cable, instrument)
+  })
+
+  (report(recordings[0].trace(), recordings[1].trace()), at_m)
+}
+
+fn is_fault_found(seed: Int, is_cut: Bool) -> Bool {
+  (found, at_m) = retest_fault(seed, is_cut)
+  [row] = found.rows.filter(other => other.change == :new) else return false
+  is_at(row.event, at_m)
+    and found.summary.verdict == if is_cut { Verdict.broken } else { Verdict.same_end }
+}
+
+test "a fault is reported at its distance along the cable, whatever the two cords" (
+  seed: u32,
+  is_cut: Bool,
+) {
+  set_time_limit(120s)
+  expect is_fault_found(seed, is_cut)
 }

@@ -355,7 +355,7 @@ test "nor if the cable isn't compared" {
 }
 
 // A cable with joints of any kind, which are as little as `least_m` apart.
-fn draw_cable(edit rng: random.Rng, least_m: F64) -> Cable {
+pub fn draw_cable(edit rng: random.Rng, least_m: F64) -> Cable {
   var joints = List<Joint>(), at_m = draw_between(edit rng, least_m, 4000.0)
   for _ in 0..rng.below(9) {
     reflects = rng.chance(0.4)
@@ -381,12 +381,12 @@ fn draw_cable(edit rng: random.Rng, least_m: F64) -> Cable {
   }
 }
 
-fn draw_between(edit rng: random.Rng, least: F64, most: F64) -> F64 {
+pub fn draw_between(edit rng: random.Rng, least: F64, most: F64) -> F64 {
   least * (most / least).pow(rng.float())
 }
 
 // It may stop short of the cable's end, fade before that, or saturate on the first fiber.
-fn draw_instrument(edit rng: random.Rng, cable: Cable) -> Instrument {
+pub fn draw_instrument(edit rng: random.Rng, cable: Cable) -> Instrument {
   pulse_m = draw_between(edit rng, 10.0, 400.0)
   Instrument {
     range_m: max(cable.length_m * (0.7 + rng.float()), 20.0 * pulse_m),
