@@ -104,8 +104,10 @@ fn section_before(event: Event, fiber: Fiber) -> Size {
 
 // Returns the index of the cord's last section, or of the first section if the cord shows none.
 fn start_of_cable(first: Event, fiber: Fiber, cord_mm: Millimeters) -> Size {
-  x = F64(cord_mm) / fiber.mm_per_sample()
-  next = fiber.sections.partition_point(section => F64(section.span.from) < x)
+  // It's rounded as a dead zone's end is, so it follows any joint that was left out.
+  next = fiber.sections.partition_point(
+    section => fiber.to_mm(section.span.from).round() <= F64(cord_mm)
+  )
   min(max(next - 1, 0), section_before(first, fiber))
 }
 

@@ -408,3 +408,10 @@ test "a fault is reported at its distance along the cable, whatever the two cord
   set_time_limit(120s)
   expect is_fault_found(seed, is_cut)
 }
+
+test "a cord's joint whose dead zone ends just where the cord does is in no section" {
+  recording = Cord { ..bent_cord, connector: flawless }.record()
+  cord_mm = report(recording.with_cord(0.0).trace(), none).rows[0].event.clear_at_mm
+  found = report(Trace { ..recording.trace(), cord_mm }, none)
+  expect found.rows.size == 6 and (found.rows[0].event.section_mdb_per_km - 200).abs() <= 2
+}

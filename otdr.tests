@@ -151,3 +151,29 @@ test "any levels at all give a table against any others, however those were samp
 }
 
 test "even a spike whose power would overflow" { expect_a_wild_table(3_293_933_877) }
+
+fn draw_cord_mm(edit rng: random.Rng, trace: Trace) -> Int {
+  last_mm = F64(trace.levels_db.size - 1) * trace.mm_per_sample()
+  ((last_mm - 1.0) * rng.float()).to_int() else panic("it's a length")
+}
+
+fn expect_wild_tables_through_cords(seed: Int) {
+  var rng = random.new(seed)
+  (levels_db, earlier_db) = (wild_levels(edit rng), wild_levels(edit rng))
+  var trace = wild_trace(edit rng, levels_db), baseline = wild_trace(edit rng, earlier_db)
+  trace.cord_mm = draw_cord_mm(edit rng, trace)
+  baseline.cord_mm = draw_cord_mm(edit rng, baseline)
+  var table = List.filled(levels_db.size, blank_row)
+  expect locate(trace, baseline, Settings { has_same_reference: true }, edit table) succeeds
+  expect locate(trace, trace, Settings {}, edit table).verdict is :out_of_range | :same_end
+}
+
+test "any levels at all give a table through any cords, and no break against themselves" (
+  seed: u32,
+) {
+  expect_wild_tables_through_cords(seed)
+}
+
+test "even if a cord ends just where a section begins" {
+  expect_wild_tables_through_cords(each(12_658, 24_822))
+}
