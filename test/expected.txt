@@ -54,3 +54,21 @@ The cable up to 26.007 km is better (-1.00 dB).
 The reflection at 6.504 km is better (-6.34 dB).
 The section that leads to 21.000 km is better (-1.00 dB).
 The reflection at 21.000 km is better.
+      km  event        loss dB  refl dB  dB/km  since baseline
+   0.000  reflection      0.45    -42.0  0.000  -
+   3.701  group           0.70    -38.6  0.200  -
+   7.501  splice          0.08        -  0.200  -
+  14.500  splice          0.15        -  0.200  -
+  19.507  end           >12.06    -14.0  0.200  -
+The fiber ends at 19.507 km.
+The total loss is 5.28 dB.
+      km  event        loss dB  refl dB  dB/km  since baseline
+   0.000  reflection      0.45    -42.0  0.000  same
+   3.701  group           0.70    -38.6  0.200  same
+   7.502  splice          0.62        -  0.200  worse (+0.54 dB)
+   9.903  splice          0.90        -  0.201  new
+  12.233  end           >11.97        -  0.200  new
+The fiber is BROKEN at 12.233 km.
+The baseline reached 19.507 km.
+The total loss is 5.12 dB.
+The cable up to 12.233 km is worse (+1.44 dB).

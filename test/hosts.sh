@@ -24,16 +24,36 @@ awk '
   }
 ' samples/baseline.txt > dist/worn.txt
 
+# The cut cable's connector at 6.5 km stands for the end of a cord. Without these 100 samples of
+# plain fiber, that cord is 2042 m shorter.
+awk '
+  NR == 1 { print; next }
+  { for (i = 1; i <= NF; i++) if (count++ < 20) print $i - 0.408; else if (count > 120) print $i }
+' samples/cut.txt > dist/short_cord.txt
+
 {
   dist/locate samples/baseline.txt
   dist/locate samples/cut.txt samples/baseline.txt
   dist/locate samples/weak.txt samples/baseline.txt
   dist/locate dist/worn.txt samples/baseline.txt
   dist/locate samples/baseline.txt dist/worn.txt
+  dist/locate --cord 6500000 samples/baseline.txt
+  dist/locate --cord 4458000 --baseline-cord 6500000 dist/short_cord.txt samples/baseline.txt
 } | diff test/expected.txt -
 
+expect_error() {
+  message=$1
+  shift
+  status=0
+  dist/locate "$@" 2> dist/error.txt || status=$?
+  test $status = 1
+  echo "$message" | diff - dist/error.txt
+}
+
 printf '200 1000 1.468 0 -1 -2\n' > dist/short.txt
-status=0
-dist/locate samples/cut.txt dist/short.txt 2> dist/error.txt || status=$?
-test $status = 1
-echo 'dist/short.txt: the trace is too short for its pulse' | diff - dist/error.txt
+expect_error 'dist/short.txt: the trace is too short for its pulse' samples/cut.txt dist/short.txt
+expect_error "samples/cut.txt: the cord's length is impossible" --cord -1 samples/cut.txt samples/baseline.txt
+expect_error "samples/baseline.txt: the cord's length is impossible" \
+  --baseline-cord 50000000 samples/cut.txt samples/baseline.txt
+expect_error "1km: isn't a whole number of millimeters" --cord 1km samples/cut.txt
+expect_error 'usage: locate [--cord MM] [--baseline-cord MM] TRACE [BASELINE]' --baseline-cord 5 samples/cut.txt

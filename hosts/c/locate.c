@@ -1,11 +1,14 @@
 // Prints the events of a trace, as an operations daemon would get them.
 //
-//     locate TRACE [BASELINE]
+//     locate [--cord MM] [--baseline-cord MM] TRACE [BASELINE]
 //
 // A file begins with the sample interval in ns, the pulse width in ns and the group index. Its levels
-// in dB follow, all separated by white space.
+// in dB follow, all separated by white space. The options give each trace's launch cord, in
+// millimeters.
+#include <errno.h>
 #include <stdio.h>
 #include <stdlib.h>
+#include <string.h>
 #include "otdr.h"
 
 static const char *const kinds[] = {
@@ -48,11 +51,23 @@ static _Noreturn void quit(const char *subject, const char *reason) {
   exit(1);
 }
 
-static otdr_Trace load(const char *path) {
+static _Noreturn void quit_with_usage(void) {
+  quit("usage", "locate [--cord MM] [--baseline-cord MM] TRACE [BASELINE]");
+}
+
+static int64_t parse_mm(const char *text) {
+  char *end;
+  errno = 0;
+  long long mm = strtoll(text, &end, 10);
+  if (end == text || *end || errno) quit(text, "isn't a whole number of millimeters");
+  return mm;
+}
+
+static otdr_Trace load(const char *path, int64_t cord_mm) {
   FILE *file = fopen(path, "r");
   if (!file) quit(path, "can't be opened");
 
-  otdr_Trace trace = {0};
+  otdr_Trace trace = {.cord_mm = cord_mm};
   if (fscanf(file, "%lf %lf %lf", &trace.sample_interval_ns, &trace.pulse_width_ns, &trace.group_index) != 3) {
     quit(path, "should begin with three numbers");
   }
@@ -98,10 +113,17 @@ static void print_wear(const char *subject, int64_t distance_mm, otdr_Wear wear)
 }
 
 int main(int count, char **arguments) {
-  if (count != 2 && count != 3) quit("usage", "locate TRACE [BASELINE]");
-  otdr_Trace trace = load(arguments[1]);
+  int64_t cord_mm = 0, baseline_cord_mm = 0;
+  for (; count > 2; count -= 2, arguments += 2) {
+    if (strcmp(arguments[1], "--cord") == 0) cord_mm = parse_mm(arguments[2]);
+    else if (strcmp(arguments[1], "--baseline-cord") == 0) baseline_cord_mm = parse_mm(arguments[2]);
+    else break;
+  }
+
+  if (count != 3 && (count != 2 || baseline_cord_mm)) quit_with_usage();
+  otdr_Trace trace = load(arguments[1], cord_mm);
   otdr_TraceOrNone baseline = {.is_some = count == 3};
-  if (baseline.is_some) baseline.value = load(arguments[2]);
+  if (baseline.is_some) baseline.value = load(arguments[2], baseline_cord_mm);
   otdr_Settings settings = otdr_default_settings();
 
   // If the first table is too small, the failure says how large the second has to be.

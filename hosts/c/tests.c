@@ -13,8 +13,9 @@
 static const double group_index = 1.49896229;
 
 typedef struct {
-  size_t size, pulse;       // These count samples, as the next two do.
+  size_t size, pulse;       // These count samples, as the next three do.
   size_t splice_every, end;
+  size_t cord;              // If there is one, it ends at a splice.
   double sample_m, splice_db, noise_db;
 } Plan;
 
@@ -112,7 +113,8 @@ static void test_threads(void) {
 
 static void test_large(const char *name, Plan plan, bool alternates) {
   otdr_Trace now = simulate(plan, alternates, 3), before = simulate(plan, alternates, 4);
-  size_t size = plan.end / plan.splice_every + 1;
+  now.cord_mm = before.cord_mm = llround(plan.cord * plan.sample_m * 1000);
+  size_t size = plan.end / plan.splice_every + 1 - (plan.cord ? plan.cord / plan.splice_every - 1 : 0);
   otdr_Row *rows = calloc(size, sizeof *rows);
   EXPECT(rows);
 
@@ -123,7 +125,7 @@ static void test_large(const char *name, Plan plan, bool alternates) {
   EXPECT(result.kind == otdr_SummaryOrProblem_ok && result.ok.verdict == otdr_Verdict_same_end);
   EXPECT((size_t)result.ok.row_count == size);
   EXPECT(result.ok.cable.trend == otdr_Trend_same);
-  EXPECT(result.ok.compared_to_mm > (plan.end - plan.pulse - 1) * plan.sample_m * 1000);
+  EXPECT(result.ok.compared_to_mm > (plan.end - plan.cord - plan.pulse - 1) * plan.sample_m * 1000);
   int64_t loss_mdb = 0;
   for (size_t i = 0; i < size; i++) {
     EXPECT(rows[i].change == otdr_Change_same && (size_t)rows[i].baseline.value.index == i);
@@ -163,4 +165,6 @@ int main(void) {
   plan.end = 900000 - 2;
   plan.splice_db = 0.5;
   test_large("A crowded trace", plan, true);
+  plan.cord = 640;
+  test_large("A crowded trace through a cord", plan, true);
 }
