@@ -84,6 +84,9 @@ pub fn Events.add(edit self, event: Event) {
   claim is_apart == (@list.size == (old @list).size + 1)
   claim @list[@list.size - 1].kind
     == if is_apart or event.kind.is_final() { event.kind } else { Kind.group }
+  claim if is_apart {
+    @list[@list.size - 1] == Event { ..event, clear_at_mm: @list[@list.size - 1].clear_at_mm }
+  }
 
   least = Millimeters.of(event.distance_mm + @resolution_mm) else panic("a trace is shorter")
   var added = Event { ..event, clear_at_mm: max(event.clear_at_mm, least) }

@@ -5,7 +5,7 @@ must only panic explicitly
 
 import ./attenuation { AddedLoss, measure_added_loss }
 import ./comparison { Row, are_apart, are_matched_once, compare }
-import ./cord { cord_of, without_cord }
+import ./cord { cord_of, has_possible_cord, without_cord }
 import ./event { Event, Millidecibels, Millimeters }
 import ./evidence { Evidence, gather }
 import ./matching { are_near }
@@ -168,6 +168,10 @@ export fn locate(trace: Trace, baseline: Trace?, settings: Settings, edit table:
 
   claim if settings.min_cable_change_mdb <= 0 or settings.min_reflectance_change_mdb <= 0 {
     fails :bad_settings
+  }
+
+  claim if succeeds {
+    has_possible_cord(trace) and if baseline is some(earlier) { has_possible_cord(earlier) }
   }
 
   if not settings.are_valid() { fail :bad_settings }

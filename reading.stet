@@ -33,6 +33,8 @@ pub fn read_events(signal: Signal, settings: Settings) -> Reading {
     }
   }
 
+  claim if succeeds and result.fiber is some(fiber) { not fiber.sections.is_empty() }
+
   var reading = Reading { events: Events(signal.resolution_mm) }
   last = add_joints(edit reading, signal, settings) else nothing_seen
   reading.events.add(last)
@@ -59,6 +61,10 @@ fn add_joints(edit reading: Reading, signal: Signal, settings: Settings) -> Even
   claim if succeeds and result is some(last) { last.kind.is_final() }
   claim if (old reading.events.list).is_empty() {
     reading.events.list.all(e => not e.kind.is_final())
+  }
+
+  claim if (old reading.fiber) is none and reading.fiber is some(fiber) {
+    not fiber.sections.is_empty()
   }
 
   var floor = find_floor(signal)

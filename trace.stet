@@ -69,7 +69,7 @@ pub type Signal {
 } where sums.size == levels.size + 1 and levels.size > 0
 
 // Returns the length of fiber whose echoes take this long to arrive.
-spec fn length_mm(trace: Trace, ns: F64) -> F64 { ns * 299.792458 / trace.group_index / 2.0 }
+pub spec fn length_mm(trace: Trace, ns: F64) -> F64 { ns * 299.792458 / trace.group_index / 2.0 }
 
 // A length is the pulse's, or up to a sample more, or else that of four samples, to within 1 mm.
 pub spec fn is_pulse_length(trace: Trace, mm: Int) -> Bool {
