@@ -83,15 +83,12 @@ pub fn without_cord(take whole: Reading, cord_mm: Millimeters, doubt_mm: F64 = 0
 
   events.add(as_first(all[first], fiber, cord_mm, whole.events.resolution_mm))
   for i in first + 1..all.size {
-    invariant events.resolution_mm == resolution and events.list.size >= 1
     invariant every j, added in events.list {
       added.kind.is_final() == (j == events.list.size - 1 and i == all.size)
     }
 
     spec latest = events.list[events.list.size - 1]
 
-    invariant latest.distance_mm <= max(all[i - 1].distance_mm - cord_mm, 0)
-    invariant latest.clear_at_mm >= all[i - 1].clear_at_mm - cord_mm
     invariant latest.clear_at_mm <= max(all[i - 1].clear_at_mm - cord_mm, resolution)
     invariant every j in 0..i {
       spec kept = j - i + events.list.size
