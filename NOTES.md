@@ -2,7 +2,7 @@
 
 ## Open questions
 - **Does a dirty connector at the instrument count in the cable, if there's a cord?** Without one it does, given the same reference. With one, it can't be told from a bend in the cord's first meters, and the cord's loss mustn't count. As built, it's still reported, but isn't in the cable's added loss if either trace has a cord.
-- **What of a joint in the cord's last three or four pulse lengths?** It can't be measured apart from the cable's connector, so rule 3 outranks the ticket. As built, the row at 0 is a group with the loss of both, which is then in the total. It's not compared, if it surely begins in the cord.
+- **What of a joint in the cord's last three or four pulse lengths?** It can't be measured apart from the cable's connector, so rule 3 outranks the ticket. As built, the row at 0 has the loss of both, which is then in the total. It's not compared, if it surely begins in the cord. Within half a pulse of the end, the joint passes for the connector.
 
 ## Rules that must always hold
 1. Events come in distance order.
@@ -41,7 +41,7 @@
 - Fiber that falls up to 5 dB per km, and 0.25 dB per pulse, faster than the rest is a section. Anything steeper is an event. So is a stretch of under 16 pulses, between ordinary fiber, that's half as steep again as the rest, since a run of splices looks like that.
 - A run of splices is measured against the plain fiber around it. If there's none, because the run begins at the launch, goes on to the end or fills the cable at under about 2.5 pulses apart, some or all of its loss is in the sections' losses and slopes, or in the launch's or the end's dead zone. A slighter splice among them may then read as a gain.
 - The summary gives no warning of a pulse that's too long for the cable.
-- Nothing is seen in the launch's dead zone. A fiber that's cut within about seven pulse lengths of the instrument shows no fiber at all, and is out of range at 0. That row is new if the baseline reached at least 20 of this trace's pulse lengths, and otherwise is `not_compared`. Those are the pulse's own length, even if the samples are too coarse to resolve it.
+- Nothing is seen in the launch's dead zone, which a cord keeps clear of the cable. A fiber that's cut within about seven pulse lengths of the instrument shows no fiber at all, and is out of range at 0. That row is new if the baseline reached at least 20 of this trace's pulse lengths, and otherwise is `not_compared`. Those are the pulse's own length, even if the samples are too coarse to resolve it.
 - An end that holds the joints just before it is placed at the first of them. An end needs at least three pulse lengths of noise after it. A floor that's flat but jittery may need a few km. Until then the trace is out of range where the end is, and so is one whose last stretch, after a loss of 2 dB or more, is too short to show that it slopes.
 - Events match if each is the other's nearest, and they're within their distance errors plus 0.02%, or one begins in the other's dead zone. The dead zone of the baseline's last event goes on until its trace is dark, and a row's match says so.
 - Light that's lost anywhere within a baseline event, up to where its dead zone ends, is judged against all of that event's loss. It's out of range unless it falls 5 dB further than that, and its row is then not new. The next rule narrows this for the baseline's last event alone. So a cut on plain fiber whose dead zone reaches a known heavy loss, such as a splitter, is only new if it falls 5 dB further than the baseline's other losses there. Otherwise it flags no row, unless it's worse.
@@ -67,6 +67,6 @@
 - A cord is refused as a flaw of its trace if it's negative, or reaches the last sample that was passed, by that trace's own group index.
 - The two traces are compared at equal distances along the cable, whatever their cords.
 - The connector at the cord's end belongs to the cable. Its row is at 0 and has no section, its loss counts, and it's compared like any other joint. It's the event that begins within half a pulse or its own error of the cord's end, or whose dead zone takes that in.
-- A connector in the launch's dead zone has no row, and the other trace's row for it is `not_compared`, or is counted as missing if that's the baseline. So is any joint that only the trace with the cord can see.
-- A trace that loses its light or fades in the cord shows none of the cable. It's out of range at 0, and never broken. One that ends at the cord's end is an end at 0, so an unplugged cable looks like a break there.
+- A connector in the launch's dead zone has no row, and the other trace's row for it is `not_compared`, or is counted as missing if that's the baseline. If either trace has a cord, any other joint in that dead zone is treated alike.
+- A trace that loses its light or fades in the cord shows none of the cable. It's out of range at 0, and never broken. One that ends at the cord's end is an end at 0, so an unplugged cable looks like a break there, and so does a cut in the connector's dead zone.
 - If the group indexes differ, the baseline's cord goes by the later trace's too, and its distance errors grow by that share of the longer cord as well.

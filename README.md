@@ -20,7 +20,7 @@ The baseline reached 26.007 km.
 The total loss is 6.55 dB.
 The cable up to 18.733 km is worse (+1.44 dB).
 ```
-The samples are simulated. samples/weak.txt is the sound cable in a noisy trace, which is out of range and not broken. To ship the library, write `release` in place of `build`.
+The samples are simulated. samples/weak.txt is the sound cable in a noisy trace, which is out of range and not broken. To give each trace's launch cord, put `--cord MM` and `--baseline-cord MM` before the files. To ship the library, write `release` in place of `build`.
 
 ## Call it
 ```c
@@ -31,6 +31,7 @@ otdr_Trace trace = {
   .sample_interval_ns = 200,
   .pulse_width_ns = 1000,
   .group_index = 1.468,
+  .cord_mm = 1000000,  // or 0 for no launch cord
 };
 otdr_TraceOrNone baseline = {.is_some = true, .value = earlier};  // or {0} for none
 otdr_Settings settings = otdr_default_settings();
@@ -53,7 +54,7 @@ The last row is where the trace stops, and the verdict says why.
 | `uncompared_end` | It ends, and no baseline reaches far enough to say whether it should |
 | `out_of_range` | The trace fades or stops before any end, or loses its light in a way that leaves doubt, as at a loss that the baseline knew or just short of the old end. If the last row is `new` or `worse`, look at it: it may be a cut |
 
-A trace that shows no fiber at all has one row, out of range at 0. That row is `new` if the baseline reached at least 20 of this trace's pulse lengths. It may be a cut near the instrument, or a pulse that's far too weak, and both need looking at. This is the one exception to the rule that an unchanged cable has no new row.
+A trace that shows none of the cable's fiber has one row, out of range at 0. That row is `new` if the baseline reached at least 20 of this trace's pulse lengths. It may be a cut near the instrument or in the cord, or a pulse that's far too weak, and all need looking at. This is the one exception to the rule that an unchanged cable has no new row.
 
 A trace that stops on good fiber is read to where it stops, with its joints. Only a last stretch is given up, back to the joint that begins it, if it's too short to settle whether it's fiber or a flat floor:
 
@@ -65,6 +66,22 @@ A trace that stops on good fiber is read to where it stops, with its joints. Onl
 
 Two traces of a million samples take under a second. NOTES.md has the thresholds, and what a trace can't show.
 
+## Launch cords
+Give each trace its cord's length in `cord_mm`. The two may differ. Every distance then counts from the cord's far end, and the cord's own joints and loss are left out. The connector there is the cable's first row, at 0, and has no section. A length that's negative, or reaches the last sample, is refused as `bad_cord`.
+
+**How exactly the length has to be known.** Know it to within a third of the pulse's length, which is about 1 m for each 30 ns. That's the length of its fiber as the instrument reads it, and not of its jacket. To measure it, give no cord, and take the distance of the connector's row with a short pulse.
+
+| The length is off by | At 300 ns | Result |
+|-|-|-|
+| Up to a third of a pulse | 10 m | Every distance is off by as much, but for the connector's. Rows and comparisons are as they should be |
+| Over about half a pulse, too long | 15 m | The connector is `not_compared`, and doesn't count in the cable's added loss. Beyond its dead zone, at about 50 m, it's taken for the cord's and has no row |
+| Over about half a pulse, too short | 15 m | The connector's row isn't at 0, and the last of the cord counts as cable |
+| About a pulse, between the two traces | 30 m | Joints stop lining up, so they may be new or missing, and a sound cable may be called broken or longer |
+
+**How long a cord has to be.** The connector has a row if the cord is about three pulse lengths, and counts in the cable's added loss if both cords are about five of the longer pulse. That's 150 m at 300 ns. A shorter cord still moves every distance. A connector that only one trace shows is `not_compared`, or missing if that's the baseline.
+
+**A cord's last three pulse lengths.** A joint there can't be measured apart from the connector, so the row at 0 and the total have its loss. That row is then `not_compared`, unless the joint is within half a pulse, where it passes for the connector. A cut in the cord is out of range at 0. One within half a pulse of its end, or an unplugged cable, is a break at 0.
+
 ## A cable that's wearing out
 Each row's `running_loss_mdb` is the loss up to where it begins, and the summary's `total_loss_mdb` is the last row's. Those need no baseline. The comparisons need one with the same group index. Each has a `trend`, which is `same`, `worse`, `better` or `not_compared`, and an amount, `added_mdb`.
 
@@ -74,9 +91,9 @@ Each row's `running_loss_mdb` is the loss up to where it begins, and the summary
 | `row.section` | Loss in the section that leads to the row, as far as the cable is compared | `min_change_mdb`, 0.1 dB |
 | `row.reflection` | Reflectance, at a matched row. It's worse or better by 0 if the joint has started or stopped reflecting | `min_reflectance_change_mdb`, 5 dB |
 
-If both traces have the same reference level, set `has_same_reference`. With equal pulse widths, `launch_added_loss_mdb` then gives the added loss ahead of the first fiber, as from a dirty connector, and the cable's includes it.
+If both traces have the same reference level, set `has_same_reference`. With equal pulse widths, `launch_added_loss_mdb` then gives the added loss ahead of the first fiber, as from a dirty connector, and the cable's includes it. If either trace has a cord, the cable's doesn't, since it may be the cord's own. It's then the change at the instrument, with whatever the launch's dead zone or saturation hides in one trace alone.
 
-**Which fiber is compared.** It has to be plain in both traces for half of the longer pulse. It's at least three of those pulses from the instrument and from any reflection, and one beyond their dead zones. Bright fiber that saturates either receiver is left out. A section with no such fiber isn't compared, and a joint before the first of it, or after the last, doesn't count in the cable.
+**Which fiber is compared.** It has to be plain in both traces for half of the longer pulse. It's at least three of those pulses from the instrument and from any reflection, and one beyond their dead zones. Bright fiber that saturates either receiver is left out. A section with no such fiber isn't compared, and a joint before the first of it, or after the last, doesn't count in the cable. The last plain fiber of two cords is only used to measure the connector.
 
 **Where the comparison stops.** That's at the earlier of the two last rows, or where either trace first comes too near to its floor:
 - No trace is trusted within 6.5 dB of its noise, as its last stretch shows that.
@@ -94,6 +111,7 @@ What an offset could hide counts in the error, so near there it takes a larger c
 | Cut it into steadily falling sections, and fit a line to each | fitting, sections, line |
 | Say what lies between two sections, and measure it | shape, reading, event |
 | Tell an end from a fade | ending |
+| Leave out the launch cord | cord |
 | Compare it with the baseline | matching, steps, evidence, comparison, verdict |
 | Add up its loss, and compare the cable, the sections and the reflections | attenuation, spikes, wear |
 
@@ -110,11 +128,14 @@ For every call of `locate`:
 - None of those is compared without a baseline, or if the group indexes differ. A reflection is only compared if its row has a match.
 - The cable's comparison never goes beyond either trace's last row, and no section is compared that begins beyond it. How far it does go is only tested.
 - The loss ahead of the first fiber is given exactly when the reference is said to be the same, the pulse widths are equal and the cable is compared.
+- No distance is negative, and no call succeeds with a cord that's negative or reaches its trace's last sample.
 - A failed call leaves the table untouched, and a successful one touches only the rows that it counts.
 - The call ends, no index is out of range and no integer overflows. How long it takes is only tested. A few internal assumptions, such as that a window isn't empty, are checked at run time.
 
 For the steps that check, group, match and judge, though handing them the right events and measurements is only tested:
-- A trace of 16 pulses or more, with the settings and levels of a real instrument, passes the checks on input. It may still be refused later as `not_a_fiber`.
+- A trace of 16 pulses or more, with the settings and levels of a real instrument, passes the checks on input, and so does any cord that ends before its last sample. It may still be refused later as `not_a_fiber`.
+- Leaving out a cord of 0 changes nothing in what was read from a trace. With any other, an event that begins the resolution or more into the cable keeps its row and its loss, and moves by exactly the cord's length.
+- Of the events that begin in a cord, at most one is chosen for the cable, and its dead zone or its error reaches the cord's end.
 - Events that overlap become one, which covers them and has the sum of their losses. Others stay apart.
 - No baseline event is nearer than an event's match, and an event that hasn't moved is always matched, unless it's a last row that's new.
 - Where a loss was measured between the two traces themselves, its row is worse only if that shows more loss, and better only if it shows less.
@@ -135,6 +156,7 @@ All of the signal processing: finding sections and events, their kinds, distance
 - An unchanged cable isn't broken, and has no row that's worse, better or new, whatever the two pulses, so long as its trace shows any fiber.
 - An unchanged cable isn't worse or better, and nor are its sections or reflections, whatever the two pulses, noises, floors or saturation. Real wear is reported, by its amount, and what changes at a row is in no section.
 - A joint near the end of a trace doesn't cost the good fiber before it, and a cut near the instrument or the old end is flagged.
+- A fault is at the same distance through any cord, the connector is at 0, and a cord's loss is in no section, total or comparison. With no cords, the comparisons are as they were before there were any.
 - A fade isn't a break, and the threshold for splices doesn't change a verdict.
 
 The tests use simulated cables, with random joints, pulses and noise, five ways of showing the noise floor, slow receivers and padded buffers. They also try wild levels that no fiber gives. The C tests cover the table's memory, threads and the largest traces. **No trace from a real instrument has been tried.**
@@ -155,4 +177,6 @@ Larger runs of such cables show where those rules still fall short, so `stet tes
 | Stopping within about 8 pulses behind joints that lose 5 dB or more in all | The fiber there may pass for noise, and the joints for an end |
 | Unchanged, with joints in the last five pulses before the end | Up to 6 in 10,000 have a row that's worse, better or new. With a tail of up to 10 pulses, 7 in 100 do, and 2 in 1,000 are called broken |
 | Unchanged, with any two pulses, noises, floors and saturation | About 1 in 100,000 has a cable, section or reflection that's worse or better, and 3 do if the threshold for a reflectance is 2 dB. Most are traces that were themselves misread. With under three samples to a pulse, it's about 8 |
+| The same, through any two cords | About 3 in 100,000 |
+| The same cables and instruments, with or without cords | 2 or 3 in 100 have a row that's worse, better or new, and about 4 in 10,000 are called broken |
 | One joint that's new or has changed, with a receiver whose tail is up to 4 of the shorter pulses | 5 in 10,000 also have a section that's worse or better, by up to 0.3 dB. With a fast receiver, 1 or 2 in 100,000 do |

@@ -21,7 +21,7 @@ pub type Kind =
 
 pub data Event {
   kind: Kind,
-  // Where the event begins, and how far off that may be.
+  // Where the event begins, from the far end of any launch cord, and how far off that may be.
   distance_mm: Millimeters,
   distance_error_mm: Millimeters,
   // Where its dead zone ends. Whatever else lies before that is counted in this event.
@@ -33,7 +33,7 @@ pub data Event {
   loss_error_mdb: Millidecibels,
   // The reflectance of its highest spike. It reads too low if the receiver saturated.
   reflectance_mdb: Millidecibels?,
-  // The fiber that leads here from the event before, or from the instrument.
+  // The fiber that leads here from the event before, or from where the cable begins.
   section_loss_mdb: Millidecibels,
   section_mdb_per_km: Millidecibels,
 }

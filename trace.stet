@@ -15,6 +15,7 @@ pub data Trace {
   // the later trace's, including the baseline's.
   group_index: F64,
   // The length of the launch cord between the instrument and the cable, or 0 if there's none.
+  // Distances count from its far end.
   cord_mm: Int = 0,
 }
 
