@@ -116,39 +116,68 @@ What an offset could hide counts in the error, so near there it takes a larger c
 | Add up its loss, and compare the cable, the sections and the reflections | attenuation, spikes, wear |
 
 ## What's proved
-For every call of `locate`:
-- Rows come in distance order, and no two are closer than the resolution that the summary gives. To within a millimeter, that's the pulse's length or up to a sample more, and never under four samples.
-- Only the last row is an end or out of range.
-- A row matches at most one baseline event, and no two rows match the same one. A match is near its row, by the library's own test of nearness, which is only tested.
-- The verdict is `broken` only if the last row is an end, and the baseline reached past that row's dead zone and its distance error. A trace is never broken against itself, even if the two were given different group indexes. If the last row is out of range, so is the verdict. Telling an end from a fade in the samples is only tested.
-- If the last row is at 0, and the baseline reached 20 times the resolution, that row is new.
-- A row is only worse or better by at least the daemon's threshold. With no baseline, no row is compared.
-- Every running loss is exactly the sum of the table's own figures, and the total is the last row's.
-- The cable or a section is only worse or better by at least its threshold, and so is a reflection, unless its amount is 0. What isn't compared has no amount. Settings are refused if the cable's or the reflections' threshold isn't positive.
-- None of those is compared without a baseline, or if the group indexes differ. A reflection is only compared if its row has a match.
-- The cable's comparison never goes beyond either trace's last row, and no section is compared that begins beyond it. How far it does go is only tested.
-- The loss ahead of the first fiber is given exactly when the reference is said to be the same, the pulse widths are equal and the cable is compared.
-- No distance is negative, and no call succeeds with a cord that's negative or reaches its trace's last sample.
-- A failed call leaves the table untouched, and a successful one touches only the rows that it counts.
-- The call ends, no index is out of range and no integer overflows. How long it takes is only tested. A few internal assumptions, such as that a window isn't empty, are checked at run time.
+The proofs are about what's done with events and measurements. **That those are read rightly from the samples is only tested**, and so is the size of every error. So it isn't proved that a real cut or real wear is reported.
 
-For the steps that check, group, match and judge, though handing them the right events and measurements is only tested:
-- A trace of 16 pulses or more, with the settings and levels of a real instrument, passes the checks on input, and so does any cord that ends before its last sample. It may still be refused later as `not_a_fiber`.
-- Leaving out a cord of 0 changes nothing in what was read from a trace. With any other, an event that begins the resolution or more into the cable keeps its row and its loss, and moves by exactly the cord's length.
-- Of the events that begin in a cord, at most one is chosen for the cable, and its dead zone or its error reaches the cord's end.
+### For every call of `locate`
+**The call**
+- It ends, no index is out of range and no integer overflows. How long it takes is only tested. A few internal assumptions, such as that a window isn't empty, are checked at run time. If one failed, `otdr_locate` would abort, and `otdr_try_locate` would return `otdr_PANICKED`.
+- A failed call leaves the table untouched, and a successful one touches only the rows that it counts.
+- It fails if a cord is negative or reaches its trace's last sample, or if the threshold for the cable or for a reflectance isn't positive.
+
+**The table**
+- Rows come in distance order, and no distance is negative. Only the last row is an end or out of range.
+- No two rows are closer than the summary's resolution. To within a millimeter, that's the pulse's length or up to a sample more, and never under four samples.
+- A row matches at most one baseline event, and no two rows match the same one. A match passes the library's own test of nearness. That test allows for both distance errors, so it sets no limit in meters.
+- Every running loss is exactly the sum of the table's own figures, and the total is the last row's.
+
+**Breaks**
+- The verdict is `broken` only if the last row is an end, and the baseline reached past that row's dead zone and its distance error.
+- If the last row is out of range, so is the verdict.
+- A trace is never broken against itself with the same cord, even if the two were given different group indexes.
+- If the last row is at 0, and the baseline reached 20 times the resolution, that row is new.
+
+**Changes**
+- With no baseline, nothing is compared. If the group indexes differ, the cable, its sections and its reflections aren't.
+- A row, a section or the cable is only worse or better by at least its threshold. So is a reflection, unless its amount is 0.
+- A reflection is only compared if its row has a match. A cable, section or reflection that isn't compared has no amount.
+- The cable's comparison never goes beyond either trace's last row, and no section is compared that begins beyond it. How much of the cable it covers, if any, is only tested.
+- The loss ahead of the first fiber is given exactly when `has_same_reference` is set, the pulse widths are equal and the cable is compared.
+
+### For single steps
+Handing each step the right events and measurements is only tested.
+
+**Checking the input**
+- A trace of at least 16 pulses and 32 samples, with the settings and levels of a real instrument, passes the checks. So does any cord that ends before the last sample. The trace may still be refused later as `not_a_fiber`.
+
+**Leaving out the cord.** A trace is first read whole, so a cord can change which events are found in the cable. These rules are about the events that were found.
+- A cord of 0 changes none of them.
+- With any other cord, an event that begins at least the resolution into the cable keeps its row and its loss, and moves by exactly the cord's length.
+- Of the events that begin in the cord, at most one is chosen for the cable. Keeping the connector, and keeping the cord's loss out of the sections and the total, are only tested.
+
+**Grouping and matching**
 - Events that overlap become one, which covers them and has the sum of their losses. Others stay apart.
-- No baseline event is nearer than an event's match, and an event that hasn't moved is always matched, unless it's a last row that's new.
-- Where a loss was measured between the two traces themselves, its row is worse only if that shows more loss, and better only if it shows less.
-- A splice, reflection or group is new only if that measurement differs by the threshold, or the baseline's trace lacks its reflection. It's always new if it lacks that, or the loss has clearly grown, so long as the baseline reaches it and has no event near.
-- A row is only `same` if it has a match, or its loss was measured in both traces. None is better than a baseline's fade.
-- A last row at 0 is new if the baseline reached 20 pulse lengths, and no other fade is ever new.
-- A sudden loss of light that begins on plain fiber, before the baseline's own by more than their distance errors plus 0.02%, is new, and is `broken` or out of range. That's so if the baseline has no other event around it, or it falls 5 dB further than those. Telling plain fiber is only tested. An end that's within the distance errors of the baseline's end is `same_end`.
-- Light that's lost within a baseline event isn't `broken`, unless it falls 5 dB further than that event's loss. Nor is it new, except in those two cases, the second of which is for the baseline's last event alone.
-- An end is always `broken` if it's 5 dB deeper than the sum of the baseline's losses around it, and the baseline stops well beyond where the trace goes dark, unless what the baseline shows there may be its floor. Then it's never `broken`. Telling which is only tested.
-- If a trace stops before a baseline event is over, the row that matches that event is never better, and has no added loss unless it's worse. If the baseline stops before a row is over, that row is never worse.
-- Adding the running losses and the new comparisons changes nothing else in a row.
-- A measured change in the cable or a section is worse or better exactly when it reaches its threshold and four times its error. So is one in a reflectance, when it reaches its threshold and the two spikes' margins of error.
-- A spike that may have saturated is never `same`, and never the lower of two that differ. Telling which may have is only tested.
+- No baseline event begins nearer to a row than its match does.
+- An event at exactly its old distance is matched, unless it's a last row that's new. Matching one that the noise has moved is only tested.
+
+**Judging a row.** A row's loss is also measured directly, between the two traces, where that's possible.
+- If it was, the row is worse only if that shows more loss, and better only if it shows less. That a matched row is called worse when its loss has grown is only tested.
+- A row is `same` only if it has a match, or was measured directly.
+- A splice, reflection or group is new only if the direct measurement reaches `min_loss_mdb` (at most 1 dB), or the baseline's trace lacks its reflection.
+- It's always new if the baseline's trace lacks its reflection or its loss has clearly grown, so long as the baseline reaches it and has no event near.
+- If a trace stops partway through a baseline event, the row that matches that event is never better, and has no added loss unless it's worse.
+- A row is never worse if the baseline stops before that row is over. It's never better if its match is the place where the baseline faded.
+
+**Judging the last row**
+- An end that's within the distance errors of the baseline's end is `same_end`.
+- An end is always `broken` if it falls 5 dB further than the sum of the baseline's losses around it, and the baseline stops well beyond. The exception is where all that the baseline shows beyond it may be its floor. Then it's never `broken`.
+- A last row at 0 is new if the baseline reached 20 pulse lengths. No other fade is ever new.
+- A sudden loss of light is *early* if it begins on plain fiber, before the baseline's own, by more than their distance errors plus 0.02%. An early loss is new, and is `broken` or out of range. If the baseline has other events around it, that's only proved when it falls 5 dB further than they do.
+- Light that's lost within a baseline event isn't `broken` or new, unless it falls 5 dB further than that event's loss. It may still be new if it's at 0, or if it's early and that event is the baseline's last.
+
+**Judging wear**
+- A measured change in the cable or a section is worse or better exactly when it reaches its threshold and four times its error.
+- So is a change in a reflectance, when it reaches its threshold and the two spikes' margins of error. But a spike that may have saturated is never `same`, and never counts as the lower of the two.
+- Adding the running losses and the wear changes nothing else in a row.
 
 ## What's only tested
 All of the signal processing: finding sections and events, their kinds, distances, losses and reflectances, and measuring one trace against the other. So these rules are only tested, since they need the traces to be read rightly:
@@ -159,7 +188,7 @@ All of the signal processing: finding sections and events, their kinds, distance
 - A fault is at the same distance through any cord, the connector is at 0, and a cord's loss is in no section, total or comparison. With no cords, the comparisons are as they were before there were any.
 - A fade isn't a break, and the threshold for splices doesn't change a verdict.
 
-The tests use simulated cables, with random joints, pulses and noise, five ways of showing the noise floor, slow receivers and padded buffers. They also try wild levels that no fiber gives. The C tests cover the table's memory, threads and the largest traces. **No trace from a real instrument has been tried.**
+The tests use simulated cables, with random joints, pulses and noise, five ways of showing the noise floor, slow receivers and padded buffers. They also try wild levels that no fiber gives. The C tests cover the table's memory, threads and the largest traces. **No trace from a real instrument has been tried.** REVIEWS.md has cases that break these rules, and haven't been mended.
 
 Larger runs of such cables show where those rules still fall short, so `stet test --for` may meet a case:
 
