@@ -44,3 +44,47 @@ README.md or NOTES.md names all but the last two. I tried each.
 - **With a slow receiver, a cut is out of range.** That was over half of the cuts at 12 km with a tail of 10, and all with a tail of 30. Each had a row that was new or worse.
 - **Echoes are taken for events.** I put a lossless reflection of -60 dB one cord's length into the cable, where a dirty connector's echo would be. Through another cord it moves, so an unchanged cable has a new row and a missing one.
 - **Levels that are rounded to 0.05 dB give 52 rows, and not 7.** None is flagged, and the total is right. Rounding to 0.01 dB does no harm.
+
+## 2027-01-09, a second look, away from cords (86422b4)
+**Tried.** About 95,000 retests through the C library, from another new simulator. 60,000 were random cables of mixed fiber at 10 to 10,000 ns, each unchanged or with one known cut, bend, crack, worse joint or wet stretch. 30,000 had a heavy bend near the instrument. I also tried extreme settings and reference levels, 0.14 to 20 dB per km, splitters, gains of up to 5 dB, repairs, heat drift, dropouts, padding, saturated fiber, speckle, misstated pulses, and pulses shorter than a sample. Nothing panicked. None of the 10,059 unchanged random cables, each tested twice with one instrument, was flagged or broken. Two traces of a million samples took at most 0.7 s, or 1.1 s with 20,000 connectors. No real trace was tried.
+
+### Bugs, worst first
+Each is `sound` and `usual` from wear.tests, with no cords and the same instrument for both traces, except as it says. Each shows in both simulators. The counts are from bench.tests, and are 40 of 40 draws unless they're given. "Nothing is flagged" means that no row, section or reflection is new, worse or better.
+
+1. **Steep wet fiber flags nothing, and can hide a cut behind it.**
+   - Input: 1000 ns. In the retest, the fiber loses 3 dB per km from 21 km on, and is cut at 23 km. The trace is 11 dB above the noise at the cut, and shows its spike.
+   - Right: `broken` at 23 km, and worse by 5.6 dB before that (rule 5). The same cable is `broken` and `worse` at 300 ns. NOTES.md says that fiber too steep to be a section "is a row, and its loss counts there".
+   - Seen: the last row is out of range at 21 km, with a loss of 0. The cable is `same`, and nothing is flagged. Only the lost reach shows it, just as for a weaker trace.
+   - With no cut, nothing is flagged either if the fiber is wet to its end: from 28 km at 3 dB per km and 1000 ns, from 22 km at 1.2 dB per km and 3000 ns, or from 22 km at just 0.5 dB per km and 10,000 ns. That last is the wet fiber of the tests.
+2. **With a long pulse, a sound cable of two kinds of fiber is only read to where they meet, and a later cut flags nothing.**
+   - Input: 90 km, with splices of 0.1 dB at 20, 40, 60 and 75 km and no connector. It loses 0.19 dB per km up to 60 km, and 0.35 beyond. Traces cover 120 km at 20,000 ns, with a sample every 50 m and noise at -38 dB. In the retest, it's cut at 80 km.
+   - Right: the baseline ends at 90 km, which is 16 dB above the noise, and the retest is `broken` at 80 km (rule 5). It is at 10,000 ns.
+   - Seen: both traces are out of range at about 59 km, with a loss of 0. The cable is `same`, and nothing is flagged. Unlike the last review's bug 1, this needs no cord or reflection.
+3. **A cut behind wet fiber is placed kilometers short, with an error of meters.**
+   - Input: the retest of bug 1, but the cut reflects at -14 dB.
+   - Right: `broken` at 23 km, where its spike is, or else an error that reaches there. The last joint is 3 km before the cut, which is 30 pulse lengths.
+   - Seen: `broken` at 21.0 km, with an error of 50 m, and the cable is `same`. A crew would dig 2 km from the cut. At 300 ns, with 6 dB per km from 21 km and the usual cut at 22 km, it's `broken` at 21.0 km, with an error of 15 m.
+4. **A new 9 dB bend gets no row, and the cable is `same`.**
+   - Input: 500 m of fiber, with a splice of 0.2 dB at 20 m, and connectors (0.3 dB, -45 dB) at 100, 200, 300 and 400 m. Traces cover 800 m at 10 ns, with a sample every 0.25 m and noise at -15 dB. The retest has a new 9 dB bend at 35 m, which is 34 pulse lengths from the instrument.
+   - Right: a new row at 35 m (rule 8), and a total of 10.5 dB. A 7 dB bend there is always new, and makes the cable worse.
+   - Seen: nothing is flagged in 37 of 40 draws, and in 34 the cable is `same`. The trace is read on to the last connector or beyond, with a total of about 1.5 dB.
+5. **A new loss of nearly 4 dB, shortly before a trace stops, is reported as 0.**
+   - Input: traces cover 19 km, with noise at -18 dB. The retest has a new 3.9 dB bend at 18.8 km, which is over six pulse lengths before it stops.
+   - Right: the last row is new, and has that fall as its loss. README.md lets the fiber beyond it be given up, but NOTES.md says that a fall of 2 dB or more "is still reported". A lesser bend of 1.5 dB there is always new.
+   - Seen: the last row is out of range at 18.8 km, with a loss of 0, and nothing is flagged. An 8 dB bend there mostly reads as 6 dB.
+6. **An unchanged connector is new, if the baseline saturated there.**
+   - Input: both traces have a connector at 500 m (0.1 dB, -50 dB). The baseline's receiver saturates 0.3 dB below the backscatter at the instrument, which hides its first km. The retest's doesn't saturate.
+   - Right: that row is `not_compared`, since the baseline couldn't have shown it (rule 9).
+   - Seen: it's `new`.
+7. **A fault just beside a sound connector makes that connector `better`.**
+   - Input: the retest has a new 3 dB bend, 40 m before the connector at 10 km.
+   - Right: its reflection is `same` or `not_compared`. It hasn't changed, and NOTES.md says that a reflectance's error includes what the joint's loss could have done to it.
+   - Seen: the row is rightly worse, but its reflection is `better` by 8 to 9 dB.
+   - Likewise, at 10,000 ns with fiber that loses 0.5 dB per km from 12 km on, the connector's row is `better` by about 0.4 dB, which is all of its loss.
+
+### Gaps for the owner to decide
+README.md or NOTES.md gives the rule behind each. I tried each.
+- **A repair that changes the cable's length upsets every row beyond it.** With 40 m cut out at 12 km, the sound cable is `broken` at 29.96 km, its later splices are new, and their old places are missing. With 60 m of slack let in, it's `longer`, with the same new rows. Neither file says that a repair needs a new baseline.
+- **A short trace that stops on good fiber may hardly be compared.** Traces covered 4 km, with noise at -12.5 dB, and the fiber from 2 to 3.5 km lost another 2.7 dB. Nothing was flagged in 33 of 40 draws, and in 24 of those the cable was `same`. The total did show the loss.
+- **A new loss in fiber that saturates the receiver shows nowhere.** With both receivers saturating 0.5 dB below the first backscatter, a new 1 dB bend at 1 km has no row and isn't in the total, and the cable is `same`. With `has_same_reference`, the cable is worse. As in the last review, the summary doesn't say where the comparison begins.
+- **A heavy bend can be called a break.** With the traces of bug 5, an 8 dB bend at 18.8 km was `broken` in 5 of 40 draws.
