@@ -505,3 +505,37 @@ test "the tail of a connector that has no row, in the launch's dead zone, isn't 
   (found, _) = retest_changed_joint(1_676_042_434)
   expect found.rows.all(row => row.section.trend is :same | :not_compared)
 }
+
+// The usual instrument, with a receiver that's a little faster.
+pub const quick = Instrument { ..usual, tail: 0.08 }
+
+// Records a cable and any baseline, by default with one instrument, and reports on them.
+pub fn report_on(
+  cable: Cable,
+  baseline: Cable?,
+  instrument: Instrument,
+  seed: Int,
+  earlier: Instrument? = none,
+) -> Report {
+  now = record(cable, Instrument { ..instrument, seed: 2 * seed })
+  known = baseline else return report(now.trace(), none)
+  report(
+    now.trace(),
+    record(known, Instrument { ..(earlier else instrument), seed: 2 * seed + 1 }).trace(),
+  )
+}
+
+pub fn is_at(row: Row, meters: F64) -> Bool {
+  (F64(row.event.distance_mm) - meters * 1000.0).abs() <= F64(row.event.distance_error_mm)
+}
+
+pub fn Report.last(self) -> Row { @rows[@rows.size - 1] }
+
+pub fn Report.is_broken_at(self, meters: F64) -> Bool {
+  @summary.verdict == :broken and is_at(@last(), meters)
+}
+
+// Returns the rows that are new or worse, or whose sections are worse.
+pub fn Report.flagged(self) -> List<Row> {
+  @rows.filter(row => row.change is :new | :worse or row.section.trend == :worse)
+}
