@@ -67,3 +67,79 @@ test "that cable ends where it did, until it's cut" {
   cut = report_on(Cable { ..two_kinds, length_m: 80_000.0 }, two_kinds, longest, seed)
   expect cut.is_broken_at(80_000.0) and is_about(cut.summary.total_loss_mdb, 18.8, 0.3)
 }
+
+// A cable that's steep from some place on, a place in that, and an instrument that's 11 dB or more
+// above its noise there.
+data Trial { dry: Cable, wet: Cable, cut_m: F64, instrument: Instrument }
+
+// The fiber is steep for `pulses` before the cut, and for `after` beyond. It loses up to `most_db`
+// in a pulse, and is too steep for an ordinary section, or nearly so.
+fn draw_trial(edit rng: random.Rng, pulses: F64, most_db: F64, after: F64 = 20.0) -> Trial {
+  pulse_m = draw_between(edit rng, 10.0, 700.0)
+  pulse_db = min(draw_between(edit rng, min(0.004 * pulse_m, 0.2), most_db), 15.0 / pulses)
+  at_m = pulse_m * (30.0 + 2.0 * pulses + 60.0 * rng.float())
+  cut_m = at_m + pulses * pulse_m
+  joint = Joint { at_m, loss_db: if rng.chance(0.5) { 0.0 } else { 0.1 } }
+  dry = Cable {
+    ..sound,
+    length_m: cut_m + after * pulse_m,
+    joints: [Joint { at_m: at_m / 2.0, loss_db: 0.1 }, joint],
+  }
+
+  var wet = copy dry
+  wet.joints[1].then_db_per_km = 0.2 + 1000.0 * pulse_db / pulse_m
+  instrument = Instrument {
+    range_m: dry.length_m + 30.0 * pulse_m,
+    sample_m: pulse_m / draw_between(edit rng, 5.0, 16.0),
+    pulse_m,
+    noise_db: -0.0002 * cut_m - pulse_db * pulses - 11.2 - 10.0 * rng.float(),
+    tail: 0.02 + 0.15 * rng.float(),
+  }
+
+  Trial { dry, wet, cut_m, instrument }
+}
+
+// Reports on the wet cable, once it's cut.
+fn Trial.cut(self, baseline: Cable, seed: Int) -> Report {
+  end_reflectance_db: F64? = each(none, -45.0, -14.0)
+  report_on(Cable { ..@wet, length_m: @cut_m, end_reflectance_db }, baseline, @instrument, seed)
+}
+
+test "a cut behind steep fiber is a break, to within its distance error" (seed: u32) {
+  set_time_limit(120s)
+  var rng = random.new(seed)
+  trial = draw_trial(edit rng, draw_between(edit rng, 6.0, 60.0), 1.0)
+  expect trial.cut(trial.dry, seed).is_broken_at(trial.cut_m)
+}
+
+fn expect_a_cut_in_known_steep_fiber(seed: Int) {
+  var rng = random.new(seed)
+  trial = draw_trial(edit rng, draw_between(edit rng, 6.0, 60.0), 1.0)
+  expect trial.cut(trial.wet, seed).is_broken_at(trial.cut_m)
+}
+
+test "so it is if the baseline was steep there too, and faded or ended beyond" (seed: u32) {
+  set_time_limit(120s)
+  expect_a_cut_in_known_steep_fiber(seed)
+}
+
+test "even if the baseline's end has a weak spike, which flattens or bends the last of that" {
+  expect_a_cut_in_known_steep_fiber(each(1_793_269_228, 43, 2251))
+}
+
+fn expect_uncut_steep_fiber_to_be_flagged(seed: Int) {
+  var rng = random.new(seed)
+  trial =
+    draw_trial(edit rng, draw_between(edit rng, 6.0, 60.0), 1.5, draw_between(edit rng, 1.0, 200.0))
+  found = report_on(trial.wet, trial.dry, trial.instrument, seed)
+  expect found.summary.verdict != :broken and not found.flagged().is_empty()
+}
+
+test "steep fiber that isn't cut is flagged, and is never a break" (seed: u32) {
+  set_time_limit(120s)
+  expect_uncut_steep_fiber_to_be_flagged(seed)
+}
+
+test "even if its last pulses pass for ordinary fiber" {
+  expect_uncut_steep_fiber_to_be_flagged(each(2_881_782_997, 3014))
+}
