@@ -108,6 +108,7 @@ pub fn without_cord(take whole: Reading, cord_mm: Millimeters, doubt_mm: F64 = 0
   Reading {
     events,
     dark_mm: beyond(whole.dark_mm, cord_mm),
+    edge_error_mm: whole.edge_error_mm,
     fiber: Fiber { ..fiber, sections, cord_mm: F64(cord_mm), launch_mm: F64(launch_mm - cord_mm) },
   }
 }
@@ -212,8 +213,8 @@ fn sections_from(first: Event, fiber: Fiber, cord_mm: Millimeters, doubt_mm: F64
 
   // Two cords may differ in slope, so no section runs from one far into the cable.
   kept = fiber.sections[start_of_cable(first, fiber, cord_mm)..]
-  Section { span, line } = kept[0]
+  span = kept[0].span
   if span.to - at < signal.width { return copy kept }
   (some(near), some(far)) = (between(span.from, at), between(at, span.to)) else return copy kept
-  [Section { span: near, line }, Section { span: far, line }] + kept[1..]
+  [Section { ..kept[0], span: near }, Section { ..kept[0], span: far }] + kept[1..]
 }

@@ -155,7 +155,7 @@ pub fn has_cliff(signal: Signal, floor: F64, backscatter: Line, bright: Size) ->
 }
 
 const half_power_db = 1.5
-const cliff_db = 3.0 * half_power_db
+pub const cliff_db = 3.0 * half_power_db
 
 // Returns where the trace last has half of the backscatter's power. Until then, a reflection and
 // its tail could be hiding more fiber.

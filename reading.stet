@@ -9,6 +9,7 @@ import ./noise { Noise, UsualSlope }
 import ./sections { Section }
 import ./settings { Settings }
 import ./shape { Gap, Shape, significance }
+import ./steep { with_steep_fiber }
 import ./steps { Fiber }
 import ./trace { Flaw, Signal, to_power }
 
@@ -18,6 +19,9 @@ pub data Reading {
   // Where the trace reaches its floor, or 0 if it doesn't. The last event's loss is all of the fall
   // until there.
   dark_mm: Millimeters = 0,
+  // How far from the last event the light may really go, if that follows steep fiber. Otherwise
+  // this is 0.
+  edge_error_mm: Millimeters = 0,
   // This is none if the trace shows no backscatter.
   fiber: Fiber? = none,
 }
@@ -77,6 +81,7 @@ fn add_joints(edit reading: Reading, signal: Signal, settings: Settings) -> Even
     floor = floor.with_offset(level)
   }
 
+  sections = with_steep_fiber(fitter, sections, floor.level)
   trust = floor.trust(signal)
   var tail_mm: Millimeters? = none
   if ending.find_slow_tail(fitter, sections, floor.level) is some(index) {
@@ -118,7 +123,8 @@ fn add_joints(edit reading: Reading, signal: Signal, settings: Settings) -> Even
   }
 
   reader.noise = last_noise
-  stop = reader.event_after(last, dark, floor.level)
+  (stop, edge_error_mm) = reader.event_after(last, dark, floor.level)
+  reading.edge_error_mm = edge_error_mm
   if doubt is none and tail_mm is none { return stop }
 
   // A dead zone that took in all of a bright tail would take in the baseline's end too.
@@ -145,7 +151,11 @@ fn Reader.event_between(edit self, near: Section, far: Section) -> Event? {
   step = near.line.at(middle) - far.line.at(middle)
 
   // The smaller a step is beside the noise, the more samples it takes to see which side is which.
-  doubt = (30.0 * (@noise.at(far.line.at(middle)) / step).powi(2)).to_int_clamped(0, @signal.size())
+  // Steep fiber soon parts from the other side, even with no step.
+  is_steep = near.is_steep or far.is_steep
+  parting = if is_steep { (near.line.slope - far.line.slope).abs() * @signal.pulse } else { 0.0 }
+  size = max(step.abs(), parting)
+  doubt = (30.0 * (@noise.at(far.line.at(middle)) / size).powi(2)).to_int_clamped(0, @signal.size())
   search = Span {
     from: span.from - min(doubt, near.span.size() / 2),
     to: Size.of(span.to + min(doubt, far.span.size() / 2)) else panic("it's inside the trace"),
@@ -184,12 +194,13 @@ fn Reader.level_before(self, section: Section, x: F64) -> F64 {
   section.line.at(known_from) - @usual.slope * (known_from - x)
 }
 
-fn Reader.event_after(self, last: Section, first_dark: Size?, floor: F64) -> Event {
+// Returns the last event, and its edge's error.
+fn Reader.event_after(self, last: Section, first_dark: Size?, floor: F64) -> (Event, Millimeters) {
   proved require if first_dark is some(at) { last.span.to <= at }
 
   reach = F64(last.span.to)
   fade = @event(Shape { kind: :out_of_range, start: reach, height_db: none }, last, 0.0)
-  dark = first_dark else return fade
+  dark = first_dark else return (fade, 0)
 
   span = Span { from: last.span.to, to: dark }
   darkness = Line { ..last.line, level: floor, slope: 0.0 }
@@ -198,18 +209,24 @@ fn Reader.event_after(self, last: Section, first_dark: Size?, floor: F64) -> Eve
   is_abrupt = ending.has_cliff(@signal, floor, last.line, bright)
     or (shape.height_db is some(height) and height >= ending.min_blinding_height_db)
 
-  drop = last.line.at(F64(bright)) - floor
-  if not (is_abrupt and drop >= ending.min_sudden_drop_db) { return fade }
+  // Steep fiber would have lost much more by the time that a spike is over.
+  is_spiked = @signal.window(span.from, span.to).any(db => db > last.line.at(reach) + 0.5)
+  top = if last.is_steep and is_spiked { shape.start } else { F64(bright) }
+  drop = last.line.at(top) - floor
+  if not (is_abrupt and drop >= ending.min_sudden_drop_db) { return (fade, 0) }
 
   // Otherwise this is a heavy loss, and the fiber may go on beyond it.
   is_end = to_mdb(drop) >= ending.min_end_drop_mdb
     and ending.stays_dark(@signal, floor, dark, @usual.slope)
   kind: Kind = if is_end { :end } else { :out_of_range }
-  Event {
+  stop = Event {
     ..@event(Shape { ..shape, kind }, last, drop),
     clear_at_mm: to_mm(@signal, F64(bright)),
     loss_error_mdb: ending.drop_error_mdb,
   }
+
+  // Where steep fiber stops is harder to see, so that may be a whole pulse off.
+  (stop, if last.is_steep { to_mm(@signal, @signal.pulse) } else { 0 })
 }
 
 fn Reader.gap(self, span: Span, search: Span, near: Section, after: Line) -> Gap {
@@ -218,7 +235,9 @@ fn Reader.gap(self, span: Span, search: Span, near: Section, after: Line) -> Gap
 }
 
 fn Reader.event(self, shape: Shape, near: Section, loss_db: F64) -> Event {
-  x = shape.start + @signal.pulse / 2.0
+  // A line is read at the middle of the pulse, but steep fiber loses too much in the half that's
+  // beyond its end.
+  x = shape.start + if near.is_steep and shape.kind.is_final() { 0.0 } else { @signal.pulse / 2.0 }
   section_loss = @last_level - near.line.at(x)
   section_km = max(x - @last_x, 1.0) * @signal.mm_per_sample / 1e6
   Event {

@@ -10,7 +10,8 @@ import ./noise { Noise, UsualSlope }
 import ./shape { min_height_db }
 import ./trace { Signal }
 
-pub data Section { span: Span, line: Line }
+// A steep section is one that would be an event, if ordinary fiber followed it.
+pub data Section { span: Span, line: Line, is_steep: Bool = false }
 
 // Two lines have to lower the chi-squared by this much. That's six deviations, since a trace offers
 // thousands of places for noise to try its luck.
@@ -68,8 +69,29 @@ pub fn Fitter.find_plain_spans(self, lit: [Span]) -> List<Span> {
   pieces.filter(piece => not @is_steep(piece)).map(piece => piece.span)
 }
 
-// Cuts with longer and longer windows, until one has at least `longest` samples.
+// Returns the steady stretches of a span that are surely far steeper than usual.
+pub fn Fitter.find_steep_sections(self, span: Span) -> List<Section> {
+  // No slope is expected here, so each line has its own.
+  free = Fitter { ..self, usual: UsualSlope { ..@usual, variance: 1.0 } }
+  pieces = free.cut_up([span], span.size()).map(steady => @piece(steady))
+  free.join_needless_cuts(pieces).filter_map(section => {
+    if not @is_steeper_by(@piece(section.span), @max_excess / 2.0) { return none }
+    Section { ..section, is_steep: true }
+  })
+}
+
+// Tests whether a span is surely gentle enough to be an ordinary section.
+pub fn Fitter.is_surely_ordinary(self, span: Span) -> Bool {
+  own = @own_line_over(span.from, span.to)
+  @usual.slope - own.slope + 3.0 * own.slope_variance.sqrt() < @max_excess
+}
+
 fn Fitter.find_pieces(self, lit: [Span], longest: Size) -> List<Piece> {
+  @keep_fiber(@cut_up(lit, longest))
+}
+
+// Cuts with longer and longer windows, until one has at least `longest` samples.
+fn Fitter.cut_up(self, lit: [Span], longest: Size) -> List<Span> {
   // The first pulse length shows only the instrument's own connector.
   launch = @signal.width + @signal.width / 4
   var spans = lit.filter_map(span => between(max(span.from, launch), span.to))
@@ -79,7 +101,7 @@ fn Fitter.find_pieces(self, lit: [Span], longest: Size) -> List<Piece> {
     spans = @cut_all(spans, window)
   }
 
-  @keep_fiber(spans)
+  spans
 }
 
 // Fits a line to the samples from `from` up to `to`.
@@ -238,13 +260,17 @@ fn Fitter.add(self, edit points: Moments, from: Size, to: Size) {
 
 data Piece { span: Span, points: Moments }
 
+fn Fitter.piece(self, span: Span) -> Piece {
+  var points = Moments {}
+  @add(edit points, span.from, span.to)
+  Piece { span, points }
+}
+
 // Leaves out what's steady without being backscatter.
 fn Fitter.keep_fiber(self, spans: [Span]) -> List<Piece> {
   var pieces = List<Piece>()
   for span in spans {
-    var points = Moments {}
-    @add(edit points, span.from, span.to)
-    piece = Piece { span, points }
+    piece = @piece(span)
     saturated = @signal.window(span.from, span.to).count(level => level == @signal.top)
     if saturated > span.size() / 4 or @is_tail(piece) or @is_top(piece) { continue }
     if pieces.last() is some(previous) and @is_reflection(piece, previous) { continue }

@@ -164,7 +164,11 @@ fn step_between(near: Stretch, far: Stretch, now: Fiber, before: Fiber) -> Step?
   late_share = if far.is_settled() { 0.0 } else { ramp_pulses - 1.0 }
   unseen_db = hidden_share * max(now_db, before_db) + late_share * min(now_db, before_db)
 
-  added_db = max(difference_db.abs() - unseen_db, 0.0).copysign(difference_db)
+  // Nor is how much later a longer pulse shows steep fiber.
+  lag_mm = (now.ramp_mm() - before.ramp_mm()).abs() / 2.0
+  lag_db = lag_mm * max(now.kink(near, far), before.kink(near, far))
+
+  added_db = max(difference_db.abs() - unseen_db - lag_db, 0.0).copysign(difference_db)
 
   // A swell of filtered noise gets cut where it turns, which tilts both lines and leaves a step
   // between them. Unlike a loss, it hardly parts their means, so then it takes five times its
@@ -281,6 +285,21 @@ fn Fiber.fall_between(self, near: Stretch, far: Stretch) -> F64 {
   (near_mm, far_mm) =
     (min(near.to_mm - near.from_mm, @ramp_mm()), min(far.to_mm - far.from_mm, @ramp_mm()))
   @level_over(near.to_mm - near_mm / 2.0, near_mm) - @level_over(far.from_mm + far_mm / 2.0, far_mm)
+}
+
+// Returns how far two stretches differ in slope, in dB per millimeter, if either is steep.
+fn Fiber.kink(self, near: Stretch, far: Stretch) -> F64 {
+  (some(a), some(b)) = (@section_at(near.to_mm), @section_at(far.to_mm)) else return 0.0
+  if a.is_steep or b.is_steep {
+    (a.line.slope - b.line.slope).abs() / @mm_per_sample()
+  } else {
+    0.0
+  }
+}
+
+// Returns the last section that begins before a place.
+fn Fiber.section_at(self, mm: F64) -> Section? {
+  @sections.get(@sections.partition_point(section => @place_mm(section.span.from) < mm) - 1)
 }
 
 // An offset makes a step read low, by the offset's share of the power.
