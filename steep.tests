@@ -143,3 +143,9 @@ test "steep fiber that isn't cut is flagged, and is never a break" (seed: u32) {
 test "even if its last pulses pass for ordinary fiber" {
   expect_uncut_steep_fiber_to_be_flagged(each(2_881_782_997, 3014))
 }
+
+test "a cut just behind the start of wet fiber is a break, whose error reaches it" {
+  (db_per_km, length_m) = each((3.0, 21_200.0), (10.0, 21_300.0))
+  cut = Cable { ..wet_from(21_000.0, db_per_km), length_m, end_reflectance_db: each(none, -14.0) }
+  expect report_on(cut, sound, medium, each(1..=3)).is_broken_at(length_m)
+}
