@@ -149,3 +149,15 @@ test "a cut just behind the start of wet fiber is a break, whose error reaches i
   cut = Cable { ..wet_from(21_000.0, db_per_km), length_m, end_reflectance_db: each(none, -14.0) }
   expect report_on(cut, sound, medium, each(1..=3)).is_broken_at(length_m)
 }
+
+test "so is any cut behind steep fiber that's too short for a section" (seed: u32) {
+  set_time_limit(120s)
+  var rng = random.new(seed)
+  trial = draw_trial(edit rng, draw_between(edit rng, 1.5, 6.0), 1.5)
+  expect trial.cut(trial.dry, seed).is_broken_at(trial.cut_m)
+}
+
+test "a cut on plain fiber keeps an error of half a pulse" {
+  cut = Cable { ..sound, length_m: 23_000.0, end_reflectance_db: each(none, -55.0, -45.0, -14.0) }
+  expect report_on(cut, sound, medium, each(1..=3)).last().event.distance_error_mm == 50_000
+}
