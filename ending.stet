@@ -167,6 +167,42 @@ pub fn last_bright(signal: Signal, backscatter: Line, from: Size, to: Size) -> S
   from
 }
 
+// A cut's own ramp or spike is over within this many pulses.
+const max_edge_pulses = 1.25
+
+// A fall from `start` may lead through joints or steep fiber before the light goes. If it then goes
+// like an end, this returns the sample where the trace turns down, which may be a pulse late.
+pub fn find_late_edge(signal: Signal, floor: F64, before: Line, start: F64, dark: Size) -> Size? {
+  from = start.to_int_clamped(0, dark)
+  lit = signal.window(from, dark)
+  last = try lit.find_last_where(level => level > floor)
+
+  // The turn is the highest point above the chord. A floor that's a blank is too deep to aim at.
+  slope = (max(floor, lit[last] - cliff_db) - before.at(start)) / F64(last + 1)
+  count = signal.width / 4
+  var edge = from, best = -F64.infinity()
+  for at in from..=from + last {
+    height = signal.mean(at - count + 1, at + 1) - slope * F64(at)
+    if height > best { (edge, best) = (at, height) }
+  }
+
+  if F64(edge) - start <= max_edge_pulses * F64(signal.width) { return none }
+
+  // The least level on the way there passes over any spikes. A cliff on the way was the edge.
+  var level = before.at(start)
+  for at in from..edge - signal.width {
+    level = min(level, signal.level_around(at))
+    if min(before.at(start), signal.level_around(max(at - signal.width, 0))) - level >= cliff_db {
+      return none
+    }
+  }
+
+  left = Line { ..before, level, slope: 0.0 }
+  is_end = 1000.0 * (level - floor) >= F64(min_end_drop_mdb)
+    and has_cliff(signal, floor, left, last_bright(signal, left, from, dark))
+  if is_end { edge } else { none }
+}
+
 // Tests that there's only noise from `dark` on. Backscatter that's too weak to fit a line to still
 // shows, by being brighter near there than at the far end of the trace.
 pub fn stays_dark(signal: Signal, floor: F64, dark: Size, slope: F64) -> Bool {

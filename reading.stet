@@ -19,8 +19,8 @@ pub data Reading {
   // Where the trace reaches its floor, or 0 if it doesn't. The last event's loss is all of the fall
   // until there.
   dark_mm: Millimeters = 0,
-  // How far from the last event the light may really go, if that follows steep fiber. Otherwise
-  // this is 0.
+  // How far from the last event the light may really go, if that follows steep fiber or holds
+  // joints. Otherwise this is 0.
   edge_error_mm: Millimeters = 0,
   // This is none if the trace shows no backscatter.
   fiber: Fiber? = none,
@@ -206,7 +206,9 @@ fn Reader.event_after(self, last: Section, first_dark: Size?, floor: F64) -> (Ev
   darkness = Line { ..last.line, level: floor, slope: 0.0 }
   shape = @gap(span, span, last, darkness).shape()
   bright = ending.last_bright(@signal, last.line, span.from, span.to)
-  is_abrupt = ending.has_cliff(@signal, floor, last.line, bright)
+  edge = ending.find_late_edge(@signal, floor, last.line, shape.start, dark)
+  is_abrupt = edge is not none
+    or ending.has_cliff(@signal, floor, last.line, bright)
     or (shape.height_db is some(height) and height >= ending.min_blinding_height_db)
 
   // Steep fiber would have lost much more by the time that a spike is over.
@@ -219,14 +221,20 @@ fn Reader.event_after(self, last: Section, first_dark: Size?, floor: F64) -> (Ev
   is_end = to_mdb(drop) >= ending.min_end_drop_mdb
     and ending.stays_dark(@signal, floor, dark, @usual.slope)
   kind: Kind = if is_end { :end } else { :out_of_range }
+  clear = max(F64(bright), edge.map(at => F64(at) + @signal.pulse / 2.0) else 0.0)
   stop = Event {
     ..@event(Shape { ..shape, kind }, last, drop),
-    clear_at_mm: to_mm(@signal, F64(bright)),
+    clear_at_mm: to_mm(@signal, clear),
     loss_error_mdb: ending.drop_error_mdb,
   }
 
   // Where steep fiber stops is harder to see, so that may be a whole pulse off.
-  (stop, if last.is_steep { to_mm(@signal, @signal.pulse) } else { 0 })
+  doubt = match edge {
+    some(at) => F64(at) + @signal.pulse / 4.0 - shape.start
+    none => if last.is_steep { @signal.pulse } else { 0.0 }
+  }
+
+  (stop, to_mm(@signal, doubt))
 }
 
 fn Reader.gap(self, span: Span, search: Span, near: Section, after: Line) -> Gap {
