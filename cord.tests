@@ -415,3 +415,26 @@ test "a cord's joint whose dead zone ends just where the cord does is in no sect
   found = report(Trace { ..recording.trace(), cord_mm }, none)
   expect found.rows.size == 6 and (found.rows[0].event.section_mdb_per_km - 200).abs() <= 2
 }
+
+const lossy_cable = Cable {
+  ..sound,
+  db_per_km: 0.45,
+  joints: [5000.0, 15_000.0, 20_000.0, 25_000.0].map(at_m => Joint { at_m, loss_db: 0.1 }),
+}
+
+const first_20_km = Instrument { ..wear.quick, range_m: 20_000.0 }
+
+test "a cable that's lossier than its cord is read to where the trace stops" {
+  found = report(long.retest(lossy_cable, first_20_km).trace(), none)
+  expect found.summary.verdict == :out_of_range and found.rows.size == 4
+  for i, meters in [0.0, 5000.0, 15_000.0] { expect is_at(found.rows[i].event, meters) }
+  expect (found.last().event.distance_mm - 19_000_000).abs() <= 100_000
+  expect is_about(found.summary.total_loss_mdb, 9.05)
+}
+
+test "and a cut in it is a break" {
+  cut = long.retest(Cable { ..lossy_cable, length_m: 12_000.0 }, first_20_km)
+  found = report(cut.trace(), long.record(lossy_cable, first_20_km).trace())
+  expect found.is_broken_at(12_000.0) and is_about(found.summary.total_loss_mdb, 5.8)
+  expect found.summary.cable.trend == :same
+}
