@@ -438,3 +438,33 @@ test "and a cut in it is a break" {
   expect found.is_broken_at(12_000.0) and is_about(found.summary.total_loss_mdb, 5.8)
   expect found.summary.cable.trend == :same
 }
+
+// A saturated spike may have held any amount of light, so only a joint shows what follows it.
+test "so it is in any lossy cable, if that has a joint or its connector doesn't saturate" (
+  seed: u32,
+) {
+  set_time_limit(120s)
+  var rng = random.new(seed)
+  db_per_km = draw_between(edit rng, 0.3, 1.5)
+  reach_m = 9000.0 / db_per_km
+  saturates = rng.chance(0.3)
+  splice = Joint { at_m: reach_m * (0.1 + 0.2 * rng.float()), loss_db: 0.08 + 0.2 * rng.float() }
+  joints: List<Joint> = if saturates or rng.chance(0.5) { [splice] } else { [] }
+  cable = Cable { ..sound, length_m: 90_000.0, db_per_km, joints }
+  cord = Cord {
+    ..long,
+    connector: Joint { ..long.connector, reflectance_db: -50.0 + 10.0 * rng.float() },
+  }
+
+  instrument = Instrument {
+    ..usual,
+    range_m: 1000.0 + reach_m * each(1.0, 2.5),
+    sample_m: 6.0,
+    saturation_db: if saturates { 3.0 } else { 30.0 },
+    seed,
+  }
+
+  length_m = reach_m * (0.4 + 0.4 * rng.float())
+  cut = cord.record(Cable { ..cable, length_m }, Instrument { ..instrument, seed: Int(seed) + 1 })
+  expect report(cut.trace(), cord.record(cable, instrument).trace()).is_broken_at(length_m)
+}
