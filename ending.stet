@@ -5,8 +5,9 @@
 
 import ./floor { flat_db_per_km }
 import ./line { Line }
+import ./receiver { is_surely_gentler, least_tail_fall }
 import ./sections { Fitter, Section }
-import ./shape { significance }
+import ./shape { min_height_db, significance }
 import ./stats
 import ./trace { Signal, to_power }
 
@@ -103,12 +104,19 @@ pub fn find_slow_tail(fitter: Fitter, sections: [Section], floor: F64) -> Size? 
     // With less of a fall, the last row would be a plain fade, and the event would have none.
     stop = F64(last.span.to)
     has_fallen = near.line.at(stop) - last.line.at(stop) >= min_sudden_drop_db
-    if has_fallen and (is_scraps or (is_steep and (is_heavy or reflects))) { found = i }
+
+    // It may be a receiver's slow recovery, or the lag of one that's slow altogether.
+    is_tail = is_steep
+      and (is_heavy or reflects)
+      and (may_linger(fitter.signal, sections, i)
+        or not is_surely_gentler(lines[i], least_tail_fall(fitter, sections, floor)))
+    if has_fallen and (is_scraps or is_tail) { found = i }
 
     // A tail has no joints.
     step = lines[i - 1].at(x) - lines[i].at(x)
     error = (lines[i - 1].variance_at(x) + lines[i].variance_at(x)).sqrt()
     if reflects or step.abs() >= max(min_floor_drop_db, significance * error) { break }
+    if sags(lines[i - 1], lines[i]) { break }
   }
 
   found
@@ -117,6 +125,34 @@ pub fn find_slow_tail(fitter: Fitter, sections: [Section], floor: F64) -> Size? 
 // A tail is this many times as steep as the gentlest fiber in its trace.
 const min_tail_ratio = 2.0
 const best_db_per_km = 0.14
+
+// A tail only ever levels off, so it never lies below the line of its earlier part.
+fn sags(near: Line, far: Line) -> Bool {
+  error = (near.variance_at(far.center) + far.level_variance).sqrt()
+  near.at(far.center) - far.level >= max(min_sag_db, significance * error)
+}
+
+const min_sag_db = 0.04
+
+// A receiver lets out at most this share of a spike's light slowly.
+const max_slow_share = 0.1
+
+// Tests whether a heavy loss or a strong reflection leads to `sections[index]`, so that all from
+// there on may be the receiver's recovery from that.
+fn may_linger(signal: Signal, sections: [Section], index: Size) -> Bool {
+  require 0 < index < sections.size
+
+  (near, from) = (sections[index - 1], sections[index].span.from)
+  if near.line.at(F64(from)) - sections[index].line.at(F64(from)) >= cliff_db { return true }
+  if not has_blinding_spike(signal, near, from) { return false }
+
+  // A spike that saturated the receiver may have held any amount of light.
+  spike = signal.window(near.span.to, from)
+  tail = signal.window(from, sections[sections.size - 1].span.to)
+  F64(spike.count(level => level == signal.top)) >= signal.pulse.floor()
+    or F64(spike.count(level => level >= signal.top - min_height_db)) > signal.pulse.ceil()
+    or tail.sum(to_power) < max_slow_share * spike.sum(to_power)
+}
 
 fn least_fall(line: Line) -> F64 { -line.slope - 3.0 * line.slope_variance.sqrt() }
 
