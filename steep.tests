@@ -161,3 +161,15 @@ test "a cut on plain fiber keeps an error of half a pulse" {
   cut = Cable { ..sound, length_m: 23_000.0, end_reflectance_db: each(none, -55.0, -45.0, -14.0) }
   expect report_on(cut, sound, medium, each(1..=3)).last().event.distance_error_mm == 50_000
 }
+
+test "a cut in wet fiber that the baseline had as one event is a break" {
+  cable =
+    with_joint(wet_from(21_000.0, 3.0), Joint { at_m: 24_000.0, loss_db: 0.0, then_db_per_km: 0.2 })
+  found = report_on(
+    Cable { ..cable, length_m: 23_000.0 },
+    cable,
+    Instrument { ..medium, noise_db: -24.0 },
+    each(1..=4),
+  )
+  expect found.is_broken_at(23_000.0) and found.last().change == :new
+}
