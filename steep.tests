@@ -173,3 +173,21 @@ test "a cut in wet fiber that the baseline had as one event is a break" {
   )
   expect found.is_broken_at(23_000.0) and found.last().change == :new
 }
+
+// Returns a trial whose fiber is dry again some way beyond the cut, and is seen to its end.
+fn draw_patch(edit rng: random.Rng) -> Trial {
+  var trial = draw_trial(edit rng, draw_between(edit rng, 6.0, 30.0), 1.0, 40.0)
+  at_m = trial.cut_m + trial.instrument.pulse_m * draw_between(edit rng, 5.0, 15.0)
+  trial.wet.joints.push(Joint { at_m, loss_db: 0.0, then_db_per_km: 0.2 })
+  trial.instrument.noise_db -= 20.0
+  trial
+}
+
+test "so is a cut in any steep stretch between ordinary fiber" (seed: u32) {
+  set_time_limit(120s)
+  var rng = random.new(seed)
+  trial = draw_patch(edit rng)
+  weaker = Instrument { ..trial.instrument, noise_db: trial.instrument.noise_db + 20.0 }
+  cut = Cable { ..trial.wet, length_m: trial.cut_m, end_reflectance_db: each(none, -45.0, -14.0) }
+  expect report_on(cut, trial.wet, weaker, seed, trial.instrument).is_broken_at(trial.cut_m)
+}
