@@ -171,6 +171,17 @@ pub fn compare(
   // No other fade is new.
   claim if cut.is_fade() and is_new { is_all_lost }
 
+  // An end on steep fiber is a new break, however much the baseline lost around it.
+  spec is_steep_cut = evidence[events.size - 1].cuts_steep_fiber
+  claim if is_steep_cut
+      and cut.kind == :end
+      and baseline.last() is some(last)
+      and last.distance_mm > cut.distance_mm
+      and not are_near(cut, last)
+      and not evidence[events.size - 1].may_be_floor {
+    result.verdict == :broken and is_new
+  }
+
   // A trace that loses its light on plain fiber, surely short of where the baseline did, is new and
   // has no sound end, unless the baseline's other losses could explain it.
   spec is_short = evidence[events.size - 1].leaves_plain_fiber
@@ -193,13 +204,14 @@ pub fn compare(
     result.verdict == :same_end
   }
 
-  // Light that's lost where the baseline lost nearly as much is no break. Those two cases aside, it
-  // isn't new either.
+  // Light that's lost where the baseline lost nearly as much is no break, unless that was to steep
+  // fiber. The cases above aside, it isn't new either.
   claim every j, earlier in baseline {
     spec stop = result.rows[events.size - 1]
     if stop.event.distance_mm < earlier.clear_at_mm
         and earlier.distance_mm < stop.event.clear_at_mm
-        and stop.event.loss_mdb < earlier.loss_mdb + 5000 {
+        and stop.event.loss_mdb < earlier.loss_mdb + 5000
+        and not is_steep_cut {
       result.verdict != :broken
         and (not is_new or is_all_lost or (is_short and j == baseline.size - 1))
     }
@@ -258,7 +270,9 @@ pub fn compare(
     }
   })
 
-  var verdict = judge(events[last], baseline.last(), known)
+  // Steep fiber loses its light slowly, so it explains no end, even if it's an event.
+  is_on_steep = evidence[last].cuts_steep_fiber
+  var verdict = judge(events[last], baseline.last(), if is_on_steep { none } else { known })
   if verdict == :broken and evidence[last].may_be_floor { verdict = :out_of_range }
 
   // A new crack before a sound end looks like a cut there, so that's no break in itself.
@@ -270,7 +284,9 @@ pub fn compare(
   }
 
   // No event of the baseline accounts for this, even if one is near.
-  if is_early or has_lost_all(events[last], pulse_mm, baseline) {
+  if is_early
+      or (is_on_steep and verdict == :broken)
+      or has_lost_all(events[last], pulse_mm, baseline) {
     rows[last] = Row { event: rows[last].event, change: :new, baseline: none, added_loss_mdb: 0 }
   }
 

@@ -1,13 +1,14 @@
 // Looks in the baseline's own trace for each of a trace's events. The baseline's table may lack one
 // that was always there, because it was too slight for that pulse, or was counted with a neighbor.
 
-import ./ending { falls_beyond }
+import ./ending { falls_beyond, min_sudden_drop_db }
 import ./event { Event }
 import ./matching { partner, tolerance_mm }
 import ./sections { Fitter, Section }
 import ./settings { Settings }
 import ./shape { min_height_db, significance }
-import ./steps { Fiber, Step, has_cord, measure_steps, parts_before }
+import ./steep { find_steep_fiber }
+import ./steps { Fiber, Shortfall, Step, has_cord, measure_steps, parts_before, shortfalls }
 import ./trace { to_level }
 
 pub data Evidence {
@@ -17,6 +18,8 @@ pub data Evidence {
   is_new_reflection: Bool = false,
   // The trace stops here, and all that the baseline shows beyond may be its floor.
   may_be_floor: Bool = false,
+  // The trace ends here, on steep fiber that the baseline shows going on inside one of its events.
+  cuts_steep_fiber: Bool = false,
   // The trace stops here, and the baseline surely shows only plain fiber where that begins.
   leaves_plain_fiber: Bool = false,
   // One of the traces can't tell this joint from its launch or its cord, so it can't be compared.
@@ -42,6 +45,7 @@ pub fn gather(
     is_new_reflection: not is_at_launch(events[i], now, before)
       and lacks_reflection(before, events[i], settings),
     may_be_floor: events[i].kind.is_final() and not has_light_beyond(before, events[i]),
+    cuts_steep_fiber: events[i].kind == :end and cuts_steep_fiber(events[i], events, now, before),
     leaves_plain_fiber: events[i].kind.is_final()
       and plain_until_mm(before, events[i], old_stop) is some(until_mm)
       and parts_before(until_mm, events, now, before),
@@ -93,6 +97,21 @@ fn departure(fitter: Fitter, section: Section) -> Size {
 
   fitter.signal.size()
 }
+
+// Between ordinary fiber, a steep stretch is one event with all of its loss. That loss comes too
+// slowly to explain an end in it.
+fn cuts_steep_fiber(end: Event, events: [Event], now: Fiber, before: Fiber) -> Bool {
+  x = before.x_at(F64(end.clear_at_mm))
+  next = before.sections.partition_point(section => F64(section.span.from) <= x)
+  (some(near), some(far)) =
+    (before.sections.get(next - 1), before.sections.get(next)) else return false
+  if x <= F64(near.span.to) { return false }
+  steep = find_steep_fiber(before.fitter, before.sections, before.floor_db, near, far.span.from)
+  across = steep.filter(section => F64(section.span.from) <= x < F64(section.span.to))
+  shortfalls(before.place_mm(near.span.to), across, events, now, before).any(is_heavy)
+}
+
+fn is_heavy(short: Shortfall) -> Bool { short.db >= max(min_sudden_drop_db, 4.0 * short.error_db) }
 
 fn has_light_beyond(fiber: Fiber, event: Event) -> Bool {
   // The baseline may show the same event up to a pulse later.

@@ -75,6 +75,7 @@ fn add_joints(edit reading: Reading, signal: Signal, settings: Settings) -> Even
   Fit { usual, fitter, sections: steady, last_noise } =
     try fit_sections(signal, floor, to_db(settings.min_step_mdb()))
   var sections = steady
+  readable_db = floor.level
   doubt = ending.find_doubtful_floor(fitter, sections, floor.level)
   if doubt is some((index, level)) {
     sections.truncate(index)
@@ -119,6 +120,7 @@ fn add_joints(edit reading: Reading, signal: Signal, settings: Settings) -> Even
     offset: floor.offset,
     goes_dark: dark is not none,
     trust,
+    floor_db: readable_db,
     launch_db: first.line.at(0.0),
   }
 

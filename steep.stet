@@ -45,7 +45,7 @@ const max_rise_db = 0.5
 const max_drop_db = 10.0
 
 // Returns the steep fiber from `plain`, which is one of `sections`, up to the sample `to`.
-fn find_steep_fiber(
+pub fn find_steep_fiber(
   fitter: Fitter,
   sections: [Section],
   floor: F64,

@@ -18,6 +18,8 @@ pub data Fiber {
   offset: F64,
   goes_dark: Bool,
   trust: Trust,
+  // A level below this says only that the light is no brighter.
+  floor_db: F64,
   // The level that the trace's first fiber would have at the instrument.
   launch_db: F64,
   // Places count from the far end of the launch cord, so those in the cord are negative. Only the
@@ -202,6 +204,46 @@ pub fn parts_before(until_mm: F64, events: [Event], now: Fiber, before: Fiber) -
   }
 
   false
+}
+
+// How much more light a trace has lost by some place than its baseline. If the trace is dark there,
+// it may have lost any amount more.
+pub data Shortfall { db: F64, error_db: F64 }
+
+// Follows `now` along some sections of `before`, until it reaches its floor. It measures from the
+// last fiber that the two share before `start_mm`.
+pub fn shortfalls(
+  start_mm: F64,
+  sections: [Section],
+  events: [Event],
+  now: Fiber,
+  before: Fiber,
+) -> List<Shortfall> {
+  if sections.is_empty() { return [] }
+  stretches = shared_stretches(events, now, before)
+  shared = stretches.last_where(stretch => stretch.from_mm < start_mm) else return []
+  line = difference_over(Stretch { ..shared, to_mm: min(shared.to_mm, start_mm) }, now, before)
+  cell_mm =
+    max(now.to_mm(now.fitter.signal.width / 4), before.to_mm(before.fitter.signal.width / 4))
+  var found = List<Shortfall>()
+  for section in sections {
+    from_mm = before.place_mm(section.span.from) + before.lag_mm(now)
+    to_mm = min(before.place_mm(section.span.to), now.place_mm(now.fitter.signal.size()))
+    for i in 0..((to_mm - from_mm) / cell_mm).to_int_clamped(0, section.span.size()) {
+      x = from_mm + (F64(i) + 0.5) * cell_mm
+      baseline_db = before.blurred_level(x, cell_mm, now)
+      level = now.blurred_level(x, cell_mm, before)
+      is_dark = level <= now.floor_db
+      variance = line.variance_at(x)
+        + before.blurred_variance(x, cell_mm, now)
+        + if is_dark { 0.0 } else { now.blurred_variance(x, cell_mm, before) }
+      db = baseline_db + line.at(x) - max(level, now.floor_db)
+      found.push(Shortfall { db, error_db: variance.sqrt() })
+      if is_dark { return found }
+    }
+  }
+
+  found
 }
 
 // Only levels that no fiber gives can make this none.
