@@ -191,3 +191,18 @@ test "so is a cut in any steep stretch between ordinary fiber" (seed: u32) {
   cut = Cable { ..trial.wet, length_m: trial.cut_m, end_reflectance_db: each(none, -45.0, -14.0) }
   expect report_on(cut, trial.wet, weaker, seed, trial.instrument).is_broken_at(trial.cut_m)
 }
+
+test "a weaker trace that gives up lossy fiber behind a connector hasn't found it worse" {
+  var cable = sound
+  cable.joints[1] = Joint { ..cable.joints[1], reflectance_db: -20.0, then_db_per_km: 1.5 }
+  cable.joints.truncate(2)
+  weaker = Instrument { ..medium, noise_db: -16.0 }
+  found = report_on(
+    Cable { ..cable, length_m: 20_000.0 },
+    Cable { ..cable, length_m: 20_000.0 },
+    weaker,
+    each(1..=4),
+    Instrument { ..medium, noise_db: -30.0 },
+  )
+  expect found.summary.verdict == :out_of_range and found.flagged().is_empty()
+}
