@@ -206,3 +206,33 @@ test "a weaker trace that gives up lossy fiber behind a connector hasn't found i
   )
   expect found.summary.verdict == :out_of_range and found.flagged().is_empty()
 }
+
+fn expect_no_change_when_weaker(seed: Int) {
+  var rng = random.new(seed)
+  var trial = if rng.chance(0.5) {
+    draw_patch(edit rng)
+  } else {
+    draw_trial(edit rng, draw_between(edit rng, 6.0, 60.0), 1.0, draw_between(edit rng, 1.0, 20.0))
+  }
+
+  if rng.chance(0.5) {
+    trial.wet.joints[1].reflectance_db = -50.0 + 30.0 * rng.float()
+  }
+
+  noise_db = min(trial.instrument.noise_db + 30.0 * rng.float(), -0.0002 * trial.cut_m - 10.0)
+  weaker = Instrument { ..trial.instrument, noise_db }
+  found = report_on(trial.wet, trial.wet, weaker, seed, trial.instrument)
+  expect found.summary.verdict != :broken and found.flagged().is_empty()
+  expect found.rows.all(row => row.change != :better)
+}
+
+test "nor has one of any cable with steep fiber, and no row is better" (seed: u32) {
+  set_time_limit(120s)
+  expect_no_change_when_weaker(seed)
+}
+
+test "even if the baseline's next section is under the weaker trace's floor" {
+  expect_no_change_when_weaker(2_731_576_471)
+}
+
+test "or steep fiber begins with hardly any step" { expect_no_change_when_weaker(3_102_886_569) }
