@@ -182,6 +182,10 @@ pub fn compare(
     result.verdict == :broken and is_new
   }
 
+  // Otherwise, light that goes just as it did in the baseline is no break.
+  spec falls_alike = evidence[events.size - 1].falls_alike and not is_steep_cut
+  claim if falls_alike { result.verdict != :broken }
+
   // A trace that loses its light on plain fiber, surely short of where the baseline did, is new and
   // has no sound end, unless the baseline's other losses could explain it.
   spec is_short = evidence[events.size - 1].leaves_plain_fiber
@@ -224,6 +228,7 @@ pub fn compare(
       and last.kind.is_final()
       and last.distance_mm > cut.distance_mm
       and not evidence[events.size - 1].may_be_floor
+      and not falls_alike
       and goes_past(baseline, cut, dark_mm)
       and cut.loss_mdb >= loss_around(cut, dark_mm, baseline) + 5000 {
     result.verdict == :broken
@@ -272,8 +277,10 @@ pub fn compare(
 
   // Steep fiber loses its light slowly, so it explains no end, even if it's an event.
   is_on_steep = evidence[last].cuts_steep_fiber
+  is_alike = evidence[last].falls_alike and not is_on_steep
   var verdict = judge(events[last], baseline.last(), if is_on_steep { none } else { known })
   if verdict == :broken and evidence[last].may_be_floor { verdict = :out_of_range }
+  if verdict == :broken and is_alike { verdict = :out_of_range }
 
   // A new crack before a sound end looks like a cut there, so that's no break in itself.
   is_early = evidence[last].leaves_plain_fiber and stops_early(events[last], dark_mm, baseline)
@@ -281,6 +288,11 @@ pub fn compare(
   if verdict == :out_of_range { rows[last].event.kind = :out_of_range }
   if rows[last].change == :new and is_explained(events[last], known) {
     rows[last].change = :not_compared
+  }
+
+  // The baseline's trace doesn't show that the light went any further than it does now.
+  if is_alike and rows[last].change is :new | :worse {
+    rows[last] = Row { ..rows[last], change: :not_compared, added_loss_mdb: 0 }
   }
 
   // No event of the baseline accounts for this, even if one is near.
@@ -369,8 +381,9 @@ fn matched_row(
   if is_clear(listed, settings.min_change_mdb) {
     match evidence.step {
       some(direct) => if not bears_out(direct, listed, settings) { step = direct }
-      none =>
-        is_doubtful = listed.added_mdb.abs() <= max(leeway_mdb(event), leeway_mdb(earlier.event))
+      none => is_doubtful = listed.added_mdb.abs()
+          <= max(leeway_mdb(event), leeway_mdb(earlier.event))
+        or (evidence.leads_to_steep_fiber and listed.added_mdb < 0)
     }
   }
 

@@ -4,7 +4,7 @@
 import ./ending { falls_beyond, min_sudden_drop_db }
 import ./event { Event }
 import ./matching { partner, tolerance_mm }
-import ./sections { Fitter, Section }
+import ./sections { Fitter, Section, between }
 import ./settings { Settings }
 import ./shape { min_height_db, significance }
 import ./steep { find_steep_fiber }
@@ -16,10 +16,14 @@ pub data Evidence {
   step: Step? = none,
   // The event reflects, and the baseline would surely have shown that.
   is_new_reflection: Bool = false,
+  // Steep fiber follows, whose loss the baseline may count as this event's.
+  leads_to_steep_fiber: Bool = false,
   // The trace stops here, and all that the baseline shows beyond may be its floor.
   may_be_floor: Bool = false,
   // The trace ends here, on steep fiber that the baseline shows going on inside one of its events.
   cuts_steep_fiber: Bool = false,
+  // The trace loses its light here, and falls just as the baseline's fiber does.
+  falls_alike: Bool = false,
   // The trace stops here, and the baseline surely shows only plain fiber where that begins.
   leaves_plain_fiber: Bool = false,
   // One of the traces can't tell this joint from its launch or its cord, so it can't be compared.
@@ -44,8 +48,13 @@ pub fn gather(
     step: steps[i],
     is_new_reflection: not is_at_launch(events[i], now, before)
       and lacks_reflection(before, events[i], settings),
+    leads_to_steep_fiber: now.section_at(F64(events[i].clear_at_mm) + now.ramp_mm())?.is_steep
+      == true,
     may_be_floor: events[i].kind.is_final() and not has_light_beyond(before, events[i]),
     cuts_steep_fiber: events[i].kind == :end and cuts_steep_fiber(events[i], events, now, before),
+    falls_alike: events[i].kind.is_final()
+      and not events[i].is_fade()
+      and falls_alike(events[i], events, now, before),
     leaves_plain_fiber: events[i].kind.is_final()
       and plain_until_mm(before, events[i], old_stop) is some(until_mm)
       and parts_before(until_mm, events, now, before),
@@ -96,6 +105,21 @@ fn departure(fitter: Fitter, section: Section) -> Size {
   }
 
   fitter.signal.size()
+}
+
+// Tests whether a trace goes on beyond its last row just as the baseline's sections do.
+fn falls_alike(stop: Event, events: [Event], now: Fiber, before: Fiber) -> Bool {
+  from = before.x_at(F64(stop.clear_at_mm)).to_int_clamped(0, before.fitter.signal.size())
+  sections = before.sections.filter_map(section => {
+    Section { ..section, span: try between(max(section.span.from, from), section.span.to) }
+  })
+
+  found = shortfalls(F64(stop.distance_mm), sections, events, now, before)
+  not found.is_empty() and found.all(short => {
+    // A trace that was given up may have followed the baseline under its own floor.
+    is_under = short.is_dark and short.db < 0.0 and stop.kind == :out_of_range
+    is_under or short.db.abs() < max(1.0, 4.0 * short.error_db)
+  })
 }
 
 // Between ordinary fiber, a steep stretch is one event with all of its loss. That loss comes too

@@ -208,7 +208,7 @@ pub fn parts_before(until_mm: F64, events: [Event], now: Fiber, before: Fiber) -
 
 // How much more light a trace has lost by some place than its baseline. If the trace is dark there,
 // it may have lost any amount more.
-pub data Shortfall { db: F64, error_db: F64 }
+pub data Shortfall { db: F64, error_db: F64, is_dark: Bool }
 
 // Follows `now` along some sections of `before`, until it reaches its floor. It measures from the
 // last fiber that the two share before `start_mm`.
@@ -238,7 +238,7 @@ pub fn shortfalls(
         + before.blurred_variance(x, cell_mm, now)
         + if is_dark { 0.0 } else { now.blurred_variance(x, cell_mm, before) }
       db = baseline_db + line.at(x) - max(level, now.floor_db)
-      found.push(Shortfall { db, error_db: variance.sqrt() })
+      found.push(Shortfall { db, error_db: variance.sqrt(), is_dark })
       if is_dark { return found }
     }
   }
@@ -340,7 +340,7 @@ fn Fiber.kink(self, near: Stretch, far: Stretch) -> F64 {
 }
 
 // Returns the last section that begins before a place.
-fn Fiber.section_at(self, mm: F64) -> Section? {
+pub fn Fiber.section_at(self, mm: F64) -> Section? {
   @sections.get(@sections.partition_point(section => @place_mm(section.span.from) < mm) - 1)
 }
 
