@@ -24,3 +24,37 @@ test "but such a baseline still shows a cut" {
   cut = Cable { ..sound, length_m: 23_000.0 }
   expect report_on(cut, sound, quick, each(1..=4), poor).is_broken_at(23_000.0)
 }
+
+// Returns a good instrument, and one whose floor may be anywhere up to the fiber at 24 km. Its tail
+// lasts up to ten pulses, and up to 2 km.
+fn draw_instruments(edit rng: random.Rng) -> (Instrument, Instrument) {
+  pulse_m = draw_between(edit rng, 30.0, 1000.0)
+  sample_m = max(pulse_m / draw_between(edit rng, 4.0, 12.0), 7.0)
+  good = Instrument { ..quick, range_m: 34_000.0 + 15.0 * pulse_m, sample_m, pulse_m }
+  noisy = Instrument {
+    ..good,
+    noise_db: -10.0 - 10.0 * rng.float(),
+    tail: draw_between(edit rng, 0.1, min(10.0, 2000.0 / pulse_m)),
+    smoothing: if rng.chance(0.3) { rng.float() } else { 0.0 },
+  }
+
+  (good, noisy)
+}
+
+test "an end that hasn't moved raises no alarm, however noisy and slow its baseline" (seed: u32) {
+  set_time_limit(120s)
+  var rng = random.new(seed)
+  (good, noisy) = draw_instruments(edit rng)
+  cable = Cable { ..sound, end_reflectance_db: each(none, -45.0, -14.0) }
+  found = report_on(cable, cable, good, seed, noisy)
+  expect found.summary.verdict != :broken and found.last().change is not :new | :worse
+}
+
+test "and any such baseline shows a cut that's well short of where it fades" (seed: u32) {
+  set_time_limit(120s)
+  var rng = random.new(seed)
+  (good, noisy) = draw_instruments(edit rng)
+  length_m = 12_500.0 + 1000.0 * rng.float()
+  plain = Cable { ..sound, joints: [] }
+  expect report_on(Cable { ..plain, length_m }, plain, good, seed, noisy).is_broken_at(length_m)
+}
