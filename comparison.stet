@@ -171,6 +171,13 @@ pub fn compare(
   // No other fade is new.
   claim if cut.is_fade() and is_new { is_all_lost }
 
+  // An end raises no alarm if all that the baseline shows beyond it may be a tail.
+  spec may_be_tail = evidence[events.size - 1].may_be_tail
+  claim if may_be_tail { result.verdict != :broken }
+  claim if may_be_tail and not is_all_lost {
+    result.rows[events.size - 1].change is not :new | :worse
+  }
+
   // An end on steep fiber is a new break, however much the baseline lost around it.
   spec is_steep_cut = evidence[events.size - 1].cuts_steep_fiber
   claim if is_steep_cut
@@ -178,7 +185,8 @@ pub fn compare(
       and baseline.last() is some(last)
       and last.distance_mm > cut.distance_mm
       and not are_near(cut, last)
-      and not evidence[events.size - 1].may_be_floor {
+      and not evidence[events.size - 1].may_be_floor
+      and not may_be_tail {
     result.verdict == :broken and is_new
   }
 
@@ -189,6 +197,7 @@ pub fn compare(
   // A trace that loses its light on plain fiber, surely short of where the baseline did, is new and
   // has no sound end, unless the baseline's other losses could explain it.
   spec is_short = evidence[events.size - 1].leaves_plain_fiber
+    and not may_be_tail
     and cut.kind.is_final()
     and not cut.is_fade()
     and baseline.last() is some(last)
@@ -228,6 +237,7 @@ pub fn compare(
       and last.kind.is_final()
       and last.distance_mm > cut.distance_mm
       and not evidence[events.size - 1].may_be_floor
+      and not may_be_tail
       and not falls_alike
       and goes_past(baseline, cut, dark_mm)
       and cut.loss_mdb >= loss_around(cut, dark_mm, baseline) + 5000 {
@@ -280,10 +290,13 @@ pub fn compare(
   is_alike = evidence[last].falls_alike and not is_on_steep
   var verdict = judge(events[last], baseline.last(), if is_on_steep { none } else { known })
   if verdict == :broken and evidence[last].may_be_floor { verdict = :out_of_range }
+  if verdict == :broken and evidence[last].may_be_tail { verdict = :uncompared_end }
   if verdict == :broken and is_alike { verdict = :out_of_range }
 
   // A new crack before a sound end looks like a cut there, so that's no break in itself.
-  is_early = evidence[last].leaves_plain_fiber and stops_early(events[last], dark_mm, baseline)
+  is_early = evidence[last].leaves_plain_fiber
+    and not evidence[last].may_be_tail
+    and stops_early(events[last], dark_mm, baseline)
   if is_early and verdict != :broken { verdict = :out_of_range }
   if verdict == :out_of_range { rows[last].event.kind = :out_of_range }
   if rows[last].change == :new and is_explained(events[last], known) {
@@ -291,7 +304,7 @@ pub fn compare(
   }
 
   // The baseline's trace doesn't show that the light went any further than it does now.
-  if is_alike and rows[last].change is :new | :worse {
+  if (evidence[last].may_be_tail or is_alike) and rows[last].change is :new | :worse {
     rows[last] = Row { ..rows[last], change: :not_compared, added_loss_mdb: 0 }
   }
 

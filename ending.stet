@@ -6,7 +6,7 @@
 import ./floor { flat_db_per_km }
 import ./line { Line }
 import ./receiver { is_surely_gentler, least_tail_fall }
-import ./sections { Fitter, Section }
+import ./sections { Fitter, Section, between }
 import ./shape { min_height_db, significance }
 import ./stats
 import ./trace { Signal, to_power }
@@ -120,6 +120,48 @@ pub fn find_slow_tail(fitter: Fitter, sections: [Section], floor: F64) -> Size? 
   }
 
   found
+}
+
+// Returns what a trace shows from `x` on that's surely fiber, and not the tail of an end between
+// `start` and there. The fiber that leads to `start` falls by at most `most_fiber_fall` a sample.
+pub fn fiber_beyond(
+  fitter: Fitter,
+  sections: [Section],
+  floor: F64,
+  start: F64,
+  x: F64,
+  most_fiber_fall: F64,
+) -> List<Section> {
+  signal = fitter.signal
+  from = x.ceil().to_int_clamped(0, signal.size())
+  parts = sections.filter_map(section => {
+    span = try between(max(section.span.from, from), section.span.to)
+    if span.size() < 3 { return none }
+    Section { ..section, span, line: fitter.own_line_over(span.from, span.to) }
+  })
+
+  (some(first), some(last)) = (parts.first(), parts.last()) else return []
+
+  // A tail has no joints.
+  for i in 1..parts.size {
+    (near, far) = (parts[i - 1], parts[i])
+    if sags(near.line, far.line) or has_blinding_spike(signal, near, far.span.from) { return parts }
+  }
+
+  lead = sections.last_where(section => F64(section.span.from + signal.width) < start) else first
+  stop = F64(last.span.to)
+  has_faded = find_dark(signal, floor, last.span.to) is not none
+    or lead.line.at(stop) - last.line.at(stop) >= min_sudden_drop_db
+
+  // The receiver's speed says nothing of how it recovers from a strong reflection.
+  var by_receiver = least_tail_fall(fitter, sections, floor)
+  for i in 1..sections.size {
+    is_next = start <= F64(sections[i].span.from) <= F64(first.span.from)
+    if is_next and has_faded and may_linger(signal, sections, i) { by_receiver = 0.0 }
+  }
+
+  tail_fall = max(min_tail_ratio * min(-lead.line.slope, most_fiber_fall), by_receiver)
+  parts.filter(part => is_surely_gentler(part.line, tail_fall))
 }
 
 // A tail is this many times as steep as the gentlest fiber in its trace.

@@ -1,7 +1,7 @@
 // Looks in the baseline's own trace for each of a trace's events. The baseline's table may lack one
 // that was always there, because it was too slight for that pulse, or was counted with a neighbor.
 
-import ./ending { falls_beyond, min_sudden_drop_db }
+import ./ending { falls_beyond, fiber_beyond, min_end_drop_mdb, min_sudden_drop_db }
 import ./event { Event }
 import ./matching { partner, tolerance_mm }
 import ./sections { Fitter, Section, between }
@@ -20,6 +20,8 @@ pub data Evidence {
   leads_to_steep_fiber: Bool = false,
   // The trace stops here, and all that the baseline shows beyond may be its floor.
   may_be_floor: Bool = false,
+  // The trace loses its light here, and all that the baseline shows beyond may be a tail.
+  may_be_tail: Bool = false,
   // The trace ends here, on steep fiber that the baseline shows going on inside one of its events.
   cuts_steep_fiber: Bool = false,
   // The trace loses its light here, and falls just as the baseline's fiber does.
@@ -51,6 +53,8 @@ pub fn gather(
     leads_to_steep_fiber: now.section_at(F64(events[i].clear_at_mm) + now.ramp_mm())?.is_steep
       == true,
     may_be_floor: events[i].kind.is_final() and not has_light_beyond(before, events[i]),
+    may_be_tail: events[i].kind.is_final()
+      and may_be_tail(events[i], old_stop, events, now, before),
     cuts_steep_fiber: events[i].kind == :end and cuts_steep_fiber(events[i], events, now, before),
     falls_alike: events[i].kind.is_final()
       and not events[i].is_fade()
@@ -105,6 +109,32 @@ fn departure(fitter: Fitter, section: Section) -> Size {
   }
 
   fitter.signal.size()
+}
+
+// Returns the baseline's sections from a pulse beyond `until_mm`, but for any that may be the tail
+// of an end between `from_mm` and there.
+fn sure_fiber(from_mm: F64, until_mm: F64, now: Fiber, before: Fiber) -> List<Section> {
+  x = before.x_at(until_mm) + before.fitter.signal.pulse
+  lead = now.section_at(from_mm) else return []
+  fall = -lead.line.slope * before.mm_per_sample() / now.mm_per_sample()
+  fiber_beyond(before.fitter, before.sections, before.floor_db, before.x_at(from_mm), x, fall)
+}
+
+// A noisy baseline may take a tail for fiber, and the last of it for a sudden loss. But a tail
+// doesn't end, or reflect further on.
+fn may_be_tail(stop: Event, old_stop: Event, events: [Event], now: Fiber, before: Fiber) -> Bool {
+  further_mm = old_stop.distance_mm - stop.distance_mm
+  reflects = old_stop.reflectance_mdb is not none and further_mm > tolerance_mm(stop, old_stop)
+  ends = old_stop.loss_mdb >= min_end_drop_mdb
+  if stop.is_fade() or further_mm <= 0 or ends or reflects { return false }
+
+  // Steep fiber that both traces show leading up to the end isn't its tail.
+  is_steep = now.sections.last()?.is_steep == true
+  if is_steep and cuts_steep_fiber(stop, events, now, before) { return false }
+
+  // A dead zone ends at half power, which is at least half a pulse after the fiber does.
+  latest_mm = F64(stop.clear_at_mm) - now.to_mm(now.fitter.signal.width / 2)
+  sure_fiber(F64(stop.distance_mm), latest_mm, now, before).is_empty()
 }
 
 // Tests whether a trace goes on beyond its last row just as the baseline's sections do.
