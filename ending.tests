@@ -58,3 +58,28 @@ test "and any such baseline shows a cut that's well short of where it fades" (se
   plain = Cable { ..sound, joints: [] }
   expect report_on(Cable { ..plain, length_m }, plain, good, seed, noisy).is_broken_at(length_m)
 }
+
+const short = Instrument { ..quick, range_m: 19_000.0, noise_db: -18.0 }
+
+fn bent() -> Cable { with_joint(sound, Joint { at_m: 18_800.0, loss_db: 3.9 }) }
+
+fn has_only_a_bend(found: Report, at_m: F64, loss_db: F64) -> Bool {
+  [row] = found.flagged() else return false
+  row.change == :new and is_at(row, at_m) and is_about(row.event.loss_mdb, loss_db, 0.3)
+}
+
+test "a heavy bend just before a trace stops is new, with its loss" {
+  found = report_on(bent(), sound, short, each(1..=12))
+  expect found.summary.verdict == :out_of_range and has_only_a_bend(found, 18_800.0, 3.9)
+}
+
+test "but not if the baseline had it too" {
+  found = report_on(bent(), bent(), short, each(1..=12))
+  expect found.summary.verdict == :out_of_range and found.flagged().is_empty()
+}
+
+test "a weaker trace that fades partway along flags nothing" {
+  before = Instrument { ..quick, pulse_m: 102.1 }
+  found = report_on(sound, sound, Instrument { ..before, noise_db: -6.0 }, each(1..=8), before)
+  expect found.summary.verdict == :out_of_range and found.flagged().is_empty()
+}
