@@ -51,6 +51,18 @@ pub fn find_doubtful_floor(fitter: Fitter, sections: [Section], floor: F64) -> (
   none
 }
 
+// Returns the level that a trace stops at, if that's behind a heavy loss, with too little fiber for
+// a section.
+pub fn find_last_level(signal: Signal, last: Section) -> F64? {
+  level = signal.mean(signal.size() - signal.width / 2, signal.size())
+  is_behind = signal.size() - last.span.to >= 2 * signal.width
+  if is_behind and last.line.at(F64(signal.size())) - level >= min_sudden_drop_db {
+    level
+  } else {
+    none
+  }
+}
+
 // Fiber that's any nearer to a flat floor than this is itself flattened by it.
 const min_floor_drop_db = 0.3
 

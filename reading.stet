@@ -113,7 +113,6 @@ fn add_joints(edit reading: Reading, signal: Signal, settings: Settings) -> Even
 
   last = try sections.last()
   dark = ending.find_dark(signal, floor.level, last.span.to)
-  if dark is some(at) { reading.dark_mm = to_mm(signal, F64(at)) }
   reading.fiber = Fiber {
     fitter,
     sections,
@@ -125,9 +124,19 @@ fn add_joints(edit reading: Reading, signal: Signal, settings: Settings) -> Even
   }
 
   reader.noise = last_noise
-  (stop, edge_error_mm) = reader.event_after(last, dark, floor.level)
+
+  // The floor hides nothing of a fall to a level that the trace shows.
+  shown = match doubt {
+    some((_, level)) if tail_mm is none => some(level)
+    else => if dark is none { ending.find_last_level(signal, last) } else { none }
+  }
+
+  if shown is some(level) { floor = floor.with_offset(level) }
+  dim = ending.find_dark(signal, floor.level, last.span.to)
+  if dim is some(at) { reading.dark_mm = to_mm(signal, F64(at)) }
+  (stop, edge_error_mm) = reader.event_after(last, dim, floor.level, shown else floor.level)
   reading.edge_error_mm = edge_error_mm
-  if doubt is none and tail_mm is none { return stop }
+  if shown is none and tail_mm is none { return stop }
 
   // A dead zone that took in all of a bright tail would take in the baseline's end too.
   clear_at_mm = min(stop.clear_at_mm, tail_mm else stop.clear_at_mm)
@@ -196,8 +205,14 @@ fn Reader.level_before(self, section: Section, x: F64) -> F64 {
   section.line.at(known_from) - @usual.slope * (known_from - x)
 }
 
-// Returns the last event, and its edge's error.
-fn Reader.event_after(self, last: Section, first_dark: Size?, floor: F64) -> (Event, Millimeters) {
+// Returns the last event, and its edge's error. A sudden fall is measured down to `bottom`.
+fn Reader.event_after(
+  self,
+  last: Section,
+  first_dark: Size?,
+  floor: F64,
+  bottom: F64,
+) -> (Event, Millimeters) {
   proved require if first_dark is some(at) { last.span.to <= at }
 
   reach = F64(last.span.to)
@@ -216,7 +231,7 @@ fn Reader.event_after(self, last: Section, first_dark: Size?, floor: F64) -> (Ev
   // Steep fiber would have lost much more by the time that a spike is over.
   is_spiked = @signal.window(span.from, span.to).any(db => db > last.line.at(reach) + 0.5)
   top = if last.is_steep and is_spiked { shape.start } else { F64(bright) }
-  drop = last.line.at(top) - floor
+  drop = last.line.at(top) - bottom
   if not (is_abrupt and drop >= ending.min_sudden_drop_db) { return (fade, 0) }
 
   // Otherwise this is a heavy loss, and the fiber may go on beyond it.
