@@ -236,3 +236,10 @@ test "even if the baseline's next section is under the weaker trace's floor" {
 }
 
 test "or steep fiber begins with hardly any step" { expect_no_change_when_weaker(3_102_886_569) }
+
+test "wet fiber that a trace gives up is new, if it has lost 2 dB more by then" {
+  (db_per_km, range_m) = each((25.0, 21_120.0), (12.0, 21_250.0))
+  instrument = Instrument { ..medium, range_m }
+  found = report_on(wet_from(21_000.0, db_per_km), sound, instrument, each(1..=4))
+  expect found.summary.verdict == :out_of_range and found.last().change == :new
+}
