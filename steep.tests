@@ -243,3 +243,18 @@ test "wet fiber that a trace gives up is new, if it has lost 2 dB more by then" 
   found = report_on(wet_from(21_000.0, db_per_km), sound, instrument, each(1..=4))
   expect found.summary.verdict == :out_of_range and found.last().change == :new
 }
+
+test "steep fiber that has lost 3 dB more is flagged, wherever the trace stops" (seed: u32) {
+  set_time_limit(120s)
+  var rng = random.new(seed)
+  pulses = draw_between(edit rng, 2.0, 30.0)
+  var trial = draw_trial(edit rng, pulses, 1.5)
+  lost_db = 3.0 + 3.0 * rng.float()
+  trial.wet.joints[1].then_db_per_km = 0.2 + 1000.0 * lost_db / pulses / trial.instrument.pulse_m
+
+  // A trace that stops above its floor is only trusted to 12 dB above its noise.
+  noise_db = -0.0002 * trial.cut_m - lost_db - 11.5 - 12.0 * rng.float()
+  instrument = Instrument { ..trial.instrument, range_m: trial.cut_m, noise_db }
+  found = report_on(trial.wet, trial.dry, instrument, seed, trial.instrument)
+  expect found.summary.verdict == :out_of_range and not found.flagged().is_empty()
+}
