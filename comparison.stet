@@ -168,13 +168,17 @@ pub fn compare(
     and last.distance_mm >= 20 * pulse_mm
   claim if is_all_lost { is_new }
 
-  // No other fade is new.
-  claim if cut.is_fade() and is_new { is_all_lost }
+  // A last stretch that has surely lost 2 dB more is flagged, and no other fade is new.
+  spec has_faded_more = evidence[events.size - 1].has_lost_more
+    and cut.kind == :out_of_range
+    and not baseline.is_empty()
+  claim if has_faded_more { result.rows[events.size - 1].change is :new | :worse }
+  claim if cut.is_fade() and is_new { is_all_lost or has_faded_more }
 
   // An end raises no alarm if all that the baseline shows beyond it may be a tail.
   spec may_be_tail = evidence[events.size - 1].may_be_tail
   claim if may_be_tail { result.verdict != :broken }
-  claim if may_be_tail and not is_all_lost {
+  claim if may_be_tail and not (is_all_lost or has_faded_more) {
     result.rows[events.size - 1].change is not :new | :worse
   }
 
@@ -226,7 +230,7 @@ pub fn compare(
         and stop.event.loss_mdb < earlier.loss_mdb + 5000
         and not is_steep_cut {
       result.verdict != :broken
-        and (not is_new or is_all_lost or (is_short and j == baseline.size - 1))
+        and (not is_new or is_all_lost or has_faded_more or (is_short and j == baseline.size - 1))
     }
   }
 
@@ -308,8 +312,14 @@ pub fn compare(
     rows[last] = Row { ..rows[last], change: :not_compared, added_loss_mdb: 0 }
   }
 
+  has_lost_more = evidence[last].has_lost_more
+    and events[last].kind == :out_of_range
+    and not baseline.is_empty()
+    and rows[last].change != :worse
+
   // No event of the baseline accounts for this, even if one is near.
   if is_early
+      or has_lost_more
       or (is_on_steep and verdict == :broken)
       or has_lost_all(events[last], pulse_mm, baseline) {
     rows[last] = Row { event: rows[last].event, change: :new, baseline: none, added_loss_mdb: 0 }

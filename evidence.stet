@@ -26,6 +26,9 @@ pub data Evidence {
   cuts_steep_fiber: Bool = false,
   // The trace loses its light here, and falls just as the baseline's fiber does.
   falls_alike: Bool = false,
+  // The trace is given up here, and its last stretch surely loses 2 dB more than the baseline's
+  // fiber.
+  has_lost_more: Bool = false,
   // The trace stops here, and the baseline surely shows only plain fiber where that begins.
   leaves_plain_fiber: Bool = false,
   // One of the traces can't tell this joint from its launch or its cord, so it can't be compared.
@@ -59,6 +62,8 @@ pub fn gather(
     falls_alike: events[i].kind.is_final()
       and not events[i].is_fade()
       and falls_alike(events[i], events, now, before),
+    has_lost_more: events[i].kind == :out_of_range
+      and has_lost_more(events[i], events, now, before),
     leaves_plain_fiber: events[i].kind.is_final()
       and plain_until_mm(before, events[i], old_stop) is some(until_mm)
       and parts_before(until_mm, events, now, before),
@@ -152,6 +157,25 @@ fn falls_alike(stop: Event, events: [Event], now: Fiber, before: Fiber) -> Bool 
   })
 }
 
+// Tests whether a trace surely loses 2 dB more than the baseline's fiber in its last stretch.
+// That's whatever it gave up, and any steep fiber before that.
+fn has_lost_more(stop: Event, events: [Event], now: Fiber, before: Fiber) -> Bool {
+  var from_mm = F64(stop.distance_mm)
+  if now.sections.find_where(section => section.is_steep) is some(index) and index > 0 {
+    from_mm = now.place_mm(now.sections[index - 1].span.to)
+  }
+
+  // An offset could hide some of the baseline's own loss, but then that wouldn't fall as usual.
+  fiber = sure_fiber(from_mm, from_mm, now, before)
+  count =
+    fiber.find_where(section => not before.fitter.falls_as_usual(section.line)) else fiber.size
+  shortfalls(from_mm, fiber[..count], events, now, before).any(short => is_heavy(short, 0.0))
+    or shortfalls(from_mm, fiber[count..], events, now, before).any(short => {
+      short.baseline_db >= before.trust.least_db
+        and is_heavy(short, before.trust.hidden_db(short.baseline_db))
+    })
+}
+
 // Between ordinary fiber, a steep stretch is one event with all of its loss. That loss comes too
 // slowly to explain an end in it.
 fn cuts_steep_fiber(end: Event, events: [Event], now: Fiber, before: Fiber) -> Bool {
@@ -162,10 +186,14 @@ fn cuts_steep_fiber(end: Event, events: [Event], now: Fiber, before: Fiber) -> B
   if x <= F64(near.span.to) { return false }
   steep = find_steep_fiber(before.fitter, before.sections, before.floor_db, near, far.span.from)
   across = steep.filter(section => F64(section.span.from) <= x < F64(section.span.to))
-  shortfalls(before.place_mm(near.span.to), across, events, now, before).any(is_heavy)
+  shortfalls(before.place_mm(near.span.to), across, events, now, before)
+    .any(short => is_heavy(short, 0.0))
 }
 
-fn is_heavy(short: Shortfall) -> Bool { short.db >= max(min_sudden_drop_db, 4.0 * short.error_db) }
+// `hidden_db` is how much of the shortfall an offset in the baseline could account for.
+fn is_heavy(short: Shortfall, hidden_db: F64) -> Bool {
+  short.db - hidden_db >= max(min_sudden_drop_db, 4.0 * short.error_db)
+}
 
 fn has_light_beyond(fiber: Fiber, event: Event) -> Bool {
   // The baseline may show the same event up to a pulse later.

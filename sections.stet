@@ -139,6 +139,11 @@ pub fn Fitter.is_unflattened(self, line: Line) -> Bool {
   -line.slope > max(least, 2.0 * line.slope_variance.sqrt())
 }
 
+// The same, and it's less than twice as steep as usual.
+pub fn Fitter.falls_as_usual(self, line: Line) -> Bool {
+  @is_unflattened(line) and line.slope > 2.0 * @usual.slope
+}
+
 // Returns the variance of the sample nearest to `x`, as `Noise.at` counts it.
 pub fn Fitter.variance_at(self, x: F64) -> F64 {
   1.0 / @weights[x.round().to_int_clamped(0, @signal.size() - 1)]

@@ -206,9 +206,9 @@ pub fn parts_before(until_mm: F64, events: [Event], now: Fiber, before: Fiber) -
   false
 }
 
-// How much more light a trace has lost by some place than its baseline. If the trace is dark there,
-// it may have lost any amount more.
-pub data Shortfall { db: F64, error_db: F64, is_dark: Bool }
+// How much more light a trace has lost by some place than its baseline, whose level there is given.
+// If the trace is dark there, it may have lost any amount more.
+pub data Shortfall { db: F64, error_db: F64, baseline_db: F64, is_dark: Bool }
 
 // Follows `now` along some sections of `before`, until it reaches its floor. It measures from the
 // last fiber that the two share before `start_mm`.
@@ -238,7 +238,7 @@ pub fn shortfalls(
         + before.blurred_variance(x, cell_mm, now)
         + if is_dark { 0.0 } else { now.blurred_variance(x, cell_mm, before) }
       db = baseline_db + line.at(x) - max(level, now.floor_db)
-      found.push(Shortfall { db, error_db: variance.sqrt(), is_dark })
+      found.push(Shortfall { db, error_db: variance.sqrt(), baseline_db, is_dark })
       if is_dark { return found }
     }
   }
