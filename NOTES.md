@@ -1,15 +1,14 @@
 # Notes
 
 ## Open questions
-- **Does a dirty connector at the instrument count in the cable, if there's a cord?** Without one it does, given the same reference. With one, it can't be told from a bend in the cord's first meters, and the cord's loss mustn't count. As built, it's still reported, but isn't in the cable's added loss if either trace has a cord.
-- **What of a joint in the cord's last three or four pulse lengths?** It can't be measured apart from the cable's connector, so rule 3 outranks the ticket. As built, the row at 0 has the loss of both, which is then in the total. It's not compared, if it surely begins in the cord. Within half a pulse of the end, the joint passes for the connector.
+- **Should a cut be flagged, if it's in a stretch that the baseline gave up?** Lossy fiber behind a very strong reflection may be a receiver's tail, if it has no joint and fades away. A later cut there is then an end beyond the baseline's reach. As built, the rule on tails outranks rule 17, so it's `uncompared_end` and flags nothing. Flagging it would also flag sound ends that a slow baseline drew out.
 
 ## Rules that must always hold
 1. Events come in distance order.
 2. An event matches at most one baseline event, and no baseline event is matched twice.
 3. Events closer than the pulse can resolve are one row, which keeps all of their loss.
-4. A trace that fades into noise is out of range. It's never called a break.
-5. A cut that's clear of the noise and of the known losses is called a break, and a cable that still ends where it did is not.
+4. A trace that fades into noise is out of range. It's never called a break, and a weaker trace of an unchanged cable flags nothing.
+5. A cut that's clear of the noise and of the known losses is called a break, and a cable that still ends where it did is not, however noisy its baseline.
 6. The daemon gets a whole table or an untouched one, and no trace can crash it.
 7. A cable that hasn't changed is never called broken, whatever the two pulses.
 8. A splice that both traces show alike is never called new. A new bend that's clear of the noise is.
@@ -21,15 +20,19 @@
 14. Every distance counts from the far end of its own trace's launch cord, and none is negative. A fault in the cable is reported at the same distance, to within its error, whichever cord it's measured through.
 15. The cord isn't part of the cable. Its joints get no rows and are never missing, and its loss is in no section, running loss or total, nor in the cable's added loss. Only rule 3 outranks this.
 16. A trace's cord is 0 unless it's given, and with no cord for either trace, no rule on cords changes any answer.
+17. Steep fiber never hides a cut that's clear of the noise, nor puts a break further from the cut than its distance error.
 
 ## Other rules
 - A break is an abrupt end where the baseline showed more fiber. With no baseline, nothing is called a break.
 - A break needs a baseline that surely shows light beyond it. One that never reaches its floor has to show a sure slope, or a step of 0.3 dB, beyond the cut. Otherwise the cut is out of range, with a row that's new or worse. A baseline that stops within a few hundred meters may not show either.
+- If the baseline's light beyond an end may be only its receiver's tail, that end isn't a break, and its row is neither new nor worse. It's `uncompared_end`.
+- A last stretch that may be steep fiber, a receiver's tail or a floor may be given up as out of range. But if the baseline shows plain fiber there, and the later trace has surely lost 2 dB more before either is too near its floor, the last row is new, unless it's worse. That doesn't make it a break. No other fade is new, but for one at 0.
+- If a trace loses its light just as the baseline's sections do beyond that place, it's out of range, and that fall makes no row new or worse.
 - A drop from good fiber straight to one constant level is a cut, though a padded buffer or a display that blanks at a fixed level looks the same.
 - A run of one level at the end of a trace is padding, and is left out, if the trace rises to it or has already reached its floor. An offset floor that's too short to be surely flat doesn't count.
-- What follows a strong reflection or a heavy loss may be the receiver's slow tail, if it's twice as steep as the fiber, has no joint and fades away. So may a few pulses of weak light behind a heavy loss that reflects. The trace is then out of range at that event, with all of the fall as its loss.
+- What follows a strong reflection or a heavy loss may be the receiver's slow tail, if it's twice as steep as the fiber, has no joint and fades away. So may a few pulses of weak light behind a heavy loss that reflects. The trace is then out of range at that event, with all of the fall as its loss. But behind a spike that didn't saturate, and no heavy loss, it's fiber if it holds over a tenth of the spike's light and is surely gentler than the receiver's own fall.
 - Both traces are evenly spaced levels in one-way dB (5 log10 of the power), as instruments display them. The baseline is a trace too, and not a stored table.
-- Doubt goes to `out_of_range`, since a sudden loss that buries the trace looks just like a cut. An end has to fall 5 dB before the floor, which takes backscatter about 9 dB above the noise, or 7 dB above a clamp, and nothing after it may look like weak light. A lesser fall of 2 dB or more is still reported, as the `out_of_range` row's loss. A daemon should look at that, and at a reach that's far short of the baseline's.
+- Doubt goes to `out_of_range`, since a sudden loss that buries the trace looks just like a cut. An end has to fall 5 dB before the floor, which takes backscatter about 9 dB above the noise, or 7 dB above a clamp, and nothing after it may look like weak light. A lesser fall of 2 dB or more is still reported, as the `out_of_range` row's loss. If the trace stops on a level behind that fall, it's measured down to there. A daemon should look at that, and at a reach that's far short of the baseline's.
 - Events are measured apart if some steady fiber shows between them. That takes three or four pulse lengths, and more after a strong reflection.
 - A row is called a group if its shape shows more than one event. Events within about half a pulse, or a splice in a reflection's tail, can look like one, and the row is then a splice or a reflection with the loss of both. A slow receiver can make one splice look like a group.
 - A splice is reported if it reaches the threshold and five times its error, so a noisy trace misses small ones. A threshold over 1 dB counts as 1 dB.
@@ -38,16 +41,18 @@
 - A reflection or a group with no match is judged the same way, and is also new if the baseline's trace surely lacks half of its reflection.
 - Both traces are measured for that across the same gap, on the same fiber to each side, with the shorter pulse blurred to match the longer. Splices of like size that the longer pulse can't separate are judged together, so an old one may be called new beside a new bend. The share of a loss that an offset floor hides is no difference.
 - A reflection has to stand 0.1 dB above the backscatter. A weaker one is reported as a splice.
-- Fiber that falls up to 5 dB per km, and 0.25 dB per pulse, faster than the rest is a section. Anything steeper is an event. So is a stretch of under 16 pulses, between ordinary fiber, that's half as steep again as the rest, since a run of splices looks like that.
+- Fiber that falls up to 5 dB per km, and 0.25 dB per pulse, faster than the rest is a section. Anything steeper is an event, if ordinary fiber follows it. So is a stretch of under 16 pulses, between ordinary fiber, that's half as steep again as the rest, since a run of splices looks like that.
+- After the last ordinary fiber, steeper fiber is a section too. It has to be steady for two pulses, begin from 0.5 dB above to 10 dB below the fiber before it, and fall surely less than 0.7 times as fast as the receiver is seen to. Nothing is fiber that loses 4.5 dB in a pulse, or 1000 dB per km.
 - A run of splices is measured against the plain fiber around it. If there's none, because the run begins at the launch, goes on to the end or fills the cable at under about 2.5 pulses apart, some or all of its loss is in the sections' losses and slopes, or in the launch's or the end's dead zone. A slighter splice among them may then read as a gain.
 - The summary gives no warning of a pulse that's too long for the cable.
 - Nothing is seen in the launch's dead zone, which a cord keeps clear of the cable. A fiber that's cut within about seven pulse lengths of the instrument shows no fiber at all, and is out of range at 0. That row is new if the baseline reached at least 20 of this trace's pulse lengths, and otherwise is `not_compared`. Those are the pulse's own length, even if the samples are too coarse to resolve it.
-- An end that holds the joints just before it is placed at the first of them. An end needs at least three pulse lengths of noise after it. A floor that's flat but jittery may need a few km. Until then the trace is out of range where the end is, and so is one whose last stretch, after a loss of 2 dB or more, is too short to show that it slopes.
+- An end that holds the joints or the steep fiber just before it is placed at the first of them. If it's a break, its distance error reaches to where the light goes, and is about a whole pulse behind a steep section. An end needs at least three pulse lengths of noise after it. A floor that's flat but jittery may need a few km. Until then the trace is out of range where the end is, and so is one whose last stretch, after a loss of 2 dB or more, is too short to show that it slopes.
 - Events match if each is the other's nearest, and they're within their distance errors plus 0.02%, or one begins in the other's dead zone. The dead zone of the baseline's last event goes on until its trace is dark, and a row's match says so.
-- Light that's lost anywhere within a baseline event, up to where its dead zone ends, is judged against all of that event's loss. It's out of range unless it falls 5 dB further than that, and its row is then not new. The next rule narrows this for the baseline's last event alone. So a cut on plain fiber whose dead zone reaches a known heavy loss, such as a splitter, is only new if it falls 5 dB further than the baseline's other losses there. Otherwise it flags no row, unless it's worse.
+- Light that's lost anywhere within a baseline event, up to where its dead zone ends, is judged against all of that event's loss. It's out of range unless it falls 5 dB further than that, and its row is then not new. That doesn't hold for an end on steep fiber in that event, which is a break, or for a last stretch that has lost 2 dB more. The next rule narrows it for the baseline's last event. So a cut on plain fiber whose dead zone reaches a known heavy loss, such as a splitter, is only new if it falls 5 dB further than the baseline's other losses there. Otherwise it flags no row, unless it's worse.
 - The last row is new if it and the baseline's last event both lose their light suddenly, it begins before that event by more than their two distance errors plus 0.02%, and the baseline shows only plain fiber where it begins. If that isn't otherwise a break, the verdict is out of range, since a new crack before a sound end looks alike. A cut that's nearer to the old end, or at an old joint whose dead zone reaches it, is `same_end`.
 - Fiber is plain there if the baseline has no joint within those errors, and the two traces part before its next one, by 0.1 dB and five times the noise. Otherwise the row may begin at an old joint that was too slight for the baseline.
 - A row that's new has no match and no added loss, even if a baseline event is near.
+- A row isn't better if steep fiber follows it, and the two traces can't be measured there, since the baseline may count that fiber's loss as the row's.
 - A fall that may cover several baseline events is judged against the sum of their losses. If those may include the place where the baseline stopped, it's never a break.
 - The rows before a fall don't count toward it. If the baseline has a 17 dB group, and a retest sees 10 dB of it and then falls 14 dB, that's out of range.
 - Steeper fiber, or a new reflection at an old joint, makes a row's section or reflection worse, and not the row's own change. A crack that loses nothing, within about three pulses of an old joint, is `same` or `regrouped`.
@@ -67,6 +72,8 @@
 - A cord is refused as a flaw of its trace if it's negative, or reaches the last sample that was passed, by that trace's own group index.
 - The two traces are compared at equal distances along the cable, whatever their cords.
 - The connector at the cord's end belongs to the cable. Its row is at 0 and has no section, its loss counts, and it's compared like any other joint. It's the event that begins within half a pulse or its own error of the cord's end, or whose dead zone takes that in.
+- With a cord, loss at the instrument's own connector is reported, but isn't the cable's. It can't be told from a bend in the cord's first meters.
+- A joint in the cord's last three or four pulse lengths is part of the row at 0, which has the loss of both, as does the total. That row isn't compared if it surely begins in the cord. Within half a pulse of the end, the joint passes for the connector.
 - A connector in the launch's dead zone has no row, and the other trace's row for it is `not_compared`, or is counted as missing if that's the baseline. If either trace has a cord, any other joint in that dead zone is treated alike.
 - A trace that loses its light or fades in the cord shows none of the cable. It's out of range at 0, and never broken. One that ends at the cord's end is an end at 0, so an unplugged cable looks like a break there, and so does a cut in the connector's dead zone.
 - If the group indexes differ, the baseline's cord goes by the later trace's too, and its distance errors grow by that share of the longer cord as well.
