@@ -51,8 +51,12 @@ The last row is where the trace stops, and the verdict says why.
 | `broken` | The fiber ends abruptly, where the baseline showed more of it |
 | `same_end` | It ends where it did |
 | `longer` | It goes on past the baseline's end |
-| `uncompared_end` | It ends, and no baseline reaches far enough to say whether it should |
+| `uncompared_end` | It ends, and no baseline reaches far enough to say whether it should, or all that the baseline shows beyond may be its receiver's tail |
 | `out_of_range` | The trace fades or stops before any end, or loses its light in a way that leaves doubt, as at a loss that the baseline knew or just short of the old end. If the last row is `new` or `worse`, look at it: it may be a cut |
+
+**A repair that changes the cable's length needs a new baseline.** Every joint beyond it moves, so each is new and its old place is missing. With 40 m cut out, a sound cable is `broken` at its own end, and with slack let in it's `longer`.
+
+**A cable that's called the same is only so where it was compared.** That stops at `compared_to_mm`, and begins at the first plain fiber that both traces show, which the summary doesn't give. So look at `compared_to_mm`, the total loss and the rows that are `not_compared` too.
 
 A trace that shows none of the cable's fiber has one row, out of range at 0. That row is `new` if the baseline reached at least 20 of this trace's pulse lengths. It may be a cut near the instrument or in the cord, or a pulse that's far too weak, and all need looking at. This is the one exception to the rule that an unchanged cable has no new row.
 
@@ -64,7 +68,22 @@ A trace that stops on good fiber is read to where it stops, with its joints. Onl
 | A loss of 2 dB or more | What it takes to show the fiber's slope at five times its error. At 0.2 dB per km, eight samples to a pulse and 13 dB above the noise, that's about 80 m at 30 ns, 300 m at 300 ns, 700 m at 1000 ns and 3.5 km at 10,000 ns. At 8 dB above the noise it's two to four times as much |
 | A loss of 0.3 to 2 dB | The same, but only if it also happens to look flat, which is rare |
 
-Two traces of a million samples take under a second. NOTES.md has the thresholds, and what a trace can't show.
+Two traces of a million samples take under a second, or a little over with 20,000 connectors. NOTES.md has the thresholds, and what a trace can't show.
+
+## Steep fiber, tails and floors
+Wet or lossy fiber is read to its end, and a cut in it is a break. That takes three or four pulse lengths of it, and a receiver that's seen to fall much faster than the fiber does. Behind less of it, a break is placed where the steep fiber begins, and **its `distance_error_mm` reaches the cut**, so it may be several pulses.
+
+A last stretch can't always be told from a receiver's tail or a floor. Two rules then decide.
+
+**A last stretch that has surely lost 2 dB more is flagged.** It may still be given up as out of range, and is no break. But a row or a section there is new or worse, within these limits:
+- The baseline has to show plain fiber there, which can't be a tail of its own. So the rule doesn't hold beyond the baseline's reach, or inside one of its events.
+- The 2 dB have to be lost before the later trace reaches its floor, and be four times their error. So wet fiber in a trace's last 2 or 3 dB above its floor looks like a weaker trace, and flags nothing.
+- Where the baseline's fiber is flatter than the rest, or twice as steep, it only counts as far as that trace is trusted. See "Where the comparison stops".
+
+**An end isn't a break if the baseline may show only a tail beyond it.** It's `uncompared_end`, and its row is neither new nor worse. The baseline shows more than a tail if it has a joint, a reflection or a 5 dB end further on, or a slope that's surely too gentle for one. So:
+- A real cut isn't flagged within about two pulses of where the baseline faded or stopped. That's about six if the baseline is very noisy, and up to ten if its receiver is slow.
+- Nor is a cut in a stretch that the baseline gave up, such as lossy fiber with no joint behind a reflection that saturated. Retake a baseline that's out of range short of the cable's end.
+- A tail that's less than twice as steep as the fiber passes for fiber, and can still make a false break. At 0.2 dB per km, that's a time constant of over about 4 km.
 
 ## Launch cords
 Give each trace its cord's length in `cord_mm`. The two may differ. Every distance then counts from the cord's far end, and the cord's own joints and loss are left out. The connector there is the cable's first row, at 0, and has no section. A length that's negative, or reaches the last sample, is refused as `bad_cord`.
@@ -73,14 +92,14 @@ Give each trace its cord's length in `cord_mm`. The two may differ. Every distan
 
 | The length is off by | At 300 ns | Result |
 |-|-|-|
-| Up to a third of a pulse | 10 m | Every distance is off by as much, but for the connector's. Rows and comparisons are as they should be |
+| Up to a third of a pulse | 10 m | Every distance is off by as much, but for the connector's. Rows and comparisons are nearly always as they should be. Against a baseline with a far shorter pulse, 1 in 200 noisy retests has a new last row |
 | Over about half a pulse, too long | 15 m | The connector is `not_compared`, and doesn't count in the cable's added loss. Beyond its dead zone, at about 50 m, it's taken for the cord's and has no row |
 | Over about half a pulse, too short | 15 m | The connector's row isn't at 0, and the last of the cord counts as cable |
 | About a pulse, between the two traces | 30 m | Joints stop lining up, so they may be new or missing, and a sound cable may be called broken or longer |
 
-**How long a cord has to be.** The connector has a row if the cord is about three pulse lengths, and counts in the cable's added loss if both cords are about five of the longer pulse. That's 150 m at 300 ns. A shorter cord still moves every distance. A connector that only one trace shows is `not_compared`, or missing if that's the baseline.
+**How long a cord has to be.** The connector has a row if the cord is about three pulse lengths, and counts in the cable's added loss if both cords are about five of the longer pulse. That's 150 m at 300 ns, if the receiver's tail (its time constant) is a tenth of a pulse. With a tail of 0.2 pulses that cord leaves the connector out of the cable's added loss, and with 0.5 it has no row. With 2, even 300 m is too short. A shorter cord still moves every distance. A connector that only one trace shows is `not_compared`, or missing if that's the baseline.
 
-**A cord's last three pulse lengths.** A joint there can't be measured apart from the connector, so the row at 0 and the total have its loss. That row is then `not_compared`, unless the joint is within half a pulse, where it passes for the connector. A cut in the cord is out of range at 0. One within half a pulse of its end, or an unplugged cable, is a break at 0.
+**A cord's last three pulse lengths.** A joint there can't be measured apart from the connector, so the row at 0 and the total have its loss. That row is then `not_compared`, unless the joint is within half a pulse, where it passes for the connector. A cut in the cord is out of range at 0. One within half a pulse of its end, or an unplugged cable, is a break at 0. So is a cut in the connector's dead zone, which is about 80 m at 300 ns, and that break's error may not reach it.
 
 ## A cable that's wearing out
 Each row's `running_loss_mdb` is the loss up to where it begins, and the summary's `total_loss_mdb` is the last row's. Those need no baseline. The comparisons need one with the same group index. Each has a `trend`, which is `same`, `worse`, `better` or `not_compared`, and an amount, `added_mdb`.
@@ -110,6 +129,7 @@ What an offset could hide counts in the error, so near there it takes a larger c
 | Check the trace, and find its noise floor, its noise and its usual slope | trace, padding, floor, noise |
 | Cut it into steadily falling sections, and fit a line to each | fitting, sections, line |
 | Say what lies between two sections, and measure it | shape, reading, event |
+| Read any steep fiber that it ends in, and tell that from the receiver's tail | steep, receiver |
 | Tell an end from a fade | ending |
 | Leave out the launch cord | cord |
 | Compare it with the baseline | matching, steps, evidence, comparison, verdict |
@@ -167,12 +187,15 @@ Handing each step the right events and measurements is only tested.
 - If a trace stops partway through a baseline event, the row that matches that event is never better, and has no added loss unless it's worse.
 - A row is never worse if the baseline stops before that row is over. It's never better if its match is the place where the baseline faded.
 
-**Judging the last row**
+**Judging the last row.** Whether light may be a floor or a tail, is on steep fiber, falls as the baseline's does or has lost 2 dB more is found from the samples, and that's only tested. These rules are about what follows from it.
 - An end that's within the distance errors of the baseline's end is `same_end`.
-- An end is always `broken` if it falls 5 dB further than the sum of the baseline's losses around it, and the baseline stops well beyond. The exception is where all that the baseline shows beyond it may be its floor. Then it's never `broken`.
-- A last row at 0 is new if the baseline reached 20 pulse lengths. No other fade is ever new.
-- A sudden loss of light is *early* if it begins on plain fiber, before the baseline's own, by more than their distance errors plus 0.02%. An early loss is new, and is `broken` or out of range. If the baseline has other events around it, that's only proved when it falls 5 dB further than they do.
-- Light that's lost within a baseline event isn't `broken` or new, unless it falls 5 dB further than that event's loss. It may still be new if it's at 0, or if it's early and that event is the baseline's last.
+- An end is never `broken` if all that the baseline shows beyond it may be its floor or a tail. Where that's a tail, the last row isn't new or worse either, unless it's at 0 or has lost 2 dB more.
+- Otherwise, an end on steep fiber inside a baseline event is `broken` and new, if the baseline stops well beyond.
+- Any other light that falls just as the baseline's does is never `broken`.
+- Those cases aside, an end is always `broken` if it falls 5 dB further than the sum of the baseline's losses around it, and the baseline stops well beyond.
+- A last row at 0 is new if the baseline reached 20 pulse lengths. One that's out of range and has lost 2 dB more is new or worse. No other fade is ever new.
+- A sudden loss of light is *early* if it begins on plain fiber, before the baseline's own, by more than their distance errors plus 0.02%. An early loss is new, and is `broken` or out of range, unless the baseline may show only a tail beyond it. If the baseline has other events around it, that's only proved when it falls 5 dB further than they do.
+- Light that's lost within a baseline event isn't `broken` or new, unless it falls 5 dB further than that event's loss, or ends on steep fiber. It may still be new if it's at 0, if it has lost 2 dB more, or if it's early and that event is the baseline's last.
 
 **Judging wear**
 - A measured change in the cable or a section is worse or better exactly when it reaches its threshold and four times its error.
@@ -186,11 +209,38 @@ All of the signal processing: finding sections and events, their kinds, distance
 - An unchanged cable isn't worse or better, and nor are its sections or reflections, whatever the two pulses, noises, floors or saturation. Real wear is reported, by its amount, and what changes at a row is in no section.
 - A joint near the end of a trace doesn't cost the good fiber before it, and a cut near the instrument or the old end is flagged.
 - A fault is at the same distance through any cord, the connector is at 0, and a cord's loss is in no section, total or comparison. With no cords, the comparisons are as they were before there were any.
+- A cut behind steep fiber is a break, to within its distance error, and a heavy bend in a trace's last pulses has its loss.
+- A weaker trace flags nothing, and a noisy baseline makes no break.
 - A fade isn't a break, and the threshold for splices doesn't change a verdict.
 
-The tests use simulated cables, with random joints, pulses and noise, five ways of showing the noise floor, slow receivers and padded buffers. They also try wild levels that no fiber gives. The C tests cover the table's memory, threads and the largest traces. **No trace from a real instrument has been tried.** REVIEWS.md has cases that break these rules, and haven't been mended.
+The tests use simulated cables, with random joints, pulses and noise, five ways of showing the noise floor, slow receivers and padded buffers. They also try wild levels that no fiber gives. The C tests cover the table's memory, threads and the largest traces. **No trace from a real instrument has been tried.**
 
-Larger runs of such cables show where those rules still fall short, so `stet test --for` may meet a case:
+## Known limits
+These break the rules above, or may surprise a caller. REVIEWS.md has the inputs of most. A tail is the receiver's time constant, in pulse lengths.
+
+**A change that's missed**
+- A faint reflection with no loss at all can get a distance error of many km. The cable beyond it is then `not_compared`, or even `same`, and a new bend near it may be `worse` and not `new`.
+- A cord's connector that showed a slight gain and a faint reflection may be `not_compared`, however much it loses later.
+- Whenever a cord's connector can't be compared, its added loss flags nothing and the cable is `same`. That's so with a cord that's short, saturates the receiver, has a joint near its end or is given too long.
+- A very heavy bend near the instrument may get no row, such as 9 dB at 35 m on a short cable with many connectors.
+- A new loss in fiber that saturates the receiver shows nowhere, unless `has_same_reference` is set.
+- A short, noisy trace that stops on good fiber may hardly be compared. One of 4 km missed 2.7 dB of wet fiber, which only its total showed.
+- A cut cord flags no row if the cable is under 20 pulse lengths.
+
+**A false alarm**
+- With a tail of 2 pulses or more, and two different pulses, an unchanged cable or section is often worse or better, by up to 1.6 dB with a tail of 10. Retest with the baseline's pulse.
+- An unchanged connector is `new` if the baseline's receiver was saturated there.
+- A heavy bend can be a break, if it buries the rest of the trace or comes in its last pulses. One of 8 dB there is, about one time in six.
+- Cords that are given wrongly can make a sound cable `broken`. See "Launch cords".
+- An echo is taken for an event, so through another cord it's a new row and a missing one.
+
+**A wrong figure**
+- A new fault just before a connector can make its reflection `better`. With a long pulse, wet fiber just behind one can make its row `better`.
+- A cord's connector that hardly reflects may have its row up to a pulse from 0, which is more than its error. That's about 4 in 1,000 connectors.
+- A break may be up to a pulse further than its error from a cut, if under a pulse and a half of steep fiber, or a joint, comes just before it.
+- Levels that are rounded to 0.05 dB give dozens of false rows. Rounding to 0.01 dB does no harm.
+
+Larger runs of simulated cables show how often the rules fall short, so `stet test --for` may meet a case:
 
 | Cables | Result |
 |-|-|
@@ -200,12 +250,17 @@ Larger runs of such cables show where those rules still fall short, so `stet tes
 | The same with any receiver, filter and floor | About 2 in 1,000 |
 | Unchanged, with a splitter among other joints, or with any receiver and one pulse | 1 to 5 in 10,000 are called broken |
 | Unchanged, with an offset floor in the baseline that's within 7 dB of the far fiber | About 1 in 1,000 is called broken, and 2 in 100 if the offset is 6 dB above it. From the fiber's level up, rows are often falsely worse or new |
-| Cut, with a receiver whose tail lasts 1 to 20 pulses | A third are out of range, nearly all with a row that's new or worse. 1 in 100 has no such row, and 7 in 100 if it lasts 30 pulses |
+| Unchanged, with a baseline whose noise is near the far fiber, and whose tail is up to 3 pulses | About 5 in 10,000 are called broken. With tails of up to 30 pulses, which can be many km, 3 in 100 are |
+| Cut behind four pulses or more of steep fiber, which loses up to 3 dB in a pulse | About 1 in 1,000 is misplaced or out of range. If the baseline was steep there too, up to 1 in 100 is `uncompared_end`, since the baseline gave that fiber up |
+| Steep to the end in the same way, and not cut | 4 in 1,000 are called broken, where the fiber loses about 2 dB or more in a pulse. 2 in 1,000 flag nothing |
+| Steep and unchanged, with a weaker trace or another pulse | 1 or 2 in 100 have a row that's worse, better or new |
+| Cut, with a receiver whose tail lasts 1 to 20 pulses | A third to two thirds are out of range, and all are if it lasts 30. Nearly all have a row that's new or worse |
 | Cut within ten pulses of the instrument, with a tail of 3 pulses or more, or a slow one behind it | The tail may pass for fiber that fades, and then no row is flagged. That's 1 in 6 to 3 in 4 of them, and only the lost reach shows it |
 | Stopping on good fiber, 8 to 22 dB above the noise, with gains near the end | 1 to 3 in 10,000 still pass for a flat floor, which costs the last 2 dB of fiber. They're short or noisy traces, often with several slight gains |
 | Stopping within about 8 pulses behind joints that lose 5 dB or more in all | The fiber there may pass for noise, and the joints for an end |
 | Unchanged, with joints in the last five pulses before the end | Up to 6 in 10,000 have a row that's worse, better or new. With a tail of up to 10 pulses, 7 in 100 do, and 2 in 1,000 are called broken |
-| Unchanged, with any two pulses, noises, floors and saturation | About 1 in 100,000 has a cable, section or reflection that's worse or better, and 3 do if the threshold for a reflectance is 2 dB. Most are traces that were themselves misread. With under three samples to a pulse, it's about 8 |
+| Unchanged, with any two pulses, noises, floors and saturation, and tails of up to 0.22 pulses | About 1 in 100,000 has a cable, section or reflection that's worse or better, and 3 do if the threshold for a reflectance is 2 dB. Most are traces that were themselves misread. With under three samples to a pulse, it's about 8 |
 | The same, through any two cords | About 3 in 100,000 |
 | The same cables and instruments, with or without cords | 2 or 3 in 100 have a row that's worse, better or new, and about 4 in 10,000 are called broken |
+| Such cables with two pulses, and tails of 0.1 to 20 pulses | 3 in 10 have a cable, section or reflection that's worse or better, and 1 in 6 more have such a row, or a new one. 3 in 1,000 are called broken |
 | One joint that's new or has changed, with a receiver whose tail is up to 4 of the shorter pulses | 5 in 10,000 also have a section that's worse or better, by up to 0.3 dB. With a fast receiver, 1 or 2 in 100,000 do |

@@ -1,4 +1,5 @@
 # Reviews
+The first review's bug 1 and the break in its bug 5 have been mended since, as have the second's bugs 1, 2, 3 and 5. README.md gives the rest as limits.
 
 ## 2027-01-09, after launch cords (269d69c)
 **Tried.** About 60,000 retests through the C library, from a simulator that was written for this review. They had 30 to 3000 ns pulses, five floors, saturation and slow receivers. I tried cuts, bends and heavy losses on both sides of a cord's end, cords that were short, absent, saturated or given wrongly, cables shorter than their cords, other group indexes, and shifted and rounded levels. I also tried 6,000 wild pairs of traces, a million samples, and the small caller with bad options, a pipe and a file cut short. Nothing panicked, and the slowest timed call took 0.6 s. With a fast receiver, all 6,000 random cuts were breaks, and none of 12,000 unchanged cables through random cords was flagged. No real trace was tried.

@@ -13,7 +13,7 @@ pub type Verdict =
   | same_end
   // It goes on past the baseline's end, as after a repair.
   | longer
-  // It ends, but there's no baseline that reaches far enough to say whether it should.
+  // It ends, but there's no baseline that surely shows enough fiber to say whether it should.
   | uncompared_end
 
 // The last row is an end exactly when the verdict speaks of one.
