@@ -41,14 +41,24 @@ fn draw_instruments(edit rng: random.Rng) -> (Instrument, Instrument) {
   (good, noisy)
 }
 
-test "an end that hasn't moved raises no alarm, however noisy and slow its baseline" (seed: u32) {
-  set_time_limit(120s)
+fn expect_no_alarm_at_the_end(seed: Int) {
   var rng = random.new(seed)
   (good, noisy) = draw_instruments(edit rng)
   cable = Cable { ..sound, end_reflectance_db: each(none, -45.0, -14.0) }
   found = report_on(cable, cable, good, seed, noisy)
   expect found.summary.verdict != :broken and found.last().change is not :new | :worse
 }
+
+test "an end that hasn't moved raises no alarm, however noisy and slow its baseline" (seed: u32) {
+  set_time_limit(120s)
+  expect_no_alarm_at_the_end(seed)
+}
+
+test "even if the baseline takes the end's spike for a gain" {
+  expect_no_alarm_at_the_end(each(2_114_497_557, 7493))
+}
+
+test "or for a last pulse of fiber" { expect_no_alarm_at_the_end(each(4771, 4838)) }
 
 test "and any such baseline shows a cut that's well short of where it fades" (seed: u32) {
   set_time_limit(120s)
