@@ -82,6 +82,7 @@ A last stretch can't always be told from a receiver's tail or a floor. Two rules
 
 **An end isn't a break if the baseline may show only a tail beyond it.** It's `uncompared_end`, and its row is neither new nor worse. The baseline shows more than a tail if it has a joint, a reflection or a 5 dB end further on, or a slope that's surely too gentle for one. So:
 - A real cut isn't flagged within about two pulses of where the baseline faded or stopped. That's about six if the baseline is very noisy, and up to ten if its receiver is slow.
+- Nor is a cut that reflects, within two pulses of the old end, if the baseline's tail lasts about half a pulse or more.
 - Nor is a cut in a stretch that the baseline gave up, such as lossy fiber with no joint behind a reflection that saturated. Retake a baseline that's out of range short of the cable's end.
 - A tail that's less than twice as steep as the fiber passes for fiber, and can still make a false break. At 0.2 dB per km, that's a time constant of over about 4 km.
 
@@ -250,7 +251,7 @@ Larger runs of simulated cables show how often the rules fall short, so `stet te
 | The same with any receiver, filter and floor | About 2 in 1,000 |
 | Unchanged, with a splitter among other joints, or with any receiver and one pulse | 1 to 5 in 10,000 are called broken |
 | Unchanged, with an offset floor in the baseline that's within 7 dB of the far fiber | About 1 in 1,000 is called broken, and 2 in 100 if the offset is 6 dB above it. From the fiber's level up, rows are often falsely worse or new |
-| Unchanged, with a baseline whose noise is near the far fiber, and whose tail is up to 3 pulses | About 5 in 10,000 are called broken. With tails of up to 30 pulses, which can be many km, 3 in 100 are |
+| Unchanged, with a baseline whose noise is near the far fiber, and whose tail is up to 3 pulses | Up to 1 in 1,000 is called broken. With tails of up to 30 pulses, which can be many km, 3 in 100 are |
 | Cut behind four pulses or more of steep fiber, which loses up to 3 dB in a pulse | About 1 in 1,000 is misplaced or out of range. If the baseline was steep there too, up to 1 in 100 is `uncompared_end`, since the baseline gave that fiber up |
 | Steep to the end in the same way, and not cut | 4 in 1,000 are called broken, where the fiber loses about 2 dB or more in a pulse. 2 in 1,000 flag nothing |
 | Steep and unchanged, with a weaker trace or another pulse | 1 or 2 in 100 have a row that's worse, better or new |

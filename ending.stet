@@ -166,7 +166,8 @@ pub fn fiber_beyond(
     or lead.line.at(stop) - last.line.at(stop) >= min_sudden_drop_db
 
   // The receiver's speed says nothing of how it recovers from a strong reflection.
-  var by_receiver = least_tail_fall(fitter, sections, floor)
+  has_risen = first.line.at(x) - lead.line.at(x) >= cliff_db
+  var by_receiver = if has_risen { 0.0 } else { least_tail_fall(fitter, sections, floor) }
   for i in 1..sections.size {
     is_next = start <= F64(sections[i].span.from) <= F64(first.span.from)
     if is_next and has_faded and may_linger(signal, sections, i) { by_receiver = 0.0 }

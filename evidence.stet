@@ -4,6 +4,7 @@
 import ./ending { falls_beyond, fiber_beyond, min_end_drop_mdb, min_sudden_drop_db }
 import ./event { Event }
 import ./matching { partner, tolerance_mm }
+import ./receiver { least_tail_fall }
 import ./sections { Fitter, Section, between }
 import ./settings { Settings }
 import ./shape { min_height_db, significance }
@@ -125,12 +126,22 @@ fn sure_fiber(from_mm: F64, until_mm: F64, now: Fiber, before: Fiber) -> List<Se
   fiber_beyond(before.fitter, before.sections, before.floor_db, before.x_at(from_mm), x, fall)
 }
 
+// A receiver whose tail loses less than this in a pulse is slow.
+const min_fast_db = 2.5
+
 // A noisy baseline may take a tail for fiber, and the last of it for a sudden loss. But a tail
 // doesn't end, or reflect further on.
 fn may_be_tail(stop: Event, old_stop: Event, events: [Event], now: Fiber, before: Fiber) -> Bool {
   further_mm = old_stop.distance_mm - stop.distance_mm
   reflects = old_stop.reflectance_mdb is not none and further_mm > tolerance_mm(stop, old_stop)
-  ends = old_stop.loss_mdb >= min_end_drop_mdb
+
+  // A slow receiver flattens an end's weak spike into a last pulse of fiber.
+  may_be_spike = stop.reflectance_mdb is not none
+    and F64(further_mm) <= 1.5 * before.ramp_mm()
+    and least_tail_fall(before.fitter, before.sections, before.floor_db)
+        * before.fitter.signal.pulse
+      < min_fast_db
+  ends = old_stop.loss_mdb >= min_end_drop_mdb and not may_be_spike
   if stop.is_fade() or further_mm <= 0 or ends or reflects { return false }
 
   // Steep fiber that both traces show leading up to the end isn't its tail.

@@ -945,8 +945,7 @@ fn draw_trial_of(edit rng: random.Rng, joints: List<Joint>) -> Trial {
   }
 }
 
-test "any cut in plain fiber is new, once it's clear of the distance errors" (seed: u32) {
-  set_time_limit(120s)
+fn expect_an_early_cut_to_be_new(seed: Int) {
   var rng = random.new(seed)
   var trial = draw_trial_of(edit rng, [Joint { at_m: 4000.0, loss_db: 0.15 }])
 
@@ -961,6 +960,15 @@ test "any cut in plain fiber is new, once it's clear of the distance errors" (se
   })
 
   expect summary.verdict is :broken | :out_of_range and rows[rows.size - 1].change == :new
+}
+
+test "any cut in plain fiber is new, once it's clear of the distance errors" (seed: u32) {
+  set_time_limit(120s)
+  expect_an_early_cut_to_be_new(seed)
+}
+
+test "even if it reflects, within two of a fast baseline's pulses of the old end" {
+  expect_an_early_cut_to_be_new(each(3_411_704_812, 3_957_814_456))
 }
 
 test "but no old joints before the end make its row new, though one trace may miss them" (
