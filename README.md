@@ -246,7 +246,7 @@ Larger runs of simulated cables show how often the rules fall short, so `stet te
 | Cables | Result |
 |-|-|
 | Splices of 0.05 to 0.25 dB, three pulses apart all the way | The rows have 99% of their loss, or 85% in a noisy trace |
-| The same, two pulses apart | 10 to 80%, and the rest is in the sections. Any closer, most of it is |
+| The same, two pulses apart | 10 to 80%, and the rest is in the sections. Any closer, most of it is. With dozens of them under two pulses apart, the total can rarely be 1 dB short |
 | Unchanged, with one pulse ten times the other and joints from 1.2 long pulses apart | 2 in 30,000 have a row that's worse, better or new |
 | The same with any receiver, filter and floor | About 2 in 1,000 |
 | Unchanged, with a splitter among other joints, or with any receiver and one pulse | 1 to 5 in 10,000 are called broken |
