@@ -16,8 +16,8 @@ const longest = Instrument {
   noise_db: -38.0,
 }
 
-fn wet_from(at_m: F64, db_per_km: F64) -> Cable {
-  with_joint(sound, Joint { at_m, loss_db: 0.0, then_db_per_km: db_per_km })
+pub fn wet_from(at_m: F64, db_per_km: F64, cable: Cable = sound) -> Cable {
+  with_joint(cable, Joint { at_m, loss_db: 0.0, then_db_per_km: db_per_km })
 }
 
 test "a cut behind wet fiber is a break, where it is" {

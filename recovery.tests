@@ -1,0 +1,83 @@
+// Tests a receiver's slow recovery from a strong reflection, through `locate`.
+
+import ./bench { Cable, Instrument, Joint }
+import ./steep { wet_from }
+import ./wear { is_about, is_at, report_on, sound, with_joint }
+
+// These recover at 22 dB per km from a pulse of 300 ns, and at 11 from one of 1000 ns.
+const lingering = Instrument { ..wear.quick, slow_share: 0.0001, slow_m: 100.0 }
+const slower = Instrument { ..wear.quick, pulse_m: 102.1, slow_share: 0.001, slow_m: 200.0 }
+
+fn cut_at(length_m: F64, reflectance_db: F64 = -14.0, cable: Cable = sound) -> Cable {
+  Cable { ..cable, length_m, end_reflectance_db: reflectance_db }
+}
+
+// Returns the sound cable with another connector at 10 km, and other fiber from there on.
+fn behind_connector(reflectance_db: F64, db_per_km: F64) -> Cable {
+  var cable = sound
+  cable.joints[1] = Joint { ..cable.joints[1], reflectance_db, then_db_per_km: db_per_km }
+  cable
+}
+
+test "a cut that reflects strongly is a break, though the receiver recovers slowly" {
+  (reflectance_db, instrument) = each(
+    (-14.0, lingering),
+    (-25.0, lingering),
+    (-14.0, Instrument { ..lingering, saturation_db: 8.0 }),
+    (-14.0, slower),
+    (-25.0, slower),
+  )
+
+  found = report_on(cut_at(23_000.0, reflectance_db), sound, instrument, each(1..=3))
+  expect found.is_broken_at(23_000.0) and found.last().change == :new
+  expect is_about(found.summary.total_loss_mdb, 5.3, 0.3) and found.summary.cable.trend == :same
+}
+
+test "an open far connector is the cable's end" {
+  (open, seed) = (cut_at(30_000.0), each(1..=3))
+  found = report_on(open, open, lingering, seed)
+  expect found.summary.verdict == :same_end and is_at(found.last(), 30_000.0)
+  expect is_about(found.summary.total_loss_mdb, 6.8, 0.3) and found.flagged().is_empty()
+  expect report_on(open, none, lingering, seed).summary.verdict == :uncompared_end
+}
+
+test "an unplugged connector is a break" {
+  found = report_on(cut_at(10_000.0), sound, lingering, each(1..=3))
+  expect found.is_broken_at(10_000.0) and is_about(found.summary.total_loss_mdb, 2.1, 0.3)
+}
+
+test "a cable whose cut has been repaired is longer" {
+  repaired = with_joint(sound, Joint { at_m: 23_000.0, loss_db: 0.1 })
+  found = report_on(repaired, cut_at(23_000.0), lingering, each(1..=3))
+  expect found.summary.verdict == :longer and is_about(found.summary.total_loss_mdb, 6.9, 0.3)
+}
+
+test "a cut behind wet fiber is a break, with a recovery behind it" {
+  found = report_on(cut_at(23_000.0, cable: wet_from(21_000.0, 3.0)), sound, slower, each(1..=3))
+  expect found.is_broken_at(23_000.0) and found.last().event.distance_error_mm <= 200_000
+  expect found.summary.cable.trend == :worse and 4500 <= found.summary.cable.added_mdb <= 5900
+}
+
+test "a fade that's too bright or too gentle for a recovery is flagged, and is no break" {
+  (reflectance_db, db_per_km, pulse_m) = each((-50.0, 10.0, 30.63), (-30.0, 3.0, 102.1))
+  found = report_on(
+    behind_connector(reflectance_db, db_per_km),
+    behind_connector(reflectance_db, 0.2),
+    Instrument { ..lingering, pulse_m },
+    each(1..=3),
+  )
+  expect found.summary.verdict == :out_of_range and not found.flagged().is_empty()
+}
+
+test "steep fiber with a cut in it is no recovery" {
+  cut = cut_at(10_500.0, -45.0, behind_connector(-20.0, 10.0))
+  expect report_on(cut, behind_connector(-20.0, 0.2), lingering, each(1..=3)).is_broken_at(10_500.0)
+}
+
+test "a weaker trace that fades in known steep fiber behind a reflection flags nothing" {
+  cable = wet_from(10_800.0, 0.2, behind_connector(-20.0, 10.0))
+  (weak, strong) =
+    (Instrument { ..lingering, noise_db: -12.0 }, Instrument { ..lingering, noise_db: -30.0 })
+  found = report_on(cable, cable, weak, each(1..=3), strong)
+  expect found.summary.verdict == :out_of_range and found.flagged().is_empty()
+}
