@@ -1,8 +1,9 @@
 // Tests a receiver's slow recovery from a strong reflection, through `locate`.
 
-import ./bench { Cable, Instrument, Joint }
+import random
+import ./bench { Cable, Display, Instrument, Joint }
 import ./steep { wet_from }
-import ./wear { is_about, is_at, report_on, sound, with_joint }
+import ./wear { draw_between, is_about, is_at, report_on, sound, with_joint }
 
 // These recover at 22 dB per km from a pulse of 300 ns, and at 11 from one of 1000 ns.
 const lingering = Instrument { ..wear.quick, slow_share: 0.0001, slow_m: 100.0 }
@@ -80,4 +81,45 @@ test "a weaker trace that fades in known steep fiber behind a reflection flags n
     (Instrument { ..lingering, noise_db: -12.0 }, Instrument { ..lingering, noise_db: -30.0 })
   found = report_on(cable, cable, weak, each(1..=3), strong)
   expect found.summary.verdict == :out_of_range and found.flagged().is_empty()
+}
+
+// Returns an instrument that recovers at 5.5 to 70 dB per km, and may saturate. Its floor is 6 to
+// 16 dB below `level_db`.
+fn draw_receiver(edit rng: random.Rng, level_db: F64) -> Instrument {
+  pulse_m = draw_between(edit rng, 20.0, 300.0)
+  display = Display.all[rng.below(Display.all.size)]
+  Instrument {
+    range_m: 24_000.0,
+    sample_m: max(pulse_m / draw_between(edit rng, 5.0, 16.0), 4.0),
+    pulse_m,
+    noise_db: level_db - 10.0 * rng.float() - if display == :offset { 15.5 } else { 10.5 },
+    saturation_db: if rng.chance(0.6) { 30.0 } else { 4.0 + 8.0 * rng.float() },
+    tail: 0.02 + 0.2 * rng.float(),
+    slow_share: draw_between(edit rng, 0.00001, 0.007),
+    slow_m: draw_between(edit rng, 31.0, 395.0),
+    display,
+  }
+}
+
+const shorter = cut_at(16_000.0, -45.0)
+
+test "any cut is a break, however strongly it reflects, if the receiver recovers fast enough" (
+  seed: u32,
+) {
+  set_time_limit(120s)
+  var rng = random.new(seed)
+  instrument = draw_receiver(edit rng, -4.0)
+  cut_m = draw_between(edit rng, 8.0 * instrument.pulse_m + 500.0, 14_000.0)
+  cut = cut_at(cut_m, -35.0 + 30.0 * rng.float())
+  expect report_on(cut, shorter, instrument, seed).is_broken_at(cut_m)
+}
+
+test "and any such end is where it was, or is passed once it's repaired" (seed: u32) {
+  set_time_limit(120s)
+  var rng = random.new(seed)
+  (now, before) = (draw_receiver(edit rng, -4.0), draw_receiver(edit rng, -4.0))
+  cut = cut_at(11_500.0 + 2000.0 * rng.float(), -35.0 + 30.0 * rng.float())
+  found = report_on(cut, cut, now, seed, before)
+  expect found.summary.verdict == :same_end and found.last().change == :same
+  expect report_on(shorter, cut, now, seed, before).summary.verdict == :longer
 }
