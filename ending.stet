@@ -204,9 +204,14 @@ fn may_linger(signal: Signal, sections: [Section], index: Size) -> Bool {
   // A spike that saturated the receiver may have held any amount of light.
   spike = signal.window(near.span.to, from)
   tail = signal.window(from, sections[sections.size - 1].span.to)
+  is_clipped(signal, spike) or tail.sum(to_power) < max_slow_share * spike.sum(to_power)
+}
+
+// Tests whether a spike stays at the trace's highest level for its whole pulse, or near that for
+// longer.
+pub fn is_clipped(signal: Signal, spike: [F64]) -> Bool {
   F64(spike.count(level => level == signal.top)) >= signal.pulse.floor()
     or F64(spike.count(level => level >= signal.top - min_height_db)) > signal.pulse.ceil()
-    or tail.sum(to_power) < max_slow_share * spike.sum(to_power)
 }
 
 fn least_fall(line: Line) -> F64 { -line.slope - 3.0 * line.slope_variance.sqrt() }
@@ -294,9 +299,10 @@ pub fn find_late_edge(signal: Signal, floor: F64, before: Line, start: F64, dark
   if is_end { edge } else { none }
 }
 
-// Tests that there's only noise from `dark` on. Backscatter that's too weak to fit a line to still
-// shows, by being brighter near there than at the far end of the trace.
-pub fn stays_dark(signal: Signal, floor: F64, dark: Size, slope: F64) -> Bool {
+// Tests that there's only noise from `dark` on, and the last of any recovery that follows this
+// line. Backscatter that's too weak to fit a line to still shows, by being brighter near there than
+// at the far end of the trace.
+pub fn stays_dark(signal: Signal, floor: F64, dark: Size, slope: F64, recovery: Line?) -> Bool {
   width = signal.width
   from = dark + width
   cells = (signal.size() - from) / width
@@ -304,9 +310,9 @@ pub fn stays_dark(signal: Signal, floor: F64, dark: Size, slope: F64) -> Bool {
   // What's near is as long as the fiber takes to lose 1 dB.
   count = min(cells / 2, (1.0 / (slope.abs() * F64(width))).to_int_clamped(8, 1 << 48))
   if count < 1 { return false }
-  near = mean_powers(signal, from, count)
+  near = mean_powers(signal, from, count, recovery)
   far_count = max(count, cells / 3)
-  far = mean_powers(signal, signal.size() - far_count * width, far_count)
+  far = mean_powers(signal, signal.size() - far_count * width, far_count, recovery)
 
   // Medians pass over the last of a tail, and over a reflection's echoes.
   noise = stats.median(far) else panic("there's a cell")
@@ -321,12 +327,14 @@ pub fn stays_dark(signal: Signal, floor: F64, dark: Size, slope: F64) -> Bool {
   brightness - noise <= max(5.0 * error, 0.03 * to_power(floor))
 }
 
-fn mean_powers(signal: Signal, from: Int, count: Size) -> List<F64> {
+fn mean_powers(signal: Signal, from: Int, count: Size, recovery: Line?) -> List<F64> {
   cells = signal.window(from, signal.size()).chunks(signal.width)
   var means = List<F64>()
   for cell in cells {
     if means.size == count { break }
-    means.push(cell.sum(to_power) / F64(cell.size))
+    x = F64(from) + (F64(means.size) + 0.5) * F64(signal.width)
+    lingering = recovery.map(line => to_power(line.at(x))) else 0.0
+    means.push(cell.sum(to_power) / F64(cell.size) - lingering)
   }
 
   means

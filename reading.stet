@@ -3,9 +3,10 @@
 import ./ending
 import ./event { Event, Events, Kind, Millidecibels, Millimeters }
 import ./fitting { Fit, fit_sections }
-import ./floor { Span, find_floor }
+import ./floor { Floor, Span, find_floor }
 import ./line { Line }
 import ./noise { Noise, UsualSlope }
+import ./recovery { Recovery, find_recovery }
 import ./sections { Section }
 import ./settings { Settings }
 import ./shape { Gap, Shape, significance }
@@ -26,21 +27,48 @@ pub data Reading {
   fiber: Fiber? = none,
 }
 
+// Its last event, and no other, is where the trace stops, and any fiber has a section.
+spec fn is_reading_of(reading: Reading, signal: Signal) -> Bool {
+  events = reading.events.list
+  reading.events.resolution_mm == signal.resolution_mm
+    and events.size >= 1
+    and (every i, event in events { event.kind.is_final() == (i == events.size - 1) })
+    and if reading.fiber is some(fiber) { not fiber.sections.is_empty() }
+}
+
 pub fn read_events(signal: Signal, settings: Settings) -> Reading {
-  claim if succeeds {
-    result.events.resolution_mm == signal.resolution_mm and result.events.list.size >= 1
+  claim if succeeds { is_reading_of(result, signal) }
+
+  floor = find_floor(signal)
+  fit = fit_sections(signal, floor, to_db(settings.min_step_mdb()))
+  recovery = if fit is some(found) {
+    find_recovery(found.fitter, found.sections, floor)
+  } else {
+    none
   }
 
-  claim if succeeds {
-    every i, event in result.events.list {
-      event.kind.is_final() == (i == result.events.list.size - 1)
-    }
-  }
+  if recovery is none { return read_fit(signal, floor, fit, none, settings) }
 
-  claim if succeeds and result.fiber is some(fiber) { not fiber.sections.is_empty() }
+  // The rule on recoveries takes no end away.
+  recovered = read_fit(signal, floor, fit, recovery, settings)
+  if recovered.has_end() { return recovered }
+  plain = read_fit(signal, floor, fit, none, settings)
+  if plain.has_end() { plain } else { recovered }
+}
+
+fn Reading.has_end(self) -> Bool { @events.list.last()?.kind == :end }
+
+fn read_fit(
+  signal: Signal,
+  floor: Floor,
+  take fit: Fit?,
+  recovery: Recovery?,
+  settings: Settings,
+) -> Reading {
+  claim if succeeds { is_reading_of(result, signal) }
 
   var reading = Reading { events: Events(signal.resolution_mm) }
-  last = add_joints(edit reading, signal, settings) else nothing_seen
+  last = add_joints(edit reading, signal, floor, fit, recovery, settings) else nothing_seen
   reading.events.add(last)
   reading
 }
@@ -59,8 +87,15 @@ pub const nothing_seen = Event {
 }
 
 // Adds the events between sections, and returns the one after the last, if there is a section.
-fn add_joints(edit reading: Reading, signal: Signal, settings: Settings) -> Event? {
-  from signal
+fn add_joints(
+  edit reading: Reading,
+  signal: Signal,
+  found_floor: Floor,
+  take fit: Fit?,
+  recovery: Recovery?,
+  settings: Settings,
+) -> Event? {
+  from signal, fit
   claim reading.events.resolution_mm == old reading.events.resolution_mm
   claim if succeeds and result is some(last) { last.kind.is_final() }
   claim if (old reading.events.list).is_empty() {
@@ -71,10 +106,12 @@ fn add_joints(edit reading: Reading, signal: Signal, settings: Settings) -> Even
     not fiber.sections.is_empty()
   }
 
-  var floor = find_floor(signal)
-  Fit { usual, fitter, sections: steady, last_noise } =
-    try fit_sections(signal, floor, to_db(settings.min_step_mdb()))
-  var sections = steady
+  var floor = found_floor
+  Fit { usual, fitter, sections: steady, last_noise } = try fit
+
+  // Nothing behind a recovery's reflection is fiber.
+  lost = recovery?.spike.from else signal.size()
+  var sections = steady.filter(section => section.span.from < lost)
   readable_db = floor.level
   doubt = ending.find_doubtful_floor(fitter, sections, floor.level)
   if doubt is some((index, level)) {
@@ -82,10 +119,11 @@ fn add_joints(edit reading: Reading, signal: Signal, settings: Settings) -> Even
     floor = floor.with_offset(level)
   }
 
-  sections = with_steep_fiber(fitter, sections, floor.level)
+  sections =
+    with_steep_fiber(fitter, sections, floor.level).filter(section => section.span.from < lost)
   trust = floor.trust(signal)
   var tail_mm: Millimeters? = none
-  if ending.find_slow_tail(fitter, sections, floor.level) is some(index) {
+  if recovery is none and ending.find_slow_tail(fitter, sections, floor.level) is some(index) {
     tail_mm = to_mm(signal, F64(sections[index].span.from))
 
     // If the trace stops first, the light has fallen at least as far as it shows.
@@ -134,7 +172,8 @@ fn add_joints(edit reading: Reading, signal: Signal, settings: Settings) -> Even
   if shown is some(level) { floor = floor.with_offset(level) }
   dim = ending.find_dark(signal, floor.level, last.span.to)
   if dim is some(at) { reading.dark_mm = to_mm(signal, F64(at)) }
-  (stop, edge_error_mm) = reader.event_after(last, dim, floor.level, shown else floor.level)
+  (stop, edge_error_mm) =
+    reader.event_after(last, dim, floor.level, shown else floor.level, recovery)
   reading.edge_error_mm = edge_error_mm
   if shown is none and tail_mm is none { return stop }
 
@@ -212,6 +251,7 @@ fn Reader.event_after(
   first_dark: Size?,
   floor: F64,
   bottom: F64,
+  recovery: Recovery?,
 ) -> (Event, Millimeters) {
   proved require if first_dark is some(at) { last.span.to <= at }
 
@@ -223,20 +263,37 @@ fn Reader.event_after(
   darkness = Line { ..last.line, level: floor, slope: 0.0 }
   shape = @gap(span, span, last, darkness).shape()
   bright = ending.last_bright(@signal, last.line, span.from, span.to)
-  edge = ending.find_late_edge(@signal, floor, last.line, shape.start, dark)
+  edge = match recovery {
+    some(found) => found.late_edge(@signal, shape.start)
+    none => ending.find_late_edge(@signal, floor, last.line, shape.start, dark)
+  }
+
   is_abrupt = edge is not none
+    or recovery is not none
     or ending.has_cliff(@signal, floor, last.line, bright)
     or (shape.height_db is some(height) and height >= ending.min_blinding_height_db)
 
-  // Steep fiber would have lost much more by the time that a spike is over.
+  // Steep fiber would have lost much more by the time that a spike is over, as would any by the end
+  // of a recovery.
   is_spiked = @signal.window(span.from, span.to).any(db => db > last.line.at(reach) + 0.5)
-  top = if last.is_steep and is_spiked { shape.start } else { F64(bright) }
+  top = if recovery is not none or (last.is_steep and is_spiked) {
+    shape.start
+  } else {
+    F64(bright)
+  }
+
   drop = last.line.at(top) - bottom
   if not (is_abrupt and drop >= ending.min_sudden_drop_db) { return (fade, 0) }
 
+  // What's lost on the way to a recovery's reflection isn't lost at it.
+  own_drop = match recovery {
+    some(found) if edge is not none => min(drop, found.base_db - bottom)
+    else => drop
+  }
+
   // Otherwise this is a heavy loss, and the fiber may go on beyond it.
-  is_end = to_mdb(drop) >= ending.min_end_drop_mdb
-    and ending.stays_dark(@signal, floor, dark, @usual.slope)
+  is_end = to_mdb(own_drop) >= ending.min_end_drop_mdb
+    and ending.stays_dark(@signal, floor, dark, @usual.slope, recovery?.line)
   kind: Kind = if is_end { :end } else { :out_of_range }
   clear = max(F64(bright), edge.map(at => F64(at) + @signal.pulse / 2.0) else 0.0)
   stop = Event {
