@@ -123,3 +123,27 @@ test "and any such end is where it was, or is passed once it's repaired" (seed: 
   expect found.summary.verdict == :same_end and found.last().change == :same
   expect report_on(shorter, cut, now, seed, before).summary.verdict == :longer
 }
+
+test "steep fiber that the baseline shows is no recovery, though its connector has got worse" {
+  cable = cut_at(11_200.0, -45.0, behind_connector(-25.0, 10.0))
+  var dirty = copy cable
+  dirty.joints[1] = Joint { ..cable.joints[1], loss_db: 2.4, reflectance_db: -20.0 }
+  (weak, strong) =
+    (Instrument { ..lingering, noise_db: -15.0 }, Instrument { ..lingering, noise_db: -30.0 })
+  found = report_on(dirty, cable, weak, each(1..=3), strong)
+  expect found.summary.verdict == :out_of_range and not found.flagged().is_empty()
+}
+
+test "nor did a baseline end there, if it faded in steep fiber that the retest sees through" {
+  cable = wet_from(11_300.0, 0.2, behind_connector(-20.0, 10.0))
+  (weak, strong) =
+    (Instrument { ..lingering, noise_db: -13.0 }, Instrument { ..lingering, noise_db: -30.0 })
+  found = report_on(cable, cable, strong, each(1..=3), weak)
+  expect found.summary.verdict == :uncompared_end and found.flagged().is_empty()
+}
+
+test "a cut in a stretch that the baseline gave up flags nothing" {
+  cable = behind_connector(-20.0, 10.0)
+  found = report_on(cut_at(10_500.0, -45.0, cable), cable, lingering, each(1..=3))
+  expect found.summary.verdict == :uncompared_end and found.flagged().is_empty()
+}
