@@ -147,3 +147,34 @@ test "a cut in a stretch that the baseline gave up flags nothing" {
   found = report_on(cut_at(10_500.0, -45.0, cable), cable, lingering, each(1..=3))
   expect found.summary.verdict == :uncompared_end and found.flagged().is_empty()
 }
+
+test "no trace that fades in steep fiber ends there, if the other shows that fiber" (seed: u32) {
+  set_time_limit(120s)
+  var rng = random.new(seed)
+  db_per_km = draw_between(edit rng, 6.0, 15.0)
+  steep = behind_connector(-28.0 + 12.0 * rng.float(), db_per_km)
+  at_m = 10_000.0 + 1000.0 * (12.0 + 3.0 * rng.float()) / db_per_km
+  cable = if rng.chance(0.5) {
+    cut_at(at_m, -45.0, steep)
+  } else {
+    cut_at(14_000.0, -45.0, wet_from(at_m, 0.2, steep))
+  }
+
+  drawn = draw_receiver(edit rng, -21.0)
+  pulse_m = min(drawn.pulse_m, 500.0 / db_per_km)
+  strong = Instrument {
+    ..drawn,
+    pulse_m,
+    sample_m: pulse_m / 5.0,
+    slow_share: drawn.slow_share / 100.0,
+    slow_m: min(drawn.slow_m, 100.0),
+  }
+
+  weak = Instrument { ..strong, noise_db: -11.0 - 5.0 * rng.float(), display: :magnitude }
+  var worn = copy cable
+  worn.joints[1].loss_db += 1.0 + 2.0 * rng.float()
+  same = report_on(cable, cable, weak, seed, strong)
+  expect same.summary.verdict == :out_of_range and same.flagged().is_empty()
+  expect report_on(worn, cable, weak, seed, strong).summary.verdict == :out_of_range
+  expect report_on(cable, cable, strong, seed, weak).summary.verdict == :uncompared_end
+}
