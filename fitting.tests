@@ -7,7 +7,7 @@ import ./reading { read_events }
 import ./settings { Settings }
 
 fn read(cable: Cable, instrument: Instrument) -> List<Event> {
-  read_events(Signal(record(cable, instrument).trace()), Settings {}).events.list
+  read_events(Signal(record(cable, instrument).trace()), Settings {}).choose().events.list
 }
 
 // A pulse of 10,000 ns.

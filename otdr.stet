@@ -10,7 +10,7 @@ import ./event { Event, Millidecibels, Millimeters }
 import ./evidence { Evidence, gather }
 import ./matching { are_near }
 import ./padding { recorded_part }
-import ./reading { Reading, read_events }
+import ./reading { Reading, Readings, read_events }
 import ./settings { Settings }
 import ./spikes { Spikes, find_spikes }
 import ./trace { Flaw, Trace, is_group_index, is_pulse_length }
@@ -178,8 +178,8 @@ export fn locate(trace: Trace, baseline: Trace?, settings: Settings, edit table:
   limited = settings.limited()
   signal = recorded_part(trace) catch flaw { fail :bad_trace(flaw) }
   cord_mm = cord_of(trace) catch flaw { fail :bad_trace(flaw) }
-  reading = without_cord(read_events(signal, limited), cord_mm) catch flaw { fail :bad_trace(flaw) }
-  earlier = read_baseline(baseline, trace, reading, limited) catch flaw { fail :bad_baseline(flaw) }
+  readings = read_events(signal, limited) catch flaw { fail :bad_trace(flaw) }
+  (reading, earlier) = read_both(readings, cord_mm, trace, baseline, limited)
 
   found = compare(
     reading.events.list,
@@ -237,30 +237,77 @@ data Baseline {
   added_loss: AddedLoss? = none,
 }
 
-// It's read with the later trace's group index, so that equal times are equal distances.
-fn read_baseline(baseline: Trace?, trace: Trace, now: Reading, settings: Settings) -> Baseline {
-  claim if succeeds {
-    result.evidence.size == now.events.list.size and result.spikes.size == now.events.list.size
+// Returns the reading of the cable in the later trace, and its baseline. Each trace may show that
+// the other ends in fiber, and not in a recovery.
+fn read_both(
+  take readings: Readings,
+  cord_mm: Millimeters,
+  trace: Trace,
+  baseline: Trace?,
+  settings: Settings,
+) -> (Reading, Baseline) fails Problem {
+  from readings
+
+  given = baseline else {
+    now = without_cord(readings.choose(), cord_mm) catch flaw { fail :bad_trace(flaw) }
+    unknown = Baseline.unknown(now)
+    return (now, unknown)
   }
 
-  var found = Baseline {
+  // It's read with the later trace's group index, so that equal times are equal distances.
+  if not is_group_index(given.group_index) { fail :bad_baseline(:bad_group_index) }
+  signal = recorded_part(Trace { ..given, group_index: trace.group_index }) catch flaw {
+    fail :bad_baseline(flaw)
+  }
+
+  old_cord_mm = cord_of(given) catch flaw { fail :bad_baseline(flaw) }
+  earlier = read_events(signal, settings) catch flaw { fail :bad_baseline(flaw) }
+
+  is_fiber = readings.ends_in_fiber_of(earlier, old_cord_mm - cord_mm, settings)
+  was_fiber = earlier.ends_in_fiber_of(readings, cord_mm - old_cord_mm, settings)
+  now = without_cord(readings.choose(is_fiber), cord_mm) catch flaw { fail :bad_trace(flaw) }
+  found = measure_baseline(
+    earlier.choose(was_fiber),
+    given,
+    old_cord_mm,
+    trace,
+    now,
+    settings,
+  ) catch flaw {
+    fail :bad_baseline(flaw)
+  }
+
+  (now, found)
+}
+
+fn Baseline.unknown(now: Reading) -> Baseline {
+  Baseline {
     events: [],
     evidence: List.filled(now.events.list.size, Evidence {}),
     spikes: List.filled(now.events.list.size, Spikes.unknown),
   }
+}
 
-  given = baseline else return found
-  group_index = trace.group_index
-  if not is_group_index(given.group_index) { fail Flaw.bad_group_index }
-  signal = recorded_part(Trace { ..given, group_index })
-  cord_mm = cord_of(given)
-  share = (given.group_index / group_index - 1.0).abs()
+fn measure_baseline(
+  take whole: Reading,
+  given: Trace,
+  cord_mm: Millimeters,
+  trace: Trace,
+  now: Reading,
+  settings: Settings,
+) -> Baseline {
+  claim if succeeds {
+    result.evidence.size == now.events.list.size and result.spikes.size == now.events.list.size
+  }
+
+  var found = Baseline.unknown(now)
+  share = (given.group_index / trace.group_index - 1.0).abs()
   doubt_mm = share * F64(max(cord_mm, trace.cord_mm))
-  before = without_cord(read_events(signal, settings), cord_mm, doubt_mm)
+  before = without_cord(whole, cord_mm, doubt_mm)
   found.events = with_whole_fall(before).map(event => with_scale_error(event, share, doubt_mm))
   (some(fiber), some(earlier)) = (now.fiber, before.fiber) else return found
   found.evidence = gather(now.events.list, found.events, fiber, earlier, settings)
-  if given.group_index == group_index {
+  if given.group_index == trace.group_index {
     // A longer pulse scatters more back.
     has_same_scale = settings.has_same_reference and given.pulse_width_ns == trace.pulse_width_ns
     found.added_loss =

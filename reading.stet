@@ -2,6 +2,7 @@
 
 import ./ending
 import ./event { Event, Events, Kind, Millidecibels, Millimeters }
+import ./evidence { falls_as_fiber }
 import ./fitting { Fit, fit_sections }
 import ./floor { Floor, Span, find_floor }
 import ./line { Line }
@@ -28,16 +29,24 @@ pub data Reading {
 }
 
 // Its last event, and no other, is where the trace stops, and any fiber has a section.
-spec fn is_reading_of(reading: Reading, signal: Signal) -> Bool {
+pub spec fn is_whole(reading: Reading, resolution_mm: Int) -> Bool {
   events = reading.events.list
-  reading.events.resolution_mm == signal.resolution_mm
+  reading.events.resolution_mm == resolution_mm
     and events.size >= 1
     and (every i, event in events { event.kind.is_final() == (i == events.size - 1) })
     and if reading.fiber is some(fiber) { not fiber.sections.is_empty() }
 }
 
-pub fn read_events(signal: Signal, settings: Settings) -> Reading {
-  claim if succeeds { is_reading_of(result, signal) }
+// A trace as it reads with no recovery, and with one if it may end in that.
+pub data Readings { plain: Reading, recovered: (Recovery, Reading)? = none }
+
+pub spec fn are_readings_of(readings: Readings, resolution_mm: Int) -> Bool {
+  is_whole(readings.plain, resolution_mm)
+    and if readings.recovered is some((_, reading)) { is_whole(reading, resolution_mm) }
+}
+
+pub fn read_events(signal: Signal, settings: Settings) -> Readings {
+  claim if succeeds { are_readings_of(result, signal.resolution_mm) }
 
   floor = find_floor(signal)
   fit = fit_sections(signal, floor, to_db(settings.min_step_mdb()))
@@ -47,13 +56,31 @@ pub fn read_events(signal: Signal, settings: Settings) -> Reading {
     none
   }
 
-  if recovery is none { return read_fit(signal, floor, fit, none, settings) }
+  found = recovery else return Readings { plain: read_fit(signal, floor, fit, none, settings) }
+  recovered = read_fit(signal, floor, fit, found, settings)
+  plain = read_fit(signal, floor, fit, none, settings)
 
   // The rule on recoveries takes no end away.
-  recovered = read_fit(signal, floor, fit, recovery, settings)
-  if recovered.has_end() { return recovered }
-  plain = read_fit(signal, floor, fit, none, settings)
-  if plain.has_end() { plain } else { recovered }
+  if plain.has_end() and not recovered.has_end() { return Readings { plain } }
+  Readings { plain, recovered: (found, recovered) }
+}
+
+// Tests whether the cable's other trace shows that what may be a recovery in this one is fiber. Its
+// cord is longer by `shift_mm`.
+pub fn Readings.ends_in_fiber_of(self, other: Readings, shift_mm: Int, settings: Settings) -> Bool {
+  (recovery, reading) = @recovered else return false
+  shown = if other.recovered is some((_, recovered)) { recovered } else { other.plain }
+  (some(stop), some(own), some(fiber)) =
+    (reading.events.list.last(), reading.fiber, shown.fiber) else return false
+  falls_as_fiber(recovery, stop, own, Fiber { ..fiber, cord_mm: F64(shift_mm) }, settings)
+}
+
+// Returns the reading with a recovery, unless there's none, or it's known to be fiber.
+pub fn Readings.choose(take self, is_fiber: Bool = false) -> Reading {
+  match take @recovered {
+    some((_, reading)) if not is_fiber => reading
+    else => @plain
+  }
 }
 
 fn Reading.has_end(self) -> Bool { @events.list.last()?.kind == :end }
@@ -65,7 +92,7 @@ fn read_fit(
   recovery: Recovery?,
   settings: Settings,
 ) -> Reading {
-  claim if succeeds { is_reading_of(result, signal) }
+  claim if succeeds { is_whole(result, signal.resolution_mm) }
 
   var reading = Reading { events: Events(signal.resolution_mm) }
   last = add_joints(edit reading, signal, floor, fit, recovery, settings) else nothing_seen

@@ -2,7 +2,7 @@ import random
 import ./bench { Cable, Display, Instrument, Joint, record }
 
 fn read(cable: Cable, instrument: Instrument = Instrument {}) -> List<Event> {
-  read_events(Signal(record(cable, instrument).trace()), Settings {}).events.list
+  read_events(Signal(record(cable, instrument).trace()), Settings {}).choose().events.list
 }
 
 // Reads a fiber that goes on past the trace, and returns the events along it.
@@ -54,7 +54,8 @@ test "a reflection of a rounded pulse is one reflection" {
     recording.levels_db[i] += 5.0 * (1.0 + height * bell).log10()
   }
 
-  [found, _] = read_events(Signal(recording.trace()), Settings {}).events.list else panic("not two")
+  [found, _] =
+    read_events(Signal(recording.trace()), Settings {}).choose().events.list else panic("not two")
   expect found.kind == :reflection and is_at(found, 3000, 20)
 }
 
@@ -157,7 +158,8 @@ test "the top of the end's reflection, just behind a splitter, isn't more fiber"
 test "a reflection's echo beyond the end isn't more fiber" {
   var recording = record(Cable { length_m: 5000.0, end_reflectance_db: -14.0 })
   for i in 2500..2510 { recording.levels_db[i] = -7.0 }
-  [end] = read_events(Signal(recording.trace()), Settings {}).events.list else panic("not one")
+  [end] =
+    read_events(Signal(recording.trace()), Settings {}).choose().events.list else panic("not one")
   expect end.kind == :end and is_at(end, 5000)
 }
 

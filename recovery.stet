@@ -23,7 +23,7 @@ pub data Recovery {
 }
 
 // A recovery fades away faster than this.
-const min_db_per_km = 5.0
+pub const min_recovery_db_per_km = 5.0
 
 // It holds less than this share of its reflection's light, unless that was clipped.
 const max_share = 0.01
@@ -42,13 +42,16 @@ pub fn find_recovery(fitter: Fitter, sections: [Section], floor: Floor) -> Recov
   }
 
   // This spares a long fade the tests that follow.
-  least_fall = signal.per_sample(min_db_per_km)
+  least_fall = signal.per_sample(min_recovery_db_per_km)
   if signal.top - floor.level < least_fall * F64(dark - spike.to) { return none }
 
   to = find_dark(signal, floor.level - depth_db, dark) else dark
   knee = find_knee(signal, spike, to) else to
   light = try between(min(knee, spike.to + signal.width), to)
-  (span, line) = try last_steady_part(fitter, floor, light)
+
+  // Raw noise is flat on the whole, as an offset is, but adds nothing to the light.
+  offset = if floor.offset > 2.0 * floor.noise { floor.offset } else { 0.0 }
+  (span, line) = try last_steady_part(fitter, offset, light)
   recovery = Recovery { spike, base_db, span, line }
   is_recovery = -line.slope > least_fall
     and not has_joint(fitter, floor, light)
@@ -118,13 +121,13 @@ fn find_knee(signal: Signal, spike: Span, dark: Size) -> Size? {
 const max_slope_change = 0.03
 
 // Leaves out the start of a fall, until the rest is no steeper than its own second half.
-fn last_steady_part(fitter: Fitter, floor: Floor, light: Span) -> (Span, Line)? {
+fn last_steady_part(fitter: Fitter, offset: F64, light: Span) -> (Span, Line)? {
   var span = light
   while span.size() >= max(fitter.signal.width / 2, 4) {
     decreases span.to - span.from
 
-    line = line_without_offset(fitter, floor, span)
-    late = line_without_offset(fitter, floor, try between(span.from + span.size() / 2, span.to))
+    line = line_without_offset(fitter, offset, span)
+    late = line_without_offset(fitter, offset, try between(span.from + span.size() / 2, span.to))
     margin = max(3.0 * late.slope_variance.sqrt(), -max_slope_change * line.slope)
     if late.slope - line.slope <= margin { return (span, line) }
     span = try between(span.from + span.size() / 4, span.to)
@@ -133,9 +136,8 @@ fn last_steady_part(fitter: Fitter, floor: Floor, light: Span) -> (Span, Line)? 
   none
 }
 
-// An offset would flatten the last of a fall. Raw noise is flat on the whole too, but adds nothing.
-fn line_without_offset(fitter: Fitter, floor: Floor, span: Span) -> Line {
-  offset = if floor.offset > 2.0 * floor.noise { floor.offset } else { 0.0 }
+// An offset would flatten the last of a fall.
+pub fn line_without_offset(fitter: Fitter, offset: F64, span: Span) -> Line {
   var points = Moments {}
   for i, level in fitter.signal.window(span.from, span.to) {
     (x, power) = (F64(span.from) + F64(i), to_power(level))

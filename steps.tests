@@ -15,7 +15,8 @@ const short_pulse = Instrument {
 fn step_at(at_m: F64, cable: Cable, earlier: Cable, instrument: Instrument) -> Step {
   signal = Signal(record(cable, short_pulse).trace())
   earlier_signal = Signal(record(earlier, instrument).trace())
-  (now, before) = (read_events(signal, Settings {}), read_events(earlier_signal, Settings {}))
+  (now, before) =
+    (read_events(signal, Settings {}).choose(), read_events(earlier_signal, Settings {}).choose())
   (some(fiber), some(earlier_fiber)) = (now.fiber, before.fiber) else panic("no fiber")
   events = now.events.list
   index = events.find_min_by(e => (F64(e.distance_mm) / 1000.0 - at_m).abs()) else panic("no event")
