@@ -178,3 +178,19 @@ test "no trace that fades in steep fiber ends there, if the other shows that fib
   expect report_on(worn, cable, weak, seed, strong).summary.verdict == :out_of_range
   expect report_on(cable, cable, strong, seed, weak).summary.verdict == :uncompared_end
 }
+
+test "a cut is a break, though its recovery is still bright at the old end" {
+  found = report_on(cut_at(29_700.0), sound, Instrument { ..slower, pulse_m: 30.63 }, each(1..=3))
+  expect found.is_broken_at(29_700.0) and found.last().change == :new
+}
+
+test "and once it's repaired, the cable is longer" {
+  expect report_on(sound, cut_at(29_000.0), slower, each(1..=3)).summary.verdict == :longer
+}
+
+test "so is a cut in a wet stretch that the baseline had as one event, under a bright recovery" {
+  cable = wet_from(23_500.0, 0.2, wet_from(21_000.0, 3.0))
+  instrument = Instrument { ..slower, noise_db: -24.0, slow_share: 0.002, slow_m: 350.0 }
+  found = report_on(cut_at(23_000.0, cable: cable), cable, instrument, each(1..=3))
+  expect found.is_broken_at(23_000.0) and found.last().change == :new
+}
