@@ -194,3 +194,30 @@ test "so is a cut in a wet stretch that the baseline had as one event, under a b
   found = report_on(cut_at(23_000.0, cable: cable), cable, instrument, each(1..=3))
   expect found.is_broken_at(23_000.0) and found.last().change == :new
 }
+
+// Returns an instrument whose recovery from -14 dB begins under 3 dB above the backscatter.
+fn draw_dim_receiver(edit rng: random.Rng) -> Instrument {
+  drawn = draw_receiver(edit rng, -4.0)
+  Instrument { ..drawn, slow_share: min(drawn.slow_share, drawn.slow_m / 130_000.0) }
+}
+
+test "a recovery that could hide no fiber hides no cut near the old end, and no repair" (
+  seed: u32,
+) {
+  set_time_limit(120s)
+  var rng = random.new(seed)
+  instrument = draw_dim_receiver(edit rng)
+  cut_m = shorter.length_m - instrument.pulse_m * draw_between(edit rng, 5.0, 15.0)
+  expect report_on(cut_at(cut_m), shorter, instrument, seed).is_broken_at(cut_m)
+  expect report_on(shorter, cut_at(cut_m), instrument, seed).summary.verdict == :longer
+}
+
+test "a sound end under any recovery is no break" (seed: u32) {
+  set_time_limit(120s)
+  var rng = random.new(seed)
+  instrument = draw_receiver(edit rng, -4.0)
+  at_m = shorter.length_m - instrument.pulse_m * draw_between(edit rng, 0.5, 15.0)
+  crack = Joint { at_m, loss_db: rng.float(), reflectance_db: -30.0 + 20.0 * rng.float() }
+  cable = Cable { ..shorter, end_reflectance_db: each(none, -45.0) }
+  expect report_on(with_joint(cable, crack), cable, instrument, seed).summary.verdict != :broken
+}
