@@ -221,9 +221,10 @@ fn with_edge_error(end: Event, error_mm: Millimeters) -> Event {
 
 // An end may hold the joints just before it, and then the fiber itself ends anywhere in the fall
 // that follows. So to a later trace, all of that fall is the dead zone of the baseline's last
-// event.
+// event. A recovery is no such fall, since it has been found to hold nothing.
 fn with_whole_fall(reading: Reading) -> List<Event> {
   var events = copy reading.events.list
+  if reading.fiber?.has_recovery == true { return events }
   if edit events.last() is some(last) { last.clear_at_mm = max(last.clear_at_mm, reading.dark_mm) }
   events
 }

@@ -185,6 +185,7 @@ fn add_joints(
     goes_dark: dark is not none,
     trust,
     floor_db: readable_db,
+    has_recovery: recovery is not none,
     launch_db: first.line.at(0.0),
   }
 
@@ -289,10 +290,13 @@ fn Reader.event_after(
   span = Span { from: last.span.to, to: dark }
   darkness = Line { ..last.line, level: floor, slope: 0.0 }
   shape = @gap(span, span, last, darkness).shape()
-  bright = ending.last_bright(@signal, last.line, span.from, span.to)
-  edge = match recovery {
-    some(found) => found.late_edge(@signal, shape.start)
-    none => ending.find_late_edge(@signal, floor, last.line, shape.start, dark)
+  (bright, edge) = match recovery {
+    some(found) =>
+      (found.last_blind(@signal, last.line.at(shape.start)), found.late_edge(@signal, shape.start))
+    none => (
+      ending.last_bright(@signal, last.line, span.from, span.to),
+      ending.find_late_edge(@signal, floor, last.line, shape.start, dark),
+    )
   }
 
   is_abrupt = edge is not none

@@ -5,7 +5,7 @@
 // if it fades away fast, with nothing in it, and is a small share of the reflection's.
 
 import arrays
-import ./ending { find_dark, is_clipped }
+import ./ending { find_dark, is_clipped, last_bright }
 import ./floor { Floor, Span }
 import ./line { Line, Moments }
 import ./sections { Fitter, Section, between }
@@ -58,6 +58,20 @@ pub fn find_recovery(fitter: Fitter, sections: [Section], floor: Floor) -> Recov
     and (is_clipped(signal, signal.window(spike.from, spike.to))
       or recovery.share(signal, knee) < max_share)
   if is_recovery { recovery } else { none }
+}
+
+// Fiber that ends under a recovery makes a bulge in it, unless it's this much dimmer, or ends
+// within this many pulses of where it isn't.
+const blinding_db = 4.5
+const blind_pulses = 2
+
+// Returns the last sample where this could be hiding more fiber, whose level is given.
+pub fn Recovery.last_blind(self, signal: Signal, fiber_db: F64) -> Size {
+  fiber = Line { ..@line, level: fiber_db, slope: 0.0 }
+  bright = last_bright(signal, fiber, @spike.from, @span.to)
+  blinded =
+    signal.window(@spike.to, bright).find_last_where(level => level > fiber_db + blinding_db) else 0
+  min(bright, @spike.to + blinded + blind_pulses * signal.width)
 }
 
 // A fall from `start` may lead through joints or steep fiber to the reflection. This then returns

@@ -20,6 +20,9 @@ pub data Fiber {
   trust: Trust,
   // A level below this says only that the light is no brighter.
   floor_db: F64,
+  // What the trace shows beyond its last dead zone is its receiver's recovery, and none of the
+  // cable's light.
+  has_recovery: Bool,
   // The level that the trace's first fiber would have at the instrument.
   launch_db: F64,
   // Places count from the far end of the launch cord, so those in the cord are negative. Only the
@@ -225,6 +228,12 @@ pub fn shortfalls(
   line = difference_over(Stretch { ..shared, to_mm: min(shared.to_mm, start_mm) }, now, before)
   cell_mm =
     max(now.to_mm(now.fitter.signal.width / 4), before.to_mm(before.fitter.signal.width / 4))
+  lost_mm = if now.has_recovery and events.last() is some(stop) {
+    F64(stop.clear_at_mm)
+  } else {
+    F64.infinity()
+  }
+
   var found = List<Shortfall>()
   for section in sections {
     from_mm = before.place_mm(section.span.from) + before.lag_mm(now)
@@ -232,7 +241,7 @@ pub fn shortfalls(
     for i in 0..((to_mm - from_mm) / cell_mm).to_int_clamped(0, section.span.size()) {
       x = from_mm + (F64(i) + 0.5) * cell_mm
       baseline_db = before.blurred_level(x, cell_mm, now)
-      level = now.blurred_level(x, cell_mm, before)
+      level = if x < lost_mm { now.blurred_level(x, cell_mm, before) } else { now.floor_db }
       is_dark = level <= now.floor_db
       variance = line.variance_at(x)
         + before.blurred_variance(x, cell_mm, now)
