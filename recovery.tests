@@ -221,3 +221,24 @@ test "a sound end under any recovery is no break" (seed: u32) {
   cable = Cable { ..shorter, end_reflectance_db: each(none, -45.0) }
   expect report_on(with_joint(cable, crack), cable, instrument, seed).summary.verdict != :broken
 }
+
+test "a spike that's only a sample long isn't taken to be clipped" {
+  coarse = Instrument { ..wear.quick, pulse_m: 10.21, sample_m: each(5.5, 8.0, 10.0) }
+  found =
+    report_on(behind_connector(-38.0, 10.0), behind_connector(-38.0, 0.2), coarse, each(1..=3))
+  expect found.summary.verdict == :out_of_range and not found.flagged().is_empty()
+}
+
+test "a receiver that's slow altogether blurs a sound end under its tail, which is no break" {
+  crack = Joint { at_m: each(29_760.0, 29_800.0, 29_840.0), loss_db: 0.15, reflectance_db: -21.0 }
+  cable = with_joint(Cable { ..sound, end_reflectance_db: none }, crack)
+  sharp = Instrument { ..wear.quick, pulse_m: 10.21, noise_db: -18.0 }
+  slow = Instrument { ..sharp, tail: 2.0, saturation_db: 5.0, smoothing: 0.8 }
+  expect report_on(cable, cable, slow, each(1..=4), sharp).summary.verdict != :broken
+}
+
+test "a break's error reaches a cut whose spike is clipped together with a connector's" {
+  cut = cut_at(10_080.0, -20.0, behind_connector(-30.0, 0.2))
+  found = report_on(cut, sound, Instrument { ..slower, saturation_db: 5.0 }, each(1..=3))
+  expect found.is_broken_at(10_080.0)
+}
