@@ -242,3 +242,38 @@ test "a break's error reaches a cut whose spike is clipped together with a conne
   found = report_on(cut, sound, Instrument { ..slower, saturation_db: 5.0 }, each(1..=3))
   expect found.is_broken_at(10_080.0)
 }
+
+test "a fade that misses any one part of the rule is flagged, and is never a break" (seed: u32) {
+  set_time_limit(120s)
+  var rng = random.new(seed)
+  pulse_m = draw_between(edit rng, 10.0, 60.0)
+  instrument = Instrument {
+    ..wear.quick,
+    range_m: 24_000.0,
+    pulse_m,
+    sample_m: max(pulse_m / draw_between(edit rng, 1.0, 12.0), 4.0),
+    slow_share: draw_between(edit rng, 0.000001, 0.0001),
+    slow_m: draw_between(edit rng, 31.0, 395.0),
+  }
+
+  // Fiber of 10 dB per km holds a hundredth of the light of a reflection of -28.5 dB.
+  (strong, steep) = (-25.0 + 10.0 * rng.float(), draw_between(edit rng, 6.0, 10.0))
+  joint = Joint {
+    at_m: 10_000.0 + (3000.0 + 2000.0 * rng.float()) / steep,
+    loss_db: 0.3 + rng.float(),
+  }
+
+  cable = match each(0..4) {
+    0 => behind_connector(-31.0 - 15.0 * rng.float(), steep)
+    1 => behind_connector(strong, draw_between(edit rng, 1.5, 4.5))
+    2 => with_joint(behind_connector(strong, steep), joint)
+    else => with_joint(behind_connector(strong, steep), Joint {
+      ..joint,
+      loss_db: 0.0,
+      reflectance_db: -50.0,
+    })
+  }
+
+  found = report_on(cable, behind_connector(-50.0, 0.2), instrument, seed)
+  expect found.summary.verdict == :out_of_range and not found.flagged().is_empty()
+}
