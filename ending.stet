@@ -204,13 +204,13 @@ fn may_linger(signal: Signal, sections: [Section], index: Size) -> Bool {
   // A spike that saturated the receiver may have held any amount of light.
   spike = signal.window(near.span.to, from)
   tail = signal.window(from, sections[sections.size - 1].span.to)
-  is_clipped(signal, spike) or tail.sum(to_power) < max_slow_share * spike.sum(to_power)
+  is_clipped(signal, spike, 0) or tail.sum(to_power) < max_slow_share * spike.sum(to_power)
 }
 
-// Tests whether a spike stays at the trace's highest level for its whole pulse, or near that for
-// longer.
-pub fn is_clipped(signal: Signal, spike: [F64]) -> Bool {
-  F64(spike.count(level => level == signal.top)) >= signal.pulse.floor()
+// Tests whether a spike stays at the trace's highest level for its whole pulse and at least `least`
+// samples, or near that for longer.
+pub fn is_clipped(signal: Signal, spike: [F64], least: Int) -> Bool {
+  F64(spike.count(level => level == signal.top)) >= max(signal.pulse.floor(), F64(least))
     or F64(spike.count(level => level >= signal.top - min_height_db)) > signal.pulse.ceil()
 }
 

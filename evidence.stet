@@ -5,7 +5,7 @@ import ./ending { falls_beyond, fiber_beyond, min_end_drop_mdb, min_sudden_drop_
 import ./event { Event }
 import ./line { Line }
 import ./matching { partner, tolerance_mm }
-import ./receiver { least_tail_fall }
+import ./receiver { is_fast, least_tail_fall }
 import ./recovery { Recovery, line_without_offset, min_recovery_db_per_km }
 import ./sections { Fitter, Section, between }
 import ./settings { Settings }
@@ -131,9 +131,6 @@ fn sure_fiber(from_mm: F64, until_mm: F64, now: Fiber, before: Fiber) -> List<Se
   fiber_beyond(before.fitter, before.sections, before.floor_db, before.x_at(from_mm), x, fall)
 }
 
-// A receiver whose tail loses less than this in a pulse is slow.
-const min_fast_db = 2.5
-
 // A noisy baseline may take a tail for fiber, and the last of it for a sudden loss. But a tail
 // doesn't end, or reflect further on.
 fn may_be_tail(stop: Event, old_stop: Event, events: [Event], now: Fiber, before: Fiber) -> Bool {
@@ -143,9 +140,10 @@ fn may_be_tail(stop: Event, old_stop: Event, events: [Event], now: Fiber, before
   // A slow receiver flattens an end's weak spike into a last pulse of fiber.
   may_be_spike = stop.reflectance_mdb is not none
     and F64(further_mm) <= 1.5 * before.ramp_mm()
-    and least_tail_fall(before.fitter, before.sections, before.floor_db)
-        * before.fitter.signal.pulse
-      < min_fast_db
+    and not is_fast(
+      before.fitter.signal,
+      least_tail_fall(before.fitter, before.sections, before.floor_db),
+    )
   ends = old_stop.loss_mdb >= min_end_drop_mdb and not may_be_spike
   if stop.is_fade() or further_mm <= 0 or ends or reflects { return false }
 

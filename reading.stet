@@ -185,7 +185,7 @@ fn add_joints(
     goes_dark: dark is not none,
     trust,
     floor_db: readable_db,
-    has_recovery: recovery is not none,
+    has_recovery: recovery?.is_see_through == true,
     launch_db: first.line.at(0.0),
   }
 

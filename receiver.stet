@@ -6,7 +6,7 @@
 
 import ./line { Line }
 import ./sections { Fitter, Section }
-import ./trace { share_per_db, to_level, to_power }
+import ./trace { Signal, share_per_db, to_level, to_power }
 
 // A tail is taken to fall at least this share as fast as the receiver has been seen to.
 const min_tail_share = 0.7
@@ -16,6 +16,11 @@ const min_tail_share = 0.7
 pub fn least_tail_fall(fitter: Fitter, sections: [Section], floor: F64) -> F64 {
   min_tail_share * max(fastest_fall(fitter, floor), fall_after_launch(fitter, sections) else 0.0)
 }
+
+// A receiver whose tail loses less than this in a pulse is slow.
+const min_fast_db = 2.5
+
+pub fn is_fast(signal: Signal, tail_fall: F64) -> Bool { tail_fall * signal.pulse >= min_fast_db }
 
 pub fn is_surely_gentler(line: Line, fall: F64) -> Bool {
   -line.slope + 4.0 * line.slope_variance.sqrt() < fall

@@ -8,6 +8,7 @@ import arrays
 import ./ending { find_dark, is_clipped, last_bright }
 import ./floor { Floor, Span }
 import ./line { Line, Moments }
+import ./receiver { is_fast, is_surely_gentler, least_tail_fall }
 import ./sections { Fitter, Section, between }
 import ./shape { min_height_db }
 import ./stats
@@ -20,6 +21,8 @@ pub data Recovery {
   // The last and gentlest part of the light behind it, down to the floor.
   span: Span,
   line: Line,
+  // The receiver is fast, and much faster than this, so anything that ended under it would show.
+  is_see_through: Bool,
 }
 
 // A recovery fades away faster than this.
@@ -27,6 +30,9 @@ pub const min_recovery_db_per_km = 5.0
 
 // It holds less than this share of its reflection's light, unless that was clipped.
 const max_share = 0.01
+
+// One sample is always the highest.
+const min_clipped_samples = 2
 
 // Its fall is followed this far under the floor, since it may hardly show above that.
 const depth_db = 1.0
@@ -52,12 +58,17 @@ pub fn find_recovery(fitter: Fitter, sections: [Section], floor: Floor) -> Recov
   // Raw noise is flat on the whole, as an offset is, but adds nothing to the light.
   offset = if floor.offset > 2.0 * floor.noise { floor.offset } else { 0.0 }
   (span, line) = try last_steady_part(fitter, offset, light)
-  recovery = Recovery { spike, base_db, span, line }
+  recovery = Recovery { spike, base_db, span, line, is_see_through: false }
   is_recovery = -line.slope > least_fall
     and not has_joint(fitter, floor, light)
-    and (is_clipped(signal, signal.window(spike.from, spike.to))
+    and (is_clipped(signal, signal.window(spike.from, spike.to), min_clipped_samples)
       or recovery.share(signal, knee) < max_share)
-  if is_recovery { recovery } else { none }
+  if not is_recovery { return none }
+  tail_fall = least_tail_fall(fitter, sections, floor.level)
+  Recovery {
+    ..recovery,
+    is_see_through: is_fast(signal, tail_fall) and is_surely_gentler(line, tail_fall),
+  }
 }
 
 // Fiber that ends under a recovery makes a bulge in it, unless it's this much dimmer, or ends
@@ -69,16 +80,18 @@ const blind_pulses = 2
 pub fn Recovery.last_blind(self, signal: Signal, fiber_db: F64) -> Size {
   fiber = Line { ..@line, level: fiber_db, slope: 0.0 }
   bright = last_bright(signal, fiber, @spike.from, @span.to)
+  if not @is_see_through { return bright }
   blinded =
     signal.window(@spike.to, bright).find_last_where(level => level > fiber_db + blinding_db) else 0
   min(bright, @spike.to + blinded + blind_pulses * signal.width)
 }
 
 // A fall from `start` may lead through joints or steep fiber to the reflection. This then returns
-// the sample where its pulse is over.
+// the last sample where that may begin. A clipped spike may be two, with the cut's the second.
 pub fn Recovery.late_edge(self, signal: Signal, start: F64) -> Size? {
-  if F64(@spike.from) - start <= F64(signal.width) / 2.0 { return none }
-  min(@spike.from + signal.width, @spike.to)
+  excess = (F64(@spike.size()) - signal.pulse).to_int_clamped(0, signal.width)
+  at = Size.of(@spike.from + excess) else panic("it's inside the trace")
+  if F64(at) - start > F64(signal.width) / 4.0 { at } else { none }
 }
 
 // A trace offers thousands of places for noise to try its luck.
