@@ -10,7 +10,7 @@ import ./event { Event, Millidecibels, Millimeters }
 import ./evidence { Evidence, gather }
 import ./matching { are_near }
 import ./padding { recorded_part }
-import ./reading { Reading, Readings, read_events }
+import ./reading { Reading, Readings, is_whole, read_events }
 import ./settings { Settings }
 import ./spikes { Spikes, find_spikes }
 import ./trace { Flaw, Trace, is_group_index, is_pulse_length }
@@ -240,7 +240,7 @@ data Baseline {
 
 // Returns the reading of the cable in the later trace, and its baseline. Each trace may show that
 // the other ends in fiber, and not in a recovery.
-fn read_both(
+inline fn read_both(
   take readings: Readings,
   cord_mm: Millimeters,
   trace: Trace,
@@ -297,6 +297,7 @@ fn measure_baseline(
   now: Reading,
   settings: Settings,
 ) -> Baseline {
+  proved require whole.events.resolution_mm >= 1, is_whole(whole, whole.events.resolution_mm)
   claim if succeeds {
     result.evidence.size == now.events.list.size and result.spikes.size == now.events.list.size
   }

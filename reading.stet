@@ -48,6 +48,11 @@ pub spec fn are_readings_of(readings: Readings, resolution_mm: Int) -> Bool {
 pub fn read_events(signal: Signal, settings: Settings) -> Readings {
   claim if succeeds { are_readings_of(result, signal.resolution_mm) }
 
+  // The rule on recoveries takes no end away.
+  claim if succeeds and result.plain.has_end() and result.recovered is some((_, reading)) {
+    reading.has_end()
+  }
+
   floor = find_floor(signal)
   fit = fit_sections(signal, floor, to_db(settings.min_step_mdb()))
   recovery = if fit is some(found) {
@@ -59,8 +64,6 @@ pub fn read_events(signal: Signal, settings: Settings) -> Readings {
   found = recovery else return Readings { plain: read_fit(signal, floor, fit, none, settings) }
   recovered = read_fit(signal, floor, fit, found, settings)
   plain = read_fit(signal, floor, fit, none, settings)
-
-  // The rule on recoveries takes no end away.
   if plain.has_end() and not recovered.has_end() { return Readings { plain } }
   Readings { plain, recovered: (found, recovered) }
 }

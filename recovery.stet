@@ -206,7 +206,7 @@ fn has_joint(fitter: Fitter, floor: Floor, light: Span) -> Bool {
 
 // How far a window is above the chord between its two neighbors, in dB and in deviations of the
 // trace's noise.
-data Bulge { at: Int, db: F64, size: F64 }
+data Bulge { at: Size, db: F64, size: F64 }
 
 // One joint disturbs too little of this many pulses to pass for their noise.
 const roughness_pulses = 12
@@ -214,7 +214,7 @@ const roughness_pulses = 12
 // A trace's noise is measured mostly on its fiber, which may be far brighter than a recovery. So
 // this returns how many times as rough the light around a sample is, if there's enough of it to
 // tell.
-fn roughness(ripples: [Bulge], at: Int, width: Size) -> F64? {
+fn roughness(ripples: [Bulge], at: Size, width: Size) -> F64? {
   from = ripples.partition_point(ripple => ripple.at < at - roughness_pulses * width)
   to = ripples.partition_point(ripple => ripple.at <= at + roughness_pulses * width)
   if (try ripples.last()).at - ripples[0].at < roughness_pulses * width { return none }
