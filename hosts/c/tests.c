@@ -17,6 +17,7 @@ typedef struct {
   size_t splice_every, end;
   size_t cord;              // If there is one, it ends at a splice.
   double sample_m, splice_db, noise_db;
+  double recovery_m;        // If it's given, the end reflects, and the receiver recovers with this time constant.
 } Plan;
 
 static double normal(uint64_t *state) {
@@ -33,10 +34,15 @@ static otdr_Trace simulate(Plan plan, bool alternates, uint64_t seed) {
   double *levels = malloc(plan.size * sizeof *levels), noise = pow(10, plan.noise_db / 5);
   EXPECT(levels);
   for (size_t i = 0; i < plan.size; i++) {
-    size_t passed = i / plan.splice_every;
-    double into = passed ? fmin((double)(i % plan.splice_every) / plan.pulse, 1) : 1;
+    size_t at = plan.recovery_m && i > plan.end ? plan.end : i;  // A recovery has no splices.
+    size_t passed = at / plan.splice_every;
+    double into = passed ? fmin((double)(at % plan.splice_every) / plan.pulse, 1) : 1;
     double splices = !alternates ? passed + into - 1 : passed % 2 ? into : 1 - into;
     double left = i < plan.end ? 1 : fmax(1 - (double)(i - plan.end) / plan.pulse, 0);
+    if (plan.recovery_m && i >= plan.end) {
+      left += i - plan.end < plan.pulse ? 1e8 / plan.pulse : exp(-plan.sample_m * (i - plan.end) / plan.recovery_m);
+    }
+
     double db = -0.2e-3 * plan.sample_m * i - plan.splice_db * splices;
     levels[i] = 5 * log10(fabs(left * pow(10, db / 5) + noise * normal(&seed)));
   }
@@ -167,4 +173,8 @@ int main(void) {
   test_large("A crowded trace", plan, true);
   plan.cord = 640;
   test_large("A crowded trace through a cord", plan, true);
+
+  // Over a third of this trace is the recovery, and each trace is read with it and without.
+  Plan open = {.size = 1000000, .pulse = 20, .splice_every = 40000, .end = 300000 - 2, .sample_m = 0.01, .splice_db = 0.1, .noise_db = -27, .recovery_m = 350};
+  test_large("A long recovery", open, false);
 }
