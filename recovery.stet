@@ -245,12 +245,14 @@ fn bulges(fitter: Fitter, floor: Floor, start: Size, sums: [F64], count: Size) -
 
 // Returns how much light there is behind the reflection, for each part of its own.
 fn Recovery.share(self, signal: Signal, knee: Size) -> F64 {
+  // The backscatter under an end's spike goes during the pulse, so it counts for half.
   base = to_power(@base_db)
   spike = signal.window(@spike.from - signal.width / 2, knee)
+  reflected = spike.sum(level => max(to_power(level) - base, 0.0)) + base * signal.pulse / 2.0
 
   // The spike hides the first of that light, and the floor the last, so its line has to give those.
   lost_in_pulse = 1.0 - to_power(@line.slope * signal.pulse)
   by_line = to_power(@line.at(F64(@spike.from) + signal.pulse)) * signal.pulse / lost_in_pulse
   shown = signal.window(knee, @span.to).sum(to_power)
-  max(by_line, shown) / spike.sum(level => max(to_power(level) - base, 0.0))
+  max(by_line, shown) / reflected
 }

@@ -121,7 +121,16 @@ test "and any such end is where it was, or is passed once it's repaired" (seed: 
   cut = cut_at(11_500.0 + 2000.0 * rng.float(), -35.0 + 30.0 * rng.float())
   found = report_on(cut, cut, now, seed, before)
   expect found.summary.verdict == :same_end and found.last().change == :same
-  expect report_on(shorter, cut, now, seed, before).summary.verdict == :longer
+
+  // A weaker end's own backscatter could take its recovery over a hundredth.
+  repaired = cut_at(shorter.length_m, -35.0)
+  expect report_on(repaired, cut, now, seed, before).summary.verdict == :longer
+}
+
+test "a weak end's recovery counts, if it holds just under a hundredth of its light" {
+  var rng = random.new(3_298_068_705)
+  found = report_on(shorter, none, draw_receiver(edit rng, -4.0), 3_298_068_705)
+  expect found.summary.verdict == :uncompared_end
 }
 
 test "steep fiber that the baseline shows is no recovery, though its connector has got worse" {
