@@ -468,3 +468,17 @@ test "so it is in any lossy cable, if that has a joint or its connector doesn't 
   cut = cord.record(Cable { ..cable, length_m }, Instrument { ..instrument, seed: Int(seed) + 1 })
   expect report(cut.trace(), cord.record(cable, instrument).trace()).is_broken_at(length_m)
 }
+
+test "a recovery is told from the baseline's steep fiber through any two cords" {
+  var cable = Cable { ..sound, length_m: 11_200.0 }
+  cable.joints[1] = Joint { ..cable.joints[1], reflectance_db: -20.0, then_db_per_km: 10.0 }
+  var worn = copy cable
+  worn.joints[1].loss_db += 2.0
+  (now_m, before_m) = each((0.0, 2000.0), (2000.0, 300.0))
+  strong = Instrument { ..usual, noise_db: -30.0, slow_share: 0.0001, slow_m: 100.0 }
+  weak = Instrument { ..strong, noise_db: -15.0 }
+  (cord, baseline) = (Cord { length_m: now_m }, Cord { length_m: before_m }.record(cable, strong))
+  expect report(cord.retest(worn, weak).trace(), baseline.trace()).summary.verdict == :out_of_range
+  cut = Cable { ..sound, length_m: 7000.0, end_reflectance_db: -14.0 }
+  expect report(cord.retest(cut, weak).trace(), baseline.trace()).is_broken_at(7000.0)
+}
