@@ -48,7 +48,7 @@ The last row is where the trace stops, and the verdict says why.
 
 | Verdict | Meaning |
 |-|-|
-| `broken` | The fiber ends abruptly, where the baseline showed more of it |
+| `broken` | The fiber ends abruptly, or at a reflection that only the receiver's recovery follows, where the baseline showed more of it |
 | `same_end` | It ends where it did |
 | `longer` | It goes on past the baseline's end |
 | `uncompared_end` | It ends, and no baseline reaches far enough to say whether it should, or all that the baseline shows beyond may be its receiver's tail |
@@ -73,7 +73,16 @@ Two traces of a million samples take under a second, or a little over with 20,00
 ## Steep fiber, tails and floors
 Wet or lossy fiber is read to its end, and a cut in it is a break. That takes three or four pulse lengths of it, and a receiver that's seen to fall much faster than the fiber does. Behind less of it, a break is placed where the steep fiber begins, and **its `distance_error_mm` reaches the cut**, so it may be several pulses.
 
-A last stretch can't always be told from a receiver's tail or a floor. Two rules then decide.
+A last stretch can't always be told from a receiver's tail or a floor. Three rules then decide.
+
+**A fast fade behind a strong reflection is the receiver's recovery.** That's so if all of this is:
+- It fades away at more than 5 dB per km, with no joint, reflection or end in it.
+- It holds under a hundredth of the reflection's light, or the reflection is clipped by saturation.
+- The cable's other trace shows no fiber that falls the same way there.
+
+The light is then lost at that reflection, which is judged like any other end. So it still has to fall 5 dB, and known losses still explain it. The rule has two limits:
+- **A slower recovery may still be out of range.** That's one with a time constant of over about 430 m. So is one that the trace stops in, so let a trace cover a few km beyond the cable.
+- **New damage that steep, beginning right at such a reflection, passes for a cut.** With no baseline that sees through it, old damage passes for the cable's end.
 
 **A last stretch that has surely lost 2 dB more is flagged.** It may still be given up as out of range, and is no break. But a row or a section there is new or worse, within these limits:
 - The baseline has to show plain fiber there, which can't be a tail of its own. So the rule doesn't hold beyond the baseline's reach, or inside one of its events.
@@ -83,7 +92,7 @@ A last stretch can't always be told from a receiver's tail or a floor. Two rules
 **An end isn't a break if the baseline may show only a tail beyond it.** It's `uncompared_end`, and its row is neither new nor worse. The baseline shows more than a tail if it has a joint, a reflection or a 5 dB end further on, or a slope that's surely too gentle for one. So:
 - A real cut isn't flagged within about two pulses of where the baseline faded or stopped. That's about six if the baseline is very noisy, and up to ten if its receiver is slow.
 - Nor is a cut that reflects, within two pulses of the old end, if the baseline's tail lasts about half a pulse or more.
-- Nor is a cut in a stretch that the baseline gave up, such as lossy fiber with no joint behind a reflection that saturated. Retake a baseline that's out of range short of the cable's end.
+- Nor is a cut in a stretch that the baseline gave up, such as lossy fiber with no joint behind a reflection that saturated. Retake a baseline that's out of range, or ends, short of the cable's end.
 - A tail that's less than twice as steep as the fiber passes for fiber, and can still make a false break. At 0.2 dB per km, that's a time constant of over about 4 km.
 
 ## Launch cords
@@ -131,7 +140,7 @@ What an offset could hide counts in the error, so near there it takes a larger c
 | Cut it into steadily falling sections, and fit a line to each | fitting, sections, line |
 | Say what lies between two sections, and measure it | shape, reading, event |
 | Read any steep fiber that it ends in, and tell that from the receiver's tail | steep, receiver |
-| Tell an end from a fade | ending |
+| Tell an end from a fade, and find the receiver's recovery from a strong one | ending, recovery |
 | Leave out the launch cord | cord |
 | Compare it with the baseline | matching, steps, evidence, comparison, verdict |
 | Add up its loss, and compare the cable, the sections and the reflections | attenuation, spikes, wear |
@@ -169,6 +178,8 @@ Handing each step the right events and measurements is only tested.
 
 **Checking the input**
 - A trace of at least 16 pulses and 32 samples, with the settings and levels of a real instrument, passes the checks. So does any cord that ends before the last sample. The trace may still be refused later as `not_a_fiber`.
+
+**Reading a recovery.** If a trace has an end when it's read with no recovery, it has one when it's read with it. Whether there is a recovery, and what the other trace shows of it, is only tested.
 
 **Leaving out the cord.** A trace is first read whole, so a cord can change which events are found in the cable. These rules are about the events that were found.
 - A cord of 0 changes none of them.
@@ -212,7 +223,8 @@ All of the signal processing: finding sections and events, their kinds, distance
 - A fault is at the same distance through any cord, the connector is at 0, and a cord's loss is in no section, total or comparison. With no cords, the comparisons are as they were before there were any.
 - A cut behind steep fiber is a break, to within its distance error, and a heavy bend in a trace's last pulses has its loss.
 - A weaker trace flags nothing, and a noisy baseline makes no break.
-- A fade isn't a break, and the threshold for splices doesn't change a verdict.
+- A cut is a break however strongly it reflects, if the receiver's recovery meets the rule.
+- Any other fade isn't a break, and the threshold for splices doesn't change a verdict.
 
 The tests use simulated cables, with random joints, pulses and noise, five ways of showing the noise floor, slow receivers and padded buffers. They also try wild levels that no fiber gives. The C tests cover the table's memory, threads and the largest traces. **No trace from a real instrument has been tried.**
 
@@ -226,10 +238,12 @@ These break the rules above, or may surprise a caller. REVIEWS.md has the inputs
 - A very heavy bend near the instrument may get no row, such as 9 dB at 35 m on a short cable with many connectors.
 - A new loss in fiber that saturates the receiver shows nowhere, unless `has_same_reference` is set.
 - A short, noisy trace that stops on good fiber may hardly be compared. One of 4 km missed 2.7 dB of wet fiber, which only its total showed.
+- A cut is out of range, and new, if its recovery could hide the old end. That takes one that's still 4.5 dB above the backscatter two pulses before there.
 - A cut cord flags no row if the cable is under 20 pulse lengths.
 
 **A false alarm**
 - With a tail of 2 pulses or more, and two different pulses, an unchanged cable or section is often worse or better, by up to 1.6 dB with a tail of 10. Retest with the baseline's pulse.
+- A strong connector partway along the cable is often flagged if the two receivers recover from it differently. Retest with the baseline's instrument.
 - An unchanged connector is `new` if the baseline's receiver was saturated there.
 - A heavy bend can be a break, if it buries the rest of the trace or comes in its last pulses. One of 8 dB there is, about one time in six.
 - Cords that are given wrongly can make a sound cable `broken`. See "Launch cords".
@@ -255,7 +269,12 @@ Larger runs of simulated cables show how often the rules fall short, so `stet te
 | Cut behind four pulses or more of steep fiber, which loses up to 3 dB in a pulse | About 1 in 1,000 is misplaced or out of range. If the baseline was steep there too, up to 1 in 100 is `uncompared_end`, since the baseline gave that fiber up |
 | Steep to the end in the same way, and not cut | 4 in 1,000 are called broken, where the fiber loses about 2 dB or more in a pulse. 2 in 1,000 flag nothing |
 | Steep and unchanged, with a weaker trace or another pulse | 1 or 2 in 100 have a row that's worse, better or new |
-| Cut, with a receiver whose tail lasts 1 to 20 pulses | A third to two thirds are out of range, and all are if it lasts 30. Nearly all have a row that's new or worse |
+| Cut, reflecting at -45 to -5 dB, with a slow share of up to 0.008 that recovers at 5.3 to 100 dB per km | 1 or 2 in 1,000 are out of range, where the recovery is just at one of the rule's limits, or its noise passes for a joint. 2 in 100 are if there are under four samples to a pulse, since a clipped spike may then be one sample |
+| The same, in steep fiber that the baseline shows too | 2 in 100 aren't breaks, mostly since that fiber falls as the recovery does |
+| New steep fiber behind a strong reflection, with a joint or an end in it | 1 or 2 in 100 are called broken at the reflection, where the joint is slight or the end is within about 2 dB of the floor |
+| A new heavy loss at a strong reflection, which leaves lossy fiber just at the floor | 5 in 1,000 pass for a recovery, and are called broken |
+| Unchanged, with a splitter or steep fiber right behind a strong reflection, and another receiver | Up to 4 in 1,000 pass for a recovery, and are called broken |
+| Cut, with a receiver whose tail lasts 1 to 20 pulses, and that doesn't saturate | A third to two thirds are out of range, and all are if it lasts 30. Nearly all have a row that's new or worse |
 | Cut within ten pulses of the instrument, with a tail of 3 pulses or more, or a slow one behind it | The tail may pass for fiber that fades, and then no row is flagged. That's 1 in 6 to 3 in 4 of them, and only the lost reach shows it |
 | Stopping on good fiber, 8 to 22 dB above the noise, with gains near the end | 1 to 3 in 10,000 still pass for a flat floor, which costs the last 2 dB of fiber. They're short or noisy traces, often with several slight gains |
 | Stopping within about 8 pulses behind joints that lose 5 dB or more in all | The fiber there may pass for noise, and the joints for an end |
