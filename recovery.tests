@@ -221,8 +221,7 @@ test "a recovery that could hide no fiber hides no cut near the old end, and no 
   expect report_on(shorter, cut_at(cut_m), instrument, seed).summary.verdict == :longer
 }
 
-test "a sound end under any recovery is no break" (seed: u32) {
-  set_time_limit(120s)
+fn expect_no_break_at_a_crack(seed: Int) {
   var rng = random.new(seed)
   instrument = draw_receiver(edit rng, -4.0)
   at_m = shorter.length_m - instrument.pulse_m * draw_between(edit rng, 0.5, 15.0)
@@ -230,6 +229,13 @@ test "a sound end under any recovery is no break" (seed: u32) {
   cable = Cable { ..shorter, end_reflectance_db: each(none, -45.0) }
   expect report_on(with_joint(cable, crack), cable, instrument, seed).summary.verdict != :broken
 }
+
+test "a sound end under any recovery is no break" (seed: u32) {
+  set_time_limit(120s)
+  expect_no_break_at_a_crack(seed)
+}
+
+test "even if the recovery curves all the way to it" { expect_no_break_at_a_crack(1_985_814_701) }
 
 test "a spike that's only a sample long isn't taken to be clipped" {
   coarse = Instrument { ..wear.quick, pulse_m: 10.21, sample_m: each(5.5, 8.0, 10.0) }
