@@ -4,7 +4,6 @@
 // steep fiber does. No trace can always tell the two apart, so a rule does. The light is a recovery
 // if it fades away fast, with nothing in it, and is a small share of the reflection's.
 
-import arrays
 import ./ending { find_dark, is_clipped, last_bright }
 import ./floor { Floor, Span }
 import ./line { Line, Moments }
@@ -97,6 +96,9 @@ pub fn Recovery.late_edge(self, signal: Signal, start: F64) -> Size? {
 // A trace offers thousands of places for noise to try its luck.
 const deviations = 6.0
 
+// However its samples share it, the receiver's noise never moves a mean by this much power.
+fn max_noise(floor: Floor) -> F64 { 2.0 * to_power(floor.level) }
+
 // Returns the last place before `dark` where the trace surely rises, and the level that it rises
 // from.
 fn last_spike(fitter: Fitter, floor: Floor, dark: Size) -> (Span, F64)? {
@@ -111,9 +113,7 @@ fn last_spike(fitter: Fitter, floor: Floor, dark: Size) -> (Span, F64)? {
     if top_db - level <= min_height_db { continue }
     variance = (fitter.variance_at(F64(at)) + fitter.variance_at(F64(peak))) / F64(count)
     if top_db - level <= deviations * variance.sqrt() { continue }
-
-    // However its samples share it, the receiver's noise is far weaker than the floor.
-    if to_power(top_db) - to_power(level) <= 2.0 * to_power(floor.level) { continue }
+    if to_power(top_db) - to_power(level) <= max_noise(floor) { continue }
 
     var base_db = level
     for from in max(at - 2 * signal.width, 0)..at {
@@ -178,6 +178,9 @@ pub fn line_without_offset(fitter: Fitter, offset: F64, span: Span) -> Line {
 // A step of twice this bulges by as much.
 const min_bulge_db = 0.02
 
+// The glass's own noise never makes a larger one than this.
+const max_glass_bulge_db = 0.1
+
 // A recovery only ever levels off, but a joint or an end in the light makes a bulge.
 fn has_joint(fitter: Fitter, floor: Floor, light: Span) -> Bool {
   width = fitter.signal.width
@@ -195,6 +198,9 @@ fn has_joint(fitter: Fitter, floor: Floor, light: Span) -> Bool {
 
     for bulge in bulges(fitter, floor, light.from, sums, count) {
       if bulge.db <= min_bulge_db or bulge.size <= deviations { continue }
+
+      // A curve in bright light passes for roughness, and mustn't hide what no noise could make.
+      if bulge.db > max_glass_bulge_db and bulge.power > max_noise(floor) { return true }
       if bulge.size > deviations * (roughness(ripples, bulge.at, width) else 1.0) { return true }
     }
 
@@ -204,9 +210,9 @@ fn has_joint(fitter: Fitter, floor: Floor, light: Span) -> Bool {
   false
 }
 
-// How far a window is above the chord between its two neighbors, in dB and in deviations of the
-// trace's noise.
-data Bulge { at: Size, db: F64, size: F64 }
+// How far a window is above the chord between its two neighbors, in dB, in power and in deviations
+// of the trace's noise.
+data Bulge { at: Size, db: F64, power: F64, size: F64 }
 
 // One joint disturbs too little of this many pulses to pass for their noise.
 const roughness_pulses = 12
@@ -229,18 +235,30 @@ const noise_depth_db = 3.0
 fn bulges(fitter: Fitter, floor: Floor, start: Size, sums: [F64], count: Size) -> List<Bulge> {
   var found = List<Bulge>()
   for at in 0..sums.size - 3 * count by max(count / 4, 1) {
-    starts = [at, at + count, at + 2 * count]
-    [a, b, c] = arrays.map(starts, from => {
-      max(to_level((sums[from + count] - sums[from]) / F64(count)), floor.level - noise_depth_db)
-    })
-
-    [va, vb, vc] = arrays.map(starts, from => fitter.variance_at(F64(start + from + count / 2)))
+    (a, va) = mean_level(fitter, floor, start, sums, count, at)
+    (b, vb) = mean_level(fitter, floor, start, sums, count, at + count)
+    (c, vc) = mean_level(fitter, floor, start, sums, count, at + 2 * count)
     db = b - (a + c) / 2.0
     size = db / ((vb + (va + vc) / 4.0) / F64(count)).sqrt()
-    found.push(Bulge { at: at + 3 * count / 2, db, size })
+    found.push(Bulge { at: at + 3 * count / 2, db, power: to_power(b) - to_power(b - db), size })
   }
 
   found
+}
+
+// Returns the level of one such window, and the variance of a sample in it.
+fn mean_level(
+  fitter: Fitter,
+  floor: Floor,
+  start: Size,
+  sums: [F64],
+  count: Size,
+  from: Size,
+) -> (F64, F64) {
+  proved require from + count < sums.size
+
+  level = to_level((sums[from + count] - sums[from]) / F64(count))
+  (max(level, floor.level - noise_depth_db), fitter.variance_at(F64(start) + F64(from + count / 2)))
 }
 
 // Returns how much light there is behind the reflection, for each part of its own.
