@@ -272,7 +272,7 @@ Larger runs of simulated cables show how often the rules fall short, so `stet te
 | Cut, reflecting at -45 to -5 dB, with a slow share of up to 0.008 that recovers at 5.3 to 100 dB per km | 1 or 2 in 1,000 are out of range, where the recovery is just at one of the rule's limits, or its noise passes for a joint. 2 in 100 are if there are under four samples to a pulse, since a clipped spike may then be one sample |
 | The same, in steep fiber that the baseline shows too | 2 in 100 aren't breaks, mostly since that fiber falls as the recovery does |
 | New steep fiber behind a strong reflection, with a joint or an end in it | 1 or 2 in 100 are called broken at the reflection, where the joint is slight or the end is within about 2 dB of the floor |
-| A new heavy loss at a strong reflection, which leaves lossy fiber just at the floor | 5 in 1,000 pass for a recovery, and are called broken |
+| A new heavy loss at a strong reflection, which leaves lossy fiber just at the floor | About 1 in 1,000 passes for a recovery, and is called broken |
 | Unchanged, with a splitter or steep fiber right behind a strong reflection, and another receiver | Up to 4 in 1,000 pass for a recovery, and are called broken |
 | Cut, with a receiver whose tail lasts 1 to 20 pulses, and that doesn't saturate | A third to two thirds are out of range, and all are if it lasts 30. Nearly all have a row that's new or worse |
 | Cut within ten pulses of the instrument, with a tail of 3 pulses or more, or a slow one behind it | The tail may pass for fiber that fades, and then no row is flagged. That's 1 in 6 to 3 in 4 of them, and only the lost reach shows it |

@@ -56,7 +56,10 @@ pub fn find_recovery(fitter: Fitter, sections: [Section], floor: Floor) -> Recov
 
   // Raw noise is flat on the whole, as an offset is, but adds nothing to the light.
   offset = if floor.offset > 2.0 * floor.noise { floor.offset } else { 0.0 }
-  (span, line) = try last_steady_part(fitter, offset, light)
+
+  // At the knee, half of the light is still the reflection's own.
+  settled = min(knee + signal.width / 2, light.from + light.size() / 2)
+  (span, line) = try last_steady_part(fitter, offset, try between(settled, to))
   recovery = Recovery { spike, base_db, span, line, is_see_through: false }
   is_recovery = -line.slope > least_fall
     and not has_joint(fitter, floor, light)

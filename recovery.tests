@@ -114,8 +114,7 @@ test "any cut is a break, however strongly it reflects, if the receiver recovers
   expect report_on(cut, shorter, instrument, seed).is_broken_at(cut_m)
 }
 
-test "and any such end is where it was, or is passed once it's repaired" (seed: u32) {
-  set_time_limit(120s)
+fn expect_an_end_and_its_repair(seed: Int) {
   var rng = random.new(seed)
   (now, before) = (draw_receiver(edit rng, -4.0), draw_receiver(edit rng, -4.0))
   cut = cut_at(11_500.0 + 2000.0 * rng.float(), -35.0 + 30.0 * rng.float())
@@ -125,6 +124,15 @@ test "and any such end is where it was, or is passed once it's repaired" (seed: 
   // A weaker end's own backscatter could take its recovery over a hundredth.
   repaired = cut_at(shorter.length_m, -35.0)
   expect report_on(repaired, cut, now, seed, before).summary.verdict == :longer
+}
+
+test "and any such end is where it was, or is passed once it's repaired" (seed: u32) {
+  set_time_limit(120s)
+  expect_an_end_and_its_repair(seed)
+}
+
+test "even if the receiver's own fall runs far into its recovery" {
+  expect_an_end_and_its_repair(1856)
 }
 
 test "a weak end's recovery counts, if it holds just under a hundredth of its light" {
