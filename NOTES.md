@@ -29,7 +29,7 @@
 - A break needs a baseline that surely shows light beyond it. One that never reaches its floor has to show a sure slope, or a step of 0.3 dB, beyond the cut. Otherwise the cut is out of range, with a row that's new or worse. A baseline that stops within a few hundred meters may not show either.
 - If the baseline's light beyond an end may be only its receiver's tail, that end isn't a break, and its row is neither new nor worse. It's `uncompared_end`.
 - A cut in a stretch that the baseline gave up is `uncompared_end`, and flags nothing. That baseline needs retaking.
-- A recovery has to reach the floor before the trace stops. Its slope is that of its last steady part, and the receiver's own fast fall from the spike counts as the reflection's light. A reflection is clipped if it stays at the trace's highest level for its whole pulse and at least two samples, or within 0.1 dB of that for longer than its pulse.
+- A recovery has to reach the floor before the trace stops. Its slope is that of its last steady part, as it reads, so one that's dim and hardly faster than 5 dB per km may be out of range. The receiver's own fast fall from the spike counts as the reflection's light. A reflection is clipped if it stays at the trace's highest level for its whole pulse and at least two samples, or within 0.1 dB of that for longer than its pulse.
 - The other trace shows the same fall if it reads fiber there that's steeper than 2.5 dB per km, whose slope is within a fifth or within the noise, and that's from 2 dB dimmer to 5 dB brighter. Behind a reflection that it has too, any such fiber will do that the light is never 1 dB dimmer than. The trace is then read as if there were no rule on recoveries.
 - An end's dead zone takes in its recovery until two pulses after that is down to 4.5 dB above the backscatter, and at most down to half power. With a receiver that's slow altogether, it takes in all of it down to half power. Any joints on the way to the reflection are part of that end, but the 5 dB count from just before the reflection.
 - A last stretch that may be steep fiber, a receiver's tail or a floor may be given up as out of range. But if the baseline shows plain fiber there, and the later trace has surely lost 2 dB more before either is too near its floor, the last row is new, unless it's worse. That doesn't make it a break. No other fade is new, but for one at 0.
