@@ -1,34 +1,27 @@
 # Notes
-
-## Open questions
-- **Is a cut a break, if its recovery is bright enough to hide the old end?** A new crack before a sound end looks just the same there, so the two halves of rule 5 clash. As built, it's judged like any cut whose dead zone reaches the old end: out of range, with a new row. That takes a recovery that's still 4.5 dB above the backscatter two pulses before the old end.
-- **May the later trace show that the baseline's recovery was fiber?** The rule on recoveries only names the baseline as a witness. As built, either trace is one for the other. Otherwise an unchanged cable is `longer`, once a stronger trace sees through steep fiber that the baseline faded in.
+No question about the spec is open.
 
 ## Rules that must always hold
 1. Events come in distance order.
 2. An event matches at most one baseline event, and no baseline event is matched twice.
 3. Events closer than the pulse can resolve are one row, which keeps all of their loss.
-4. A trace that fades into noise is out of range, unless that fade is a receiver's recovery by rule 18. It's never called a break, and a weaker trace of an unchanged cable flags nothing.
-5. A cut that's clear of the noise and of the known losses is called a break, and a cable that still ends where it did is not, however noisy its baseline.
-6. The daemon gets a whole table or an untouched one, and no trace can crash it.
-7. A cable that hasn't changed is never called broken, whatever the two pulses.
-8. A splice that both traces show alike is never called new. A new bend that's clear of the noise is.
-9. A cable that hasn't changed has no row that's worse, better or new, if its trace shows any of its fiber.
-10. A joint near the end of a trace never costs the good fiber before it. A trace that stops on good fiber is read to where it stops, with its joints. Where it can't settle whether its last stretch is fiber or a flat floor, only that stretch is given up.
-11. Every running loss is exactly the sum of the table's own figures: all sections up to its row, and all earlier rows. The total is the last row's.
-12. On a cable that hasn't changed, neither the cable nor any section or reflection is worse or better, whatever the two pulses, noises, floors or saturation.
-13. Comparing the cable, the sections and the reflections changes no verdict, and nothing else in a row.
-14. Every distance counts from the far end of its own trace's launch cord, and none is negative. A fault in the cable is reported at the same distance, to within its error, whichever cord it's measured through.
-15. The cord isn't part of the cable. Its joints get no rows and are never missing, and its loss is in no section, running loss or total, nor in the cable's added loss. Only rule 3 outranks this.
-16. A trace's cord is 0 unless it's given, and with no cord for either trace, no rule on cords changes any answer.
-17. Steep fiber never hides a cut that's clear of the noise, nor puts a break further from the cut than its distance error. That doesn't hold in a stretch that the baseline gave up.
-18. The light behind a reflection is the receiver's recovery if it fades away at more than 5 dB per km with no joint, reflection or end in it, holds under a hundredth of the reflection's light or follows a clipped one, and no baseline shows fiber that falls the same way there. The light is then lost at that reflection, which is judged like any other end. So a cut that's clear of the noise is a break, however strongly it reflects. The rule takes no end away.
+4. A trace that fades into noise is out of range, and is never called a break. The one exception is a fade that meets the rule on recoveries, which README.md gives. Its light is lost at its reflection, which is judged like any other end. That rule takes no end away.
+5. A cut that's clear of the noise and of the known losses is a break, however strongly it reflects. Steep fiber never hides it, nor puts the break further from it than its distance error. That doesn't hold in a stretch that the baseline gave up, or if the cut's recovery could hide the old end.
+6. A cable that still ends where it did is never broken, however noisy its baseline. If it hasn't changed at all, neither the cable nor any section or reflection is worse or better, and so long as its trace shows any fiber, no row is worse, better or new. That holds whatever the two pulses, noises, floors or saturation.
+7. A splice that both traces show alike is never called new. A new bend that's clear of the noise is.
+8. A joint near the end of a trace never costs the good fiber before it. A trace that stops on good fiber is read to where it stops, with its joints. Where it can't settle whether its last stretch is fiber or a flat floor, only that stretch is given up.
+9. Every running loss is exactly the sum of the table's own figures: all sections up to its row, and all earlier rows. The total is the last row's.
+10. Every distance counts from the far end of its own trace's launch cord, and none is negative. A fault in the cable is reported at the same distance, to within its error, whichever cord it's measured through.
+11. The cord isn't part of the cable. Its joints get no rows and are never missing, and its loss is in no section, running loss or total, nor in the cable's added loss. Only rule 3 outranks this.
+12. The daemon gets a whole table or an untouched one, and no trace can crash it.
 
 ## Other rules
 - A break is an abrupt end where the baseline showed more fiber. With no baseline, nothing is called a break.
 - A break needs a baseline that surely shows light beyond it. One that never reaches its floor has to show a sure slope, or a step of 0.3 dB, beyond the cut. Otherwise the cut is out of range, with a row that's new or worse. A baseline that stops within a few hundred meters may not show either.
 - If the baseline's light beyond an end may be only its receiver's tail, that end isn't a break, and its row is neither new nor worse. It's `uncompared_end`.
 - A cut in a stretch that the baseline gave up is `uncompared_end`, and flags nothing. That baseline needs retaking.
+- A cut whose recovery could hide the old end is out of range, and its row is new.
+- Either trace may show that the other's recovery is fiber.
 - A recovery has to reach the floor before the trace stops. Its slope is that of its last steady part, as it reads, so one that's dim and hardly faster than 5 dB per km may be out of range. The receiver's own fast fall from the spike counts as the reflection's light. A reflection is clipped if it stays at the trace's highest level for its whole pulse and at least two samples, or within 0.1 dB of that for longer than its pulse.
 - The other trace shows the same fall if it reads fiber there that's steeper than 2.5 dB per km, whose slope is within a fifth or within the noise, and that's from 2 dB dimmer to 5 dB brighter. Behind a reflection that it has too, any such fiber will do that the light is never 1 dB dimmer than. The trace is then read as if there were no rule on recoveries.
 - An end's dead zone takes in its recovery until two pulses after that is down to 4.5 dB above the backscatter, and at most down to half power. With a receiver that's slow altogether, it takes in all of it down to half power. Any joints on the way to the reflection are part of that end, but the 5 dB count from just before the reflection.
@@ -36,7 +29,7 @@
 - If a trace loses its light just as the baseline's sections do beyond that place, it's out of range, and that fall makes no row new or worse.
 - A drop from good fiber straight to one constant level is a cut, though a padded buffer or a display that blanks at a fixed level looks the same.
 - A run of one level at the end of a trace is padding, and is left out, if the trace rises to it or has already reached its floor. An offset floor that's too short to be surely flat doesn't count.
-- What follows a strong reflection or a heavy loss, and is no recovery by rule 18, may still be the receiver's slow tail, if it's twice as steep as the fiber, has no joint and fades away. So may a few pulses of weak light behind a heavy loss that reflects. The trace is then out of range at that event, with all of the fall as its loss. But behind a spike that didn't saturate, and no heavy loss, it's fiber if it holds over a tenth of the spike's light and is surely gentler than the receiver's own fall.
+- What follows a strong reflection or a heavy loss, and is no recovery, may still be the receiver's slow tail, if it's twice as steep as the fiber, has no joint and fades away. So may a few pulses of weak light behind a heavy loss that reflects. The trace is then out of range at that event, with all of the fall as its loss. But behind a spike that didn't saturate, and no heavy loss, it's fiber if it holds over a tenth of the spike's light and is surely gentler than the receiver's own fall.
 - Both traces are evenly spaced levels in one-way dB (5 log10 of the power), as instruments display them. The baseline is a trace too, and not a stored table.
 - Doubt goes to `out_of_range`, since a sudden loss that buries the trace looks just like a cut. An end has to fall 5 dB before the floor, which takes backscatter about 9 dB above the noise, or 7 dB above a clamp, and nothing after it may look like weak light. A lesser fall of 2 dB or more is still reported, as the `out_of_range` row's loss. If the trace stops on a level behind that fall, it's measured down to there. A daemon should look at that, and at a reach that's far short of the baseline's.
 - Events are measured apart if some steady fiber shows between them. That takes three or four pulse lengths, and more after a strong reflection.
