@@ -229,7 +229,7 @@ All of the signal processing: finding sections and events, their kinds, distance
 The tests use simulated cables, with random joints, pulses and noise, five ways of showing the noise floor, slow receivers and padded buffers. They also try wild levels that no fiber gives. The C tests cover the table's memory, threads and the largest traces. **No trace from a real instrument has been tried.**
 
 ## Known limits
-These break the rules above, or may surprise a caller. REVIEWS.md has the inputs of most. A tail is the receiver's time constant, in pulse lengths.
+These break the rules above, or may surprise a caller. A tail is the receiver's time constant, in pulse lengths.
 
 **A change that's missed**
 - A faint reflection with no loss at all can get a distance error of many km. The cable beyond it is then `not_compared`, or even `same`, and a new bend near it may be `worse` and not `new`.
