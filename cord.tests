@@ -3,14 +3,13 @@
 import random
 import ./bench { Cable, Instrument, Joint, Recording, record }
 import ./comparison { Change, Row }
+import ./draws { draw_between, draw_cable, draw_instrument }
 import ./event { event_at }
+import ./fixtures { bent, quick, same_reference, sound, usual, wet, with_joint }
 import ./otdr { locate }
+import ./reports { Report, is_about, is_wear, report }
 import ./settings { Settings }
 import ./verdict { Verdict }
-import ./wear {
-  Report, Trend, Wear, bent, draw_between, draw_cable, draw_instrument, is_about, report, sound,
-  usual, wet, with_joint,
-}
 
 // Its joints count from the instrument, and its connector from where the cable begins.
 data Cord {
@@ -154,10 +153,6 @@ fn since_sound(now: Recording, settings: Settings = Settings {}) -> Report {
   report(now.trace(), long.record().trace(), settings)
 }
 
-fn Wear.is_about(self, trend: Trend, db: F64, within_db: F64 = 0.05) -> Bool {
-  @trend == trend and is_about(@added_mdb, db, within_db)
-}
-
 fn changes(found: Report) -> List<Change> { found.rows.map(row => row.change) }
 
 fn has_reached_30_km(found: Report) -> Bool {
@@ -170,11 +165,11 @@ fn expect_unchanged(found: Report) {
   for i, row in found.rows {
     expect row.change == :same and row.baseline is some(earlier) and earlier.index == i
     expect row.baseline is some(earlier) and is_at(earlier.event, sound_km[i] * 1000.0)
-    expect row.section.is_about(if i == 0 { :not_compared } else { :same }, 0.0)
+    expect is_wear(row.section, if i == 0 { :not_compared } else { :same }, 0.0)
   }
 
-  expect [0, 2].all(i => found.rows[i].reflection.is_about(:same, 0.0, 0.5))
-  expect found.summary.cable.is_about(:same, 0.0) and found.is_compared_to(30_000)
+  expect [0, 2].all(i => is_wear(found.rows[i].reflection, :same, 0.0, 0.5))
+  expect is_wear(found.summary.cable, :same, 0.0) and found.is_compared_to(30_000)
   expect has_reached_30_km(found) and not found.has_worn()
 }
 
@@ -209,7 +204,7 @@ test "a new bend is new at its distance along the cable" {
   found = since_sound(Cord { length_m: 2000.0 }.retest(bent()))
   expect_rows(found, [0.0, 5.0, 10.0, 12.0, 15.0, 20.0, 25.0, 30.0], 8.1)
   expect changes(found) == [:same, :same, :same, :new, :same, :same, :same, :same]
-  expect found.summary.cable.is_about(:worse, 1.0)
+  expect is_wear(found.summary.cable, :worse, 1.0)
 }
 
 test "a connector that loses more makes its row and the cable worse, and nothing else" {
@@ -217,35 +212,35 @@ test "a connector that loses more makes its row and the cable worse, and nothing
   found = since_sound(Cord { ..short, connector }.retest())
   expect_rows(found, sound_km, 8.1)
   expect changes(found) == [:worse, :same, :same, :same, :same, :same, :same]
-  expect is_about(found.rows[0].added_loss_mdb, 1.0) and found.summary.cable.is_about(:worse, 1.0)
+  expect is_about(found.rows[0].added_loss_mdb, 1.0) and is_wear(found.summary.cable, :worse, 1.0)
   expect found.rows.all(row => row.section.trend is :same | :not_compared)
 }
 
 test "one that reflects more has a reflection that's worse" {
   connector = Joint { ..short.connector, reflectance_db: -35.0 }
   found = since_sound(Cord { ..short, connector }.retest())
-  expect found.rows[0].change == :same and found.rows[0].reflection.is_about(:worse, 15.0, 0.5)
+  expect found.rows[0].change == :same and is_wear(found.rows[0].reflection, :worse, 15.0, 0.5)
 }
 
 test "one that didn't show before is new, and one that no longer does makes its section better" {
   (plain, lossy) = (Cord { ..short, connector: flawless }.retest(), long.record())
   settings = Settings { min_cable_change_mdb: 100 }
   found = report(lossy.trace(), plain.trace(), settings)
-  expect found.rows[0].change == :new and found.summary.cable.is_about(:worse, 0.3)
+  expect found.rows[0].change == :new and is_wear(found.summary.cable, :worse, 0.3)
   back = report(plain.trace(), lossy.trace(), settings)
-  expect back.summary.missing_count == 1 and back.summary.cable.is_about(:better, -0.3)
-  expect back.rows[0].section.is_about(:better, -0.3)
+  expect back.summary.missing_count == 1 and is_wear(back.summary.cable, :better, -0.3)
+  expect is_wear(back.rows[0].section, :better, -0.3)
 }
 
 test "a cord's own slope is in no section, even if neither connector shows" {
   steep = Cord { length_m: 2000.0, connector: flawless, db_per_km: 0.5 }
   found = report(steep.retest().trace(), Cord { ..steep, db_per_km: 0.2 }.record().trace())
-  expect found.summary.cable.is_about(:same, 0.0) and not found.has_worn()
+  expect is_wear(found.summary.cable, :same, 0.0) and not found.has_worn()
 }
 
 test "wet fiber makes its own section worse" {
   found = since_sound(short.retest(wet()))
-  expect found.summary.cable.is_about(:worse, 1.5) and found.rows[4].section.is_about(:worse, 1.5)
+  expect is_wear(found.summary.cable, :worse, 1.5) and is_wear(found.rows[4].section, :worse, 1.5)
 }
 
 test "a cable isn't compared if the two traces share only their cords" {
@@ -266,7 +261,7 @@ test "a connector that one trace has in its launch's dead zone isn't compared" {
   (found, back) = (report(seen.trace(), unseen.trace()), report(unseen.trace(), seen.trace()))
   expect changes(found) == [:not_compared, :same, :same, :same, :same, :same, :same]
   expect back.rows.size == 6 and back.summary.missing_count == 1
-  expect found.summary.cable.is_about(:same, 0.0) and not (is_flagged(found) or is_flagged(back))
+  expect is_wear(found.summary.cable, :same, 0.0) and not (is_flagged(found) or is_flagged(back))
 }
 
 test "nor is a group of that connector and a joint that the other trace does see" {
@@ -288,23 +283,21 @@ test "a joint of the cord that can't be told from the connector is in its row, b
   expect found.rows[0].event.kind == :group
   for either in [found, back] {
     expect changes(either) == [:not_compared, :same, :same, :same, :same, :same, :same]
-    expect either.summary.cable.is_about(:same, 0.0) and not is_flagged(either)
+    expect is_wear(either.summary.cable, :same, 0.0) and not is_flagged(either)
   }
 }
-
-const same_reference = Settings { has_same_reference: true }
 
 test "with the same reference, no cord's loss counts in the cable, or ahead of the first fiber" {
   cord = each(Cord { length_m: 0.0 }, short, bent_cord, Cord { length_m: 5000.0, db_per_km: 0.5 })
   summary = since_sound(cord.retest(), same_reference).summary
-  expect summary.cable.is_about(:same, 0.0)
+  expect is_wear(summary.cable, :same, 0.0)
   expect summary.launch_added_loss_mdb is some(mdb) and is_about(mdb, 0.0)
 }
 
 test "a dirty connector ahead of a cord is reported, but only the cable's own counts in the cable" {
   cord = Cord { ..short, connector: Joint { ..short.connector, loss_db: 1.3 } }
   summary = since_sound(cord.retest(Cable { ..sound, launch_loss_db: 2.0 }), same_reference).summary
-  expect summary.cable.is_about(:worse, 1.0)
+  expect is_wear(summary.cable, :worse, 1.0)
   expect summary.launch_added_loss_mdb is some(mdb) and is_about(mdb, 2.0)
 }
 
@@ -422,7 +415,7 @@ const lossy_cable = Cable {
   joints: [5000.0, 15_000.0, 20_000.0, 25_000.0].map(at_m => Joint { at_m, loss_db: 0.1 }),
 }
 
-const first_20_km = Instrument { ..wear.quick, range_m: 20_000.0 }
+const first_20_km = Instrument { ..quick, range_m: 20_000.0 }
 
 test "a cable that's lossier than its cord is read to where the trace stops" {
   found = report(long.retest(lossy_cable, first_20_km).trace(), none)

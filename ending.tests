@@ -2,7 +2,9 @@
 
 import random
 import ./bench { Cable, Instrument, Joint }
-import ./wear { Report, draw_between, is_about, is_at, quick, report_on, sound, with_joint }
+import ./draws { draw_between }
+import ./fixtures { quick, sound, with_joint }
+import ./reports { Report, is_about, is_at, report_on }
 
 const poor = Instrument { ..quick, noise_db: -12.0, tail: 1.0 }
 

@@ -1,14 +1,10 @@
 // Reads cables whose splices come in long, close runs.
 
 import random
-import ./bench { Cable, Display, Instrument, Joint, record }
+import ./bench { Cable, Display, Instrument, Joint }
 import ./event { Event }
-import ./reading { read_events }
-import ./settings { Settings }
-
-fn read(cable: Cable, instrument: Instrument) -> List<Event> {
-  read_events(Signal(record(cable, instrument).trace()), Settings {}).choose().events.list
-}
+import ./fixtures { cable_with }
+import ./reports { read }
 
 // A pulse of 10,000 ns.
 const long_haul = Instrument {
@@ -33,10 +29,6 @@ fn draw_run(
   }
 
   joints
-}
-
-fn cable_with(length_m: F64, joints: List<Joint>) -> Cable {
-  Cable { length_m, joints, db_per_km: 0.2, end_reflectance_db: -14.0 }
 }
 
 fn loss_db(event: Event) -> F64 { F64(event.loss_mdb) / 1000.0 }

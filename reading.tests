@@ -1,9 +1,6 @@
 import random
 import ./bench { Cable, Display, Instrument, Joint, record }
-
-fn read(cable: Cable, instrument: Instrument = Instrument {}) -> List<Event> {
-  read_events(Signal(record(cable, instrument).trace()), Settings {}).choose().events.list
-}
+import ./reports { read }
 
 // Reads a fiber that goes on past the trace, and returns the events along it.
 fn read_joints(joints: List<Joint>, instrument: Instrument = Instrument {}) -> List<Event> {

@@ -2,12 +2,13 @@
 
 import random
 import ./bench { Cable, Display, Instrument, Joint }
-import ./steep { wet_from }
-import ./wear { draw_between, is_about, is_at, report_on, sound, with_joint }
+import ./draws { draw_between }
+import ./fixtures { quick, sound, wet_from, with_joint }
+import ./reports { is_about, is_at, report_on }
 
 // These recover at 22 dB per km from a pulse of 300 ns, and at 11 from one of 1000 ns.
-const lingering = Instrument { ..wear.quick, slow_share: 0.0001, slow_m: 100.0 }
-const slower = Instrument { ..wear.quick, pulse_m: 102.1, slow_share: 0.001, slow_m: 200.0 }
+const lingering = Instrument { ..quick, slow_share: 0.0001, slow_m: 100.0 }
+const slower = Instrument { ..quick, pulse_m: 102.1, slow_share: 0.001, slow_m: 200.0 }
 
 fn cut_at(length_m: F64, reflectance_db: F64 = -14.0, cable: Cable = sound) -> Cable {
   Cable { ..cable, length_m, end_reflectance_db: reflectance_db }
@@ -246,7 +247,7 @@ test "a sound end under any recovery is no break" (seed: u32) {
 test "even if the recovery curves all the way to it" { expect_no_break_at_a_crack(1_985_814_701) }
 
 test "a spike that's only a sample long isn't taken to be clipped" {
-  coarse = Instrument { ..wear.quick, pulse_m: 10.21, sample_m: each(5.5, 8.0, 10.0) }
+  coarse = Instrument { ..quick, pulse_m: 10.21, sample_m: each(5.5, 8.0, 10.0) }
   found =
     report_on(behind_connector(-38.0, 10.0), behind_connector(-38.0, 0.2), coarse, each(1..=3))
   expect found.summary.verdict == :out_of_range and not found.flagged().is_empty()
@@ -255,7 +256,7 @@ test "a spike that's only a sample long isn't taken to be clipped" {
 test "a receiver that's slow altogether blurs a sound end under its tail, which is no break" {
   crack = Joint { at_m: each(29_760.0, 29_800.0, 29_840.0), loss_db: 0.15, reflectance_db: -21.0 }
   cable = with_joint(Cable { ..sound, end_reflectance_db: none }, crack)
-  sharp = Instrument { ..wear.quick, pulse_m: 10.21, noise_db: -18.0 }
+  sharp = Instrument { ..quick, pulse_m: 10.21, noise_db: -18.0 }
   slow = Instrument { ..sharp, tail: 2.0, saturation_db: 5.0, smoothing: 0.8 }
   expect report_on(cable, cable, slow, each(1..=4), sharp).summary.verdict != :broken
 }
@@ -271,7 +272,7 @@ test "a fade that misses any one part of the rule is flagged, and is never a bre
   var rng = random.new(seed)
   pulse_m = draw_between(edit rng, 10.0, 60.0)
   instrument = Instrument {
-    ..wear.quick,
+    ..quick,
     range_m: 24_000.0,
     pulse_m,
     sample_m: max(pulse_m / draw_between(edit rng, 1.0, 12.0), 4.0),

@@ -3,7 +3,9 @@
 import random
 import ./bench { Cable, Display, Instrument, Joint, Recording, record }
 import ./comparison { Change, Row }
+import ./draws { draw_between }
 import ./event { Kind, event_at }
+import ./fixtures { cable_with, with_joint }
 import ./otdr { Summary, locate }
 import ./settings { Settings }
 import ./trace { Trace }
@@ -34,10 +36,6 @@ fn is_at(row: Row, meters: Int, within_m: Int = 15) -> Bool {
 }
 
 fn is_uncompared(row: Row) -> Bool { row.change == :not_compared and row.added_loss_mdb == 0 }
-
-fn cable_with(length_m: F64, joints: List<Joint>) -> Cable {
-  Cable { length_m, joints, db_per_km: 0.2, end_reflectance_db: -14.0 }
-}
 
 const connector = Joint { at_m: 8700.0, loss_db: 0.3, reflectance_db: -45.0 }
 const splitter = Joint { at_m: 9000.0, loss_db: 17.0 }
@@ -134,11 +132,6 @@ test "a cut that has been repaired is better, and the cable is longer" {
   baseline = record(cable_with(9000.0, []), each(short_pulse, long_pulse))
   (summary, rows) = retest(record(repaired, short_pulse), baseline)
   expect summary.verdict == :longer and is_at(rows[0], 9000) and rows[0].change == :better
-}
-
-// Returns a number whose logarithm is spread evenly.
-fn draw_between(edit rng: random.Rng, least: F64, most: F64) -> F64 {
-  least * (most / least).pow(rng.float())
 }
 
 fn draw_instrument(edit rng: random.Rng, noise_db: F64) -> Instrument {
@@ -892,10 +885,6 @@ test "a cut is flagged however near the instrument it is" (seed: u32) {
   }
 
   expect retest(record(cut, instrument), baseline).1.any(row => row.change == :new)
-}
-
-fn with_joint(cable: Cable, joint: Joint) -> Cable {
-  Cable { ..cable, joints: (cable.joints + [joint]).sorted_by(other => other.at_m) }
 }
 
 test "a cut just short of the old end is out of range, and new" {

@@ -1,23 +1,21 @@
 // Tests fiber that's far steeper than the rest of its cable, through `locate`.
 
 import random
-import ./bench { Cable, Instrument, Joint, record }
-import ./wear { Report, draw_between, is_about, report_on, sound, with_joint }
+import ./bench { Cable, Instrument, Joint }
+import ./draws { draw_between }
+import ./fixtures { quick, sound, wet_from, with_joint }
+import ./reports { Report, is_about, is_at, report_on }
 
 // Pulses of 1000, 10,000 and 20,000 ns.
-const medium = Instrument { ..wear.quick, pulse_m: 102.1 }
-const long = Instrument { ..wear.quick, pulse_m: 1021.0, sample_m: 25.0 }
+const medium = Instrument { ..quick, pulse_m: 102.1 }
+const long = Instrument { ..quick, pulse_m: 1021.0, sample_m: 25.0 }
 
 const longest = Instrument {
-  ..wear.quick,
+  ..quick,
   range_m: 120_000.0,
   sample_m: 50.0,
   pulse_m: 2042.0,
   noise_db: -38.0,
-}
-
-pub fn wet_from(at_m: F64, db_per_km: F64, cable: Cable = sound) -> Cable {
-  with_joint(cable, Joint { at_m, loss_db: 0.0, then_db_per_km: db_per_km })
 }
 
 test "a cut behind wet fiber is a break, where it is" {
@@ -56,7 +54,7 @@ const two_kinds = Cable {
 
 test "a long pulse reads a cable of two kinds of fiber to its end" {
   found = report_on(two_kinds, none, longest, each(1..=8))
-  expect found.summary.verdict == :uncompared_end and wear.is_at(found.last(), 90_000.0)
+  expect found.summary.verdict == :uncompared_end and is_at(found.last(), 90_000.0)
   expect is_about(found.summary.total_loss_mdb, 22.3, 0.3)
 }
 

@@ -2,63 +2,19 @@
 
 import random
 import ./bench { Cable, Display, Instrument, Joint, Recording, record }
-import ./event { event_at }
-import ./otdr { Summary, locate }
-import ./settings { Settings }
+import ./draws { draw_between, draw_cable, draw_instrument }
+import ./fixtures { bent, same_reference, sound, usual, wet, with_joint }
+import ./reports { Report, is_about, is_wear, report }
 import ./trace { Trace }
-
-pub const sound = Cable {
-  length_m: 30_000.0,
-  db_per_km: 0.2,
-  joints: [
-    Joint { at_m: 5000.0, loss_db: 0.1 },
-    Joint { at_m: 10_000.0, loss_db: 0.4, reflectance_db: -50.0 },
-    Joint { at_m: 15_000.0, loss_db: 0.1 },
-    Joint { at_m: 20_000.0, loss_db: 0.1 },
-    Joint { at_m: 25_000.0, loss_db: 0.1 },
-  ],
-  end_reflectance_db: -45.0,
-}
-
-// The fiber from 15 to 20 km loses 0.5 dB per km.
-pub fn wet() -> Cable {
-  var cable = sound
-  cable.joints[2].then_db_per_km = 0.5
-  cable.joints[3].then_db_per_km = 0.2
-  cable
-}
-
-// A pulse of 300 ns.
-pub const usual = Instrument {
-  range_m: 40_000.0,
-  sample_m: 2.5,
-  pulse_m: 30.63,
-  noise_db: -22.0,
-  speckle_db: 0.0,
-}
 
 // Records a cable, with a few draws of the noise.
 fn retest(cable: Cable, instrument: Instrument = usual) -> Recording {
   record(cable, Instrument { ..instrument, seed: each(2..=5) })
 }
 
-pub data Report { summary: Summary, rows: List<Row> }
-
-pub fn report(now: Trace, baseline: Trace?, settings: Settings = Settings {}) -> Report {
-  blank = Row { event: event_at(0), change: :same, baseline: none, added_loss_mdb: 0 }
-  var rows = List.filled(64, blank)
-  summary = locate(now, baseline, settings, edit rows)
-  rows.truncate(summary.row_count)
-  Report { summary, rows }
-}
-
 // Reports on the sound cable, as it has become.
 fn since_sound(cable: Cable, settings: Settings = Settings {}) -> Report {
   report(retest(cable).trace(), record(sound, usual).trace(), settings)
-}
-
-pub fn is_about(mdb: Int, db: F64, within_db: F64 = 0.05) -> Bool {
-  (F64(mdb) / 1000.0).is_near(db, within_db)
 }
 
 test "each row has its running loss, and the last is the total, with or without a baseline" {
@@ -76,21 +32,13 @@ test "the total counts wet fiber, and not the fall at a cut" {
   expect is_about(since_sound(Cable { ..wet(), length_m }).summary.total_loss_mdb, total_db)
 }
 
-fn Wear.is_about(self, trend: Trend, db: F64, within_db: F64 = 0.05) -> Bool {
-  @trend == trend and is_about(@added_mdb, db, within_db)
-}
-
-pub fn Report.is_compared_to(self, meters: Int, within_m: Int = 100) -> Bool {
-  (@summary.compared_to_mm - meters * 1000).abs() <= within_m * 1000
-}
-
 // Expects one section to have changed, or none if `index` is -1, and the others to be the same.
 fn Report.expect_sections(self, index: Int = -1, trend: Trend = :same, db: F64 = 0.0) {
   for i, row in @rows {
     expect if i == index {
-      row.section.is_about(trend, db)
+      is_wear(row.section, trend, db)
     } else {
-      row.section.is_about(:same, 0.0)
+      is_wear(row.section, :same, 0.0)
     }
   }
 }
@@ -109,7 +57,7 @@ fn Recording.raised(self, db: F64) -> Recording {
 test "an unchanged cable is the same, even with a longer pulse and another reference" {
   now = retest(sound, Instrument { ..usual, pulse_m: each(30.63, 306.3) }).raised(each(0.0, 20.0))
   found = report(now.trace(), record(sound, usual).trace())
-  expect found.summary.cable.is_about(:same, 0.0) and found.is_compared_to(30_000)
+  expect is_wear(found.summary.cable, :same, 0.0) and found.is_compared_to(30_000)
   found.expect_sections()
   expect found.reflections()
     == [:not_compared, :same, :not_compared, :not_compared, :not_compared, :same]
@@ -126,13 +74,13 @@ test "nothing is compared with no baseline, or with one at another group index" 
 
 test "wet fiber makes the cable and its section worse, and no row" {
   found = since_sound(wet())
-  expect found.summary.cable.is_about(:worse, 1.5) and found.rows.all(row => row.change == :same)
+  expect is_wear(found.summary.cable, :worse, 1.5) and found.rows.all(row => row.change == :same)
   found.expect_sections(3, :worse, 1.5)
 }
 
 test "fiber that has dried is better" {
   found = until_sound(wet())
-  expect found.summary.cable.is_about(:better, -1.5)
+  expect is_wear(found.summary.cable, :better, -1.5)
   found.expect_sections(3, :better, -1.5)
 }
 
@@ -140,40 +88,34 @@ test "slight losses everywhere add up to a cable that's worse, unless its thresh
   joints = sound.joints.map(joint => Joint { ..joint, loss_db: joint.loss_db + 0.07 })
   (min_cable_change_mdb, trend) = each((500, Trend.worse), (1000, :same))
   found = since_sound(Cable { ..sound, joints, db_per_km: 0.21 }, Settings { min_cable_change_mdb })
-  expect found.summary.cable.is_about(trend, 0.65) and found.rows.all(row => row.change == :same)
-  expect found.rows.all(row => row.section.is_about(:same, 0.05, 0.02))
+  expect is_wear(found.summary.cable, trend, 0.65) and found.rows.all(row => row.change == :same)
+  expect found.rows.all(row => is_wear(row.section, :same, 0.05, 0.02))
 }
-
-pub fn with_joint(cable: Cable, joint: Joint) -> Cable {
-  Cable { ..cable, joints: (cable.joints + [joint]).sorted_by(other => other.at_m) }
-}
-
-pub fn bent() -> Cable { with_joint(sound, Joint { at_m: 12_000.0, loss_db: 1.0 }) }
 
 test "a new bend counts in the cable, and in no section" {
   found = since_sound(bent())
-  expect found.summary.cable.is_about(:worse, 1.0)
+  expect is_wear(found.summary.cable, :worse, 1.0)
   expect found.rows.map(row => row.change) == [:same, :same, :new, :same, :same, :same, :same]
   found.expect_sections()
 }
 
 test "one that has gone makes its section better" {
   found = until_sound(bent())
-  expect found.summary.cable.is_about(:better, -1.0)
+  expect is_wear(found.summary.cable, :better, -1.0)
   found.expect_sections(2, :better, -1.0)
 }
 
 test "a cable is compared up to a cut, whose fall doesn't count" {
   found = since_sound(Cable { ..wet(), length_m: 23_000.0 })
   expect found.summary.verdict == :broken
-  expect found.summary.cable.is_about(:worse, 1.5) and found.is_compared_to(23_000)
+  expect is_wear(found.summary.cable, :worse, 1.5) and found.is_compared_to(23_000)
   found.expect_sections(3, :worse, 1.5)
 }
 
 test "a cable is compared as far as the baseline goes" {
   baseline = record(sound, Instrument { ..usual, range_m: 18_000.0 })
   found = report(retest(wet()).trace(), baseline.trace())
-  expect found.summary.cable.is_about(:worse, 0.9) and found.is_compared_to(18_000)
+  expect is_wear(found.summary.cable, :worse, 0.9) and found.is_compared_to(18_000)
   expect found.rows.map(row => row.section.trend)
     == [:same, :same, :same, :worse, :not_compared, :not_compared]
   expect is_about(found.rows[3].section.added_mdb, 0.9)
@@ -207,7 +149,7 @@ test "a cable is compared to its end, even with splices three pulses apart all t
   long = Instrument { ..usual, range_m: 50_000.0, sample_m: 50.0, pulse_m: 1021.0, noise_db: -30.0 }
   now = retest(Cable { ..sound, joints, db_per_km: 0.3 }, long)
   found = report(now.trace(), record(Cable { ..sound, joints }, long).trace())
-  expect found.summary.cable.is_about(:worse, 2.6, 0.2) and found.is_compared_to(30_000, 1000)
+  expect is_wear(found.summary.cable, :worse, 2.6, 0.2) and found.is_compared_to(30_000, 1000)
 }
 
 // The fiber is 5.2 dB down at 22.5 km. These floors are at 0.67, 2 and 30 times the noise.
@@ -217,7 +159,7 @@ test "the comparison stops 7 dB above a flat floor" {
   poor = retest(sound, Instrument { ..usual, display, noise_db })
   good = record(sound, usual)
   for found in [report(poor.trace(), good.trace()), report(good.trace(), poor.trace())] {
-    expect found.summary.cable.is_about(:same, 0.0, 0.1) and found.is_compared_to(22_500, 1000)
+    expect is_wear(found.summary.cable, :same, 0.0, 0.1) and found.is_compared_to(22_500, 1000)
   }
 }
 
@@ -239,7 +181,7 @@ test "a connector, a splice and an end that reflect more are worse, and nothing 
   expect is_about(found.rows[1].reflection.added_mdb, sign * 15.0, 0.5)
   expect found.rows[3].reflection.added_mdb == 0
   expect is_about(found.rows[5].reflection.added_mdb, sign * 31.0, 0.5)
-  expect found.summary.verdict == :same_end and found.summary.cable.is_about(:same, 0.0)
+  expect found.summary.verdict == :same_end and is_wear(found.summary.cable, :same, 0.0)
   expect found.rows.all(row => row.change == :same)
   found.expect_sections()
 }
@@ -254,7 +196,7 @@ test "a reflectance has to change by its threshold" {
   (db, min_reflectance_change_mdb, trend) =
     each((4.5, 5000, Trend.same), (5.5, 5000, :worse), (-5.5, 5000, :better), (1.5, 1000, :worse))
   found = since_sound(with_connector(-50.0 + db), Settings { min_reflectance_change_mdb })
-  expect found.rows[1].reflection.is_about(trend, db, 0.5)
+  expect is_wear(found.rows[1].reflection, trend, db, 0.5)
 }
 
 test "an end that has started reflecting is worse, and one that has stopped is better" {
@@ -309,8 +251,8 @@ test "nor one that saturates it in one trace, and reads no higher there" {
 
 test "a spike that has come to saturate the receiver is worse by as much as the trace shows" {
   (high, low) = (retest(with_connector(-20.0), saturating), record(sound, saturating))
-  expect report(high.trace(), low.trace()).rows[1].reflection.is_about(:worse, 13.9, 0.5)
-  expect report(low.trace(), high.trace()).rows[1].reflection.is_about(:better, -13.9, 0.5)
+  expect is_wear(report(high.trace(), low.trace()).rows[1].reflection, :worse, 13.9, 0.5)
+  expect is_wear(report(low.trace(), high.trace()).rows[1].reflection, :better, -13.9, 0.5)
 }
 
 test "a short pulse that a slow receiver spreads out hasn't found a reflection better" {
@@ -321,17 +263,16 @@ test "a short pulse that a slow receiver spreads out hasn't found a reflection b
 }
 
 const dirty = Cable { ..sound, launch_loss_db: 2.0 }
-const same_reference = Settings { has_same_reference: true }
 
 test "a dirty connector at the instrument shows nowhere by default" {
   summary = since_sound(dirty).summary
-  expect summary.cable.is_about(:same, 0.0) and summary.launch_added_loss_mdb is none
+  expect is_wear(summary.cable, :same, 0.0) and summary.launch_added_loss_mdb is none
 }
 
 test "with the same reference it counts in the cable, and not in a section or the total" {
   found = since_sound(dirty, same_reference)
   expect found.summary.launch_added_loss_mdb is some(mdb) and is_about(mdb, 2.0)
-  expect found.summary.cable.is_about(:worse, 2.0) and is_about(found.summary.total_loss_mdb, 6.8)
+  expect is_wear(found.summary.cable, :worse, 2.0) and is_about(found.summary.total_loss_mdb, 6.8)
   found.expect_sections()
 }
 
@@ -339,67 +280,19 @@ test "it adds to what the rest of the cable has lost" {
   (launch_loss_db, trend) = each((0.0, Trend.worse), (2.0, :worse), (-1.5, :same))
   found = since_sound(Cable { ..wet(), launch_loss_db }, same_reference)
   expect found.summary.launch_added_loss_mdb is some(mdb) and is_about(mdb, launch_loss_db)
-  expect found.summary.cable.is_about(trend, launch_loss_db + 1.5)
+  expect is_wear(found.summary.cable, trend, launch_loss_db + 1.5)
   found.expect_sections(3, :worse, 1.5)
 }
 
 test "it isn't given for another pulse" {
   now = retest(dirty, Instrument { ..usual, pulse_m: 102.1 })
   summary = report(now.trace(), record(sound, usual).trace(), same_reference).summary
-  expect summary.cable.is_about(:same, 0.0) and summary.launch_added_loss_mdb is none
+  expect is_wear(summary.cable, :same, 0.0) and summary.launch_added_loss_mdb is none
 }
 
 test "nor if the cable isn't compared" {
   summary = since_sound(Cable { ..dirty, length_m: 100.0 }, same_reference).summary
   expect summary.cable == Wear {} and summary.launch_added_loss_mdb is none
-}
-
-// A cable with joints of any kind, which are as little as `least_m` apart.
-pub fn draw_cable(edit rng: random.Rng, least_m: F64) -> Cable {
-  var joints = List<Joint>(), at_m = draw_between(edit rng, least_m, 4000.0)
-  for _ in 0..rng.below(9) {
-    reflects = rng.chance(0.4)
-    joints.push(Joint {
-      at_m,
-      loss_db: if reflects or rng.chance(0.4) {
-        draw_between(edit rng, 0.05, 3.0)
-      } else {
-        0.05 + 0.08 * rng.normal()
-      },
-      reflectance_db: if reflects { -65.0 + 45.0 * rng.float() } else { none },
-      then_db_per_km: if rng.chance(0.3) { 0.18 + 0.2 * rng.float() } else { none },
-    })
-
-    at_m += draw_between(edit rng, least_m, 4000.0)
-  }
-
-  Cable {
-    length_m: at_m + 2000.0,
-    joints,
-    db_per_km: 0.18 + 0.2 * rng.float(),
-    end_reflectance_db: if rng.chance(0.7) { -60.0 + 46.0 * rng.float() } else { none },
-  }
-}
-
-pub fn draw_between(edit rng: random.Rng, least: F64, most: F64) -> F64 {
-  least * (most / least).pow(rng.float())
-}
-
-// It may stop short of the cable's end, fade before that, or saturate on the first fiber.
-pub fn draw_instrument(edit rng: random.Rng, cable: Cable) -> Instrument {
-  pulse_m = draw_between(edit rng, 10.0, 400.0)
-  Instrument {
-    range_m: max(cable.length_m * (0.7 + rng.float()), 20.0 * pulse_m),
-    sample_m: max(pulse_m / draw_between(edit rng, 3.0, 20.0), 5.0),
-    pulse_m,
-    noise_db: -10.0 - 25.0 * rng.float(),
-    speckle_db: draw_between(edit rng, 0.001, 0.02),
-    saturation_db: if rng.chance(0.5) { 30.0 } else { 12.0 * rng.float() - 1.0 },
-    tail: 0.02 + 0.2 * rng.float(),
-    smoothing: if rng.chance(0.5) { rng.float() } else { 0.0 },
-    display: Display.all[rng.below(Display.all.size)],
-    seed: rng.below(1_000_000),
-  }
 }
 
 fn retest_unchanged(seed: Int) -> Report {
@@ -411,12 +304,6 @@ fn retest_unchanged(seed: Int) -> Report {
   // The errors alone should keep it from being flagged, so the thresholds are lowered.
   settings = Settings { min_cable_change_mdb: 100, min_reflectance_change_mdb: 2000 }
   report(now.trace(), baseline.trace(), settings)
-}
-
-pub fn Report.has_worn(self) -> Bool {
-  ([@summary.cable] + @rows.map(row => row.section) + @rows.map(row => row.reflection)).any(
-    wear => wear.trend is :worse | :better
-  )
 }
 
 test "an unchanged cable hasn't worn, whatever the pulses, noises, floors or saturation" (
@@ -504,38 +391,4 @@ test "an end's spike that saturates the receiver just beyond its dead zone isn't
 test "the tail of a connector that has no row, in the launch's dead zone, isn't taken for fiber" {
   (found, _) = retest_changed_joint(1_676_042_434)
   expect found.rows.all(row => row.section.trend is :same | :not_compared)
-}
-
-// The usual instrument, with a receiver that's a little faster.
-pub const quick = Instrument { ..usual, tail: 0.08 }
-
-// Records a cable and any baseline, by default with one instrument, and reports on them.
-pub fn report_on(
-  cable: Cable,
-  baseline: Cable?,
-  instrument: Instrument,
-  seed: Int,
-  earlier: Instrument? = none,
-) -> Report {
-  now = record(cable, Instrument { ..instrument, seed: 2 * seed })
-  known = baseline else return report(now.trace(), none)
-  report(
-    now.trace(),
-    record(known, Instrument { ..(earlier else instrument), seed: 2 * seed + 1 }).trace(),
-  )
-}
-
-pub fn is_at(row: Row, meters: F64) -> Bool {
-  (F64(row.event.distance_mm) - meters * 1000.0).abs() <= F64(row.event.distance_error_mm)
-}
-
-pub fn Report.last(self) -> Row { @rows[@rows.size - 1] }
-
-pub fn Report.is_broken_at(self, meters: F64) -> Bool {
-  @summary.verdict == :broken and is_at(@last(), meters)
-}
-
-// Returns the rows that are new or worse, or whose sections are worse.
-pub fn Report.flagged(self) -> List<Row> {
-  @rows.filter(row => row.change is :new | :worse or row.section.trend == :worse)
 }

@@ -1,0 +1,74 @@
+// Runs the library on simulated traces, and asks about its answers.
+
+import ./bench { Cable, Instrument, record }
+import ./comparison { Row }
+import ./event { Event, event_at }
+import ./otdr { Summary, locate }
+import ./reading { read_events }
+import ./settings { Settings }
+import ./trace { Signal, Trace }
+import ./wear { Trend, Wear }
+
+pub data Report { summary: Summary, rows: List<Row> }
+
+pub fn report(now: Trace, baseline: Trace?, settings: Settings = Settings {}) -> Report {
+  blank = Row { event: event_at(0), change: :same, baseline: none, added_loss_mdb: 0 }
+  var rows = List.filled(64, blank)
+  summary = locate(now, baseline, settings, edit rows)
+  rows.truncate(summary.row_count)
+  Report { summary, rows }
+}
+
+// Records a cable and any baseline, by default with one instrument, and reports on them.
+pub fn report_on(
+  cable: Cable,
+  baseline: Cable?,
+  instrument: Instrument,
+  seed: Int,
+  earlier: Instrument? = none,
+) -> Report {
+  now = record(cable, Instrument { ..instrument, seed: 2 * seed })
+  known = baseline else return report(now.trace(), none)
+  report(
+    now.trace(),
+    record(known, Instrument { ..(earlier else instrument), seed: 2 * seed + 1 }).trace(),
+  )
+}
+
+// Returns the events of one trace, with no comparison.
+pub fn read(cable: Cable, instrument: Instrument = Instrument {}) -> List<Event> {
+  read_events(Signal(record(cable, instrument).trace()), Settings {}).choose().events.list
+}
+
+pub fn is_at(row: Row, meters: F64) -> Bool {
+  (F64(row.event.distance_mm) - meters * 1000.0).abs() <= F64(row.event.distance_error_mm)
+}
+
+pub fn is_about(mdb: Int, db: F64, within_db: F64 = 0.05) -> Bool {
+  (F64(mdb) / 1000.0).is_near(db, within_db)
+}
+
+pub fn is_wear(wear: Wear, trend: Trend, db: F64, within_db: F64 = 0.05) -> Bool {
+  wear.trend == trend and is_about(wear.added_mdb, db, within_db)
+}
+
+pub fn Report.last(self) -> Row { @rows[@rows.size - 1] }
+
+pub fn Report.is_broken_at(self, meters: F64) -> Bool {
+  @summary.verdict == :broken and is_at(@last(), meters)
+}
+
+pub fn Report.is_compared_to(self, meters: Int, within_m: Int = 100) -> Bool {
+  (@summary.compared_to_mm - meters * 1000).abs() <= within_m * 1000
+}
+
+// Returns the rows that are new or worse, or whose sections are worse.
+pub fn Report.flagged(self) -> List<Row> {
+  @rows.filter(row => row.change is :new | :worse or row.section.trend == :worse)
+}
+
+pub fn Report.has_worn(self) -> Bool {
+  ([@summary.cable] + @rows.map(row => row.section) + @rows.map(row => row.reflection)).any(
+    wear => wear.trend is :worse | :better
+  )
+}
