@@ -45,8 +45,15 @@ pub data Instrument {
   seed: Int = 1,
 }
 
-// The cord is what the trace is told. One that's really there is the first part of the Cable.
-pub data Recording { levels_db: List<F64>, instrument: Instrument, cord_mm: Int = 0 }
+// A trace that owns its levels. The cord is what the trace is told. One that's really there is the
+// first part of the Cable.
+pub data Recording {
+  levels_db: List<F64>,
+  sample_interval_ns: F64,
+  pulse_width_ns: F64,
+  group_index: F64,
+  cord_mm: Int = 0,
+}
 
 const group_index = 1.468
 const backscatter_db = -81.0
@@ -56,9 +63,9 @@ fn to_ns(meters: F64) -> F64 { meters * 2.0 * group_index / 0.299792458 }
 pub fn Recording.trace(self) -> Trace {
   Trace {
     levels_db: @levels_db,
-    sample_interval_ns: to_ns(@instrument.sample_m),
-    pulse_width_ns: to_ns(@instrument.pulse_m),
-    group_index,
+    sample_interval_ns: @sample_interval_ns,
+    pulse_width_ns: @pulse_width_ns,
+    group_index: @group_index,
     cord_mm: @cord_mm,
   }
 }
@@ -101,7 +108,12 @@ pub fn record(cable: Cable, instrument: Instrument = Instrument {}) -> Recording
     levels_db.push(min(5.0 * shown.log10(), instrument.saturation_db).round_to(3))
   }
 
-  Recording { levels_db, instrument }
+  Recording {
+    levels_db,
+    sample_interval_ns: to_ns(instrument.sample_m),
+    pulse_width_ns: to_ns(instrument.pulse_m),
+    group_index,
+  }
 }
 
 // Returns the power that comes back when the front of the pulse is at `x`.

@@ -2,12 +2,12 @@
 
 import random
 import ./bench { Cable, Instrument, Joint, Recording, record }
-import ./comparison { Change, Row }
+import ./comparison { Row }
 import ./draws { draw_between, draw_cable, draw_instrument }
 import ./event { event_at }
 import ./fixtures { bent, quick, same_reference, sound, usual, wet, with_joint }
 import ./otdr { locate }
-import ./reports { Report, is_about, is_wear, report }
+import ./reports { Report, blank_row, is_about, is_wear, report }
 import ./settings { Settings }
 import ./verdict { Verdict }
 
@@ -49,7 +49,7 @@ test "a cord that's negative, or reaches the last sample, is a flaw of its own t
     cord_mm: each(-1, 39_997_500, 50_000_000, Int.min_value(), Int.max_value()),
   }
 
-  blank = Row { event: event_at(7), change: :same, baseline: none, added_loss_mdb: 0 }
+  blank = Row { ..blank_row, event: event_at(7) }
   var table = List.filled(16, blank)
   expect locate(bad, none, Settings {}, edit table) fails :bad_trace(:bad_cord)
   expect locate(bad, good, Settings {}, edit table) fails :bad_trace(:bad_cord)
@@ -59,9 +59,9 @@ test "a cord that's negative, or reaches the last sample, is a flaw of its own t
 
 test "any shorter cord is accepted, by its own trace's group index" {
   recording = long.record()
-  trace = Trace { ..recording.trace(), cord_mm: each(0, 1, 39_997_499) }
-  expect report(Trace { ..recording.trace(), group_index: 1.5 }, trace) succeeds
-  expect report(trace, trace) succeeds
+  other = Recording { ..recording, cord_mm: each(0, 1, 39_997_499) }
+  expect report(Recording { ..recording, group_index: 1.5 }, other) succeeds
+  expect report(other, other) succeeds
 }
 
 // Records a cable, with a few draws of the noise.
@@ -82,8 +82,7 @@ const sound_km = [0.0, 5.0, 10.0, 15.0, 20.0, 25.0, 30.0]
 const bent_cord = Cord { ..long, joints: [Joint { at_m: 400.0, loss_db: 0.8 }] }
 
 test "distances and losses count from the cord's end, and take in its connector" {
-  found =
-    report(each(long, bent_cord, Cord { length_m: 2000.0, db_per_km: 0.5 }).retest().trace(), none)
+  found = report(each(long, bent_cord, Cord { length_m: 2000.0, db_per_km: 0.5 }).retest(), none)
   expect_rows(found, sound_km, 7.1)
   for i, db in [0.0, 1.3, 2.4, 3.8, 4.9, 6.0, 7.1] {
     expect is_about(found.rows[i].running_loss_mdb, db)
@@ -95,34 +94,30 @@ test "distances and losses count from the cord's end, and take in its connector"
 }
 
 test "a cord that isn't given is part of the cable" {
-  found = report(long.retest().with_cord(0.0).trace(), none)
+  found = report(long.retest().with_cord(0.0), none)
   expect_rows(found, sound_km.map(km => km + 1.0), 7.3)
 }
 
 const flawless = Joint { at_m: 0.0, loss_db: 0.0 }
 
 test "if the connector doesn't show, the first section begins at the cord's end" {
-  found = report(Cord { ..each(long, bent_cord), connector: flawless }.retest().trace(), none)
+  found = report(Cord { ..each(long, bent_cord), connector: flawless }.retest(), none)
   expect_rows(found, sound_km[1..], 6.8)
   expect (found.rows[0].event.section_mdb_per_km - 200).abs() <= 2
 }
 
 test "under the threshold for a row, the connector's loss is in that section, and the cord's isn't" {
   cord = Cord { ..bent_cord, connector: Joint { at_m: 0.0, loss_db: 0.3 } }
-  found = report(cord.retest().trace(), none, Settings { min_loss_mdb: 1000 })
+  found = report(cord.retest(), none, Settings { min_loss_mdb: 1000 })
   expect_rows(found, [10.0, 30.0], 7.1)
 }
 
 test "a connector in the launch's dead zone isn't seen" {
-  expect_rows(
-    report(Cord { length_m: each(0.001, 2.0, 30.0) }.retest().trace(), none),
-    sound_km[1..],
-    6.8,
-  )
+  expect_rows(report(Cord { length_m: each(0.001, 2.0, 30.0) }.retest(), none), sound_km[1..], 6.8)
 }
 
 test "the connector keeps its row if the cord's length is off by half a pulse" {
-  found = report(long.retest().with_cord(each(985.0, 1015.0)).trace(), none)
+  found = report(long.retest().with_cord(each(985.0, 1015.0)), none)
   expect found.rows.size == 7 and found.rows[0].event.distance_mm == 0
   expect is_about(found.summary.total_loss_mdb, 7.1)
 }
@@ -136,24 +131,22 @@ test "a slight joint of the cord isn't taken for the connector, however vaguely 
 
 test "a trace that loses its light in the cord is out of range at 0, and the cable isn't broken" {
   cut = Cable { ..sound, length_m: each(500.0, 975.0) }
-  found = report(record(cut, usual).with_cord(1000.0).trace(), long.record().trace())
+  found = report(record(cut, usual).with_cord(1000.0), long.record())
   expect_rows(found, [0.0], 0.0)
   expect found.summary.verdict == :out_of_range and found.rows[0].change == :new
 }
 
 test "a cable that's cut at its connector is broken at 0" {
   cut = Cable { ..sound, length_m: each(995.0, 1000.0, 1005.0) }
-  found = report(record(cut, usual).with_cord(1000.0).trace(), long.record().trace())
+  found = report(record(cut, usual).with_cord(1000.0), long.record())
   expect_rows(found, [0.0], 0.0)
   expect found.summary.verdict == :broken and found.rows[0].change == :new
 }
 
 // Reports on a retest, against the sound cable through 1000 m.
 fn since_sound(now: Recording, settings: Settings = Settings {}) -> Report {
-  report(now.trace(), long.record().trace(), settings)
+  report(now, long.record(), settings)
 }
-
-fn changes(found: Report) -> List<Change> { found.rows.map(row => row.change) }
 
 fn has_reached_30_km(found: Report) -> Bool {
   found.summary.baseline_reach_mm is some(reach) and (reach - 30_000_000).abs() <= 15_000
@@ -182,8 +175,8 @@ test "an unchanged cable is the same through another cord, even with another pul
 test "a joint in either cord is no change, and isn't missing" {
   joint = Joint { at_m: each(400.0, 880.0), loss_db: 0.8, reflectance_db: each(none, -40.0) }
   (spoiled, plain) = (Cord { ..long, joints: [joint] }.retest(), long.record())
-  expect_unchanged(report(spoiled.trace(), plain.trace()))
-  expect_unchanged(report(plain.trace(), spoiled.trace()))
+  expect_unchanged(report(spoiled, plain))
+  expect_unchanged(report(plain, spoiled))
 }
 
 const short = Cord { length_m: 500.0 }
@@ -192,7 +185,7 @@ test "a cut is a break at its distance along the cable" {
   found = since_sound(short.retest(Cable { ..sound, length_m: 23_000.0 }))
   expect_rows(found, [0.0, 5.0, 10.0, 15.0, 20.0, 23.0], 5.6)
   expect found.summary.verdict == :broken and has_reached_30_km(found)
-  expect changes(found) == [:same, :same, :same, :same, :same, :new]
+  expect found.changes() == [:same, :same, :same, :same, :same, :new]
 }
 
 test "a cut just short of the old end is new" {
@@ -203,7 +196,7 @@ test "a cut just short of the old end is new" {
 test "a new bend is new at its distance along the cable" {
   found = since_sound(Cord { length_m: 2000.0 }.retest(bent()))
   expect_rows(found, [0.0, 5.0, 10.0, 12.0, 15.0, 20.0, 25.0, 30.0], 8.1)
-  expect changes(found) == [:same, :same, :same, :new, :same, :same, :same, :same]
+  expect found.changes() == [:same, :same, :same, :new, :same, :same, :same, :same]
   expect is_wear(found.summary.cable, :worse, 1.0)
 }
 
@@ -211,7 +204,7 @@ test "a connector that loses more makes its row and the cable worse, and nothing
   connector = Joint { ..short.connector, loss_db: 1.3 }
   found = since_sound(Cord { ..short, connector }.retest())
   expect_rows(found, sound_km, 8.1)
-  expect changes(found) == [:worse, :same, :same, :same, :same, :same, :same]
+  expect found.changes() == [:worse, :same, :same, :same, :same, :same, :same]
   expect is_about(found.rows[0].added_loss_mdb, 1.0) and is_wear(found.summary.cable, :worse, 1.0)
   expect found.rows.all(row => row.section.trend is :same | :not_compared)
 }
@@ -225,16 +218,16 @@ test "one that reflects more has a reflection that's worse" {
 test "one that didn't show before is new, and one that no longer does makes its section better" {
   (plain, lossy) = (Cord { ..short, connector: flawless }.retest(), long.record())
   settings = Settings { min_cable_change_mdb: 100 }
-  found = report(lossy.trace(), plain.trace(), settings)
+  found = report(lossy, plain, settings)
   expect found.rows[0].change == :new and is_wear(found.summary.cable, :worse, 0.3)
-  back = report(plain.trace(), lossy.trace(), settings)
+  back = report(plain, lossy, settings)
   expect back.summary.missing_count == 1 and is_wear(back.summary.cable, :better, -0.3)
   expect is_wear(back.rows[0].section, :better, -0.3)
 }
 
 test "a cord's own slope is in no section, even if neither connector shows" {
   steep = Cord { length_m: 2000.0, connector: flawless, db_per_km: 0.5 }
-  found = report(steep.retest().trace(), Cord { ..steep, db_per_km: 0.2 }.record().trace())
+  found = report(steep.retest(), Cord { ..steep, db_per_km: 0.2 }.record())
   expect is_wear(found.summary.cable, :same, 0.0) and not found.has_worn()
 }
 
@@ -249,17 +242,15 @@ test "a cable isn't compared if the two traces share only their cords" {
 }
 
 fn is_flagged(found: Report) -> Bool {
-  found.summary.verdict == :broken
-    or found.has_worn()
-    or found.rows.any(row => row.change is :worse | :better | :new)
+  found.summary.verdict == :broken or found.has_worn() or not found.changed().is_empty()
 }
 
 test "a connector that one trace has in its launch's dead zone isn't compared" {
   strong = Joint { ..long.connector, reflectance_db: -30.0 }
   seen = Cord { ..long, connector: strong }.retest()
   unseen = Cord { length_m: each(0.0, 2.0) }.record()
-  (found, back) = (report(seen.trace(), unseen.trace()), report(unseen.trace(), seen.trace()))
-  expect changes(found) == [:not_compared, :same, :same, :same, :same, :same, :same]
+  (found, back) = (report(seen, unseen), report(unseen, seen))
+  expect found.changes() == [:not_compared, :same, :same, :same, :same, :same, :same]
   expect back.rows.size == 6 and back.summary.missing_count == 1
   expect is_wear(found.summary.cable, :same, 0.0) and not (is_flagged(found) or is_flagged(back))
 }
@@ -269,7 +260,7 @@ test "nor is a group of that connector and a joint that the other trace does see
   cord = Cord { ..long, connector: Joint { ..long.connector, loss_db: 1.0 } }
   grouped = cord.retest(cable, Instrument { ..usual, pulse_m: 102.1 })
   direct = record(cable, Instrument { ..usual, pulse_m: 10.21 })
-  for found in [report(grouped.trace(), direct.trace()), report(direct.trace(), grouped.trace())] {
+  for found in [report(grouped, direct), report(direct, grouped)] {
     expect found.rows[0].baseline is not none and found.rows[0].change == :not_compared
     expect not is_flagged(found)
   }
@@ -278,11 +269,11 @@ test "nor is a group of that connector and a joint that the other trace does see
 test "a joint of the cord that can't be told from the connector is in its row, but isn't compared" {
   joint = Joint { at_m: each(930.0, 960.0, 975.0), loss_db: 0.8, reflectance_db: each(none, -40.0) }
   (spoiled, plain) = (Cord { ..long, joints: [joint] }.retest(), long.record())
-  (found, back) = (report(spoiled.trace(), plain.trace()), report(plain.trace(), spoiled.trace()))
+  (found, back) = (report(spoiled, plain), report(plain, spoiled))
   expect_rows(found, sound_km, 7.9)
   expect found.rows[0].event.kind == :group
   for either in [found, back] {
-    expect changes(either) == [:not_compared, :same, :same, :same, :same, :same, :same]
+    expect either.changes() == [:not_compared, :same, :same, :same, :same, :same, :same]
     expect is_wear(either.summary.cable, :same, 0.0) and not is_flagged(either)
   }
 }
@@ -303,17 +294,16 @@ test "a dirty connector ahead of a cord is reported, but only the cable's own co
 
 test "a baseline with another group index is matched, whether or not that was right for it" {
   group_index = each(1.44, 1.467, 1.5)
-  recording = Cord { length_m: 5000.0 }.record()
-  given = recording.trace()
+  given = Cord { length_m: 5000.0 }.record()
   scale = if each(true, false) { group_index / given.group_index } else { 1.0 }
-  baseline = Trace {
+  baseline = Recording {
     ..given,
     group_index,
     sample_interval_ns: given.sample_interval_ns * scale,
     pulse_width_ns: given.pulse_width_ns * scale,
   }
 
-  found = report(short.retest().trace(), baseline)
+  found = report(short.retest(), baseline)
   expect found.summary.verdict == :same_end and found.summary.missing_count == 0
   expect found.rows.map(row => row.baseline?.index else -1) == [0, 1, 2, 3, 4, 5, 6]
   expect found.rows.all(row => row.change == :same)
@@ -349,7 +339,7 @@ fn retest_unchanged(seed: Int) -> Report {
   var rng = random.new(seed)
   (cable, connector) = (draw_cable(edit rng, 100.0), draw_connector(edit rng))
   now = draw_recording(edit rng, cable, connector)
-  report(now.trace(), draw_recording(edit rng, cable, connector).trace())
+  report(now, draw_recording(edit rng, cable, connector))
 }
 
 test "an unchanged cable hasn't worn, whatever the two cords and instruments" (seed: u32) {
@@ -384,7 +374,7 @@ fn retest_fault(seed: Int, is_cut: Bool) -> (Report, F64) {
     draw_cord(edit rng, long.connector, pulse_m).record(cable, instrument)
   })
 
-  (report(recordings[0].trace(), recordings[1].trace()), at_m)
+  (report(recordings[0], recordings[1]), at_m)
 }
 
 fn is_fault_found(seed: Int, is_cut: Bool) -> Bool {
@@ -404,8 +394,8 @@ test "a fault is reported at its distance along the cable, whatever the two cord
 
 test "a cord's joint whose dead zone ends just where the cord does is in no section" {
   recording = Cord { ..bent_cord, connector: flawless }.record()
-  cord_mm = report(recording.with_cord(0.0).trace(), none).rows[0].event.clear_at_mm
-  found = report(Trace { ..recording.trace(), cord_mm }, none)
+  cord_mm = report(recording.with_cord(0.0), none).rows[0].event.clear_at_mm
+  found = report(Recording { ..recording, cord_mm }, none)
   expect found.rows.size == 6 and (found.rows[0].event.section_mdb_per_km - 200).abs() <= 2
 }
 
@@ -418,7 +408,7 @@ const lossy_cable = Cable {
 const first_20_km = Instrument { ..quick, range_m: 20_000.0 }
 
 test "a cable that's lossier than its cord is read to where the trace stops" {
-  found = report(long.retest(lossy_cable, first_20_km).trace(), none)
+  found = report(long.retest(lossy_cable, first_20_km), none)
   expect found.summary.verdict == :out_of_range and found.rows.size == 4
   for i, meters in [0.0, 5000.0, 15_000.0] { expect is_at(found.rows[i].event, meters) }
   expect (found.last().event.distance_mm - 19_000_000).abs() <= 100_000
@@ -427,7 +417,7 @@ test "a cable that's lossier than its cord is read to where the trace stops" {
 
 test "and a cut in it is a break" {
   cut = long.retest(Cable { ..lossy_cable, length_m: 12_000.0 }, first_20_km)
-  found = report(cut.trace(), long.record(lossy_cable, first_20_km).trace())
+  found = report(cut, long.record(lossy_cable, first_20_km))
   expect found.is_broken_at(12_000.0) and is_about(found.summary.total_loss_mdb, 5.8)
   expect found.summary.cable.trend == :same
 }
@@ -459,7 +449,7 @@ test "so it is in any lossy cable, if that has a joint or its connector doesn't 
 
   length_m = reach_m * (0.4 + 0.4 * rng.float())
   cut = cord.record(Cable { ..cable, length_m }, Instrument { ..instrument, seed: Int(seed) + 1 })
-  expect report(cut.trace(), cord.record(cable, instrument).trace()).is_broken_at(length_m)
+  expect report(cut, cord.record(cable, instrument)).is_broken_at(length_m)
 }
 
 test "a recovery is told from the baseline's steep fiber through any two cords" {
@@ -471,7 +461,7 @@ test "a recovery is told from the baseline's steep fiber through any two cords" 
   strong = Instrument { ..usual, noise_db: -30.0, slow_share: 0.0001, slow_m: 100.0 }
   weak = Instrument { ..strong, noise_db: -15.0 }
   (cord, baseline) = (Cord { length_m: now_m }, Cord { length_m: before_m }.record(cable, strong))
-  expect report(cord.retest(worn, weak).trace(), baseline.trace()).summary.verdict == :out_of_range
+  expect report(cord.retest(worn, weak), baseline).summary.verdict == :out_of_range
   cut = Cable { ..sound, length_m: 7000.0, end_reflectance_db: -14.0 }
-  expect report(cord.retest(cut, weak).trace(), baseline.trace()).is_broken_at(7000.0)
+  expect report(cord.retest(cut, weak), baseline).is_broken_at(7000.0)
 }

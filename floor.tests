@@ -1,5 +1,5 @@
 import random
-import ./bench { Cable, Display, Instrument, Joint, record }
+import ./bench { Cable, Display, Instrument, Joint, Recording, record }
 
 // Returns how far the trace is lit from its start, in meters.
 fn lit_m(cable: Cable, instrument: Instrument) -> F64 {
@@ -61,6 +61,6 @@ test "a fade is followed until it's a few dB above the noise" {
 
 test "a trace with no light has nothing lit" {
   levels_db = List.filled(3000, -200.0)
-  signal = Signal(bench.Recording { levels_db, instrument: Instrument {} }.trace())
+  signal = Signal(Recording { ..record(Cable { length_m: 0.0 }), levels_db }.trace())
   expect lit_spans(signal, find_floor(signal)).is_empty()
 }

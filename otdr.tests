@@ -1,8 +1,6 @@
 import random
-import ./bench { Cable, Instrument, Joint, Recording, record }
-import ./event { event_at }
-
-const blank_row = Row { event: event_at(0), change: :same, baseline: none, added_loss_mdb: 0 }
+import ./bench { Cable, Instrument, Joint, record }
+import ./reports { blank_row, report }
 
 const sound_cable = Cable {
   length_m: 9000.0,
@@ -14,27 +12,19 @@ const sound_cable = Cable {
   end_reflectance_db: -14.0,
 }
 
-// Compares a cable with the sound one, as it was recorded on another day.
-fn survey(cable: Cable, instrument: Instrument = Instrument { seed: 2 }) -> (Summary, List<Row>) {
-  var table = List.filled(16, blank_row)
-  baseline = record(sound_cable)
-  summary = locate(record(cable, instrument).trace(), baseline.trace(), Settings {}, edit table)
-  table.truncate(summary.row_count)
-  (summary, table)
-}
-
 test "a sound cable matches its baseline, even with another pulse and sample interval" {
   instrument = each(Instrument { seed: 2 }, Instrument { sample_m: 10.0, pulse_m: 100.0 })
-  (summary, rows) = survey(sound_cable, instrument)
-  expect summary.verdict == :same_end and summary.missing_count == 0
-  expect rows.map(row => row.baseline?.index else -1) == [0, 1, 2, 3]
-  expect rows.all(row => row.change == :same)
-  expect summary.baseline_reach_mm is some(reach) and (reach - 9_000_000).abs() < 10_000
+  found = report(record(sound_cable, instrument), record(sound_cable))
+  expect found.summary.verdict == :same_end and found.summary.missing_count == 0
+  expect found.rows.map(row => row.baseline?.index else -1) == [0, 1, 2, 3]
+  expect found.rows.all(row => row.change == :same)
+  expect found.summary.baseline_reach_mm is some(reach) and (reach - 9_000_000).abs() < 10_000
 }
 
 test "the resolution is the pulse's length, rounded up to at least four whole samples" {
   (pulse_m, expected) = each((38.0, 40_000), (101.0, 104_000), (5.0, 16_000))
-  expect survey(sound_cable, Instrument { pulse_m }).0.resolution_mm == expected
+  found = report(record(sound_cable, Instrument { pulse_m }), record(sound_cable))
+  expect found.summary.resolution_mm == expected
 }
 
 test "the resolution is a millimeter at the least" {
@@ -48,23 +38,25 @@ test "a splice that got worse and a new bend are both flagged" {
   var cable = sound_cable
   cable.joints[2].loss_db = 0.5
   cable.joints.push(Joint { at_m: 7500.0, loss_db: 1.0 })
-  (summary, rows) = survey(cable)
-  expect summary.verdict == :same_end
-  expect rows.map(row => row.change) == [:same, :same, :worse, :new, :same]
-  expect (rows[2].added_loss_mdb - 300).abs() <= 10
+  found = report(record(cable, Instrument { seed: 2 }), record(sound_cable))
+  expect found.summary.verdict == :same_end
+  expect found.changes() == [:same, :same, :worse, :new, :same]
+  expect (found.rows[2].added_loss_mdb - 300).abs() <= 10
 }
 
 test "a cut is a break, wherever it is and whether or not it reflects" {
   length_m = each(400.0, 2000.0, 4000.0, 5003.0, 8800.0)
-  (summary, rows) = survey(Cable { ..sound_cable, length_m, end_reflectance_db: each(none, -30.0) })
-  expect summary.verdict == :broken and summary.missing_count == 0
-  expect (F64(rows[rows.size - 1].event.distance_mm) / 1000.0 - length_m).abs() <= 10.0
+  cut = Cable { ..sound_cable, length_m, end_reflectance_db: each(none, -30.0) }
+  found = report(record(cut, Instrument { seed: 2 }), record(sound_cable))
+  expect found.summary.verdict == :broken and found.summary.missing_count == 0
+  expect (F64(found.last().event.distance_mm) / 1000.0 - length_m).abs() <= 10.0
 }
 
 test "the same cable in a noisier trace is never broken" {
-  (summary, _) = survey(sound_cable, Instrument { noise_db: F64(each(-12..2)), seed: 2 })
-  expect summary.verdict is :out_of_range | :same_end
-  if summary.row_count < 4 { expect summary.verdict == :out_of_range }
+  now = record(sound_cable, Instrument { noise_db: F64(each(-12..2)), seed: 2 })
+  found = report(now, record(sound_cable))
+  expect found.summary.verdict is :out_of_range | :same_end
+  if found.summary.row_count < 4 { expect found.summary.verdict == :out_of_range }
 }
 
 test "a table that's too small is left alone, and the failure says how large it has to be" {

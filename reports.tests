@@ -1,7 +1,7 @@
 // Runs the library on simulated traces, and asks about its answers.
 
-import ./bench { Cable, Instrument, record }
-import ./comparison { Row }
+import ./bench { Cable, Instrument, Recording, record }
+import ./comparison { Change, Row }
 import ./event { Event, event_at }
 import ./otdr { Summary, locate }
 import ./reading { read_events }
@@ -11,10 +11,12 @@ import ./wear { Trend, Wear }
 
 pub data Report { summary: Summary, rows: List<Row> }
 
-pub fn report(now: Trace, baseline: Trace?, settings: Settings = Settings {}) -> Report {
-  blank = Row { event: event_at(0), change: :same, baseline: none, added_loss_mdb: 0 }
-  var rows = List.filled(64, blank)
-  summary = locate(now, baseline, settings, edit rows)
+pub const blank_row = Row { event: event_at(0), change: :same, baseline: none, added_loss_mdb: 0 }
+
+pub fn report(now: Recording, baseline: Recording?, settings: Settings = Settings {}) -> Report {
+  var rows = List.filled(64, blank_row)
+  earlier: Trace? = if baseline is some(recording) { recording.trace() } else { none }
+  summary = locate(now.trace(), earlier, settings, edit rows)
   rows.truncate(summary.row_count)
   Report { summary, rows }
 }
@@ -28,11 +30,8 @@ pub fn report_on(
   earlier: Instrument? = none,
 ) -> Report {
   now = record(cable, Instrument { ..instrument, seed: 2 * seed })
-  known = baseline else return report(now.trace(), none)
-  report(
-    now.trace(),
-    record(known, Instrument { ..(earlier else instrument), seed: 2 * seed + 1 }).trace(),
-  )
+  known = baseline else return report(now, none)
+  report(now, record(known, Instrument { ..(earlier else instrument), seed: 2 * seed + 1 }))
 }
 
 // Returns the events of one trace, with no comparison.
@@ -71,4 +70,11 @@ pub fn Report.has_worn(self) -> Bool {
   ([@summary.cable] + @rows.map(row => row.section) + @rows.map(row => row.reflection)).any(
     wear => wear.trend is :worse | :better
   )
+}
+
+pub fn Report.changes(self) -> List<Change> { @rows.map(row => row.change) }
+
+// Returns the rows that are new, worse or better.
+pub fn Report.changed(self) -> List<Row> {
+  @rows.filter(row => row.change is :new | :worse | :better)
 }

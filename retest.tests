@@ -4,32 +4,11 @@ import random
 import ./bench { Cable, Display, Instrument, Joint, Recording, record }
 import ./comparison { Change, Row }
 import ./draws { draw_between }
-import ./event { Kind, event_at }
+import ./event { Kind }
 import ./fixtures { cable_with, with_joint }
-import ./otdr { Summary, locate }
+import ./reports { Report, report }
 import ./settings { Settings }
-import ./trace { Trace }
 import ./verdict { Verdict }
-
-fn retest(
-  now: Recording,
-  baseline: Recording,
-  settings: Settings = Settings {},
-) -> (Summary, List<Row>) {
-  compare_traces(now.trace(), baseline.trace(), settings)
-}
-
-fn compare_traces(
-  now: Trace,
-  baseline: Trace,
-  settings: Settings = Settings {},
-) -> (Summary, List<Row>) {
-  blank = Row { event: event_at(0), change: :same, baseline: none, added_loss_mdb: 0 }
-  var table = List.filled(64, blank)
-  summary = locate(now, baseline, settings, edit table)
-  table.truncate(summary.row_count)
-  (summary, table)
-}
 
 fn is_at(row: Row, meters: Int, within_m: Int = 15) -> Bool {
   (row.event.distance_mm - meters * 1000).abs() <= within_m * 1000
@@ -47,38 +26,42 @@ const short_pulse = Instrument { ..long_pulse, pulse_m: 30.63, seed: 2 }
 
 test "a retest that stops between a group's members doesn't find the first one better" {
   now = record(split_cable, Instrument { ..short_pulse, range_m: 8900.0, noise_db: -13.0 })
-  (summary, rows) = retest(now, record(split_cable, long_pulse))
-  expect summary.verdict == :out_of_range and rows.size == 2
-  expect is_at(rows[0], 8700) and rows[0].baseline?.index == 0 and is_uncompared(rows[0])
+  found = report(now, record(split_cable, long_pulse))
+  expect found.summary.verdict == :out_of_range and found.rows.size == 2
+  expect is_at(found.rows[0], 8700)
+    and found.rows[0].baseline?.index == 0
+    and is_uncompared(found.rows[0])
 }
 
 test "a deep cut inside a group is a break, and the connector before it isn't better" {
   cut = Cable { ..split_cable, length_m: 8990.0, end_reflectance_db: each(none, -14.0) }
   now = record(cut, Instrument { ..short_pulse, noise_db: -32.0 })
-  (summary, rows) = retest(now, record(split_cable, long_pulse))
-  expect summary.verdict == :broken and rows.size == 2
-  expect rows[0].baseline?.index == 0 and is_uncompared(rows[0])
-  expect is_at(rows[1], 8990) and rows[1].change == :new
+  found = report(now, record(split_cable, long_pulse))
+  expect found.summary.verdict == :broken and found.rows.size == 2
+  expect found.rows[0].baseline?.index == 0 and is_uncompared(found.rows[0])
+  expect is_at(found.rows[1], 8990) and found.rows[1].change == :new
 }
 
 test "a retest that sees all of a group's members compares them with it" {
-  (summary, rows) = retest(record(split_cable, short_pulse), record(split_cable, long_pulse))
-  expect summary.verdict == :same_end
-  expect rows.map(row => row.change) == [:same, :regrouped, :same]
+  found = report(record(split_cable, short_pulse), record(split_cable, long_pulse))
+  expect found.summary.verdict == :same_end
+  expect found.changes() == [:same, :regrouped, :same]
 }
 
 test "a baseline that stopped between a group's members doesn't make the group worse" {
   baseline = record(split_cable, Instrument { ..short_pulse, noise_db: -13.0 })
-  (_, rows) = retest(record(split_cable, long_pulse), baseline)
-  expect rows[0].baseline?.index == 0 and is_uncompared(rows[0])
+  found = report(record(split_cable, long_pulse), baseline)
+  expect found.rows[0].baseline?.index == 0 and is_uncompared(found.rows[0])
 }
 
 test "light that's lost at a splitter inside a baseline group is out of range" {
   now = record(split_cable, Instrument { ..short_pulse, noise_db: -13.0 })
-  (summary, rows) = retest(now, record(split_cable, long_pulse))
-  expect summary.verdict == :out_of_range and rows.size == 2
-  expect rows[0].baseline?.index == 0 and is_uncompared(rows[0])
-  expect rows[1].event.kind == :out_of_range and is_at(rows[1], 9000) and is_uncompared(rows[1])
+  found = report(now, record(split_cable, long_pulse))
+  expect found.summary.verdict == :out_of_range and found.rows.size == 2
+  expect found.rows[0].baseline?.index == 0 and is_uncompared(found.rows[0])
+  expect found.rows[1].event.kind == :out_of_range
+    and is_at(found.rows[1], 9000)
+    and is_uncompared(found.rows[1])
 }
 
 test "light that a long pulse loses at two splitters, or at one and the end, is out of range" {
@@ -89,16 +72,18 @@ test "light that a long pulse loses at two splitters, or at one and the end, is 
   })
 
   now = record(cable, Instrument { ..long_pulse, noise_db: -23.0 })
-  (summary, rows) = retest(now, record(cable, short_pulse))
-  expect summary.verdict == :out_of_range and rows.size == 1 and is_uncompared(rows[0])
+  found = report(now, record(cable, short_pulse))
+  expect found.summary.verdict == :out_of_range
+    and found.rows.size == 1
+    and is_uncompared(found.rows[0])
 }
 
 test "a long pulse that fades as it passes the end hasn't seen more fiber" {
   cable = Cable { ..split_cable, end_reflectance_db: none }
   baseline = record(cable, Instrument { ..long_pulse, noise_db: -26.0, smoothing: 0.5, seed: 3 })
-  (summary, rows) = retest(record(cable, short_pulse), baseline)
-  expect summary.baseline_reach_mm is some(reach) and reach > 18_180_000
-  expect summary.verdict == :out_of_range and is_uncompared(rows[rows.size - 1])
+  found = report(record(cable, short_pulse), baseline)
+  expect found.summary.baseline_reach_mm is some(reach) and reach > 18_180_000
+  expect found.summary.verdict == :out_of_range and is_uncompared(found.last())
 }
 
 // The long pulse shows no steady fiber between these joints, so they're all part of its end.
@@ -122,16 +107,18 @@ test "a short pulse that parts the joints in a baseline's end finds nothing bett
     seed: 3,
   })
 
-  (summary, rows) = retest(record(crowded_end, short_pulse), baseline)
-  expect summary.baseline_reach_mm is some(reach) and reach < 4_000_000
-  expect summary.verdict == :same_end and not rows.any(row => row.change is :worse | :better | :new)
+  found = report(record(crowded_end, short_pulse), baseline)
+  expect found.summary.baseline_reach_mm is some(reach) and reach < 4_000_000
+  expect found.summary.verdict == :same_end and found.changed().is_empty()
 }
 
 test "a cut that has been repaired is better, and the cable is longer" {
   repaired = cable_with(18_000.0, [Joint { at_m: 9000.0, loss_db: 0.1 }])
   baseline = record(cable_with(9000.0, []), each(short_pulse, long_pulse))
-  (summary, rows) = retest(record(repaired, short_pulse), baseline)
-  expect summary.verdict == :longer and is_at(rows[0], 9000) and rows[0].change == :better
+  found = report(record(repaired, short_pulse), baseline)
+  expect found.summary.verdict == :longer
+    and is_at(found.rows[0], 9000)
+    and found.rows[0].change == :better
 }
 
 fn draw_instrument(edit rng: random.Rng, noise_db: F64) -> Instrument {
@@ -176,7 +163,7 @@ fn retest_split_cable(seed: Int, settings: Settings = Settings {}) -> Verdict {
   cable = draw_split_cable(edit rng)
   baseline = record(cable, draw_instrument(edit rng, -35.0 - 10.0 * rng.float()))
   now = record(cable, draw_instrument(edit rng, -12.0 - 15.0 * rng.float()))
-  retest(now, baseline, settings).0.verdict
+  report(now, baseline, settings).summary.verdict
 }
 
 test "an unchanged cable is never broken, whatever the two pulses" (seed: u32) {
@@ -201,21 +188,22 @@ fn draw_cut(seed: Int) -> (Recording, Recording) {
 test "a cut before the joints is still a break, whatever the two pulses" (seed: u32) {
   set_time_limit(120s)
   (now, baseline) = draw_cut(seed)
-  is_surely_an_end = retest(now, now).0.verdict == :same_end
-  (summary, rows) = retest(now, baseline)
-  expect summary.verdict == if is_surely_an_end { Verdict.broken } else { Verdict.out_of_range }
-  expect rows[rows.size - 1].change == :new and rows[rows.size - 1].event.loss_mdb >= 5000
+  is_surely_an_end = report(now, now).summary.verdict == :same_end
+  found = report(now, baseline)
+  expect found.summary.verdict
+    == if is_surely_an_end { Verdict.broken } else { Verdict.out_of_range }
+  expect found.last().change == :new and found.last().event.loss_mdb >= 5000
 }
 
 test "a cut is out of range, but still new, in the rare trace whose noise looks like weak light" {
   (now, baseline) = draw_cut(234_815_743)
-  (summary, rows) = retest(now, baseline)
-  expect summary.verdict == :out_of_range and rows.map(row => row.change) == [:new]
+  found = report(now, baseline)
+  expect found.summary.verdict == :out_of_range and found.changes() == [:new]
 }
 
 test "that doubt is rare" {
   (now, baseline) = draw_cut(each(0..100))
-  expect retest(now, baseline).0.verdict == :broken
+  expect report(now, baseline).summary.verdict == :broken
 }
 
 // A pulse of 1000 ns.
@@ -225,10 +213,12 @@ fn spliced(loss_db: F64) -> Cable { cable_with(20_000.0, [Joint { at_m: 10_000.0
 
 // Returns the row of a splice at 10 km, which the baseline's own table doesn't have.
 fn unmatched_splice(loss_db: F64, baseline: Recording) -> Row {
-  (_, rows) = retest(record(spliced(loss_db), Instrument { ..nightly, seed: 200 }), baseline)
-  expect rows.size == 2 and rows[0].event.kind == :splice and is_at(rows[0], 10_000, 50)
-  expect rows[0].baseline is none and rows[0].added_loss_mdb == 0
-  rows[0]
+  found = report(record(spliced(loss_db), Instrument { ..nightly, seed: 200 }), baseline)
+  expect found.rows.size == 2
+    and found.rows[0].event.kind == :splice
+    and is_at(found.rows[0], 10_000, 50)
+  expect found.rows[0].baseline is none and found.rows[0].added_loss_mdb == 0
+  found.rows[0]
 }
 
 test "a splice that creeps over the threshold is the same" {
@@ -248,8 +238,8 @@ test "a splice where the baseline shows none, or a much smaller one, is new" {
 test "a bend that's seven times the error of the difference is new" {
   noisy = Instrument { ..nightly, noise_db: -9.0, seed: each(1..=20) }
   baseline = record(spliced(0.0), Instrument { ..noisy, seed: noisy.seed + 100 })
-  (_, rows) = retest(record(spliced(0.11), noisy), baseline)
-  expect rows[0].change == :new and is_at(rows[0], 10_000, 500)
+  found = report(record(spliced(0.11), noisy), baseline)
+  expect found.rows[0].change == :new and is_at(found.rows[0], 10_000, 500)
 }
 
 fn has_new_splice(rows: [Row]) -> Bool {
@@ -271,12 +261,12 @@ test "a long, noisy cable that's tested twice has no new splice, until it's bent
   second = Instrument { ..first, seed: first.seed + 1 }
   cable = cable_with(60_000.0, joints)
   baseline = record(cable, first)
-  expect not has_new_splice(retest(record(cable, second), baseline).1)
+  expect not has_new_splice(report(record(cable, second), baseline).rows)
 
   at_m = 1500 + 3000 * rng.below(19)
   bent = (joints + [Joint { at_m: F64(at_m), loss_db: 0.4 }]).sorted_by(joint => joint.at_m)
-  (_, rows) = retest(record(Cable { ..cable, joints: bent }, second), baseline)
-  expect rows.any(row => row.change == :new and is_at(row, at_m, 500))
+  found = report(record(Cable { ..cable, joints: bent }, second), baseline)
+  expect found.rows.any(row => row.change == :new and is_at(row, at_m, 500))
 }
 
 fn retest_slight_splices(seed: Int) -> List<Row> {
@@ -285,7 +275,7 @@ fn retest_slight_splices(seed: Int) -> List<Row> {
   cable = cable_with(12_000.0, draw_splices(edit rng, places))
   baseline = record(cable, draw_instrument(edit rng, -7.0 - 23.0 * rng.float()))
   now = record(cable, draw_instrument(edit rng, -7.0 - 23.0 * rng.float()))
-  retest(now, baseline).1
+  report(now, baseline).rows
 }
 
 test "an unchanged cable has no new splice, whatever the two instruments" (seed: u32) {
@@ -309,10 +299,10 @@ test "a splice close to the launch, a connector or the end is only new if it was
   cable = Cable { ..cable_with(18_000.0, with_splice), end_reflectance_db: none }
   instrument = Instrument { ..long_pulse, noise_db: -22.0 }
   now = record(cable, Instrument { ..short_pulse, pulse_m: 60.0, noise_db: -22.0 })
-  expect not has_new_splice(retest(now, record(cable, instrument)).1)
+  expect not has_new_splice(report(now, record(cable, instrument)).rows)
 
-  (_, rows) = retest(now, record(Cable { ..cable, joints: [connector] }, instrument))
-  expect rows.any(row => row.change == :new and is_at(row, at_m))
+  found = report(now, record(Cable { ..cable, joints: [connector] }, instrument))
+  expect found.rows.any(row => row.change == :new and is_at(row, at_m))
 }
 
 fn expect_only_a_bend_is_new(seed: Int) {
@@ -321,12 +311,12 @@ fn expect_only_a_bend_is_new(seed: Int) {
   cable = cable_with(60_000.0, joints)
   instrument = Instrument { ..nightly, range_m: 80_000.0, sample_m: 25.0, noise_db: -32.0 }
   baseline = record(cable, Instrument { ..instrument, pulse_m: 2042.0, seed: 2 })
-  expect not has_new_splice(retest(record(cable, instrument), baseline).1)
+  expect not has_new_splice(report(record(cable, instrument), baseline).rows)
 
   at_m = 11_000 + 2000 * rng.below(15)
   bent = (joints + [Joint { at_m: F64(at_m), loss_db: 1.0 }]).sorted_by(joint => joint.at_m)
-  (_, rows) = retest(record(Cable { ..cable, joints: bent }, instrument), baseline)
-  bend = rows.first_where(row => is_at(row, at_m, 100)) else panic("the bend has a row")
+  found = report(record(Cable { ..cable, joints: bent }, instrument), baseline)
+  bend = found.rows.first_where(row => is_at(row, at_m, 100)) else panic("the bend has a row")
 
   // Inside a baseline event, it's the row that matches the event that gets worse.
   expect bend.change is :new | :worse | :regrouped
@@ -395,9 +385,7 @@ fn draw_plain_instrument(
 }
 
 // Retests the trial's cable, as it has become.
-fn Trial.run(self, cable: Cable) -> (Summary, List<Row>) {
-  retest(record(cable, @now), record(@cable, @before))
-}
+fn Trial.run(self, cable: Cable) -> Report { report(record(cable, @now), record(@cable, @before)) }
 
 test "an unchanged cable has no row that's worse, better or new, with one pulse ten times the other" (
   seed: u32,
@@ -405,21 +393,21 @@ test "an unchanged cable has no row that's worse, better or new, with one pulse 
   set_time_limit(120s)
   var rng = random.new(seed)
   trial = draw_trial(edit rng)
-  (_, rows) = trial.run(trial.cable)
-  expect not rows.any(row => row.change is :worse | :better | :new)
+  found = trial.run(trial.cable)
+  expect found.changed().is_empty()
 }
 
 test "a long pulse that dims just before the end, over the last joints, hasn't found a break" {
   var rng = random.new(65_057)
   trial = draw_trial(edit rng)
-  (summary, rows) = trial.run(trial.cable)
-  expect summary.verdict == :out_of_range and is_uncompared(rows[rows.size - 1])
+  found = trial.run(trial.cable)
+  expect found.summary.verdict == :out_of_range and is_uncompared(found.last())
 }
 
 test "a connector isn't changed by the last of its tail, where a long pulse shows little after it" {
   var rng = random.new(each(3_995_188_405, 3_641_422_066, 1_496_152_187))
   trial = draw_trial(edit rng)
-  expect not trial.run(trial.cable).1.any(row => row.change is :worse | :better | :new)
+  expect trial.run(trial.cable).changed().is_empty()
 }
 
 test "a splice just before the end is measured on what fiber a long pulse has left" {
@@ -431,8 +419,8 @@ test "a splice just before the end is measured on what fiber a long pulse has le
 
   instrument = Instrument { range_m: 45_700.0, sample_m: 255.25, pulse_m: 1021.0, noise_db: -25.7 }
   now = record(cable, Instrument { ..instrument, seed: each(1..=40) })
-  (_, rows) = retest(now, record(cable, Instrument { ..nightly, range_m: 45_700.0 }))
-  expect not rows.any(row => row.change is :worse | :better | :new)
+  found = report(now, record(cable, Instrument { ..nightly, range_m: 45_700.0 }))
+  expect found.changed().is_empty()
 }
 
 test "but a joint that has really changed is worse or better, by that much, and no other is" (
@@ -446,7 +434,7 @@ test "but a joint that has really changed is worse or better, by that much, and 
   (added_db, change) = each((0.4, Change.worse), (-0.4, :better))
   var cable = copy trial.cable
   cable.joints[index].loss_db += added_db
-  [row] = trial.run(cable).1.filter(row => row.change is :worse | :better) else panic("not one")
+  [row] = trial.run(cable).rows.filter(row => row.change is :worse | :better) else panic("not one")
   expect row.change == change and (F64(row.added_loss_mdb) / 1000.0).is_near(added_db, 0.1)
   off_m = F64(row.event.distance_mm) / 1000.0 - cable.joints[index].at_m
   expect off_m.abs() <= trial.now.pulse_m
@@ -456,8 +444,8 @@ test "light that's lost at a known splitter, just above the floor, isn't worse" 
   cable = cable_with(12_000.0, [Joint { at_m: 5354.0, loss_db: 13.9 }])
   instrument = Instrument { range_m: 16_000.0, sample_m: 7.0, pulse_m: 163.0, noise_db: -19.0 }
   now = record(cable, Instrument { ..instrument, smoothing: 0.8, seed: each(1..=40) })
-  (_, rows) = retest(now, record(cable, Instrument { range_m: 16_000.0, noise_db: -37.0 }))
-  expect not rows.any(row => row.change == :worse)
+  found = report(now, record(cable, Instrument { range_m: 16_000.0, noise_db: -37.0 }))
+  expect not found.rows.any(row => row.change == :worse)
 }
 
 test "a crack between the joints is new, whether it reflects or loses" (seed: u32) {
@@ -469,22 +457,23 @@ test "a crack between the joints is new, whether it reflects or loses" (seed: u3
   at_m = trial.cable.joints.remove(index).at_m
   (loss_db, reflectance_db) = each((0.0, -40.0), (0.4, -60.0))
   cable.joints[index] = Joint { at_m, loss_db, reflectance_db }
-  [row] =
-    trial.run(cable).1.filter(row => row.change is :worse | :better | :new) else panic("not one")
+  [row] = trial.run(cable).changed() else panic("not one")
   expect row.change == :new
   expect (F64(row.event.distance_mm) / 1000.0).is_near(at_m, trial.now.pulse_m)
 }
 
 test "a reflection that's too weak for the baseline's long pulse is the same" {
   cable = cable_with(18_000.0, [Joint { at_m: 9000.0, loss_db: 0.02, reflectance_db: -62.0 }])
-  (_, rows) = retest(record(cable, short_pulse), record(cable, long_pulse))
-  expect rows[0].event.kind == :reflection and rows[0].baseline is none and rows[0].change == :same
+  found = report(record(cable, short_pulse), record(cable, long_pulse))
+  expect found.rows[0].event.kind == :reflection
+    and found.rows[0].baseline is none
+    and found.rows[0].change == :same
 }
 
 test "a connector in the dead zone of the baseline's launch isn't new" {
   cable = cable_with(18_000.0, [Joint { ..connector, at_m: each(200.0, 300.0, 500.0) }])
-  (_, rows) = retest(record(cable, short_pulse), record(cable, long_pulse))
-  expect rows[0].event.kind == :reflection and is_uncompared(rows[0])
+  found = report(record(cable, short_pulse), record(cable, long_pulse))
+  expect found.rows[0].event.kind == :reflection and is_uncompared(found.rows[0])
 }
 
 // An offset floor that's too short to be surely flat follows the end.
@@ -499,13 +488,16 @@ const jittery = Instrument {
 test "a baseline whose floor might be fiber hasn't seen past the end" {
   cable = Cable { ..cable_with(4000.0, []), end_reflectance_db: each(none, -14.0) }
   doubtful = record(cable, Instrument { ..jittery, seed: each(1..=20) })
-  clear = record(cable, Instrument { ..jittery, display: :magnitude, noise_db: -25.0 })
-  for (summary, rows) in [retest(clear, doubtful), retest(doubtful, clear)] {
-    expect summary.verdict is :same_end | :uncompared_end | :out_of_range
-    expect rows.size == 1 and is_at(rows[0], 4000, 100) and rows[0].change is :same | :not_compared
+  good = Instrument { ..jittery, display: :magnitude, noise_db: -25.0 }
+  clear = record(cable, good)
+  for found in [report(clear, doubtful), report(doubtful, clear)] {
+    expect found.summary.verdict is :same_end | :uncompared_end | :out_of_range
+    expect found.rows.size == 1
+      and is_at(found.rows[0], 4000, 100)
+      and found.rows[0].change is :same | :not_compared
   }
 
-  expect retest(record(Cable { ..cable, length_m: 3000.0 }, clear.instrument), doubtful).0.verdict
+  expect report(record(Cable { ..cable, length_m: 3000.0 }, good), doubtful).summary.verdict
     == :broken
 }
 
@@ -514,7 +506,7 @@ test "but fiber behind a splitter that goes on past the trace is still seen" {
   instrument = Instrument { ..jittery, display: :magnitude, noise_db: -25.0 }
   baseline = record(cable, Instrument { ..instrument, seed: each(1..=20) })
   cut = record(Cable { ..cable, length_m: 4800.0 }, Instrument { ..instrument, range_m: 9000.0 })
-  expect retest(cut, baseline).0.verdict == :broken
+  expect report(cut, baseline).summary.verdict == :broken
 }
 
 test "an unchanged cable raises no alarm, however two instruments filter and show it" (seed: u32) {
@@ -523,9 +515,9 @@ test "an unchanged cable raises no alarm, however two instruments filter and sho
   var trial = draw_trial(edit rng, least_pulses: 4.0)
   trial.now = with_drawn_receiver(edit rng, trial.now)
   trial.before = with_drawn_receiver(edit rng, trial.before)
-  (summary, rows) = trial.run(trial.cable)
-  expect summary.verdict is :same_end | :uncompared_end | :out_of_range
-  expect not rows.any(row => row.change is :worse | :better | :new)
+  found = trial.run(trial.cable)
+  expect found.summary.verdict is :same_end | :uncompared_end | :out_of_range
+  expect found.changed().is_empty()
 }
 
 fn with_drawn_receiver(edit rng: random.Rng, instrument: Instrument) -> Instrument {
@@ -550,7 +542,8 @@ test "a bend is flagged even if a long pulse leaves little fiber between it and 
   instrument = Instrument { range_m: 45_000.0, sample_m: 255.25, pulse_m: 1021.0, noise_db: -32.0 }
   now = record(cable_with(30_500.0, bent), Instrument { ..instrument, seed: each(1..=20) })
   baseline = record(cable_with(30_500.0, joints), Instrument { ..nightly, range_m: 45_000.0 })
-  [row] = retest(now, baseline).1.filter(row => row.change is :new | :worse) else panic("not one")
+  [row] =
+    report(now, baseline).rows.filter(row => row.change is :new | :worse) else panic("not one")
   expect row.event.distance_mm - row.event.distance_error_mm < 11_156_000 < row.event.clear_at_mm
 }
 
@@ -563,8 +556,10 @@ test "a fade is out of range, even if its buffer is padded" {
   cable = cable_with(90_000.0, [])
   baseline = record(cable, Instrument { ..nightly, range_m: 100_000.0, noise_db: -35.0 })
   fade = record(cable, Instrument { ..nightly, range_m: 70_000.0, noise_db: -8.0 })
-  (summary, rows) = retest(fade.padded(500, each(-F64.infinity(), -65.0)), baseline)
-  expect summary.verdict == :out_of_range and rows.size == 1 and is_uncompared(rows[0])
+  found = report(fade.padded(500, each(-F64.infinity(), -65.0)), baseline)
+  expect found.summary.verdict == :out_of_range
+    and found.rows.size == 1
+    and is_uncompared(found.rows[0])
 }
 
 test "whatever follows the noise in a buffer, each trace reads as it does alone" (seed: u32) {
@@ -578,14 +573,14 @@ test "whatever follows the noise in a buffer, each trace reads as it does alone"
   recording = record(cable, Instrument { ..drawn, range_m: 60_000.0, sample_m: 20.0 })
   padded = recording.padded(2 + rng.below(6000), [-F64.infinity(), -65.0, 0.0][rng.below(3)])
   sound = record(cable, Instrument { ..nightly, range_m: 110_000.0, noise_db: -35.0 })
-  expect_alike(retest(padded, sound), retest(recording, sound))
-  expect_alike(retest(sound, padded), retest(sound, recording))
+  expect_alike(report(padded, sound), report(recording, sound))
+  expect_alike(report(sound, padded), report(sound, recording))
 }
 
-fn expect_alike(a: (Summary, List<Row>), b: (Summary, List<Row>)) {
-  expect a.0.verdict == b.0.verdict
-  expect a.1.map(row => (row.event.kind, row.change))
-    == b.1.map(row => (row.event.kind, row.change))
+fn expect_alike(a: Report, b: Report) {
+  expect a.summary.verdict == b.summary.verdict
+  expect a.rows.map(row => (row.event.kind, row.change))
+    == b.rows.map(row => (row.event.kind, row.change))
 }
 
 test "a cut is still a break if all that follows it is one level" {
@@ -595,21 +590,21 @@ test "a cut is still a break if all that follows it is one level" {
   var now =
     record(cut, Instrument { ..nightly, speckle_db: each(0.0, 0.05), tail: each(0.01, 0.2) })
   for edit level in now.levels_db { level = max(level, -20.0) }
-  expect retest(now, record(cable, nightly)).0.verdict == :broken
+  expect report(now, record(cable, nightly)).summary.verdict == :broken
 }
 
 test "a cut is a break, even if the daemon only wants to hear of large losses" {
   cable = cable_with(400.0, [Joint { at_m: 41.0, loss_db: 0.3 }])
   instrument = Instrument { range_m: 500.0, sample_m: 0.25, pulse_m: 2.0, noise_db: -20.0 }
   now = record(Cable { ..cable, length_m: 70.0 }, instrument)
-  (summary, rows) = retest(now, record(cable, instrument), Settings { min_loss_mdb: 3000 })
-  expect summary.verdict == :broken and is_at(rows[rows.size - 1], 70, 1)
+  found = report(now, record(cable, instrument), Settings { min_loss_mdb: 3000 })
+  expect found.summary.verdict == :broken and is_at(found.last(), 70, 1)
 }
 
 test "and light that's lost at a splitter isn't, even if the threshold is above the splitter's loss" {
   now = record(split_cable, Instrument { ..short_pulse, noise_db: -13.0 })
-  (summary, _) = retest(now, record(split_cable, short_pulse), Settings { min_loss_mdb: 20_000 })
-  expect summary.verdict == :out_of_range
+  found = report(now, record(split_cable, short_pulse), Settings { min_loss_mdb: 20_000 })
+  expect found.summary.verdict == :out_of_range
 }
 
 test "a higher threshold leaves out slight splices, and changes no verdict or reflection" (
@@ -625,12 +620,12 @@ test "a higher threshold leaves out slight splices, and changes no verdict or re
   length_m = trial.cable.length_m * each(0.7, 1.0)
   now = record(Cable { ..trial.cable, length_m }, trial.now)
   baseline = record(trial.cable, trial.before)
-  (usual, usual_rows) = retest(now, baseline)
-  (summary, rows) = retest(now, baseline, settings)
-  expect summary.verdict == usual.verdict
-  expect measures_of_reflections(rows) == measures_of_reflections(usual_rows)
-  expect rows.last()?.event.distance_mm == usual_rows.last()?.event.distance_mm
-  expect rows.all(
+  by_default = report(now, baseline)
+  found = report(now, baseline, settings)
+  expect found.summary.verdict == by_default.summary.verdict
+  expect measures_of_reflections(found.rows) == measures_of_reflections(by_default.rows)
+  expect found.rows.last()?.event.distance_mm == by_default.rows.last()?.event.distance_mm
+  expect found.rows.all(
     row => row.event.kind != :splice or row.event.loss_mdb.abs() >= min(settings.min_loss_mdb, 1000)
   )
 }
@@ -645,9 +640,6 @@ test "an unchanged cable is never broken, whatever the threshold" (seed: u32) {
   expect retest_split_cable(seed, Settings { min_loss_mdb: 50 + seed % 30_000 }) != :broken
 }
 
-// Returns the same samples, as an instrument that was set to another group index would label them.
-fn Recording.at_index(self, group_index: F64) -> Trace { Trace { ..@trace(), group_index } }
-
 const long_cable = cable_with(80_000.0, [
   Joint { at_m: 30_000.0, loss_db: 0.3 },
   Joint { ..connector, at_m: 60_000.0 },
@@ -655,8 +647,8 @@ const long_cable = cable_with(80_000.0, [
 
 test "the same samples aren't a break, or new, because the group index was corrected" {
   recording = record(long_cable, Instrument { ..short_pulse, range_m: 100_000.0 })
-  (summary, rows) = compare_traces(recording.at_index(each(1.47, 1.466)), recording.trace())
-  expect summary.verdict == :same_end and rows.all(row => row.change == :same)
+  found = report(Recording { ..recording, group_index: each(1.47, 1.466) }, recording)
+  expect found.summary.verdict == :same_end and found.rows.all(row => row.change == :same)
 }
 
 // Either the setting was changed, or the light really went at another speed, as another
@@ -667,8 +659,7 @@ test "only a cut is a break, however the two group indexes came to differ" (seed
   cable = cable_with(12_000.0, draw_splices(edit rng, [3000.0, 6000.0]) + [connector])
   instrument = Instrument { range_m: 16_000.0, sample_m: 2.5, pulse_m: 10.0, noise_db: -25.0, seed }
   ratio = 0.995 + 0.01 * rng.float()
-  baseline = record(cable, instrument)
-  var earlier = baseline.at_index(1.468 * ratio)
+  var earlier = Recording { ..record(cable, instrument), group_index: 1.468 * ratio }
   is_real = each(false, true)
   if is_real {
     earlier.sample_interval_ns *= ratio
@@ -677,9 +668,10 @@ test "only a cut is a break, however the two group indexes came to differ" (seed
 
   (length_m, verdict) = each((12_000.0, Verdict.same_end), (11_800.0, :broken))
   now = record(Cable { ..cable, length_m }, Instrument { ..instrument, seed: Int(seed) + 1 })
-  (summary, rows) = compare_traces(now.trace(), earlier)
-  expect summary.verdict == verdict
-  expect is_real or not rows[..rows.size - 1].any(row => row.change is :worse | :better | :new)
+  found = report(now, earlier)
+  expect found.summary.verdict == verdict
+  expect is_real
+    or not found.rows[..found.rows.size - 1].any(row => row.change is :worse | :better | :new)
 }
 
 // After a strong reflection, this receiver falls by 1.4 dB per km for many km.
@@ -695,11 +687,11 @@ test "a receiver's slow recovery from the end's reflection isn't more fiber" {
   cable = cable_with(30_000.0, [connector])
   short = record(cable, slow_receiver)
   long = record(cable, Instrument { ..slow_receiver, pulse_m: 350.0, seed: 2 })
-  for (summary, rows) in [retest(long, short), retest(short, long)] {
-    expect summary.verdict is :same_end | :uncompared_end | :out_of_range
-    expect rows.size == 2
-      and is_at(rows[1], 30_000, 100)
-      and rows[1].change is :same | :not_compared
+  for found in [report(long, short), report(short, long)] {
+    expect found.summary.verdict is :same_end | :uncompared_end | :out_of_range
+    expect found.rows.size == 2
+      and is_at(found.rows[1], 30_000, 100)
+      and found.rows[1].change is :same | :not_compared
   }
 }
 
@@ -727,13 +719,13 @@ test "no row lies beyond the fiber, however slowly the receiver recovers, and a 
     seed: Int(seed) + 1,
   }
 
-  (summary, rows) = retest(record(Cable { ..cable, length_m: F64(length_m) }, instrument), baseline)
-  last = rows[rows.size - 1]
+  found = report(record(Cable { ..cable, length_m: F64(length_m) }, instrument), baseline)
+  last = found.last()
   expect is_at(last, length_m, 400)
   if length_m == 15_000 {
     expect last.change == :new and last.event.loss_mdb >= 5000
   } else {
-    expect summary.verdict is :same_end | :uncompared_end | :out_of_range
+    expect found.summary.verdict is :same_end | :uncompared_end | :out_of_range
     expect last.change is :same | :not_compared
   }
 }
@@ -749,7 +741,7 @@ test "lossier fiber behind a connector isn't a tail if it has a joint, or goes s
   )
 
   recording = record(cable, Instrument { ..nightly, range_m: 50_000.0 })
-  expect retest(recording, recording).1.map(row => row.event.kind) == kinds
+  expect report(recording, recording).rows.map(row => row.event.kind) == kinds
 }
 
 test "a cut is flagged even if the trace stops while its tail is still bright" {
@@ -759,8 +751,10 @@ test "a cut is flagged even if the trace stops while its tail is still bright" {
     slow_share: 0.01,
   })
 
-  (summary, rows) = retest(cut, record(cable_with(30_000.0, []), slow_receiver))
-  expect summary.verdict == :out_of_range and is_at(rows[0], 15_000, 100) and rows[0].change == :new
+  found = report(cut, record(cable_with(30_000.0, []), slow_receiver))
+  expect found.summary.verdict == :out_of_range
+    and is_at(found.rows[0], 15_000, 100)
+    and found.rows[0].change == :new
 }
 
 test "one flicker in a blanked floor doesn't make the rest of it padding" {
@@ -771,7 +765,7 @@ test "one flicker in a blanked floor doesn't make the rest of it padding" {
   dark = now.levels_db.find_where(level => level < -15.0) else panic("it's cut")
   for edit level in now.levels_db[dark..] { level = -F64.infinity() }
   now.levels_db[dark + each(20..80)] = -16.0
-  expect retest(now, record(cable, instrument)).0.verdict == :broken
+  expect report(now, record(cable, instrument)).summary.verdict == :broken
 }
 
 test "a baseline whose offset is as bright as the far fiber hasn't seen past the end" {
@@ -779,8 +773,8 @@ test "a baseline whose offset is as bright as the far fiber hasn't seen past the
   baseline =
     record(cable, Instrument { ..jittery, noise_db: -8.2, range_m: 4800.0, seed: each(1..=10) })
   clear = record(cable, Instrument { ..jittery, display: :magnitude, noise_db: -25.0 })
-  (summary, rows) = retest(clear, baseline)
-  expect summary.verdict == :out_of_range and is_at(rows[rows.size - 1], 4000, 100)
+  found = report(clear, baseline)
+  expect found.summary.verdict == :out_of_range and is_at(found.last(), 4000, 100)
 }
 
 test "however poor a baseline is, an unchanged cable isn't broken" (seed: u32) {
@@ -793,7 +787,7 @@ test "however poor a baseline is, an unchanged cable isn't broken" (seed: u32) {
     noise_db: trial.before.noise_db + 20.0 * rng.float(),
   }
 
-  expect Trial { ..trial, before: poor }.run(trial.cable).0.verdict != :broken
+  expect Trial { ..trial, before: poor }.run(trial.cable).summary.verdict != :broken
 }
 
 test "but a baseline that stops on good fiber shows a cut, and flags one where it's too short to tell" {
@@ -801,8 +795,8 @@ test "but a baseline that stops on good fiber shows a cut, and flags one where i
   cable = cable_with(400.0, [Joint { ..connector, at_m: 100.0, loss_db: 0.5 }])
   instrument = Instrument { range_m: 120.0, sample_m: 0.5, pulse_m: 2.0, noise_db: -13.0 }
   now = record(Cable { ..cable, length_m }, Instrument { ..instrument, range_m: 200.0, seed: 2 })
-  (summary, rows) = retest(now, record(cable, instrument))
-  expect summary.verdict == verdict and rows[rows.size - 1].change is :new | :worse
+  found = report(now, record(cable, instrument))
+  expect found.summary.verdict == verdict and found.last().change is :new | :worse
 }
 
 // The first 10 km of this cable are tested, with a pulse of 300 ns.
@@ -823,16 +817,16 @@ const first_half = Instrument {
 test "a baseline that stops just after a gain shows a cut" {
   baseline = record(gaining_cable, Instrument { ..first_half, seed: each(1..=20) })
   now = record(Cable { ..gaining_cable, length_m: 5000.0 }, Instrument { ..first_half, seed: 99 })
-  (summary, rows) = retest(now, baseline)
-  expect summary.verdict == :broken and is_at(rows[rows.size - 1], 5000)
-  expect rows.map(row => row.change) == [:same, :same, :same, :new]
+  found = report(now, baseline)
+  expect found.summary.verdict == :broken and is_at(found.last(), 5000)
+  expect found.changes() == [:same, :same, :same, :new]
 }
 
 test "a cut just after a gain is a break, even if all that follows it is one level" {
   instrument = Instrument { ..first_half, range_m: 24_000.0, noise_db: -25.0, seed: each(1..=10) }
   var now = record(gaining_cable, instrument)
   for edit level in now.levels_db[2612..] { level = -20.0 }
-  expect retest(now, record(gaining_cable, short_pulse)).0.verdict == :broken
+  expect report(now, record(gaining_cable, short_pulse)).summary.verdict == :broken
 }
 
 const trunk = cable_with(
@@ -848,19 +842,19 @@ fn cut_trunk(length_m: F64, instrument: Instrument = trunk_test) -> Recording {
 }
 
 test "a cut near the instrument is out of range at 0, and new" {
-  (summary, rows) = retest(cut_trunk(400.0), record(trunk, trunk_test))
-  expect summary.verdict == :out_of_range and rows.size == 1
-  expect rows[0].event.distance_mm == 0 and rows[0].change == :new
+  found = report(cut_trunk(400.0), record(trunk, trunk_test))
+  expect found.summary.verdict == :out_of_range and found.rows.size == 1
+  expect found.rows[0].event.distance_mm == 0 and found.rows[0].change == :new
 }
 
 test "one that leaves some fiber to be seen is a break" {
-  expect retest(cut_trunk(1000.0), record(trunk, trunk_test)).0.verdict == :broken
+  expect report(cut_trunk(1000.0), record(trunk, trunk_test)).summary.verdict == :broken
 }
 
 test "with no baseline, a trace that shows no fiber isn't compared" {
-  var table = [Row { event: event_at(0), change: :same, baseline: none, added_loss_mdb: 0 }]
-  summary = locate(cut_trunk(400.0).trace(), none, Settings {}, edit table)
-  expect summary.verdict == :out_of_range and is_uncompared(table[0])
+  found = report(cut_trunk(400.0), none)
+  [row] = found.rows else panic("not one")
+  expect found.summary.verdict == :out_of_range and is_uncompared(row)
 }
 
 test "it's new from a reach of 20 of its own pulses, whatever its samples and the baseline's joints" {
@@ -868,8 +862,10 @@ test "it's new from a reach of 20 of its own pulses, whatever its samples and th
   cable = cable_with(length_m, [Joint { ..connector, at_m: each(60.0, 1000.0) }])
   baseline = record(cable, Instrument { range_m: 3000.0, sample_m: 1.0, pulse_m: 10.0 })
   instrument = Instrument { ..trunk_test, sample_m: each(5.0, 100.0) }
-  (_, rows) = retest(record(Cable { ..cable, length_m: 30.0 }, instrument), baseline)
-  expect rows.size == 1 and rows[0].change == change and rows[0].added_loss_mdb == 0
+  found = report(record(Cable { ..cable, length_m: 30.0 }, instrument), baseline)
+  expect found.rows.size == 1
+    and found.rows[0].change == change
+    and found.rows[0].added_loss_mdb == 0
 }
 
 test "a cut is flagged however near the instrument it is" (seed: u32) {
@@ -884,37 +880,37 @@ test "a cut is flagged however near the instrument it is" (seed: u32) {
     end_reflectance_db: if rng.chance(0.5) { -14.0 } else { none },
   }
 
-  expect retest(record(cut, instrument), baseline).1.any(row => row.change == :new)
+  expect report(record(cut, instrument), baseline).rows.any(row => row.change == :new)
 }
 
 test "a cut just short of the old end is out of range, and new" {
-  (summary, rows) = retest(cut_trunk(39_840.0), record(trunk, trunk_test))
-  last = rows[rows.size - 1]
-  expect summary.verdict == :out_of_range and last.event.kind == :out_of_range
+  found = report(cut_trunk(39_840.0), record(trunk, trunk_test))
+  last = found.last()
+  expect found.summary.verdict == :out_of_range and last.event.kind == :out_of_range
   expect is_at(last, 39_840) and last.change == :new and last.baseline is none
 }
 
 test "one within the distance errors is the same end, and one that's clear of it is a break" {
   (length_m, verdict, change) =
     each((39_950.0, Verdict.same_end, Change.same), (39_500.0, :broken, :new))
-  (summary, rows) = retest(cut_trunk(length_m), record(trunk, trunk_test))
-  expect summary.verdict == verdict and rows[rows.size - 1].change == change
+  found = report(cut_trunk(length_m), record(trunk, trunk_test))
+  expect found.summary.verdict == verdict and found.last().change == change
 }
 
 test "a cut ten pulses short is new, though a slow receiver's tail reaches the old end" {
   instrument = Instrument { ..trunk_test, tail: each(2.0, 4.0, 8.0) }
-  (summary, rows) = retest(cut_trunk(39_000.0, instrument), record(trunk, instrument))
-  last = rows[rows.size - 1]
-  expect summary.verdict == :out_of_range and is_at(last, 39_000, 50) and last.change == :new
+  found = report(cut_trunk(39_000.0, instrument), record(trunk, instrument))
+  last = found.last()
+  expect found.summary.verdict == :out_of_range and is_at(last, 39_000, 50) and last.change == :new
 }
 
 test "an old connector that only one pulse parts from the end isn't such a cut" {
   cable = with_joint(trunk, Joint { at_m: 39_820.0, loss_db: 0.4, reflectance_db: -40.0 })
   long = record(cable, Instrument { ..trunk_test, seed: each(2..=6) })
   short = record(cable, Instrument { ..trunk_test, pulse_m: 10.21 })
-  for (summary, rows) in [retest(long, short), retest(short, long)] {
-    expect summary.verdict == :same_end
-    expect not rows.any(row => row.change is :worse | :better | :new)
+  for found in [report(long, short), report(short, long)] {
+    expect found.summary.verdict == :same_end
+    expect found.changed().is_empty()
   }
 }
 
@@ -942,13 +938,13 @@ fn expect_an_early_cut_to_be_new(seed: Int) {
   trial.now.noise_db -= 5.0
   trial.before.noise_db -= 5.0
   short_m = (trial.now.pulse_m + trial.before.pulse_m) * (1.0 + 3.0 * rng.float().powi(2))
-  (summary, rows) = trial.run(Cable {
+  found = trial.run(Cable {
     ..trial.cable,
     length_m: 8000.0 - short_m,
     end_reflectance_db: if rng.chance(0.7) { -60.0 + 46.0 * rng.float() } else { none },
   })
 
-  expect summary.verdict is :broken | :out_of_range and rows[rows.size - 1].change == :new
+  expect found.summary.verdict is :broken | :out_of_range and found.last().change == :new
 }
 
 test "any cut in plain fiber is new, once it's clear of the distance errors" (seed: u32) {
@@ -973,16 +969,16 @@ test "but no old joints before the end make its row new, though one trace may mi
   })
 
   trial = draw_trial_of(edit rng, joints)
-  (summary, rows) = trial.run(trial.cable)
-  expect summary.verdict != :broken and rows[rows.size - 1].change is :same | :not_compared
+  found = trial.run(trial.cable)
+  expect found.summary.verdict != :broken and found.last().change is :same | :not_compared
 }
 
 test "a new bend that the baseline's long pulse can't measure isn't compared" {
   (at_m, change) = each((500, Change.not_compared), (39_800, :not_compared), (1500, :new))
   bent = with_joint(trunk, Joint { at_m: F64(at_m), loss_db: 2.0 })
   now = record(bent, Instrument { ..trunk_test, pulse_m: 30.63, seed: each(2..=6) })
-  (_, rows) = retest(now, record(trunk, Instrument { ..trunk_test, pulse_m: 306.3 }))
-  bend = rows.first_where(row => is_at(row, at_m)) else panic("the bend has a row")
+  found = report(now, record(trunk, Instrument { ..trunk_test, pulse_m: 306.3 }))
+  bend = found.rows.first_where(row => is_at(row, at_m)) else panic("the bend has a row")
   expect bend.event.kind == :splice and bend.change == change and bend.added_loss_mdb == 0
 }
 
@@ -990,16 +986,16 @@ test "an end that's soon followed by the end of a clamped trace doesn't cost the
   cable = cable_with(11_000.0, [connector])
   instrument = Instrument { ..nightly, range_m: 11_000.0 + each(800.0, 1200.0) }
   now = record(cable, Instrument { ..instrument, display: each(:clamped, :blanked, :positive) })
-  (_, rows) = retest(now, record(cable, nightly))
-  expect rows.size == 2 and rows[0].change == :same
-  expect is_at(rows[1], 11_000) and rows[1].change is :same | :not_compared
+  found = report(now, record(cable, nightly))
+  expect found.rows.size == 2 and found.rows[0].change == :same
+  expect is_at(found.rows[1], 11_000) and found.rows[1].change is :same | :not_compared
 }
 
 test "a gain isn't better because the baseline stopped there" {
   cable = cable_with(20_000.0, [Joint { at_m: 10_000.0, loss_db: -0.2 }])
   baseline = record(cable, Instrument { ..nightly, range_m: each(9950.0, 10_050.0) })
-  (_, rows) = retest(record(cable, nightly), baseline)
-  expect is_at(rows[0], 10_000, 50) and is_uncompared(rows[0])
+  found = report(record(cable, nightly), baseline)
+  expect is_at(found.rows[0], 10_000, 50) and is_uncompared(found.rows[0])
 }
 
 test "an unchanged cable has no flagged row, wherever its two traces stop" (seed: u32) {
@@ -1009,8 +1005,8 @@ test "an unchanged cable has no flagged row, wherever its two traces stop" (seed
   var trial = draw_trial_of(edit rng, joints)
   trial.now = stopping_near_an_event(edit rng, trial.now)
   trial.before = stopping_near_an_event(edit rng, trial.before)
-  (summary, rows) = trial.run(trial.cable)
-  expect summary.verdict != :broken and not rows.any(row => row.change is :worse | :better | :new)
+  found = trial.run(trial.cable)
+  expect found.summary.verdict != :broken and found.changed().is_empty()
 }
 
 fn stopping_near_an_event(edit rng: random.Rng, instrument: Instrument) -> Instrument {

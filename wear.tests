@@ -5,7 +5,6 @@ import ./bench { Cable, Display, Instrument, Joint, Recording, record }
 import ./draws { draw_between, draw_cable, draw_instrument }
 import ./fixtures { bent, same_reference, sound, usual, wet, with_joint }
 import ./reports { Report, is_about, is_wear, report }
-import ./trace { Trace }
 
 // Records a cable, with a few draws of the noise.
 fn retest(cable: Cable, instrument: Instrument = usual) -> Recording {
@@ -14,13 +13,13 @@ fn retest(cable: Cable, instrument: Instrument = usual) -> Recording {
 
 // Reports on the sound cable, as it has become.
 fn since_sound(cable: Cable, settings: Settings = Settings {}) -> Report {
-  report(retest(cable).trace(), record(sound, usual).trace(), settings)
+  report(retest(cable), record(sound, usual), settings)
 }
 
 test "each row has its running loss, and the last is the total, with or without a baseline" {
   now = retest(sound)
   baseline = record(sound, usual)
-  found = report(now.trace(), if each(true, false) { baseline.trace() } else { none })
+  found = report(now, if each(true, false) { baseline } else { none })
   expect found.rows.size == 6 and is_about(found.summary.total_loss_mdb, 6.8)
   for i, db in [1.0, 2.1, 3.5, 4.6, 5.7, 6.8] {
     expect is_about(found.rows[i].running_loss_mdb, db)
@@ -46,9 +45,7 @@ fn Report.expect_sections(self, index: Int = -1, trend: Trend = :same, db: F64 =
 fn Report.reflections(self) -> List<Trend> { @rows.map(row => row.reflection.trend) }
 
 // Reports on a cable that has become the sound one.
-fn until_sound(cable: Cable) -> Report {
-  report(retest(sound).trace(), record(cable, usual).trace())
-}
+fn until_sound(cable: Cable) -> Report { report(retest(sound), record(cable, usual)) }
 
 fn Recording.raised(self, db: F64) -> Recording {
   Recording { ..self, levels_db: @levels_db.map(level => level + db) }
@@ -56,7 +53,7 @@ fn Recording.raised(self, db: F64) -> Recording {
 
 test "an unchanged cable is the same, even with a longer pulse and another reference" {
   now = retest(sound, Instrument { ..usual, pulse_m: each(30.63, 306.3) }).raised(each(0.0, 20.0))
-  found = report(now.trace(), record(sound, usual).trace())
+  found = report(now, record(sound, usual))
   expect is_wear(found.summary.cable, :same, 0.0) and found.is_compared_to(30_000)
   found.expect_sections()
   expect found.reflections()
@@ -66,8 +63,8 @@ test "an unchanged cable is the same, even with a longer pulse and another refer
 
 test "nothing is compared with no baseline, or with one at another group index" {
   recording = record(sound, usual)
-  other = Trace { ..recording.trace(), group_index: 1.467 }
-  found = report(retest(wet()).trace(), if each(true, false) { other } else { none })
+  other = Recording { ..recording, group_index: 1.467 }
+  found = report(retest(wet()), if each(true, false) { other } else { none })
   expect found.summary.cable == Wear {} and found.summary.compared_to_mm == 0
   expect found.rows.all(row => row.section == Wear {} and row.reflection == Wear {})
 }
@@ -95,7 +92,7 @@ test "slight losses everywhere add up to a cable that's worse, unless its thresh
 test "a new bend counts in the cable, and in no section" {
   found = since_sound(bent())
   expect is_wear(found.summary.cable, :worse, 1.0)
-  expect found.rows.map(row => row.change) == [:same, :same, :new, :same, :same, :same, :same]
+  expect found.changes() == [:same, :same, :new, :same, :same, :same, :same]
   found.expect_sections()
 }
 
@@ -114,7 +111,7 @@ test "a cable is compared up to a cut, whose fall doesn't count" {
 
 test "a cable is compared as far as the baseline goes" {
   baseline = record(sound, Instrument { ..usual, range_m: 18_000.0 })
-  found = report(retest(wet()).trace(), baseline.trace())
+  found = report(retest(wet()), baseline)
   expect is_wear(found.summary.cable, :worse, 0.9) and found.is_compared_to(18_000)
   expect found.rows.map(row => row.section.trend)
     == [:same, :same, :same, :worse, :not_compared, :not_compared]
@@ -125,7 +122,7 @@ test "what changes at a joint isn't in the sections beside it, whatever the two 
   var cable = sound
   cable.joints[each(1, 2)].loss_db += each(-0.3, 2.0)
   now = record(cable, Instrument { ..usual, pulse_m: each(10.21, 306.3), seed: 2 })
-  report(now.trace(), record(sound, usual).trace()).expect_sections()
+  report(now, record(sound, usual)).expect_sections()
 }
 
 // Its loss is in the table's section, where a threshold or the noise leaves it without a row.
@@ -133,7 +130,7 @@ test "an unchanged joint is no change, even if only one trace has a row for it" 
   cable = with_joint(sound, Joint { at_m: 27_500.0, loss_db: 0.12 })
   clear = record(cable, Instrument { ..usual, noise_db: -30.0 })
   rough = retest(cable, Instrument { ..usual, speckle_db: 0.45 })
-  (forward, back) = (report(rough.trace(), clear.trace()), report(clear.trace(), rough.trace()))
+  (forward, back) = (report(rough, clear), report(clear, rough))
   expect forward.rows.size < back.rows.size and not (forward.has_worn() or back.has_worn())
 }
 
@@ -148,7 +145,7 @@ test "a cable is compared to its end, even with splices three pulses apart all t
   joints = List.filled_by(9, i => Joint { at_m: 3000.0 * F64(i + 1), loss_db: 0.2 })
   long = Instrument { ..usual, range_m: 50_000.0, sample_m: 50.0, pulse_m: 1021.0, noise_db: -30.0 }
   now = retest(Cable { ..sound, joints, db_per_km: 0.3 }, long)
-  found = report(now.trace(), record(Cable { ..sound, joints }, long).trace())
+  found = report(now, record(Cable { ..sound, joints }, long))
   expect is_wear(found.summary.cable, :worse, 2.6, 0.2) and found.is_compared_to(30_000, 1000)
 }
 
@@ -158,7 +155,7 @@ test "the comparison stops 7 dB above a flat floor" {
 
   poor = retest(sound, Instrument { ..usual, display, noise_db })
   good = record(sound, usual)
-  for found in [report(poor.trace(), good.trace()), report(good.trace(), poor.trace())] {
+  for found in [report(poor, good), report(good, poor)] {
     expect is_wear(found.summary.cable, :same, 0.0, 0.1) and found.is_compared_to(22_500, 1000)
   }
 }
@@ -213,7 +210,7 @@ test "a cut's reflection isn't compared with that of the old end, however near i
 
 // Expects the row at 10 km to be matched, and its reflection not to be compared, either way round.
 fn Recording.expect_no_reflection_with(self, other: Recording) {
-  for found in [report(@trace(), other.trace()), report(other.trace(), @trace())] {
+  for found in [report(self, other), report(other, self)] {
     expect found.rows[1].baseline is not none and found.rows[1].reflection == Wear {}
     expect not found.has_worn()
   }
@@ -251,14 +248,14 @@ test "nor one that saturates it in one trace, and reads no higher there" {
 
 test "a spike that has come to saturate the receiver is worse by as much as the trace shows" {
   (high, low) = (retest(with_connector(-20.0), saturating), record(sound, saturating))
-  expect is_wear(report(high.trace(), low.trace()).rows[1].reflection, :worse, 13.9, 0.5)
-  expect is_wear(report(low.trace(), high.trace()).rows[1].reflection, :better, -13.9, 0.5)
+  expect is_wear(report(high, low).rows[1].reflection, :worse, 13.9, 0.5)
+  expect is_wear(report(low, high).rows[1].reflection, :better, -13.9, 0.5)
 }
 
 test "a short pulse that a slow receiver spreads out hasn't found a reflection better" {
   short = retest(sound, Instrument { ..usual, pulse_m: 5.0, sample_m: 1.0, tail: 4.0 })
   long = record(sound, Instrument { ..usual, pulse_m: 100.0, tail: 0.2 })
-  found = report(short.trace(), long.trace())
+  found = report(short, long)
   expect found.rows[1].reflection.added_mdb < -5000 and not found.has_worn()
 }
 
@@ -286,7 +283,7 @@ test "it adds to what the rest of the cable has lost" {
 
 test "it isn't given for another pulse" {
   now = retest(dirty, Instrument { ..usual, pulse_m: 102.1 })
-  summary = report(now.trace(), record(sound, usual).trace(), same_reference).summary
+  summary = report(now, record(sound, usual), same_reference).summary
   expect is_wear(summary.cable, :same, 0.0) and summary.launch_added_loss_mdb is none
 }
 
@@ -303,7 +300,7 @@ fn retest_unchanged(seed: Int) -> Report {
 
   // The errors alone should keep it from being flagged, so the thresholds are lowered.
   settings = Settings { min_cable_change_mdb: 100, min_reflectance_change_mdb: 2000 }
-  report(now.trace(), baseline.trace(), settings)
+  report(now, baseline, settings)
 }
 
 test "an unchanged cable hasn't worn, whatever the pulses, noises, floors or saturation" (
@@ -335,7 +332,7 @@ fn retest_changed_joint(seed: Int) -> (Report, F64) {
   if rng.chance(0.5) { joint.reflectance_db = -60.0 + 40.0 * rng.float() }
   at_m = joint.at_m
   now = record(changed, draw_instrument(edit rng, cable))
-  (report(now.trace(), record(cable, draw_instrument(edit rng, cable)).trace()), at_m)
+  (report(now, record(cable, draw_instrument(edit rng, cable))), at_m)
 }
 
 fn Report.has_row_at(self, meters: F64) -> Bool {
@@ -376,7 +373,7 @@ fn retest_at_same_reference(seed: Int) -> Report {
     range_m: first.range_m,
   }
 
-  report(record(cable, second).trace(), record(cable, first).trace(), same_reference)
+  report(record(cable, second), record(cable, first), same_reference)
 }
 
 test "an unchanged cable hasn't worn at the same reference either" (seed: u32) {
