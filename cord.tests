@@ -7,7 +7,7 @@ import ./draws { draw_between, draw_cable, draw_instrument }
 import ./event { event_at }
 import ./fixtures { bent, quick, same_reference, sound, usual, wet, with_joint }
 import ./otdr { locate }
-import ./reports { Report, blank_row, is_about, is_wear, report }
+import ./reports { Report, blank_row, is_about, is_at, is_wear, report }
 import ./settings { Settings }
 import ./verdict { Verdict }
 
@@ -67,10 +67,6 @@ test "any shorter cord is accepted, by its own trace's group index" {
 // Records a cable, with a few draws of the noise.
 fn Cord.retest(self, cable: Cable = sound, instrument: Instrument = usual) -> Recording {
   @record(cable, Instrument { ..instrument, seed: each(2..=5) })
-}
-
-fn is_at(event: Event, meters: F64) -> Bool {
-  (F64(event.distance_mm) - meters * 1000.0).abs() <= F64(event.distance_error_mm)
 }
 
 fn expect_rows(found: Report, places_km: [F64], total_db: F64) {

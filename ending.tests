@@ -13,7 +13,7 @@ const long = Instrument { ..quick, pulse_m: 1021.0, sample_m: 100.0 }
 
 fn still_ends(found: Report) -> Bool {
   found.summary.verdict is :same_end | :uncompared_end
-    and is_at(found.last(), 30_000.0)
+    and is_at(found.last().event, 30_000.0)
     and found.last().change is :same | :not_compared
 }
 
@@ -77,7 +77,7 @@ fn bent() -> Cable { with_joint(sound, Joint { at_m: 18_800.0, loss_db: 3.9 }) }
 
 fn has_only_a_bend(found: Report, at_m: F64, loss_db: F64) -> Bool {
   [row] = found.flagged() else return false
-  row.change == :new and is_at(row, at_m) and is_about(row.event.loss_mdb, loss_db, 0.3)
+  row.change == :new and is_at(row.event, at_m) and is_about(row.event.loss_mdb, loss_db, 0.3)
 }
 
 test "a heavy bend just before a trace stops is new, with its loss" {

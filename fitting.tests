@@ -1,7 +1,7 @@
 // Reads cables whose splices come in long, close runs.
 
 import random
-import ./bench { Cable, Display, Instrument, Joint }
+import ./bench { Cable, Display, Instrument, Joint, record }
 import ./event { Event }
 import ./fixtures { cable_with }
 import ./reports { read }
@@ -39,7 +39,7 @@ fn holds(event: Event, joint: Joint) -> Bool {
 
 // Expects the end in its place, and returns the events before it.
 fn read_to_end(cable: Cable, instrument: Instrument) -> List<Event> {
-  var events = read(cable, instrument)
+  var events = read(record(cable, instrument))
   end = events.pop() else panic("there's a last event")
   expect end.kind == :end
   expect (F64(end.distance_mm) / 1000.0).is_near(cable.length_m, instrument.pulse_m)
@@ -119,7 +119,8 @@ test "however close the splices, the rows and sections add up, and the end is in
   var rng = random.new(seed)
   gap_m = 1000.0 + 3000.0 * rng.float()
   joints = draw_run(edit rng, 100, 6000.0, 0.7 * gap_m, 1.3 * gap_m).filter(j => j.at_m < 95_000.0)
-  found = read(cable_with(100_000.0, joints), Instrument { ..long_haul, noise_db: -50.0, seed })
+  found =
+    read(record(cable_with(100_000.0, joints), Instrument { ..long_haul, noise_db: -50.0, seed }))
   end = found[found.size - 1]
   expect end.kind == :end and (end.distance_mm - 100_000_000).abs() <= 1_021_000
   total_mdb = found.sum(event => event.loss_mdb + event.section_loss_mdb) - end.loss_mdb
@@ -143,6 +144,6 @@ test "noise that's shared, wholly or in part, isn't taken for a run of splices" 
 
   // About one such trace in a thousand has a stray row, since its noise is measured from few
   // windows.
-  found = read(Cable { length_m: 100_000.0, db_per_km: 0.2 }, instrument)
+  found = read(record(Cable { length_m: 100_000.0, db_per_km: 0.2 }, instrument))
   expect found.count(event => not event.kind.is_final()) <= 1
 }

@@ -1,14 +1,10 @@
 import random
 import ./bench { Cable, Display, Instrument, Joint, record }
-import ./reports { read }
+import ./reports { is_at, read }
 
 // Reads a fiber that goes on past the trace, and returns the events along it.
 fn read_joints(joints: List<Joint>, instrument: Instrument = Instrument {}) -> List<Event> {
-  read(Cable { length_m: 50_000.0, joints }, instrument).filter(e => not e.kind.is_final())
-}
-
-fn is_at(event: Event, meters: Int, within_m: Int = 12) -> Bool {
-  (event.distance_mm - meters * 1000).abs() <= within_m * 1000
+  read(record(Cable { length_m: 50_000.0, joints }, instrument)).filter(e => not e.kind.is_final())
 }
 
 fn splice(at_m: F64, loss_db: F64) -> Joint { Joint { at_m, loss_db } }
@@ -21,7 +17,9 @@ test "a splice is placed and measured, whether it's slight, a gain or a splitter
   loss_mdb = each(70, -200, 500, 7000)
   instrument = Instrument { smoothing: each(0.0, 1.0) }
   [found] = read_joints([splice(3001.0, F64(loss_mdb) / 1000.0)], instrument) else panic("not one")
-  expect found.kind == :splice and is_at(found, 3001) and found.reflectance_mdb is none
+  expect found.kind == :splice
+    and is_at(found, 3001.0, within_m: 12.0)
+    and found.reflectance_mdb is none
   expect (found.loss_mdb - loss_mdb).abs() <= 20
   expect (found.section_mdb_per_km - 350).abs() <= 3 and (found.section_loss_mdb - 1050).abs() <= 15
 }
@@ -31,7 +29,9 @@ test "a connector is placed and measured, whatever the pulse" {
   instrument = Instrument { pulse_m: each(4.0, 40.0, 200.0) }
   joint = connector(3001.0, F64(reflectance_mdb) / 1000.0)
   [found] = read_joints([joint], instrument) else panic("not one")
-  expect found.kind == :reflection and is_at(found, 3001) and (found.loss_mdb - 400).abs() <= 10
+  expect found.kind == :reflection
+    and is_at(found, 3001.0, within_m: 12.0)
+    and (found.loss_mdb - 400).abs() <= 10
   expect found.reflectance_mdb is some(measured) and (measured - reflectance_mdb).abs() <= 1000
 }
 
@@ -40,7 +40,9 @@ test "a reflection too weak to rise above a long pulse's backscatter is one step
     panic("not one")
   }
 
-  expect found.kind == :splice and is_at(found, 3001, 100) and (found.loss_mdb - 400).abs() <= 10
+  expect found.kind == :splice
+    and is_at(found, 3001.0, within_m: 100.0)
+    and (found.loss_mdb - 400).abs() <= 10
 }
 
 test "a reflection of a rounded pulse is one reflection" {
@@ -51,15 +53,16 @@ test "a reflection of a rounded pulse is one reflection" {
     recording.levels_db[i] += 5.0 * (1.0 + height * bell).log10()
   }
 
-  [found, _] =
-    read_events(Signal(recording.trace()), Settings {}).choose().events.list else panic("not two")
-  expect found.kind == :reflection and is_at(found, 3000, 20)
+  [found, _] = read(recording) else panic("not two")
+  expect found.kind == :reflection and is_at(found, 3000.0, within_m: 20.0)
 }
 
 test "a connector that saturates the receiver is still one reflection" {
   instrument = Instrument { saturation_db: 4.0, tail: 0.3 }
   [found] = read_joints([connector(3001.0, -20.0)], instrument) else panic("not one")
-  expect found.kind == :reflection and is_at(found, 3001) and (found.loss_mdb - 400).abs() <= 10
+  expect found.kind == :reflection
+    and is_at(found, 3001.0, within_m: 12.0)
+    and (found.loss_mdb - 400).abs() <= 10
 }
 
 test "the last of a strong reflection's tail takes none of its loss" {
@@ -85,13 +88,15 @@ test "two events too close to measure apart are one group, with the loss of both
   )
 
   [found] = read_joints(joints) else panic("not one")
-  expect found.kind == :group and is_at(found, 3001) and (found.loss_mdb - 800).abs() <= 20
+  expect found.kind == :group
+    and is_at(found, 3001.0, within_m: 12.0)
+    and (found.loss_mdb - 800).abs() <= 20
   expect F64(found.clear_at_mm) > at_m * 1000.0
 }
 
 test "two events at almost the same place are one row, with the loss of both" {
   [found] = read_joints([splice(3001.0, 0.3), splice(3006.0, 0.2)]) else panic("not one")
-  expect is_at(found, 3001) and (found.loss_mdb - 500).abs() <= 10
+  expect is_at(found, 3001.0, within_m: 12.0) and (found.loss_mdb - 500).abs() <= 10
 }
 
 test "a loss and a gain that cancel are still a group" {
@@ -102,8 +107,8 @@ test "a loss and a gain that cancel are still a group" {
 test "events four pulses apart are measured apart" {
   first = each(splice(3001.0, 0.4), connector(3001.0, -45.0))
   [near, far] = read_joints([first, splice(3161.0, 0.2)]) else panic("not two")
-  expect is_at(near, 3001) and (near.loss_mdb - 400).abs() <= 20
-  expect is_at(far, 3161) and (far.loss_mdb - 200).abs() <= 20
+  expect is_at(near, 3001.0, within_m: 12.0) and (near.loss_mdb - 400).abs() <= 20
+  expect is_at(far, 3161.0, within_m: 12.0) and (far.loss_mdb - 200).abs() <= 20
 }
 
 test "a splice's ramp isn't taken for a short, steep section, wherever the windows fall" {
@@ -119,15 +124,15 @@ test "a long row of equal splices isn't taken for a steeper fiber" {
   found = read_joints(List.filled_by(25, i => splice(400.0 * F64(i + 1), 0.08)))
   expect found.size == 25
   for i, event in found {
-    expect is_at(event, 400 * (i + 1), 20) and (event.loss_mdb - 80).abs() <= 15
+    expect is_at(event, 400.0 * F64(i + 1), within_m: 20.0) and (event.loss_mdb - 80).abs() <= 15
   }
 }
 
 test "the end is found, with or without a reflection, however the noise is shown" {
   cable = Cable { length_m: 9001.0, end_reflectance_db: each(none, -14.0) }
   instrument = Instrument { display: each(Display.all), smoothing: each(0.0, 1.0) }
-  [end] = read(cable, instrument) else panic("not one")
-  expect end.kind == :end and is_at(end, 9001)
+  [end] = read(record(cable, instrument)) else panic("not one")
+  expect end.kind == :end and is_at(end, 9001.0, within_m: 12.0)
 
   // An offset lifts the far end of the trace by 0.05 dB more than the near end.
   expected = if instrument.display == :offset { 344 } else { 350 }
@@ -148,37 +153,46 @@ test "the top of the end's reflection, just behind a splitter, isn't more fiber"
     seed: 783_337,
   }
 
-  [_, end] = read(cable, instrument) else panic("not two")
-  expect end.kind == :end and is_at(end, 6048)
+  [_, end] = read(record(cable, instrument)) else panic("not two")
+  expect end.kind == :end and is_at(end, 6048.0, within_m: 12.0)
 }
 
 test "a reflection's echo beyond the end isn't more fiber" {
   var recording = record(Cable { length_m: 5000.0, end_reflectance_db: -14.0 })
   for i in 2500..2510 { recording.levels_db[i] = -7.0 }
-  [end] =
-    read_events(Signal(recording.trace()), Settings {}).choose().events.list else panic("not one")
-  expect end.kind == :end and is_at(end, 5000)
+  [end] = read(recording) else panic("not one")
+  expect end.kind == :end and is_at(end, 5000.0, within_m: 12.0)
 }
 
 test "a trace that stops on good fiber is out of range where it stops" {
-  [last] = read(Cable { length_m: 50_000.0 }) else panic("not one")
-  expect last.kind == :out_of_range and is_at(last, 12_000) and last.loss_mdb == 0
+  [last] = read(record(Cable { length_m: 50_000.0 })) else panic("not one")
+  expect last.kind == :out_of_range and is_at(last, 12_000.0, within_m: 12.0) and last.loss_mdb == 0
 }
 
 // Reads the start of a 20 km cable, which has three splices and then these joints.
 fn read_start(joints: List<Joint>, range_m: F64, pulse_m: F64, seed: Int) -> List<Event> {
   splices = [1000.0, 2000.0, 3000.0].map(at_m => splice(at_m, 0.15))
   cable = Cable { length_m: 20_000.0, joints: splices + joints, db_per_km: 0.2 }
-  read(cable, Instrument { range_m, sample_m: pulse_m / 8.0, pulse_m, noise_db: -16.0, seed })
+  read(record(cable, Instrument {
+    range_m,
+    sample_m: pulse_m / 8.0,
+    pulse_m,
+    noise_db: -16.0,
+    seed,
+  }))
 }
 
 fn expect_splices_at(found: [Event], places: [Int]) {
-  for i, meters in places { expect found[i].kind == :splice and is_at(found[i], meters) }
+  for i, meters in places {
+    expect found[i].kind == :splice and is_at(found[i], F64(meters), within_m: 12.0)
+  }
 }
 
 test "a gain that cancels the slope of the last km isn't a flat floor" {
   found = read_start([splice(9200.0, -0.15)], 10_000.0, 30.63, each(1..=20))
-  expect found.size == 5 and found[4].kind == :out_of_range and is_at(found[4], 10_000, 100)
+  expect found.size == 5
+    and found[4].kind == :out_of_range
+    and is_at(found[4], 10_000.0, within_m: 100.0)
   expect_splices_at(found, [1000, 2000, 3000, 9200])
 }
 
@@ -193,7 +207,9 @@ test "nor is the fiber behind a loss, with a gain or a reflection in it" {
   loss = splice(7000.0, each(0.5, 4.0))
   joint = each(splice(8500.0, -0.4), connector(9700.0, -30.0))
   found = read_start([loss, joint], 10_000.0, 30.63, each(1..=5))
-  expect found.size == 6 and found[5].kind == :out_of_range and is_at(found[5], 10_000, 100)
+  expect found.size == 6
+    and found[5].kind == :out_of_range
+    and is_at(found[5], 10_000.0, within_m: 100.0)
 }
 
 test "connectors that crowd the last few pulses aren't noise" {
@@ -209,7 +225,7 @@ const long_haul = Instrument { range_m: 70_000.0, sample_m: 20.0, pulse_m: 200.0
 
 test "a fade is out of range, however the noise is shown" {
   instrument = Instrument { ..long_haul, display: each(Display.all), smoothing: each(0.0, 1.0) }
-  [last] = read(Cable { length_m: 100_000.0 }, instrument) else panic("not one")
+  [last] = read(record(Cable { length_m: 100_000.0 }, instrument)) else panic("not one")
   expect last.kind == :out_of_range and 10_000_000 < last.distance_mm < 40_000_000
 }
 
@@ -220,32 +236,36 @@ test "a bad joint that pushes the trace into the noise is out of range" {
     reflectance_db: each(none, -25.0),
   }
 
-  found = read(Cable { length_m: 100_000.0, joints: [joint] }, long_haul)
+  found = read(record(Cable { length_m: 100_000.0, joints: [joint] }, long_haul))
   expect found.last()?.kind == :out_of_range
 }
 
 test "a heavy loss that leaves a trace too weak to fit is reported, and isn't the end" {
-  [last] = read(Cable { length_m: 100_000.0, joints: [splice(10_000.0, 8.0)] }, long_haul) else {
+  [last] = read(
+    record(Cable { length_m: 100_000.0, joints: [splice(10_000.0, 8.0)] }, long_haul)
+  ) else {
     panic("not one")
   }
 
-  expect last.kind == :out_of_range and is_at(last, 10_000, 100) and 5000 < last.loss_mdb < 8000
+  expect last.kind == :out_of_range
+    and is_at(last, 10_000.0, within_m: 100.0)
+    and 5000 < last.loss_mdb < 8000
 }
 
 test "a connector that stands out of the noise, beyond the range, isn't the end" {
   cable = Cable { length_m: 100_000.0, joints: [connector(each(3000.0, 30_000.0), -20.0)] }
   instrument = Instrument { ..long_haul, noise_db: each(-1.0, -9.0), display: each(Display.all) }
-  expect read(cable, instrument).last()?.kind == :out_of_range
+  expect read(record(cable, instrument)).last()?.kind == :out_of_range
 }
 
 test "damaged fiber that fades steeply is out of range" {
   joint = Joint { at_m: 5000.0, loss_db: 0.0, then_db_per_km: each(3.0, 8.0, 20.0) }
-  expect read(Cable { length_m: 50_000.0, joints: [joint] }).last()?.kind == :out_of_range
+  expect read(record(Cable { length_m: 50_000.0, joints: [joint] })).last()?.kind == :out_of_range
 }
 
 test "a trace of nothing but noise is out of range from the start" {
   instrument = Instrument { display: each(Display.all), smoothing: each(0.0, 1.0) }
-  [last] = read(Cable { length_m: 0.0 }, instrument) else panic("not one")
+  [last] = read(record(Cable { length_m: 0.0 }, instrument)) else panic("not one")
   expect last.kind == :out_of_range and last.distance_mm == 0
 }
 
@@ -263,7 +283,7 @@ test "saturated reflections over weak backscatter aren't fiber that ends" {
     seed: each(1..20),
   }
 
-  expect read(Cable { length_m: 240.0, joints }, instrument).last()?.kind == :out_of_range
+  expect read(record(Cable { length_m: 240.0, joints }, instrument)).last()?.kind == :out_of_range
 }
 
 test "lopsided noise after an end isn't taken for weak light" {
@@ -275,7 +295,7 @@ test "lopsided noise after an end isn't taken for weak light" {
     seed: each(1..40),
   }
 
-  expect read(Cable { length_m: 45_000.0 }, instrument).last()?.kind == :end
+  expect read(record(Cable { length_m: 45_000.0 }, instrument)).last()?.kind == :end
 }
 
 test "connectors that crowd the only lit stretch aren't taken for noise, or for an end" {
@@ -292,7 +312,8 @@ test "connectors that crowd the only lit stretch aren't taken for noise, or for 
     seed: each(1..20),
   }
 
-  expect read(Cable { length_m: 100_000.0, joints }, instrument).last()?.kind == :out_of_range
+  expect read(record(Cable { length_m: 100_000.0, joints }, instrument)).last()?.kind
+    == :out_of_range
 }
 
 test "a run of overlapping reflections at the launch isn't fiber that ends" {
@@ -312,7 +333,8 @@ test "a run of overlapping reflections at the launch isn't fiber that ends" {
     seed: each(1..10),
   }
 
-  expect read(Cable { length_m: 100_000.0, joints }, instrument).last()?.kind == :out_of_range
+  expect read(record(Cable { length_m: 100_000.0, joints }, instrument)).last()?.kind
+    == :out_of_range
 }
 
 // Any of the ways that an instrument may be built and set up, for 60 km of fiber.
@@ -345,7 +367,7 @@ test "no fade is taken for an end, wherever its joints lie" (seed: u32) {
   places = List.filled_by(rng.below(8), _ => 60_000.0 * rng.float()).sorted_by(at_m => at_m)
   joints = places.map(at_m => random_joint(edit rng, at_m, 1.5))
   noise_db = -20.0 * rng.float()
-  found = read(Cable { length_m: 100_000.0, joints }, random_instrument(edit rng, noise_db))
+  found = read(record(Cable { length_m: 100_000.0, joints }, random_instrument(edit rng, noise_db)))
   expect found.last()?.kind == :out_of_range
 }
 
@@ -365,7 +387,7 @@ test "every joint and the end are found, and nothing else, well above the noise"
   }
 
   instrument = random_instrument(edit rng, -35.0)
-  found = read(cable, instrument)
+  found = read(record(cable, instrument))
   resolution_m = max(instrument.pulse_m, 100.0)
   expect found.size == joints.size + 1
   for i, joint in joints {
@@ -406,7 +428,7 @@ test "a trace that stops on good fiber is read to where it stops, with its joint
   }
 
   cable = Cable { length_m: 100_000.0, joints, db_per_km: 0.17 + 0.2 * rng.float() }
-  found = read(cable, clean_instrument(edit rng, cable, range_m, pulse_m))
+  found = read(record(cable, clean_instrument(edit rng, cable, range_m, pulse_m)))
   last = found[found.size - 1]
   expect last.kind == :out_of_range
 
@@ -433,7 +455,7 @@ test "no joints in a trace's last pulses cost it the fiber before them" (seed: u
 
   early = splice(range_m / 2.0, 0.15)
   cable = Cable { length_m: 100_000.0, joints: [early] + crowd, db_per_km: 0.2 }
-  found = read(cable, clean_instrument(edit rng, cable, range_m, pulse_m))
+  found = read(record(cable, clean_instrument(edit rng, cable, range_m, pulse_m)))
   expect F64(found[found.size - 1].distance_mm) / 1000.0 >= crowd[0].at_m - 2.0 * pulse_m
   expect has_row(found, early, pulse_m)
 }

@@ -38,7 +38,7 @@ test "a cut that reflects strongly is a break, though the receiver recovers slow
 test "an open far connector is the cable's end" {
   (open, seed) = (cut_at(30_000.0), each(1..=3))
   found = report_on(open, open, lingering, seed)
-  expect found.summary.verdict == :same_end and is_at(found.last(), 30_000.0)
+  expect found.summary.verdict == :same_end and is_at(found.last().event, 30_000.0)
   expect is_about(found.summary.total_loss_mdb, 6.8, 0.3) and found.flagged().is_empty()
   expect report_on(open, none, lingering, seed).summary.verdict == :uncompared_end
 }

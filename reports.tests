@@ -35,12 +35,14 @@ pub fn report_on(
 }
 
 // Returns the events of one trace, with no comparison.
-pub fn read(cable: Cable, instrument: Instrument = Instrument {}) -> List<Event> {
-  read_events(Signal(record(cable, instrument).trace()), Settings {}).choose().events.list
+pub fn read(recording: Recording) -> List<Event> {
+  read_events(Signal(recording.trace()), Settings {}).choose().events.list
 }
 
-pub fn is_at(row: Row, meters: F64) -> Bool {
-  (F64(row.event.distance_mm) - meters * 1000.0).abs() <= F64(row.event.distance_error_mm)
+// Tests that an event is at a place, by default to within its own distance error.
+pub fn is_at(event: Event, meters: F64, within_m: F64? = none) -> Bool {
+  within_mm = within_m.map(limit => limit * 1000.0) else F64(event.distance_error_mm)
+  (F64(event.distance_mm) - meters * 1000.0).abs() <= within_mm
 }
 
 pub fn is_about(mdb: Int, db: F64, within_db: F64 = 0.05) -> Bool {
@@ -54,7 +56,7 @@ pub fn is_wear(wear: Wear, trend: Trend, db: F64, within_db: F64 = 0.05) -> Bool
 pub fn Report.last(self) -> Row { @rows[@rows.size - 1] }
 
 pub fn Report.is_broken_at(self, meters: F64) -> Bool {
-  @summary.verdict == :broken and is_at(@last(), meters)
+  @summary.verdict == :broken and is_at(@last().event, meters)
 }
 
 pub fn Report.is_compared_to(self, meters: Int, within_m: Int = 100) -> Bool {

@@ -6,13 +6,9 @@ import ./comparison { Change, Row }
 import ./draws { draw_between }
 import ./event { Kind }
 import ./fixtures { cable_with, with_joint }
-import ./reports { Report, report }
+import ./reports { Report, is_at, report }
 import ./settings { Settings }
 import ./verdict { Verdict }
-
-fn is_at(row: Row, meters: Int, within_m: Int = 15) -> Bool {
-  (row.event.distance_mm - meters * 1000).abs() <= within_m * 1000
-}
 
 fn is_uncompared(row: Row) -> Bool { row.change == :not_compared and row.added_loss_mdb == 0 }
 
@@ -28,7 +24,7 @@ test "a retest that stops between a group's members doesn't find the first one b
   now = record(split_cable, Instrument { ..short_pulse, range_m: 8900.0, noise_db: -13.0 })
   found = report(now, record(split_cable, long_pulse))
   expect found.summary.verdict == :out_of_range and found.rows.size == 2
-  expect is_at(found.rows[0], 8700)
+  expect is_at(found.rows[0].event, 8700.0, within_m: 15.0)
     and found.rows[0].baseline?.index == 0
     and is_uncompared(found.rows[0])
 }
@@ -39,7 +35,7 @@ test "a deep cut inside a group is a break, and the connector before it isn't be
   found = report(now, record(split_cable, long_pulse))
   expect found.summary.verdict == :broken and found.rows.size == 2
   expect found.rows[0].baseline?.index == 0 and is_uncompared(found.rows[0])
-  expect is_at(found.rows[1], 8990) and found.rows[1].change == :new
+  expect is_at(found.rows[1].event, 8990.0, within_m: 15.0) and found.rows[1].change == :new
 }
 
 test "a retest that sees all of a group's members compares them with it" {
@@ -60,7 +56,7 @@ test "light that's lost at a splitter inside a baseline group is out of range" {
   expect found.summary.verdict == :out_of_range and found.rows.size == 2
   expect found.rows[0].baseline?.index == 0 and is_uncompared(found.rows[0])
   expect found.rows[1].event.kind == :out_of_range
-    and is_at(found.rows[1], 9000)
+    and is_at(found.rows[1].event, 9000.0, within_m: 15.0)
     and is_uncompared(found.rows[1])
 }
 
@@ -117,7 +113,7 @@ test "a cut that has been repaired is better, and the cable is longer" {
   baseline = record(cable_with(9000.0, []), each(short_pulse, long_pulse))
   found = report(record(repaired, short_pulse), baseline)
   expect found.summary.verdict == :longer
-    and is_at(found.rows[0], 9000)
+    and is_at(found.rows[0].event, 9000.0, within_m: 15.0)
     and found.rows[0].change == :better
 }
 
@@ -216,7 +212,7 @@ fn unmatched_splice(loss_db: F64, baseline: Recording) -> Row {
   found = report(record(spliced(loss_db), Instrument { ..nightly, seed: 200 }), baseline)
   expect found.rows.size == 2
     and found.rows[0].event.kind == :splice
-    and is_at(found.rows[0], 10_000, 50)
+    and is_at(found.rows[0].event, 10_000.0, within_m: 50.0)
   expect found.rows[0].baseline is none and found.rows[0].added_loss_mdb == 0
   found.rows[0]
 }
@@ -239,7 +235,7 @@ test "a bend that's seven times the error of the difference is new" {
   noisy = Instrument { ..nightly, noise_db: -9.0, seed: each(1..=20) }
   baseline = record(spliced(0.0), Instrument { ..noisy, seed: noisy.seed + 100 })
   found = report(record(spliced(0.11), noisy), baseline)
-  expect found.rows[0].change == :new and is_at(found.rows[0], 10_000, 500)
+  expect found.rows[0].change == :new and is_at(found.rows[0].event, 10_000.0, within_m: 500.0)
 }
 
 fn has_new_splice(rows: [Row]) -> Bool {
@@ -266,7 +262,7 @@ test "a long, noisy cable that's tested twice has no new splice, until it's bent
   at_m = 1500 + 3000 * rng.below(19)
   bent = (joints + [Joint { at_m: F64(at_m), loss_db: 0.4 }]).sorted_by(joint => joint.at_m)
   found = report(record(Cable { ..cable, joints: bent }, second), baseline)
-  expect found.rows.any(row => row.change == :new and is_at(row, at_m, 500))
+  expect found.rows.any(row => row.change == :new and is_at(row.event, F64(at_m), within_m: 500.0))
 }
 
 fn retest_slight_splices(seed: Int) -> List<Row> {
@@ -289,7 +285,9 @@ test "a swell of noise that's filtered over a whole pulse isn't a new splice" {
 
 test "a splice that reads low in the baseline, just above a floor that's an offset, is the same" {
   rows = retest_slight_splices(3_519_259_914)
-  expect is_at(rows[0], 7205) and rows[0].change == :same and rows[0].baseline is none
+  expect is_at(rows[0].event, 7205.0, within_m: 15.0)
+    and rows[0].change == :same
+    and rows[0].baseline is none
 }
 
 test "a splice close to the launch, a connector or the end is only new if it wasn't there" {
@@ -302,7 +300,7 @@ test "a splice close to the launch, a connector or the end is only new if it was
   expect not has_new_splice(report(now, record(cable, instrument)).rows)
 
   found = report(now, record(Cable { ..cable, joints: [connector] }, instrument))
-  expect found.rows.any(row => row.change == :new and is_at(row, at_m))
+  expect found.rows.any(row => row.change == :new and is_at(row.event, F64(at_m), within_m: 15.0))
 }
 
 fn expect_only_a_bend_is_new(seed: Int) {
@@ -316,7 +314,8 @@ fn expect_only_a_bend_is_new(seed: Int) {
   at_m = 11_000 + 2000 * rng.below(15)
   bent = (joints + [Joint { at_m: F64(at_m), loss_db: 1.0 }]).sorted_by(joint => joint.at_m)
   found = report(record(Cable { ..cable, joints: bent }, instrument), baseline)
-  bend = found.rows.first_where(row => is_at(row, at_m, 100)) else panic("the bend has a row")
+  bend = found.rows.first_where(row => is_at(row.event, F64(at_m), within_m: 100.0))
+    else panic("the bend has a row")
 
   // Inside a baseline event, it's the row that matches the event that gets worse.
   expect bend.change is :new | :worse | :regrouped
@@ -493,7 +492,7 @@ test "a baseline whose floor might be fiber hasn't seen past the end" {
   for found in [report(clear, doubtful), report(doubtful, clear)] {
     expect found.summary.verdict is :same_end | :uncompared_end | :out_of_range
     expect found.rows.size == 1
-      and is_at(found.rows[0], 4000, 100)
+      and is_at(found.rows[0].event, 4000.0, within_m: 100.0)
       and found.rows[0].change is :same | :not_compared
   }
 
@@ -598,7 +597,7 @@ test "a cut is a break, even if the daemon only wants to hear of large losses" {
   instrument = Instrument { range_m: 500.0, sample_m: 0.25, pulse_m: 2.0, noise_db: -20.0 }
   now = record(Cable { ..cable, length_m: 70.0 }, instrument)
   found = report(now, record(cable, instrument), Settings { min_loss_mdb: 3000 })
-  expect found.summary.verdict == :broken and is_at(found.last(), 70, 1)
+  expect found.summary.verdict == :broken and is_at(found.last().event, 70.0, within_m: 1.0)
 }
 
 test "and light that's lost at a splitter isn't, even if the threshold is above the splitter's loss" {
@@ -690,7 +689,7 @@ test "a receiver's slow recovery from the end's reflection isn't more fiber" {
   for found in [report(long, short), report(short, long)] {
     expect found.summary.verdict is :same_end | :uncompared_end | :out_of_range
     expect found.rows.size == 2
-      and is_at(found.rows[1], 30_000, 100)
+      and is_at(found.rows[1].event, 30_000.0, within_m: 100.0)
       and found.rows[1].change is :same | :not_compared
   }
 }
@@ -721,7 +720,7 @@ test "no row lies beyond the fiber, however slowly the receiver recovers, and a 
 
   found = report(record(Cable { ..cable, length_m: F64(length_m) }, instrument), baseline)
   last = found.last()
-  expect is_at(last, length_m, 400)
+  expect is_at(last.event, F64(length_m), within_m: 400.0)
   if length_m == 15_000 {
     expect last.change == :new and last.event.loss_mdb >= 5000
   } else {
@@ -753,7 +752,7 @@ test "a cut is flagged even if the trace stops while its tail is still bright" {
 
   found = report(cut, record(cable_with(30_000.0, []), slow_receiver))
   expect found.summary.verdict == :out_of_range
-    and is_at(found.rows[0], 15_000, 100)
+    and is_at(found.rows[0].event, 15_000.0, within_m: 100.0)
     and found.rows[0].change == :new
 }
 
@@ -774,7 +773,8 @@ test "a baseline whose offset is as bright as the far fiber hasn't seen past the
     record(cable, Instrument { ..jittery, noise_db: -8.2, range_m: 4800.0, seed: each(1..=10) })
   clear = record(cable, Instrument { ..jittery, display: :magnitude, noise_db: -25.0 })
   found = report(clear, baseline)
-  expect found.summary.verdict == :out_of_range and is_at(found.last(), 4000, 100)
+  expect found.summary.verdict == :out_of_range
+    and is_at(found.last().event, 4000.0, within_m: 100.0)
 }
 
 test "however poor a baseline is, an unchanged cable isn't broken" (seed: u32) {
@@ -818,7 +818,7 @@ test "a baseline that stops just after a gain shows a cut" {
   baseline = record(gaining_cable, Instrument { ..first_half, seed: each(1..=20) })
   now = record(Cable { ..gaining_cable, length_m: 5000.0 }, Instrument { ..first_half, seed: 99 })
   found = report(now, baseline)
-  expect found.summary.verdict == :broken and is_at(found.last(), 5000)
+  expect found.summary.verdict == :broken and is_at(found.last().event, 5000.0, within_m: 15.0)
   expect found.changes() == [:same, :same, :same, :new]
 }
 
@@ -887,7 +887,9 @@ test "a cut just short of the old end is out of range, and new" {
   found = report(cut_trunk(39_840.0), record(trunk, trunk_test))
   last = found.last()
   expect found.summary.verdict == :out_of_range and last.event.kind == :out_of_range
-  expect is_at(last, 39_840) and last.change == :new and last.baseline is none
+  expect is_at(last.event, 39_840.0, within_m: 15.0)
+    and last.change == :new
+    and last.baseline is none
 }
 
 test "one within the distance errors is the same end, and one that's clear of it is a break" {
@@ -901,7 +903,9 @@ test "a cut ten pulses short is new, though a slow receiver's tail reaches the o
   instrument = Instrument { ..trunk_test, tail: each(2.0, 4.0, 8.0) }
   found = report(cut_trunk(39_000.0, instrument), record(trunk, instrument))
   last = found.last()
-  expect found.summary.verdict == :out_of_range and is_at(last, 39_000, 50) and last.change == :new
+  expect found.summary.verdict == :out_of_range
+    and is_at(last.event, 39_000.0, within_m: 50.0)
+    and last.change == :new
 }
 
 test "an old connector that only one pulse parts from the end isn't such a cut" {
@@ -978,7 +982,8 @@ test "a new bend that the baseline's long pulse can't measure isn't compared" {
   bent = with_joint(trunk, Joint { at_m: F64(at_m), loss_db: 2.0 })
   now = record(bent, Instrument { ..trunk_test, pulse_m: 30.63, seed: each(2..=6) })
   found = report(now, record(trunk, Instrument { ..trunk_test, pulse_m: 306.3 }))
-  bend = found.rows.first_where(row => is_at(row, at_m)) else panic("the bend has a row")
+  bend = found.rows.first_where(row => is_at(row.event, F64(at_m), within_m: 15.0))
+    else panic("the bend has a row")
   expect bend.event.kind == :splice and bend.change == change and bend.added_loss_mdb == 0
 }
 
@@ -988,14 +993,15 @@ test "an end that's soon followed by the end of a clamped trace doesn't cost the
   now = record(cable, Instrument { ..instrument, display: each(:clamped, :blanked, :positive) })
   found = report(now, record(cable, nightly))
   expect found.rows.size == 2 and found.rows[0].change == :same
-  expect is_at(found.rows[1], 11_000) and found.rows[1].change is :same | :not_compared
+  expect is_at(found.rows[1].event, 11_000.0, within_m: 15.0)
+    and found.rows[1].change is :same | :not_compared
 }
 
 test "a gain isn't better because the baseline stopped there" {
   cable = cable_with(20_000.0, [Joint { at_m: 10_000.0, loss_db: -0.2 }])
   baseline = record(cable, Instrument { ..nightly, range_m: each(9950.0, 10_050.0) })
   found = report(record(cable, nightly), baseline)
-  expect is_at(found.rows[0], 10_000, 50) and is_uncompared(found.rows[0])
+  expect is_at(found.rows[0].event, 10_000.0, within_m: 50.0) and is_uncompared(found.rows[0])
 }
 
 test "an unchanged cable has no flagged row, wherever its two traces stop" (seed: u32) {

@@ -54,7 +54,7 @@ const two_kinds = Cable {
 
 test "a long pulse reads a cable of two kinds of fiber to its end" {
   found = report_on(two_kinds, none, longest, each(1..=8))
-  expect found.summary.verdict == :uncompared_end and is_at(found.last(), 90_000.0)
+  expect found.summary.verdict == :uncompared_end and is_at(found.last().event, 90_000.0)
   expect is_about(found.summary.total_loss_mdb, 22.3, 0.3)
 }
 
