@@ -52,3 +52,36 @@ pub const usual = Instrument {
 pub const quick = Instrument { ..usual, tail: 0.08 }
 
 pub const same_reference = Settings { has_same_reference: true }
+
+pub const connector = Joint { at_m: 8700.0, loss_db: 0.3, reflectance_db: -45.0 }
+
+// Pulses of 3000 ns and 300 ns.
+pub const long_pulse = Instrument {
+  range_m: 24_000.0,
+  sample_m: 5.0,
+  pulse_m: 306.3,
+  noise_db: -38.0,
+}
+
+pub const short_pulse = Instrument { ..long_pulse, pulse_m: 30.63, seed: 2 }
+
+// A pulse of 1000 ns.
+pub const nightly = Instrument {
+  range_m: 30_000.0,
+  sample_m: 12.5,
+  pulse_m: 102.1,
+  noise_db: -25.0,
+}
+
+pub const trunk = cable_with(
+  40_000.0,
+  [8000.0, 14_000.0, 20_000.0, 26_000.0, 32_000.0].map(at_m => Joint { at_m, loss_db: 0.1 }),
+)
+
+// A pulse of 1000 ns.
+pub const trunk_test = Instrument {
+  range_m: 55_000.0,
+  sample_m: 5.0,
+  pulse_m: 102.1,
+  noise_db: -26.0,
+}

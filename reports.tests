@@ -80,3 +80,5 @@ pub fn Report.changes(self) -> List<Change> { @rows.map(row => row.change) }
 pub fn Report.changed(self) -> List<Row> {
   @rows.filter(row => row.change is :new | :worse | :better)
 }
+
+pub fn is_uncompared(row: Row) -> Bool { row.change == :not_compared and row.added_loss_mdb == 0 }

@@ -1,24 +1,23 @@
 // Tests one cable twice, with instruments that see it differently.
 
 import random
-import ./bench { Cable, Display, Instrument, Joint, Recording, record }
+import ./bench { Cable, Instrument, Joint, Recording, record }
 import ./comparison { Change, Row }
-import ./draws { draw_between }
+import ./draws {
+  Trial, draw_between, draw_instrument_with_noise, draw_splices, draw_trial, draw_trial_of,
+  with_drawn_receiver,
+}
 import ./event { Kind }
-import ./fixtures { cable_with, with_joint }
-import ./reports { Report, is_at, report }
+import ./fixtures {
+  cable_with, connector, long_pulse, nightly, short_pulse, trunk, trunk_test, with_joint,
+}
+import ./reports { Report, is_at, is_uncompared, report }
 import ./settings { Settings }
 import ./verdict { Verdict }
 
-fn is_uncompared(row: Row) -> Bool { row.change == :not_compared and row.added_loss_mdb == 0 }
-
-const connector = Joint { at_m: 8700.0, loss_db: 0.3, reflectance_db: -45.0 }
+// The long pulse shows the connector and the splitter as one group.
 const splitter = Joint { at_m: 9000.0, loss_db: 17.0 }
 const split_cable = cable_with(18_000.0, [connector, splitter])
-
-// Pulses of 3000 ns and 300 ns. The long one shows the connector and the splitter as one group.
-const long_pulse = Instrument { range_m: 24_000.0, sample_m: 5.0, pulse_m: 306.3, noise_db: -38.0 }
-const short_pulse = Instrument { ..long_pulse, pulse_m: 30.63, seed: 2 }
 
 test "a retest that stops between a group's members doesn't find the first one better" {
   now = record(split_cable, Instrument { ..short_pulse, range_m: 8900.0, noise_db: -13.0 })
@@ -117,19 +116,6 @@ test "a cut that has been repaired is better, and the cable is longer" {
     and found.rows[0].change == :better
 }
 
-fn draw_instrument(edit rng: random.Rng, noise_db: F64) -> Instrument {
-  Instrument {
-    range_m: 16_000.0,
-    sample_m: 5.0 + 5.0 * rng.float(),
-    pulse_m: draw_between(edit rng, 20.0, 350.0),
-    noise_db,
-    tail: 0.02 + 0.2 * rng.float(),
-    smoothing: rng.float(),
-    display: Display.all[rng.below(Display.all.size)],
-    seed: rng.below(1_000_000),
-  }
-}
-
 // A splitter among other joints, which one pulse may see apart and another as a group. The fiber
 // may end there too.
 fn draw_split_cable(edit rng: random.Rng) -> Cable {
@@ -157,8 +143,8 @@ fn draw_split_cable(edit rng: random.Rng) -> Cable {
 fn retest_split_cable(seed: Int, settings: Settings = Settings {}) -> Verdict {
   var rng = random.new(seed)
   cable = draw_split_cable(edit rng)
-  baseline = record(cable, draw_instrument(edit rng, -35.0 - 10.0 * rng.float()))
-  now = record(cable, draw_instrument(edit rng, -12.0 - 15.0 * rng.float()))
+  baseline = record(cable, draw_instrument_with_noise(edit rng, -35.0 - 10.0 * rng.float()))
+  now = record(cable, draw_instrument_with_noise(edit rng, -12.0 - 15.0 * rng.float()))
   report(now, baseline, settings).summary.verdict
 }
 
@@ -175,8 +161,8 @@ test "a baseline whose floor is a clamp knows of a splitter just before its end"
 fn draw_cut(seed: Int) -> (Recording, Recording) {
   var rng = random.new(seed)
   cable = draw_split_cable(edit rng)
-  baseline = draw_instrument(edit rng, -35.0 - 10.0 * rng.float())
-  instrument = draw_instrument(edit rng, -20.0 - 15.0 * rng.float())
+  baseline = draw_instrument_with_noise(edit rng, -35.0 - 10.0 * rng.float())
+  instrument = draw_instrument_with_noise(edit rng, -20.0 - 15.0 * rng.float())
   length_m = cable.joints[0].at_m - baseline.pulse_m - 3.0 * instrument.pulse_m
   (record(Cable { ..cable, length_m }, instrument), record(cable, baseline))
 }
@@ -201,9 +187,6 @@ test "that doubt is rare" {
   (now, baseline) = draw_cut(each(0..100))
   expect report(now, baseline).summary.verdict == :broken
 }
-
-// A pulse of 1000 ns.
-const nightly = Instrument { range_m: 30_000.0, sample_m: 12.5, pulse_m: 102.1, noise_db: -25.0 }
 
 fn spliced(loss_db: F64) -> Cable { cable_with(20_000.0, [Joint { at_m: 10_000.0, loss_db }]) }
 
@@ -242,11 +225,6 @@ fn has_new_splice(rows: [Row]) -> Bool {
   rows.any(row => row.event.kind == :splice and row.change == :new)
 }
 
-// Fusion splices, whose losses lie around the threshold.
-fn draw_splices(edit rng: random.Rng, places: [F64]) -> List<Joint> {
-  places.map(at_m => Joint { at_m, loss_db: 0.04 + 0.04 * rng.normal() })
-}
-
 test "a long, noisy cable that's tested twice has no new splice, until it's bent" (seed: u32) {
   set_time_limit(120s)
   var rng = random.new(seed)
@@ -269,8 +247,8 @@ fn retest_slight_splices(seed: Int) -> List<Row> {
   var rng = random.new(seed)
   places = List.filled_by(rng.below(16), _ => 12_000.0 * rng.float()).sorted_by(at_m => at_m)
   cable = cable_with(12_000.0, draw_splices(edit rng, places))
-  baseline = record(cable, draw_instrument(edit rng, -7.0 - 23.0 * rng.float()))
-  now = record(cable, draw_instrument(edit rng, -7.0 - 23.0 * rng.float()))
+  baseline = record(cable, draw_instrument_with_noise(edit rng, -7.0 - 23.0 * rng.float()))
+  now = record(cable, draw_instrument_with_noise(edit rng, -7.0 - 23.0 * rng.float()))
   report(now, baseline).rows
 }
 
@@ -329,62 +307,6 @@ test "a bend is new among slight splices that the baseline's pulse runs together
 test "slight splices that a long pulse shows late don't make their neighbor new" {
   expect_only_a_bend_is_new(3_341_488_935)
 }
-
-// A cable whose joints are as little as 1.2 long pulses apart, and two instruments. One has ten
-// times the other's pulse, and either may have taken the baseline.
-data Trial { cable: Cable, now: Instrument, before: Instrument }
-
-fn draw_trial(edit rng: random.Rng, least_pulses: F64 = 1.2) -> Trial {
-  pulse_m = [102.1, 306.3, 1021.0][rng.below(3)]
-
-  // Joints that are meant to be clear of each other are clear of the launch's dead zone too.
-  var joints = List<Joint>(), at_m = pulse_m * (max(3.0, least_pulses - 1.0) + 7.0 * rng.float())
-  for _ in 0..2 + rng.below(11) {
-    joints.push(
-      if rng.chance(0.35) {
-        Joint { at_m, loss_db: 0.2 + 0.6 * rng.float(), reflectance_db: -55.0 + 25.0 * rng.float() }
-      } else {
-        Joint { at_m, loss_db: draw_between(edit rng, 0.03, 0.6) }
-      }
-    )
-
-    at_m += pulse_m * draw_between(edit rng, least_pulses, 8.0)
-  }
-
-  cable = Cable {
-    ..cable_with(at_m, joints),
-    end_reflectance_db: if rng.chance(0.5) { -14.0 } else { none },
-  }
-
-  range_m = at_m + 15.0 * pulse_m
-  long = draw_plain_instrument(edit rng, cable, range_m, pulse_m)
-  short = draw_plain_instrument(edit rng, cable, range_m, pulse_m / 10.0)
-  if rng.chance(0.5) {
-    Trial { cable, now: long, before: short }
-  } else {
-    Trial { cable, now: short, before: long }
-  }
-}
-
-// Its noise is 10 to 25 dB below the cable's far end.
-fn draw_plain_instrument(
-  edit rng: random.Rng,
-  cable: Cable,
-  range_m: F64,
-  pulse_m: F64,
-) -> Instrument {
-  end_db = -cable.db_per_km * cable.length_m / 1000.0 - cable.joints.sum(joint => joint.loss_db)
-  Instrument {
-    range_m,
-    sample_m: pulse_m / draw_between(edit rng, 4.0, 20.0),
-    pulse_m,
-    noise_db: end_db - 10.0 - 15.0 * rng.float(),
-    seed: rng.below(1_000_000),
-  }
-}
-
-// Retests the trial's cable, as it has become.
-fn Trial.run(self, cable: Cable) -> Report { report(record(cable, @now), record(@cable, @before)) }
 
 test "an unchanged cable has no row that's worse, better or new, with one pulse ten times the other" (
   seed: u32,
@@ -519,15 +441,6 @@ test "an unchanged cable raises no alarm, however two instruments filter and sho
   expect found.changed().is_empty()
 }
 
-fn with_drawn_receiver(edit rng: random.Rng, instrument: Instrument) -> Instrument {
-  Instrument {
-    ..draw_instrument(edit rng, instrument.noise_db),
-    range_m: instrument.range_m,
-    sample_m: instrument.sample_m,
-    pulse_m: instrument.pulse_m,
-  }
-}
-
 test "a bend is flagged even if a long pulse leaves little fiber between it and the next splice" {
   joints: List<Joint> = [
     Joint { at_m: 4889.0, loss_db: 0.5 },
@@ -568,7 +481,7 @@ test "whatever follows the noise in a buffer, each trace reads as it does alone"
   cable = cable_with(each(11_000.0, 100_000.0), joints)
 
   // The longer cable has faded into this noise by 45 km.
-  drawn = draw_instrument(edit rng, -1.0 - 11.0 * rng.float())
+  drawn = draw_instrument_with_noise(edit rng, -1.0 - 11.0 * rng.float())
   recording = record(cable, Instrument { ..drawn, range_m: 60_000.0, sample_m: 20.0 })
   padded = recording.padded(2 + rng.below(6000), [-F64.infinity(), -65.0, 0.0][rng.below(3)])
   sound = record(cable, Instrument { ..nightly, range_m: 110_000.0, noise_db: -35.0 })
@@ -829,14 +742,6 @@ test "a cut just after a gain is a break, even if all that follows it is one lev
   expect report(now, record(gaining_cable, short_pulse)).summary.verdict == :broken
 }
 
-const trunk = cable_with(
-  40_000.0,
-  [8000.0, 14_000.0, 20_000.0, 26_000.0, 32_000.0].map(at_m => Joint { at_m, loss_db: 0.1 }),
-)
-
-// A pulse of 1000 ns.
-const trunk_test = Instrument { range_m: 55_000.0, sample_m: 5.0, pulse_m: 102.1, noise_db: -26.0 }
-
 fn cut_trunk(length_m: F64, instrument: Instrument = trunk_test) -> Recording {
   record(Cable { ..trunk, length_m }, Instrument { ..instrument, seed: each(2..=6) })
 }
@@ -872,8 +777,8 @@ test "a cut is flagged however near the instrument it is" (seed: u32) {
   set_time_limit(120s)
   var rng = random.new(seed)
   cable = cable_with(12_000.0, draw_splices(edit rng, [6000.0, 9000.0]))
-  baseline = record(cable, draw_instrument(edit rng, -25.0))
-  instrument = draw_instrument(edit rng, -25.0)
+  baseline = record(cable, draw_instrument_with_noise(edit rng, -25.0))
+  instrument = draw_instrument_with_noise(edit rng, -25.0)
   cut = Cable {
     ..cable,
     length_m: 12.0 * instrument.pulse_m * rng.float(),
@@ -915,22 +820,6 @@ test "an old connector that only one pulse parts from the end isn't such a cut" 
   for found in [report(long, short), report(short, long)] {
     expect found.summary.verdict == :same_end
     expect found.changed().is_empty()
-  }
-}
-
-// Two instruments with any receivers, and pulses that are up to ten times each other.
-fn draw_trial_of(edit rng: random.Rng, joints: List<Joint>) -> Trial {
-  cable = Cable {
-    ..cable_with(8000.0, joints),
-    end_reflectance_db: if rng.chance(0.5) { -14.0 } else { none },
-  }
-
-  now = draw_plain_instrument(edit rng, cable, 11_000.0, draw_between(edit rng, 20.0, 200.0))
-  before = draw_plain_instrument(edit rng, cable, 11_000.0, draw_between(edit rng, 20.0, 200.0))
-  Trial {
-    cable,
-    now: with_drawn_receiver(edit rng, now),
-    before: with_drawn_receiver(edit rng, before),
   }
 }
 

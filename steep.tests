@@ -68,11 +68,11 @@ test "that cable ends where it did, until it's cut" {
 
 // A cable that's steep from some place on, a place in that, and an instrument that's 11 dB or more
 // above its noise there.
-data Trial { dry: Cable, wet: Cable, cut_m: F64, instrument: Instrument }
+data WetTrial { dry: Cable, wet: Cable, cut_m: F64, instrument: Instrument }
 
 // The fiber is steep for `pulses` before the cut, and for `after` beyond. It loses up to `most_db`
 // in a pulse, and is too steep for an ordinary section, or nearly so.
-fn draw_trial(edit rng: random.Rng, pulses: F64, most_db: F64, after: F64 = 20.0) -> Trial {
+fn draw_wet_trial(edit rng: random.Rng, pulses: F64, most_db: F64, after: F64 = 20.0) -> WetTrial {
   pulse_m = draw_between(edit rng, 10.0, 700.0)
   pulse_db = min(draw_between(edit rng, min(0.004 * pulse_m, 0.2), most_db), 15.0 / pulses)
   at_m = pulse_m * (30.0 + 2.0 * pulses + 60.0 * rng.float())
@@ -94,11 +94,11 @@ fn draw_trial(edit rng: random.Rng, pulses: F64, most_db: F64, after: F64 = 20.0
     tail: 0.02 + 0.15 * rng.float(),
   }
 
-  Trial { dry, wet, cut_m, instrument }
+  WetTrial { dry, wet, cut_m, instrument }
 }
 
 // Reports on the wet cable, once it's cut.
-fn Trial.cut(self, baseline: Cable, seed: Int) -> Report {
+fn WetTrial.cut(self, baseline: Cable, seed: Int) -> Report {
   end_reflectance_db: F64? = each(none, -45.0, -14.0)
   report_on(Cable { ..@wet, length_m: @cut_m, end_reflectance_db }, baseline, @instrument, seed)
 }
@@ -106,13 +106,13 @@ fn Trial.cut(self, baseline: Cable, seed: Int) -> Report {
 test "a cut behind steep fiber is a break, to within its distance error" (seed: u32) {
   set_time_limit(120s)
   var rng = random.new(seed)
-  trial = draw_trial(edit rng, draw_between(edit rng, 6.0, 60.0), 1.0)
+  trial = draw_wet_trial(edit rng, draw_between(edit rng, 6.0, 60.0), 1.0)
   expect trial.cut(trial.dry, seed).is_broken_at(trial.cut_m)
 }
 
 fn expect_a_cut_in_known_steep_fiber(seed: Int) {
   var rng = random.new(seed)
-  trial = draw_trial(edit rng, draw_between(edit rng, 6.0, 60.0), 1.0)
+  trial = draw_wet_trial(edit rng, draw_between(edit rng, 6.0, 60.0), 1.0)
   expect trial.cut(trial.wet, seed).is_broken_at(trial.cut_m)
 }
 
@@ -127,8 +127,12 @@ test "even if the baseline's end has a weak spike, which flattens or bends the l
 
 fn expect_uncut_steep_fiber_to_be_flagged(seed: Int) {
   var rng = random.new(seed)
-  trial =
-    draw_trial(edit rng, draw_between(edit rng, 6.0, 60.0), 1.5, draw_between(edit rng, 1.0, 200.0))
+  trial = draw_wet_trial(
+    edit rng,
+    draw_between(edit rng, 6.0, 60.0),
+    1.5,
+    draw_between(edit rng, 1.0, 200.0),
+  )
   found = report_on(trial.wet, trial.dry, trial.instrument, seed)
   expect found.summary.verdict != :broken and not found.flagged().is_empty()
 }
@@ -151,7 +155,7 @@ test "a cut just behind the start of wet fiber is a break, whose error reaches i
 test "so is any cut behind steep fiber that's too short for a section" (seed: u32) {
   set_time_limit(120s)
   var rng = random.new(seed)
-  trial = draw_trial(edit rng, draw_between(edit rng, 1.5, 6.0), 1.5)
+  trial = draw_wet_trial(edit rng, draw_between(edit rng, 1.5, 6.0), 1.5)
   expect trial.cut(trial.dry, seed).is_broken_at(trial.cut_m)
 }
 
@@ -173,8 +177,8 @@ test "a cut in wet fiber that the baseline had as one event is a break" {
 }
 
 // Returns a trial whose fiber is dry again some way beyond the cut, and is seen to its end.
-fn draw_patch(edit rng: random.Rng) -> Trial {
-  var trial = draw_trial(edit rng, draw_between(edit rng, 6.0, 30.0), 1.0, 40.0)
+fn draw_patch(edit rng: random.Rng) -> WetTrial {
+  var trial = draw_wet_trial(edit rng, draw_between(edit rng, 6.0, 30.0), 1.0, 40.0)
   at_m = trial.cut_m + trial.instrument.pulse_m * draw_between(edit rng, 5.0, 15.0)
   trial.wet.joints.push(Joint { at_m, loss_db: 0.0, then_db_per_km: 0.2 })
   trial.instrument.noise_db -= 20.0
@@ -210,7 +214,12 @@ fn expect_no_change_when_weaker(seed: Int) {
   var trial = if rng.chance(0.5) {
     draw_patch(edit rng)
   } else {
-    draw_trial(edit rng, draw_between(edit rng, 6.0, 60.0), 1.0, draw_between(edit rng, 1.0, 20.0))
+    draw_wet_trial(
+      edit rng,
+      draw_between(edit rng, 6.0, 60.0),
+      1.0,
+      draw_between(edit rng, 1.0, 20.0),
+    )
   }
 
   if rng.chance(0.5) {
@@ -246,7 +255,7 @@ test "steep fiber that has lost 3 dB more is flagged, wherever the trace stops" 
   set_time_limit(120s)
   var rng = random.new(seed)
   pulses = draw_between(edit rng, 2.0, 30.0)
-  var trial = draw_trial(edit rng, pulses, 1.5)
+  var trial = draw_wet_trial(edit rng, pulses, 1.5)
   lost_db = 3.0 + 3.0 * rng.float()
   trial.wet.joints[1].then_db_per_km = 0.2 + 1000.0 * lost_db / pulses / trial.instrument.pulse_m
 
