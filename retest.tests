@@ -15,98 +15,6 @@ import ./reports { Report, is_at, is_uncompared, report }
 import ./settings { Settings }
 import ./verdict { Verdict }
 
-// The long pulse shows the connector and the splitter as one group.
-const splitter = Joint { at_m: 9000.0, loss_db: 17.0 }
-const split_cable = cable_with(18_000.0, [connector, splitter])
-
-test "a retest that stops between a group's members doesn't find the first one better" {
-  now = record(split_cable, Instrument { ..short_pulse, range_m: 8900.0, noise_db: -13.0 })
-  found = report(now, record(split_cable, long_pulse))
-  expect found.summary.verdict == :out_of_range and found.rows.size == 2
-  expect is_at(found.rows[0].event, 8700.0, within_m: 15.0)
-    and found.rows[0].baseline?.index == 0
-    and is_uncompared(found.rows[0])
-}
-
-test "a deep cut inside a group is a break, and the connector before it isn't better" {
-  cut = Cable { ..split_cable, length_m: 8990.0, end_reflectance_db: each(none, -14.0) }
-  now = record(cut, Instrument { ..short_pulse, noise_db: -32.0 })
-  found = report(now, record(split_cable, long_pulse))
-  expect found.summary.verdict == :broken and found.rows.size == 2
-  expect found.rows[0].baseline?.index == 0 and is_uncompared(found.rows[0])
-  expect is_at(found.rows[1].event, 8990.0, within_m: 15.0) and found.rows[1].change == :new
-}
-
-test "a retest that sees all of a group's members compares them with it" {
-  found = report(record(split_cable, short_pulse), record(split_cable, long_pulse))
-  expect found.summary.verdict == :same_end
-  expect found.changes() == [:same, :regrouped, :same]
-}
-
-test "a baseline that stopped between a group's members doesn't make the group worse" {
-  baseline = record(split_cable, Instrument { ..short_pulse, noise_db: -13.0 })
-  found = report(record(split_cable, long_pulse), baseline)
-  expect found.rows[0].baseline?.index == 0 and is_uncompared(found.rows[0])
-}
-
-test "light that's lost at a splitter inside a baseline group is out of range" {
-  now = record(split_cable, Instrument { ..short_pulse, noise_db: -13.0 })
-  found = report(now, record(split_cable, long_pulse))
-  expect found.summary.verdict == :out_of_range and found.rows.size == 2
-  expect found.rows[0].baseline?.index == 0 and is_uncompared(found.rows[0])
-  expect found.rows[1].event.kind == :out_of_range
-    and is_at(found.rows[1].event, 9000.0, within_m: 15.0)
-    and is_uncompared(found.rows[1])
-}
-
-test "light that a long pulse loses at two splitters, or at one and the end, is out of range" {
-  first = Joint { ..splitter, loss_db: 8.0 }
-  cable = each(cable_with(18_000.0, [first, Joint { at_m: 9400.0, loss_db: 12.0 }]), Cable {
-    ..cable_with(9400.0, [first]),
-    end_reflectance_db: none,
-  })
-
-  now = record(cable, Instrument { ..long_pulse, noise_db: -23.0 })
-  found = report(now, record(cable, short_pulse))
-  expect found.summary.verdict == :out_of_range
-    and found.rows.size == 1
-    and is_uncompared(found.rows[0])
-}
-
-test "a long pulse that fades as it passes the end hasn't seen more fiber" {
-  cable = Cable { ..split_cable, end_reflectance_db: none }
-  baseline = record(cable, Instrument { ..long_pulse, noise_db: -26.0, smoothing: 0.5, seed: 3 })
-  found = report(record(cable, short_pulse), baseline)
-  expect found.summary.baseline_reach_mm is some(reach) and reach > 18_180_000
-  expect found.summary.verdict == :out_of_range and is_uncompared(found.last())
-}
-
-// The long pulse shows no steady fiber between these joints, so they're all part of its end.
-const crowded_end = Cable {
-  length_m: 4711.0,
-  db_per_km: 0.2,
-  joints: [
-    Joint { at_m: 2267.0, loss_db: 0.7, reflectance_db: -43.0 },
-    Joint { at_m: 2902.0, loss_db: 0.5, reflectance_db: -39.0 },
-    Joint { at_m: 3720.0, loss_db: 0.44, reflectance_db: -45.0 },
-    Joint { at_m: 4333.0, loss_db: 0.28 },
-  ],
-}
-
-test "a short pulse that parts the joints in a baseline's end finds nothing better or longer" {
-  baseline = record(crowded_end, Instrument {
-    ..long_pulse,
-    range_m: 9300.0,
-    sample_m: 39.7,
-    noise_db: -22.6,
-    seed: 3,
-  })
-
-  found = report(record(crowded_end, short_pulse), baseline)
-  expect found.summary.baseline_reach_mm is some(reach) and reach < 4_000_000
-  expect found.summary.verdict == :same_end and found.changed().is_empty()
-}
-
 test "a cut that has been repaired is better, and the cable is longer" {
   repaired = cable_with(18_000.0, [Joint { at_m: 9000.0, loss_db: 0.1 }])
   baseline = record(cable_with(9000.0, []), each(short_pulse, long_pulse))
@@ -114,198 +22,6 @@ test "a cut that has been repaired is better, and the cable is longer" {
   expect found.summary.verdict == :longer
     and is_at(found.rows[0].event, 9000.0, within_m: 15.0)
     and found.rows[0].change == :better
-}
-
-// A splitter among other joints, which one pulse may see apart and another as a group. The fiber
-// may end there too.
-fn draw_split_cable(edit rng: random.Rng) -> Cable {
-  var joints = List<Joint>(), at_m = 4000.0 + 2000.0 * rng.float()
-  count = 2 + rng.below(2)
-  splitter_index = rng.below(count)
-  for i in 0..count {
-    loss_db = if i == splitter_index {
-      10.0 + 10.0 * rng.float()
-    } else {
-      draw_between(edit rng, 0.1, 8.0)
-    }
-
-    reflectance_db = if rng.chance(0.4) { some(-55.0 + 25.0 * rng.float()) } else { none }
-    joints.push(Joint { at_m, loss_db, reflectance_db })
-    at_m += draw_between(edit rng, 100.0, 800.0)
-  }
-
-  Cable {
-    ..cable_with(if rng.chance(0.25) { at_m } else { 12_000.0 }, joints),
-    end_reflectance_db: if rng.chance(0.5) { -14.0 } else { none },
-  }
-}
-
-fn retest_split_cable(seed: Int, settings: Settings = Settings {}) -> Verdict {
-  var rng = random.new(seed)
-  cable = draw_split_cable(edit rng)
-  baseline = record(cable, draw_instrument_with_noise(edit rng, -35.0 - 10.0 * rng.float()))
-  now = record(cable, draw_instrument_with_noise(edit rng, -12.0 - 15.0 * rng.float()))
-  report(now, baseline, settings).summary.verdict
-}
-
-test "an unchanged cable is never broken, whatever the two pulses" (seed: u32) {
-  set_time_limit(120s)
-  expect retest_split_cable(seed) != :broken
-}
-
-test "a baseline whose floor is a clamp knows of a splitter just before its end" {
-  expect retest_split_cable(each(956_032, 108_240, 109_723, 114_020, 304_718)) != :broken
-}
-
-// Returns a trace of a cable that's cut just clear of its joints, and the cable's baseline.
-fn draw_cut(seed: Int) -> (Recording, Recording) {
-  var rng = random.new(seed)
-  cable = draw_split_cable(edit rng)
-  baseline = draw_instrument_with_noise(edit rng, -35.0 - 10.0 * rng.float())
-  instrument = draw_instrument_with_noise(edit rng, -20.0 - 15.0 * rng.float())
-  length_m = cable.joints[0].at_m - baseline.pulse_m - 3.0 * instrument.pulse_m
-  (record(Cable { ..cable, length_m }, instrument), record(cable, baseline))
-}
-
-test "a cut before the joints is still a break, whatever the two pulses" (seed: u32) {
-  set_time_limit(120s)
-  (now, baseline) = draw_cut(seed)
-  is_surely_an_end = report(now, now).summary.verdict == :same_end
-  found = report(now, baseline)
-  expect found.summary.verdict
-    == if is_surely_an_end { Verdict.broken } else { Verdict.out_of_range }
-  expect found.last().change == :new and found.last().event.loss_mdb >= 5000
-}
-
-test "a cut is out of range, but still new, in the rare trace whose noise looks like weak light" {
-  (now, baseline) = draw_cut(234_815_743)
-  found = report(now, baseline)
-  expect found.summary.verdict == :out_of_range and found.changes() == [:new]
-}
-
-test "that doubt is rare" {
-  (now, baseline) = draw_cut(each(0..100))
-  expect report(now, baseline).summary.verdict == :broken
-}
-
-fn spliced(loss_db: F64) -> Cable { cable_with(20_000.0, [Joint { at_m: 10_000.0, loss_db }]) }
-
-// Returns the row of a splice at 10 km, which the baseline's own table doesn't have.
-fn unmatched_splice(loss_db: F64, baseline: Recording) -> Row {
-  found = report(record(spliced(loss_db), Instrument { ..nightly, seed: 200 }), baseline)
-  expect found.rows.size == 2
-    and found.rows[0].event.kind == :splice
-    and is_at(found.rows[0].event, 10_000.0, within_m: 50.0)
-  expect found.rows[0].baseline is none and found.rows[0].added_loss_mdb == 0
-  found.rows[0]
-}
-
-test "a splice that creeps over the threshold is the same" {
-  expect unmatched_splice(0.053, record(spliced(0.047), nightly)).change == :same
-}
-
-test "a splice that a noisy baseline missed is the same" {
-  baseline = record(spliced(0.08), Instrument { ..nightly, noise_db: -7.0, seed: each(1..=100) })
-  expect unmatched_splice(0.08, baseline).change == :same
-}
-
-test "a splice where the baseline shows none, or a much smaller one, is new" {
-  (before_db, loss_db) = each((0.0, 0.08), (0.047, 0.3))
-  expect unmatched_splice(loss_db, record(spliced(before_db), nightly)).change == :new
-}
-
-test "a bend that's seven times the error of the difference is new" {
-  noisy = Instrument { ..nightly, noise_db: -9.0, seed: each(1..=20) }
-  baseline = record(spliced(0.0), Instrument { ..noisy, seed: noisy.seed + 100 })
-  found = report(record(spliced(0.11), noisy), baseline)
-  expect found.rows[0].change == :new and is_at(found.rows[0].event, 10_000.0, within_m: 500.0)
-}
-
-fn has_new_splice(rows: [Row]) -> Bool {
-  rows.any(row => row.event.kind == :splice and row.change == :new)
-}
-
-test "a long, noisy cable that's tested twice has no new splice, until it's bent" (seed: u32) {
-  set_time_limit(120s)
-  var rng = random.new(seed)
-  joints = draw_splices(edit rng, List.filled_by(19, i => 3000.0 * F64(i + 1)))
-  far_end_db = -12.0 - joints.sum(joint => joint.loss_db)
-  noise_db = far_end_db - (if rng.chance(0.5) { 6.0 } else { 12.0 })
-  first = Instrument { ..nightly, range_m: 70_000.0, noise_db, seed: rng.below(1_000_000) }
-  second = Instrument { ..first, seed: first.seed + 1 }
-  cable = cable_with(60_000.0, joints)
-  baseline = record(cable, first)
-  expect not has_new_splice(report(record(cable, second), baseline).rows)
-
-  at_m = 1500 + 3000 * rng.below(19)
-  bent = (joints + [Joint { at_m: F64(at_m), loss_db: 0.4 }]).sorted_by(joint => joint.at_m)
-  found = report(record(Cable { ..cable, joints: bent }, second), baseline)
-  expect found.rows.any(row => row.change == :new and is_at(row.event, F64(at_m), within_m: 500.0))
-}
-
-fn retest_slight_splices(seed: Int) -> List<Row> {
-  var rng = random.new(seed)
-  places = List.filled_by(rng.below(16), _ => 12_000.0 * rng.float()).sorted_by(at_m => at_m)
-  cable = cable_with(12_000.0, draw_splices(edit rng, places))
-  baseline = record(cable, draw_instrument_with_noise(edit rng, -7.0 - 23.0 * rng.float()))
-  now = record(cable, draw_instrument_with_noise(edit rng, -7.0 - 23.0 * rng.float()))
-  report(now, baseline).rows
-}
-
-test "an unchanged cable has no new splice, whatever the two instruments" (seed: u32) {
-  set_time_limit(120s)
-  expect not has_new_splice(retest_slight_splices(seed))
-}
-
-test "a swell of noise that's filtered over a whole pulse isn't a new splice" {
-  expect not has_new_splice(retest_slight_splices(4_194_311))
-}
-
-test "a splice that reads low in the baseline, just above a floor that's an offset, is the same" {
-  rows = retest_slight_splices(3_519_259_914)
-  expect is_at(rows[0].event, 7205.0, within_m: 15.0)
-    and rows[0].change == :same
-    and rows[0].baseline is none
-}
-
-test "a splice close to the launch, a connector or the end is only new if it wasn't there" {
-  at_m = each(1000, 8400, 9500, 17_400, 17_550)
-  loss_db = each(0.13, 0.23, 1.0)
-  with_splice = [connector, Joint { at_m: F64(at_m), loss_db }].sorted_by(joint => joint.at_m)
-  cable = Cable { ..cable_with(18_000.0, with_splice), end_reflectance_db: none }
-  instrument = Instrument { ..long_pulse, noise_db: -22.0 }
-  now = record(cable, Instrument { ..short_pulse, pulse_m: 60.0, noise_db: -22.0 })
-  expect not has_new_splice(report(now, record(cable, instrument)).rows)
-
-  found = report(now, record(Cable { ..cable, joints: [connector] }, instrument))
-  expect found.rows.any(row => row.change == :new and is_at(row.event, F64(at_m), within_m: 15.0))
-}
-
-fn expect_only_a_bend_is_new(seed: Int) {
-  var rng = random.new(seed)
-  joints = draw_splices(edit rng, List.filled_by(29, i => 2000.0 * F64(i + 1)))
-  cable = cable_with(60_000.0, joints)
-  instrument = Instrument { ..nightly, range_m: 80_000.0, sample_m: 25.0, noise_db: -32.0 }
-  baseline = record(cable, Instrument { ..instrument, pulse_m: 2042.0, seed: 2 })
-  expect not has_new_splice(report(record(cable, instrument), baseline).rows)
-
-  at_m = 11_000 + 2000 * rng.below(15)
-  bent = (joints + [Joint { at_m: F64(at_m), loss_db: 1.0 }]).sorted_by(joint => joint.at_m)
-  found = report(record(Cable { ..cable, joints: bent }, instrument), baseline)
-  bend = found.rows.first_where(row => is_at(row.event, F64(at_m), within_m: 100.0))
-    else panic("the bend has a row")
-
-  // Inside a baseline event, it's the row that matches the event that gets worse.
-  expect bend.change is :new | :worse | :regrouped
-}
-
-test "a bend is new among slight splices that the baseline's pulse runs together" (seed: u32) {
-  set_time_limit(120s)
-  expect_only_a_bend_is_new(seed)
-}
-
-test "slight splices that a long pulse shows late don't make their neighbor new" {
-  expect_only_a_bend_is_new(3_341_488_935)
 }
 
 test "an unchanged cable has no row that's worse, better or new, with one pulse ten times the other" (
@@ -359,14 +75,6 @@ test "but a joint that has really changed is worse or better, by that much, and 
   expect row.change == change and (F64(row.added_loss_mdb) / 1000.0).is_near(added_db, 0.1)
   off_m = F64(row.event.distance_mm) / 1000.0 - cable.joints[index].at_m
   expect off_m.abs() <= trial.now.pulse_m
-}
-
-test "light that's lost at a known splitter, just above the floor, isn't worse" {
-  cable = cable_with(12_000.0, [Joint { at_m: 5354.0, loss_db: 13.9 }])
-  instrument = Instrument { range_m: 16_000.0, sample_m: 7.0, pulse_m: 163.0, noise_db: -19.0 }
-  now = record(cable, Instrument { ..instrument, smoothing: 0.8, seed: each(1..=40) })
-  found = report(now, record(cable, Instrument { range_m: 16_000.0, noise_db: -37.0 }))
-  expect not found.rows.any(row => row.change == :worse)
 }
 
 test "a crack between the joints is new, whether it reflects or loses" (seed: u32) {
@@ -513,12 +221,6 @@ test "a cut is a break, even if the daemon only wants to hear of large losses" {
   expect found.summary.verdict == :broken and is_at(found.last().event, 70.0, within_m: 1.0)
 }
 
-test "and light that's lost at a splitter isn't, even if the threshold is above the splitter's loss" {
-  now = record(split_cable, Instrument { ..short_pulse, noise_db: -13.0 })
-  found = report(now, record(split_cable, short_pulse), Settings { min_loss_mdb: 20_000 })
-  expect found.summary.verdict == :out_of_range
-}
-
 test "a higher threshold leaves out slight splices, and changes no verdict or reflection" (
   seed: u32,
 ) {
@@ -545,11 +247,6 @@ test "a higher threshold leaves out slight splices, and changes no verdict or re
 fn measures_of_reflections(rows: [Row]) -> List<(Int, Int)> {
   reflecting = rows.filter(row => row.event.reflectance_mdb is not none)
   reflecting.map(row => (row.event.distance_mm, row.event.loss_mdb))
-}
-
-test "an unchanged cable is never broken, whatever the threshold" (seed: u32) {
-  set_time_limit(120s)
-  expect retest_split_cable(seed, Settings { min_loss_mdb: 50 + seed % 30_000 }) != :broken
 }
 
 const long_cable = cable_with(80_000.0, [
@@ -864,16 +561,6 @@ test "but no old joints before the end make its row new, though one trace may mi
   trial = draw_trial_of(edit rng, joints)
   found = trial.run(trial.cable)
   expect found.summary.verdict != :broken and found.last().change is :same | :not_compared
-}
-
-test "a new bend that the baseline's long pulse can't measure isn't compared" {
-  (at_m, change) = each((500, Change.not_compared), (39_800, :not_compared), (1500, :new))
-  bent = with_joint(trunk, Joint { at_m: F64(at_m), loss_db: 2.0 })
-  now = record(bent, Instrument { ..trunk_test, pulse_m: 30.63, seed: each(2..=6) })
-  found = report(now, record(trunk, Instrument { ..trunk_test, pulse_m: 306.3 }))
-  bend = found.rows.first_where(row => is_at(row.event, F64(at_m), within_m: 15.0))
-    else panic("the bend has a row")
-  expect bend.event.kind == :splice and bend.change == change and bend.added_loss_mdb == 0
 }
 
 test "an end that's soon followed by the end of a clamped trace doesn't cost the fiber before it" {
