@@ -250,6 +250,7 @@ These break the rules above, or may surprise a caller. A tail is the receiver's 
 - An echo is taken for an event, so through another cord it's a new row and a missing one.
 
 **A wrong figure**
+- A long pulse may place a weak connector too late to match it. If its loss has changed, it's then `new`, and not `worse` or `better`. That's about 1 in 4,000 changed joints, with one pulse ten times the other.
 - A new fault just before a connector can make its reflection `better`. With a long pulse, wet fiber just behind one can make its row `better`.
 - A cord's connector that hardly reflects may have its row up to a pulse from 0, which is more than its error. That's about 4 in 1,000 connectors.
 - A break may be up to a pulse further than its error from a cut, if under a pulse and a half of steep fiber, or a joint, comes just before it.

@@ -32,7 +32,7 @@ test "a baseline whose floor might be fiber hasn't seen past the end" {
     == :broken
 }
 
-test "but fiber behind a splitter that goes on past the trace is still seen" {
+test "a baseline that stops on fiber behind a splitter still shows a cut there" {
   cable = cable_with(20_000.0, [Joint { at_m: 4000.0, loss_db: 10.0 }])
   instrument = Instrument { ..jittery, display: :magnitude, noise_db: -25.0 }
   baseline = record(cable, Instrument { ..instrument, seed: each(1..=20) })
@@ -63,7 +63,7 @@ test "however poor a baseline is, an unchanged cable isn't broken" (seed: u32) {
   expect Trial { ..trial, before: poor }.run(trial.cable).summary.verdict != :broken
 }
 
-test "but a baseline that stops on good fiber shows a cut, and flags one where it's too short to tell" {
+test "a baseline that stops on good fiber shows a cut, or flags it if it's too short to tell" {
   (length_m, verdict) = each((60.0, Verdict.broken), (100.0, :out_of_range))
   cable = cable_with(400.0, [Joint { ..connector, at_m: 100.0, loss_db: 0.5 }])
   instrument = Instrument { range_m: 120.0, sample_m: 0.5, pulse_m: 2.0, noise_db: -13.0 }

@@ -102,7 +102,7 @@ test "a change that can't be measured directly has to be more than a long dead z
   expect row.change == change and row.added_loss_mdb == added_mdb
 }
 
-test "and at a reflection, more than the last of its tail could" {
+test "an unmeasured change at a reflection has to be more than the last of its tail could hide" {
   connector = Event { ..event_at(100, 500, :reflection), reflectance_mdb: -35_000 }
   (loss_mdb, change) = each((701, Change.not_compared), (702, :worse))
   found = compared([Event { ..connector, loss_mdb }, end_at(900)], [connector, end_at(900)])

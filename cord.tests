@@ -57,7 +57,7 @@ test "a cord that's negative, or reaches the last sample, is a flaw of its own t
   expect table == List.filled(16, blank)
 }
 
-test "any shorter cord is accepted, by its own trace's group index" {
+test "a cord that ends before the last sample is accepted, by its own trace's group index" {
   recording = long.record()
   other = Recording { ..recording, cord_mm: each(0, 1, 39_997_499) }
   expect report(Recording { ..recording, group_index: 1.5 }, other) succeeds
@@ -96,19 +96,19 @@ test "a cord that isn't given is part of the cable" {
 
 const flawless = Joint { at_m: 0.0, loss_db: 0.0 }
 
-test "if the connector doesn't show, the first section begins at the cord's end" {
+test "if a cord's connector doesn't show, the first section begins at the cord's end" {
   found = report(Cord { ..each(long, bent_cord), connector: flawless }.retest(), none)
   expect_rows(found, sound_km[1..], 6.8)
   expect (found.rows[0].event.section_mdb_per_km - 200).abs() <= 2
 }
 
-test "under the threshold for a row, the connector's loss is in that section, and the cord's isn't" {
+test "a connector that's too slight for a row is in the first section, and its cord isn't" {
   cord = Cord { ..bent_cord, connector: Joint { at_m: 0.0, loss_db: 0.3 } }
   found = report(cord.retest(), none, Settings { min_loss_mdb: 1000 })
   expect_rows(found, [10.0, 30.0], 7.1)
 }
 
-test "a connector in the launch's dead zone isn't seen" {
+test "a cord's connector in the launch's dead zone isn't seen" {
   expect_rows(report(Cord { length_m: each(0.001, 2.0, 30.0) }.retest(), none), sound_km[1..], 6.8)
 }
 
@@ -184,7 +184,7 @@ test "a cut is a break at its distance along the cable" {
   expect found.changes() == [:same, :same, :same, :same, :same, :new]
 }
 
-test "a cut just short of the old end is new" {
+test "a cut just short of the old end is new, through another cord" {
   found = since_sound(short.retest(Cable { ..sound, length_m: 29_950.0 }))
   expect found.rows[6].change == :new and is_at(found.rows[6].event, 29_950.0)
 }
@@ -196,7 +196,7 @@ test "a new bend is new at its distance along the cable" {
   expect is_wear(found.summary.cable, :worse, 1.0)
 }
 
-test "a connector that loses more makes its row and the cable worse, and nothing else" {
+test "a cord's connector that loses more makes its row and the cable worse, and nothing else" {
   connector = Joint { ..short.connector, loss_db: 1.3 }
   found = since_sound(Cord { ..short, connector }.retest())
   expect_rows(found, sound_km, 8.1)
@@ -205,13 +205,13 @@ test "a connector that loses more makes its row and the cable worse, and nothing
   expect found.rows.all(row => row.section.trend is :same | :not_compared)
 }
 
-test "one that reflects more has a reflection that's worse" {
+test "a cord's connector that reflects more has a reflection that's worse" {
   connector = Joint { ..short.connector, reflectance_db: -35.0 }
   found = since_sound(Cord { ..short, connector }.retest())
   expect found.rows[0].change == :same and is_wear(found.rows[0].reflection, :worse, 15.0, 0.5)
 }
 
-test "one that didn't show before is new, and one that no longer does makes its section better" {
+test "a cord's connector that starts to show is new, and one that stops makes its section better" {
   (plain, lossy) = (Cord { ..short, connector: flawless }.retest(), long.record())
   settings = Settings { min_cable_change_mdb: 100 }
   found = report(lossy, plain, settings)
@@ -227,7 +227,7 @@ test "a cord's own slope is in no section, even if neither connector shows" {
   expect is_wear(found.summary.cable, :same, 0.0) and not found.has_worn()
 }
 
-test "wet fiber makes its own section worse" {
+test "wet fiber makes its own section worse, through another cord" {
   found = since_sound(short.retest(wet()))
   expect is_wear(found.summary.cable, :worse, 1.5) and is_wear(found.rows[4].section, :worse, 1.5)
 }
@@ -251,7 +251,7 @@ test "a connector that one trace has in its launch's dead zone isn't compared" {
   expect is_wear(found.summary.cable, :same, 0.0) and not (is_flagged(found) or is_flagged(back))
 }
 
-test "nor is a group of that connector and a joint that the other trace does see" {
+test "a group isn't compared if it holds a connector that the other trace has in its launch" {
   cable = with_joint(sound, Joint { at_m: 150.0, loss_db: 0.2 })
   cord = Cord { ..long, connector: Joint { ..long.connector, loss_db: 1.0 } }
   grouped = cord.retest(cable, Instrument { ..usual, pulse_m: 102.1 })
@@ -347,7 +347,7 @@ test "a cord's joint isn't compared if the connector hides in its tail" {
   expect not is_flagged(retest_unchanged(each(3002, 5560, 19_987, 48_907, 83_247)))
 }
 
-// Returns a retest of the ticket's cable, which is cut or bent clear of its joints, and that place.
+// Returns a retest of the sound cable, which is cut or bent clear of its joints, and that place.
 fn retest_fault(seed: Int, is_cut: Bool) -> (Report, F64) {
   var rng = random.new(seed)
   at_m = 5000.0 * F64(rng.below(6)) + 1000.0 + 3000.0 * rng.float()
@@ -411,7 +411,7 @@ test "a cable that's lossier than its cord is read to where the trace stops" {
   expect is_about(found.summary.total_loss_mdb, 9.05)
 }
 
-test "and a cut in it is a break" {
+test "a cut in a cable that's lossier than its cord is a break" {
   cut = long.retest(Cable { ..lossy_cable, length_m: 12_000.0 }, first_20_km)
   found = report(cut, long.record(lossy_cable, first_20_km))
   expect found.is_broken_at(12_000.0) and is_about(found.summary.total_loss_mdb, 5.8)
@@ -419,7 +419,7 @@ test "and a cut in it is a break" {
 }
 
 // A saturated spike may have held any amount of light, so only a joint shows what follows it.
-test "so it is in any lossy cable, if that has a joint or its connector doesn't saturate" (
+test "a cut in any lossy cable is a break, if it has a joint or its connector doesn't saturate" (
   seed: u32,
 ) {
   set_time_limit(120s)

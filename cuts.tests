@@ -18,7 +18,7 @@ test "a cut near the instrument is out of range at 0, and new" {
   expect found.rows[0].event.distance_mm == 0 and found.rows[0].change == :new
 }
 
-test "one that leaves some fiber to be seen is a break" {
+test "a cut near the instrument is a break, if it leaves some fiber to be seen" {
   expect report(cut_trunk(1000.0), record(trunk, trunk_test)).summary.verdict == :broken
 }
 
@@ -28,7 +28,7 @@ test "with no baseline, a trace that shows no fiber isn't compared" {
   expect found.summary.verdict == :out_of_range and is_uncompared(row)
 }
 
-test "it's new from a reach of 20 of its own pulses, whatever its samples and the baseline's joints" {
+test "a trace with no fiber is new from a reach of 20 pulses, whatever its samples or old joints" {
   (length_m, change) = each((2020.0, Change.not_compared), (2060.0, :new))
   cable = cable_with(length_m, [Joint { ..connector, at_m: each(60.0, 1000.0) }])
   baseline = record(cable, Instrument { range_m: 3000.0, sample_m: 1.0, pulse_m: 10.0 })
@@ -63,7 +63,7 @@ test "a cut just short of the old end is out of range, and new" {
     and last.baseline is none
 }
 
-test "one within the distance errors is the same end, and one that's clear of it is a break" {
+test "a cut within the old end's distance errors is the same end, and a clear one is a break" {
   (length_m, verdict, change) =
     each((39_950.0, Verdict.same_end, Change.same), (39_500.0, :broken, :new))
   found = report(cut_trunk(length_m), record(trunk, trunk_test))
@@ -79,7 +79,7 @@ test "a cut ten pulses short is new, though a slow receiver's tail reaches the o
     and last.change == :new
 }
 
-test "an old connector that only one pulse parts from the end isn't such a cut" {
+test "an old connector that only one pulse parts from the end isn't a cut" {
   cable = with_joint(trunk, Joint { at_m: 39_820.0, loss_db: 0.4, reflectance_db: -40.0 })
   long = record(cable, Instrument { ..trunk_test, seed: each(2..=6) })
   short = record(cable, Instrument { ..trunk_test, pulse_m: 10.21 })
@@ -111,13 +111,11 @@ test "any cut in plain fiber is new, once it's clear of the distance errors" (se
   expect_an_early_cut_to_be_new(seed)
 }
 
-test "even if it reflects, within two of a fast baseline's pulses of the old end" {
+test "a cut that reflects is new, within two of a fast baseline's pulses of the old end" {
   expect_an_early_cut_to_be_new(each(3_411_704_812, 3_957_814_456))
 }
 
-test "but no old joints before the end make its row new, though one trace may miss them" (
-  seed: u32,
-) {
+test "no old joints before the end make its row new, though one trace may miss them" (seed: u32) {
   set_time_limit(120s)
   var rng = random.new(seed)
   places = List.filled_by(1 + rng.below(3), _ => 8000.0 - draw_between(edit rng, 20.0, 800.0))

@@ -22,7 +22,7 @@ test "a noisy baseline's tail isn't fiber beyond the end" {
   expect still_ends(report_on(sound, sound, now, each(1..=12), before))
 }
 
-test "but such a baseline still shows a cut" {
+test "a noisy baseline with a slow receiver still shows a cut" {
   cut = Cable { ..sound, length_m: 23_000.0 }
   expect report_on(cut, sound, quick, each(1..=4), poor).is_broken_at(23_000.0)
 }
@@ -56,13 +56,15 @@ test "an end that hasn't moved raises no alarm, however noisy and slow its basel
   expect_no_alarm_at_the_end(seed)
 }
 
-test "even if the baseline takes the end's spike for a gain" {
+test "an end that hasn't moved raises no alarm, if the baseline takes its spike for a gain" {
   expect_no_alarm_at_the_end(each(2_114_497_557, 7493))
 }
 
-test "or for a last pulse of fiber" { expect_no_alarm_at_the_end(each(4771, 4838)) }
+test "an end that hasn't moved raises no alarm, if the baseline takes its spike for fiber" {
+  expect_no_alarm_at_the_end(each(4771, 4838))
+}
 
-test "and any such baseline shows a cut that's well short of where it fades" (seed: u32) {
+test "any noisy, slow baseline shows a cut that's well short of where it fades" (seed: u32) {
   set_time_limit(120s)
   var rng = random.new(seed)
   (good, noisy) = draw_instruments(edit rng)
@@ -85,7 +87,7 @@ test "a heavy bend just before a trace stops is new, with its loss" {
   expect found.summary.verdict == :out_of_range and has_only_a_bend(found, 18_800.0, 3.9)
 }
 
-test "but not if the baseline had it too" {
+test "a heavy bend just before a trace stops isn't flagged, if the baseline had it too" {
   found = report_on(bent(), bent(), short, each(1..=12))
   expect found.summary.verdict == :out_of_range and found.flagged().is_empty()
 }

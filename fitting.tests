@@ -63,7 +63,7 @@ test "splices every three pulses along a whole cable all have rows, with their l
   }
 }
 
-test "they keep their loss with coarse samples, a filter or more noise, and none is a gain" {
+test "close splices keep their loss with coarse samples, a filter or noise, and none is a gain" {
   instrument = each(
     Instrument { ..long_haul, sample_m: 100.0 },
     Instrument { ..long_haul, smoothing: 0.3 },
@@ -78,7 +78,7 @@ test "they keep their loss with coarse samples, a filter or more noise, and none
   expect (found.sum(loss_db) / joints.sum(joint => joint.loss_db)).is_near(1.0, 0.1)
 }
 
-test "a run of hundreds of them keeps its loss, though only its ends are measured again" {
+test "a run of hundreds of splices keeps its loss, though only its ends are measured again" {
   joints = List.filled_by(300, i => Joint { at_m: 150.0 * F64(i + 2), loss_db: 0.08 })
   instrument = Instrument { range_m: 50_000.0, sample_m: 5.0, pulse_m: 50.0, noise_db: -50.0 }
   found = read_to_end(cable_with(46_000.0, joints), instrument)

@@ -3,11 +3,11 @@
 import random
 import ./bench { Cable, Instrument, Joint, record }
 import ./comparison { Change }
-import ./draws { draw_trial, with_drawn_receiver }
+import ./draws { Trial, draw_trial, with_drawn_receiver }
 import ./fixtures { cable_with, connector, long_pulse, nightly, short_pulse }
-import ./reports { is_uncompared, report }
+import ./reports { Report, is_about, is_at, is_uncompared, report }
 
-test "an unchanged cable has no row that's worse, better or new, with one pulse ten times the other" (
+test "an unchanged cable has no changed or new row, with one pulse ten times the other" (
   seed: u32,
 ) {
   set_time_limit(120s)
@@ -54,21 +54,35 @@ test "a splice just before the end is measured on what fiber a long pulse has le
   expect found.changed().is_empty()
 }
 
-test "but a joint that has really changed is worse or better, by that much, and no other is" (
-  seed: u32,
-) {
-  set_time_limit(120s)
+// Retests a drawn cable, one of whose joints has changed by `added_db`. It returns the report, the
+// trial and that joint's place.
+fn retest_changed_joint(seed: Int, added_db: F64) -> (Report, Trial, F64) {
   var rng = random.new(seed)
   var trial = draw_trial(edit rng, least_pulses: 6.0)
   index = rng.below(trial.cable.joints.size)
   trial.cable.joints[index].loss_db += 0.6
-  (added_db, change) = each((0.4, Change.worse), (-0.4, :better))
   var cable = copy trial.cable
   cable.joints[index].loss_db += added_db
-  [row] = trial.run(cable).rows.filter(row => row.change is :worse | :better) else panic("not one")
-  expect row.change == change and (F64(row.added_loss_mdb) / 1000.0).is_near(added_db, 0.1)
-  off_m = F64(row.event.distance_mm) / 1000.0 - cable.joints[index].at_m
-  expect off_m.abs() <= trial.now.pulse_m
+  (trial.run(cable), trial, cable.joints[index].at_m)
+}
+
+test "a joint whose loss has changed is worse or better, by that much, and no other is" (
+  seed: u32,
+) {
+  set_time_limit(120s)
+  (added_db, change) = each((0.4, Change.worse), (-0.4, :better))
+  (found, trial, at_m) = retest_changed_joint(seed, added_db)
+  [row] = found.rows.filter(row => row.change is :worse | :better) else panic("not one")
+  expect row.change == change and is_about(row.added_loss_mdb, added_db, 0.1)
+  expect is_at(row.event, at_m, within_m: trial.now.pulse_m)
+}
+
+// This is a known limit. A weak reflection holds the trace up, so the step reads half a pulse late.
+test "a changed connector is new, and not better, if a long pulse places it too late to match" {
+  (found, trial, at_m) = retest_changed_joint(2_822_229_418, -0.4)
+  [row] = found.changed() else panic("not one")
+  expect row.change == :new and found.summary.missing_count == 1
+  expect not is_at(row.event, at_m) and is_at(row.event, at_m, within_m: trial.now.pulse_m)
 }
 
 test "a crack between the joints is new, whether it reflects or loses" (seed: u32) {

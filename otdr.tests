@@ -52,7 +52,7 @@ test "a cut is a break, wherever it is and whether or not it reflects" {
   expect (F64(found.last().event.distance_mm) / 1000.0 - length_m).abs() <= 10.0
 }
 
-test "the same cable in a noisier trace is never broken" {
+test "an unchanged cable in a noisier trace is never broken" {
   now = record(sound_cable, Instrument { noise_db: F64(each(-12..2)), seed: 2 })
   found = report(now, record(sound_cable))
   expect found.summary.verdict is :out_of_range | :same_end
@@ -142,7 +142,9 @@ test "any levels at all give a table against any others, however those were samp
   expect_a_wild_table(seed)
 }
 
-test "even a spike whose power would overflow" { expect_a_wild_table(3_293_933_877) }
+test "wild levels give a table, even with a spike whose power would overflow" {
+  expect_a_wild_table(3_293_933_877)
+}
 
 fn draw_cord_mm(edit rng: random.Rng, trace: Trace) -> Int {
   last_mm = F64(trace.levels_db.size - 1) * trace.mm_per_sample()
@@ -166,6 +168,6 @@ test "any levels at all give a table through any cords, and no break against the
   expect_wild_tables_through_cords(seed)
 }
 
-test "even if a cord ends just where a section begins" {
+test "wild levels give a table, even if a cord ends just where a section begins" {
   expect_wild_tables_through_cords(each(12_658, 24_822))
 }

@@ -196,14 +196,14 @@ test "a gain that cancels the slope of the last km isn't a flat floor" {
   expect_splices_at(found, [1000, 2000, 3000, 9200])
 }
 
-test "nor is a slight gain, in a trace that falls by less than 2 dB in all" {
+test "a slight gain isn't a flat floor, in a trace that falls by less than 2 dB in all" {
   found = read_start([splice(4800.0, -0.05)], 5000.0, 10.21, each(1..=20))
   last = found[found.size - 1]
   expect last.kind == :out_of_range and last.distance_mm >= 4_700_000
   expect_splices_at(found, [1000, 2000, 3000])
 }
 
-test "nor is the fiber behind a loss, with a gain or a reflection in it" {
+test "the fiber behind a loss isn't a flat floor, even with a gain or a reflection in it" {
   loss = splice(7000.0, each(0.5, 4.0))
   joint = each(splice(8500.0, -0.4), connector(9700.0, -30.0))
   found = read_start([loss, joint], 10_000.0, 30.63, each(1..=5))

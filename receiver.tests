@@ -16,7 +16,7 @@ const slow_receiver = Instrument {
   slow_m: 1550.0,
 }
 
-test "a receiver's slow recovery from the end's reflection isn't more fiber" {
+test "a slow afterglow from the end's reflection isn't more fiber" {
   cable = cable_with(30_000.0, [connector])
   short = record(cable, slow_receiver)
   long = record(cable, Instrument { ..slow_receiver, pulse_m: 350.0, seed: 2 })
@@ -28,8 +28,9 @@ test "a receiver's slow recovery from the end's reflection isn't more fiber" {
   }
 }
 
-// A tail that's as gentle as fiber can't be told from it. These fall by 0.6 dB per km or more.
-test "no row lies beyond the fiber, however slowly the receiver recovers, and a cut is flagged" (
+// An afterglow that's as gentle as fiber can't be told from it. These fall by 0.6 dB per km or
+// more.
+test "no row lies beyond the fiber, however slow the afterglow is, and a cut is flagged" (
   seed: u32,
 ) {
   set_time_limit(120s)
@@ -63,7 +64,7 @@ test "no row lies beyond the fiber, however slowly the receiver recovers, and a 
   }
 }
 
-test "lossier fiber behind a connector isn't a tail if it has a joint, or goes suddenly" {
+test "lossier fiber behind a connector isn't an afterglow if it has a joint, or goes suddenly" {
   lossy = Joint { ..connector, then_db_per_km: 1.0 }
   (cable, kinds): (Cable, List<Kind>) = each(
     (cable_with(14_000.0, [lossy]), [Kind.reflection, :end]),
@@ -77,7 +78,7 @@ test "lossier fiber behind a connector isn't a tail if it has a joint, or goes s
   expect report(recording, recording).rows.map(row => row.event.kind) == kinds
 }
 
-test "a cut is flagged even if the trace stops while its tail is still bright" {
+test "a cut is flagged even if the trace stops while its afterglow is still bright" {
   cut = record(cable_with(15_000.0, []), Instrument {
     ..slow_receiver,
     range_m: each(16_500.0, 18_000.0, 22_000.0),

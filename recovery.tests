@@ -127,12 +127,12 @@ fn expect_an_end_and_its_repair(seed: Int) {
   expect report_on(repaired, cut, now, seed, before).summary.verdict == :longer
 }
 
-test "and any such end is where it was, or is passed once it's repaired" (seed: u32) {
+test "an end with a recovery is where it was, or is passed once it's repaired" (seed: u32) {
   set_time_limit(120s)
   expect_an_end_and_its_repair(seed)
 }
 
-test "even if the receiver's own fall runs far into its recovery" {
+test "an end is where it was, even if the receiver's tail runs far into its recovery" {
   expect_an_end_and_its_repair(1856)
 }
 
@@ -152,7 +152,7 @@ test "steep fiber that the baseline shows is no recovery, though its connector h
   expect found.summary.verdict == :out_of_range and not found.flagged().is_empty()
 }
 
-test "nor did a baseline end there, if it faded in steep fiber that the retest sees through" {
+test "a baseline didn't end where it faded in steep fiber that the retest sees through" {
   cable = wet_from(11_300.0, 0.2, behind_connector(-20.0, 10.0))
   (weak, strong) =
     (Instrument { ..lingering, noise_db: -13.0 }, Instrument { ..lingering, noise_db: -30.0 })
@@ -202,11 +202,11 @@ test "a cut is a break, though its recovery is still bright at the old end" {
   expect found.is_broken_at(29_700.0) and found.last().change == :new
 }
 
-test "and once it's repaired, the cable is longer" {
+test "a repaired cable is longer, though its cut's recovery was still bright at the far end" {
   expect report_on(sound, cut_at(29_000.0), slower, each(1..=3)).summary.verdict == :longer
 }
 
-test "so is a cut in a wet stretch that the baseline had as one event, under a bright recovery" {
+test "a cut under a bright recovery is a break, in wet fiber that was one baseline event" {
   cable = wet_from(23_500.0, 0.2, wet_from(21_000.0, 3.0))
   instrument = Instrument { ..slower, noise_db: -24.0, slow_share: 0.002, slow_m: 350.0 }
   found = report_on(cut_at(23_000.0, cable: cable), cable, instrument, each(1..=3))
@@ -244,7 +244,9 @@ test "a sound end under any recovery is no break" (seed: u32) {
   expect_no_break_at_a_crack(seed)
 }
 
-test "even if the recovery curves all the way to it" { expect_no_break_at_a_crack(1_985_814_701) }
+test "a sound end is no break, even if a crack's recovery curves all the way to it" {
+  expect_no_break_at_a_crack(1_985_814_701)
+}
 
 test "a spike that's only a sample long isn't taken to be clipped" {
   coarse = Instrument { ..quick, pulse_m: 10.21, sample_m: each(5.5, 8.0, 10.0) }
@@ -267,7 +269,9 @@ test "a break's error reaches a cut whose spike is clipped together with a conne
   expect found.is_broken_at(10_080.0)
 }
 
-test "a fade that misses any one part of the rule is flagged, and is never a break" (seed: u32) {
+test "a fade that misses any part of the rule on recoveries is flagged, and is never a break" (
+  seed: u32,
+) {
   set_time_limit(120s)
   var rng = random.new(seed)
   pulse_m = draw_between(edit rng, 10.0, 60.0)

@@ -109,7 +109,7 @@ test "light that's lost at a known splitter, just above the floor, isn't worse" 
   expect not found.rows.any(row => row.change == :worse)
 }
 
-test "and light that's lost at a splitter isn't, even if the threshold is above the splitter's loss" {
+test "light that's lost at a splitter is no break, even if the threshold is above its loss" {
   now = record(split_cable, Instrument { ..short_pulse, noise_db: -13.0 })
   found = report(now, record(split_cable, short_pulse), Settings { min_loss_mdb: 20_000 })
   expect found.summary.verdict == :out_of_range
@@ -147,12 +147,12 @@ fn retest_split_cable(seed: Int, settings: Settings = Settings {}) -> Verdict {
   report(now, baseline, settings).summary.verdict
 }
 
-test "an unchanged cable is never broken, whatever the two pulses" (seed: u32) {
+test "an unchanged cable with a splitter is never broken, whatever the two pulses" (seed: u32) {
   set_time_limit(120s)
   expect retest_split_cable(seed) != :broken
 }
 
-test "an unchanged cable is never broken, whatever the threshold" (seed: u32) {
+test "an unchanged cable with a splitter is never broken, whatever the threshold" (seed: u32) {
   set_time_limit(120s)
   expect retest_split_cable(seed, Settings { min_loss_mdb: 50 + seed % 30_000 }) != :broken
 }
@@ -171,7 +171,7 @@ fn draw_cut(seed: Int) -> (Recording, Recording) {
   (record(Cable { ..cable, length_m }, instrument), record(cable, baseline))
 }
 
-test "a cut before the joints is still a break, whatever the two pulses" (seed: u32) {
+test "a cut before a splitter and its neighbors is a break, whatever the two pulses" (seed: u32) {
   set_time_limit(120s)
   (now, baseline) = draw_cut(seed)
   is_surely_an_end = report(now, now).summary.verdict == :same_end
@@ -187,7 +187,7 @@ test "a cut is out of range, but still new, in the rare trace whose noise looks 
   expect found.summary.verdict == :out_of_range and found.changes() == [:new]
 }
 
-test "that doubt is rare" {
+test "a hundred drawn cuts before a splitter are all breaks" {
   (now, baseline) = draw_cut(each(0..100))
   expect report(now, baseline).summary.verdict == :broken
 }

@@ -58,7 +58,7 @@ test "a long pulse reads a cable of two kinds of fiber to its end" {
   expect is_about(found.summary.total_loss_mdb, 22.3, 0.3)
 }
 
-test "that cable ends where it did, until it's cut" {
+test "a cable of two kinds of fiber ends where it did, until it's cut" {
   seed = each(1..=8)
   same = report_on(two_kinds, two_kinds, longest, seed)
   expect same.summary.verdict == :same_end and same.flagged().is_empty()
@@ -116,12 +116,14 @@ fn expect_a_cut_in_known_steep_fiber(seed: Int) {
   expect trial.cut(trial.wet, seed).is_broken_at(trial.cut_m)
 }
 
-test "so it is if the baseline was steep there too, and faded or ended beyond" (seed: u32) {
+test "a cut in steep fiber is a break, if the baseline showed that and faded or ended beyond" (
+  seed: u32,
+) {
   set_time_limit(120s)
   expect_a_cut_in_known_steep_fiber(seed)
 }
 
-test "even if the baseline's end has a weak spike, which flattens or bends the last of that" {
+test "a cut in known steep fiber is a break, though the old end's weak spike bends that fiber" {
   expect_a_cut_in_known_steep_fiber(each(1_793_269_228, 43, 2251))
 }
 
@@ -142,7 +144,7 @@ test "steep fiber that isn't cut is flagged, and is never a break" (seed: u32) {
   expect_uncut_steep_fiber_to_be_flagged(seed)
 }
 
-test "even if its last pulses pass for ordinary fiber" {
+test "uncut steep fiber is flagged, and is no break, if its last pulses pass for ordinary fiber" {
   expect_uncut_steep_fiber_to_be_flagged(each(2_881_782_997, 3014))
 }
 
@@ -152,7 +154,9 @@ test "a cut just behind the start of wet fiber is a break, whose error reaches i
   expect report_on(cut, sound, medium, each(1..=3)).is_broken_at(length_m)
 }
 
-test "so is any cut behind steep fiber that's too short for a section" (seed: u32) {
+test "a cut behind steep fiber that's too short for a section is a break, to within its error" (
+  seed: u32,
+) {
   set_time_limit(120s)
   var rng = random.new(seed)
   trial = draw_wet_trial(edit rng, draw_between(edit rng, 1.5, 6.0), 1.5)
@@ -185,7 +189,7 @@ fn draw_patch(edit rng: random.Rng) -> WetTrial {
   trial
 }
 
-test "so is a cut in any steep stretch between ordinary fiber" (seed: u32) {
+test "a cut in any steep stretch between ordinary fiber is a break" (seed: u32) {
   set_time_limit(120s)
   var rng = random.new(seed)
   trial = draw_patch(edit rng)
@@ -233,16 +237,20 @@ fn expect_no_change_when_weaker(seed: Int) {
   expect found.rows.all(row => row.change != :better)
 }
 
-test "nor has one of any cable with steep fiber, and no row is better" (seed: u32) {
+test "a weaker trace of any cable with steep fiber flags nothing, and no row is better" (
+  seed: u32,
+) {
   set_time_limit(120s)
   expect_no_change_when_weaker(seed)
 }
 
-test "even if the baseline's next section is under the weaker trace's floor" {
+test "a weaker trace of steep fiber flags nothing, if the next section is under its floor" {
   expect_no_change_when_weaker(2_731_576_471)
 }
 
-test "or steep fiber begins with hardly any step" { expect_no_change_when_weaker(3_102_886_569) }
+test "a weaker trace flags nothing, if steep fiber begins with hardly any step" {
+  expect_no_change_when_weaker(3_102_886_569)
+}
 
 test "wet fiber that a trace gives up is new, if it has lost 2 dB more by then" {
   (db_per_km, range_m) = each((25.0, 21_120.0), (12.0, 21_250.0))

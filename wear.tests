@@ -96,7 +96,7 @@ test "a new bend counts in the cable, and in no section" {
   found.expect_sections()
 }
 
-test "one that has gone makes its section better" {
+test "a bend that has gone makes its section better" {
   found = until_sound(bent())
   expect is_wear(found.summary.cable, :better, -1.0)
   found.expect_sections(2, :better, -1.0)
@@ -222,26 +222,26 @@ test "a reflection that a long pulse couldn't have shown isn't compared" {
   retest(cable).expect_no_reflection_with(long)
 }
 
-test "nor is one whose pulse may fall between two samples" {
+test "a reflection whose pulse may fall between two samples isn't compared" {
   cable = with_connector(-40.0)
   coarse = record(cable, Instrument { ..usual, pulse_m: 10.21, sample_m: each(23.0, 24.0, 27.0) })
   retest(cable).expect_no_reflection_with(coarse)
 }
 
-test "nor is a weak connector that one pulse groups with a strong one" {
+test "a weak reflection that one pulse groups with a strong one isn't compared" {
   cable = with_joint(sound, Joint { at_m: 10_200.0, loss_db: 0.3, reflectance_db: -42.0 })
   retest(cable).expect_no_reflection_with(record(cable, Instrument { ..usual, pulse_m: 306.3 }))
 }
 
 const saturating = Instrument { ..usual, saturation_db: 8.0 }
 
-test "nor is a spike that saturates the receiver in both traces" {
+test "a spike that saturates the receiver in both traces isn't compared" {
   cable = with_connector(-20.0)
   short = record(cable, Instrument { ..saturating, pulse_m: 10.21 })
   retest(cable, Instrument { ..saturating, pulse_m: 102.1 }).expect_no_reflection_with(short)
 }
 
-test "nor one that saturates it in one trace, and reads no higher there" {
+test "a spike that saturates one receiver, and reads no higher there, isn't compared" {
   cable = with_connector(each(-20.0, -35.0))
   retest(cable, saturating).expect_no_reflection_with(record(cable, usual))
 }
@@ -266,14 +266,14 @@ test "a dirty connector at the instrument shows nowhere by default" {
   expect is_wear(summary.cable, :same, 0.0) and summary.launch_added_loss_mdb is none
 }
 
-test "with the same reference it counts in the cable, and not in a section or the total" {
+test "with one reference, a dirty launch counts in the cable, and not in a section or the total" {
   found = since_sound(dirty, same_reference)
   expect found.summary.launch_added_loss_mdb is some(mdb) and is_about(mdb, 2.0)
   expect is_wear(found.summary.cable, :worse, 2.0) and is_about(found.summary.total_loss_mdb, 6.8)
   found.expect_sections()
 }
 
-test "it adds to what the rest of the cable has lost" {
+test "the added loss at the launch adds to what the rest of the cable has lost" {
   (launch_loss_db, trend) = each((0.0, Trend.worse), (2.0, :worse), (-1.5, :same))
   found = since_sound(Cable { ..wet(), launch_loss_db }, same_reference)
   expect found.summary.launch_added_loss_mdb is some(mdb) and is_about(mdb, launch_loss_db)
@@ -281,13 +281,13 @@ test "it adds to what the rest of the cable has lost" {
   found.expect_sections(3, :worse, 1.5)
 }
 
-test "it isn't given for another pulse" {
+test "the added loss at the launch isn't given for another pulse" {
   now = retest(dirty, Instrument { ..usual, pulse_m: 102.1 })
   summary = report(now, record(sound, usual), same_reference).summary
   expect is_wear(summary.cable, :same, 0.0) and summary.launch_added_loss_mdb is none
 }
 
-test "nor if the cable isn't compared" {
+test "the added loss at the launch isn't given if the cable isn't compared" {
   summary = since_sound(Cable { ..dirty, length_m: 100.0 }, same_reference).summary
   expect summary.cable == Wear {} and summary.launch_added_loss_mdb is none
 }
@@ -358,7 +358,7 @@ test "a group isn't compared with the part of it that a trace shows before it st
   expect not retest_unchanged(each(1494, 3979, 28_504)).has_worn()
 }
 
-test "nor with the part that follows saturated fiber, or a loss that the longer pulse misplaces" {
+test "a group isn't compared with its part behind saturated fiber or a misplaced loss" {
   expect not retest_unchanged(each(79_153, 130_807, 198_791, 22_266, 22_712)).has_worn()
 }
 
@@ -376,7 +376,7 @@ fn retest_at_same_reference(seed: Int) -> Report {
   report(record(cable, second), record(cable, first), same_reference)
 }
 
-test "an unchanged cable hasn't worn at the same reference either" (seed: u32) {
+test "an unchanged cable hasn't worn, if both traces have the same reference" (seed: u32) {
   set_time_limit(120s)
   expect not retest_at_same_reference(seed).has_worn()
 }
