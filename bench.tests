@@ -17,8 +17,9 @@ pub data Cable {
   joints: List<Joint> = [],
   db_per_km: F64 = 0.35,
   end_reflectance_db: F64? = none,
-  // What the instrument's own connector loses.
+  // What the instrument's own connector loses and reflects.
   launch_loss_db: F64 = 0.0,
+  launch_reflectance_db: F64 = -45.0,
 }
 
 // How an instrument shows a power that's near its noise, and may be negative.
@@ -85,7 +86,12 @@ pub fn record(cable: Cable, instrument: Instrument = Instrument {}) -> Recording
   memory = (-1.0 / (instrument.tail * samples_per_pulse)).exp()
   slow_memory = (-instrument.sample_m / instrument.slow_m).exp()
 
-  launch = Joint { at_m: 0.0, loss_db: cable.launch_loss_db, reflectance_db: -45.0 }
+  launch = Joint {
+    at_m: 0.0,
+    loss_db: cable.launch_loss_db,
+    reflectance_db: cable.launch_reflectance_db,
+  }
+
   end = Joint { at_m: cable.length_m, loss_db: 999.0, reflectance_db: cable.end_reflectance_db }
   joints = [launch] + cable.joints.filter(joint => joint.at_m < cable.length_m) + [end]
 

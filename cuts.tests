@@ -4,8 +4,10 @@ import random
 import ./bench { Cable, Instrument, Joint, Recording, record }
 import ./comparison { Change }
 import ./draws { draw_between, draw_instrument_with_noise, draw_splices, draw_trial_of }
-import ./fixtures { cable_with, connector, long_pulse, short_pulse, trunk, trunk_test, with_joint }
-import ./reports { is_at, is_uncompared, report }
+import ./fixtures {
+  cable_with, connector, long_pulse, quick, short_pulse, sound, trunk, trunk_test, with_joint,
+}
+import ./reports { Report, is_at, is_uncompared, report, report_on }
 import ./verdict { Verdict }
 
 fn cut_trunk(length_m: F64, instrument: Instrument = trunk_test) -> Recording {
@@ -137,4 +139,33 @@ test "a cut that has been repaired is better, and the cable is longer" {
   expect found.summary.verdict == :longer
     and is_at(found.rows[0].event, 9000.0, within_m: 15.0)
     and found.rows[0].change == :better
+}
+
+// Returns the sound cable with a repair at 12 km, which lets in this much more fiber.
+fn repaired(added_m: F64) -> Cable {
+  joints = sound.joints.map(joint => {
+    if joint.at_m > 12_000.0 { Joint { ..joint, at_m: joint.at_m + added_m } } else { joint }
+  })
+
+  moved = Cable { ..sound, length_m: sound.length_m + added_m, joints }
+  with_joint(moved, Joint { at_m: 12_000.0, loss_db: 0.1 })
+}
+
+fn expect_new_rows_at(found: Report, places_m: [F64]) {
+  rows = found.rows.filter(row => row.change == :new)
+  expect rows.size == places_m.size
+  for i, meters in places_m { expect is_at(rows[i].event, meters) }
+}
+
+test "a repair that takes fiber out is a break at the cable's end, and the joints beyond are new" {
+  found = report_on(repaired(-100.0), sound, quick, each(1..=3))
+  expect found.is_broken_at(29_900.0) and found.summary.missing_count == 3
+  expect_new_rows_at(found, [12_000.0, 14_900.0, 19_900.0, 24_900.0, 29_900.0])
+}
+
+test "a repair that lets fiber in makes the cable longer, and the joints beyond are new" {
+  found = report_on(repaired(100.0), sound, quick, each(1..=3))
+  expect found.summary.verdict == :longer and is_at(found.last().event, 30_100.0)
+  expect found.summary.missing_count == 4
+  expect_new_rows_at(found, [12_000.0, 15_100.0, 20_100.0, 25_100.0])
 }

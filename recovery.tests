@@ -5,6 +5,7 @@ import ./bench { Cable, Display, Instrument, Joint }
 import ./draws { draw_between }
 import ./fixtures { quick, sound, wet_from, with_joint }
 import ./reports { is_about, is_at, report_on }
+import ./verdict { Verdict }
 
 // These recover at 22 dB per km from a pulse of 300 ns, and at 11 from one of 1000 ns.
 const lingering = Instrument { ..quick, slow_share: 0.0001, slow_m: 100.0 }
@@ -304,4 +305,31 @@ test "a fade that misses any part of the rule on recoveries is flagged, and is n
 
   found = report_on(cable, behind_connector(-50.0, 0.2), instrument, seed)
   expect found.summary.verdict == :out_of_range and not found.flagged().is_empty()
+}
+
+test "a cut is out of range and new if its recovery could hide the old end, and else broken" {
+  (length_m, verdict) = each((29_800.0, Verdict.out_of_range), (28_000.0, :broken))
+  instrument = Instrument { ..quick, slow_share: 0.005, slow_m: 300.0 }
+  found = report_on(cut_at(length_m, -10.0), sound, instrument, each(1..=3))
+  expect found.summary.verdict == verdict
+  expect is_at(found.last().event, length_m) and found.last().change == :new
+}
+
+test "a cut is out of range and new if its afterglow is too slow, or the trace stops in it" {
+  (slow_m, range_m, verdict) = each(
+    (350.0, 40_000.0, Verdict.broken),
+    (600.0, 40_000.0, :out_of_range),
+    (350.0, 23_800.0, :out_of_range),
+  )
+
+  before = Instrument { ..quick, slow_share: 0.001, slow_m }
+  found = report_on(cut_at(23_000.0), sound, Instrument { ..before, range_m }, each(1..=3), before)
+  expect found.summary.verdict == verdict and is_about(found.summary.total_loss_mdb, 5.3, 0.3)
+  expect is_at(found.last().event, 23_000.0) and found.last().change == :new
+}
+
+test "new steep damage right behind a strong reflection passes for a cut" {
+  found = report_on(behind_connector(-20.0, 10.0), behind_connector(-20.0, 0.2), quick, each(1..=3))
+  expect found.is_broken_at(10_000.0) and found.last().change == :worse
+  expect is_about(found.summary.total_loss_mdb, 2.1, 0.3)
 }

@@ -4,8 +4,9 @@ import random
 import ./bench { Cable, Instrument, Joint, record }
 import ./comparison { Row }
 import ./draws { draw_between, draw_trial }
-import ./fixtures { cable_with }
-import ./reports { is_at, report }
+import ./fixtures { cable_with, quick, sound, with_joint }
+import ./reports { is_about, is_at, is_wear, report }
+import ./stats { bend }
 
 test "a cut is a break, even if the daemon only wants to hear of large losses" {
   cable = cable_with(400.0, [Joint { at_m: 41.0, loss_db: 0.3 }])
@@ -41,4 +42,17 @@ test "a higher threshold leaves out slight splices, and changes no verdict or re
 fn measures_of_reflections(rows: [Row]) -> List<(Int, Int)> {
   reflecting = rows.filter(row => row.event.reflectance_mdb is not none)
   reflecting.map(row => (row.event.distance_mm, row.event.loss_mdb))
+}
+
+test "a threshold of 3 dB counts as 1 dB, and a new bend under that makes its section worse" {
+  once = with_joint(sound, Joint { at_m: 12_000.0, loss_db: 1.5 })
+  twice = with_joint(once, Joint { at_m: 17_000.0, loss_db: 0.7 })
+  now = record(twice, Instrument { ..quick, seed: each(2..=4) })
+  found = report(now, record(sound, quick), Settings { min_loss_mdb: 3000 })
+  [joint, bend, end] = found.rows else panic("not three")
+  expect joint.event.kind == :reflection and is_at(joint.event, 10_000.0)
+  expect bend.event.kind == :splice and is_at(bend.event, 12_000.0) and bend.change == :new
+  expect found.summary.verdict == :same_end and is_at(end.event, 30_000.0)
+  expect is_wear(end.section, :worse, 0.7, 0.3) and is_wear(found.summary.cable, :worse, 2.2, 0.3)
+  expect is_about(found.summary.total_loss_mdb, 9.0, 0.3)
 }

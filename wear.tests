@@ -3,8 +3,8 @@
 import random
 import ./bench { Cable, Display, Instrument, Joint, Recording, record }
 import ./draws { draw_between, draw_cable, draw_instrument }
-import ./fixtures { bent, same_reference, sound, usual, wet, with_joint }
-import ./reports { Report, is_about, is_wear, report }
+import ./fixtures { bent, quick, same_reference, sound, usual, wet, with_joint }
+import ./reports { Report, is_about, is_wear, report, report_on }
 
 // Records a cable, with a few draws of the noise.
 fn retest(cable: Cable, instrument: Instrument = usual) -> Recording {
@@ -250,6 +250,18 @@ test "a spike that has come to saturate the receiver is worse by as much as the 
   (high, low) = (retest(with_connector(-20.0), saturating), record(sound, saturating))
   expect is_wear(report(high, low).rows[1].reflection, :worse, 13.9, 0.5)
   expect is_wear(report(low, high).rows[1].reflection, :better, -13.9, 0.5)
+}
+
+test "a connector that's the highest spike in both traces can reflect 10 dB more and flag nothing" {
+  found = report_on(with_connector(-25.0), with_connector(-35.0), quick, each(1..=3))
+  expect found.rows[1].reflection == Wear {}
+  expect found.flagged().is_empty() and not found.has_worn()
+}
+
+test "a connector that reflects 10 dB more is worse, if the instrument's own spike is higher" {
+  cables = [-25.0, -35.0].map(db => Cable { ..with_connector(db), launch_reflectance_db: -20.0 })
+  found = report_on(cables[0], cables[1], quick, each(1..=3))
+  expect is_wear(found.rows[1].reflection, :worse, 10.0, 0.3)
 }
 
 test "a short pulse that a slow receiver spreads out hasn't found a reflection better" {
