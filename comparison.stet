@@ -5,6 +5,7 @@ import ./evidence { Evidence }
 import ./matching { are_near, host, match_all, partner, tolerance_mm }
 import ./settings { Settings }
 import ./steps { Step }
+import ./stop_evidence { StopEvidence }
 import ./verdict {
   Verdict, agrees_with_verdict, cannot_explain, goes_past, is_explained, judge, known_loss,
   loss_around,
@@ -77,6 +78,7 @@ pub fn compare(
   pulse_mm: Millimeters,
   baseline: [Event],
   evidence: [Evidence],
+  at_stop: StopEvidence,
   settings: Settings,
 ) -> Comparison {
   require not events.is_empty(), evidence.size == events.size
@@ -169,38 +171,37 @@ pub fn compare(
   claim if is_all_lost { is_new }
 
   // A last stretch that has surely lost 2 dB more is flagged, and no other fade is new.
-  spec has_faded_more = evidence[events.size - 1].has_lost_more
-    and cut.kind == :out_of_range
-    and not baseline.is_empty()
+  spec has_faded_more =
+    at_stop.has_lost_more and cut.kind == :out_of_range and not baseline.is_empty()
   claim if has_faded_more { result.rows[events.size - 1].change is :new | :worse }
   claim if cut.is_fade() and is_new { is_all_lost or has_faded_more }
 
   // An end raises no alarm if all that the baseline shows beyond it may be a tail.
-  spec may_be_tail = evidence[events.size - 1].may_be_tail
+  spec may_be_tail = at_stop.may_be_tail
   claim if may_be_tail { result.verdict != :broken }
   claim if may_be_tail and not (is_all_lost or has_faded_more) {
     result.rows[events.size - 1].change is not :new | :worse
   }
 
   // An end on steep fiber is a new break, however much the baseline lost around it.
-  spec is_steep_cut = evidence[events.size - 1].cuts_steep_fiber
+  spec is_steep_cut = at_stop.cuts_steep_fiber
   claim if is_steep_cut
       and cut.kind == :end
       and baseline.last() is some(last)
       and last.distance_mm > cut.distance_mm
       and not are_near(cut, last)
-      and not evidence[events.size - 1].may_be_floor
+      and not at_stop.may_be_floor
       and not may_be_tail {
     result.verdict == :broken and is_new
   }
 
   // Otherwise, light that goes just as it did in the baseline is no break.
-  spec falls_alike = evidence[events.size - 1].falls_alike and not is_steep_cut
+  spec falls_alike = at_stop.falls_alike and not is_steep_cut
   claim if falls_alike { result.verdict != :broken }
 
   // A trace that loses its light on plain fiber, surely short of where the baseline did, is new and
   // has no sound end, unless the baseline's other losses could explain it.
-  spec is_short = evidence[events.size - 1].leaves_plain_fiber
+  spec is_short = at_stop.leaves_plain_fiber
     and not may_be_tail
     and cut.kind.is_final()
     and not cut.is_fade()
@@ -240,7 +241,7 @@ pub fn compare(
       and baseline.last() is some(last)
       and last.kind.is_final()
       and last.distance_mm > cut.distance_mm
-      and not evidence[events.size - 1].may_be_floor
+      and not at_stop.may_be_floor
       and not may_be_tail
       and not falls_alike
       and goes_past(baseline, cut, dark_mm)
@@ -248,7 +249,7 @@ pub fn compare(
     result.verdict == :broken
   }
 
-  claim if evidence[events.size - 1].may_be_floor { result.verdict != :broken }
+  claim if at_stop.may_be_floor { result.verdict != :broken }
 
   claim are_matched_once(result.rows)
   claim agrees_with_verdict(result.rows[events.size - 1].event, result.verdict)
@@ -290,16 +291,16 @@ pub fn compare(
   })
 
   // Steep fiber loses its light slowly, so it explains no end, even if it's an event.
-  is_on_steep = evidence[last].cuts_steep_fiber
-  is_alike = evidence[last].falls_alike and not is_on_steep
+  is_on_steep = at_stop.cuts_steep_fiber
+  is_alike = at_stop.falls_alike and not is_on_steep
   var verdict = judge(events[last], baseline.last(), if is_on_steep { none } else { known })
-  if verdict == :broken and evidence[last].may_be_floor { verdict = :out_of_range }
-  if verdict == :broken and evidence[last].may_be_tail { verdict = :uncompared_end }
+  if verdict == :broken and at_stop.may_be_floor { verdict = :out_of_range }
+  if verdict == :broken and at_stop.may_be_tail { verdict = :uncompared_end }
   if verdict == :broken and is_alike { verdict = :out_of_range }
 
   // A new crack before a sound end looks like a cut there, so that's no break in itself.
-  is_early = evidence[last].leaves_plain_fiber
-    and not evidence[last].may_be_tail
+  is_early = at_stop.leaves_plain_fiber
+    and not at_stop.may_be_tail
     and stops_early(events[last], dark_mm, baseline)
   if is_early and verdict != :broken { verdict = :out_of_range }
   if verdict == :out_of_range { rows[last].event.kind = :out_of_range }
@@ -308,11 +309,11 @@ pub fn compare(
   }
 
   // The baseline's trace doesn't show that the light went any further than it does now.
-  if (evidence[last].may_be_tail or is_alike) and rows[last].change is :new | :worse {
+  if (at_stop.may_be_tail or is_alike) and rows[last].change is :new | :worse {
     rows[last] = Row { ..rows[last], change: :not_compared, added_loss_mdb: 0 }
   }
 
-  has_lost_more = evidence[last].has_lost_more
+  has_lost_more = at_stop.has_lost_more
     and events[last].kind == :out_of_range
     and not baseline.is_empty()
     and rows[last].change != :worse

@@ -5,7 +5,15 @@ import ./matching { are_near }
 // no loss that isn't among its events.
 fn compared(now: List<Event>, before: List<Event>, dark_m: Int = 0) -> Comparison {
   evidence = placed(now).map(event => Evidence { step: step_of(event, before) })
-  compare(placed(now), dark_m * 1000, 10_000, placed(before), evidence, Settings {})
+  compare(
+    placed(now),
+    dark_m * 1000,
+    10_000,
+    placed(before),
+    evidence,
+    StopEvidence {},
+    Settings {},
+  )
 }
 
 // An event that has a baseline event around it is left to the two tables.
@@ -43,7 +51,15 @@ test "a change that the noise could explain is no change" {
 fn unmatched(kind: Kind, added_mdb: Int, error_mdb: Int) -> Change {
   now = placed([event_at(100, 300, kind), end_at(900)])
   evidence = [Evidence { step: Step { added_mdb, error_mdb } }, Evidence {}]
-  compare(now, 0, 10_000, placed([end_at(900)]), evidence, Settings {}).rows[0].change
+  compare(
+    now,
+    0,
+    10_000,
+    placed([end_at(900)]),
+    evidence,
+    StopEvidence {},
+    Settings {},
+  ).rows[0].change
 }
 
 test unmatched {
@@ -69,8 +85,15 @@ test "an event whose loss can't be measured in both traces is only new for its r
 
   now = placed([event_at(100, 300, kind), end_at(900)])
   evidence = [Evidence { is_new_reflection }, Evidence {}]
-  expect compare(now, 0, 10_000, placed([end_at(900)]), evidence, Settings {}).rows[0].change
-    == change
+  expect compare(
+    now,
+    0,
+    10_000,
+    placed([end_at(900)]),
+    evidence,
+    StopEvidence {},
+    Settings {},
+  ).rows[0].change == change
 }
 
 // Judges a splice whose two tables differ by `listed_mdb`, and whose traces by `added_mdb`.
@@ -78,7 +101,7 @@ fn matched(listed_mdb: Int, added_mdb: Int, error_mdb: Int) -> (Change, Int) {
   now = placed([event_at(100, 500 + listed_mdb), end_at(900)])
   before = placed([event_at(100, 500), end_at(900)])
   evidence = [Evidence { step: Step { added_mdb, error_mdb } }, Evidence {}]
-  row = compare(now, 0, 10_000, before, evidence, Settings {}).rows[0]
+  row = compare(now, 0, 10_000, before, evidence, StopEvidence {}, Settings {}).rows[0]
   (row.change, row.added_loss_mdb)
 }
 
@@ -170,8 +193,8 @@ test "a splitter just past a fall's dead zone only explains it if a known loss b
 // Judges a trace that stops at `stop`, with a dead zone that reaches the baseline's end at 900 m.
 fn stopping(stop: Event, before: List<Event>, leaves_plain_fiber: Bool) -> (Verdict, Change) {
   now = placed([Event { ..stop, clear_at_mm: 920_000 }])
-  evidence = [Evidence { leaves_plain_fiber }]
-  found = compare(now, 920_000, 10_000, placed(before), evidence, Settings {})
+  at_stop = StopEvidence { leaves_plain_fiber }
+  found = compare(now, 920_000, 10_000, placed(before), [Evidence {}], at_stop, Settings {})
   (found.verdict, found.rows[0].change)
 }
 

@@ -13,6 +13,7 @@ import ./padding { recorded_part }
 import ./reading { Reading, Readings, is_whole, read_events }
 import ./settings { Settings }
 import ./spikes { Spikes, find_spikes }
+import ./stop_evidence { StopEvidence, gather_at_stop }
 import ./trace { Flaw, Trace, is_group_index, is_pulse_length }
 import ./verdict { Verdict, agrees_with_verdict }
 import ./wear { Wear, are_added_up, heeds, judge_wear, reflection_heeds, with_wear }
@@ -187,6 +188,7 @@ export fn locate(trace: Trace, baseline: Trace?, settings: Settings, edit table:
     signal.pulse_mm(),
     earlier.events,
     earlier.evidence,
+    earlier.at_stop,
     limited,
   )
   var compared = found.rows
@@ -235,6 +237,7 @@ data Baseline {
   // These have an item for each event of the later trace.
   evidence: List<Evidence>,
   spikes: List<Spikes>,
+  at_stop: StopEvidence = StopEvidence {},
   added_loss: AddedLoss? = none,
 }
 
@@ -298,6 +301,7 @@ fn measure_baseline(
   settings: Settings,
 ) -> Baseline {
   proved require whole.events.resolution_mm >= 1, is_whole(whole, whole.events.resolution_mm)
+  proved require not now.events.list.is_empty()
   claim if succeeds {
     result.evidence.size == now.events.list.size and result.spikes.size == now.events.list.size
   }
@@ -309,6 +313,7 @@ fn measure_baseline(
   found.events = with_whole_fall(before).map(event => with_scale_error(event, share, doubt_mm))
   (some(fiber), some(earlier)) = (now.fiber, before.fiber) else return found
   found.evidence = gather(now.events.list, found.events, fiber, earlier, settings)
+  found.at_stop = gather_at_stop(now.events.list, found.events, fiber, earlier)
   if given.group_index == trace.group_index {
     // A longer pulse scatters more back.
     has_same_scale = settings.has_same_reference and given.pulse_width_ns == trace.pulse_width_ns
