@@ -1,5 +1,4 @@
 import ./event { Kind, event_at, events_of }
-import ./matching { are_near }
 
 // Compares two traces, whose pulse of 10 m places events to within 5 m. The baseline's trace shows
 // no loss that isn't among its events.

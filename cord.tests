@@ -2,12 +2,12 @@
 
 import random
 import ./bench { Cable, Instrument, Joint, Recording, record }
-import ./comparison { Row }
 import ./draws { draw_between, draw_cable, draw_instrument }
 import ./event { event_at }
 import ./fixtures { bent, quick, same_reference, sound, usual, wet, with_joint }
 import ./otdr { locate }
 import ./reports { Report, blank_row, is_about, is_at, is_wear, report }
+import ./row { Row }
 import ./settings { Settings }
 import ./verdict { Verdict }
 

@@ -2,12 +2,12 @@
 
 import random
 import ./bench { Cable, Instrument, Joint, Recording, record }
-import ./comparison { Change }
 import ./draws { draw_between, draw_instrument_with_noise, draw_splices, draw_trial_of }
 import ./fixtures {
   cable_with, connector, long_pulse, quick, short_pulse, sound, trunk, trunk_test, with_joint,
 }
 import ./reports { Report, is_at, is_uncompared, report, report_on }
+import ./row { Change }
 import ./verdict { Verdict }
 
 fn cut_trunk(length_m: F64, instrument: Instrument = trunk_test) -> Recording {

@@ -2,10 +2,10 @@
 
 import random
 import ./bench { Cable, Instrument, Joint, record }
-import ./comparison { Change }
 import ./draws { Trial, draw_trial, with_drawn_receiver }
 import ./fixtures { cable_with, connector, long_pulse, nightly, short_pulse }
 import ./reports { Report, is_about, is_at, is_uncompared, report }
+import ./row { Change }
 
 test "an unchanged cable has no changed or new row, with one pulse ten times the other" (
   seed: u32,

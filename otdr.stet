@@ -4,19 +4,20 @@
 must only panic explicitly
 
 import ./attenuation { AddedLoss, measure_added_loss }
-import ./comparison { Row, are_apart, are_matched_once, compare }
+import ./comparison { compare }
 import ./cord { cord_of, has_possible_cord, without_cord }
 import ./event { Event, Millidecibels, Millimeters }
 import ./evidence { Evidence, gather }
 import ./matching { are_near }
 import ./padding { recorded_part }
 import ./reading { Reading, Readings, is_whole, read_events }
+import ./row { Row, Wear, are_apart, are_matched_once }
 import ./settings { Settings }
 import ./spikes { Spikes, find_spikes }
 import ./stop_evidence { StopEvidence, gather_at_stop }
 import ./trace { Flaw, Trace, is_group_index, is_pulse_length }
 import ./verdict { Verdict, agrees_with_verdict }
-import ./wear { Wear, are_added_up, heeds, judge_wear, reflection_heeds, with_wear }
+import ./wear { are_added_up, heeds, judge_wear, reflection_heeds, with_wear }
 
 pub type Problem =
   | bad_trace(Flaw)

@@ -1,13 +1,12 @@
 // Runs the library on simulated traces, and asks about its answers.
 
 import ./bench { Cable, Instrument, Recording, record }
-import ./comparison { Change, Row }
 import ./event { Event, event_at }
 import ./otdr { Summary, locate }
 import ./reading { read_events }
+import ./row { Change, Row, Trend, Wear }
 import ./settings { Settings }
 import ./trace { Signal, Trace }
-import ./wear { Trend, Wear }
 
 pub data Report { summary: Summary, rows: List<Row> }
 

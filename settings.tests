@@ -2,10 +2,10 @@
 
 import random
 import ./bench { Cable, Instrument, Joint, record }
-import ./comparison { Row }
 import ./draws { draw_between, draw_trial }
 import ./fixtures { cable_with, quick, sound, with_joint }
 import ./reports { is_about, is_at, is_wear, report }
+import ./row { Row }
 import ./stats { bend }
 
 test "a cut is a break, even if the daemon only wants to hear of large losses" {

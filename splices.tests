@@ -2,12 +2,12 @@
 
 import random
 import ./bench { Cable, Instrument, Joint, Recording, record }
-import ./comparison { Change, Row }
 import ./draws { draw_instrument_with_noise, draw_splices }
 import ./fixtures {
   cable_with, connector, long_pulse, nightly, short_pulse, trunk, trunk_test, with_joint,
 }
 import ./reports { is_at, report }
+import ./row { Change, Row }
 
 fn spliced(loss_db: F64) -> Cable { cable_with(20_000.0, [Joint { at_m: 10_000.0, loss_db }]) }
 

@@ -2,16 +2,12 @@
 // baseline.
 
 import ./attenuation { AddedLoss }
-import ./comparison { Row, is_clear }
+import ./comparison { is_clear }
 import ./event { Millidecibels, add_losses }
+import ./row { Row, Trend, Wear }
 import ./settings { Settings }
 import ./spikes { Spike, Spikes }
 import ./steps { Step }
-
-pub type Trend = not_compared | same | worse | better
-
-// The amount is how much has been added since the baseline. It's 0 if that wasn't compared.
-pub data Wear { trend: Trend = :not_compared, added_mdb: Millidecibels = 0 }
 
 // Nothing is worse or better by less than its threshold, and what isn't compared has no amount.
 pub spec fn heeds(wear: Wear, least_mdb: Int) -> Bool {
