@@ -1,25 +1,21 @@
-// Says how each event has changed since the baseline.
+// Says how each event has changed since the baseline, going by its loss. verdict.stet has the last
+// word on the last row.
 
 import ./event { Event, Loss, Millimeters, add_losses }
 import ./evidence { Evidence }
-import ./matching { are_near, host, match_all, partner, tolerance_mm }
+import ./known_loss { cannot_explain, goes_past, known_loss, loss_around }
+import ./matching { are_near, host, match_all, partner }
 import ./row { Change, Match, Row, are_matched_once }
 import ./settings { Settings }
 import ./steps { Step }
 import ./stop_evidence { StopEvidence }
-import ./verdict {
-  Verdict, agrees_with_verdict, cannot_explain, goes_past, is_explained, judge, known_loss,
-  loss_around,
-}
+import ./verdict { Stop, Verdict, agrees_with_verdict }
 
 // The missing events are those of the baseline that this trace passes without seeing.
 pub data Comparison { rows: List<Row>, verdict: Verdict, missing_count: Size }
 
 // A change is real if it's this many times the error of the losses.
 const change_significance = 4
-
-// A trace that shows no fiber should have, if the baseline reached this many of its pulse lengths.
-const min_reach_pulses = 20
 
 // Each list ends with its trace's last event. With no baseline, that one is empty. `dark_mm` is
 // where this trace reaches its floor, and `pulse_mm` is its pulse's length.
@@ -241,41 +237,9 @@ pub fn compare(
     }
   })
 
-  // Steep fiber loses its light slowly, so it explains no end, even if it's an event.
-  is_on_steep = at_stop.cuts_steep_fiber
-  is_alike = at_stop.falls_alike and not is_on_steep
-  var verdict = judge(events[last], baseline.last(), if is_on_steep { none } else { known })
-  if verdict == :broken and at_stop.may_be_floor { verdict = :out_of_range }
-  if verdict == :broken and at_stop.may_be_tail { verdict = :uncompared_end }
-  if verdict == :broken and is_alike { verdict = :out_of_range }
-
-  // A new crack before a sound end looks like a cut there, so that's no break in itself.
-  is_early = at_stop.leaves_plain_fiber
-    and not at_stop.may_be_tail
-    and stops_early(events[last], dark_mm, baseline)
-  if is_early and verdict != :broken { verdict = :out_of_range }
-  if verdict == :out_of_range { rows[last].event.kind = :out_of_range }
-  if rows[last].change == :new and is_explained(events[last], known) {
-    rows[last].change = :not_compared
-  }
-
-  // The baseline's trace doesn't show that the light went any further than it does now.
-  if (at_stop.may_be_tail or is_alike) and rows[last].change is :new | :worse {
-    rows[last] = Row { ..rows[last], change: :not_compared, added_loss_mdb: 0 }
-  }
-
-  has_lost_more = at_stop.has_lost_more
-    and events[last].kind == :out_of_range
-    and not baseline.is_empty()
-    and rows[last].change != :worse
-
-  // No event of the baseline accounts for this, even if one is near.
-  if is_early
-      or has_lost_more
-      or (is_on_steep and verdict == :broken)
-      or has_lost_all(events[last], pulse_mm, baseline) {
-    rows[last] = Row { event: rows[last].event, change: :new, baseline: none, added_loss_mdb: 0 }
-  }
+  stop = Stop(events[last], dark_mm, pulse_mm, baseline, known, at_stop)
+  verdict = stop.verdict()
+  rows[last] = stop.last_row(rows[last], verdict)
 
   var missing_count: Size = 0
   for j, event in baseline {
@@ -284,25 +248,6 @@ pub fn compare(
   }
 
   Comparison { rows, verdict, missing_count }
-}
-
-// A cut near the instrument leaves no fiber to be seen. So does a pulse that's far too weak, and
-// both need looking at.
-fn has_lost_all(last: Event, pulse_mm: Millimeters, baseline: [Event]) -> Bool {
-  last.kind.is_final()
-    and last.distance_mm == 0
-    and baseline.last() is some(reach)
-    and reach.distance_mm >= min_reach_pulses * pulse_mm
-}
-
-// Tests whether a trace loses its light surely sooner than the baseline lost its own, and not to
-// any other loss that the baseline knew.
-fn stops_early(last: Event, dark_mm: Millimeters, baseline: [Event]) -> Bool {
-  old_stop = baseline.last() else return false
-  last.kind.is_final()
-    and not (last.is_fade() or old_stop.is_fade())
-    and old_stop.distance_mm - last.distance_mm > tolerance_mm(last, old_stop)
-    and not is_explained(last, known_loss(last, dark_mm, baseline[..baseline.size - 1], none))
 }
 
 // How one trace's events stand to the other's. An event's loss here includes that of its neighbors,

@@ -1,8 +1,13 @@
-// Says what became of the cable as a whole, from where each trace stops.
+// Says what became of the cable as a whole, and settles the last row, from where each trace stops.
+//
+// Each of those is a list of rules, and the first rule that applies decides. So their order is part
+// of what they say.
 
-import ./ending { min_end_drop_mdb }
-import ./event { Event, Kind, Loss, Millimeters, add_losses }
-import ./matching { are_near }
+import ./event { Event, Kind, Loss, Millimeters }
+import ./known_loss { is_explained, known_loss }
+import ./matching { are_near, tolerance_mm }
+import ./row { Row }
+import ./stop_evidence { StopEvidence }
 
 pub type Verdict =
   // The trace doesn't reach an end. The fiber may be sound, and this is never a break.
@@ -21,133 +26,134 @@ pub spec fn agrees_with_verdict(last: Event, verdict: Verdict) -> Bool {
   last.kind == if verdict == :out_of_range { Kind.out_of_range } else { Kind.end }
 }
 
-// A last row's dead zone ends where the trace is down to half power, which is 1.5 dB. Known losses
-// of this much can account for that, and the rest of the fall may then be at later events.
-const min_dimming_mdb = 1000
-
-// Nothing outside this stretch of the baseline can explain a trace's last event.
-spec fn is_around(earlier: Event, last: Event, dark_mm: Int) -> Bool {
-  are_near(last, earlier)
-    or (max(earlier.distance_mm, earlier.clear_at_mm)
-        >= last.distance_mm - 3 * last.distance_error_mm
-      and earlier.distance_mm - 2 * earlier.distance_error_mm < max(last.clear_at_mm, dark_mm))
+// All that's known about the place where a trace stops.
+pub data Stop {
+  event: Event,
+  // The baseline's own last event, if there is a baseline.
+  old_stop: Event?,
+  // What the baseline already lost here.
+  known: Loss?,
+  evidence: StopEvidence,
+  // The light goes on plain fiber, surely short of where the baseline's did.
+  is_early: Bool,
+  // The trace shows none of a cable that the baseline saw far along.
+  has_lost_all: Bool,
 }
 
-// A known loss is at least that of each baseline event that overlaps the last one.
-spec fn covers_overlaps(known: Loss?, last: Event, baseline: [Event]) -> Bool {
-  (if known is some(loss) { loss.mdb >= 0 }) and every earlier in baseline {
-    if last.distance_mm < earlier.clear_at_mm and earlier.distance_mm < last.clear_at_mm {
-      known is some(loss) and loss.mdb >= earlier.loss_mdb
-    }
+// `dark_mm` is where the trace reaches its floor, and `pulse_mm` is its pulse's length.
+pub fn Stop.new(
+  event: Event,
+  dark_mm: Millimeters,
+  pulse_mm: Millimeters,
+  baseline: [Event],
+  known: Loss?,
+  evidence: StopEvidence,
+) -> Stop {
+  Stop {
+    event,
+    old_stop: baseline.last(),
+    known,
+    evidence,
+    is_early: evidence.leaves_plain_fiber
+      and not evidence.may_be_tail
+      and stops_early(event, dark_mm, baseline),
+    has_lost_all: has_lost_all(event, pulse_mm, baseline),
   }
 }
 
-pub spec fn loss_around(last: Event, dark_mm: Int, baseline: [Event]) -> Int {
-  baseline.sum(earlier => if is_around(earlier, last, dark_mm) {
-    max(earlier.loss_mdb, 0)
-  } else {
-    0
-  })
-}
-
-// The baseline doesn't stop around a trace's last event.
-pub spec fn goes_past(baseline: [Event], last: Event, dark_mm: Int) -> Bool {
-  every earlier in baseline {
-    not (earlier.kind.is_final() and is_around(earlier, last, dark_mm))
-  }
-}
-
-// None of these events is around a trace's last one, or it falls 5 dB further than all that are.
-pub spec fn cannot_explain(others: [Event], last: Event, dark_mm: Int) -> Bool {
-  others.all(earlier => not is_around(earlier, last, dark_mm))
-    or (goes_past(others, last, dark_mm)
-      and last.loss_mdb >= loss_around(last, dark_mm, others) + 5000)
-}
-
-// A known loss takes nothing from elsewhere in the baseline.
-spec fn is_only_from_around(known: Loss?, last: Event, dark_mm: Int, baseline: [Event]) -> Bool {
-  (known?.mdb else 0) <= loss_around(last, dark_mm, baseline)
-    and (known is none or baseline.any(earlier => is_around(earlier, last, dark_mm)))
-    and if known is some(loss) and goes_past(baseline, last, dark_mm) { not loss.is_partial }
-}
-
-// Returns all that the baseline lost where a trace loses its light, or none if it had no event
-// there. `dark_mm` is where that trace reaches its floor, and `partner` is its last event's match.
-pub fn known_loss(last: Event, dark_mm: Millimeters, baseline: [Event], partner: Size?) -> Loss? {
-  claim covers_overlaps(result, last, baseline)
-  claim is_only_from_around(result, last, dark_mm, baseline)
-  proved require if partner is some(j) { j < baseline.size and are_near(last, baseline[j]) }
-
-  // Half power is judged over a whole pulse, so after a lesser known loss the trace may seem to dim
-  // up to half of one before its next event.
-  dim_mm = min(last.clear_at_mm + last.distance_error_mm, dark_mm)
-  var known: Loss? = none
-  for j, earlier in baseline {
-    invariant is_only_from_around(known, last, dark_mm, baseline[..j])
-
-    so_far = known else Loss { mdb: 0, error_mdb: 0, is_partial: false }
-    until_mm = max(
-      last.clear_at_mm,
-      if so_far.mdb >= min_dimming_mdb { dark_mm } else if so_far.mdb > 0 { dim_mm } else { 0 },
-    )
-    if partner != j and not may_take_light(earlier, last, until_mm) { continue }
-
-    // A gain can't bring back light that has already gone under the floor.
-    known = Loss {
-      mdb: add_losses(so_far.mdb, max(earlier.loss_mdb, 0)),
-      error_mdb: add_losses(so_far.error_mdb, earlier.loss_error_mdb),
-      is_partial: so_far.is_partial or earlier.kind.is_final(),
-    }
-  }
-
-  known
-}
-
-// Tests whether a baseline event may lie in the fall that goes from `last` to `until_mm`.
-fn may_take_light(earlier: Event, last: Event, until_mm: Millimeters) -> Bool {
-  // An error is half a pulse. A weak reflection holds a trace up for a whole one before it falls.
-  is_past = last.distance_mm >= earlier.clear_at_mm
-    and last.distance_mm - 3 * last.distance_error_mm > earlier.distance_mm
-
-  // A longer pulse may place an event late. It can also fade a whole pulse beyond the fiber's end.
-  lateness = max(earlier.distance_error_mm - last.distance_error_mm, 0)
-  not is_past
-    and earlier.distance_mm - (if earlier.is_fade() { 2 } else { 1 }) * lateness < until_mm
-}
-
-// A weaker trace can lose its light at a splitter that the baseline saw through. If the baseline
-// stopped there too, any fall is explained.
-pub fn is_explained(last: Event, known: Loss?) -> Bool {
-  known is some(loss) and (loss.is_partial or last.loss_mdb - loss.mdb < min_end_drop_mdb)
-}
-
-// `known` is what the baseline already lost at the place where this trace stops.
-pub fn judge(last: Event, baseline_last: Event?, known: Loss?) -> Verdict {
+pub fn Stop.verdict(self) -> Verdict {
   // A fade is never a break, and nor is an end that the baseline didn't see past.
-  claim if last.kind != :end { result == :out_of_range }
+  claim if @event.kind != :end { result == :out_of_range }
   claim if result == :broken {
-    baseline_last is some(b) and b.distance_mm > last.distance_mm and not are_near(last, b)
+    @old_stop is some(b) and b.distance_mm > @event.distance_mm and not are_near(@event, b)
   }
 
-  // A cut isn't excused if it's 5 dB deeper than any known loss, and well short of the old end.
-  spec is_deeper = if known is some(loss) {
-    not loss.is_partial and last.loss_mdb >= loss.mdb + 5000
+  // A cut isn't excused if it's 5 dB deeper than any known loss, and well short of the old end,
+  // unless the baseline's own trace leaves it in doubt.
+  spec is_deeper = if @known is some(loss) {
+    not loss.is_partial and @event.loss_mdb >= loss.mdb + 5000
   }
 
-  claim if last.kind == :end and is_deeper and baseline_last is some(b) {
-    spec slack = last.distance_error_mm + b.distance_error_mm + b.distance_mm / 5000
-    if b.distance_mm >= last.clear_at_mm and b.distance_mm > last.distance_mm + slack {
+  spec is_in_doubt = @evidence.may_be_floor or @evidence.may_be_tail or @evidence.falls_alike
+  claim if @event.kind == :end and is_deeper and not is_in_doubt and @old_stop is some(b) {
+    spec slack = @event.distance_error_mm + b.distance_error_mm + b.distance_mm / 5000
+    if b.distance_mm >= @event.clear_at_mm and b.distance_mm > @event.distance_mm + slack {
       result == :broken
     }
   }
 
-  if last.kind != :end { return :out_of_range }
-  before = baseline_last else return :uncompared_end
+  if @event.kind != :end { return :out_of_range }
+  before = @old_stop else return :uncompared_end
+  is_near = are_near(@event, before)
+  if before.distance_mm > @event.distance_mm and not is_near { return @verdict_if_short() }
 
-  if before.distance_mm > last.distance_mm and not are_near(last, before) {
-    return if is_explained(last, known) { :out_of_range } else { :broken }
-  }
-
+  // A new crack before a sound end looks like a cut there, so that's no break in itself.
+  if @is_early { return :out_of_range }
   if before.kind != :end { return :uncompared_end }
-  if are_near(last, before) { :same_end } else { :longer }
+  if is_near { :same_end } else { :longer }
+}
+
+// An end that the baseline saw well past is a break, unless something accounts for it.
+fn Stop.verdict_if_short(self) -> Verdict {
+  // Steep fiber loses its light slowly, so it explains no end, even if it's an event.
+  if is_explained(@event, @known) and not @evidence.cuts_steep_fiber { return :out_of_range }
+  if @evidence.may_be_floor { return :out_of_range }
+  if @evidence.may_be_tail { return :uncompared_end }
+  if @falls_as_before() { return :out_of_range }
+  :broken
+}
+
+// Returns the last row. `by_loss` is what that would be if it were judged like any other.
+pub fn Stop.last_row(self, by_loss: Row, verdict: Verdict) -> Row {
+  event = @reported_event(verdict)
+  as_new = Row { event, change: :new, baseline: none, added_loss_mdb: 0 }
+  as_uncompared = Row { ..by_loss, event, change: :not_compared, added_loss_mdb: 0 }
+
+  // The baseline's trace doesn't show that the light went any further than it does now.
+  is_excused = @evidence.may_be_tail or @falls_as_before()
+
+  // No event of the baseline accounts for these, even if one is near.
+  if @has_lost_all or @is_early { return as_new }
+  if @evidence.cuts_steep_fiber and verdict == :broken { return as_new }
+
+  // A last stretch that has lost 2 dB more is always flagged, and a row that stays worse is.
+  if @has_faded_more() and (by_loss.change != :worse or is_excused) { return as_new }
+
+  if by_loss.change is :new | :worse and is_excused { return as_uncompared }
+  if by_loss.change == :new and is_explained(@event, @known) { return as_uncompared }
+  Row { ..by_loss, event }
+}
+
+// An end that the verdict doubts isn't called one.
+fn Stop.reported_event(self, verdict: Verdict) -> Event {
+  if verdict == :out_of_range { Event { ..@event, kind: :out_of_range } } else { @event }
+}
+
+// A cut in steep fiber outweighs any likeness to the baseline beyond it.
+fn Stop.falls_as_before(self) -> Bool { @evidence.falls_alike and not @evidence.cuts_steep_fiber }
+
+fn Stop.has_faded_more(self) -> Bool {
+  @evidence.has_lost_more and @event.kind == :out_of_range and @old_stop is not none
+}
+
+// A trace that shows no fiber should have, if the baseline reached this many of its pulse lengths.
+const min_reach_pulses = 20
+
+// A cut near the instrument leaves no fiber to be seen. So does a pulse that's far too weak, and
+// both need looking at.
+fn has_lost_all(last: Event, pulse_mm: Millimeters, baseline: [Event]) -> Bool {
+  last.kind.is_final()
+    and last.distance_mm == 0
+    and baseline.last() is some(reach)
+    and reach.distance_mm >= min_reach_pulses * pulse_mm
+}
+
+// Tests whether a trace loses its light surely sooner than the baseline lost its own, and not to
+// any other loss that the baseline knew.
+fn stops_early(last: Event, dark_mm: Millimeters, baseline: [Event]) -> Bool {
+  old_stop = baseline.last() else return false
+  last.kind.is_final()
+    and not (last.is_fade() or old_stop.is_fade())
+    and old_stop.distance_mm - last.distance_mm > tolerance_mm(last, old_stop)
+    and not is_explained(last, known_loss(last, dark_mm, baseline[..baseline.size - 1], none))
 }
