@@ -4,7 +4,7 @@
 // connector is measured against. Its reading is then cut where the cable begins.
 
 import ./event { Event, Events, Millimeters, are_resolved }
-import ./reading { Reading, nothing_seen, to_mdb }
+import ./reading { Reading, to_mdb }
 import ./sections { Section, between }
 import ./steps { Fiber }
 import ./trace { Flaw, Trace, length_mm }
@@ -75,12 +75,10 @@ pub fn without_cord(take whole: Reading, cord_mm: Millimeters, doubt_mm: F64 = 0
 
   if cord_mm == 0 { return whole }
   all = whole.events.list
-  var events = Events(whole.events.resolution_mm)
-  (some(fiber), some(first)) = (whole.fiber, first_in_cable(all, cord_mm, doubt_mm)) else {
-    events.add(nothing_seen)
-    return Reading { events }
-  }
+  (some(fiber), some(first)) = (whole.fiber, first_in_cable(all, cord_mm, doubt_mm))
+    else return Reading.of_nothing(whole.events.resolution_mm)
 
+  var events = Events(whole.events.resolution_mm)
   events.add(as_first(all[first], fiber, cord_mm, whole.events.resolution_mm))
   for i in first + 1..all.size {
     invariant every j, added in events.list {

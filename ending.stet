@@ -3,7 +3,7 @@
 // A fade must never pass for an end, so an end needs three things: the backscatter is well above
 // the floor, it goes abruptly, and nothing is left of it.
 
-import ./floor { flat_db_per_km }
+import ./extent { min_floor_drop_db }
 import ./line { Line }
 import ./receiver { is_surely_gentler, least_tail_fall }
 import ./sections { Fitter, Section, between }
@@ -20,70 +20,6 @@ pub const min_sudden_drop_db = 2.0
 
 // Light that's still just above the floor may dip under it, so a fall is only known this well.
 pub const drop_error_mdb = 500
-
-// A floor that's flat but jittery takes a few km to prove itself flat, and less of it passes for
-// fiber. A later trace that showed the end there would then be called broken. So this returns the
-// index of the first section that may be such a floor, and its level.
-pub fn find_doubtful_floor(fitter: Fitter, sections: [Section], floor: F64) -> (Size, F64)? {
-  claim if result is some((index, _)) { 0 < index < sections.size }
-
-  to = (try sections.last()).span.to
-  if find_dark(fitter.signal, floor, to) is not none { return none }
-  for i in reverse 1..sections.size {
-    from = sections[i].span.from
-    drop = sections[i - 1].line.at(F64(from)) - sections[i].line.at(F64(from))
-    if drop < min_floor_drop_db { continue }
-
-    // After a heavy loss it has to be surely fiber, and after a lesser one surely not. A gain or a
-    // reflection can flatten the whole stretch, but not the sections in it.
-    line = fitter.own_line_over(from, to)
-    common = fitter.common_line(sections[i..])
-    is_doubtful = if drop >= min_sudden_drop_db {
-      not (surely_falls(fitter.signal, line) or surely_falls(fitter.signal, common))
-    } else {
-      -line.slope + 2.0 * line.slope_variance.sqrt() < fitter.signal.per_sample(flat_db_per_km)
-        and not fitter.is_unflattened(common)
-    }
-
-    return if is_doubtful { (i, line.level) } else { none }
-  }
-
-  none
-}
-
-// Returns the level that a trace stops at, if that's behind a heavy loss, with too little fiber for
-// a section.
-pub fn find_last_level(signal: Signal, last: Section) -> F64? {
-  level = signal.mean(signal.size() - signal.width / 2, signal.size())
-  is_behind = signal.size() - last.span.to >= 2 * signal.width
-  if is_behind and last.line.at(F64(signal.size())) - level >= min_sudden_drop_db {
-    level
-  } else {
-    none
-  }
-}
-
-// Fiber that's any nearer to a flat floor than this is itself flattened by it.
-const min_floor_drop_db = 0.3
-
-fn surely_falls(signal: Signal, line: Line) -> Bool {
-  -line.slope >= max(signal.per_sample(flat_db_per_km), significance * line.slope_variance.sqrt())
-}
-
-// A trace that never goes dark may have been showing a bright offset for some time. Only light has
-// a slope or a step, so this tests for one of those beyond `x`.
-pub fn falls_beyond(fitter: Fitter, sections: [Section], x: F64) -> Bool {
-  for i, section in sections {
-    to = F64(section.span.to)
-    if to <= x { continue }
-    line = fitter.own_line_over(section.span.from, section.span.to)
-    if surely_falls(fitter.signal, line) { return true }
-    next = sections.get(i + 1) else break
-    if section.line.at(to) - next.line.at(to) >= min_floor_drop_db { return true }
-  }
-
-  false
-}
 
 // A receiver may take many km to recover from the end's reflection, and falls as steadily as fiber
 // meanwhile. Damaged fiber behind a connector looks just the same, so neither is an end, and

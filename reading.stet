@@ -1,8 +1,12 @@
 // Reads one trace as a list of events.
 
-import ./ending
+import ./ending {
+  drop_error_mdb, find_dark, find_late_edge, has_cliff, last_bright, min_blinding_height_db,
+  min_end_drop_mdb, min_sudden_drop_db, stays_dark,
+}
 import ./event { Event, Events, Kind, Millidecibels, Millimeters }
 import ./evidence { falls_as_fiber }
+import ./extent { find_extent }
 import ./fitting { Fit, fit_sections }
 import ./floor { Floor, Span, find_floor }
 import ./line { Line }
@@ -11,7 +15,6 @@ import ./recovery { Recovery, find_recovery }
 import ./sections { Section }
 import ./settings { Settings }
 import ./shape { Gap, Shape, significance }
-import ./steep { with_steep_fiber }
 import ./steps { Fiber }
 import ./trace { Flaw, Signal, to_power }
 
@@ -95,122 +98,70 @@ fn read_fit(
   recovery: Recovery?,
   settings: Settings,
 ) -> Reading {
+  from signal, fit
   claim if succeeds { is_whole(result, signal.resolution_mm) }
 
-  var reading = Reading { events: Events(signal.resolution_mm) }
-  last = add_joints(edit reading, signal, floor, fit, recovery, settings) else nothing_seen
-  reading.events.add(last)
-  reading
-}
-
-// A trace with no backscatter can't tell a cut at the instrument from a pulse that's too weak.
-pub const nothing_seen = Event {
-  kind: :out_of_range,
-  distance_mm: 0,
-  distance_error_mm: 0,
-  clear_at_mm: 0,
-  loss_mdb: 0,
-  loss_error_mdb: 0,
-  reflectance_mdb: none,
-  section_loss_mdb: 0,
-  section_mdb_per_km: 0,
-}
-
-// Adds the events between sections, and returns the one after the last, if there is a section.
-fn add_joints(
-  edit reading: Reading,
-  signal: Signal,
-  found_floor: Floor,
-  take fit: Fit?,
-  recovery: Recovery?,
-  settings: Settings,
-) -> Event? {
-  from signal, fit
-  claim reading.events.resolution_mm == old reading.events.resolution_mm
-  claim if succeeds and result is some(last) { last.kind.is_final() }
-  claim if (old reading.events.list).is_empty() {
-    reading.events.list.all(e => not e.kind.is_final())
-  }
-
-  claim if (old reading.fiber) is none and reading.fiber is some(fiber) {
-    not fiber.sections.is_empty()
-  }
-
-  var floor = found_floor
-  Fit { usual, fitter, sections: steady, last_noise } = try fit
-
-  // Nothing behind a recovery's reflection is fiber.
-  lost = recovery?.spike.from else signal.size()
-  var sections = steady.filter(section => section.span.from < lost)
-  readable_db = floor.level
-  doubt = ending.find_doubtful_floor(fitter, sections, floor.level)
-  if doubt is some((index, level)) {
-    sections.truncate(index)
-    floor = floor.with_offset(level)
-  }
-
-  sections =
-    with_steep_fiber(fitter, sections, floor.level).filter(section => section.span.from < lost)
-  trust = floor.trust(signal)
-  var tail_mm: Millimeters? = none
-  if recovery is none and ending.find_slow_tail(fitter, sections, floor.level) is some(index) {
-    tail_mm = to_mm(signal, F64(sections[index].span.from))
-
-    // If the trace stops first, the light has fallen at least as far as it shows.
-    faded = try sections.last()
-    floor.level = max(floor.level, signal.level_around(max(faded.span.to - 1, 0)))
-    sections.truncate(index)
-  }
-
-  first = try sections.first()
-
+  some(Fit { usual, fitter, sections: steady, last_noise }) =
+    take fit else return Reading.of_nothing(signal.resolution_mm)
+  extent = find_extent(fitter, steady, floor, recovery)
+    else return Reading.of_nothing(signal.resolution_mm)
+  launch_db = extent.sections[0].line.at(0.0)
   var reader = Reader {
     signal,
     noise: usual.noise,
     usual: usual.slope,
     settings,
     last_x: 0.0,
-    last_level: first.line.at(0.0),
+    last_level: launch_db,
   }
 
-  for i in 1..sections.size {
-    if reader.event_between(sections[i - 1], sections[i]) is some(found) {
-      reading.events.add(found)
-    }
-  }
-
-  last = try sections.last()
-  dark = ending.find_dark(signal, floor.level, last.span.to)
-  reading.fiber = Fiber {
-    fitter,
-    sections,
-    offset: floor.offset,
-    goes_dark: dark is not none,
-    trust,
-    floor_db: readable_db,
-    has_recovery: recovery?.is_see_through == true,
-    launch_db: first.line.at(0.0),
-  }
-
+  var events = reader.read_joints(extent.sections)
   reader.noise = last_noise
+  last = extent.sections[extent.sections.size - 1]
+  dark = find_dark(signal, extent.dark_db(), last.span.to)
+  bottom = if extent.remainder is :flat(level) { level } else { extent.dark_db() }
+  (stop, edge_error_mm) = reader.event_after(last, dark, extent.dark_db(), bottom, recovery)
+  var clear_at_mm = stop.clear_at_mm
 
-  // The floor hides nothing of a fall to a level that the trace shows.
-  shown = match doubt {
-    some((_, level)) if tail_mm is none => some(level)
-    else => if dark is none { ending.find_last_level(signal, last) } else { none }
+  // A dead zone that took in all of a bright fade would take in the baseline's end too.
+  if extent.remainder is :fade(from, _) { clear_at_mm = min(clear_at_mm, to_mm(signal, F64(from))) }
+  kind: Kind = if extent.is_given_up() { :out_of_range } else { stop.kind }
+  events.add(Event { ..stop, kind, clear_at_mm })
+  fiber = Fiber {
+    fitter,
+    offset: extent.floor.offset,
+    goes_dark: extent.goes_dark,
+    trust: extent.floor.trust(signal),
+    sections: extent.sections,
+    floor_db: floor.level,
+    has_recovery: recovery?.is_see_through == true,
+    launch_db,
   }
 
-  if shown is some(level) { floor = floor.with_offset(level) }
-  dim = ending.find_dark(signal, floor.level, last.span.to)
-  if dim is some(at) { reading.dark_mm = to_mm(signal, F64(at)) }
-  (stop, edge_error_mm) =
-    reader.event_after(last, dim, floor.level, shown else floor.level, recovery)
-  reading.edge_error_mm = edge_error_mm
-  if shown is none and tail_mm is none { return stop }
+  Reading {
+    events,
+    dark_mm: if dark is some(at) { to_mm(signal, F64(at)) } else { 0 },
+    edge_error_mm,
+    fiber,
+  }
+}
 
-  // A dead zone that took in all of a bright tail would take in the baseline's end too.
-  clear_at_mm = min(stop.clear_at_mm, tail_mm else stop.clear_at_mm)
-  Event { ..stop, kind: :out_of_range, clear_at_mm }
+// A trace with no backscatter can't tell a cut at the instrument from a pulse that's too weak.
+pub fn Reading.of_nothing(resolution_mm: Millimeters) -> Reading {
+  var events = Events(resolution_mm)
+  events.add(Event {
+    kind: :out_of_range,
+    distance_mm: 0,
+    distance_error_mm: 0,
+    clear_at_mm: 0,
+    loss_mdb: 0,
+    loss_error_mdb: 0,
+    reflectance_mdb: none,
+    section_loss_mdb: 0,
+    section_mdb_per_km: 0,
+  })
+
+  Reading { events }
 }
 
 // Walks along the sections, and remembers where the fiber since the last event began.
@@ -221,6 +172,21 @@ type Reader {
   settings: Settings,
   last_x: F64,
   last_level: F64,
+}
+
+// Returns the events between the sections.
+fn Reader.read_joints(edit self, sections: [Section]) -> Events {
+  claim if succeeds {
+    result.resolution_mm == old @signal.resolution_mm
+      and result.list.all(e => not e.kind.is_final())
+  }
+
+  var events = Events(@signal.resolution_mm)
+  for i in 1..sections.size {
+    if @event_between(sections[i - 1], sections[i]) is some(found) { events.add(found) }
+  }
+
+  events
 }
 
 // Returns none if the sections meet with no real step, as where only the slope changes.
@@ -297,15 +263,15 @@ fn Reader.event_after(
     some(found) =>
       (found.last_blind(@signal, last.line.at(shape.start)), found.late_edge(@signal, shape.start))
     none => (
-      ending.last_bright(@signal, last.line, span.from, span.to),
-      ending.find_late_edge(@signal, floor, last.line, shape.start, dark),
+      last_bright(@signal, last.line, span.from, span.to),
+      find_late_edge(@signal, floor, last.line, shape.start, dark),
     )
   }
 
   is_abrupt = edge is not none
     or recovery is not none
-    or ending.has_cliff(@signal, floor, last.line, bright)
-    or (shape.height_db is some(height) and height >= ending.min_blinding_height_db)
+    or has_cliff(@signal, floor, last.line, bright)
+    or (shape.height_db is some(height) and height >= min_blinding_height_db)
 
   // Steep fiber would have lost much more by the time that a spike is over, as would any by the end
   // of a recovery.
@@ -317,7 +283,7 @@ fn Reader.event_after(
   }
 
   drop = last.line.at(top) - bottom
-  if not (is_abrupt and drop >= ending.min_sudden_drop_db) { return (fade, 0) }
+  if not (is_abrupt and drop >= min_sudden_drop_db) { return (fade, 0) }
 
   // What's lost on the way to a recovery's reflection isn't lost at it.
   own_drop = match recovery {
@@ -326,14 +292,14 @@ fn Reader.event_after(
   }
 
   // Otherwise this is a heavy loss, and the fiber may go on beyond it.
-  is_end = to_mdb(own_drop) >= ending.min_end_drop_mdb
-    and ending.stays_dark(@signal, floor, dark, @usual.slope, recovery?.line)
+  is_end = to_mdb(own_drop) >= min_end_drop_mdb
+    and stays_dark(@signal, floor, dark, @usual.slope, recovery?.line)
   kind: Kind = if is_end { :end } else { :out_of_range }
   clear = max(F64(bright), edge.map(at => F64(at) + @signal.pulse / 2.0) else 0.0)
   stop = Event {
     ..@event(Shape { ..shape, kind }, last, drop),
     clear_at_mm: to_mm(@signal, clear),
-    loss_error_mdb: ending.drop_error_mdb,
+    loss_error_mdb: drop_error_mdb,
   }
 
   // Where steep fiber stops is harder to see, so that may be a whole pulse off.

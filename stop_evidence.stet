@@ -1,8 +1,9 @@
 // Looks at what the baseline's trace shows around the place where the later trace stops.
 // verdict.stet decides what follows from that.
 
-import ./ending { falls_beyond, fiber_beyond, min_end_drop_mdb, min_sudden_drop_db }
+import ./ending { fiber_beyond, min_end_drop_mdb, min_sudden_drop_db }
 import ./event { Event }
+import ./extent { falls_beyond }
 import ./matching { tolerance_mm }
 import ./receiver { is_fast, least_tail_fall }
 import ./sections { Fitter, Section, between }
