@@ -4,10 +4,10 @@
 // them. It follows how far one trace lies below the other, on plain fiber that both show. The loss
 // that was added between two places is how much that grows, and whatever is unchanged cancels.
 
-import ./event { Event, Millidecibels, Millimeters }
+import ./event { Event, Millidecibels, Millimeters, to_mdb }
 import ./line { Line }
 import ./matching { partner }
-import ./steps { Fiber, Step, Stretch, difference_over, has_cord, overlap, to_mdb }
+import ./steps { Fiber, Step, Stretch, difference_over, has_cord, overlap }
 
 pub data AddedLoss {
   // Ahead of the first fiber that both traces show, if their levels can be compared as they are.

@@ -4,10 +4,10 @@
 // connector is measured against. Its reading is then cut where the cable begins.
 
 import ./event { Event, Events, Millimeters, are_resolved }
-import ./reading { Reading, to_mdb }
+import ./reading { Fall, Reading }
 import ./sections { Section, between }
 import ./steps { Fiber }
-import ./trace { Flaw, Trace, length_mm }
+import ./trace { Flaw, Trace, length_mm, to_mdb_or_fail }
 
 // Returns how far a trace's last sample is from the instrument.
 spec fn reach_mm(trace: Trace) -> F64 {
@@ -105,8 +105,7 @@ pub fn without_cord(take whole: Reading, cord_mm: Millimeters, doubt_mm: F64 = 0
   sections = sections_from(all[first], fiber, cord_mm, doubt_mm)
   Reading {
     events,
-    dark_mm: beyond(whole.dark_mm, cord_mm),
-    edge_error_mm: whole.edge_error_mm,
+    fall: Fall { ..whole.fall, dark_mm: beyond(whole.fall.dark_mm, cord_mm) },
     fiber: Fiber { ..fiber, sections, cord_mm: F64(cord_mm), launch_mm: F64(launch_mm - cord_mm) },
   }
 }
@@ -167,8 +166,8 @@ fn as_first(event: Event, fiber: Fiber, cord_mm: Millimeters, pulse_mm: Millimet
   to = fiber.sections[section_before(event, fiber)].line.at(shown_at(event.distance_mm, fiber))
   Event {
     ..first,
-    section_loss_mdb: to_mdb(from - to),
-    section_mdb_per_km: to_mdb((from - to) / (F64(first.distance_mm) / 1e6)),
+    section_loss_mdb: to_mdb_or_fail(from - to),
+    section_mdb_per_km: to_mdb_or_fail((from - to) / (F64(first.distance_mm) / 1e6)),
   }
 }
 

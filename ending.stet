@@ -3,13 +3,14 @@
 // A fade must never pass for an end, so an end needs three things: the backscatter is well above
 // the floor, it goes abruptly, and nothing is left of it.
 
-import ./extent { min_floor_drop_db }
+import ./extent { Extent, min_floor_drop_db }
 import ./line { Line }
 import ./receiver { is_surely_gentler, least_tail_fall }
+import ./recovery { Recovery }
 import ./sections { Fitter, Section, between }
-import ./shape { min_height_db, significance }
+import ./shape { Shape, min_height_db, significance }
 import ./stats
-import ./trace { Signal, to_power }
+import ./trace { Signal, to_mdb_or_fail, to_power }
 
 // An end is a fall of at least this much before the floor hides the trace. The floor is itself some
 // dB above the noise, so that's far more than a joint or a two-way splitter loses.
@@ -20,6 +21,97 @@ pub const min_sudden_drop_db = 2.0
 
 // Light that's still just above the floor may dip under it, so a fall is only known this well.
 pub const drop_error_mdb = 500
+
+// A sudden loss of light after the last section. Its places count samples.
+pub data Edge {
+  // How far the trace falls in all, and how much of that is lost at the edge itself.
+  drop_db: F64,
+  own_drop_db: F64,
+  // The last place where the light could be hiding more fiber.
+  bright: Size,
+  // Where the light goes, if the fall leads through joints or steep fiber first.
+  late: Size?,
+  // The line of any recovery, which goes on under the floor.
+  recovery: Line? = none,
+}
+
+// Returns none if the trace only fades. `shape` is that of the fall from `last` to `dark`.
+pub fn find_edge(signal: Signal, extent: Extent, last: Section, shape: Shape, dark: Size) -> Edge? {
+  edge = match extent.remainder {
+    :recovery(recovery) => edge_at_reflection(signal, extent, last, shape.start, recovery)
+    else => try find_abrupt_edge(signal, extent, last, shape, dark)
+  }
+
+  if edge.drop_db >= min_sudden_drop_db { edge } else { none }
+}
+
+// The light is lost at a recovery's reflection, however slowly the trace falls from there.
+fn edge_at_reflection(
+  signal: Signal,
+  extent: Extent,
+  last: Section,
+  start: F64,
+  recovery: Recovery,
+) -> Edge {
+  top_db = last.line.at(start)
+  late = recovery.late_edge(signal, start)
+  Edge {
+    drop_db: extent.drop_from(top_db),
+    // What's lost on the way to the reflection isn't lost at it.
+    own_drop_db: extent.drop_from(
+      if late is none { top_db } else { min(top_db, recovery.base_db) }
+    ),
+    bright: recovery.last_blind(signal, top_db),
+    late,
+    recovery: recovery.line,
+  }
+}
+
+fn find_abrupt_edge(
+  signal: Signal,
+  extent: Extent,
+  last: Section,
+  shape: Shape,
+  dark: Size,
+) -> Edge? {
+  bright = last_bright(signal, last.line, last.span.to, dark)
+  late = find_late_edge(signal, extent.dark_db(), last.line, shape.start, dark)
+  is_abrupt = late is not none
+    or has_cliff(signal, extent.dark_db(), last.line, bright)
+    or (shape.height_db is some(height) and height >= min_blinding_height_db)
+  if not is_abrupt { return none }
+
+  // Steep fiber would have lost much more by the time that a spike is over.
+  is_spiked =
+    signal.window(last.span.to, dark).any(db => db > last.line.at(F64(last.span.to)) + 0.5)
+  top = if last.is_steep and is_spiked { shape.start } else { F64(bright) }
+  drop_db = extent.drop_from(last.line.at(top))
+  Edge { drop_db, own_drop_db: drop_db, bright, late }
+}
+
+// An edge that's no end is a heavy loss, and the fiber may go on beyond it. `slope` is the fiber's.
+pub fn Edge.is_end(self, signal: Signal, extent: Extent, dark: Size, slope: F64) -> Bool {
+  not extent.is_given_up()
+    and to_mdb_or_fail(@own_drop_db) >= min_end_drop_mdb
+    and stays_dark(signal, extent.dark_db(), dark, slope, @recovery)
+}
+
+// Returns where the edge's dead zone ends.
+pub fn Edge.clear_at(self, signal: Signal, extent: Extent) -> F64 {
+  clear = max(F64(@bright), @late.map(at => F64(at) + signal.pulse / 2.0) else 0.0)
+
+  // A dead zone that took in all of a bright fade would take in the baseline's end too.
+  if extent.remainder is :fade(from, _) { min(clear, F64(from)) } else { clear }
+}
+
+// Returns how far beyond `start` the light may really go.
+pub fn Edge.error(self, signal: Signal, last: Section, start: F64) -> F64 {
+  match @late {
+    some(at) => F64(at) + signal.pulse / 4.0 - start
+    // Where steep fiber stops is harder to see, so that may be a whole pulse off.
+    none => if last.is_steep { signal.pulse } else { 0.0 }
+  }
+}
 
 // A receiver may take many km to recover from the end's reflection, and falls as steadily as fiber
 // meanwhile. Damaged fiber behind a connector looks just the same, so neither is an end, and
@@ -204,7 +296,7 @@ const max_edge_pulses = 1.25
 
 // A fall from `start` may lead through joints or steep fiber before the light goes. If it then goes
 // like an end, this returns the sample where the trace turns down, which may be a pulse late.
-pub fn find_late_edge(signal: Signal, floor: F64, before: Line, start: F64, dark: Size) -> Size? {
+fn find_late_edge(signal: Signal, floor: F64, before: Line, start: F64, dark: Size) -> Size? {
   from = start.to_int_clamped(0, dark)
   lit = signal.window(from, dark)
   last = try lit.find_last_where(level => level > floor)
@@ -238,7 +330,7 @@ pub fn find_late_edge(signal: Signal, floor: F64, before: Line, start: F64, dark
 // Tests that there's only noise from `dark` on, and the last of any recovery that follows this
 // line. Backscatter that's too weak to fit a line to still shows, by being brighter near there than
 // at the far end of the trace.
-pub fn stays_dark(signal: Signal, floor: F64, dark: Size, slope: F64, recovery: Line?) -> Bool {
+fn stays_dark(signal: Signal, floor: F64, dark: Size, slope: F64, recovery: Line?) -> Bool {
   width = signal.width
   from = dark + width
   cells = (signal.size() - from) / width

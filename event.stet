@@ -7,6 +7,13 @@ pub type Millimeters = Int where 0 <= it <= 1_000_000_000_000_000
 // Thousandths of a dB.
 pub type Millidecibels = Int where -(1 << 60) <= it <= 1 << 60
 
+// Only levels that no fiber gives can make this none.
+pub fn to_mdb(db: F64) -> Millidecibels? {
+  (db * 1000.0).round().to_int(-1_000_000_000, 1_000_000_000)
+}
+
+pub fn to_db(mdb: Int) -> F64 { F64(mdb) / 1000.0 }
+
 pub type Kind =
   // A step with no reflection, such as a fusion splice or a bend.
   | splice

@@ -85,6 +85,12 @@ pub fn Extent.dark_db(self) -> F64 {
   }
 }
 
+// Returns how far the light falls from a level. The floor hides nothing of a fall to a flat stretch
+// that the trace shows.
+pub fn Extent.drop_from(self, level_db: F64) -> F64 {
+  level_db - if @remainder is :flat(flat_db) { flat_db } else { @dark_db() }
+}
+
 // The fiber may go on in a stretch that was given up, so the trace shows no end.
 pub fn Extent.is_given_up(self) -> Bool { @remainder is :flat(_) | :fade(_, _) }
 

@@ -185,7 +185,7 @@ export fn locate(trace: Trace, baseline: Trace?, settings: Settings, edit table:
 
   found = compare(
     reading.events.list,
-    reading.dark_mm,
+    reading.fall.dark_mm,
     signal.pulse_mm(),
     earlier.events,
     earlier.evidence,
@@ -194,7 +194,7 @@ export fn locate(trace: Trace, baseline: Trace?, settings: Settings, edit table:
   )
   var compared = found.rows
   if found.verdict == :broken and edit compared.last() is some(end) {
-    end.event = with_edge_error(end.event, reading.edge_error_mm)
+    end.event = with_edge_error(end.event, reading.fall.edge_error_mm)
   }
 
   rows = with_wear(compared, earlier.added_loss, earlier.spikes, settings)
@@ -228,7 +228,10 @@ fn with_edge_error(end: Event, error_mm: Millimeters) -> Event {
 fn with_whole_fall(reading: Reading) -> List<Event> {
   var events = copy reading.events.list
   if reading.fiber?.has_recovery == true { return events }
-  if edit events.last() is some(last) { last.clear_at_mm = max(last.clear_at_mm, reading.dark_mm) }
+  if edit events.last() is some(last) {
+    last.clear_at_mm = max(last.clear_at_mm, reading.fall.dark_mm)
+  }
+
   events
 }
 

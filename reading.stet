@@ -1,12 +1,9 @@
 // Reads one trace as a list of events.
 
-import ./ending {
-  drop_error_mdb, find_dark, find_late_edge, has_cliff, last_bright, min_blinding_height_db,
-  min_end_drop_mdb, min_sudden_drop_db, stays_dark,
-}
-import ./event { Event, Events, Kind, Millidecibels, Millimeters }
+import ./ending { drop_error_mdb, find_dark, find_edge }
+import ./event { Event, Events, Kind, Millidecibels, Millimeters, to_db }
 import ./evidence { falls_as_fiber }
-import ./extent { find_extent }
+import ./extent { Extent, find_extent }
 import ./fitting { Fit, fit_sections }
 import ./floor { Floor, Span, find_floor }
 import ./line { Line }
@@ -16,19 +13,25 @@ import ./sections { Section }
 import ./settings { Settings }
 import ./shape { Gap, Shape, significance }
 import ./steps { Fiber }
-import ./trace { Flaw, Signal, to_power }
+import ./trace { Flaw, Signal, to_mdb_or_fail, to_power }
 
 pub data Reading {
   // The last event is the fiber's end, or the place where the trace goes out of range.
   events: Events,
-  // Where the trace reaches its floor, or 0 if it doesn't. The last event's loss is all of the fall
-  // until there.
-  dark_mm: Millimeters = 0,
-  // How far from the last event the light may really go, if that follows steep fiber or holds
-  // joints. Otherwise this is 0.
-  edge_error_mm: Millimeters = 0,
+  fall: Fall = Fall {},
   // This is none if the trace shows no backscatter.
   fiber: Fiber? = none,
+}
+
+// How the light goes at a trace's last event. A group may come to hold that event, so this isn't
+// part of it.
+pub data Fall {
+  // Where the trace reaches its floor, or 0 if it doesn't. The event's loss is all of the fall
+  // until there.
+  dark_mm: Millimeters = 0,
+  // How far from the event the light may really go, if that follows steep fiber or holds joints.
+  // Otherwise this is 0.
+  edge_error_mm: Millimeters = 0,
 }
 
 // Its last event, and no other, is where the trace stops, and any fiber has a section.
@@ -117,16 +120,8 @@ fn read_fit(
 
   var events = reader.read_joints(extent.sections)
   reader.noise = last_noise
-  last = extent.sections[extent.sections.size - 1]
-  dark = find_dark(signal, extent.dark_db(), last.span.to)
-  bottom = if extent.remainder is :flat(level) { level } else { extent.dark_db() }
-  (stop, edge_error_mm) = reader.event_after(last, dark, extent.dark_db(), bottom, recovery)
-  var clear_at_mm = stop.clear_at_mm
-
-  // A dead zone that took in all of a bright fade would take in the baseline's end too.
-  if extent.remainder is :fade(from, _) { clear_at_mm = min(clear_at_mm, to_mm(signal, F64(from))) }
-  kind: Kind = if extent.is_given_up() { :out_of_range } else { stop.kind }
-  events.add(Event { ..stop, kind, clear_at_mm })
+  ending = reader.read_ending(extent)
+  events.add(ending.event)
   fiber = Fiber {
     fitter,
     offset: extent.floor.offset,
@@ -138,12 +133,7 @@ fn read_fit(
     launch_db,
   }
 
-  Reading {
-    events,
-    dark_mm: if dark is some(at) { to_mm(signal, F64(at)) } else { 0 },
-    edge_error_mm,
-    fiber,
-  }
+  Reading { events, fall: ending.fall, fiber }
 }
 
 // A trace with no backscatter can't tell a cut at the instrument from a pulse that's too weak.
@@ -223,7 +213,7 @@ fn Reader.event_between(edit self, near: Section, far: Section) -> Event? {
   found = Event {
     ..@event(shape, near, loss),
     clear_at_mm: to_mm(@signal, F64(span.to)),
-    loss_error_mdb: to_mdb(error),
+    loss_error_mdb: to_mdb_or_fail(error),
   }
 
   (@last_x, @last_level) = (x, after)
@@ -241,74 +231,32 @@ fn Reader.level_before(self, section: Section, x: F64) -> F64 {
   section.line.at(known_from) - @usual.slope * (known_from - x)
 }
 
-// Returns the last event, and its edge's error. A sudden fall is measured down to `bottom`.
-fn Reader.event_after(
-  self,
-  last: Section,
-  first_dark: Size?,
-  floor: F64,
-  bottom: F64,
-  recovery: Recovery?,
-) -> (Event, Millimeters) {
-  proved require if first_dark is some(at) { last.span.to <= at }
+data Ending { event: Event, fall: Fall = Fall {} }
 
-  reach = F64(last.span.to)
-  fade = @event(Shape { kind: :out_of_range, start: reach, height_db: none }, last, 0.0)
-  dark = first_dark else return (fade, 0)
+// Reads what follows the last section. That's a plain fade, unless the light goes at an edge.
+fn Reader.read_ending(self, extent: Extent) -> Ending {
+  proved require not extent.sections.is_empty()
+  claim if succeeds { result.event.kind.is_final() }
+
+  last = extent.sections[extent.sections.size - 1]
+  fade = @event(Shape { kind: :out_of_range, start: F64(last.span.to), height_db: none }, last, 0.0)
+  dark = find_dark(@signal, extent.dark_db(), last.span.to) else return Ending { event: fade }
+  dark_mm = to_mm(@signal, F64(dark))
 
   span = Span { from: last.span.to, to: dark }
-  darkness = Line { ..last.line, level: floor, slope: 0.0 }
-  shape = @gap(span, span, last, darkness).shape()
-  (bright, edge) = match recovery {
-    some(found) =>
-      (found.last_blind(@signal, last.line.at(shape.start)), found.late_edge(@signal, shape.start))
-    none => (
-      last_bright(@signal, last.line, span.from, span.to),
-      find_late_edge(@signal, floor, last.line, shape.start, dark),
-    )
-  }
+  shape = @gap(span, span, last, Line { ..last.line, level: extent.dark_db(), slope: 0.0 }).shape()
+  edge = find_edge(@signal, extent, last, shape, dark)
+    else return Ending { event: fade, fall: Fall { dark_mm } }
 
-  is_abrupt = edge is not none
-    or recovery is not none
-    or has_cliff(@signal, floor, last.line, bright)
-    or (shape.height_db is some(height) and height >= min_blinding_height_db)
-
-  // Steep fiber would have lost much more by the time that a spike is over, as would any by the end
-  // of a recovery.
-  is_spiked = @signal.window(span.from, span.to).any(db => db > last.line.at(reach) + 0.5)
-  top = if recovery is not none or (last.is_steep and is_spiked) {
-    shape.start
-  } else {
-    F64(bright)
-  }
-
-  drop = last.line.at(top) - bottom
-  if not (is_abrupt and drop >= min_sudden_drop_db) { return (fade, 0) }
-
-  // What's lost on the way to a recovery's reflection isn't lost at it.
-  own_drop = match recovery {
-    some(found) if edge is not none => min(drop, found.base_db - bottom)
-    else => drop
-  }
-
-  // Otherwise this is a heavy loss, and the fiber may go on beyond it.
-  is_end = to_mdb(own_drop) >= min_end_drop_mdb
-    and stays_dark(@signal, floor, dark, @usual.slope, recovery?.line)
-  kind: Kind = if is_end { :end } else { :out_of_range }
-  clear = max(F64(bright), edge.map(at => F64(at) + @signal.pulse / 2.0) else 0.0)
-  stop = Event {
-    ..@event(Shape { ..shape, kind }, last, drop),
-    clear_at_mm: to_mm(@signal, clear),
+  kind: Kind = if edge.is_end(@signal, extent, dark, @usual.slope) { :end } else { :out_of_range }
+  event = Event {
+    ..@event(Shape { ..shape, kind }, last, edge.drop_db),
+    clear_at_mm: to_mm(@signal, edge.clear_at(@signal, extent)),
     loss_error_mdb: drop_error_mdb,
   }
 
-  // Where steep fiber stops is harder to see, so that may be a whole pulse off.
-  doubt = match edge {
-    some(at) => F64(at) + @signal.pulse / 4.0 - shape.start
-    none => if last.is_steep { @signal.pulse } else { 0.0 }
-  }
-
-  (stop, to_mm(@signal, doubt))
+  edge_error_mm = to_mm(@signal, edge.error(@signal, last, shape.start))
+  Ending { event, fall: Fall { dark_mm, edge_error_mm } }
 }
 
 fn Reader.gap(self, span: Span, search: Span, near: Section, after: Line) -> Gap {
@@ -327,11 +275,11 @@ fn Reader.event(self, shape: Shape, near: Section, loss_db: F64) -> Event {
     distance_mm: to_mm(@signal, shape.start),
     distance_error_mm: to_mm(@signal, F64(@signal.width / 2)),
     clear_at_mm: to_mm(@signal, shape.start),
-    loss_mdb: to_mdb(loss_db),
+    loss_mdb: to_mdb_or_fail(loss_db),
     loss_error_mdb: 0,
     reflectance_mdb: shape.height_db.map(height => @reflectance(height)),
-    section_loss_mdb: to_mdb(section_loss),
-    section_mdb_per_km: to_mdb(section_loss / section_km),
+    section_loss_mdb: to_mdb_or_fail(section_loss),
+    section_mdb_per_km: to_mdb_or_fail(section_loss / section_km),
   }
 }
 
@@ -339,7 +287,7 @@ fn Reader.event(self, shape: Shape, near: Section, loss_db: F64) -> Event {
 fn Reader.reflectance(self, height_db: F64) -> Millidecibels {
   // The height stays in dB, since that of a wild trace may be too great to have a power.
   ratio = (1.0 - to_power(-height_db)) * @signal.pulse_width_ns
-  to_mdb(to_db(@settings.backscatter_mdb) + 2.0 * height_db + 10.0 * ratio.log10())
+  to_mdb_or_fail(to_db(@settings.backscatter_mdb) + 2.0 * height_db + 10.0 * ratio.log10())
 }
 
 // An event that seems to begin just before the first sample is at the instrument.
@@ -347,9 +295,3 @@ fn to_mm(signal: Signal, x: F64) -> Millimeters {
   mm = (max(x, 0.0) * signal.mm_per_sample).round()
   mm.to_int(0, 1_000_000_000_000) else fail Flaw.not_a_fiber
 }
-
-pub fn to_mdb(db: F64) -> Millidecibels {
-  (db * 1000.0).round().to_int(-1_000_000_000, 1_000_000_000) else fail Flaw.not_a_fiber
-}
-
-fn to_db(mdb: Int) -> F64 { F64(mdb) / 1000.0 }

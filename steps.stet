@@ -4,7 +4,7 @@
 // So one trace is subtracted from the other, after blurring that of the shorter pulse to match, and
 // the lines are fitted to what's left. Whatever both show then cancels.
 
-import ./event { Event, Millidecibels }
+import ./event { Event, Millidecibels, to_mdb }
 import ./floor { Trust }
 import ./line { Line, Moments }
 import ./sections { Fitter, Section, own_slope_cost }
@@ -253,11 +253,6 @@ pub fn shortfalls(
   }
 
   found
-}
-
-// Only levels that no fiber gives can make this none.
-pub fn to_mdb(db: F64) -> Millidecibels? {
-  (db * 1000.0).round().to_int(-1_000_000_000, 1_000_000_000)
 }
 
 // A line is fitted to at most this many parts of a stretch.

@@ -1,6 +1,6 @@
 // Checks a trace as it comes in, and puts it in the form that the analysis reads.
 
-import ./event { Millimeters }
+import ./event { Millidecibels, Millimeters, to_mdb }
 
 // What an instrument recorded. Sample 0 is at the instrument's own connector.
 pub data Trace {
@@ -32,6 +32,9 @@ pub type Flaw =
   | not_a_fiber
   // The cord's length is negative, or reaches the trace's last sample.
   | bad_cord
+
+// An event can't do without its figures, so a trace is refused if one is out of range.
+pub fn to_mdb_or_fail(db: F64) -> Millidecibels { to_mdb(db) else fail Flaw.not_a_fiber }
 
 // Light covers this many millimeters of vacuum in a nanosecond.
 const light_speed = 299.792458
