@@ -5,6 +5,7 @@ import ./event { Event, Loss, Millimeters, add_losses }
 import ./evidence { Evidence }
 import ./known_loss { cannot_explain, goes_past, known_loss, loss_around }
 import ./matching { are_near, host, match_all, partner }
+import ./reading { Fall }
 import ./row { Change, Match, Row, are_matched_once }
 import ./settings { Settings }
 import ./steps { Step }
@@ -17,11 +18,11 @@ pub data Comparison { rows: List<Row>, verdict: Verdict, missing_count: Size }
 // A change is real if it's this many times the error of the losses.
 const change_significance = 4
 
-// Each list ends with its trace's last event. With no baseline, that one is empty. `dark_mm` is
-// where this trace reaches its floor, and `pulse_mm` is its pulse's length.
+// Each list ends with its trace's last event. With no baseline, that one is empty. `fall` and
+// `pulse_mm` are the later trace's.
 pub fn compare(
   events: [Event],
-  dark_mm: Millimeters,
+  fall: Fall,
   pulse_mm: Millimeters,
   baseline: [Event],
   evidence: [Evidence],
@@ -30,12 +31,23 @@ pub fn compare(
 ) -> Comparison {
   require not events.is_empty(), evidence.size == events.size
 
-  // Each event gets its row, and only the last one's kind may change.
+  // Each event gets its row, and only the last one's kind and distance error may change.
   claim result.rows.size == events.size
   claim every i, row in result.rows {
-    row.event == Event { ..events[i], kind: row.event.kind }
-      and (row.event.kind == events[i].kind or i == events.size - 1)
+    spec (kind, distance_error_mm) = (row.event.kind, row.event.distance_error_mm)
+    row.event == Event { ..events[i], kind, distance_error_mm }
+      and (row.event == events[i] or i == events.size - 1)
   }
+
+  // That error only grows for a break, to reach where the light goes within its dead zone.
+  spec cut = events[events.size - 1]
+  spec reach_mm = min(fall.edge_error_mm, cut.clear_at_mm - cut.distance_mm - 1)
+  claim result.rows[events.size - 1].event.distance_error_mm
+    == if result.verdict == :broken {
+      max(cut.distance_error_mm, reach_mm)
+    } else {
+      cut.distance_error_mm
+    }
 
   claim every i, row in result.rows {
     if partner(events, i, baseline) is some(j) and (row.change != :new or i < events.size - 1) {
@@ -109,7 +121,6 @@ pub fn compare(
   }
 
   // A trace that shows no fiber is new if the baseline reached 20 of its pulse lengths.
-  spec cut = events[events.size - 1]
   spec is_new = result.rows[events.size - 1].change == :new
   spec is_all_lost = cut.kind.is_final()
     and cut.distance_mm == 0
@@ -156,7 +167,7 @@ pub fn compare(
     and not last.is_fade()
     and last.distance_mm - cut.distance_mm
       > cut.distance_error_mm + last.distance_error_mm + last.distance_mm / 5000
-  claim if is_short and cannot_explain(baseline[..baseline.size - 1], cut, dark_mm) {
+  claim if is_short and cannot_explain(baseline[..baseline.size - 1], cut, fall.dark_mm) {
     is_new and result.verdict is :broken | :out_of_range
   }
 
@@ -191,8 +202,8 @@ pub fn compare(
       and not at_stop.may_be_floor
       and not may_be_tail
       and not falls_alike
-      and goes_past(baseline, cut, dark_mm)
-      and cut.loss_mdb >= loss_around(cut, dark_mm, baseline) + 5000 {
+      and goes_past(baseline, cut, fall.dark_mm)
+      and cut.loss_mdb >= loss_around(cut, fall.dark_mm, baseline) + 5000 {
     result.verdict == :broken
   }
 
@@ -212,7 +223,7 @@ pub fn compare(
 
   // The last row's fall is compared with all that the baseline lost there, and not just its match.
   last = events.size - 1
-  known = known_loss(events[last], dark_mm, baseline, now.partners[last])
+  known = known_loss(events[last], fall.dark_mm, baseline, now.partners[last])
   if now.partners[last] is some(j) and known is some(loss) {
     before.losses[j] = Loss { ..loss, is_partial: loss.is_partial or before.losses[j].is_partial }
   }
@@ -237,7 +248,7 @@ pub fn compare(
     }
   })
 
-  stop = Stop(events[last], dark_mm, pulse_mm, baseline, known, at_stop)
+  stop = Stop(events[last], fall, pulse_mm, baseline, known, at_stop)
   verdict = stop.verdict()
   rows[last] = stop.last_row(rows[last], verdict)
 

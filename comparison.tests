@@ -6,7 +6,7 @@ fn compared(now: List<Event>, before: List<Event>, dark_m: Int = 0) -> Compariso
   evidence = placed(now).map(event => Evidence { step: step_of(event, before) })
   compare(
     placed(now),
-    dark_m * 1000,
+    Fall { dark_mm: dark_m * 1000 },
     10_000,
     placed(before),
     evidence,
@@ -46,19 +46,15 @@ test "a change that the noise could explain is no change" {
   expect compared([noisy, end_at(900)], [event_at(100), end_at(900)]).changes() == [:same, :same]
 }
 
+fn first_row(now: [Event], before: [Event], evidence: [Evidence]) -> Row {
+  compare(now, Fall {}, 10_000, before, evidence, StopEvidence {}, Settings {}).rows[0]
+}
+
 // Judges an event with no match, by how far its loss is from what the baseline's trace shows.
 fn unmatched(kind: Kind, added_mdb: Int, error_mdb: Int) -> Change {
   now = placed([event_at(100, 300, kind), end_at(900)])
   evidence = [Evidence { step: Step { added_mdb, error_mdb } }, Evidence {}]
-  compare(
-    now,
-    0,
-    10_000,
-    placed([end_at(900)]),
-    evidence,
-    StopEvidence {},
-    Settings {},
-  ).rows[0].change
+  first_row(now, placed([end_at(900)]), evidence).change
 }
 
 test unmatched {
@@ -84,15 +80,7 @@ test "an event whose loss can't be measured in both traces is only new for its r
 
   now = placed([event_at(100, 300, kind), end_at(900)])
   evidence = [Evidence { is_new_reflection }, Evidence {}]
-  expect compare(
-    now,
-    0,
-    10_000,
-    placed([end_at(900)]),
-    evidence,
-    StopEvidence {},
-    Settings {},
-  ).rows[0].change == change
+  expect first_row(now, placed([end_at(900)]), evidence).change == change
 }
 
 // Judges a splice whose two tables differ by `listed_mdb`, and whose traces by `added_mdb`.
@@ -100,7 +88,7 @@ fn matched(listed_mdb: Int, added_mdb: Int, error_mdb: Int) -> (Change, Int) {
   now = placed([event_at(100, 500 + listed_mdb), end_at(900)])
   before = placed([event_at(100, 500), end_at(900)])
   evidence = [Evidence { step: Step { added_mdb, error_mdb } }, Evidence {}]
-  row = compare(now, 0, 10_000, before, evidence, StopEvidence {}, Settings {}).rows[0]
+  row = first_row(now, before, evidence)
   (row.change, row.added_loss_mdb)
 }
 
@@ -193,7 +181,15 @@ test "a splitter just past a fall's dead zone only explains it if a known loss b
 fn stopping(stop: Event, before: List<Event>, leaves_plain_fiber: Bool) -> (Verdict, Change) {
   now = placed([Event { ..stop, clear_at_mm: 920_000 }])
   at_stop = StopEvidence { leaves_plain_fiber }
-  found = compare(now, 920_000, 10_000, placed(before), [Evidence {}], at_stop, Settings {})
+  found = compare(
+    now,
+    Fall { dark_mm: 920_000 },
+    10_000,
+    placed(before),
+    [Evidence {}],
+    at_stop,
+    Settings {},
+  )
   (found.verdict, found.rows[0].change)
 }
 

@@ -185,19 +185,14 @@ export fn locate(trace: Trace, baseline: Trace?, settings: Settings, edit table:
 
   found = compare(
     reading.events.list,
-    reading.fall.dark_mm,
+    reading.fall,
     signal.pulse_mm(),
     earlier.events,
     earlier.evidence,
     earlier.at_stop,
     limited,
   )
-  var compared = found.rows
-  if found.verdict == :broken and edit compared.last() is some(end) {
-    end.event = with_edge_error(end.event, reading.fall.edge_error_mm)
-  }
-
-  rows = with_wear(compared, earlier.added_loss, earlier.spikes, settings)
+  rows = with_wear(found.rows, earlier.added_loss, earlier.spikes, settings)
   row_count = rows.size
   if row_count > table.size { fail :table_too_small(row_count) }
   table[..row_count].copy_from(rows)
@@ -213,13 +208,6 @@ export fn locate(trace: Trace, baseline: Trace?, settings: Settings, edit table:
     compared_to_mm: earlier.added_loss?.until_mm else 0,
     launch_added_loss_mdb: earlier.added_loss?.launch_mdb,
   }
-}
-
-// An end is matched by where it begins, but a crew digs for a break. So its error reaches the place
-// where the light goes, which is within its dead zone.
-fn with_edge_error(end: Event, error_mm: Millimeters) -> Event {
-  most_mm = end.clear_at_mm - end.distance_mm - 1
-  Event { ..end, distance_error_mm: max(end.distance_error_mm, min(error_mm, most_mm)) }
 }
 
 // An end may hold the joints just before it, and then the fiber itself ends anywhere in the fall

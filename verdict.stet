@@ -6,6 +6,7 @@
 import ./event { Event, Kind, Loss, Millimeters }
 import ./known_loss { is_explained, known_loss }
 import ./matching { are_near, tolerance_mm }
+import ./reading { Fall }
 import ./row { Row }
 import ./stop_evidence { StopEvidence }
 
@@ -29,6 +30,7 @@ pub spec fn agrees_with_verdict(last: Event, verdict: Verdict) -> Bool {
 // All that's known about the place where a trace stops.
 pub data Stop {
   event: Event,
+  fall: Fall,
   // The baseline's own last event, if there is a baseline.
   old_stop: Event?,
   // What the baseline already lost here.
@@ -40,10 +42,10 @@ pub data Stop {
   has_lost_all: Bool,
 }
 
-// `dark_mm` is where the trace reaches its floor, and `pulse_mm` is its pulse's length.
+// `pulse_mm` is the length of the later trace's pulse.
 pub fn Stop.new(
   event: Event,
-  dark_mm: Millimeters,
+  fall: Fall,
   pulse_mm: Millimeters,
   baseline: [Event],
   known: Loss?,
@@ -51,12 +53,13 @@ pub fn Stop.new(
 ) -> Stop {
   Stop {
     event,
+    fall,
     old_stop: baseline.last(),
     known,
     evidence,
     is_early: evidence.leaves_plain_fiber
       and not evidence.may_be_tail
-      and stops_early(event, dark_mm, baseline),
+      and stops_early(event, fall.dark_mm, baseline),
     has_lost_all: has_lost_all(event, pulse_mm, baseline),
   }
 }
@@ -124,9 +127,18 @@ pub fn Stop.last_row(self, by_loss: Row, verdict: Verdict) -> Row {
   Row { ..by_loss, event }
 }
 
-// An end that the verdict doubts isn't called one.
 fn Stop.reported_event(self, verdict: Verdict) -> Event {
-  if verdict == :out_of_range { Event { ..@event, kind: :out_of_range } } else { @event }
+  match verdict {
+    // An end that the verdict doubts isn't called one.
+    :out_of_range => Event { ..@event, kind: :out_of_range }
+    // An end is matched by where it begins, but a crew digs for a break. So its error reaches the
+    // place where the light goes, which is within its dead zone.
+    :broken => {
+      reach_mm = min(@fall.edge_error_mm, @event.clear_at_mm - @event.distance_mm - 1)
+      Event { ..@event, distance_error_mm: max(@event.distance_error_mm, reach_mm) }
+    }
+    :same_end | :longer | :uncompared_end => @event
+  }
 }
 
 // A cut in steep fiber outweighs any likeness to the baseline beyond it.

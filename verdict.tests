@@ -10,6 +10,7 @@ fn settled(kind: Kind, by_loss: Change, facts: List<Fact>) -> (Verdict, Change) 
   splitter = Loss { mdb: 10_000, error_mdb: 0, is_partial: false }
   stop = Stop {
     event: event_at(400, 9000, kind),
+    fall: Fall {},
     old_stop: event_at(900, 9000, :end),
     known: if facts.has(:explained) { splitter } else { none },
     evidence: StopEvidence {
