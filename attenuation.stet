@@ -4,10 +4,12 @@
 // them. It follows how far one trace lies below the other, on plain fiber that both show. The loss
 // that was added between two places is how much that grows, and whatever is unchanged cancels.
 
+import ./difference { Stretch, difference_over, has_cord, overlap, stretch_of }
 import ./event { Event, Millidecibels, Millimeters, to_mdb }
+import ./fiber { Fiber }
 import ./line { Line }
 import ./matching { partner }
-import ./steps { Fiber, Step, Stretch, difference_over, has_cord, overlap }
+import ./steps { Step }
 
 pub data AddedLoss {
   // Ahead of the first fiber that both traces show, if their levels can be compared as they are.
@@ -122,7 +124,7 @@ fn plain_stretches(fiber: Fiber, other: Fiber) -> List<Stretch> {
     levels = signal.window(section.span.from, section.span.to)
     saturated = levels.find_last_where(level => level == signal.top) else -1
     from_mm = fiber.place_mm(section.span.from) + F64(saturated + 1) * signal.mm_per_sample
-    fiber.stretch(from_mm, fiber.place_mm(section.span.to), other)
+    stretch_of(fiber, from_mm, fiber.place_mm(section.span.to), other)
   })
 }
 

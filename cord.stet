@@ -4,9 +4,9 @@
 // connector is measured against. Its reading is then cut where the cable begins.
 
 import ./event { Event, Events, Millimeters, are_resolved }
+import ./fiber { Fiber }
 import ./reading { Fall, Reading }
 import ./sections { Section, between }
-import ./steps { Fiber }
 import ./trace { Flaw, Trace, length_mm, to_mdb_or_fail }
 
 // Returns how far a trace's last sample is from the instrument.

@@ -1,16 +1,16 @@
 // Looks in the baseline's own trace for each of a trace's events. The baseline's table may lack one
 // that was always there, because it was too slight for that pulse, or was counted with a neighbor.
 
+import ./difference { Stretch, difference_over, has_cord }
 import ./ending { min_end_drop_mdb, min_sudden_drop_db }
 import ./event { Event }
+import ./fiber { Fiber, lacks_reflection }
 import ./line { Line }
 import ./matching { partner }
 import ./recovery { Recovery, line_without_offset, min_recovery_db_per_km }
 import ./sections { between }
 import ./settings { Settings }
-import ./shape { min_height_db, significance }
-import ./steps { Fiber, Step, Stretch, difference_over, has_cord, measure_steps }
-import ./trace { to_level }
+import ./steps { Step, measure_steps }
 
 pub data Evidence {
   // This is none if the event's loss can't be measured in both traces.
@@ -119,40 +119,4 @@ fn fall_over(from_mm: F64, to_mm: F64, fiber: Fiber) -> Line? {
     slope: line.slope / mm,
     slope_variance: line.slope_variance / mm.powi(2),
   }
-}
-
-// Tests whether a trace stays well below the spike that even half of an event's reflection makes.
-// `at_end` says that this is where the trace loses its light, so no backscatter lies under the
-// spike.
-pub fn lacks_reflection(
-  fiber: Fiber,
-  event: Event,
-  settings: Settings,
-  at_end: Bool = false,
-) -> Bool {
-  reflectance_mdb = event.reflectance_mdb else return false
-  signal = fiber.fitter.signal
-  ratio = F64.pow(10.0, (F64(reflectance_mdb) - F64(settings.backscatter_mdb)) / 10_000.0)
-  half_db = to_level((if at_end { 0.0 } else { 1.0 }) + ratio / signal.pulse_width_ns / 2.0)
-
-  // The spike stands on the backscatter after the event at the least, whatever the event loses.
-  from = fiber.x_at(F64(event.distance_mm - event.distance_error_mm))
-  to = fiber.x_at(F64(event.clear_at_mm)) + signal.pulse
-  next = fiber.sections.partition_point(section => F64(section.span.to) < to)
-  line =
-    (fiber.sections.get(if at_end { fiber.sections.size - 1 } else { next }) else return false).line
-
-  // Half a pulse fits on a spike's top, wherever the samples fall.
-  length = max(signal.pulse / 2.0, 1.0)
-  var height_db = -F64.infinity()
-  for i in 0..=(4.0 * (to - from) / length).to_int_clamped(0, 4 * signal.size()) {
-    x = from + F64(i) * length / 4.0
-    level = signal.mean_between(x - length / 2.0, x + length / 2.0)
-    is_saturated = level >= signal.top - min_height_db and level > line.at(x) + min_height_db
-    if is_saturated { return false }
-    height_db = max(height_db, level - line.at(x))
-  }
-
-  error_db = (fiber.fitter.variance_at(from) / length + line.variance_at(from)).sqrt()
-  half_db - height_db >= max(min_height_db / 2.0, significance * error_db)
 }

@@ -4,6 +4,7 @@ import ./ending { drop_error_mdb, find_dark, find_edge }
 import ./event { Event, Events, Kind, Millidecibels, Millimeters, to_db }
 import ./evidence { falls_as_fiber }
 import ./extent { Extent, find_extent }
+import ./fiber { Fiber }
 import ./fitting { Fit, fit_sections }
 import ./floor { Floor, Span, find_floor }
 import ./line { Line }
@@ -12,7 +13,6 @@ import ./recovery { Recovery, find_recovery }
 import ./sections { Section }
 import ./settings { Settings }
 import ./shape { Gap, Shape, significance }
-import ./steps { Fiber }
 import ./trace { Flaw, Signal, to_mdb_or_fail, to_power }
 
 pub data Reading {

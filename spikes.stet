@@ -1,11 +1,10 @@
 // Looks at what two traces show of the reflection at each event that they share.
 
 import ./event { Event, Millidecibels, to_mdb }
-import ./evidence { lacks_reflection }
+import ./fiber { Fiber, lacks_reflection }
 import ./matching { partner }
 import ./settings { Settings }
 import ./shape { min_height_db }
-import ./steps { Fiber }
 import ./trace { share_per_db, to_power }
 
 // A reflectance as its table gives it, and how much lower and higher it may really be. Those take

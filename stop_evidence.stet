@@ -1,15 +1,16 @@
 // Looks at what the baseline's trace shows around the place where the later trace stops.
 // verdict.stet decides what follows from that.
 
-import ./ending { fiber_beyond, min_end_drop_mdb, min_sudden_drop_db }
+import ./ending { fiber_beyond, min_end_drop_mdb }
 import ./event { Event }
 import ./extent { falls_beyond }
+import ./fiber { Fiber }
 import ./matching { tolerance_mm }
 import ./receiver { is_fast, least_tail_fall }
 import ./sections { Fitter, Section, between }
 import ./shape { significance }
+import ./shortfall { is_heavy, parts_before, shortfalls }
 import ./steep { find_steep_fiber }
-import ./steps { Fiber, Shortfall, parts_before, shortfalls }
 
 pub data StopEvidence {
   // All that the baseline shows beyond may be its floor.
@@ -134,11 +135,6 @@ fn cuts_steep_fiber(end: Event, events: [Event], now: Fiber, before: Fiber) -> B
   across = steep.filter(section => F64(section.span.from) <= x < F64(section.span.to))
   shortfalls(before.place_mm(near.span.to), across, events, now, before)
     .any(short => is_heavy(short, 0.0))
-}
-
-// `hidden_db` is how much of the shortfall an offset in the baseline could account for.
-fn is_heavy(short: Shortfall, hidden_db: F64) -> Bool {
-  short.db - hidden_db >= max(min_sudden_drop_db, 4.0 * short.error_db)
 }
 
 // Returns how far a baseline goes on as plain fiber, if that's what it shows where an event begins.
