@@ -108,7 +108,7 @@ fn trusted_until_mm(fiber: Fiber) -> F64 {
     margin_db = section.line.at(from) - fiber.trust.least_db
     if margin_db <= 0.0 { return until_mm }
     if section.line.at(to) < fiber.trust.least_db {
-      return (from - margin_db / section.line.slope) * fiber.mm_per_sample() - fiber.cord_mm
+      return (from - margin_db / section.line.slope) * fiber.mm_per_sample() - fiber.origin_mm
     }
 
     until_mm = fiber.place_mm(section.span.to)

@@ -106,7 +106,13 @@ pub fn without_cord(take whole: Reading, cord_mm: Millimeters, doubt_mm: F64 = 0
   Reading {
     events,
     fall: Fall { ..whole.fall, dark_mm: beyond(whole.fall.dark_mm, cord_mm) },
-    fiber: Fiber { ..fiber, sections, cord_mm: F64(cord_mm), launch_mm: F64(launch_mm - cord_mm) },
+    fiber: Fiber {
+      ..fiber,
+      sections,
+      origin_mm: F64(cord_mm),
+      has_cord: true,
+      launch_mm: F64(launch_mm - cord_mm),
+    },
   }
 }
 

@@ -8,7 +8,7 @@ import ./fiber { Fiber }
 import ./line { Line, Moments }
 import ./sections { own_slope_cost }
 
-pub fn has_cord(now: Fiber, before: Fiber) -> Bool { now.cord_mm > 0.0 or before.cord_mm > 0.0 }
+pub fn has_cord(now: Fiber, before: Fiber) -> Bool { now.has_cord or before.has_cord }
 
 // From `settled_mm` on, both traces show the whole of any step that comes before the stretch.
 pub data Stretch { from_mm: F64, settled_mm: F64, to_mm: F64 }

@@ -2,6 +2,7 @@
 
 import ./event { Event }
 import ./floor { Trust }
+import ./recovery { Recovery }
 import ./sections { Fitter, Section }
 import ./settings { Settings }
 import ./shape { min_height_db, significance }
@@ -16,17 +17,24 @@ pub data Fiber {
   trust: Trust,
   // A level below this says only that the light is no brighter.
   floor_db: F64,
-  // What the trace shows beyond its last dead zone is its receiver's recovery, and none of the
-  // cable's light.
-  has_recovery: Bool,
+  recovery: Recovery?,
   // The level that the trace's first fiber would have at the instrument.
   launch_db: F64,
-  // Places count from the far end of the launch cord, so those in the cord are negative. Only the
-  // first section may be there.
-  cord_mm: F64 = 0.0,
+  // Places count from this far beyond the instrument, so nearer ones are negative.
+  origin_mm: F64 = 0.0,
+  // A launch cord has been left out. Places count from its far end, and only the first section may
+  // be in it.
+  has_cord: Bool = false,
   // The place of the last reflection that has no event: the instrument's own, or one in the cord.
   launch_mm: F64 = 0.0,
 }
+
+// Returns the same fiber, with its places counted from another point.
+pub fn Fiber.counted_from(self, origin_mm: F64) -> Fiber { Fiber { ..self, origin_mm } }
+
+// Tests whether all the light beyond the last dead zone is surely a recovery, with none of the
+// cable's under it.
+pub fn Fiber.shows_only_recovery(self) -> Bool { @recovery?.is_see_through == true }
 
 pub fn Fiber.mm_per_sample(self) -> F64 { @fitter.signal.mm_per_sample }
 
@@ -34,9 +42,9 @@ pub fn Fiber.mm_per_sample(self) -> F64 { @fitter.signal.mm_per_sample }
 pub fn Fiber.to_mm(self, samples: Size) -> F64 { F64(samples) * @mm_per_sample() }
 
 // These convert between a sample and its place along the cable.
-pub fn Fiber.place_mm(self, sample: Size) -> F64 { @to_mm(sample) - @cord_mm }
+pub fn Fiber.place_mm(self, sample: Size) -> F64 { @to_mm(sample) - @origin_mm }
 
-pub fn Fiber.x_at(self, mm: F64) -> F64 { (mm + @cord_mm) / @mm_per_sample() }
+pub fn Fiber.x_at(self, mm: F64) -> F64 { (mm + @origin_mm) / @mm_per_sample() }
 
 // A step takes this many pulse lengths to show in full.
 pub const ramp_pulses = 1.25

@@ -18,6 +18,7 @@ import ./stop_evidence { StopEvidence, gather_at_stop }
 import ./trace { Flaw, Trace, is_group_index, is_pulse_length }
 import ./verdict { Verdict, agrees_with_verdict }
 import ./wear { are_added_up, heeds, judge_wear, reflection_heeds, with_wear }
+import ./witness { shows_recovery_as_fiber }
 
 pub type Problem =
   | bad_trace(Flaw)
@@ -212,10 +213,10 @@ export fn locate(trace: Trace, baseline: Trace?, settings: Settings, edit table:
 
 // An end may hold the joints just before it, and then the fiber itself ends anywhere in the fall
 // that follows. So to a later trace, all of that fall is the dead zone of the baseline's last
-// event. A recovery is no such fall, since it has been found to hold nothing.
+// event. A recovery is no such fall, if it has been found to hold nothing.
 fn with_whole_fall(reading: Reading) -> List<Event> {
   var events = copy reading.events.list
-  if reading.fiber?.has_recovery == true { return events }
+  if reading.fiber is some(fiber) and fiber.shows_only_recovery() { return events }
   if edit events.last() is some(last) {
     last.clear_at_mm = max(last.clear_at_mm, reading.fall.dark_mm)
   }
@@ -259,8 +260,8 @@ inline fn read_both(
   old_cord_mm = cord_of(given) catch flaw { fail :bad_baseline(flaw) }
   earlier = read_events(signal, settings) catch flaw { fail :bad_baseline(flaw) }
 
-  is_fiber = readings.ends_in_fiber_of(earlier, old_cord_mm - cord_mm, settings)
-  was_fiber = earlier.ends_in_fiber_of(readings, cord_mm - old_cord_mm, settings)
+  is_fiber = shows_recovery_as_fiber(earlier, readings, old_cord_mm - cord_mm, settings)
+  was_fiber = shows_recovery_as_fiber(readings, earlier, cord_mm - old_cord_mm, settings)
   now = without_cord(readings.choose(is_fiber), cord_mm) catch flaw { fail :bad_trace(flaw) }
   found = measure_baseline(
     earlier.choose(was_fiber),

@@ -2,7 +2,6 @@
 
 import ./ending { drop_error_mdb, find_dark, find_edge }
 import ./event { Event, Events, Kind, Millidecibels, Millimeters, to_db }
-import ./evidence { falls_as_fiber }
 import ./extent { Extent, find_extent }
 import ./fiber { Fiber }
 import ./fitting { Fit, fit_sections }
@@ -44,18 +43,18 @@ pub spec fn is_whole(reading: Reading, resolution_mm: Int) -> Bool {
 }
 
 // A trace as it reads with no recovery, and with one if it may end in that.
-pub data Readings { plain: Reading, recovered: (Recovery, Reading)? = none }
+pub data Readings { plain: Reading, recovered: Reading? = none }
 
 pub spec fn are_readings_of(readings: Readings, resolution_mm: Int) -> Bool {
   is_whole(readings.plain, resolution_mm)
-    and if readings.recovered is some((_, reading)) { is_whole(reading, resolution_mm) }
+    and if readings.recovered is some(reading) { is_whole(reading, resolution_mm) }
 }
 
 pub fn read_events(signal: Signal, settings: Settings) -> Readings {
   claim if succeeds { are_readings_of(result, signal.resolution_mm) }
 
   // The rule on recoveries takes no end away.
-  claim if succeeds and result.plain.has_end() and result.recovered is some((_, reading)) {
+  claim if succeeds and result.plain.has_end() and result.recovered is some(reading) {
     reading.has_end()
   }
 
@@ -71,23 +70,13 @@ pub fn read_events(signal: Signal, settings: Settings) -> Readings {
   recovered = read_fit(signal, floor, fit, found, settings)
   plain = read_fit(signal, floor, fit, none, settings)
   if plain.has_end() and not recovered.has_end() { return Readings { plain } }
-  Readings { plain, recovered: (found, recovered) }
-}
-
-// Tests whether the cable's other trace shows that what may be a recovery in this one is fiber. Its
-// cord is longer by `shift_mm`.
-pub fn Readings.ends_in_fiber_of(self, other: Readings, shift_mm: Int, settings: Settings) -> Bool {
-  (recovery, reading) = @recovered else return false
-  shown = if other.recovered is some((_, recovered)) { recovered } else { other.plain }
-  (some(stop), some(own), some(fiber)) =
-    (reading.events.list.last(), reading.fiber, shown.fiber) else return false
-  falls_as_fiber(recovery, stop, own, Fiber { ..fiber, cord_mm: F64(shift_mm) }, settings)
+  Readings { plain, recovered }
 }
 
 // Returns the reading with a recovery, unless there's none, or it's known to be fiber.
 pub fn Readings.choose(take self, is_fiber: Bool = false) -> Reading {
   match take @recovered {
-    some((_, reading)) if not is_fiber => reading
+    some(reading) if not is_fiber => reading
     else => @plain
   }
 }
@@ -129,7 +118,7 @@ fn read_fit(
     trust: extent.floor.trust(signal),
     sections: extent.sections,
     floor_db: floor.level,
-    has_recovery: recovery?.is_see_through == true,
+    recovery,
     launch_db,
   }
 

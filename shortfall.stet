@@ -26,7 +26,7 @@ pub fn shortfalls(
   line = difference_over(Stretch { ..shared, to_mm: min(shared.to_mm, start_mm) }, now, before)
   cell_mm =
     max(now.to_mm(now.fitter.signal.width / 4), before.to_mm(before.fitter.signal.width / 4))
-  lost_mm = if now.has_recovery and events.last() is some(stop) {
+  lost_mm = if now.shows_only_recovery() and events.last() is some(stop) {
     F64(stop.clear_at_mm)
   } else {
     F64.infinity()
