@@ -3,12 +3,11 @@
 // A fade must never pass for an end, so an end needs three things: the backscatter is well above
 // the floor, it goes abruptly, and nothing is left of it.
 
-import ./extent { Extent, min_floor_drop_db }
+import ./extent { Extent }
 import ./line { Line }
-import ./receiver { is_surely_gentler, least_tail_fall }
 import ./recovery { Recovery }
-import ./sections { Fitter, Section, between }
-import ./shape { Shape, min_height_db, significance }
+import ./sections { Section }
+import ./shape { Shape }
 import ./stats
 import ./trace { Signal, to_mdb_or_fail, to_power }
 
@@ -113,140 +112,7 @@ pub fn Edge.error(self, signal: Signal, last: Section, start: F64) -> F64 {
   }
 }
 
-// A receiver may take many km to recover from the end's reflection, and falls as steadily as fiber
-// meanwhile. Damaged fiber behind a connector looks just the same, so neither is an end, and
-// neither is surely fiber. This returns the index of the first section of such a tail.
-pub fn find_slow_tail(fitter: Fitter, sections: [Section], floor: F64) -> Size? {
-  claim if result is some(index) { 0 < index < sections.size }
-
-  // A tail fades away. What goes suddenly was fiber.
-  last = try sections.last()
-  if goes_suddenly(fitter.signal, last, floor) { return none }
-
-  // A short section's line is drawn toward the usual slope, which a tail doesn't have.
-  lines = sections.map(section => fitter.own_line_over(section.span.from, section.span.to))
-  gentlest = max(try lines.map(most_fall).min(), fitter.signal.per_sample(best_db_per_km))
-  steep = min_tail_ratio * gentlest
-  var found: Size? = none, is_steep = false, steady = 0.0
-  for i in reverse 1..sections.size {
-    if most_fall(lines[i]) < steep { break }
-    is_steep = is_steep or (-lines[i].slope > steep and least_fall(lines[i]) > gentlest)
-    (near, far) = (sections[i - 1], sections[i])
-    x = F64(far.span.from)
-    is_heavy = near.line.at(x) - far.line.at(x) >= cliff_db
-    reflects = has_blinding_spike(fitter.signal, near, far.span.from)
-
-    // A dim or steep tail leaves only scraps, which are too short and noisy to show their slope.
-    steady += F64(far.span.size())
-    unsteady = F64(last.span.to) - F64(near.span.to) - steady
-    is_scraps = is_heavy and reflects and steady < max(unsteady, 8.0 * F64(fitter.signal.width))
-
-    // With less of a fall, the last row would be a plain fade, and the event would have none.
-    stop = F64(last.span.to)
-    has_fallen = near.line.at(stop) - last.line.at(stop) >= min_sudden_drop_db
-
-    // It may be a receiver's slow recovery, or the lag of one that's slow altogether.
-    is_tail = is_steep
-      and (is_heavy or reflects)
-      and (may_linger(fitter.signal, sections, i)
-        or not is_surely_gentler(lines[i], least_tail_fall(fitter, sections, floor)))
-    if has_fallen and (is_scraps or is_tail) { found = i }
-
-    // A tail has no joints.
-    step = lines[i - 1].at(x) - lines[i].at(x)
-    error = (lines[i - 1].variance_at(x) + lines[i].variance_at(x)).sqrt()
-    if reflects or step.abs() >= max(min_floor_drop_db, significance * error) { break }
-    if sags(lines[i - 1], lines[i]) { break }
-  }
-
-  found
-}
-
-// Returns what a trace shows from `x` on that's surely fiber, and not the tail of an end between
-// `start` and there. The fiber that leads to `start` falls by at most `most_fiber_fall` a sample.
-pub fn fiber_beyond(
-  fitter: Fitter,
-  sections: [Section],
-  floor: F64,
-  start: F64,
-  x: F64,
-  most_fiber_fall: F64,
-) -> List<Section> {
-  signal = fitter.signal
-  from = x.ceil().to_int_clamped(0, signal.size())
-  parts = sections.filter_map(section => {
-    span = try between(max(section.span.from, from), section.span.to)
-    if span.size() < 3 { return none }
-    Section { ..section, span, line: fitter.own_line_over(span.from, span.to) }
-  })
-
-  (some(first), some(last)) = (parts.first(), parts.last()) else return []
-
-  // A tail has no joints.
-  for i in 1..parts.size {
-    (near, far) = (parts[i - 1], parts[i])
-    if sags(near.line, far.line) or has_blinding_spike(signal, near, far.span.from) { return parts }
-  }
-
-  lead = sections.last_where(section => F64(section.span.from + signal.width) < start) else first
-  stop = F64(last.span.to)
-  has_faded = find_dark(signal, floor, last.span.to) is not none
-    or lead.line.at(stop) - last.line.at(stop) >= min_sudden_drop_db
-
-  // The receiver's speed says nothing of how it recovers from a strong reflection.
-  has_risen = first.line.at(x) - lead.line.at(x) >= cliff_db
-  var by_receiver = if has_risen { 0.0 } else { least_tail_fall(fitter, sections, floor) }
-  for i in 1..sections.size {
-    is_next = start <= F64(sections[i].span.from) <= F64(first.span.from)
-    if is_next and has_faded and may_linger(signal, sections, i) { by_receiver = 0.0 }
-  }
-
-  tail_fall = max(min_tail_ratio * min(-lead.line.slope, most_fiber_fall), by_receiver)
-  parts.filter(part => is_surely_gentler(part.line, tail_fall))
-}
-
-// A tail is this many times as steep as the gentlest fiber in its trace.
-const min_tail_ratio = 2.0
-const best_db_per_km = 0.14
-
-// A tail only ever levels off, so it never lies below the line of its earlier part.
-fn sags(near: Line, far: Line) -> Bool {
-  error = (near.variance_at(far.center) + far.level_variance).sqrt()
-  near.at(far.center) - far.level >= max(min_sag_db, significance * error)
-}
-
-const min_sag_db = 0.04
-
-// A receiver lets out at most this share of a spike's light slowly.
-const max_slow_share = 0.1
-
-// Tests whether a heavy loss or a strong reflection leads to `sections[index]`, so that all from
-// there on may be the receiver's recovery from that.
-fn may_linger(signal: Signal, sections: [Section], index: Size) -> Bool {
-  require 0 < index < sections.size
-
-  (near, from) = (sections[index - 1], sections[index].span.from)
-  if near.line.at(F64(from)) - sections[index].line.at(F64(from)) >= cliff_db { return true }
-  if not has_blinding_spike(signal, near, from) { return false }
-
-  // A spike that saturated the receiver may have held any amount of light.
-  spike = signal.window(near.span.to, from)
-  tail = signal.window(from, sections[sections.size - 1].span.to)
-  is_clipped(signal, spike, 0) or tail.sum(to_power) < max_slow_share * spike.sum(to_power)
-}
-
-// Tests whether a spike stays at the trace's highest level for its whole pulse and at least `least`
-// samples, or near that for longer.
-pub fn is_clipped(signal: Signal, spike: [F64], least: Int) -> Bool {
-  F64(spike.count(level => level == signal.top)) >= max(signal.pulse.floor(), F64(least))
-    or F64(spike.count(level => level >= signal.top - min_height_db)) > signal.pulse.ceil()
-}
-
-fn least_fall(line: Line) -> F64 { -line.slope - 3.0 * line.slope_variance.sqrt() }
-
-fn most_fall(line: Line) -> F64 { -line.slope + 3.0 * line.slope_variance.sqrt() }
-
-fn goes_suddenly(signal: Signal, last: Section, floor: F64) -> Bool {
+pub fn goes_suddenly(signal: Signal, last: Section, floor: F64) -> Bool {
   dark = find_dark(signal, floor, last.span.to) else return false
   bright = last_bright(signal, last.line, last.span.to, dark)
   has_blinding_spike(signal, last, dark)
@@ -254,7 +120,7 @@ fn goes_suddenly(signal: Signal, last: Section, floor: F64) -> Bool {
       and has_cliff(signal, floor, last.line, bright))
 }
 
-fn has_blinding_spike(signal: Signal, before: Section, to: Size) -> Bool {
+pub fn has_blinding_spike(signal: Signal, before: Section, to: Size) -> Bool {
   base = before.line.at(F64(before.span.to))
   signal.window(before.span.to, to).any(level => level - base >= min_blinding_height_db)
 }

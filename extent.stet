@@ -3,9 +3,10 @@
 // A last stretch is given up if it may be a flat floor, or the receiver's own light. Otherwise a
 // later trace that showed the real end there would be called broken.
 
-import ./ending { find_dark, find_slow_tail, min_sudden_drop_db }
+import ./ending { find_dark, min_sudden_drop_db }
 import ./floor { Floor, flat_db_per_km }
 import ./line { Line }
+import ./receiver { find_slow_tail }
 import ./recovery { Recovery }
 import ./sections { Fitter, Section }
 import ./shape { significance }

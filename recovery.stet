@@ -4,10 +4,10 @@
 // steep fiber does. No trace can always tell the two apart, so a rule does. The light is a recovery
 // if it fades away fast, with nothing in it, and is a small share of the reflection's.
 
-import ./ending { find_dark, is_clipped, last_bright }
+import ./ending { find_dark, last_bright }
 import ./floor { Floor, Span }
 import ./line { Line, Moments }
-import ./receiver { is_fast, is_surely_gentler, least_tail_fall }
+import ./receiver { is_clipped, is_fast, is_surely_gentler, least_tail_fall }
 import ./sections { Fitter, Section, between }
 import ./shape { min_height_db }
 import ./stats

@@ -6,7 +6,7 @@
 
 import ./ending { cliff_db, find_dark }
 import ./floor { Span }
-import ./receiver { is_surely_gentler, least_tail_fall }
+import ./receiver { begins_as_fiber, is_surely_gentler, least_tail_fall }
 import ./sections { Fitter, Section, between }
 import ./trace { Signal, to_power }
 
@@ -40,10 +40,6 @@ const min_pulses = 2
 // Anything steeper is a bend, and so is what falls a whole cliff in a pulse.
 const max_db_per_km = 1000.0
 
-// What begins further than these above or below the fiber before it is a receiver's tail.
-const max_rise_db = 0.5
-const max_drop_db = 10.0
-
 // Returns the steep fiber from `plain`, which is one of `sections`, up to the sample `to`.
 pub fn find_steep_fiber(
   fitter: Fitter,
@@ -58,7 +54,7 @@ pub fn find_steep_fiber(
   for section in fitter.find_steep_sections(rest) {
     drop_db = top_db - section.line.at(F64(section.span.from))
     is_fiber = section.span.size() >= min_pulses * signal.width
-      and -max_rise_db < drop_db < max_drop_db
+      and begins_as_fiber(drop_db)
       and is_straight(signal, section, floor)
     if not is_fiber { continue }
     found.push(section)

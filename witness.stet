@@ -5,10 +5,14 @@ import ./ending { min_end_drop_mdb, min_sudden_drop_db }
 import ./event { Event }
 import ./fiber { Fiber, lacks_reflection }
 import ./line { Line }
+import ./matching { tolerance_mm }
 import ./reading { Readings }
+import ./receiver { fiber_beyond, is_fast, least_tail_fall }
 import ./recovery { Recovery, line_without_offset, min_recovery_db_per_km }
-import ./sections { between }
+import ./sections { Section, between }
 import ./settings { Settings }
+import ./shortfall { is_heavy, shortfalls }
+import ./steep { find_steep_fiber }
 
 // Tests whether `other` shows that what may be a recovery in `own` is fiber. Its cord is longer by
 // `shift_mm`. Neither trace has had its cord left out yet, so places count from the instrument of
@@ -89,4 +93,58 @@ fn fall_over(from_mm: F64, to_mm: F64, fiber: Fiber) -> Line? {
     slope: line.slope / mm,
     slope_variance: line.slope_variance / mm.powi(2),
   }
+}
+
+// A noisy baseline may take a tail for fiber, and the last of it for a sudden loss. But a tail
+// doesn't end, or reflect further on.
+pub fn may_be_tail(
+  stop: Event,
+  old_stop: Event,
+  events: [Event],
+  now: Fiber,
+  before: Fiber,
+) -> Bool {
+  further_mm = old_stop.distance_mm - stop.distance_mm
+  reflects = old_stop.reflectance_mdb is not none and further_mm > tolerance_mm(stop, old_stop)
+
+  // A slow receiver flattens an end's weak spike into a last pulse of fiber.
+  may_be_spike = stop.reflectance_mdb is not none
+    and F64(further_mm) <= 1.5 * before.ramp_mm()
+    and not is_fast(
+      before.fitter.signal,
+      least_tail_fall(before.fitter, before.sections, before.floor_db),
+    )
+  ends = old_stop.loss_mdb >= min_end_drop_mdb and not may_be_spike
+  if stop.is_fade() or further_mm <= 0 or ends or reflects { return false }
+
+  // Steep fiber that both traces show leading up to the end isn't its tail.
+  is_steep = now.sections.last()?.is_steep == true
+  if is_steep and cuts_steep_fiber(stop, events, now, before) { return false }
+
+  // A dead zone ends at half power, which is at least half a pulse after the fiber does.
+  latest_mm = F64(stop.clear_at_mm) - now.to_mm(now.fitter.signal.width / 2)
+  sure_fiber(F64(stop.distance_mm), latest_mm, now, before).is_empty()
+}
+
+// Returns the baseline's sections from a pulse beyond `until_mm`, but for any that may be the tail
+// of an end between `from_mm` and there.
+pub fn sure_fiber(from_mm: F64, until_mm: F64, now: Fiber, before: Fiber) -> List<Section> {
+  x = before.x_at(until_mm) + before.fitter.signal.pulse
+  lead = now.section_at(from_mm) else return []
+  fall = -lead.line.slope * before.mm_per_sample() / now.mm_per_sample()
+  fiber_beyond(before.fitter, before.sections, before.floor_db, before.x_at(from_mm), x, fall)
+}
+
+// Between ordinary fiber, a steep stretch is one event with all of its loss. That loss comes too
+// slowly to explain an end in it.
+pub fn cuts_steep_fiber(end: Event, events: [Event], now: Fiber, before: Fiber) -> Bool {
+  x = before.x_at(F64(end.clear_at_mm))
+  next = before.sections.partition_point(section => F64(section.span.from) <= x)
+  (some(near), some(far)) =
+    (before.sections.get(next - 1), before.sections.get(next)) else return false
+  if x <= F64(near.span.to) { return false }
+  steep = find_steep_fiber(before.fitter, before.sections, before.floor_db, near, far.span.from)
+  across = steep.filter(section => F64(section.span.from) <= x < F64(section.span.to))
+  shortfalls(before.place_mm(near.span.to), across, events, now, before)
+    .any(short => is_heavy(short, 0.0))
 }
