@@ -95,12 +95,12 @@ pub fn record(cable: Cable, instrument: Instrument = Instrument {}) -> Recording
   end = Joint { at_m: cable.length_m, loss_db: 999.0, reflectance_db: cable.end_reflectance_db }
   joints = [launch] + cable.joints.filter(joint => joint.at_m < cable.length_m) + [end]
 
-  var levels_db = List<F64>(), received = 0.0, lingering = 0.0
+  var levels_db = List<F64>(), received = 0.0, afterglow = 0.0
   for i in 0..size {
     light = returning(joints, cable.db_per_km, instrument.pulse_m, F64(i) * instrument.sample_m)
     received = received * memory + light * (1.0 - memory)
-    lingering = lingering * slow_memory + light * (1.0 - slow_memory)
-    detected = received + instrument.slow_share * lingering
+    afterglow = afterglow * slow_memory + light * (1.0 - slow_memory)
+    detected = received + instrument.slow_share * afterglow
     clean = detected * F64.pow(10.0, instrument.speckle_db * speckle[i] / 5.0)
     noisy = clean + noise_power * noise[i]
     shown = match instrument.display {

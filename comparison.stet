@@ -134,10 +134,10 @@ pub fn compare(
   claim if has_faded_more { result.rows[events.size - 1].change is :new | :worse }
   claim if cut.is_fade() and is_new { is_all_lost or has_faded_more }
 
-  // An end raises no alarm if all that the baseline shows beyond it may be a tail.
-  spec may_be_tail = at_stop.may_be_tail
-  claim if may_be_tail { result.verdict != :broken }
-  claim if may_be_tail and not (is_all_lost or has_faded_more) {
+  // An end raises no alarm if all that the baseline shows beyond it may be its receiver's light.
+  spec may_be_receiver = at_stop.may_be_receiver
+  claim if may_be_receiver { result.verdict != :broken }
+  claim if may_be_receiver and not (is_all_lost or has_faded_more) {
     result.rows[events.size - 1].change is not :new | :worse
   }
 
@@ -149,7 +149,7 @@ pub fn compare(
       and last.distance_mm > cut.distance_mm
       and not are_near(cut, last)
       and not at_stop.may_be_floor
-      and not may_be_tail {
+      and not may_be_receiver {
     result.verdict == :broken and is_new
   }
 
@@ -160,7 +160,7 @@ pub fn compare(
   // A trace that loses its light on plain fiber, surely short of where the baseline did, is new and
   // has no sound end, unless the baseline's other losses could explain it.
   spec is_short = at_stop.leaves_plain_fiber
-    and not may_be_tail
+    and not may_be_receiver
     and cut.kind.is_final()
     and not cut.is_fade()
     and baseline.last() is some(last)
@@ -200,7 +200,7 @@ pub fn compare(
       and last.kind.is_final()
       and last.distance_mm > cut.distance_mm
       and not at_stop.may_be_floor
-      and not may_be_tail
+      and not may_be_receiver
       and not falls_alike
       and goes_past(baseline, cut, fall.dark_mm)
       and cut.loss_mdb >= loss_around(cut, fall.dark_mm, baseline) + 5000 {

@@ -1,7 +1,8 @@
 // Decides whether the fiber ends after its last section, or the trace just runs out of range.
 //
 // A fade must never pass for an end, so an end needs three things: the backscatter is well above
-// the floor, it goes abruptly, and nothing is left of it.
+// the floor, it goes abruptly, and nothing is left of it. Which of the light is backscatter has
+// already been settled, by extent.stet and receiver.stet.
 
 import ./extent { Extent }
 import ./line { Line }
@@ -100,7 +101,7 @@ pub fn Edge.clear_at(self, signal: Signal, extent: Extent) -> F64 {
   clear = max(F64(@bright), @late.map(at => F64(at) + signal.pulse / 2.0) else 0.0)
 
   // A dead zone that took in all of a bright fade would take in the baseline's end too.
-  if extent.remainder is :fade(from, _) { min(clear, F64(from)) } else { clear }
+  if extent.remainder is :doubtful_fade(from, _) { min(clear, F64(from)) } else { clear }
 }
 
 // Returns how far beyond `start` the light may really go.
@@ -227,8 +228,8 @@ fn mean_powers(signal: Signal, from: Int, count: Size, recovery: Line?) -> List<
   for cell in cells {
     if means.size == count { break }
     x = F64(from) + (F64(means.size) + 0.5) * F64(signal.width)
-    lingering = recovery.map(line => to_power(line.at(x))) else 0.0
-    means.push(cell.sum(to_power) / F64(cell.size) - lingering)
+    recovering = recovery.map(line => to_power(line.at(x))) else 0.0
+    means.push(cell.sum(to_power) / F64(cell.size) - recovering)
   }
 
   means

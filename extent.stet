@@ -6,7 +6,7 @@
 import ./ending { find_dark, min_sudden_drop_db }
 import ./floor { Floor, flat_db_per_km }
 import ./line { Line }
-import ./receiver { find_slow_tail }
+import ./receiver { find_doubtful_fade }
 import ./recovery { Recovery }
 import ./sections { Fitter, Section }
 import ./shape { significance }
@@ -30,7 +30,7 @@ pub type Remainder =
   // A stretch at this level, behind a loss. It's too short to tell fiber from a floor.
   | flat(F64)
   // A fade that may be the receiver's own light, with its first sample and its last level.
-  | fade(from: Size, last_db: F64)
+  | doubtful_fade(from: Size, last_db: F64)
 
 // Returns none if the trace shows no fiber. `steady` has all that falls like ordinary fiber.
 pub fn find_extent(
@@ -51,8 +51,11 @@ pub fn find_extent(
 
   var sections = with_steep_fiber(fitter, ordinary, raised.level)
   last = try sections.last()
-  if find_slow_tail(fitter, sections, raised.level) is some(index) {
-    fade = Remainder.fade(sections[index].span.from, signal.level_around(max(last.span.to - 1, 0)))
+  if find_doubtful_fade(fitter, sections, raised.level) is some(index) {
+    fade = Remainder.doubtful_fade(
+      sections[index].span.from,
+      signal.level_around(max(last.span.to - 1, 0)),
+    )
     sections.truncate(index)
     return Extent { sections, remainder: fade, floor: raised, goes_dark: true }
   }
@@ -82,7 +85,7 @@ pub fn Extent.dark_db(self) -> F64 {
     :nothing | :recovery(_) => @floor.level
     :flat(level) => @floor.with_offset(level).level
     // If the trace stops first, the light has fallen at least as far as it shows.
-    :fade(_, last_db) => max(@floor.level, last_db)
+    :doubtful_fade(_, last_db) => max(@floor.level, last_db)
   }
 }
 
@@ -93,7 +96,7 @@ pub fn Extent.drop_from(self, level_db: F64) -> F64 {
 }
 
 // The fiber may go on in a stretch that was given up, so the trace shows no end.
-pub fn Extent.is_given_up(self) -> Bool { @remainder is :flat(_) | :fade(_, _) }
+pub fn Extent.is_given_up(self) -> Bool { @remainder is :flat(_) | :doubtful_fade(_, _) }
 
 // A floor that's flat but jittery takes a few km to prove itself flat, and less of it passes for
 // fiber. This returns the index of the first section that may be such a floor, and its level.

@@ -63,9 +63,9 @@ pub fn Floor.trust(self, signal: Signal) -> Trust {
   }
 
   // A trace that's mostly saturated seems to have no noise, but its last pulses still show some.
-  tail = signal.window(signal.size() - 8 * signal.width, signal.size())
-  noise = max(@noise, quiet_noise(tail, signal.width / 2))
-  last = tail.last_items(2 * signal.width)
+  last_levels = signal.window(signal.size() - 8 * signal.width, signal.size())
+  noise = max(@noise, quiet_noise(last_levels, signal.width / 2))
+  last = last_levels.last_items(2 * signal.width)
   most_offset = min(last.sum(to_power) / F64(last.size), max_unseen_offset * noise)
   Trust { least_db: max(readable_db, to_level(most_offset) + unseen_margin_db), most_offset }
 }
@@ -83,9 +83,9 @@ pub fn find_floor(signal: Signal) -> Floor {
   // If the trace reaches the noise, it has done so by its lowest sample, so there's more to go by.
   least = max(signal.size() / 64, max(8 * signal.width, 64))
   size = min(max(least, (past_launch.size - lowest) / 2), signal.size() / 2)
-  tail = signal.window(signal.size() - size, signal.size())
+  last_levels = signal.window(signal.size() - size, signal.size())
 
-  is_clamped = is_clamp(past_launch, lowest, tail)
+  is_clamped = is_clamp(past_launch, lowest, last_levels)
   noise = noise_at_end(signal, size, if is_clamped { past_launch[lowest] } else { none })
   level = to_level(min_signal_to_noise * noise)
   above_noise_db = if noise > 0.0 {
@@ -115,20 +115,23 @@ fn weakest_shown(levels: [F64], lowest: Size) -> F64 {
 pub fn ends_in_floor(signal: Signal) -> Bool {
   past_launch = signal.window(signal.width, signal.size())
   lowest = past_launch.find_min_by(level => level) else panic("a trace covers eight pulses")
-  tail = past_launch.last_items(16 * signal.width)
-  if is_clamp(past_launch, lowest, tail) or flat_level_at_end(signal) is not none { return true }
+  last_levels = past_launch.last_items(16 * signal.width)
+  if is_clamp(past_launch, lowest, last_levels) or flat_level_at_end(signal) is not none {
+    return true
+  }
 
-  to_power(percentile(tail, 50)) <= min_signal_to_noise * quiet_noise(tail, signal.width / 2)
+  to_power(percentile(last_levels, 50))
+    <= min_signal_to_noise * quiet_noise(last_levels, signal.width / 2)
 }
 
 // Tests whether the trace jumps to its lowest level and mostly stays there. Very quiet fiber can
 // repeat a level too, but only creeps down to it.
-fn is_clamp(levels: [F64], lowest: Size, tail: [F64]) -> Bool {
+fn is_clamp(levels: [F64], lowest: Size, last_levels: [F64]) -> Bool {
   require lowest < levels.size
 
   clamp = levels[lowest]
   has_jumped = lowest == 0 or levels[lowest - 1] - clamp > 5.0 * precision_db
-  has_jumped and tail.count(level => level == clamp) > tail.size / 3
+  has_jumped and last_levels.count(level => level == clamp) > last_levels.size / 3
 }
 
 // A reflection and its tail can stand out of the noise for nearly this long, with no backscatter.
@@ -151,11 +154,11 @@ pub fn lit_spans(signal: Signal, floor: Floor) -> List<Span> {
 // before them gives a far lower limit.
 fn noise_at_end(signal: Signal, size: Size, clamp: F64?) -> F64 {
   from = signal.size() - size
-  tail = signal.window(from, signal.size())
+  last_levels = signal.window(from, signal.size())
 
   // A clamp can flatten half of the bends. 80% of normal values are within 1.28 deviations.
   (percent, deviations) = if clamp is none { (50, 0.6745) } else { (80, 1.28) }
-  noise = percentile(bends_in(tail, signal.width / 2), percent) / deviations
+  noise = percentile(bends_in(last_levels, signal.width / 2), percent) / deviations
 
   // A stretch that has reached the clamp is quieter than the receiver.
   before = signal.window(from - 4 * min(size, 32 * signal.width), from)
@@ -167,7 +170,7 @@ fn noise_at_end(signal: Signal, size: Size, clamp: F64?) -> F64 {
   earlier = max(percentile(bends_in(before, signal.width / 2), 50) / 0.6745, rounding)
 
   // Unlike joints, raw noise is rough at nearly every sample.
-  if noise > 2.0 * earlier and quiet_noise(tail, 1) <= noise / 3.0 { earlier } else { noise }
+  if noise > 2.0 * earlier and quiet_noise(last_levels, 1) <= noise / 3.0 { earlier } else { noise }
 }
 
 // Events leave some of the bends small. 15% of normal values are within 0.189 deviations.

@@ -1,8 +1,18 @@
-// Tells fiber from a receiver's tail, by how fast the receiver is.
+// Tells the fiber's light from the receiver's own.
 //
-// A receiver lags behind the light, so it draws an end out into a tail that's as straight as fiber.
-// But its trace never falls faster than that tail does, so what's surely gentler than the trace's
-// fastest fall is fiber.
+// A receiver goes on showing light after the fiber's has gone, and that falls as steadily as fiber
+// does. There are three words for it, which mean the same in every file:
+// - The receiver's *tail* draws out every fall in the light. It's usually over within a pulse.
+// - An *afterglow* is a small share of the light that it lets out far more slowly, perhaps over
+//   many km. That shows behind a strong reflection or a heavy loss.
+// - A *recovery* is a fade behind a reflection that a fixed rule takes to be surely an afterglow.
+//
+// The last light in a trace is judged in this order:
+// 1. If it's a recovery, the light is lost at its reflection. recovery.stet has that rule.
+// 2. If it's steep, it's still fiber if it `begins_as_fiber`, and is surely gentler than
+//    `least_tail_fall`. steep.stet finds such stretches.
+// 3. If it may be either, `find_doubtful_fade` gives it up, and the trace is out of range.
+// 4. The cable's other trace then has its say, in witness.stet.
 
 import ./ending { cliff_db, find_dark, goes_suddenly, has_blinding_spike, min_sudden_drop_db }
 import ./extent { min_floor_drop_db }
@@ -15,7 +25,8 @@ import ./trace { Signal, share_per_db, to_level, to_power }
 const min_tail_share = 0.7
 
 // Returns how fast the receiver's tail falls at the least, in dB per sample. It's 0 if the trace
-// shows nothing of that.
+// shows nothing of that. A trace never falls faster than its tail does, so its fastest fall shows
+// this.
 pub fn least_tail_fall(fitter: Fitter, sections: [Section], floor: F64) -> F64 {
   min_tail_share * max(fastest_fall(fitter, floor), fall_after_launch(fitter, sections) else 0.0)
 }
@@ -73,55 +84,63 @@ const max_step_down_db = 10.0
 // Tests whether a steep stretch could go on from fiber that's `drop_db` above its start.
 pub fn begins_as_fiber(drop_db: F64) -> Bool { -max_step_up_db < drop_db < max_step_down_db }
 
-// A receiver lets out at most this share of a spike's light slowly.
-const max_slow_share = 0.1
+// An afterglow holds less than some share of its spike's light, unless the spike was clipped, and
+// so may have held any amount. A wrong `possible` only gives up some fiber, but a wrong `sure` can
+// call a sound cable broken. So `possible` allows all that any receiver might do. `sure` takes a
+// tenth of that, and two clipped samples, since one sample is always the highest.
+pub table Afterglow | max_share: F64 | min_clipped_samples: Int {
+  possible          | 0.1            | 0
+  sure              | 0.01           | 2
+}
+
+// Tests whether a spike stays at the trace's highest level for its whole pulse, or near that for
+// longer.
+pub fn is_clipped(signal: Signal, spike: [F64], afterglow: Afterglow) -> Bool {
+  least = max(signal.pulse.floor(), F64(afterglow.min_clipped_samples))
+  F64(spike.count(level => level == signal.top)) >= least
+    or F64(spike.count(level => level >= signal.top - min_height_db)) > signal.pulse.ceil()
+}
 
 // Tests whether a heavy loss or a strong reflection leads to `sections[index]`, so that all from
-// there on may be the receiver's recovery from that.
-fn may_linger(signal: Signal, sections: [Section], index: Size) -> Bool {
+// there on may be an afterglow.
+fn may_be_afterglow(signal: Signal, sections: [Section], index: Size) -> Bool {
   require 0 < index < sections.size
 
   (near, from) = (sections[index - 1], sections[index].span.from)
   if near.line.at(F64(from)) - sections[index].line.at(F64(from)) >= cliff_db { return true }
   if not has_blinding_spike(signal, near, from) { return false }
 
-  // A spike that saturated the receiver may have held any amount of light.
   spike = signal.window(near.span.to, from)
-  tail = signal.window(from, sections[sections.size - 1].span.to)
-  is_clipped(signal, spike, 0) or tail.sum(to_power) < max_slow_share * spike.sum(to_power)
+  behind = signal.window(from, sections[sections.size - 1].span.to)
+  is_clipped(signal, spike, :possible)
+    or behind.sum(to_power) < Afterglow.possible.max_share * spike.sum(to_power)
 }
 
-// Tests whether a spike stays at the trace's highest level for its whole pulse and at least `least`
-// samples, or near that for longer.
-pub fn is_clipped(signal: Signal, spike: [F64], least: Int) -> Bool {
-  F64(spike.count(level => level == signal.top)) >= max(signal.pulse.floor(), F64(least))
-    or F64(spike.count(level => level >= signal.top - min_height_db)) > signal.pulse.ceil()
-}
-
-// A receiver may take many km to recover from the end's reflection, and falls as steadily as fiber
-// meanwhile. Damaged fiber behind a connector looks just the same, so neither is an end, and
-// neither is surely fiber. This returns the index of the first section of such a tail.
-pub fn find_slow_tail(fitter: Fitter, sections: [Section], floor: F64) -> Size? {
+// An afterglow or a slow tail behind the end looks just like damaged fiber behind a connector, so
+// neither is an end, and neither is surely fiber. This returns the index of the first section of
+// such a fade.
+pub fn find_doubtful_fade(fitter: Fitter, sections: [Section], floor: F64) -> Size? {
   claim if result is some(index) { 0 < index < sections.size }
 
-  // A tail fades away. What goes suddenly was fiber.
+  // The receiver's light fades away. What goes suddenly was fiber.
   last = try sections.last()
   if goes_suddenly(fitter.signal, last, floor) { return none }
 
-  // A short section's line is drawn toward the usual slope, which a tail doesn't have.
+  // A short section's line is drawn toward the usual slope, which the receiver's light lacks.
   lines = sections.map(section => fitter.own_line_over(section.span.from, section.span.to))
   gentlest = max(try lines.map(most_fall).min(), fitter.signal.per_sample(best_db_per_km))
-  steep = min_tail_ratio * gentlest
-  var found: Size? = none, is_steep = false, steady = 0.0
+  steep = min_steepness * gentlest
+  var found: Size? = none, is_surely_steep = false, steady = 0.0
   for i in reverse 1..sections.size {
     if most_fall(lines[i]) < steep { break }
-    is_steep = is_steep or (-lines[i].slope > steep and least_fall(lines[i]) > gentlest)
+    is_surely_steep =
+      is_surely_steep or (-lines[i].slope > steep and least_fall(lines[i]) > gentlest)
     (near, far) = (sections[i - 1], sections[i])
     x = F64(far.span.from)
     is_heavy = near.line.at(x) - far.line.at(x) >= cliff_db
     reflects = has_blinding_spike(fitter.signal, near, far.span.from)
 
-    // A dim or steep tail leaves only scraps, which are too short and noisy to show their slope.
+    // Dim or steep light leaves only scraps, which are too short and noisy to show their slope.
     steady += F64(far.span.size())
     unsteady = F64(last.span.to) - F64(near.span.to) - steady
     is_scraps = is_heavy and reflects and steady < max(unsteady, 8.0 * F64(fitter.signal.width))
@@ -130,14 +149,14 @@ pub fn find_slow_tail(fitter: Fitter, sections: [Section], floor: F64) -> Size? 
     stop = F64(last.span.to)
     has_fallen = near.line.at(stop) - last.line.at(stop) >= min_sudden_drop_db
 
-    // It may be a receiver's slow recovery, or the lag of one that's slow altogether.
-    is_tail = is_steep
+    // It may be an afterglow, or the tail of a receiver that's slow altogether.
+    may_be_receiver = is_surely_steep
       and (is_heavy or reflects)
-      and (may_linger(fitter.signal, sections, i)
+      and (may_be_afterglow(fitter.signal, sections, i)
         or not is_surely_gentler(lines[i], least_tail_fall(fitter, sections, floor)))
-    if has_fallen and (is_scraps or is_tail) { found = i }
+    if has_fallen and (is_scraps or may_be_receiver) { found = i }
 
-    // A tail has no joints.
+    // The receiver's light has no joints.
     step = lines[i - 1].at(x) - lines[i].at(x)
     error = (lines[i - 1].variance_at(x) + lines[i].variance_at(x)).sqrt()
     if reflects or step.abs() >= max(min_floor_drop_db, significance * error) { break }
@@ -147,8 +166,9 @@ pub fn find_slow_tail(fitter: Fitter, sections: [Section], floor: F64) -> Size? 
   found
 }
 
-// Returns what a trace shows from `x` on that's surely fiber, and not the tail of an end between
-// `start` and there. The fiber that leads to `start` falls by at most `most_fiber_fall` a sample.
+// Returns what a trace shows from `x` on that's surely fiber, and not the receiver's light behind
+// an end between `start` and there. The fiber that leads to `start` falls by at most
+// `most_fiber_fall` a sample.
 pub fn fiber_beyond(
   fitter: Fitter,
   sections: [Section],
@@ -167,7 +187,7 @@ pub fn fiber_beyond(
 
   (some(first), some(last)) = (parts.first(), parts.last()) else return []
 
-  // A tail has no joints.
+  // The receiver's light has no joints.
   for i in 1..parts.size {
     (near, far) = (parts[i - 1], parts[i])
     if sags(near.line, far.line) or has_blinding_spike(signal, near, far.span.from) { return parts }
@@ -178,23 +198,23 @@ pub fn fiber_beyond(
   has_faded = find_dark(signal, floor, last.span.to) is not none
     or lead.line.at(stop) - last.line.at(stop) >= min_sudden_drop_db
 
-  // The receiver's speed says nothing of how it recovers from a strong reflection.
+  // The speed of a receiver's tail says nothing of its afterglow.
   has_risen = first.line.at(x) - lead.line.at(x) >= cliff_db
-  var by_receiver = if has_risen { 0.0 } else { least_tail_fall(fitter, sections, floor) }
+  var tail_fall = if has_risen { 0.0 } else { least_tail_fall(fitter, sections, floor) }
   for i in 1..sections.size {
     is_next = start <= F64(sections[i].span.from) <= F64(first.span.from)
-    if is_next and has_faded and may_linger(signal, sections, i) { by_receiver = 0.0 }
+    if is_next and has_faded and may_be_afterglow(signal, sections, i) { tail_fall = 0.0 }
   }
 
-  tail_fall = max(min_tail_ratio * min(-lead.line.slope, most_fiber_fall), by_receiver)
-  parts.filter(part => is_surely_gentler(part.line, tail_fall))
+  receiver_fall = max(min_steepness * min(-lead.line.slope, most_fiber_fall), tail_fall)
+  parts.filter(part => is_surely_gentler(part.line, receiver_fall))
 }
 
-// A tail is this many times as steep as the gentlest fiber in its trace.
-const min_tail_ratio = 2.0
+// The receiver's light is this many times as steep as the gentlest fiber in its trace.
+const min_steepness = 2.0
 const best_db_per_km = 0.14
 
-// A tail only ever levels off, so it never lies below the line of its earlier part.
+// The receiver's light only ever levels off, so it never lies below the line of its earlier part.
 fn sags(near: Line, far: Line) -> Bool {
   error = (near.variance_at(far.center) + far.level_variance).sqrt()
   near.at(far.center) - far.level >= max(min_sag_db, significance * error)

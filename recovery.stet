@@ -1,13 +1,13 @@
-// Finds a receiver's recovery from the last reflection in a trace.
+// Finds a receiver's recovery from the last reflection in a trace. receiver.stet explains the
+// words.
 //
-// A receiver lets a little of a strong reflection's light out slowly, and that falls as steadily as
-// steep fiber does. No trace can always tell the two apart, so a rule does. The light is a recovery
+// No trace can always tell an afterglow from steep fiber, so a rule does. The light is a recovery
 // if it fades away fast, with nothing in it, and is a small share of the reflection's.
 
 import ./ending { find_dark, last_bright }
 import ./floor { Floor, Span }
 import ./line { Line, Moments }
-import ./receiver { is_clipped, is_fast, is_surely_gentler, least_tail_fall }
+import ./receiver { Afterglow, is_clipped, is_fast, is_surely_gentler, least_tail_fall }
 import ./sections { Fitter, Section, between }
 import ./shape { min_height_db }
 import ./stats
@@ -20,18 +20,12 @@ pub data Recovery {
   // The last and gentlest part of the light behind it, down to the floor.
   span: Span,
   line: Line,
-  // The receiver is fast, and much faster than this, so anything that ended under it would show.
+  // The receiver's tail is fast, and much faster than this, so an end under it would show.
   is_see_through: Bool,
 }
 
 // A recovery fades away faster than this.
 pub const min_recovery_db_per_km = 5.0
-
-// It holds less than this share of its reflection's light, unless that was clipped.
-const max_share = 0.01
-
-// One sample is always the highest.
-const min_clipped_samples = 2
 
 // Its fall is followed this far under the floor, since it may hardly show above that.
 const depth_db = 1.0
@@ -63,8 +57,8 @@ pub fn find_recovery(fitter: Fitter, sections: [Section], floor: Floor) -> Recov
   recovery = Recovery { spike, base_db, span, line, is_see_through: false }
   is_recovery = -line.slope > least_fall
     and not has_joint(fitter, floor, light)
-    and (is_clipped(signal, signal.window(spike.from, spike.to), min_clipped_samples)
-      or recovery.share(signal, knee) < max_share)
+    and (is_clipped(signal, signal.window(spike.from, spike.to), :sure)
+      or recovery.share(signal, knee) < Afterglow.sure.max_share)
   if not is_recovery { return none }
   tail_fall = least_tail_fall(fitter, sections, floor.level)
   Recovery {
@@ -134,7 +128,7 @@ fn last_spike(fitter: Fitter, floor: Floor, dark: Size) -> (Span, F64)? {
 }
 
 // Returns where the fall from a spike slows to half of its speed. What comes before that is still
-// the reflection's own light, since a receiver lags behind any light.
+// the reflection's own light, which the receiver's tail draws out.
 fn find_knee(signal: Signal, spike: Span, dark: Size) -> Size? {
   count = signal.width / 4
   var fastest = 0.0

@@ -8,7 +8,7 @@ import ./reports { is_about, is_at, report_on }
 import ./verdict { Verdict }
 
 // These recover at 22 dB per km from a pulse of 300 ns, and at 11 from one of 1000 ns.
-const lingering = Instrument { ..quick, slow_share: 0.0001, slow_m: 100.0 }
+const recovering = Instrument { ..quick, slow_share: 0.0001, slow_m: 100.0 }
 const slower = Instrument { ..quick, pulse_m: 102.1, slow_share: 0.001, slow_m: 200.0 }
 
 fn cut_at(length_m: F64, reflectance_db: F64 = -14.0, cable: Cable = sound) -> Cable {
@@ -24,9 +24,9 @@ fn behind_connector(reflectance_db: F64, db_per_km: F64) -> Cable {
 
 test "a cut that reflects strongly is a break, though the receiver recovers slowly" {
   (reflectance_db, instrument) = each(
-    (-14.0, lingering),
-    (-25.0, lingering),
-    (-14.0, Instrument { ..lingering, saturation_db: 8.0 }),
+    (-14.0, recovering),
+    (-25.0, recovering),
+    (-14.0, Instrument { ..recovering, saturation_db: 8.0 }),
     (-14.0, slower),
     (-25.0, slower),
   )
@@ -38,20 +38,20 @@ test "a cut that reflects strongly is a break, though the receiver recovers slow
 
 test "an open far connector is the cable's end" {
   (open, seed) = (cut_at(30_000.0), each(1..=3))
-  found = report_on(open, open, lingering, seed)
+  found = report_on(open, open, recovering, seed)
   expect found.summary.verdict == :same_end and is_at(found.last().event, 30_000.0)
   expect is_about(found.summary.total_loss_mdb, 6.8, 0.3) and found.flagged().is_empty()
-  expect report_on(open, none, lingering, seed).summary.verdict == :uncompared_end
+  expect report_on(open, none, recovering, seed).summary.verdict == :uncompared_end
 }
 
 test "an unplugged connector is a break" {
-  found = report_on(cut_at(10_000.0), sound, lingering, each(1..=3))
+  found = report_on(cut_at(10_000.0), sound, recovering, each(1..=3))
   expect found.is_broken_at(10_000.0) and is_about(found.summary.total_loss_mdb, 2.1, 0.3)
 }
 
 test "a cable whose cut has been repaired is longer" {
   repaired = with_joint(sound, Joint { at_m: 23_000.0, loss_db: 0.1 })
-  found = report_on(repaired, cut_at(23_000.0), lingering, each(1..=3))
+  found = report_on(repaired, cut_at(23_000.0), recovering, each(1..=3))
   expect found.summary.verdict == :longer and is_about(found.summary.total_loss_mdb, 6.9, 0.3)
 }
 
@@ -66,7 +66,7 @@ test "a fade that's too bright or too gentle for a recovery is flagged, and is n
   found = report_on(
     behind_connector(reflectance_db, db_per_km),
     behind_connector(reflectance_db, 0.2),
-    Instrument { ..lingering, pulse_m },
+    Instrument { ..recovering, pulse_m },
     each(1..=3),
   )
   expect found.summary.verdict == :out_of_range and not found.flagged().is_empty()
@@ -74,13 +74,14 @@ test "a fade that's too bright or too gentle for a recovery is flagged, and is n
 
 test "steep fiber with a cut in it is no recovery" {
   cut = cut_at(10_500.0, -45.0, behind_connector(-20.0, 10.0))
-  expect report_on(cut, behind_connector(-20.0, 0.2), lingering, each(1..=3)).is_broken_at(10_500.0)
+  expect report_on(cut, behind_connector(-20.0, 0.2), recovering, each(1..=3))
+    .is_broken_at(10_500.0)
 }
 
 test "a weaker trace that fades in known steep fiber behind a reflection flags nothing" {
   cable = wet_from(10_800.0, 0.2, behind_connector(-20.0, 10.0))
   (weak, strong) =
-    (Instrument { ..lingering, noise_db: -12.0 }, Instrument { ..lingering, noise_db: -30.0 })
+    (Instrument { ..recovering, noise_db: -12.0 }, Instrument { ..recovering, noise_db: -30.0 })
   found = report_on(cable, cable, weak, each(1..=3), strong)
   expect found.summary.verdict == :out_of_range and found.flagged().is_empty()
 }
@@ -148,7 +149,7 @@ test "steep fiber that the baseline shows is no recovery, though its connector h
   var dirty = copy cable
   dirty.joints[1] = Joint { ..cable.joints[1], loss_db: 2.4, reflectance_db: -20.0 }
   (weak, strong) =
-    (Instrument { ..lingering, noise_db: -15.0 }, Instrument { ..lingering, noise_db: -30.0 })
+    (Instrument { ..recovering, noise_db: -15.0 }, Instrument { ..recovering, noise_db: -30.0 })
   found = report_on(dirty, cable, weak, each(1..=3), strong)
   expect found.summary.verdict == :out_of_range and not found.flagged().is_empty()
 }
@@ -156,14 +157,14 @@ test "steep fiber that the baseline shows is no recovery, though its connector h
 test "a baseline didn't end where it faded in steep fiber that the retest sees through" {
   cable = wet_from(11_300.0, 0.2, behind_connector(-20.0, 10.0))
   (weak, strong) =
-    (Instrument { ..lingering, noise_db: -13.0 }, Instrument { ..lingering, noise_db: -30.0 })
+    (Instrument { ..recovering, noise_db: -13.0 }, Instrument { ..recovering, noise_db: -30.0 })
   found = report_on(cable, cable, strong, each(1..=3), weak)
   expect found.summary.verdict == :uncompared_end and found.flagged().is_empty()
 }
 
 test "a cut in a stretch that the baseline gave up flags nothing" {
   cable = behind_connector(-20.0, 10.0)
-  found = report_on(cut_at(10_500.0, -45.0, cable), cable, lingering, each(1..=3))
+  found = report_on(cut_at(10_500.0, -45.0, cable), cable, recovering, each(1..=3))
   expect found.summary.verdict == :uncompared_end and found.flagged().is_empty()
 }
 

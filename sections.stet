@@ -10,7 +10,8 @@ import ./noise { Noise, UsualSlope }
 import ./shape { min_height_db }
 import ./trace { Signal }
 
-// A steep section is one that would be an event, if ordinary fiber followed it.
+// A steep section is one that would be an event, if ordinary fiber followed it. Only
+// `find_steep_sections` makes those.
 pub data Section { span: Span, line: Line, is_steep: Bool = false }
 
 // Two lines have to lower the chi-squared by this much. That's six deviations, since a trace offers
@@ -28,13 +29,14 @@ const max_excess_db_per_pulse = 0.25
 const max_noise_fall_db = 1.5
 
 // Backscatter rises by less than this, even where the next fiber scatters more.
-const max_rise_db = 1.0
+const max_backscatter_rise_db = 1.0
 
 // A short stretch that's this far below the fiber may be the echo of a reflection.
 const ghost_depth_db = 3.0
 
-// Steep fiber has to be steady for this many pulses. Less may be the ramps of a run of splices.
-const min_steep_pulses = 16
+// Fiber that's steeper than usual has to be steady for this many pulses. Less may be the ramps of a
+// run of splices.
+const min_steady_pulses = 16
 
 pub type Fitter {
   pub readonly signal: read Signal,
@@ -66,7 +68,7 @@ pub fn Fitter.find_sections(self, lit: [Span]) -> List<Section> {
 // Returns the stretches of ordinary fiber. It doesn't look for the slightest steps, so it's quick.
 pub fn Fitter.find_plain_spans(self, lit: [Span]) -> List<Span> {
   pieces = @find_pieces(lit, 16 * @signal.width)
-  pieces.filter(piece => not @is_steep(piece)).map(piece => piece.span)
+  pieces.filter(piece => not @is_steeper_than_usual(piece)).map(piece => piece.span)
 }
 
 // Returns the steady stretches of a span that are surely far steeper than usual.
@@ -277,7 +279,7 @@ fn Fitter.keep_fiber(self, spans: [Span]) -> List<Piece> {
   for span in spans {
     piece = @piece(span)
     saturated = @signal.window(span.from, span.to).count(level => level == @signal.top)
-    if saturated > span.size() / 4 or @is_tail(piece) or @is_top(piece) { continue }
+    if saturated > span.size() / 4 or @is_too_steep(piece) or @is_top(piece) { continue }
     if pieces.last() is some(previous) and @is_reflection(piece, previous) { continue }
     pieces.push(piece)
   }
@@ -288,10 +290,11 @@ fn Fitter.keep_fiber(self, spans: [Span]) -> List<Piece> {
   if has_fiber { pieces } else { [] }
 }
 
-// A receiver takes a while to recover from a reflection, and the trace falls steeply meanwhile.
-fn Fitter.is_tail(self, piece: Piece) -> Bool { @is_steeper_by(piece, @max_excess) }
+// What falls too fast for an ordinary section may be a reflection's tail or its afterglow.
+fn Fitter.is_too_steep(self, piece: Piece) -> Bool { @is_steeper_by(piece, @max_excess) }
 
-fn Fitter.is_steep(self, piece: Piece) -> Bool {
+// This is a far lower bar. Such a piece may be a run of splices, or just lossier fiber.
+fn Fitter.is_steeper_than_usual(self, piece: Piece) -> Bool {
   @is_steeper_by(piece, max(@usual.margin(), @min_loss_db / 2.0 / F64(@signal.width)))
 }
 
@@ -321,19 +324,19 @@ fn Fitter.is_top(self, piece: Piece) -> Bool {
 fn Fitter.is_reflection(self, piece: Piece, previous: Piece) -> Bool {
   rise = piece.points.y - @line(previous.points).at(piece.points.x)
   pulses = piece.span.size() / @signal.width
-  (rise > max_rise_db and pulses < 8) or (rise < -ghost_depth_db and pulses < 2)
+  (rise > max_backscatter_rise_db and pulses < 8) or (rise < -ghost_depth_db and pulses < 2)
 }
 
-// Leaves out the short, steep pieces, so that their loss goes to the group that they're part of. A
-// group is measured between ordinary fiber, so those before the first of that, or after the last,
-// stay.
+// Leaves out the short pieces that are steeper than usual, so that their loss goes to the group
+// that they're part of. A group is measured between ordinary fiber, so those before the first of
+// that, or after the last, stay.
 fn Fitter.without_runs(self, pieces: [Piece]) -> List<Piece> {
-  first = pieces.find_where(piece => not @is_steep(piece)) else return copy pieces
-  last = pieces.find_last_where(piece => not @is_steep(piece)) else first
+  first = pieces.find_where(piece => not @is_steeper_than_usual(piece)) else return copy pieces
+  last = pieces.find_last_where(piece => not @is_steeper_than_usual(piece)) else first
   var kept = List<Piece>()
   for i, piece in pieces {
-    is_short = piece.span.size() < min_steep_pulses * @signal.width
-    if not (first < i < last and is_short and @is_steep(piece)) { kept.push(piece) }
+    is_short = piece.span.size() < min_steady_pulses * @signal.width
+    if not (first < i < last and is_short and @is_steeper_than_usual(piece)) { kept.push(piece) }
   }
 
   kept
@@ -365,10 +368,10 @@ fn Fitter.is_stub(self, piece: Piece, next: Piece) -> Bool {
   // splice.
   own = piece.points.line()
   most_fall = (after.slope - own.slope + 3.0 * own.slope_variance.sqrt()) * F64(piece.span.size())
-  may_be_tail = piece.span.size() < @signal.width or most_fall >= step.abs()
+  may_be_receiver = piece.span.size() < @signal.width or most_fall >= step.abs()
   piece.span.size() < 2 * @signal.width
     and piece.span.size() < next.span.size()
-    and ((may_be_tail and step.abs() < @min_loss_db) or step * step < min_gain * variance)
+    and ((may_be_receiver and step.abs() < @min_loss_db) or step * step < min_gain * variance)
 }
 
 // Returns one piece for both, if neither they nor the gap between them leave one line.

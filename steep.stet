@@ -2,7 +2,7 @@
 //
 // Between ordinary fiber, a stretch that's too steep for a section is an event. After the last of
 // that there's nothing to measure an event against, so the trace would stop there, and hide the
-// rest of the cable.
+// rest of the cable. receiver.stet tells such fiber from the receiver's own light.
 
 import ./ending { cliff_db, find_dark }
 import ./floor { Span }

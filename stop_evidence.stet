@@ -8,13 +8,13 @@ import ./matching { tolerance_mm }
 import ./sections { Fitter, Section, between }
 import ./shape { significance }
 import ./shortfall { is_heavy, parts_before, shortfalls }
-import ./witness { cuts_steep_fiber, may_be_tail, sure_fiber }
+import ./witness { cuts_steep_fiber, may_be_receiver, sure_fiber }
 
 pub data StopEvidence {
   // All that the baseline shows beyond may be its floor.
   may_be_floor: Bool = false,
-  // The trace loses its light, and all that the baseline shows beyond may be a tail.
-  may_be_tail: Bool = false,
+  // The trace loses its light, and all that the baseline shows beyond may be its receiver's.
+  may_be_receiver: Bool = false,
   // The trace ends on steep fiber, which the baseline shows going on inside one of its events.
   cuts_steep_fiber: Bool = false,
   // The trace loses its light, and falls just as the baseline's fiber does.
@@ -37,7 +37,7 @@ pub fn gather_at_stop(
   (stop, old_stop) = (events[events.size - 1], baseline[baseline.size - 1])
   StopEvidence {
     may_be_floor: not has_light_beyond(before, stop),
-    may_be_tail: may_be_tail(stop, old_stop, events, now, before),
+    may_be_receiver: may_be_receiver(stop, old_stop, events, now, before),
     cuts_steep_fiber: stop.kind == :end and cuts_steep_fiber(stop, events, now, before),
     falls_alike: not stop.is_fade() and falls_alike(stop, events, now, before),
     has_lost_more: stop.kind == :out_of_range and has_lost_more(stop, events, now, before),

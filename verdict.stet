@@ -58,7 +58,7 @@ pub fn Stop.new(
     known,
     evidence,
     is_early: evidence.leaves_plain_fiber
-      and not evidence.may_be_tail
+      and not evidence.may_be_receiver
       and stops_early(event, fall.dark_mm, baseline),
     has_lost_all: has_lost_all(event, pulse_mm, baseline),
   }
@@ -77,7 +77,7 @@ pub fn Stop.verdict(self) -> Verdict {
     not loss.is_partial and @event.loss_mdb >= loss.mdb + 5000
   }
 
-  spec is_in_doubt = @evidence.may_be_floor or @evidence.may_be_tail or @evidence.falls_alike
+  spec is_in_doubt = @evidence.may_be_floor or @evidence.may_be_receiver or @evidence.falls_alike
   claim if @event.kind == :end and is_deeper and not is_in_doubt and @old_stop is some(b) {
     spec slack = @event.distance_error_mm + b.distance_error_mm + b.distance_mm / 5000
     if b.distance_mm >= @event.clear_at_mm and b.distance_mm > @event.distance_mm + slack {
@@ -101,7 +101,7 @@ fn Stop.verdict_if_short(self) -> Verdict {
   // Steep fiber loses its light slowly, so it explains no end, even if it's an event.
   if is_explained(@event, @known) and not @evidence.cuts_steep_fiber { return :out_of_range }
   if @evidence.may_be_floor { return :out_of_range }
-  if @evidence.may_be_tail { return :uncompared_end }
+  if @evidence.may_be_receiver { return :uncompared_end }
   if @falls_as_before() { return :out_of_range }
   :broken
 }
@@ -113,7 +113,7 @@ pub fn Stop.last_row(self, by_loss: Row, verdict: Verdict) -> Row {
   as_uncompared = Row { ..by_loss, event, change: :not_compared, added_loss_mdb: 0 }
 
   // The baseline's trace doesn't show that the light went any further than it does now.
-  is_excused = @evidence.may_be_tail or @falls_as_before()
+  is_excused = @evidence.may_be_receiver or @falls_as_before()
 
   // No event of the baseline accounts for these, even if one is near.
   if @has_lost_all or @is_early { return as_new }

@@ -1,4 +1,7 @@
-// Asks one trace of a cable whether the last light in the other is fiber.
+// Tells fiber from the receiver's own light, where that takes both of a cable's traces.
+//
+// Either trace may show that the other's recovery is fiber. And an end is no break if all that the
+// baseline shows beyond it may be its receiver's light. receiver.stet explains the words.
 
 import ./difference { Stretch, difference_over }
 import ./ending { min_end_drop_mdb, min_sudden_drop_db }
@@ -95,9 +98,10 @@ fn fall_over(from_mm: F64, to_mm: F64, fiber: Fiber) -> Line? {
   }
 }
 
-// A noisy baseline may take a tail for fiber, and the last of it for a sudden loss. But a tail
-// doesn't end, or reflect further on.
-pub fn may_be_tail(
+// Tests whether all that the baseline shows beyond a trace's stop may be its receiver's light. A
+// noisy one may take that for fiber, and the last of it for a sudden loss. But it doesn't end, or
+// reflect further on.
+pub fn may_be_receiver(
   stop: Event,
   old_stop: Event,
   events: [Event],
@@ -117,7 +121,7 @@ pub fn may_be_tail(
   ends = old_stop.loss_mdb >= min_end_drop_mdb and not may_be_spike
   if stop.is_fade() or further_mm <= 0 or ends or reflects { return false }
 
-  // Steep fiber that both traces show leading up to the end isn't its tail.
+  // Steep fiber that both traces show leading up to the end isn't the receiver's light.
   is_steep = now.sections.last()?.is_steep == true
   if is_steep and cuts_steep_fiber(stop, events, now, before) { return false }
 
@@ -126,8 +130,8 @@ pub fn may_be_tail(
   sure_fiber(F64(stop.distance_mm), latest_mm, now, before).is_empty()
 }
 
-// Returns the baseline's sections from a pulse beyond `until_mm`, but for any that may be the tail
-// of an end between `from_mm` and there.
+// Returns the baseline's sections from a pulse beyond `until_mm`, but for any that may be the
+// receiver's light behind an end between `from_mm` and there.
 pub fn sure_fiber(from_mm: F64, until_mm: F64, now: Fiber, before: Fiber) -> List<Section> {
   x = before.x_at(until_mm) + before.fitter.signal.pulse
   lead = now.section_at(from_mm) else return []
