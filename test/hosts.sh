@@ -57,3 +57,10 @@ expect_error "samples/baseline.txt: the cord's length is impossible" \
   --baseline-cord 50000000 samples/cut.txt samples/baseline.txt
 expect_error "1km: isn't a whole number of millimeters" --cord 1km samples/cut.txt
 expect_error 'usage: locate [--cord MM] [--baseline-cord MM] TRACE [BASELINE]' --baseline-cord 5 samples/cut.txt
+
+# The examples in README.md run as shown.
+blocks() { awk -v fence='```'"$1" '/^```/ { is_inside = $0 == fence; next } is_inside' README.md; }
+blocks c > dist/example.c
+blocks text > dist/shown.txt
+blocks sh | sh -e > dist/printed.txt
+diff dist/shown.txt dist/printed.txt
