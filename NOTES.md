@@ -22,7 +22,7 @@ These are the ones that neither SPEC.md nor README.md gives. README.md explains 
 - Both traces are evenly spaced levels. A run of one level at the end of one is padding, and is left out, if the trace rises to it or has already reached its floor. An offset floor that's too short to be surely flat doesn't count. A drop from good fiber straight to one constant level is a cut, though a padded buffer or a display that blanks looks the same.
 - Events are measured apart if some steady fiber shows between them. That takes three or four pulses, and more after a strong reflection. The summary gives no warning of a pulse that's too long for the cable.
 - A row is called a group if its shape shows more than one event. Events within about half a pulse, or a splice in a reflection's tail, can look like one, and the row is then a splice or a reflection with the loss of both. A slow receiver can make one splice look like a group.
-- A splice is reported if it reaches the threshold and five times its error, so a noisy trace misses small ones. A threshold over 1 dB counts as 1 dB, and no threshold changes a verdict. Settings with any threshold that isn't positive are refused.
+- A splice is reported if it reaches the threshold and five times its error, so a noisy trace misses small ones. A threshold over 1 dB counts as 1 dB, and this threshold never changes a verdict. Settings with any threshold that isn't positive are refused.
 - A reflection has to stand 0.1 dB above the backscatter. A weaker one is reported as a splice.
 - Fiber that falls up to 5 dB per km, and 0.25 dB per pulse, faster than the rest is a section. Anything steeper is an event, if ordinary fiber follows it. So is a stretch of under 16 pulses, between ordinary fiber, that's half as steep again as the rest, since a run of splices looks like that.
 - After the last ordinary fiber, steeper fiber is a section too. It has to be steady for two pulses, begin from 0.5 dB above to 10 dB below the fiber before it, and fall surely less than 0.7 times as fast as the receiver is seen to. Nothing is fiber that loses 4.5 dB in a pulse, or 1000 dB per km.

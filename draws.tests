@@ -57,6 +57,7 @@ pub fn draw_instrument(edit rng: random.Rng, cable: Cable) -> Instrument {
   }
 }
 
+// It covers 16 km, with any pulse, any fast receiver and any display, and never saturates.
 pub fn draw_instrument_with_noise(edit rng: random.Rng, noise_db: F64) -> Instrument {
   Instrument {
     range_m: 16_000.0,
@@ -149,6 +150,7 @@ fn draw_plain_instrument(
   }
 }
 
+// Keeps an instrument's pulse, samples and noise, and draws its tail, filter and display.
 pub fn with_drawn_receiver(edit rng: random.Rng, instrument: Instrument) -> Instrument {
   Instrument {
     ..draw_instrument_with_noise(edit rng, instrument.noise_db),

@@ -17,6 +17,7 @@ pub data Fiber {
   trust: Trust,
   // A level below this says only that the light is no brighter.
   floor_db: F64,
+  // The recovery that the trace was read as ending in, if any.
   recovery: Recovery?,
   // The level that the trace's first fiber would have at the instrument.
   launch_db: F64,
